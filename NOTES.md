@@ -1,0 +1,24 @@
+# Notes
+
+## Open questions about the spec
+1. **Does a full car that opens, and leaves someone behind, end their wait?** It's the car that the
+   spec allows to answer, but pressing again is an extra press, which never restarts a wait. So the
+   wait goes on from the first press, and the next car answers it. A newcomer who presses just after
+   a full car has left can't be told from someone who was left behind.
+2. **Where does a wait begin, if records are missing just before it?** The first press may be among
+   them, and then an extra press would restart the wait. So a wait is also set aside if records are
+   missing in the two minutes before it, unless a car has since left that floor with room. A first
+   press that was lost longer ago than that goes unnoticed.
+3. **What if the elevator forgets a call,** as in an inspection? The spec lets only an opening answer
+   a call, so the wait runs until the next one, however long that takes.
+4. **The spec gives no wire format and no thresholds.** README.md has the ones chosen here.
+
+## Rules that must always hold
+1. My call is answered only by a car that opens at my floor to go my way.
+2. Pressing again never restarts my wait, even after a full car has left me behind.
+3. A wait that overlaps missing records is counted separately, and moves no average.
+4. Every wait is counted exactly once, in whatever order the records arrive and however often.
+5. A record that the server has acknowledged is never lost.
+6. Only the controllers can add records, and only the committee can read when people come and go.
+
+## Other rules

@@ -1,0 +1,32 @@
+// Collects an apartment tower's elevator records over UDP. README.md has the protocol.
+import cli
+import net
+import serving
+import system
+import tasks
+import server/saved_state
+import ./collector
+import ./state { database }
+
+// Reconstructs the waits for a tower's elevators.
+data Options is cli.Cli {
+  collect: net.Address,  // where the controllers send their records, over UDP
+  data: cli.File,        // the folder that holds the records
+}
+
+fn serve(options: Options) {
+  _serving = serving.begin()
+  socket = net.listen_udp(options.collect.host, options.collect.port)
+  Console.line("collecting on {options.collect}")
+  tasks.cancel_when(() => collector.serve(socket), () => { _ = Signal.wait_for_term() })
+}
+
+// The exit code is 2 for a bad setting, 3 if the data is in use, 4 if it's damaged, and 1 for any
+// other failure.
+fn main() {
+  system.private_file_modes()  // The records show when residents come and go.
+  options = cli.read<Options>("elevator")
+  with saved_state.Store = database.open_in(options.data.path()) {
+    database.upkeep().run(() => serve(options))
+  }
+}

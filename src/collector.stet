@@ -1,4 +1,6 @@
 // Takes the controllers' datagrams, and acknowledges their records once those are on disk.
+import codec
+import keys
 import net
 import tasks
 import server/rules
@@ -12,12 +14,14 @@ data Datagram { sender: net.Peer, bytes: List<u8> }
 
 // Serves until it's canceled or the socket fails. Each datagram has a task of its own, so that
 // those that arrive together share one write to the disk.
-pub fn serve(socket: net.Socket) {
+pub fn serve(socket: net.Socket, key: keys.Key) {
   tasks.workers<Datagram>(
     max_tasks: max_datagrams_in_progress,
     limits: tasks.request_limits,
     () => next_datagram(socket),
-    datagram => handle_datagram(socket, datagram),
+    datagram => handle_datagram(socket, key, datagram) catch e {
+      Log.line("can't save a datagram: {e}")
+    },
   )
 }
 
@@ -33,9 +37,22 @@ fn next_datagram(socket: net.Socket) -> tasks.Next<Datagram> {
 }
 
 // A controller sends a datagram again until it gets a reply, so silence is the answer to a failure.
-fn handle_datagram(socket: net.Socket, datagram: Datagram) {
-  receipts = save(datagram.bytes) catch e { return Log.line("can't save a datagram: {e}") }
-  _ = Udp.reply(socket, datagram.sender, receipts.map(receipt => "{receipt.name}\n").join(""))
+// It's also the answer to a stranger, whose address may be forged.
+fn handle_datagram(socket: net.Socket, key: keys.Key, datagram: Datagram) {
+  // Only lines that were signed with the controllers' key are saved.
+  claim before save(saved) { keys.verify(key, saved, _) returned some(_) }
+  claim before Udp.reply(_, _, _) { save(_) returned _ }
+
+  (first_line, rest) = datagram.bytes.cut('\n')
+  lines = rest else return
+  signature = codec.from_hex(first_line.trim()) else return
+  if keys.verify(key, lines, signature) is none { return }
+
+  // The signature tells the controller which of its datagrams this reply is for.
+  var reply = "{codec.hex(signature)}\n"
+  for receipt in save(lines) { reply.add("{receipt.name}\n") }
+
+  _ = Udp.reply(socket, datagram.sender, reply)
 }
 
 // Returns a receipt for each line.

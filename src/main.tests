@@ -1,4 +1,6 @@
 // These tests run the real main on a simulated network, disk and clock.
+import codec
+import sha256
 import server/scenarios {
   checkpoint, power_loss, send_sigterm, set_disk_fault, start, udp_connect_to, write_bytes,
 }
@@ -6,16 +8,31 @@ import server/scenarios {
 with scenarios
 
 const collector_port: net.Port = 8090
+const secret = "the controllers' shared secret"
 
 fn with_server(scenario: fn()) {
-  scenarios.run(main, settings: ["--collect", "127.0.0.1:8090", "--data", "data"], scenario)
+  scenarios.run(
+    main,
+    settings: ["--collect", "127.0.0.1:8090", "--data", "data", "CONTROLLER_KEY={secret}"],
+    scenario,
+  )
+}
+
+fn signature_of(body: Str, key: Str) -> Text { codec.hex(sha256.hmac(key, body).to_send()) }
+
+fn exchange(socket: Str, datagram: Str) -> Text {
+  udp_connect_to(socket, collector_port)
+  write_bytes(socket, datagram, 2s).bytes().utf8_lossy()
 }
 
 // Sends these lines in one datagram, and returns their receipts, which are empty if no reply came.
 fn send(socket: Str, lines: [Str]) -> Text {
-  udp_connect_to(socket, collector_port)
-  reply = write_bytes(socket, lines.join("\n"), 2s).bytes().utf8_lossy()
-  reply.lines().join(" ")
+  body = lines.join("\n")
+  signature = signature_of(body, secret)
+  reply = exchange(socket, "{signature}\n{body}")
+  if reply.is_empty() { return "" }
+  expect reply.lines()[0] == signature
+  reply.lines()[1..].join(" ")
 }
 
 const press = "hall 1 2020-01-06T07:00:00+09:00 PRESS 12 down"
@@ -23,6 +40,26 @@ const press = "hall 1 2020-01-06T07:00:00+09:00 PRESS 12 down"
 test "each line of a datagram gets its own receipt" {
   with_server(() => {
     expect send("hall", [press, "hall 2 nonsense", press]) == "saved malformed duplicate"
+  })
+}
+
+test "a datagram that isn't signed with the key gets no reply, and saves nothing" {
+  with_server(() => {
+    expect exchange("stranger", press) == ""
+    expect exchange("stranger", "\n{press}") == ""
+    expect exchange("stranger", "{signature_of(press, "some other long secret")}\n{press}") == ""
+    expect exchange("stranger", "{signature_of(press, secret)[..32]}\n{press}") == ""
+    expect exchange("stranger", "{signature_of("other lines", secret)}\n{press}") == ""
+    expect send("hall", [press]) == "saved"
+  })
+}
+
+test "the server doesn't start with a key that could be guessed" {
+  with_server(() => {
+    send_sigterm()
+    since = checkpoint()
+    start(["CONTROLLER_KEY=short"])
+    expect since.exit_codes() == [2]
   })
 }
 

@@ -4,7 +4,7 @@ import keys
 import net
 import tasks
 import server/rules
-import ./records
+import ./records { Name }
 import ./state { database, Receipt }
 
 const max_datagram_size = 8_192
@@ -14,12 +14,12 @@ data Datagram { sender: net.Peer, bytes: List<u8> }
 
 // Serves until it's canceled or the socket fails. Each datagram has a task of its own, so that
 // those that arrive together share one write to the disk.
-pub fn serve(socket: net.Socket, key: keys.Key) {
+pub fn serve(socket: net.Socket, key: keys.Key, controllers: [Name]) {
   tasks.workers<Datagram>(
     max_tasks: max_datagrams_in_progress,
     limits: tasks.request_limits,
     () => next_datagram(socket),
-    datagram => handle_datagram(socket, key, datagram) catch e {
+    datagram => handle_datagram(socket, key, controllers, datagram) catch e {
       Log.line("can't save a datagram: {e}")
     },
   )
@@ -38,10 +38,10 @@ fn next_datagram(socket: net.Socket) -> tasks.Next<Datagram> {
 
 // A controller sends a datagram again until it gets a reply, so silence is the answer to a failure.
 // It's also the answer to a stranger, whose address may be forged.
-fn handle_datagram(socket: net.Socket, key: keys.Key, datagram: Datagram) {
+fn handle_datagram(socket: net.Socket, key: keys.Key, controllers: [Name], datagram: Datagram) {
   // Only lines that were signed with the controllers' key are saved.
-  claim before save(saved) { keys.verify(key, saved, _) returned some(_) }
-  claim before Udp.reply(_, _, _) { save(_) returned _ }
+  claim before save(saved, _) { keys.verify(key, saved, _) returned some(_) }
+  claim before Udp.reply(_, _, _) { save(_, _) returned _ }
 
   (first_line, rest) = datagram.bytes.cut('\n')
   lines = rest else return
@@ -50,18 +50,20 @@ fn handle_datagram(socket: net.Socket, key: keys.Key, datagram: Datagram) {
 
   // The signature tells the controller which of its datagrams this reply is for.
   var reply = "{codec.hex(signature)}\n"
-  for receipt in save(lines) { reply.add("{receipt.name}\n") }
+  for receipt in save(lines, controllers) { reply.add("{receipt.name}\n") }
 
   _ = Udp.reply(socket, datagram.sender, reply)
 }
 
 // Returns a receipt for each line.
-fn save(lines: [u8]) -> List<Receipt> {
+fn save(lines: [u8], controllers: [Name]) -> List<Receipt> {
   parsed = lines.trim_end().split('\n').map(line => records.parse(line))
-  database.change(rules.no_caller(), (state, _) => {
+  database.change(rules.no_caller(), (state, tx) => {
     var receipts = List<Receipt>()
     for line in parsed {
-      receipts.push(if line is some(record) { state.add(record) } else { :malformed })
+      receipts.push(
+        if line is some(record) { state.add(record, controllers, tx.now) } else { :malformed }
+      )
     }
 
     receipts

@@ -2,7 +2,7 @@
 import codec
 import sha256
 import server/scenarios {
-  checkpoint, power_loss, send_sigterm, set_disk_fault, start, udp_connect_to, write_bytes,
+  checkpoint, power_loss, send_sigterm, set_disk_fault, start, udp_connect_to, wait, write_bytes,
 }
 
 with scenarios
@@ -13,7 +13,17 @@ const secret = "the controllers' shared secret"
 fn with_server(scenario: fn()) {
   scenarios.run(
     main,
-    settings: ["--collect", "127.0.0.1:8090", "--data", "data", "CONTROLLER_KEY={secret}"],
+    settings: [
+      "--collect",
+      "127.0.0.1:8090",
+      "--data",
+      "data",
+      "--controller",
+      "hall",
+      "--controller",
+      "a",
+      "CONTROLLER_KEY={secret}",
+    ],
     scenario,
   )
 }
@@ -77,6 +87,7 @@ test "a record that can't be saved isn't acknowledged" {
     set_disk_fault(:full)
     expect send("hall", [press]) == ""
     set_disk_fault(:ok)
+    wait(5s)  // The store sets its reserve of room aside again before it takes writes.
     expect send("hall", [press]) == "saved"
   })
 }

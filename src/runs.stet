@@ -1,0 +1,33 @@
+// A run is a stretch of one controller's records with no number missing. Whatever lies outside a
+// controller's runs is missing: a lost datagram, a restart, or a silence that hasn't ended yet.
+must not panic
+
+import server/store
+import ./records { Number }
+
+// A record's place among its controller's records. The time comes first, because the numbers start
+// again when a controller restarts.
+pub data Mark { at: Moment, number: Number }
+
+pub Mark is Ordered
+
+pub type Run { pub readonly first: Mark, pub readonly last: Mark }
+
+pub Run is store.Row
+
+pub fn Run.new(only: Mark) -> Run { Run { first: only, last: only } }
+
+// Returns the two runs as one, or none if there's a gap between them.
+pub fn Run.joined_to(self, later: Run) -> Run? {
+  claim (result is not none) == (later.first.number == @last.number + 1)
+  claim if result is some(joined) { joined.first == @first and joined.last == later.last }
+
+  if later.first.number - 1 != @last.number { return none }
+  Run { first: @first, last: later.last }
+}
+
+// Whether the run has every record from `from` to `until`. Its own ends don't count, since a lost
+// record may have the same time as its neighbor.
+pub fn Run.covers(self, from: Moment, until: Moment) -> Bool {
+  @first.at < from and until < @last.at
+}

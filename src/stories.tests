@@ -1,0 +1,22 @@
+// Helpers that let a test tell a story in a few lines.
+import ./records { Name, Number, Record }
+
+// Monday 6 January 2020, 07:00 in Korea.
+pub const morning = Moment.from_seconds(1_578_261_600)
+
+// Turns lines such as "30 a OPEN 12 down", which begin with the seconds since `morning`, into
+// numbered records. A line that ends with "LOST" uses up its number, and is left out.
+pub fn records_of(story: [Str]) -> List<Record> {
+  var numbers = Map<Text, Int>(), found = List<Record>()
+  for line in story {
+    words = line.words().list()
+    numbers.increment(words[1])
+    if line.ends_with("LOST") { continue }
+    seconds = words[0].to_int() else panic("a line begins with its time")
+    number = numbers.get(words[1]) else panic("it has just been counted")
+    text = "{words[1]} {number} {morning + seconds * 1s} {words[2..].join(" ")}"
+    found.push(records.parse(text) else panic("a story's lines are well formed"))
+  }
+
+  found
+}

@@ -3,6 +3,9 @@
 import bytes { Bytes }
 import ./records { Direction, Floor, Name }
 
+// A press this soon after a full car has closed its doors is from someone it left behind.
+pub const press_again_within = 30s
+
 // A car's doors opened. The direction is the one that it showed, or none if it was idle.
 pub data Opening { car: Name, floor: Floor, direction: Direction?, at: Moment }
 
@@ -10,7 +13,9 @@ pub type Call {
   pub readonly floor: Floor,
   pub readonly direction: Direction,
   pub readonly pressed_at: Moment,  // The first press.
+  pub readonly lit_at: Moment,      // The same, or the press that followed being left behind.
   pub readonly presses: Int = 1,
+  pub readonly times_left_behind: Int = 0,
 }
 
 // A call, and the opening that answered it.
@@ -19,7 +24,7 @@ pub type Wait { pub readonly call: Call, pub readonly opening: Opening }
   claim @opening.floor == @call.floor and @opening.direction == @call.direction
 
 // A wait takes no time if the doors were already open when the button was pressed.
-pub fn Wait.answered_at(self) -> Moment { max(@opening.at, @call.pressed_at) }
+pub fn Wait.answered_at(self) -> Moment { max(@opening.at, @call.lit_at) }
 
 pub fn Wait.length(self) -> Duration { @answered_at() - @call.pressed_at }
 
@@ -27,8 +32,13 @@ pub type Landing {
   pub readonly floor: Floor,
   pub readonly direction: Direction,
   pub readonly waiting: Call? = none,
-  pub readonly answered: Wait? = none,  // The wait whose car is still here.
+  pub readonly answered: Wait? = none,        // A wait that may yet go on, if its car leaves full.
+  pub readonly left_full_at: Moment? = none,  // When that car did.
 }
+  claim if @left_full_at is not none { @answered is not none and @waiting is none }
+  claim if @answered is some(wait) {
+    wait.call.floor == @floor and wait.call.direction == @direction
+  }
   claim if @waiting is some(call) { call.floor == @floor and call.direction == @direction }
 
 pub Call is Bytes
@@ -41,18 +51,48 @@ fn Landing.is_served_by(self, opening: Opening) -> Bool {
   opening.floor == @floor and opening.direction == @direction
 }
 
-pub fn Landing.press(edit self, at: Moment) {
-  // **Extra presses.** A press begins a wait only if nobody is waiting.
-  claim @waiting?.pressed_at == ((old @waiting)?.pressed_at else at)
+fn Landing.has_just_been_left(self, now: Moment) -> Bool {
+  @left_full_at is some(left_at) and now - left_at <= press_again_within
+}
 
-  if edit @waiting is some(call) {
-    call.presses += 1
-  } else {
-    @waiting = Call { floor: @floor, direction: @direction, pressed_at: at }
+// The same call, going on with the presses of whoever its car left behind.
+fn Call.resumed(self, again: Call) -> Call {
+  Call {
+    ..self,
+    lit_at: again.lit_at,
+    presses: @presses + again.presses,
+    times_left_behind: @times_left_behind + 1,
   }
 }
 
 // This and the methods below return the wait that has become final, if one has.
+pub fn Landing.press(edit self, at: Moment) -> Wait? {
+  // **Extra presses.** A press never restarts a wait, even one whose full car has just left.
+  claim if old @waiting is some(call) {
+    @waiting?.pressed_at == call.pressed_at and result is none
+  } else if old @left_full_at is some(left_at) and at - left_at <= 30s {
+    @waiting?.pressed_at == (old @answered)?.call.pressed_at and result is none
+  } else {
+    @waiting?.pressed_at == at
+  }
+
+  if edit @waiting is some(call) {
+    call.presses += 1
+    return none
+  }
+
+  call = Call { floor: @floor, direction: @direction, pressed_at: at, lit_at: at }
+  was_left_behind = @has_just_been_left(at)
+  earlier = if @left_full_at is none { none } else { @take_answered() }
+  if was_left_behind and earlier is some(wait) {
+    @waiting = wait.call.resumed(call)
+    return none
+  }
+
+  @waiting = call
+  earlier
+}
+
 pub fn Landing.open(edit self, opening: Opening) -> Wait? {
   // Every opening that can answer the call does, and no other changes anything.
   claim if opening.floor == @floor and opening.direction == @direction {
@@ -64,28 +104,69 @@ pub fn Landing.open(edit self, opening: Opening) -> Wait? {
     self == old self and result is none
   }
 
-  if not @is_served_by(opening) { return none }
-  earlier = @answered.take()
+  if not @is_served_by(opening) or (@waiting is none and @left_full_at is none) { return none }
+
+  // A full car may open again before it goes, as when someone has to step out.
+  if @is_answered_by(opening.car) and @has_just_been_left(opening.at) {
+    @left_full_at = none
+    return none
+  }
+
+  earlier = @take_answered()
   if @waiting.take() is some(call) { @answered = Wait { call, opening } }
   earlier
 }
 
-// The car that made this opening has closed its doors. Whoever pressed while they were open has
-// walked in.
+// The car that made this opening has closed its doors, with room to spare. Whoever pressed while
+// they were open has walked in.
 pub fn Landing.close(edit self, opening: Opening) -> Wait? {
-  if not @is_served_by(opening) { return none }
-  if @answered is some(wait) and wait.opening != opening { return none }
+  // It has also taken anyone whom a full car beside it left behind.
+  if @is_served_by(opening) and @left_full_at is not none { return @take_answered() }
+  if not @is_boarding(opening) { return none }
 
   latecomer = @waiting.take()
-  var wait = @answered.take() else return Wait { call: try latecomer, opening }
+  var wait = @take_answered() else return Wait { call: try latecomer, opening }
   if latecomer is some(call) { wait.call.presses += call.presses }
   wait
+}
+
+// The car that made this opening has closed its doors, and it's full. Whoever pressed while they
+// were open couldn't get in.
+pub fn Landing.close_full(edit self, opening: Opening, at: Moment) {
+  // A full car's leaving ends no call, and one that goes on keeps its first press.
+  claim (@waiting is none) == (old @waiting is none)
+  claim if @waiting != old @waiting and old @answered is some(wait) {
+    @waiting?.pressed_at == wait.call.pressed_at
+  }
+
+  if not @is_boarding(opening) { return }
+
+  if edit @waiting is some(call) {
+    if @answered.take() is some(wait) {
+      call = wait.call.resumed(call)
+    } else {
+      call.times_left_behind += 1
+    }
+  } else if @answered is not none {
+    @left_full_at = at
+  }
 }
 
 // The car that made this opening is no longer here for it, though no record says that it closed.
 pub fn Landing.lose_car(edit self, opening: Opening) -> Wait? {
   claim @waiting == old @waiting
 
-  if @answered?.opening != opening { return none }
+  if @is_boarding(opening) { @take_answered() } else { none }
+}
+
+// If two cars are open here at once, the people get into the one that answered them.
+fn Landing.is_boarding(self, opening: Opening) -> Bool {
+  @is_served_by(opening) and (@answered is none or @is_answered_by(opening.car))
+}
+
+fn Landing.is_answered_by(self, car: Name) -> Bool { @answered?.opening.car == car }
+
+fn Landing.take_answered(edit self) -> Wait? {
+  @left_full_at = none
   @answered.take()
 }

@@ -1,7 +1,10 @@
 // Follows the cars' doors through the records, and tells each landing what happened there.
 import bytes { Bytes }
 import ./landings { Call, Landing, Opening, Wait }
-import ./records { Direction, Floor, Name, Number, Record }
+import ./records { Direction, Floor, Load, Name, Number, Record }
+
+// Loads are rough, and people stop getting in well before a car reaches its rated capacity.
+fn is_full(load: Load) -> Bool { load >= 80 }
 
 // A car whose doors are open.
 data Stop { opening: Opening, last_number: Number }
@@ -17,25 +20,29 @@ pub fn Tower.new() -> Tower { Tower {} }
 
 // Takes the next record in order of time, and adds the waits that it makes final to `ended`.
 pub fn Tower.apply(edit self, record: Record, edit ended: List<Wait>) {
-  car = record.controller
-  if edit @stops.get(car) is some(stop) {
-    if stop.is_still_open_at(record) {
-      stop.last_number = record.number
-    } else {
-      @end_stop(car, edit ended, (landing, opening) => landing.lose_car(opening))
-    }
+  if @follow_doors(record) is some(wait) { ended.push(wait) }
+
+  outcome = match record.event {
+    :press(floor, direction) => @landing(floor, direction).press(record.at)
+    :open(floor, direction) =>
+      @open(Opening { car: record.controller, floor, direction, at: record.at }, record.number)
+    :close(_, load) => @close(record.controller, load, record.at)
+    :pass(_, _, _) | :beat => none
   }
 
-  match record.event {
-    :press(floor, direction) => @landing(floor, direction).press(record.at)
-    :open(floor, direction) => if not @stops.has(car) {
-      opening = Opening { car, floor, direction, at: record.at }
-      @stops[car] = Stop { opening, last_number: record.number }
-      @tell_landing(opening, edit ended, (landing, _) => landing.open(opening))
-    }
-    :close(_, _) => @end_stop(car, edit ended, (landing, opening) => landing.close(opening))
-    :pass(_, _, _) | :beat => {}
+  if outcome is some(wait) { ended.push(wait) }
+}
+
+// Ends a stop that this record doesn't continue.
+fn Tower.follow_doors(edit self, record: Record) -> Wait? {
+  edit stop = @stops.get(record.controller) else return none
+  if stop.is_still_open_at(record) {
+    stop.last_number = record.number
+    return none
   }
+
+  opening = (try @stops.swap_remove(record.controller)).opening
+  @landing(opening.floor, try opening.direction).lose_car(opening)
 }
 
 // Whether the doors have stayed open until this record of the car's, for the same direction. After
@@ -53,17 +60,18 @@ fn Tower.landing(edit self, floor: Floor, direction: Direction) -> edit Landing 
   @landings.get_or_insert((floor, direction), Landing(floor, direction))
 }
 
-type Telling = fn(edit Landing, Opening) -> Wait?
-
-fn Tower.end_stop(edit self, car: Name, edit ended: List<Wait>, tell: Telling) {
-  stop = @stops.swap_remove(car) else return
-  @tell_landing(stop.opening, edit ended, tell)
+fn Tower.open(edit self, opening: Opening, number: Number) -> Wait? {
+  if @stops.has(opening.car) { return none }  // The doors went back before they had shut.
+  @stops[opening.car] = Stop { opening, last_number: number }
+  @landing(opening.floor, try opening.direction).open(opening)
 }
 
-fn Tower.tell_landing(edit self, opening: Opening, edit ended: List<Wait>, tell: Telling) {
-  direction = opening.direction else return
-  edit landing = @landing(opening.floor, direction)
-  if tell(edit landing, opening) is some(wait) { ended.push(wait) }
+fn Tower.close(edit self, car: Name, load: Load, at: Moment) -> Wait? {
+  opening = (try @stops.swap_remove(car)).opening
+  edit landing = @landing(opening.floor, try opening.direction)
+  if not is_full(load) { return landing.close(opening) }
+  landing.close_full(opening, at)
+  none
 }
 
 // The waits that have been answered, but that a later record could still change.

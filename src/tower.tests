@@ -75,3 +75,92 @@ test "a car whose closing was lost doesn't answer later calls" {
     "64 a OPEN 1 up",
   ]) == ["1 up from 0: a in 10s", "1 up from 60: a in 4s"]
 }
+
+// ## Being left behind
+
+fn after_full_car(rest: [Str]) -> List<Str> {
+  var story: List<Str> = ["0 hall PRESS 9 down", "40 a OPEN 9 down", "50 a CLOSE 9 80"]
+  story.extend(rest)
+  story
+}
+
+test "someone who presses again after a full car has left is still on their first wait" {
+  story = after_full_car(["80 hall PRESS 9 down", "130 b OPEN 9 down"])
+  expect outcome_of(story) == ["9 down from 0: b in 130s"]
+  call = replay(story).0[0].call
+  expect call.presses == 2 and call.times_left_behind == 1
+}
+
+test "a full car ends the wait if nobody presses within 30 seconds" {
+  expect outcome_of(after_full_car([])) == ["9 down from 0: a in 40s"]
+  expect outcome_of(after_full_car(["81 hall PRESS 9 down"]))
+    == ["9 down from 0: a in 40s", "9 down from 81: unanswered"]
+  expect outcome_of(after_full_car(["55 hall PRESS 9 up"]))
+    == ["9 down from 0: a in 40s", "9 up from 55: unanswered"]
+}
+
+test "a car with room leaves nobody behind" {
+  expect outcome_of([
+    "0 hall PRESS 9 down",
+    "40 a OPEN 9 down",
+    "50 a CLOSE 9 79",
+    "51 hall PRESS 9 down",
+  ]) == ["9 down from 0: a in 40s", "9 down from 51: unanswered"]
+}
+
+test "someone can be left behind twice, even if they press before the doors have shut" {
+  story = after_full_car([
+    "55 hall PRESS 9 down",
+    "90 b OPEN 9 down",
+    "95 hall PRESS 9 down",
+    "99 b CLOSE 9 100",
+    "200 a OPEN 9 down",
+  ])
+  expect outcome_of(story) == ["9 down from 0: a in 200s"]
+  call = replay(story).0[0].call
+  expect call.presses == 3 and call.times_left_behind == 2
+}
+
+test "a full car that was already open doesn't answer a call" {
+  story = ["0 a OPEN 1 up", "3 hall PRESS 1 up", "9 a CLOSE 1 90", "33 b OPEN 1 up"]
+  expect outcome_of(story) == ["1 up from 3: b in 30s"]
+  expect replay(story).0[0].call.times_left_behind == 1
+}
+
+test "a full car that opens once more can still leave someone behind" {
+  expect outcome_of(after_full_car(["52 a OPEN 9 down", "70 a CLOSE 9 85", "95 hall PRESS 9 down"]))
+    == ["9 down from 0: unanswered"]
+}
+
+test "a press after a second car has come and gone is a new call" {
+  expect outcome_of(after_full_car(["52 b OPEN 9 down", "60 b CLOSE 9 20", "61 hall PRESS 9 down"]))
+    == ["9 down from 0: a in 40s", "9 down from 61: unanswered"]
+}
+
+test "someone who's left behind waits until they press for the car that's open beside it" {
+  expect outcome_of([
+    "0 b OPEN 1 up",
+    "2 hall PRESS 1 up",
+    "5 a OPEN 1 up",
+    "15 a CLOSE 1 90",
+    "18 hall PRESS 1 up",
+    "25 b CLOSE 1 20",
+  ]) == ["1 up from 2: b in 16s"]
+}
+
+test "with two cars open at once, someone is left behind only if the last of them is full" {
+  load = each(20, 90)
+  outcome = outcome_of([
+    "0 hall PRESS 1 up",
+    "10 a OPEN 1 up",
+    "12 b OPEN 1 up",
+    "20 a CLOSE 1 90",
+    "22 b CLOSE 1 {load}",
+    "25 hall PRESS 1 up",
+  ])
+  if load == 90 {
+    expect outcome == ["1 up from 0: unanswered"]
+  } else {
+    expect outcome == ["1 up from 0: a in 10s", "1 up from 25: unanswered"]
+  }
+}

@@ -1,6 +1,7 @@
 // One button on one floor, and the rules for when its wait begins and ends. Only this module can
 // make or change a Call or a Wait.
 import bytes { Bytes }
+import ./causes { Causes }
 import ./records { Direction, Floor, Name }
 
 // A press this soon after a full car has closed its doors is from someone it left behind.
@@ -15,7 +16,7 @@ pub type Call {
   pub readonly pressed_at: Moment,  // The first press.
   pub readonly lit_at: Moment,      // The same, or the press that followed being left behind.
   pub readonly presses: Int = 1,
-  pub readonly times_left_behind: Int = 0,
+  pub readonly causes: Causes = Causes {},
 }
 
 // A call, and the opening that answered it.
@@ -47,8 +48,15 @@ pub Landing is Bytes
 
 pub fn Landing.new(floor: Floor, direction: Direction) -> Landing { Landing { floor, direction } }
 
-fn Landing.is_served_by(self, opening: Opening) -> Bool {
+pub fn Landing.is_served_by(self, opening: Opening) -> Bool {
   opening.floor == @floor and opening.direction == @direction
+}
+
+// Lets `note` add to the causes of the call that's waiting here, if there is one.
+pub fn Landing.explain(edit self, note: fn(edit Causes)) {
+  claim @waiting?.pressed_at == (old @waiting)?.pressed_at
+
+  if edit @waiting is some(call) { note(edit call.causes) }
 }
 
 fn Landing.has_just_been_left(self, now: Moment) -> Bool {
@@ -61,7 +69,7 @@ fn Call.resumed(self, again: Call) -> Call {
     ..self,
     lit_at: again.lit_at,
     presses: @presses + again.presses,
-    times_left_behind: @times_left_behind + 1,
+    causes: Causes { ..@causes, left_behind: @causes.left_behind + 1 },
   }
 }
 
@@ -145,7 +153,7 @@ pub fn Landing.close_full(edit self, opening: Opening, at: Moment) {
     if @answered.take() is some(wait) {
       call = wait.call.resumed(call)
     } else {
-      call.times_left_behind += 1
+      call.causes.left_behind += 1
     }
   } else if @answered is not none {
     @left_full_at = at

@@ -1,7 +1,10 @@
 // Follows the cars' doors through the records, and tells each landing what happened there.
 import bytes { Bytes }
+import ./causes { Hold }
 import ./landings { Call, Landing, Opening, Wait }
 import ./records { Direction, Floor, Load, Name, Number, Record }
+
+const longest_usual_stop = 20s  // Doors that stay open for longer are being held.
 
 // Loads are rough, and people stop getting in well before a car reaches its rated capacity.
 fn is_full(load: Load) -> Bool { load >= 80 }
@@ -20,6 +23,7 @@ pub fn Tower.new() -> Tower { Tower {} }
 
 // Takes the next record in order of time, and adds the waits that it makes final to `ended`.
 pub fn Tower.apply(edit self, record: Record, edit ended: List<Wait>) {
+  @note_holds(record.at)
   if @follow_doors(record) is some(wait) { ended.push(wait) }
 
   outcome = match record.event {
@@ -27,7 +31,11 @@ pub fn Tower.apply(edit self, record: Record, edit ended: List<Wait>) {
     :open(floor, direction) =>
       @open(Opening { car: record.controller, floor, direction, at: record.at }, record.number)
     :close(_, load) => @close(record.controller, load, record.at)
-    :pass(_, _, _) | :beat => none
+    :pass(floor, direction, load) => {
+      @note_pass(floor, direction, load)
+      none
+    }
+    :beat => none
   }
 
   if outcome is some(wait) { ended.push(wait) }
@@ -63,6 +71,7 @@ fn Tower.landing(edit self, floor: Floor, direction: Direction) -> edit Landing 
 fn Tower.open(edit self, opening: Opening, number: Number) -> Wait? {
   if @stops.has(opening.car) { return none }  // The doors went back before they had shut.
   @stops[opening.car] = Stop { opening, last_number: number }
+  @note_stop(opening)
   @landing(opening.floor, try opening.direction).open(opening)
 }
 
@@ -73,6 +82,50 @@ fn Tower.close(edit self, car: Name, load: Load, at: Moment) -> Wait? {
   landing.close_full(opening, at)
   none
 }
+
+// ## Causes
+
+fn Tower.note_pass(edit self, floor: Floor, direction: Direction, load: Load) {
+  for way in Direction.all {
+    edit landing = @landings.get((floor, way)) else continue
+    landing.explain(causes => {
+      if way != direction {
+        causes.went_other_way += 1
+      } else if is_full(load) {
+        causes.passed_full += 1
+      } else {
+        causes.passed_with_room += 1
+      }
+    })
+  }
+}
+
+fn Tower.note_stop(edit self, opening: Opening) {
+  for _, edit landing in @landings {
+    if landing.floor != opening.floor {
+      landing.explain(causes => causes.stops_elsewhere += 1)
+    } else if opening.direction is some(direction) and direction != landing.direction {
+      landing.explain(causes => causes.went_other_way += 1)
+    }
+  }
+}
+
+// An idle car has nowhere to go, so its open doors hold nobody up.
+fn Tower.note_holds(edit self, now: Moment) {
+  for car, stop in @stops {
+    held_since = stop.opening.at + longest_usual_stop
+    if stop.opening.direction is none or now <= held_since { continue }
+
+    for _, edit landing in @landings {
+      lit_at = landing.waiting?.lit_at else continue
+      if landing.is_served_by(stop.opening) { continue }
+      hold = Hold { car, floor: stop.opening.floor, length: now - max(held_since, lit_at) }
+      landing.explain(causes => causes.note_hold(hold))
+    }
+  }
+}
+
+// ## What isn't final
 
 // The waits that have been answered, but that a later record could still change.
 pub fn Tower.provisional_waits(self) -> List<Wait> {

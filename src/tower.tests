@@ -1,3 +1,4 @@
+import ./causes { Causes }
 import ./stories { morning, records_of }
 
 // Returns the waits, including the provisional ones, and the calls that are still unanswered.
@@ -88,7 +89,7 @@ test "someone who presses again after a full car has left is still on their firs
   story = after_full_car(["80 hall PRESS 9 down", "130 b OPEN 9 down"])
   expect outcome_of(story) == ["9 down from 0: b in 130s"]
   call = replay(story).0[0].call
-  expect call.presses == 2 and call.times_left_behind == 1
+  expect call.presses == 2 and call.causes.left_behind == 1
 }
 
 test "a full car ends the wait if nobody presses within 30 seconds" {
@@ -118,13 +119,13 @@ test "someone can be left behind twice, even if they press before the doors have
   ])
   expect outcome_of(story) == ["9 down from 0: a in 200s"]
   call = replay(story).0[0].call
-  expect call.presses == 3 and call.times_left_behind == 2
+  expect call.presses == 3 and call.causes.left_behind == 2
 }
 
 test "a full car that was already open doesn't answer a call" {
   story = ["0 a OPEN 1 up", "3 hall PRESS 1 up", "9 a CLOSE 1 90", "33 b OPEN 1 up"]
   expect outcome_of(story) == ["1 up from 3: b in 30s"]
-  expect replay(story).0[0].call.times_left_behind == 1
+  expect replay(story).0[0].call.causes.left_behind == 1
 }
 
 test "a full car that opens once more can still leave someone behind" {
@@ -163,4 +164,63 @@ test "with two cars open at once, someone is left behind only if the last of the
   } else {
     expect outcome == ["1 up from 0: a in 10s", "1 up from 25: unanswered"]
   }
+}
+
+// ## Causes
+
+// Returns the causes of a call that waits from second 100 to second 200, to go down from floor 9.
+fn causes_of(before: [Str], during: [Str]) -> Causes {
+  var story = List<Str>()
+  story.extend(before)
+  story.push("100 hall PRESS 9 down")
+  story.extend(during)
+  story.push("200 z OPEN 9 down")
+  replay(story).0[0].call.causes
+}
+
+test "cars that go by are told apart by their direction and their load" {
+  expect causes_of(
+    ["90 a PASS 9 down 90"],
+    [
+      "110 a PASS 9 down 80",
+      "111 a PASS 8 down 80",
+      "120 b PASS 9 down 79",
+      "130 a PASS 9 up 90",
+      "140 b OPEN 9 up",
+      "145 b CLOSE 9 0",
+      "150 a OPEN 15 down",
+      "152 a OPEN 15 down",
+      "160 a CLOSE 15 0",
+    ],
+  ) == Causes { passed_full: 1, passed_with_room: 1, went_other_way: 2, stops_elsewhere: 1 }
+}
+
+test "doors are held once they've been open for 20 seconds" {
+  expect causes_of([], ["110 a OPEN 17 down", "130 a CLOSE 17 10"]).longest_hold is none
+  expect causes_of([], ["110 a OPEN 17 down", "175 a CLOSE 17 10"]).longest_hold
+    == Hold { car: "a", floor: 17, length: 45s }
+}
+
+test "only the part of a hold that overlaps the wait counts, and the longest is kept" {
+  expect causes_of(["0 a OPEN 17 up"], ["130 a CLOSE 17 10"]).longest_hold?.length == 30s
+  expect causes_of(["0 a OPEN 17 up"], ["110 b OPEN 3 up", "130 a CLOSE 17 10"]).longest_hold
+    == Hold { car: "b", floor: 3, length: 70s }
+}
+
+test "doors aren't held if their car is idle, or if they may have closed unseen" {
+  expect causes_of(["0 a OPEN 1 idle"], []).longest_hold is none
+  expect causes_of(["0 a OPEN 1 up", "9 a CLOSE 1 0 LOST", "30 a BEAT"], []).longest_hold is none
+}
+
+test "causes from before being left behind are kept" {
+  causes = replay([
+    "0 hall PRESS 9 down",
+    "10 b PASS 9 down 90",
+    "40 a OPEN 9 down",
+    "50 a CLOSE 9 80",
+    "55 hall PRESS 9 down",
+    "90 b PASS 9 down 90",
+    "130 a OPEN 9 down",
+  ]).0[0].call.causes
+  expect causes == Causes { left_behind: 1, passed_full: 2 }
 }

@@ -7,6 +7,10 @@ import ./records { Direction, Floor, Name }
 // A press this soon after a full car has closed its doors is from someone it left behind.
 pub const press_again_within = 30s
 
+// A press that seems to begin a wait may be an extra one, if the first was lost. This is how far
+// back a lost press is suspected.
+const lead_in = 2m
+
 // A car's doors opened. The direction is the one that it showed, or none if it was idle.
 pub data Opening { car: Name, floor: Floor, direction: Direction?, at: Moment }
 
@@ -17,17 +21,36 @@ pub type Call {
   pub readonly lit_at: Moment,      // The same, or the press that followed being left behind.
   pub readonly presses: Int = 1,
   pub readonly causes: Causes = Causes {},
+  pub readonly watched_from: Moment,  // A record that's missing from here on could have changed it.
 }
+  claim @watched_from <= @pressed_at <= @lit_at
 
 // A call, and the opening that answered it.
-pub type Wait { pub readonly call: Call, pub readonly opening: Opening }
+pub type Wait {
+  pub readonly call: Call,
+  pub readonly opening: Opening,
+  pub readonly watched_until: Moment,  // Until then, it could have gone on after all.
+}
   // **Answers.** A call is answered only by a car that opens at its floor to go its way.
   claim @opening.floor == @call.floor and @opening.direction == @call.direction
+  claim @watched_until >= @opening.at and @watched_until >= @call.lit_at
+
+fn Wait.new(call: Call, opening: Opening) -> Wait {
+  proved require opening.floor == call.floor and opening.direction == call.direction
+
+  Wait { call, opening, watched_until: max(opening.at, call.lit_at) }
+}
+
+fn Wait.watch_until(edit self, at: Moment) { @watched_until = max(@watched_until, at) }
 
 // A wait takes no time if the doors were already open when the button was pressed.
 pub fn Wait.answered_at(self) -> Moment { max(@opening.at, @call.lit_at) }
 
-pub fn Wait.length(self) -> Duration { @answered_at() - @call.pressed_at }
+pub fn Wait.length(self) -> Duration {
+  claim result >= 0s
+
+  @answered_at() - @call.pressed_at
+}
 
 pub type Landing {
   pub readonly floor: Floor,
@@ -35,6 +58,7 @@ pub type Landing {
   pub readonly waiting: Call? = none,
   pub readonly answered: Wait? = none,        // A wait that may yet go on, if its car leaves full.
   pub readonly left_full_at: Moment? = none,  // When that car did.
+  emptied_at: Moment = Moment.epoch(),        // When the last car that left with room had opened.
 }
   claim if @left_full_at is not none { @answered is not none and @waiting is none }
   claim if @answered is some(wait) {
@@ -67,7 +91,7 @@ fn Landing.has_just_been_left(self, now: Moment) -> Bool {
 fn Call.resumed(self, again: Call) -> Call {
   Call {
     ..self,
-    lit_at: again.lit_at,
+    lit_at: max(@lit_at, again.lit_at),
     presses: @presses + again.presses,
     causes: Causes { ..@causes, left_behind: @causes.left_behind + 1 },
   }
@@ -89,9 +113,10 @@ pub fn Landing.press(edit self, at: Moment) -> Wait? {
     return none
   }
 
-  call = Call { floor: @floor, direction: @direction, pressed_at: at, lit_at: at }
+  watched_from = if at - lead_in <= @emptied_at <= at { @emptied_at } else { at - lead_in }
+  call = Call { floor: @floor, direction: @direction, pressed_at: at, lit_at: at, watched_from }
   was_left_behind = @has_just_been_left(at)
-  earlier = if @left_full_at is none { none } else { @take_answered() }
+  earlier = if @left_full_at is none { none } else { @take_answered(at) }
   if was_left_behind and earlier is some(wait) {
     @waiting = wait.call.resumed(call)
     return none
@@ -120,22 +145,29 @@ pub fn Landing.open(edit self, opening: Opening) -> Wait? {
     return none
   }
 
-  earlier = @take_answered()
-  if @waiting.take() is some(call) { @answered = Wait { call, opening } }
+  earlier = @take_answered(opening.at)
+  if @waiting.take() is some(call) { @answered = Wait(call, opening) }
   earlier
 }
 
 // The car that made this opening has closed its doors, with room to spare. Whoever pressed while
 // they were open has walked in.
-pub fn Landing.close(edit self, opening: Opening) -> Wait? {
+pub fn Landing.close(edit self, opening: Opening, at: Moment) -> Wait? {
+  if not @is_served_by(opening) { return none }
+  @emptied_at = opening.at
+
   // It has also taken anyone whom a full car beside it left behind.
-  if @is_served_by(opening) and @left_full_at is not none { return @take_answered() }
+  if @left_full_at is not none { return @take_answered(at) }
   if not @is_boarding(opening) { return none }
 
   latecomer = @waiting.take()
-  var wait = @take_answered() else return Wait { call: try latecomer, opening }
-  if latecomer is some(call) { wait.call.presses += call.presses }
-  wait
+  if edit @answered is some(wait) {
+    wait.call.presses += latecomer?.presses else 0
+  } else {
+    @answered = Wait(try latecomer, opening)
+  }
+
+  @take_answered(at)
 }
 
 // The car that made this opening has closed its doors, and it's full. Whoever pressed while they
@@ -155,16 +187,17 @@ pub fn Landing.close_full(edit self, opening: Opening, at: Moment) {
     } else {
       call.causes.left_behind += 1
     }
-  } else if @answered is not none {
+  } else if edit @answered is some(wait) {
+    wait.watch_until(at + press_again_within)
     @left_full_at = at
   }
 }
 
 // The car that made this opening is no longer here for it, though no record says that it closed.
-pub fn Landing.lose_car(edit self, opening: Opening) -> Wait? {
+pub fn Landing.lose_car(edit self, opening: Opening, at: Moment) -> Wait? {
   claim @waiting == old @waiting
 
-  if @is_boarding(opening) { @take_answered() } else { none }
+  if @is_boarding(opening) { @take_answered(at) } else { none }
 }
 
 // If two cars are open here at once, the people get into the one that answered them.
@@ -174,7 +207,9 @@ fn Landing.is_boarding(self, opening: Opening) -> Bool {
 
 fn Landing.is_answered_by(self, car: Name) -> Bool { @answered?.opening.car == car }
 
-fn Landing.take_answered(edit self) -> Wait? {
+fn Landing.take_answered(edit self, now: Moment) -> Wait? {
+  // Once its car has left full, only the time for pressing again matters.
+  if @left_full_at is none and edit @answered is some(wait) { wait.watch_until(now) }
   @left_full_at = none
   @answered.take()
 }

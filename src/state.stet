@@ -1,8 +1,11 @@
 // The stored data.
 import server/saved_state
 import server/store
+import ./findings { Finding, JudgedWait }
+import ./landings { Wait }
 import ./records { Event, Name, Number, Record }
 import ./runs { Mark, Run }
+import ./tower { Tower }
 
 const max_clock_lead = 1m  // How far a controller's clock may be ahead of the server's.
 
@@ -21,6 +24,8 @@ pub State is saved_state.Stored {
 }
 
 pub const database = saved_state.Database<State>.new()
+
+// ## Records
 
 // What became of a record. The controller is told the case's name.
 pub type Receipt =
@@ -62,13 +67,6 @@ fn State.add_to_runs(edit self, controller: Name, mark: Mark) -> Bool {
   true
 }
 
-// Whether every record of every controller is here, from `from` to `until`.
-pub fn State.has_all_records(self, controllers: [Name], from: Moment, until: Moment) -> Bool {
-  controllers.all(controller => {
-    @run_begun_by(controller, Mark { at: from, number: 1 }) is some(run) and run.covers(from, until)
-  })
-}
-
 // Returns the last of a controller's runs to begin at or before `mark`.
 fn State.run_begun_by(self, controller: Name, mark: Mark) -> Run? {
   var earlier = @runs.all().under(controller).through((controller, mark)).reversed()
@@ -78,4 +76,37 @@ fn State.run_begun_by(self, controller: Name, mark: Mark) -> Run? {
 fn State.run_begun_after(self, controller: Name, mark: Mark) -> Run? {
   var later = @runs.all().under(controller).after((controller, mark))
   later.next()?.value()
+}
+
+// ## Waits
+
+// Calls `visit` for each call that was first pressed at or after `from`, and before `until`.
+pub fn State.each_finding(
+  self,
+  controllers: [Name],
+  from: Moment,
+  until: Moment,
+  visit: fn(Finding),
+) {
+  var tower = Tower(), waits = List<Wait>()
+  for row in @recent.all() {
+    (at, controller, number) = row.key()
+    tower.apply(Record { controller, number, at, event: row.value() }, edit waits)
+  }
+
+  for wait in waits + tower.provisional_waits() {
+    if from <= wait.call.pressed_at < until { visit(:answered(@judge(wait, controllers))) }
+  }
+
+  for call in tower.unanswered_calls() {
+    if from <= call.pressed_at < until { visit(:unanswered(call)) }
+  }
+}
+
+fn State.judge(self, wait: Wait, controllers: [Name]) -> JudgedWait {
+  findings.judge(wait, @runs_at(controllers, wait.call.watched_from))
+}
+
+fn State.runs_at(self, controllers: [Name], at: Moment) -> List<Run?> {
+  controllers.map(controller => @run_begun_by(controller, Mark { at, number: 1 }))
 }

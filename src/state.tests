@@ -1,9 +1,15 @@
+import ./stories { morning, records_of }
+
 const both: List<Name> = ["hall", "a"]
 
 fn at(seconds: Int) -> Moment { Moment.from_seconds(seconds) }
 
 fn State.beat(edit self, controller: Name, number: Number, seconds: Int) -> Receipt {
   @add(Record { controller, number, at: at(seconds), event: :beat }, both, at(1_000))
+}
+
+fn State.has_all_records(self, controllers: [Name], from: Moment, until: Moment) -> Bool {
+  @runs_at(controllers, from).all(found => found is some(run) and run.covers(from, until))
 }
 
 fn State.has_hall(self, from: Int, until: Int) -> Bool {
@@ -70,4 +76,83 @@ test "in any order of arrival, a time is covered just if the records around it a
       expect state.has_hall(10 * first + 4, 10 * last + 6) == are_all_here
     }
   }
+}
+
+// ## Missing records
+
+fn State.outcomes(self, controllers: [Name] = both) -> List<Text> {
+  var found = List<Text>()
+  @each_finding(controllers, morning - 24h, morning + 365 * 24h, finding => {
+    found.push(match finding {
+      :answered(judged) => if judged.is_complete { "{judged.wait.length()}" } else { "incomplete" }
+      :unanswered(_) => "unanswered"
+    })
+  })
+
+  found
+}
+
+// Both controllers are heard from long before the story, and long after it.
+fn state_after(story: [Str]) -> State {
+  var whole: List<Str> = ["-900 hall BEAT", "-900 a BEAT"], state = State {}
+  whole.extend(story)
+  whole.extend(["900 hall BEAT", "900 a BEAT"])
+  for record in records_of(whole) { expect state.add(record, both, morning + 1h) == :saved }
+  state
+}
+
+// A wait from second 0 to second 40, whose car leaves at 50. The hall's controller loses a record
+// in the second after `gap_at`.
+fn outcomes_with_gap(gap_at: Int, load: Int = 10) -> List<Text> {
+  lines: List<(Int, Text)> = [
+    (0, "hall PRESS 9 down"),
+    (40, "a OPEN 9 down"),
+    (50, "a CLOSE 9 {load}"),
+    (gap_at, "hall BEAT"),
+    (gap_at, "hall BEAT LOST"),
+    (gap_at + 1, "hall BEAT"),
+  ]
+  story = lines.sorted_by(line => line.0).map(((seconds, line)) => "{seconds} {line}")
+  state_after(story.map(line => line[..])).outcomes()
+}
+
+test "a wait is incomplete if a record is missing during it, or before its car has left" {
+  expect outcomes_with_gap(each(0, 20, 40, 50)) == ["incomplete"]
+  expect outcomes_with_gap(51) == ["40s"]
+}
+
+test "a wait is incomplete if its first press may have been lost" {
+  expect outcomes_with_gap(each(-121, -2)) == ["incomplete"]
+  expect outcomes_with_gap(-122) == ["40s"]
+}
+
+test "a wait is incomplete if a press after being left behind may have been lost" {
+  expect outcomes_with_gap(80, load: 90) == ["incomplete"]
+  expect outcomes_with_gap(81, load: 90) == ["40s"]
+}
+
+test "a gap doesn't matter to the next wait, once a car has left that floor with room" {
+  expect state_after([
+    "-50 hall BEAT LOST",
+    "-40 hall BEAT",
+    "-30 a OPEN 9 down",
+    "-20 a CLOSE 9 10",
+    "0 hall PRESS 9 down",
+    "40 a OPEN 9 down",
+  ]).outcomes() == ["40s"]
+}
+
+test "a lost opening doesn't turn into a long wait" {
+  expect state_after([
+    "0 hall PRESS 9 down",
+    "40 a OPEN 9 down LOST",
+    "50 a CLOSE 9 10",
+    "600 a OPEN 9 down",
+  ]).outcomes() == ["incomplete"]
+}
+
+test "every wait is incomplete while one controller has never been heard from" {
+  state = state_after(["0 hall PRESS 9 down", "40 a OPEN 9 down", "45 hall PRESS 3 up"])
+  expect state.outcomes() == ["40s", "unanswered"]
+  expect state.outcomes(both + ["b"]) == ["incomplete", "unanswered"]
 }

@@ -50,7 +50,7 @@ fn Tower.follow_doors(edit self, record: Record) -> Wait? {
   }
 
   opening = (try @stops.swap_remove(record.controller)).opening
-  @landing(opening.floor, try opening.direction).lose_car(opening)
+  @landing(opening.floor, try opening.direction).lose_car(opening, record.at)
 }
 
 // Whether the doors have stayed open until this record of the car's, for the same direction. After
@@ -78,7 +78,7 @@ fn Tower.open(edit self, opening: Opening, number: Number) -> Wait? {
 fn Tower.close(edit self, car: Name, load: Load, at: Moment) -> Wait? {
   opening = (try @stops.swap_remove(car)).opening
   edit landing = @landing(opening.floor, try opening.direction)
-  if not is_full(load) { return landing.close(opening) }
+  if not is_full(load) { return landing.close(opening, at) }
   landing.close_full(opening, at)
   none
 }

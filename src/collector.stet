@@ -66,6 +66,7 @@ fn save(lines: [u8], controllers: [Name]) -> List<Receipt> {
       )
     }
 
+    state.settle(controllers)
     receipts
   })
 }

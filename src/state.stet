@@ -1,4 +1,5 @@
-// The stored data.
+// The stored data. A record is kept for a few days, so that those which were delayed can take their
+// places around it. Then it's settled: the saved tower takes it, and only the waits are kept.
 import server/saved_state
 import server/store
 import ./findings { Finding, JudgedWait }
@@ -9,18 +10,36 @@ import ./tower { Tower }
 
 const max_clock_lead = 1m  // How far a controller's clock may be ahead of the server's.
 
+const unsettled_for = 72h
+const max_recent_records = 1_000_000
+const max_settled_at_once = 10_000  // More than a datagram holds, so that settling keeps up.
+
+type RecordKey = (Moment, Name, Number)
+
+// The tower as it stood after the last settled record.
+data Settled { tower: Tower, through: Moment }
+
 pub type State {
   // The records, in the order that they happened, which needn't be the order that they came in.
-  recent: store.Table<(Moment, Name, Number), Event> = store.Table(),
+  recent: store.Table<RecordKey, Event> = store.Table(),
 
   // Which records have arrived. Each run is under its controller and its first record.
   runs: store.Table<(Name, Mark), Run, store.OnDisk> = store.Table(),
+
+  // This has one row at most. As a plain field, it would be copied for every datagram.
+  settled: store.Table<Int, Settled> = store.Table(max_rows: 1),
+
+  // The settled waits, by first press, and then by the order in which they were settled.
+  waits: store.Table<(Moment, Int), JudgedWait, store.OnDisk> = store.Table(),
 }
 
 pub State is store.Tables
 
 pub State is saved_state.Stored {
-  fn rules(_before: State, _after: State, edit _tx: saved_state.Tx) {}
+  fn rules(before: State, after: State, edit tx: saved_state.Tx) {
+    waits_are_fixed = after.waits.all_old_rows(before.waits, _ => false)
+    tx.guard_rule("a settled wait is never changed or removed", waits_are_fixed)
+  }
 }
 
 pub const database = saved_state.Database<State>.new()
@@ -34,6 +53,7 @@ pub type Receipt =
   | malformed
   | unknown   // Its controller isn't one of the tower's.
   | future    // Its time is ahead of the server's clock.
+  | late      // The waits around its time have been settled.
   | conflict  // Its controller's records around that time are all here, and it isn't one of them.
 
 pub fn State.add(edit self, record: Record, controllers: [Name], now: Moment) -> Receipt {
@@ -42,6 +62,7 @@ pub fn State.add(edit self, record: Record, controllers: [Name], now: Moment) ->
 
   key = (record.at, record.controller, record.number)
   if @recent.get(key) == record.event { return :duplicate }
+  if @settled.read(0, settled => record.at <= settled.through) == true { return :late }
   if not @add_to_runs(record.controller, Mark { at: record.at, number: record.number }) {
     return :conflict
   }
@@ -80,6 +101,37 @@ fn State.run_begun_after(self, controller: Name, mark: Mark) -> Run? {
 
 // ## Waits
 
+fn record_of(key: RecordKey, event: Event) -> Record {
+  Record { at: key.0, controller: key.1, number: key.2, event }
+}
+
+fn State.settled_tower(self) -> Tower { @settled.get(0)?.tower else Tower() }
+
+// Settles the records that are old enough, an hour's worth at a time. Their age is measured from
+// the newest record and not by the clock, so that a backlog is still taken after the server was
+// down.
+pub fn State.settle(edit self, controllers: [Name], max_recent: Int = max_recent_records) {
+  var newest_first = @recent.all().reversed()
+  newest = newest_first.next()?.key() else return
+  old_enough = @recent.all().before(newest.0.round_down(1h) - unsettled_for)
+  due = if @recent.size() > max_recent { @recent.all() } else { old_enough }
+  @settle_records(due.limit(max_settled_at_once).to_list(), controllers)
+}
+
+fn State.settle_records(edit self, oldest: [(RecordKey, Event)], controllers: [Name]) {
+  (last_key, _) = oldest.last() else return
+  var tower = @settled_tower(), ended = List<Wait>()
+  for (key, event) in oldest {
+    tower.apply(record_of(key, event), edit ended)
+    @recent.remove(key)
+  }
+
+  @settled.put(0, Settled { tower, through: last_key.0 })
+  for wait in ended {
+    @waits.insert((wait.call.pressed_at, @waits.size()), @judge(wait, controllers))
+  }
+}
+
 // Calls `visit` for each call that was first pressed at or after `from`, and before `until`.
 pub fn State.each_finding(
   self,
@@ -88,11 +140,10 @@ pub fn State.each_finding(
   until: Moment,
   visit: fn(Finding),
 ) {
-  var tower = Tower(), waits = List<Wait>()
-  for row in @recent.all() {
-    (at, controller, number) = row.key()
-    tower.apply(Record { controller, number, at, event: row.value() }, edit waits)
-  }
+  for row in @waits.all().from(from).before(until) { visit(:answered(row.value())) }
+
+  var tower = @settled_tower(), waits = List<Wait>()
+  for row in @recent.all() { tower.apply(record_of(row.key(), row.value()), edit waits) }
 
   for wait in waits + tower.provisional_waits() {
     if from <= wait.call.pressed_at < until { visit(:answered(@judge(wait, controllers))) }

@@ -156,3 +156,71 @@ test "every wait is incomplete while one controller has never been heard from" {
   expect state.outcomes() == ["40s", "unanswered"]
   expect state.outcomes(both + ["b"]) == ["incomplete", "unanswered"]
 }
+
+// ## Settling
+
+const days_later = 4 * 86_400
+
+fn settled_after(story: [Str]) -> State {
+  var state = State {}
+  for record in records_of(story) {
+    expect state.add(record, both, morning + 100 * 24h) == :saved
+    state.settle(both)
+  }
+
+  state
+}
+
+test "old records are dropped, and their waits stay" {
+  state = settled_after([
+    "-900 hall BEAT",
+    "-900 a BEAT",
+    "0 hall PRESS 9 down",
+    "40 a OPEN 9 down",
+    "50 a CLOSE 9 10",
+    "60 hall BEAT",
+    "60 a BEAT",
+    "70 hall PRESS 3 down",
+    "75 hall BEAT LOST",
+    "80 a OPEN 3 down",
+    "90 a CLOSE 3 10",
+    "{days_later} hall BEAT",
+  ])
+  expect state.recent.size() == 1 and state.waits.size() == 2
+  expect state.outcomes() == ["40s", "incomplete"]
+}
+
+test "a press doesn't restart a wait whose first press has been settled" {
+  state = settled_after([
+    "-900 hall BEAT",
+    "-900 a BEAT",
+    "0 hall PRESS 9 down",
+    "{days_later} hall PRESS 9 down",
+    "{days_later + 5} a OPEN 9 down",
+    "{days_later + 9} hall BEAT",
+    "{days_later + 9} a BEAT",
+  ])
+  expect state.recent.size() == 4
+  expect state.outcomes() == ["{days_later + 5}s"]
+}
+
+test "a record is taken for three days, and is late once a later one has been settled" {
+  var state = State {}
+  for (seconds, receipt) in [(0, Receipt.saved), (72 * 3_600, :saved), (-1, :saved)] {
+    record = Record { controller: "a", number: 5, at: morning + seconds * 1s, event: :beat }
+    expect state.add(record, both, morning + 100h) == receipt
+    state.settle(both)
+  }
+
+  late = Record { controller: "hall", number: 1, at: morning - 1s, event: :press(9, :up) }
+  expect state.add(late, both, morning + 100h) == :late
+  expect state.add(Record { ..late, at: morning }, both, morning + 100h) == :saved
+}
+
+test "records are settled early if there are too many" {
+  var state = state_after(["0 hall PRESS 9 down", "40 a OPEN 9 down", "50 a CLOSE 9 10"])
+  state.settle(both, max_recent: 7)
+  expect state.recent.size() == 7
+  state.settle(both, max_recent: 6)
+  expect state.recent.size() == 0 and state.outcomes() == ["40s"]
+}

@@ -35,6 +35,8 @@ pub type State {
 
 pub State is store.Tables
 
+pub fn State.new() -> State { State {} }
+
 pub State is saved_state.Stored {
   fn rules(before: State, after: State, edit tx: saved_state.Tx) {
     waits_are_fixed = after.waits.all_old_rows(before.waits, _ => false)

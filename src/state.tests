@@ -1,6 +1,4 @@
-import ./stories { morning, records_of }
-
-const both: List<Name> = ["hall", "a"]
+import ./stories { both, morning, records_of, state_after }
 
 fn at(seconds: Int) -> Moment { Moment.from_seconds(seconds) }
 
@@ -90,15 +88,6 @@ fn State.outcomes(self, controllers: [Name] = both) -> List<Text> {
   })
 
   found
-}
-
-// Both controllers are heard from long before the story, and long after it.
-fn state_after(story: [Str]) -> State {
-  var whole: List<Str> = ["-900 hall BEAT", "-900 a BEAT"], state = State {}
-  whole.extend(story)
-  whole.extend(["900 hall BEAT", "900 a BEAT"])
-  for record in records_of(whole) { expect state.add(record, both, morning + 1h) == :saved }
-  state
 }
 
 // A wait from second 0 to second 40, whose car leaves at 50. The hall's controller loses a record

@@ -1,5 +1,6 @@
 // Helpers that let a test tell a story in a few lines.
-import ./records { Name, Number, Record }
+import ./records { Name, Record }
+import ./state { State }
 
 // Monday 6 January 2020, 07:00 in Korea.
 pub const morning = Moment.from_seconds(1_578_261_600)
@@ -19,4 +20,15 @@ pub fn records_of(story: [Str]) -> List<Record> {
   }
 
   found
+}
+
+pub const both: List<Name> = ["hall", "a"]
+
+// Both controllers are heard from long before the story, and long after it.
+pub fn state_after(story: [Str]) -> State {
+  var whole: List<Str> = ["-90000 hall BEAT", "-90000 a BEAT"], state = State.new()
+  whole.extend(story)
+  whole.extend(["90000 hall BEAT", "90000 a BEAT"])
+  for record in records_of(whole) { expect state.add(record, both, morning + 48h) == :saved }
+  state
 }

@@ -1,0 +1,76 @@
+// Adds up the findings for one row or cell of a report. Every figure in a report comes from here.
+import ./findings { Finding }
+
+pub type Tally {
+  pub readonly lengths: List<Duration> = [],  // Of the complete waits.
+  pub readonly incomplete: Int = 0,
+  pub readonly unanswered: Int = 0,
+
+  // How many of the complete waits had each cause.
+  pub readonly left_behind: Int = 0,
+  pub readonly passed_full: Int = 0,
+  pub readonly passed_with_room: Int = 0,
+  pub readonly held: Int = 0,
+}
+
+pub fn Tally.new() -> Tally { Tally {} }
+
+pub fn Tally.add(edit self, finding: Finding) {
+  // **Averages.** Only a complete wait changes anything but its own count.
+  claim match finding {
+    :answered(judged) if judged.is_complete => @lengths == old @lengths + [judged.wait.length()]
+      and @incomplete == old @incomplete
+      and @unanswered == old @unanswered
+    :answered(_) =>
+      self == Tally { ..old self, incomplete: @incomplete } and @incomplete == old @incomplete + 1
+    :unanswered(_) =>
+      self == Tally { ..old self, unanswered: @unanswered } and @unanswered == old @unanswered + 1
+  }
+
+  match finding {
+    :answered(judged) if judged.is_complete => {
+      causes = judged.wait.call.causes
+      @lengths.push(judged.wait.length())
+      if causes.left_behind > 0 { @left_behind += 1 }
+      if causes.passed_full > 0 { @passed_full += 1 }
+      if causes.passed_with_room > 0 { @passed_with_room += 1 }
+      if causes.longest_hold is not none { @held += 1 }
+    }
+    :answered(_) => @incomplete += 1
+    :unanswered(_) => @unanswered += 1
+  }
+}
+
+pub fn Tally.add_all(edit self, other: Tally) {
+  claim @lengths == old @lengths + other.lengths
+  claim @incomplete == old @incomplete + other.incomplete
+  claim @unanswered == old @unanswered + other.unanswered
+
+  @lengths.extend(other.lengths)
+  @incomplete += other.incomplete
+  @unanswered += other.unanswered
+  @left_behind += other.left_behind
+  @passed_full += other.passed_full
+  @passed_with_room += other.passed_with_room
+  @held += other.held
+}
+
+pub data Summary { mean: Duration, median: Duration, ninetieth: Duration, longest: Duration }
+
+// Returns none if there's no complete wait.
+pub fn Tally.summary(self) -> Summary? {
+  sorted = @lengths.sorted()
+  longest = try sorted.last()
+  total_ms = sorted.sum(length => length.ms())
+  Summary {
+    mean: Duration.from_ms(total_ms / sorted.size),
+    median: percentile(sorted, 50),
+    ninetieth: percentile(sorted, 90),
+    longest,
+  }
+}
+
+// The shortest of the waits that at least this share of them don't exceed.
+fn percentile(sorted: [Duration], percent: Int) -> Duration {
+  sorted[(sorted.size * percent).ceil_div(100) - 1]
+}

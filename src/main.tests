@@ -1,31 +1,23 @@
 // These tests run the real main on a simulated network, disk and clock.
 import codec
 import sha256
+import tasks
 import server/scenarios {
-  checkpoint, power_loss, send_sigterm, set_disk_fault, start, udp_connect_to, wait, write_bytes,
+  checkpoint, close, power_loss, send_sigterm, set_disk_fault, start, udp_connect_to, wait,
+  write_bytes,
 }
 
 with scenarios
 
-const collector_port: net.Port = 8090
+const collector_port: net.Port = 8091
+const token = "the-chair-of-the-committee"
 const secret = "the controllers' shared secret"
 
 fn with_server(scenario: fn()) {
-  scenarios.run(
-    main,
-    settings: [
-      "--collect",
-      "127.0.0.1:8090",
-      "--data",
-      "data",
-      "--controller",
-      "hall",
-      "--controller",
-      "a",
-      "CONTROLLER_KEY={secret}",
-    ],
-    scenario,
-  )
+  var settings: List<Text> = ["CONTROLLER_KEY={secret}", "COMMITTEE_TOKENS=chair:{token}"]
+  settings += ["--collect", "127.0.0.1:{collector_port}", "--listen", "127.0.0.1:8090"]
+  settings += ["--data", "data", "--controller", "hall", "--controller", "a"]
+  scenarios.run(main, settings: settings, scenario)
 }
 
 fn signature_of(body: Str, key: Str) -> Text { codec.hex(sha256.hmac(key, body).to_send()) }
@@ -36,7 +28,7 @@ fn exchange(socket: Str, datagram: Str) -> Text {
 }
 
 // Sends these lines in one datagram, and returns their receipts, which are empty if no reply came.
-fn send(socket: Str, lines: [Str]) -> Text {
+fn send(socket: Str, lines: [Text]) -> Text {
   body = lines.join("\n")
   signature = signature_of(body, secret)
   reply = exchange(socket, "{signature}\n{body}")
@@ -44,6 +36,35 @@ fn send(socket: Str, lines: [Str]) -> Text {
   expect reply.lines()[0] == signature
   reply.lines()[1..].join(" ")
 }
+
+// Sends a line on the named connection, which stays open, and returns the reply.
+fn ask(connection: Str, line: Str) -> Text {
+  write_bytes(connection, "{line}\n", 5s).bytes().utf8_lossy()
+}
+
+fn sign_in(connection: Str) { expect ask(connection, "LOGIN {token}") == "OK\n" }
+
+// Returns the start of the row for all floors: the number of waits, and their mean.
+fn overall(connection: Str) -> Text {
+  report = ask(connection, "FLOORS")
+  row = report.lines().first_where(line => line.trim().starts_with("all ")) else return report
+  row.words().list()[1..3].join(" ")
+}
+
+// One wait of 40 seconds, with the records around it that show that it's complete.
+const hall_lines: List<Text> = [
+  "hall 1 2020-01-06T06:00:00+09:00 BEAT",
+  "hall 2 2020-01-06T07:00:00+09:00 PRESS 12 down",
+  "hall 3 2020-01-06T07:00:20+09:00 PRESS 12 down",
+  "hall 4 2020-01-06T08:00:00+09:00 BEAT",
+]
+
+const car_lines: List<Text> = [
+  "a 1 2020-01-06T06:00:00+09:00 BEAT",
+  "a 2 2020-01-06T07:00:40+09:00 OPEN 12 down",
+  "a 3 2020-01-06T07:00:50+09:00 CLOSE 12 10",
+  "a 4 2020-01-06T08:00:00+09:00 BEAT",
+]
 
 const press = "hall 1 2020-01-06T07:00:00+09:00 PRESS 12 down"
 
@@ -92,11 +113,88 @@ test "a record that can't be saved isn't acknowledged" {
   })
 }
 
-test "the server stops cleanly" {
+test "a wait is incomplete until its delayed records arrive" {
   with_server(() => {
-    expect send("hall", [press]) == "saved"
+    sign_in("chair")
+    expect ask("chair", "floors") == "No calls.\nOK\n"
+    expect send("car", car_lines) == "saved saved saved saved"
+    expect send("hall", hall_lines[2..]) == "saved saved"
+    expect send("hall", hall_lines[..1]) == "saved"
+    expect overall("chair") == "0 -"
+    expect send("hall", hall_lines[1..2]) == "saved"
+    expect overall("chair") == "1 0:40"
+  })
+}
+
+test "records that arrive at once, twice over, make one wait" {
+  with_server(() => {
+    lines = hall_lines + car_lines
+    receipts =
+      simulate(only: [], () => tasks.map_index(16, i => send("socket-{i}", [lines[i % 8]])))
+    for i in 0..8 {
+      expect [receipts[i], receipts[i + 8]].sorted() == ["duplicate", "saved"]
+    }
+
+    sign_in("chair")
+    expect overall("chair") == "1 0:40"
+  })
+}
+
+// This runs many times, each with a different crash or disk fault inside `simulate`.
+test "whatever fails while a wait is being settled, it's counted once" {
+  with_server(() => {
+    expect send("hall", hall_lines + car_lines).words().all(receipt => receipt == "saved")
+    next_week = "hall 5 2020-01-13T08:00:00+09:00 BEAT"
+    receipt = simulate(() => send("hall", [next_week]))
+    wait(5s)
+
+    again = send("hall again", [next_week])
+    expect again == "duplicate" or (again == "saved" and receipt == "")
+    expect send("hall again", hall_lines[1..2]) == "late"
+
+    power_loss()
+    start([])
+    sign_in("chair")
+    expect overall("chair") == "1 0:40"
+  })
+}
+
+test "nobody reads a report without a token" {
+  with_server(() => {
+    for (first_line, refusal) in [
+      ("FLOORS", "begin with LOGIN and your token"),
+      ("LOGIN", "wrong token"),
+      ("LOGIN {secret}", "wrong token"),
+    ] {
+      reply = write_bytes("stranger", "{first_line}\nFLOORS\n", 5s)
+      expect reply.bytes() == "ERR {refusal}\n" and reply.is_closed()
+      close("stranger")
+    }
+  })
+}
+
+test "a mistyped command leaves the connection open, and QUIT or an endless line closes it" {
+  with_server(() => {
+    sign_in("chair")
+    expect ask("chair", "FLORS").starts_with("ERR unknown command")
+    (line, farewell) = each(("QUIT", "OK\n"), ("x".repeat(2_000)[..], "ERR line too long\n"))
+    reply = write_bytes("chair", "{line}\n", 5s)
+    expect reply.bytes() == farewell and reply.is_closed()
+  })
+}
+
+test "the server stops cleanly, even while it's saving" {
+  with_server(() => {
+    sign_in("chair")
+    set_disk_fault(:slow(500ms))
     since = checkpoint()
-    send_sigterm()
+    _ = tasks.all(
+      () => send("hall", [press]),
+      () => {
+        wait(100ms)
+        send_sigterm()
+      },
+    )
     expect since.exit_codes() == [0]
   })
 }

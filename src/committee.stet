@@ -4,6 +4,7 @@ import server/auth_throttle
 import server/config
 import server/listener
 import server/store
+import ./queries
 import ./records { Name }
 import ./reports
 import ./state { database }
@@ -40,9 +41,9 @@ pub fn handle_connection(
 
   loop {
     connection.mark_idle()
-    (name, _) = cut_command(connection.read_line(max_line_size))
+    (name, rest) = cut_command(connection.read_line(max_line_size))
     if name == "QUIT" { return connection.send("OK\n") }
-    connection.send(respond(name, controllers))
+    connection.send(respond(name, rest, controllers))
   }
 }
 
@@ -53,11 +54,11 @@ fn cut_command(line: [u8]) -> (Text, Text) {
   (name.upper_ascii(), (rest else "").trim())
 }
 
-fn respond(name: Str, controllers: [Name]) -> Text {
-  if name != "FLOORS" { return "ERR unknown command\n" }
+fn respond(name: Str, rest: Str, controllers: [Name]) -> Text {
+  query = queries.parse(name, rest) catch e { return "ERR {e.advice}\n" }
   report = store.read_state(
     database.state(),
-    state => reports.by_floor(state, controllers),
+    state => reports.run(state, controllers, query),
   ) catch e {
     Log.line("can't read the waits: {e}")
     return "ERR the waits can't be read now\n"

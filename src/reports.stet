@@ -1,6 +1,10 @@
 // The tables that the committee reads.
 import time
 import unicode { Align }
+import ./findings { Finding }
+import ./korea
+import ./landings { Call }
+import ./queries { Filter, Query }
 import ./records { Floor, Name, floor_name }
 import ./state { State }
 import ./tallies { Tally }
@@ -24,19 +28,66 @@ const columns: List<(Text, Text)> = [
 
 data Row { label: Text, tally: Tally }
 
-// The floors from the top down, as in the tower, and then its thirds side by side.
-pub fn by_floor(state: State, controllers: [Name]) -> Text {
-  var floors = Map<Floor, Tally>()
-  state.each_finding(controllers, Moment.epoch(), Moment.from_ms(time.max_millis), finding => {
-    floors.get_or_insert(finding.call().floor, Tally()).add(finding)
-  })
+const no_calls = "No calls.\n"
 
-  if floors.is_empty() { return "No calls.\n" }
+pub fn run(state: State, controllers: [Name], query: Query) -> Text {
+  calls = Calls { state, controllers, filter: query.filter }
+  match query.report {
+    :floors => by_floor(calls.tally_by(call => call.floor))
+    :hours => by_hour(calls.tally_by(call => korea.hour_of(call.pressed_at)))
+    :grid => grid(calls.tally_by(call => (call.floor, korea.hour_of(call.pressed_at))))
+  }
+}
+
+// The calls that a report is about.
+type Calls { state: read State, controllers: [Name], filter: Filter }
+
+fn Calls.each(self, visit: fn(Finding)) {
+  @state.each_finding(@controllers, @filter.from, @filter.until, finding => {
+    if @filter.admits(finding.call()) { visit(finding) }
+  })
+}
+
+fn Calls.tally_by<K: Key + Copy + Owned>(self, key_of: fn(Call) -> K) -> Map<K, Tally> {
+  var groups = Map<K, Tally>()
+  @each(finding => groups.get_or_insert(key_of(finding.call()), Tally()).add(finding))
+  groups
+}
+
+// The floors from the top down, as in the tower, and then its thirds side by side.
+fn by_floor(floors: Map<Floor, Tally>) -> Text {
+  if floors.is_empty() { return no_calls }
   top_down = floors.entry_list().sorted_by(entry => -entry.key)
-  var rows = top_down.map(entry => Row { label: floor_name(entry.key), tally: entry.value })
-  var totals = thirds(floors)
-  totals.push(total("all", floors, _ => true))
-  tally_table("floor", rows, totals)
+  rows = top_down.map(entry => Row { label: floor_name(entry.key), tally: entry.value })
+  tally_table("floor", rows, thirds(floors) + [total("all", floors, _ => true)])
+}
+
+fn by_hour(hours: Map<time.Hour, Tally>) -> Text {
+  if hours.is_empty() { return no_calls }
+  in_order = hours.entry_list().sorted_by(entry => entry.key)
+  rows = in_order.map(entry => Row { label: "{entry.key.zero_pad(2)}h", tally: entry.value })
+  tally_table("hour", rows, [total("all", hours, _ => true)])
+}
+
+// The mean wait for each floor in each hour.
+fn grid(groups: Map<(Floor, time.Hour), Tally>) -> Text {
+  if groups.is_empty() { return no_calls }
+  floors = Set.of(groups.map((key, _) => key.0)).keys().sorted().reversed()
+  hours = Set.of(groups.map((key, _) => key.1)).keys().sorted()
+
+  var lines: List<List<Text>> = [["floor"] + hours.map(hour => "{hour.zero_pad(2)}h")]
+  for floor in floors {
+    lines.push(
+      [floor_name(floor)] + hours.map(hour => grid_cell(groups.get((floor, hour)) else Tally()))
+    )
+  }
+
+  aligned(lines) + "* leaves out waits that overlap missing records, or calls with no answer\n"
+}
+
+fn grid_cell(tally: Tally) -> Text {
+  mean: Text = if tally.summary() is some(summary) { clock_text(summary.mean) } else { "-" }
+  if tally.incomplete + tally.unanswered > 0 { "*{mean}" } else { mean }
 }
 
 // Divides the floors above the lobby that had calls. The middle takes any that are left over.
@@ -53,10 +104,10 @@ fn thirds(floors: Map<Floor, Tally>) -> List<Row> {
   )
 }
 
-fn total(label: Str, floors: Map<Floor, Tally>, includes: fn(Floor) -> Bool) -> Row {
+fn total<K: Key>(label: Str, groups: Map<K, Tally>, includes: fn(K) -> Bool) -> Row {
   var tally = Tally()
-  for floor, part in floors {
-    if includes(floor) { tally.add_all(part) }
+  for key, part in groups {
+    if includes(key) { tally.add_all(part) }
   }
 
   Row { label, tally }
@@ -71,6 +122,11 @@ fn tally_table(heading: Str, rows: [Row], totals: [Row]) -> Text {
   for row in rows { lines.push(cells(row, worst_mean)) }
   lines.push([])
   for row in totals { lines.push(cells(row, worst_mean)) }
+  aligned(lines)
+}
+
+// Each column that has a heading is aligned to the right.
+fn aligned(lines: [List<Text>]) -> Text {
   unicode.format_table(lines, List.filled(lines[0].size, Align.right))
 }
 

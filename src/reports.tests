@@ -1,7 +1,9 @@
 import ./stories { both, state_after }
 
-// One column is enough between words, so that a test doesn't depend on the others' widths.
-fn rows_of(report: Str) -> List<Text> { report.lines().map(line => line.words().list().join(" ")) }
+// Returns the report's lines with one space between words, so that a test doesn't depend on widths.
+fn ask(state: State, name: Str, options: Str = "") -> List<Text> {
+  run(state, both, queries.parse(name, options)).lines().map(line => line.words().list().join(" "))
+}
 
 fn busy_morning() -> State {
   state_after([
@@ -31,7 +33,7 @@ fn busy_morning() -> State {
 }
 
 test "the floors are listed from the top, and then the tower's thirds" {
-  expect rows_of(by_floor(busy_morning(), both)) == [
+  expect ask(busy_morning(), "FLOORS") == [
     "left passed passed held missing no",
     "floor waits mean median 90% longest behind full w/room doors records answer",
     "15 1 0:10 0:10 0:10 0:10 0% 0% 0% 0% 0 0 ██",
@@ -46,7 +48,47 @@ test "the floors are listed from the top, and then the tower's thirds" {
   ]
 }
 
-test "a report with no calls says so" { expect by_floor(state_after([]), both) == "No calls.\n" }
+test "the hours are Korean hours" {
+  expect ask(busy_morning(), "HOURS")[2..] == [
+    "07h 1 3:00 3:00 3:00 3:00 100% 100% 0% 100% 0 0 ████████████████████",
+    "08h 2 0:15 0:10 0:20 0:20 0% 0% 50% 0% 1 1 █",
+    "",
+    "all 3 1:10 0:20 3:00 3:00 33% 33% 33% 33% 1 1 ███████",
+  ]
+}
+
+test "the grid has each floor's mean in each hour, and marks what it leaves out" {
+  expect ask(busy_morning(), "GRID")[..5]
+    == ["floor 07h 08h", "15 - 0:10", "9 3:00 0:20", "3 - *-", "B1 - *-"]
+}
+
+test "options narrow a report" {
+  for (options, floors) in [
+    ("floors=B1-3", "3 B1"),
+    ("floors=9-15", "15 9"),
+    ("going=up", "3 B1"),
+    ("hours=7", "9"),
+    ("hours=22-7", "9"),
+    ("hours=8-6 going=down floors=10-20", "15"),
+    ("from=2020-01-06 to=2020-01-06", "15 9 3 B1"),
+    ("from=0000-01-01 to=9999-12-31", "15 9 3 B1"),
+    ("to=2020-01-05", ""),
+    ("from=2020-01-07", ""),
+  ] {
+    labels = ask(busy_morning(), "GRID", options).map(line => line.cut(' ').0.upper_ascii())
+    expect labels.filter(label => records.parse_floor(label) is not none).join(" ") == floors
+  }
+}
+
+test "a wait that crosses midnight belongs to the day and the hour of its first press" {
+  state = state_after(["61199 hall PRESS 9 down", "61230 a OPEN 9 down"])
+  expect ask(state, "GRID", "to=2020-01-06")[..2] == ["floor 23h", "9 0:31"]
+  expect ask(state, "GRID", "from=2020-01-07") == ["No calls."]
+}
+
+test "a report with no calls says so" {
+  expect ask(state_after([]), each("FLOORS", "HOURS", "GRID")) == ["No calls."]
+}
 
 test "times and shares are rounded to the nearest" {
   expect [0s, 59.5s, 125.4s, 2h].map(clock_text) == ["0:00", "1:00", "2:05", "120:00"]

@@ -4,7 +4,7 @@ import ./korea
 import ./landings { Call }
 import ./records { Direction, Floor, parse_floor }
 
-pub type Report = floors | hours | grid
+pub type Report = floors | hours | grid | longest
 
 // Which calls a report is about. A call belongs to the day and the hour of its first press.
 pub data Filter {
@@ -15,7 +15,9 @@ pub data Filter {
   going: Direction? = none,
 }
 
-pub data Query { report: Report, filter: Filter }
+pub type Top = Int where 1 <= it <= 1_000  // How many of the longest to list.
+
+pub data Query { report: Report, filter: Filter = Filter {}, top: Top = 10 }
 
 pub data BadQuery { advice: Text }
 
@@ -31,15 +33,23 @@ pub fn Filter.admits(self, call: Call) -> Bool {
 
 pub fn parse(name: Str, options: Str) -> Query {
   report = Report.from_name(name.lower_ascii()) else fail BadQuery { advice: "unknown command" }
-  var filter = Filter {}, seen = Set<Text>()
+  var query = Query { report }, seen = Set<Text>()
   for word in options.words() {
     (option, value) = word.cut('=')
-    filter.set(option, value else "")
+    query.set(option, value else "")
     if not seen.add(option) { fail BadQuery { advice: "{option} is given twice" } }
   }
 
-  if filter.from >= filter.until { fail BadQuery { advice: "from is after to" } }
-  Query { report, filter }
+  if query.filter.from >= query.filter.until { fail BadQuery { advice: "from is after to" } }
+  query
+}
+
+fn Query.set(edit self, option: Str, value: Str) {
+  if option == "top" and @report is :longest {
+    @top = parse_top(value) else fail BadQuery { advice: "top is from 1 to 1000" }
+  } else {
+    @filter.set(option, value)
+  }
 }
 
 fn Filter.set(edit self, option: Str, value: Str) {
@@ -55,6 +65,8 @@ fn Filter.set(edit self, option: Str, value: Str) {
     else => fail BadQuery { advice: "unknown option" }
   }
 }
+
+fn parse_top(text: Str) -> Top? { Top.of(try text.parse_digits(10)) }
 
 fn parse_day(text: Str) -> time.Date {
   time.Date.parse(text) else fail BadQuery { advice: "a day looks like 2027-01-04" }

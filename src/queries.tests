@@ -13,6 +13,8 @@ test "a bad command is told what's wrong" {
   for (name, options, advice) in [
     ("FLORS", "", "unknown command"),
     ("HOURS", "car=a", "unknown option"),
+    ("HOURS", "top=3", "unknown option"),
+    ("LONGEST", "top=0", "top is from 1 to 1000"),
     ("HOURS", "going", "going is up or down"),
     ("HOURS", "hours=7 hours=8", "hours is given twice"),
     ("HOURS", "hours=7-24", "hours looks like 7 or 22-2"),

@@ -1,13 +1,14 @@
-// The tables that the committee reads.
+// The reports that the committee reads.
 import time
 import unicode { Align }
 import ./findings { Finding }
 import ./korea
-import ./landings { Call }
+import ./landings { Call, Wait }
 import ./queries { Filter, Query }
 import ./records { Floor, Name, floor_name }
 import ./state { State }
 import ./tallies { Tally }
+import ./wording { call_text, cause_lines, clock_text, percent_text }
 
 const bar_width = 20
 
@@ -36,6 +37,7 @@ pub fn run(state: State, controllers: [Name], query: Query) -> Text {
     :floors => by_floor(calls.tally_by(call => call.floor))
     :hours => by_hour(calls.tally_by(call => korea.hour_of(call.pressed_at)))
     :grid => grid(calls.tally_by(call => (call.floor, korea.hour_of(call.pressed_at))))
+    :longest => longest(calls, query.top)
   }
 }
 
@@ -53,6 +55,8 @@ fn Calls.tally_by<K: Key + Copy + Owned>(self, key_of: fn(Call) -> K) -> Map<K, 
   @each(finding => groups.get_or_insert(key_of(finding.call()), Tally()).add(finding))
   groups
 }
+
+// ## Tables
 
 // The floors from the top down, as in the tower, and then its thirds side by side.
 fn by_floor(floors: Map<Floor, Tally>) -> Text {
@@ -147,14 +151,43 @@ fn bar(mean: Duration, worst_mean: Duration) -> Text {
   if worst_mean == 0s { "" } else { "█".repeat(mean * bar_width / worst_mean) }
 }
 
-// A cause that happened at all never shows as 0%.
-fn percent_text(count: Int, whole: Int) -> Text {
-  percent = (200 * count + whole) / (2 * whole)
-  if percent == 0 and count > 0 { "<1%" } else { "{percent}%" }
+// ## The longest waits
+
+fn longest(calls: Calls, top: Size) -> Text {
+  var worst = List<Wait>(), unanswered = List<Call>(), incomplete = 0
+  calls.each(finding => match finding {
+    :answered(judged) if judged.is_complete => rank(edit worst, judged.wait, top)
+    :answered(_) => incomplete += 1
+    :unanswered(call) => unanswered.push(call)
+  })
+
+  var report = ""
+  for wait in worst {
+    heading = "{clock_text(wait.length())}  {call_text(wait.call)}"
+    report.add(explained("{heading}, answered by car {wait.opening.car}", wait.call))
+  }
+
+  for call in unanswered.sorted_by(call => call.pressed_at) {
+    report.add(explained("no answer yet  {call_text(call)}", call))
+  }
+
+  if incomplete > 0 {
+    report.add("Waits left out, as they overlap missing records: {incomplete}\n")
+  }
+
+  if report.is_empty() { no_calls } else { report }
 }
 
-// Minutes and seconds, as in "2:05", to the nearest second.
-fn clock_text(length: Duration) -> Text {
-  seconds = (length + 500ms).seconds()
-  "{seconds / 60}:{(seconds % 60).zero_pad(2)}"
+// Keeps the `top` longest waits, longest first. Of two that are as long, the earlier comes first.
+fn rank(edit worst: List<Wait>, wait: Wait, top: Size) {
+  place = worst.partition_point(other => ranking_key(other) <= ranking_key(wait))
+  if place >= top { return }
+  worst.insert(place, wait)
+  worst.truncate(top)
+}
+
+fn ranking_key(wait: Wait) -> (Duration, Moment) { (-wait.length(), wait.call.pressed_at) }
+
+fn explained(heading: Str, call: Call) -> Text {
+  "{heading}\n" + cause_lines(call.causes).map(line => "      {line}\n").join("")
 }

@@ -87,11 +87,33 @@ test "a wait that crosses midnight belongs to the day and the hour of its first 
 }
 
 test "a report with no calls says so" {
-  expect ask(state_after([]), each("FLOORS", "HOURS", "GRID")) == ["No calls."]
+  expect ask(state_after([]), each("FLOORS", "HOURS", "GRID", "LONGEST")) == ["No calls."]
 }
 
-test "times and shares are rounded to the nearest" {
-  expect [0s, 59.5s, 125.4s, 2h].map(clock_text) == ["0:00", "1:00", "2:05", "120:00"]
-  expect [0, 4, 5, 666, 1_000].map(count => percent_text(count, 1_000))
-    == ["0%", "<1%", "1%", "67%", "100%"]
+test "the longest waits come with their causes, and then what's left out" {
+  expect ask(busy_morning(), "LONGEST", "top=2") == [
+    "3:00 floor 9 going down, from 2020-01-06 07:00:00, pressed twice, answered by car a",
+    "left behind by a full car once",
+    "passed by a full car once",
+    "car a was held open at floor 1 for 0:25",
+    "cars stopped at other floors once",
+    "0:20 floor 9 going down, from 2020-01-06 08:00:00, pressed once, answered by car a",
+    "passed by a car with room once",
+    "no answer yet floor B1 going up, from 2020-01-06 08:23:20, pressed once",
+    "no car went by, and none stopped elsewhere",
+    "Waits left out, as they overlap missing records: 1",
+  ]
+}
+
+test "a longer wait pushes a shorter one off the list, and an equal one doesn't" {
+  state = state_after([
+    "0 hall PRESS 2 up",
+    "5 a OPEN 2 up",
+    "10 hall PRESS 3 up",
+    "19 a OPEN 3 up",
+    "20 hall PRESS 4 up",
+    "29 a OPEN 4 up",
+  ])
+  expect ask(state, "LONGEST", "top=1")[0].starts_with("0:09 floor 3 ")
+  expect ask(state, "LONGEST", "top=1").size == 2
 }

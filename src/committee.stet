@@ -55,6 +55,7 @@ fn cut_command(line: [u8]) -> (Text, Text) {
 }
 
 fn respond(name: Str, rest: Str, controllers: [Name]) -> Text {
+  if name == "HELP" { return "{queries.help}\nOK\n" }
   query = queries.parse(name, rest) catch e { return "ERR {e.advice}\n" }
   report = store.read_state(
     database.state(),

@@ -177,6 +177,7 @@ test "a mistyped command leaves the connection open, and QUIT or an endless line
   with_server(() => {
     sign_in("chair")
     expect ask("chair", "FLORS").starts_with("ERR unknown command")
+    expect ask("chair", "help").ends_with("going=down\nOK\n")
     (line, farewell) = each(("QUIT", "OK\n"), ("x".repeat(2_000)[..], "ERR line too long\n"))
     reply = write_bytes("chair", "{line}\n", 5s)
     expect reply.bytes() == farewell and reply.is_closed()

@@ -4,7 +4,24 @@ import ./korea
 import ./landings { Call }
 import ./records { Direction, Floor, parse_floor }
 
-pub type Report = floors | hours | grid | longest
+pub const help = """
+  FLOORS   waits on each floor, and in the low, middle and high thirds of the tower
+  HOURS    waits in each hour of the day
+  GRID     the mean wait for each floor in each hour
+  LONGEST  the longest waits, and their causes
+  GAPS     the longest stretches of missing records
+  QUIT
+  A report takes options, as in: LONGEST from=2027-01-04 to=2027-01-08 top=5
+  All but GAPS also take these:  floors=B1-9 hours=7-8 going=down
+  """
+
+pub table Report | is_of_calls: Bool | is_ranking: Bool {
+  floors         | true              | false
+  hours          | true              | false
+  grid           | true              | false
+  longest        | true              | true
+  gaps           | false             | true
+}
 
 // Which calls a report is about. A call belongs to the day and the hour of its first press.
 pub data Filter {
@@ -32,7 +49,8 @@ pub fn Filter.admits(self, call: Call) -> Bool {
 }
 
 pub fn parse(name: Str, options: Str) -> Query {
-  report = Report.from_name(name.lower_ascii()) else fail BadQuery { advice: "unknown command" }
+  report = Report.from_name(name.lower_ascii())
+    else fail BadQuery { advice: "unknown command, try HELP" }
   var query = Query { report }, seen = Set<Text>()
   for word in options.words() {
     (option, value) = word.cut('=')
@@ -45,23 +63,17 @@ pub fn parse(name: Str, options: Str) -> Query {
 }
 
 fn Query.set(edit self, option: Str, value: Str) {
-  if option == "top" and @report is :longest {
-    @top = parse_top(value) else fail BadQuery { advice: "top is from 1 to 1000" }
-  } else {
-    @filter.set(option, value)
-  }
-}
-
-fn Filter.set(edit self, option: Str, value: Str) {
   match option {
-    "from" => @from = korea.start_of(parse_day(value))
-    "to" => @until = korea.start_of(parse_day(value)) + 24h
-    "floors" => @floors = parse_floors(value)
+    "from" => @filter.from = korea.start_of(parse_day(value))
+    "to" => @filter.until = korea.start_of(parse_day(value)) + 24h
+    "floors" if @report.is_of_calls => @filter.floors = parse_floors(value)
       else fail BadQuery { advice: "floors looks like 12 or B2-5" }
-    "hours" => @hours = parse_hours(value)
+    "hours" if @report.is_of_calls => @filter.hours = parse_hours(value)
       else fail BadQuery { advice: "hours looks like 7 or 22-2" }
-    "going" => @going = Direction.from_name(value)
+    "going" if @report.is_of_calls => @filter.going = Direction.from_name(value)
       else fail BadQuery { advice: "going is up or down" }
+    "top" if @report.is_ranking => @top = parse_top(value)
+      else fail BadQuery { advice: "top is from 1 to 1000" }
     else => fail BadQuery { advice: "unknown option" }
   }
 }

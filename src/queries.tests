@@ -11,8 +11,9 @@ test "a range may be one value, and floors may be given from the top" {
 
 test "a bad command is told what's wrong" {
   for (name, options, advice) in [
-    ("FLORS", "", "unknown command"),
+    ("FLORS", "", "unknown command, try HELP"),
     ("HOURS", "car=a", "unknown option"),
+    ("GAPS", "floors=3", "unknown option"),
     ("HOURS", "top=3", "unknown option"),
     ("LONGEST", "top=0", "top is from 1 to 1000"),
     ("HOURS", "going", "going is up or down"),
@@ -35,4 +36,8 @@ test "a bad command is told what's wrong" {
 
 test "no options make the parser panic" (options: Text) {
   _ = parse("GRID", options) catch _ {}
+}
+
+test "the help names every report" {
+  expect help.contains("{each(Report.all).name.upper_ascii()}  ")
 }

@@ -6,6 +6,7 @@ import ./korea
 import ./landings { Call, Wait }
 import ./queries { Filter, Query }
 import ./records { Floor, Name, floor_name }
+import ./runs { Mark }
 import ./state { State }
 import ./tallies { Tally }
 import ./wording { call_text, cause_lines, clock_text, percent_text }
@@ -38,6 +39,7 @@ pub fn run(state: State, controllers: [Name], query: Query) -> Text {
     :hours => by_hour(calls.tally_by(call => korea.hour_of(call.pressed_at)))
     :grid => grid(calls.tally_by(call => (call.floor, korea.hour_of(call.pressed_at))))
     :longest => longest(calls, query.top)
+    :gaps => controllers.map(controller => gaps(state, controller, query)).join("")
   }
 }
 
@@ -190,4 +192,32 @@ fn ranking_key(wait: Wait) -> (Duration, Moment) { (-wait.length(), wait.call.pr
 
 fn explained(heading: Str, call: Call) -> Text {
   "{heading}\n" + cause_lines(call.causes).map(line => "      {line}\n").join("")
+}
+
+// ## Missing records
+
+// When each controller was heard from, and its longest gaps in the days that were asked for.
+fn gaps(state: State, controller: Name, query: Query) -> Text {
+  runs = state.runs_of(controller)
+  first = runs.first()?.first else return "{controller}: never heard from\n"
+  last = runs[runs.size - 1].last
+
+  var found = List<(Mark, Mark)>()
+  for i in 1..runs.size {
+    (before, after) = (runs[i - 1].last, runs[i].first)
+    if after.at >= query.filter.from and before.at < query.filter.until {
+      found.push((before, after))
+    }
+  }
+
+  heard = "heard from {korea.text_of(first.at)} to {korea.text_of(last.at)}"
+  var report = "{controller}: {heard}, {found.size.with_noun("gap", "gaps")}\n"
+  found.sort_by(((before, after)) => before.at - after.at)
+  for (before, after) in found.first_items(query.top) {
+    length = clock_text(after.at - before.at)
+    numbers = "between records {before.number} and {after.number}"
+    report.add("      {length} from {korea.text_of(before.at)}, {numbers}\n")
+  }
+
+  report
 }

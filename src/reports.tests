@@ -117,3 +117,16 @@ test "a longer wait pushes a shorter one off the list, and an equal one doesn't"
   expect ask(state, "LONGEST", "top=1")[0].starts_with("0:09 floor 3 ")
   expect ask(state, "LONGEST", "top=1").size == 2
 }
+
+test "each controller's gaps are listed, longest first" {
+  state = state_after(["0 a BEAT", "1 a BEAT LOST", "9 a BEAT", "20 a BEAT LOST", "70 a BEAT"])
+  expect ask(state, "GAPS") == [
+    "hall: heard from 2020-01-05 06:00:00 to 2020-01-07 08:00:00, 0 gaps",
+    "a: heard from 2020-01-05 06:00:00 to 2020-01-07 08:00:00, 2 gaps",
+    "1:01 from 2020-01-06 07:00:09, between records 4 and 6",
+    "0:09 from 2020-01-06 07:00:00, between records 2 and 4",
+  ]
+  expect ask(state, "GAPS", "top=1").size == 3
+  expect ask(state, "GAPS", each("to=2020-01-05", "from=2020-01-07"))[1].ends_with("0 gaps")
+  expect ask(State.new(), "GAPS") == ["hall: never heard from", "a: never heard from"]
+}

@@ -90,6 +90,8 @@ fn State.add_to_runs(edit self, controller: Name, mark: Mark) -> Bool {
   true
 }
 
+pub fn State.runs_of(self, controller: Name) -> List<Run> { @runs.all().under(controller).values() }
+
 // Returns the last of a controller's runs to begin at or before `mark`.
 fn State.run_begun_by(self, controller: Name, mark: Mark) -> Run? {
   var earlier = @runs.all().under(controller).through((controller, mark)).reversed()

@@ -114,12 +114,17 @@ fn State.settled_tower(self) -> Tower { @settled.get(0)?.tower else Tower() }
 // Settles the records that are old enough, an hour's worth at a time. Their age is measured from
 // the newest record and not by the clock, so that a backlog is still taken after the server was
 // down.
-pub fn State.settle(edit self, controllers: [Name], max_recent: Int = max_recent_records) {
+pub fn State.settle(
+  edit self,
+  controllers: [Name],
+  max_recent: Int = max_recent_records,
+  at_once: Int = max_settled_at_once,
+) {
   var newest_first = @recent.all().reversed()
   newest = newest_first.next()?.key() else return
   old_enough = @recent.all().before(newest.0.round_down(1h) - unsettled_for)
   due = if @recent.size() > max_recent { @recent.all() } else { old_enough }
-  @settle_records(due.limit(max_settled_at_once).to_list(), controllers)
+  @settle_records(due.limit(at_once).to_list(), controllers)
 }
 
 fn State.settle_records(edit self, oldest: [(RecordKey, Event)], controllers: [Name]) {

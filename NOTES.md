@@ -5,10 +5,11 @@
    spec allows to answer, but pressing again is an extra press, which never restarts a wait. So the
    wait goes on from the first press, and the next car answers it. A newcomer who presses just after
    a full car has left can't be told from someone who was left behind.
-2. **Where does a wait begin, if records are missing just before it?** The first press may be among
-   them, and then an extra press would restart the wait. So a wait is also set aside if records are
-   missing in the two minutes before it, unless a car has since left that floor with room. A first
-   press that was lost longer ago than that goes unnoticed.
+2. **Where does a wait begin and end, if records are missing beside it?** A lost record there could
+   make a long wait look short. So a wait is also set aside for a gap in the 30 seconds before it, or
+   before its car has left, or in the 30 seconds after that if the car was full. If its first known
+   press looks like an extra one (the button was lit, a car was open, or a full one had just left),
+   any gap counts since a car last left that landing with room.
 3. **What if the elevator forgets a call,** as in an inspection? The spec lets only an opening answer
    a call, so the wait runs until the next one, however long that takes.
 4. **The spec gives no wire format and no thresholds.** README.md has the ones chosen here.

@@ -109,13 +109,14 @@ fn Traffic.arrive(edit self, floor: Int, destination: Int) {
   if second <= landing.quiet_until { return }
   landing.destinations.push(destination)
   if second < landing.open_until { return }
-  if landing.call is none or @rng.below(3) == 0 { @press(floor, going) }
+  was_lit = landing.call is not none
+  if not was_lit or @rng.below(3) == 0 { @press(floor, going, was_lit) }
 }
 
 // Each press gives the call to the car that seems nearest.
-fn Traffic.press(edit self, floor: Int, going: Int) {
+fn Traffic.press(edit self, floor: Int, going: Int, was_lit: Bool) {
   at = @now() + 500ms
-  @report("hall", at, "PRESS {floor} {way(going)}")
+  @report("hall", at, "PRESS {floor} {way(going)}{if was_lit { " lit" } else { "" }}")
   car_index = @cars.find_min_by(car => {
     is_on_the_way = car.going == going and (floor - car.floor) * going > 0
     (floor - car.floor).abs() + 2 * car.destinations.size + if is_on_the_way { 0 } else { 10 }
@@ -197,5 +198,5 @@ fn Traffic.close(edit self, index: Int, opened_at: Moment) {
   @report(car.name, @now(), "CLOSE {car.floor} {car.load()}")
   @landings[(car.floor, car.going)] = landing
   @cars[index] = car
-  if is_anyone_left { @press(car.floor, car.going) }
+  if is_anyone_left { @press(car.floor, car.going, was_lit: false) }
 }

@@ -68,7 +68,7 @@ test "settling the older records changes no wait" {
 }
 
 test "whichever records are lost, a wait that's counted is one that happened" {
-  (seed, one_in) = (each(0..12), each(100, 400))
+  (seed, one_in) = (each(60..72), each(100, 400))  // Seed 68 loses a first press.
   traffic = rush_hour(seed)
   var rng = random.new(u64(seed)), state = State.new()
   deliver(edit state, traffic.lines.filter(_ => rng.below(one_in) > 0))

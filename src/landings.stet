@@ -7,10 +7,6 @@ import ./records { Direction, Floor, Name }
 // A press this soon after a full car has closed its doors is from someone it left behind.
 pub const press_again_within = 30s
 
-// A press that seems to begin a wait may be an extra one, if the first was lost. This is how far
-// back a lost press is suspected.
-const lead_in = 2m
-
 // A car's doors opened. The direction is the one that it showed, or none if it was idle.
 pub data Opening { car: Name, floor: Floor, direction: Direction?, at: Moment }
 
@@ -59,6 +55,8 @@ pub type Landing {
   pub readonly answered: Wait? = none,        // A wait that may yet go on, if its car leaves full.
   pub readonly left_full_at: Moment? = none,  // When that car did.
   emptied_at: Moment = Moment.epoch(),        // When the last car that left with room had opened.
+  // When a full car last closed here, even if it answered no call.
+  full_car_seen_at: Moment? = none,
 }
   claim if @left_full_at is not none { @answered is not none and @waiting is none }
   claim if @answered is some(wait) {
@@ -87,6 +85,24 @@ fn Landing.has_just_been_left(self, now: Moment) -> Bool {
   @left_full_at is some(left_at) and now - left_at <= press_again_within
 }
 
+// A press that seems to begin a wait is an extra one if the first was lost. That's suspected if the
+// button was lit or a full car has just left, and then the wait may date from any time since the
+// landing was last emptied. Otherwise, only a full car's lost closing could have come before it.
+fn Landing.earliest_start(self, at: Moment, was_lit: Bool) -> Moment {
+  lately = at - press_again_within
+  follows_full_car = @full_car_seen_at is some(seen_at) and seen_at >= lately
+  if was_lit or follows_full_car { @emptied_at } else { max(@emptied_at, lately) }
+}
+
+// A car that may have been open for this landing is closing. Whoever pressed meanwhile, or presses
+// just after it has left full, may have been waiting since a press that was lost.
+pub fn Landing.see_closing(edit self, at: Moment, is_full: Bool) {
+  claim @waiting?.pressed_at == (old @waiting)?.pressed_at
+
+  if edit @waiting is some(call) { call.watched_from = min(call.watched_from, @emptied_at) }
+  if is_full { @full_car_seen_at = at }
+}
+
 // The same call, going on with the presses of whoever its car left behind.
 fn Call.resumed(self, again: Call) -> Call {
   Call {
@@ -98,7 +114,7 @@ fn Call.resumed(self, again: Call) -> Call {
 }
 
 // This and the methods below return the wait that has become final, if one has.
-pub fn Landing.press(edit self, at: Moment) -> Wait? {
+pub fn Landing.press(edit self, at: Moment, was_lit: Bool) -> Wait? {
   // **Extra presses.** A press never restarts a wait, even one whose full car has just left.
   claim if old @waiting is some(call) {
     @waiting?.pressed_at == call.pressed_at and result is none
@@ -113,7 +129,7 @@ pub fn Landing.press(edit self, at: Moment) -> Wait? {
     return none
   }
 
-  watched_from = if at - lead_in <= @emptied_at <= at { @emptied_at } else { at - lead_in }
+  watched_from = min(at, @earliest_start(at, was_lit))
   call = Call { floor: @floor, direction: @direction, pressed_at: at, lit_at: at, watched_from }
   was_left_behind = @has_just_been_left(at)
   earlier = if @left_full_at is none { none } else { @take_answered(at) }

@@ -15,7 +15,7 @@ pub type Name = Text where is_name(it)
 pub type Direction = up | down
 
 pub type Event =
-  | press(floor: Floor, direction: Direction)
+  | press(floor: Floor, direction: Direction, was_lit: Bool)
   | pass(floor: Floor, direction: Direction, load: Load)
   // The direction is none if the car has nowhere to go.
   | open(floor: Floor, direction: Direction?)
@@ -46,7 +46,9 @@ pub fn parse(line: [u8]) -> Record? {
 fn parse_event(words: [Str]) -> Event? {
   match words {
     ["PRESS", floor, direction] =>
-      :press(try parse_floor(floor), try Direction.from_name(direction))
+      :press(try parse_floor(floor), try Direction.from_name(direction), false)
+    ["PRESS", floor, direction, "lit"] =>
+      :press(try parse_floor(floor), try Direction.from_name(direction), true)
     ["PASS", floor, direction, load] =>
       :pass(try parse_floor(floor), try Direction.from_name(direction), try parse_load(load))
     ["OPEN", floor, "idle"] => :open(try parse_floor(floor), none)

@@ -2,12 +2,17 @@ fn event_of(text: Str) -> Event? { parse("a 1 2027-01-04T07:00:00+09:00 {text}")
 
 test "a line has a controller, a number, a time in any zone and an event" {
   record = parse("hall 41 1970-01-01T09:00:01.5+09:00 PRESS 12 down")
-  expect record
-    == Record { controller: "hall", number: 41, at: Moment.from_ms(1500), event: :press(12, :down) }
+  expect record == Record {
+    controller: "hall",
+    number: 41,
+    at: Moment.from_ms(1500),
+    event: :press(12, :down, false),
+  }
 }
 
 test "each kind of event is read" {
-  expect event_of("PRESS B2 up") == :press(-2, :up)
+  expect event_of("PRESS B2 up") == :press(-2, :up, false)
+  expect event_of("PRESS 3 down lit") == :press(3, :down, true)
   expect event_of("PASS 7 down 85") == :pass(7, :down, 85)
   expect event_of("OPEN 1 up") == :open(1, :up)
   expect event_of("OPEN 1 idle") == :open(1, none)

@@ -50,7 +50,7 @@ test "a record is refused if it's from a stranger or the future, or contradicts 
   expect state.beat("hall", 3, 1_061) == :future
   expect state.beat("hall", 3, 15) == :conflict  // Its clock was set back.
 
-  changed = Record { controller: "hall", number: 2, at: at(20), event: :press(3, :up) }
+  changed = Record { controller: "hall", number: 2, at: at(20), event: :press(3, :up, false) }
   expect state.add(changed, both, at(1_000)) == :conflict
   expect state.recent.size() == 2
   expect state.beat("hall", 3, 1_060) == :saved
@@ -110,9 +110,28 @@ test "a wait is incomplete if a record is missing during it, or before its car h
   expect outcomes_with_gap(51) == ["40s"]
 }
 
-test "a wait is incomplete if its first press may have been lost" {
-  expect outcomes_with_gap(each(-121, -2)) == ["incomplete"]
-  expect outcomes_with_gap(-122) == ["40s"]
+test "a wait is incomplete if a full car's closing may have been lost just before it" {
+  expect outcomes_with_gap(each(-31, -2)) == ["incomplete"]
+  expect outcomes_with_gap(-32) == ["40s"]
+}
+
+// The first press is lost an hour before `clue`, which ends with another press.
+fn outcomes_after_lost_press(clue: [Str]) -> List<Text> {
+  var story: List<Str> = ["-3600 hall PRESS 9 down LOST", "-3590 hall BEAT"]
+  story.extend(clue)
+  story.extend(["40 a OPEN 9 down", "50 a CLOSE 9 10"])
+  state_after(story).outcomes()
+}
+
+test "a lost first press doesn't turn into a short wait, however long ago it was" {
+  clue = each<List<Str>>(
+    ["0 hall PRESS 9 down lit"],
+    ["-40 a OPEN 9 down", "-30 a CLOSE 9 90", "0 hall PRESS 9 down"],
+    ["-9 a OPEN 9 down", "0 hall PRESS 9 down", "1 a CLOSE 9 90"],
+    ["-99 a OPEN 9 down LOST", "-90 a BEAT", "-9 a CLOSE 9 90", "0 hall PRESS 9 down"],
+  )
+  expect outcomes_after_lost_press(clue) == ["incomplete"]
+  expect outcomes_after_lost_press(["0 hall PRESS 9 down"]) == ["40s"]
 }
 
 test "a wait is incomplete if a press after being left behind may have been lost" {
@@ -122,10 +141,10 @@ test "a wait is incomplete if a press after being left behind may have been lost
 
 test "a gap doesn't matter to the next wait, once a car has left that floor with room" {
   expect state_after([
-    "-50 hall BEAT LOST",
-    "-40 hall BEAT",
-    "-30 a OPEN 9 down",
-    "-20 a CLOSE 9 10",
+    "-25 hall BEAT LOST",
+    "-20 hall BEAT",
+    "-15 a OPEN 9 down",
+    "-5 a CLOSE 9 10",
     "0 hall PRESS 9 down",
     "40 a OPEN 9 down",
   ]).outcomes() == ["40s"]
@@ -201,7 +220,7 @@ test "a record is taken for three days, and is late once a later one has been se
     state.settle(both)
   }
 
-  late = Record { controller: "hall", number: 1, at: morning - 1s, event: :press(9, :up) }
+  late = Record { controller: "hall", number: 1, at: morning - 1s, event: :press(9, :up, false) }
   expect state.add(late, both, morning + 100h) == :late
   expect state.add(Record { ..late, at: morning }, both, morning + 100h) == :saved
 }

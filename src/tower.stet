@@ -27,10 +27,10 @@ pub fn Tower.apply(edit self, record: Record, edit ended: List<Wait>) {
   if @follow_doors(record) is some(wait) { ended.push(wait) }
 
   outcome = match record.event {
-    :press(floor, direction) => @landing(floor, direction).press(record.at)
+    :press(floor, direction, was_lit) => @landing(floor, direction).press(record.at, was_lit)
     :open(floor, direction) =>
       @open(Opening { car: record.controller, floor, direction, at: record.at }, record.number)
-    :close(_, load) => @close(record.controller, load, record.at)
+    :close(floor, load) => @close(record.controller, floor, load, record.at)
     :pass(floor, direction, load) => {
       @note_pass(floor, direction, load)
       none
@@ -60,7 +60,7 @@ fn Stop.is_still_open_at(self, record: Record) -> Bool {
     :open(floor, direction) => floor == @opening.floor and direction == @opening.direction
     :close(floor, _) => floor == @opening.floor
     :pass(_, _, _) => false
-    :press(_, _) | :beat => true
+    :press(_, _, _) | :beat => true
   }
 }
 
@@ -75,9 +75,15 @@ fn Tower.open(edit self, opening: Opening, number: Number) -> Wait? {
   @landing(opening.floor, try opening.direction).open(opening)
 }
 
-fn Tower.close(edit self, car: Name, load: Load, at: Moment) -> Wait? {
-  opening = (try @stops.swap_remove(car)).opening
-  edit landing = @landing(opening.floor, try opening.direction)
+fn Tower.close(edit self, car: Name, floor: Floor, load: Load, at: Moment) -> Wait? {
+  opening = @stops.swap_remove(car)?.opening else {
+    // Its opening is missing, so it may have been going either way.
+    for direction in Direction.all { @landing(floor, direction).see_closing(at, is_full(load)) }
+    return none
+  }
+
+  edit landing = @landing(floor, try opening.direction)
+  landing.see_closing(at, is_full(load))
   if not is_full(load) { return landing.close(opening, at) }
   landing.close_full(opening, at)
   none

@@ -6,11 +6,15 @@ import ./records { Direction, Floor, Load, Name, Number, Record }
 
 const longest_usual_stop = 20s  // Doors that stay open for longer are being held.
 
+// A car that's switched off with its doors open, and taken off the list of controllers, would
+// otherwise be blamed for every wait from then on.
+const longest_silence = 5m
+
 // Loads are rough, and people stop getting in well before a car reaches its rated capacity.
 fn is_full(load: Load) -> Bool { load >= 80 }
 
 // A car whose doors are open.
-data Stop { opening: Opening, last_number: Number }
+data Stop { opening: Opening, last_number: Number, last_heard_at: Moment }
 
 pub type Tower {
   landings: Map<(Floor, Direction), Landing> = Map(),
@@ -46,6 +50,7 @@ fn Tower.follow_doors(edit self, record: Record) -> Wait? {
   edit stop = @stops.get(record.controller) else return none
   if stop.is_still_open_at(record) {
     stop.last_number = record.number
+    stop.last_heard_at = record.at
     return none
   }
 
@@ -70,7 +75,7 @@ fn Tower.landing(edit self, floor: Floor, direction: Direction) -> edit Landing 
 
 fn Tower.open(edit self, opening: Opening, number: Number) -> Wait? {
   if @stops.has(opening.car) { return none }  // The doors went back before they had shut.
-  @stops[opening.car] = Stop { opening, last_number: number }
+  @stops[opening.car] = Stop { opening, last_number: number, last_heard_at: opening.at }
   @note_stop(opening)
   @landing(opening.floor, try opening.direction).open(opening)
 }
@@ -121,6 +126,7 @@ fn Tower.note_holds(edit self, now: Moment) {
   for car, stop in @stops {
     held_since = stop.opening.at + longest_usual_stop
     if stop.opening.direction is none or now <= held_since { continue }
+    if now - stop.last_heard_at > longest_silence { continue }
 
     for _, edit landing in @landings {
       lit_at = landing.waiting?.lit_at else continue

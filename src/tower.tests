@@ -212,6 +212,11 @@ test "doors aren't held if their car is idle, or if they may have closed unseen"
   expect causes_of(["0 a OPEN 1 up", "9 a CLOSE 1 0 LOST", "30 a BEAT"], []).longest_hold is none
 }
 
+test "a car that has been silent for five minutes isn't holding its doors" {
+  expect causes_of(["-900 a OPEN 1 up"], []).longest_hold is none
+  expect causes_of(["-900 a OPEN 1 up", "90 a BEAT"], []).longest_hold?.length == 100s
+}
+
 test "causes from before being left behind are kept" {
   causes = replay([
     "0 hall PRESS 9 down",

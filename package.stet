@@ -4,3 +4,6 @@ limits src/main.stet
   may listen on $--collect, $--listen
   may edit $--data
   may read $BACKUP_SENT
+
+limits demo/main.stet
+  may connect to $--to

@@ -129,7 +129,7 @@ fn Traffic.press(edit self, floor: Int, going: Int, was_lit: Bool) {
 // ## Cars
 
 fn Traffic.step(edit self, index: Int) {
-  var car = @cars[index]
+  var car = copy @cars[index]
   if @second < car.busy_until { return }
   if car.opened_at is some(opened_at) { return @close(index, opened_at) }
 

@@ -159,7 +159,7 @@ fn longest(calls: Calls, top: Size) -> Text {
   var worst = List<Wait>(), unanswered = List<Call>(), incomplete = 0
   calls.each(finding => match finding {
     :answered(judged) if judged.is_complete => rank(edit worst, judged.wait, top)
-    :answered(_) => incomplete += 1
+    :answered(_) | :lost(_) => incomplete += 1
     :unanswered(call) => unanswered.push(call)
   })
 

@@ -111,6 +111,15 @@ fn record_of(key: RecordKey, event: Event) -> Record {
 
 fn State.settled_tower(self) -> Tower { @settled.get(0)?.tower else Tower() }
 
+fn State.newest_record_at(self) -> Moment? {
+  var newest_first = @recent.all().reversed()
+  if newest_first.next() is some(row) {
+    row.key().0
+  } else {
+    @settled.read(0, settled => settled.through)
+  }
+}
+
 // Settles the records that are old enough, an hour's worth at a time. Their age is measured from
 // the newest record and not by the clock, so that a backlog is still taken after the server was
 // down.
@@ -120,9 +129,8 @@ pub fn State.settle(
   max_recent: Int = max_recent_records,
   at_once: Int = max_settled_at_once,
 ) {
-  var newest_first = @recent.all().reversed()
-  newest = newest_first.next()?.key() else return
-  old_enough = @recent.all().before(newest.0.round_down(1h) - unsettled_for)
+  newest = @newest_record_at() else return
+  old_enough = @recent.all().before(newest.round_down(1h) - unsettled_for)
   due = if @recent.size() > max_recent { @recent.all() } else { old_enough }
   @settle_records(due.limit(at_once).to_list(), controllers)
 }
@@ -158,8 +166,10 @@ pub fn State.each_finding(
     if from <= wait.call.pressed_at < until { visit(:answered(@judge(wait, controllers))) }
   }
 
+  now = @newest_record_at() else return
+  latest_runs = @runs_at(controllers, now + 1ms)
   for call in tower.unanswered_calls() {
-    if from <= call.pressed_at < until { visit(:unanswered(call)) }
+    if from <= call.pressed_at < until { visit(findings.judge_unanswered(call, latest_runs, now)) }
   }
 }
 

@@ -84,6 +84,7 @@ fn State.outcomes(self, controllers: [Name] = both) -> List<Text> {
     found.push(match finding {
       :answered(judged) => if judged.is_complete { "{judged.wait.length()}" } else { "incomplete" }
       :unanswered(_) => "unanswered"
+      :lost(_) => "lost"
     })
   })
 
@@ -162,7 +163,15 @@ test "a lost opening doesn't turn into a long wait" {
 test "every wait is incomplete while one controller has never been heard from" {
   state = state_after(["0 hall PRESS 9 down", "40 a OPEN 9 down", "45 hall PRESS 3 up"])
   expect state.outcomes() == ["40s", "unanswered"]
-  expect state.outcomes(both + ["b"]) == ["incomplete", "unanswered"]
+  expect state.outcomes(both + ["b"]) == ["incomplete", "lost"]
+}
+
+test "a call isn't said to be unanswered if its answer may be missing" {
+  expect state_after(["0 hall PRESS 9 down", "40 a OPEN 9 down LOST"]).outcomes() == ["lost"]
+
+  story: List<Str> = ["-99 hall BEAT", "-99 a BEAT", "0 hall PRESS 9 down", "10 a BEAT"]
+  expect settled_after(story + ["129 hall BEAT"]).outcomes() == ["unanswered"]
+  expect settled_after(story + ["130 hall BEAT"]).outcomes() == ["lost"]
 }
 
 // ## Settling

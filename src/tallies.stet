@@ -21,7 +21,7 @@ pub fn Tally.add(edit self, finding: Finding) {
     :answered(judged) if judged.is_complete => @lengths == old @lengths + [judged.wait.length()]
       and @incomplete == old @incomplete
       and @unanswered == old @unanswered
-    :answered(_) =>
+    :answered(_) | :lost(_) =>
       self == Tally { ..old self, incomplete: @incomplete } and @incomplete == old @incomplete + 1
     :unanswered(_) =>
       self == Tally { ..old self, unanswered: @unanswered } and @unanswered == old @unanswered + 1
@@ -36,7 +36,7 @@ pub fn Tally.add(edit self, finding: Finding) {
       if causes.passed_with_room > 0 { @passed_with_room += 1 }
       if causes.longest_hold is not none { @held += 1 }
     }
-    :answered(_) => @incomplete += 1
+    :answered(_) | :lost(_) => @incomplete += 1
     :unanswered(_) => @unanswered += 1
   }
 }

@@ -4,6 +4,7 @@ import keys
 import net
 import tasks
 import server/rules
+import server/saved_state
 import ./records { Name }
 import ./state { database, Receipt }
 
@@ -57,6 +58,8 @@ fn handle_datagram(socket: net.Socket, key: keys.Key, controllers: [Name], datag
 
 // Returns a receipt for each line.
 fn save(lines: [u8], controllers: [Name]) -> List<Receipt> {
+  claim if succeeds { saved_state.Database.change returned _ }
+
   parsed = lines.trim_end().split('\n').map(line => records.parse(line))
   database.change(rules.no_caller(), (state, tx) => {
     var receipts = List<Receipt>()

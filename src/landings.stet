@@ -5,7 +5,7 @@ import ./causes { Causes }
 import ./records { Direction, Floor, Name }
 
 // A press this soon after a full car has closed its doors is from someone it left behind.
-pub const press_again_within = 30s
+const press_again_within = 30s
 
 // A car's doors opened. The direction is the one that it showed, or none if it was idle.
 pub data Opening { car: Name, floor: Floor, direction: Direction?, at: Moment }
@@ -169,6 +169,16 @@ pub fn Landing.open(edit self, opening: Opening) -> Wait? {
 // The car that made this opening has closed its doors, with room to spare. Whoever pressed while
 // they were open has walked in.
 pub fn Landing.close(edit self, opening: Opening, at: Moment) -> Wait? {
+  // A press while the doors were open doesn't restart the wait that they answered.
+  claim if result is some(wait) {
+    wait.call.pressed_at == ((old @answered)?.call.pressed_at else (old @waiting)?.pressed_at)
+  }
+
+  // Another floor's car, or one that's going the other way, changes nothing.
+  claim if opening.floor != @floor or opening.direction != @direction {
+    self == old self and result is none
+  }
+
   if not @is_served_by(opening) { return none }
   @emptied_at = opening.at
 
@@ -191,8 +201,8 @@ pub fn Landing.close(edit self, opening: Opening, at: Moment) -> Wait? {
 pub fn Landing.close_full(edit self, opening: Opening, at: Moment) {
   // A full car's leaving ends no call, and one that goes on keeps its first press.
   claim (@waiting is none) == (old @waiting is none)
-  claim if @waiting != old @waiting and old @answered is some(wait) {
-    @waiting?.pressed_at == wait.call.pressed_at
+  claim if @waiting != old @waiting {
+    @waiting?.pressed_at == ((old @answered)?.call.pressed_at else (old @waiting)?.pressed_at)
   }
 
   if not @is_boarding(opening) { return }

@@ -85,6 +85,14 @@ test "a datagram that isn't signed with the key gets no reply, and saves nothing
   })
 }
 
+test "a datagram of over 8,192 bytes is dropped, and the server carries on" {
+  with_server(() => {
+    room = 8_192 - 65  // The signature's line has 65 bytes.
+    expect send("hall", [press.pad_end(room + 1)]) == ""
+    expect send("hall", [press.pad_end(room)]) == "saved"
+  })
+}
+
 test "the server doesn't start with a key that could be guessed" {
   with_server(() => {
     send_sigterm()

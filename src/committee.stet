@@ -22,8 +22,12 @@ pub fn handle_connection(
   tokens: config.Tokens,
   controllers: [Name],
 ) {
-  // Nothing is read from the store for someone who hasn't shown a token.
+  // Nothing is read from the store, and no command is run, for someone who hasn't shown a token.
   claim before store.read_state(_, _) {
+    auth_throttle.verify_token_text(_, _, tokens) returned :valid(_)
+  }
+
+  claim before respond(_, _, _) {
     auth_throttle.verify_token_text(_, _, tokens) returned :valid(_)
   }
 

@@ -205,6 +205,14 @@ pub fn Landing.close_full(edit self, opening: Opening, at: Moment) {
     @waiting?.pressed_at == ((old @answered)?.call.pressed_at else (old @waiting)?.pressed_at)
   }
 
+  // If nobody has pressed yet, the wait that this car answered is kept for the press that follows.
+  spec is_answering_car = (old @answered)?.opening.car == opening.car
+  spec is_here = opening.floor == old @floor and opening.direction == old @direction
+
+  claim if is_here and is_answering_car and old @waiting is none {
+    @left_full_at == at and @answered?.call == (old @answered)?.call
+  }
+
   if not @is_boarding(opening) { return }
 
   if edit @waiting is some(call) {

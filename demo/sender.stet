@@ -34,7 +34,12 @@ fn receive(socket: net.Socket, signature: Str) -> List<Text>? {
   tasks.limit_waits(reply_timeout, () => {
     loop {
       var bytes = List<u8>()
-      :ok(_, _) = Udp.receive(socket, edit bytes, max_reply_size) else return none
+      match Udp.receive(socket, edit bytes, max_reply_size) {
+        :ok(_, _) => {}
+        :refused => continue  // The server may still be starting.
+        :timed_out | :closed | :canceled | :malformed => return none
+      }
+
       reply = bytes.utf8_lossy()
       if reply.strip_prefix("{signature}\n") is some(receipts) {
         return receipts.lines().map(receipt => "{receipt}")

@@ -23,3 +23,23 @@
 6. Only the controllers can add records, and only the committee can read when people come and go.
 
 ## Other rules
+- A wait belongs to the day and the hour of its first press. It's the wait of a button, so several
+  people on one landing make one wait, and someone who walks into an open car makes none.
+- The thirds divide the floors above the first that had calls in the report. The middle takes any that
+  are left over. With fewer than three such floors, there are no thirds.
+- The median and the 90% figure are waits that really happened: the shortest that at least that share
+  don't exceed. Of two equally long waits, the earlier ranks first.
+- The newest waits count under missing records until every controller has sent a later record.
+- A call with no answer counts under missing records if there's a gap since it was pressed, or if a
+  controller is two minutes behind the newest record.
+- A wait is settled three days behind the newest record, or sooner if over a million records are
+  unsettled. It's judged by the controllers that are listed then, and never changes. So adding or
+  removing a `--controller` affects the last three days. Take a car off the list while it's out of
+  service and silent, or every wait is set aside.
+- After an outage of over three days, a controller whose backlog falls that far behind another's gets
+  `late`, and those waits are set aside.
+- A wait's causes give only its longest hold, and only the part of it that overlaps the wait. Doors
+  that are open for the caller aren't a hold, and nor are those of a car that's been silent for five
+  minutes.
+- If a second car opens for a press that was made while the first stood open, that's a second wait.
+- A wrong first line, a line of over 1,024 bytes or ten idle minutes closes a committee's connection.

@@ -1,8 +1,10 @@
-import ./stories { both, state_after }
+import ./stories { both, state_after, with_two_cars }
 
 // Returns the report's lines with one space between words, so that a test doesn't depend on widths.
-fn ask(state: State, name: Str, options: Str = "") -> List<Text> {
-  run(state, both, queries.parse(name, options)).lines().map(line => line.words().list().join(" "))
+fn ask(state: State, name: Str, options: Str = "", controllers: [Name] = both) -> List<Text> {
+  run(state, controllers, queries.parse(name, options))
+    .lines()
+    .map(line => line.words().list().join(" "))
 }
 
 fn busy_morning() -> State {
@@ -129,4 +131,92 @@ test "each controller's gaps are listed, longest first" {
   expect ask(state, "GAPS", "top=1").size == 3
   expect ask(state, "GAPS", each("to=2020-01-05", "from=2020-01-07"))[1].ends_with("0 gaps")
   expect ask(State.new(), "GAPS") == ["hall: never heard from", "a: never heard from"]
+}
+
+// ## Just after a full car
+
+const full_car: List<Str> = ["0 hall PRESS 12 down", "40 a OPEN 12 down", "50 a CLOSE 12 90"]
+const no_cause = "no car went by, and none stopped elsewhere"
+
+// Puts the story's lines in order of time. A car left floor 12 with room a minute before it.
+fn report_on(story: [Str], name: Str) -> List<Text> {
+  var whole: List<Str> = ["-70 a OPEN 12 down", "-60 a CLOSE 12 10"]
+  whole.extend(story.sorted_by(line => line.cut(' ').0.to_int() else panic("it has a time")))
+  ask(state_after(whole, with_two_cars), name, controllers: with_two_cars)
+}
+
+fn longest_in(story: [Str]) -> List<Text> {
+  report_on(story, "LONGEST")
+    .map(line => line.replace(" floor 12 going down, from 2020-01-06", " from"))
+}
+
+// The shares that were left behind, passed full, passed with room and held up by doors.
+fn shares_in(story: [Str]) -> Text {
+  report_on(story, each("FLOORS", "HOURS"))[2].words().list()[6..10].join(" ")
+}
+
+test "a car that goes by before the next press is a cause" {
+  story = full_car
+    + ["55 b PASS 12 down 20", "60 hall PRESS 12 down", "100 a OPEN 12 down", "110 a CLOSE 12 30"]
+  expect longest_in(story) == [
+    "1:40 from 07:00:00, pressed twice, answered by car a",
+    "left behind by a full car once",
+    "passed by a car with room once",
+  ]
+  expect shares_in(story) == "100% 0% 100% 0%"
+}
+
+test "a hold that goes on while someone is being left behind is one hold" {
+  story = full_car + [
+    "10 b OPEN 3 up",
+    "70 hall PRESS 12 down",
+    "90 b CLOSE 3 10",
+    "130 b OPEN 12 down",
+    "140 b CLOSE 12 30",
+  ]
+  expect longest_in(story) == [
+    "2:10 from 07:00:00, pressed twice, answered by car b",
+    "left behind by a full car once",
+    "car b was held open at floor 3 for 1:00",
+    "cars stopped at other floors once",
+  ]
+}
+
+test "what happens while the full car stands open is a cause" {
+  story = full_car + [
+    "42 hall PRESS 12 down",
+    "45 b PASS 12 down 90",
+    "48 b OPEN 11 down",
+    "56 b CLOSE 11 90",
+    "100 a OPEN 12 down",
+    "110 a CLOSE 12 30",
+  ]
+  expect longest_in(story) == [
+    "1:40 from 07:00:00, pressed twice, answered by car a",
+    "left behind by a full car once",
+    "passed by a full car once",
+    "cars stopped at other floors once",
+  ]
+}
+
+test "if nobody presses in time, nothing after the full car opened is a cause" {
+  story = full_car
+    + ["55 b PASS 12 down 20", "81 hall PRESS 12 down", "100 a OPEN 12 down", "110 a CLOSE 12 30"]
+  expect longest_in(story) == [
+    "0:40 from 07:00:00, pressed once, answered by car a",
+    no_cause,
+    "0:19 from 07:01:21, pressed once, answered by car a",
+    no_cause,
+  ]
+}
+
+test "a wait that takes no time has no cause" {
+  story: List<Str> = [
+    "40 a OPEN 12 down",
+    "42 hall PRESS 12 down",
+    "45 b PASS 12 down 90",
+    "50 a CLOSE 12 30",
+  ]
+  expect longest_in(story) == ["0:00 from 07:00:42, pressed once, answered by car a", no_cause]
+  expect shares_in(story) == "0% 0% 0% 0%"
 }

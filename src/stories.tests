@@ -23,12 +23,15 @@ pub fn records_of(story: [Str]) -> List<Record> {
 }
 
 pub const both: List<Name> = ["hall", "a"]
+pub const with_two_cars: List<Name> = ["hall", "a", "b"]
 
-// Both controllers are heard from long before the story, and long after it.
-pub fn state_after(story: [Str]) -> State {
-  var whole: List<Str> = ["-90000 hall BEAT", "-90000 a BEAT"], state = State.new()
+// Each controller is heard from long before the story, and long after it.
+pub fn state_after(story: [Str], controllers: [Name] = both) -> State {
+  before = controllers.map(name => "-90000 {name} BEAT")
+  after = controllers.map(name => "90000 {name} BEAT")
+  var whole = before.map(line => line[..]), state = State.new()
   whole.extend(story)
-  whole.extend(["90000 hall BEAT", "90000 a BEAT"])
-  for record in records_of(whole) { expect state.add(record, both, morning + 48h) == :saved }
+  whole.extend(after.map(line => line[..]))
+  for record in records_of(whole) { expect state.add(record, controllers, morning + 48h) == :saved }
   state
 }

@@ -1,5 +1,6 @@
 // These tests compare the server's waits with what happened to the made-up residents.
 import random
+import /src/hindsight
 import /src/landings { Wait }
 import /src/records { Name, Record }
 import /src/state { State }
@@ -14,10 +15,13 @@ fn rush_hour(seed: Int) -> Traffic {
   traffic
 }
 
+fn record_of(line: Str) -> Record {
+  records.parse(line) else panic("the simulation's lines are well formed")
+}
+
 fn deliver(edit state: State, lines: [Text]) {
   for line in lines {
-    record = records.parse(line) else panic("the simulation's lines are well formed")
-    expect state.add(record, names, seven_in_korea + 24h) is :saved | :duplicate
+    expect state.add(record_of(line), names, seven_in_korea + 24h) is :saved | :duplicate
   }
 }
 
@@ -55,6 +59,19 @@ test "the waits are the residents' own, however the records are shuffled and rep
   deliver(edit state, lines)
   expect found_in(state) == (in_order(traffic.waits), 0)
   expect traffic.waits.any(wait => wait.times_left_behind > 0)
+}
+
+test "each wait's causes are what the cars did during it" {
+  traffic = rush_hour(each(0..3))
+  var state = State.new(), waits = List<Wait>()
+  deliver(edit state, traffic.lines)
+  state.each_finding(names, seven_in_korea, seven_in_korea + 24h, finding => {
+    if finding is :answered(judged) { waits.push(judged.wait) }
+  })
+
+  log = traffic.lines.map(line => record_of(line))
+  expect waits.size == traffic.waits.size
+  hindsight.expect_true_causes(waits, log.sorted_by(record => (record.at, record.controller[..])))
 }
 
 test "settling the older records changes no wait" {

@@ -1,4 +1,5 @@
 // Helpers that let a test tell a story in a few lines.
+import random
 import ./records { Name, Record }
 import ./state { State }
 
@@ -32,6 +33,44 @@ pub fn state_after(story: [Str], controllers: [Name] = both) -> State {
   var whole = before.map(line => line[..]), state = State.new()
   whole.extend(story)
   whole.extend(after.map(line => line[..]))
-  for record in records_of(whole) { expect state.add(record, controllers, morning + 48h) == :saved }
+  for record in records_of(whole) {
+    expect state.add(record, controllers, morning + 48h) == :saved
+  }
+
   state
+}
+
+// Three cars bunch around floor 12, mostly full and mostly going down, and often stand open there
+// together. Apart from beats, no two records have the same time.
+pub fn bunched_story(seed: u64) -> List<Text> {
+  cars: List<Str> = ["a", "b", "c"]
+  places: List<Str> = ["12 down", "12 down", "12 down", "12 down", "12 up", "12 idle", "3 up"]
+  var rng = random.new(seed), story = List<Text>(), open_at = Map<Text, Text>(), now = 0
+  for step in 0..400 {
+    if step % 3 == 0 { story += (cars + ["hall"]).map(name => "{now} {name} BEAT") }
+    now += 1 + rng.below(if rng.below(4) == 0 { 20 } else { 6 })
+    (car, place) = (cars[rng.below(cars.size)], places[rng.below(places.size)])
+    (way, load) =
+      (if rng.below(5) == 0 { "up" } else { "down" }, [30, 79, 80, 90, 90][rng.below(5)])
+    if rng.below(6) == 0 {
+      story.push("{now} hall PRESS 12 {way}")
+    } else if open_at.get(car) == "12 down" and rng.below(12) == 0 {
+      story.push("{now} {car} OPEN 12 up")
+      open_at[car] = "12 up"
+    } else if open_at.swap_remove(car) is some(stop) {
+      story.push("{now} {car} CLOSE {stop.cut(' ').0} {load}")
+    } else if rng.below(2) == 0 {
+      story.push("{now} {car} PASS 12 {way} {load}")
+    } else {
+      story.push("{now} {car} OPEN {place}")
+      open_at[car] = place
+    }
+  }
+
+  for car, stop in open_at {
+    now += 1
+    story.push("{now} {car} CLOSE {stop.cut(' ').0} 0")
+  }
+
+  story + (cars + ["hall"]).map(name => "{now + 60} {name} BEAT")
 }

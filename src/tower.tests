@@ -1,5 +1,6 @@
 import ./causes { Causes }
-import ./stories { morning, records_of }
+import ./hindsight
+import ./stories { bunched_story, morning, records_of }
 
 // Returns the waits, including the provisional ones, and the calls that are still unanswered.
 fn replay(story: [Str]) -> (List<Wait>, List<Call>) {
@@ -228,4 +229,10 @@ test "causes from before being left behind are kept" {
     "130 a OPEN 9 down",
   ]).0[0].call.causes
   expect causes == Causes { left_behind: 1, passed_full: 2 }
+}
+
+test "a wait's causes are what the cars did from its first press to its answer" (seed: u64) {
+  lines = bunched_story(seed)
+  story = lines.map(line => line[..])
+  hindsight.expect_true_causes(replay(story).0, records_of(story))
 }

@@ -21,6 +21,8 @@
 4. Every wait is counted exactly once, in whatever order the records arrive and however often.
 5. A record that the server has acknowledged is never lost.
 6. Only the controllers can add records, and only the committee can read when people come and go.
+7. A wait's causes are what the cars did between its first press and its answer: all of that, and
+   nothing else.
 
 ## Other rules
 - A wait belongs to the day and the hour of its first press. It's the wait of a button, so several
@@ -38,8 +40,10 @@
   service and silent, or every wait is set aside.
 - After an outage of over three days, a controller whose backlog falls that far behind another's gets
   `late`, and those waits are set aside.
-- A wait's causes give only its longest hold, and only the part of it that overlaps the wait. Doors
-  that are open for the caller aren't a hold, and nor are those of a car that's been silent for five
-  minutes.
+- A wait's causes give only its longest hold, and only the part of it that overlaps the wait. A hold
+  that goes on while the caller is being left behind is one hold. Doors that are open for the caller
+  aren't a hold, and nor are those of a car that's been silent for five minutes.
+- Each car that leaves the landing full during a wait has left the caller behind. So has the car that
+  opened for them and left full, even if they had just walked into another beside it.
 - If a second car opens for a press that was made while the first stood open, that's a second wait.
 - A wrong first line, a line of over 1,024 bytes or ten idle minutes closes a committee's connection.

@@ -57,6 +57,10 @@ pub type Landing {
   emptied_at: Moment = Moment.epoch(),        // When the last car that left with room had opened.
   // When a full car last closed here, even if it answered no call.
   full_car_seen_at: Moment? = none,
+
+  // Only a car's closing shows when a wait ended, so these keep the causes for the other outcome.
+  causes_so_far: Causes? = none,      // The answered wait's, in case it goes on after all.
+  causes_when_relit: Causes? = none,  // The same at the next press, in case it ended there.
 }
   claim if @left_full_at is not none { @answered is not none and @waiting is none }
   claim if @answered is some(wait) {
@@ -74,11 +78,22 @@ pub fn Landing.is_served_by(self, opening: Opening) -> Bool {
   opening.floor == @floor and opening.direction == @direction
 }
 
-// Lets `note` add to the causes of the call that's waiting here, if there is one.
-pub fn Landing.explain(edit self, note: fn(edit Causes)) {
+// Lets `note` add to the causes of each wait that may be going on here, given its first press.
+pub fn Landing.explain(edit self, note: fn(edit Causes, Moment)) {
   claim @waiting?.pressed_at == (old @waiting)?.pressed_at
+  claim @answered == old @answered  // What happens after a wait's answer isn't its cause.
 
-  if edit @waiting is some(call) { note(edit call.causes) }
+  if edit @waiting is some(call) { note(edit call.causes, call.pressed_at) }
+  if @answered is some(wait) {
+    var causes = @causes_if_resumed(wait)
+    note(edit causes, wait.call.pressed_at)
+    @causes_so_far = causes
+  }
+}
+
+// The answered wait's causes up to now, supposing that its car leaves the caller behind.
+fn Landing.causes_if_resumed(self, wait: Wait) -> Causes {
+  @causes_so_far else Causes { ..wait.call.causes, left_behind: wait.call.causes.left_behind + 1 }
 }
 
 fn Landing.has_just_been_left(self, now: Moment) -> Bool {
@@ -103,14 +118,32 @@ pub fn Landing.see_closing(edit self, at: Moment, is_full: Bool) {
   if is_full { @full_car_seen_at = at }
 }
 
-// The same call, going on with the presses of whoever its car left behind.
-fn Call.resumed(self, again: Call) -> Call {
-  Call {
-    ..self,
-    lit_at: max(@lit_at, again.lit_at),
-    presses: @presses + again.presses,
-    causes: Causes { ..@causes, left_behind: @causes.left_behind + 1 },
+// Lets the answered wait go on, with the presses of whoever its car left behind.
+fn Landing.resume(edit self, again: Call) {
+  wait = @answered else return
+  call = Call {
+    ..wait.call,
+    lit_at: max(wait.call.lit_at, again.lit_at),
+    presses: wait.call.presses + again.presses,
+    causes: @causes_if_resumed(wait),
   }
+
+  _ = @take_answered(again.lit_at)
+  @waiting = call
+}
+
+// The wait of someone who pressed while these doors were open, and got in. It ended at that press.
+fn Landing.walked_in(self, call: Call, opening: Opening) -> Wait {
+  proved require opening.floor == call.floor and opening.direction == call.direction
+  claim if result.length() == 0s { result.call.causes == Causes {} }
+
+  causes = if call.lit_at == call.pressed_at {
+    Causes {}
+  } else {
+    @causes_when_relit else call.causes
+  }
+
+  Wait(Call { ..call, causes }, opening)
 }
 
 // This and the methods below return the wait that has become final, if one has.
@@ -131,13 +164,13 @@ pub fn Landing.press(edit self, at: Moment, was_lit: Bool) -> Wait? {
 
   watched_from = min(at, @earliest_start(at, was_lit))
   call = Call { floor: @floor, direction: @direction, pressed_at: at, lit_at: at, watched_from }
-  was_left_behind = @has_just_been_left(at)
-  earlier = if @left_full_at is none { none } else { @take_answered(at) }
-  if was_left_behind and earlier is some(wait) {
-    @waiting = wait.call.resumed(call)
+  if @answered is some(wait) { @causes_when_relit = @causes_if_resumed(wait) }
+  if @has_just_been_left(at) {
+    @resume(call)
     return none
   }
 
+  earlier = if @left_full_at is none { none } else { @take_answered(at) }
   @waiting = call
   earlier
 }
@@ -190,7 +223,7 @@ pub fn Landing.close(edit self, opening: Opening, at: Moment) -> Wait? {
   if edit @answered is some(wait) {
     wait.call.presses += latecomer?.presses else 0
   } else {
-    @answered = Wait(try latecomer, opening)
+    @answered = @walked_in(try latecomer, opening)
   }
 
   @take_answered(at)
@@ -199,28 +232,30 @@ pub fn Landing.close(edit self, opening: Opening, at: Moment) -> Wait? {
 // The car that made this opening has closed its doors, and it's full. Whoever pressed while they
 // were open couldn't get in.
 pub fn Landing.close_full(edit self, opening: Opening, at: Moment) {
-  // A full car's leaving ends no call, and one that goes on keeps its first press.
-  claim (@waiting is none) == (old @waiting is none)
-  claim if @waiting != old @waiting {
-    @waiting?.pressed_at == ((old @answered)?.call.pressed_at else (old @waiting)?.pressed_at)
-  }
-
-  // If nobody has pressed yet, the wait that this car answered is kept for the press that follows.
   spec is_answering_car = (old @answered)?.opening.car == opening.car
   spec is_here = opening.floor == old @floor and opening.direction == old @direction
 
+  // A full car's leaving ends no call, and one that goes on keeps its first press.
+  claim (@waiting is none) == (old @waiting is none)
+  claim if old @waiting is some(call) {
+    @waiting?.pressed_at
+      == if is_here and is_answering_car {
+        (old @answered)?.call.pressed_at
+      } else {
+        call.pressed_at
+      }
+  }
+
+  // If nobody has pressed yet, the wait that this car answered is kept for the press that follows.
   claim if is_here and is_answering_car and old @waiting is none {
     @left_full_at == at and @answered?.call == (old @answered)?.call
   }
 
-  if not @is_boarding(opening) { return }
+  if not @is_served_by(opening) { return }
+  if not @is_answered_by(opening.car) { return @explain((causes, _) => causes.left_behind += 1) }
 
-  if edit @waiting is some(call) {
-    if @answered.take() is some(wait) {
-      call = wait.call.resumed(call)
-    } else {
-      call.causes.left_behind += 1
-    }
+  if @waiting is some(call) {
+    @resume(call)
   } else if edit @answered is some(wait) {
     wait.watch_until(at + press_again_within)
     @left_full_at = at
@@ -245,5 +280,6 @@ fn Landing.take_answered(edit self, now: Moment) -> Wait? {
   // Once its car has left full, only the time for pressing again matters.
   if @left_full_at is none and edit @answered is some(wait) { wait.watch_until(now) }
   @left_full_at = none
+  @causes_so_far = none
   @answered.take()
 }

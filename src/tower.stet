@@ -99,7 +99,7 @@ fn Tower.close(edit self, car: Name, floor: Floor, load: Load, at: Moment) -> Wa
 fn Tower.note_pass(edit self, floor: Floor, direction: Direction, load: Load) {
   for way in Direction.all {
     edit landing = @landings.get((floor, way)) else continue
-    landing.explain(causes => {
+    landing.explain((causes, _) => {
       if way != direction {
         causes.went_other_way += 1
       } else if is_full(load) {
@@ -114,9 +114,9 @@ fn Tower.note_pass(edit self, floor: Floor, direction: Direction, load: Load) {
 fn Tower.note_stop(edit self, opening: Opening) {
   for _, edit landing in @landings {
     if landing.floor != opening.floor {
-      landing.explain(causes => causes.stops_elsewhere += 1)
+      landing.explain((causes, _) => causes.stops_elsewhere += 1)
     } else if opening.direction is some(direction) and direction != landing.direction {
-      landing.explain(causes => causes.went_other_way += 1)
+      landing.explain((causes, _) => causes.went_other_way += 1)
     }
   }
 }
@@ -129,10 +129,11 @@ fn Tower.note_holds(edit self, now: Moment) {
     if now - stop.last_heard_at > longest_silence { continue }
 
     for _, edit landing in @landings {
-      lit_at = landing.waiting?.lit_at else continue
       if landing.is_served_by(stop.opening) { continue }
-      hold = Hold { car, floor: stop.opening.floor, length: now - max(held_since, lit_at) }
-      landing.explain(causes => causes.note_hold(hold))
+      landing.explain((causes, pressed_at) => {
+        length = now - max(held_since, pressed_at)
+        causes.note_hold(Hold { car, floor: stop.opening.floor, length })
+      })
     }
   }
 }

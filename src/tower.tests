@@ -1,3 +1,5 @@
+import bytes
+import codec
 import ./causes { Causes }
 import ./hindsight
 import ./stories { bunched_story, morning, records_of }
@@ -235,4 +237,44 @@ test "a wait's causes are what the cars did from its first press to its answer" 
   lines = bunched_story(seed)
   story = lines.map(line => line[..])
   hindsight.expect_true_causes(replay(story).0, records_of(story))
+}
+
+// ## Saved data
+
+// A tower as the first release saved it, after these records:
+//   0 hall PRESS 9 down, 1 c OPEN 1 up, 2 hall PRESS 1 up, 5 b OPEN 1 up, 10 a PASS 9 down 90,
+//   15 b CLOSE 1 90, 18 hall PRESS 1 up, 40 a OPEN 9 down, 50 a CLOSE 9 80
+const first_release_tower: List<Str> = [
+  "82cea3e6e5624163837f10232f48c601840718ad42955cfab4c063481e401a17aa6b9b054163011e401a17aa6b9b05",
+  "646209c0ac8487071833632f92fab472e8dee822f0c0ac841e80c802ad6b9b051e80c802ad6b9b0509e0838522232f",
+  "58371e008cccae6b9b05840718ad42955cfab4c0ac841e00326aac6b9b054161098707189c26227a4f91fab418cc47",
+  "d5c0ac8486490cf11cc527b2349aa696c60183955cfab4c5b54163011bc0ea210100020000011e00d807aa6b9b0509",
+  "1e80143ea86b9b051e00d807aa6b9b05006201c0634887071833632f92fab472e8dee822f0c06348e01ec0b9ecaa6b",
+  "9b05018707189c26227a4f91fab418cc47d5c0634886490cf11cc527b2349aa696c600e000010100021e805c26aa6b",
+  "9b05011e00995ca86b9b051e80801aab6b9b05e000",
+]
+
+test "waits that the first release saved halfway go on, with the causes that they had" {
+  saved = codec.from_hex(first_release_tower.join("")) else panic("it's hex")
+  var tower = bytes.try_decode<Tower>(saved) else panic("old data has to open")
+  var ended = List<Wait>()
+  for record in records_of([
+    "1 c OPEN 1 up LOST",  // This only uses up the number that the saved tower has seen.
+    "52 c CLOSE 1 20",
+    "55 b PASS 9 down 20",
+    "60 hall PRESS 9 down",
+  ]) {
+    tower.apply(record, edit ended)
+  }
+
+  expect ended.map(wait => (wait.length(), wait.call.causes.left_behind)) == [(16s, 1)]
+  call = tower.unanswered_calls()[0]
+  expect call_text(call) == "9 down from 0"
+  expect call.causes == Causes {
+    left_behind: 1,
+    passed_full: 1,
+    passed_with_room: 1,
+    stops_elsewhere: 2,
+    longest_hold: Hold { car: "c", floor: 1, length: 31s },
+  }
 }

@@ -1,11 +1,11 @@
-// Works out what the cars did during a wait, by looking back over all of the records. It shares no
-// code with the tower, which has to follow them one at a time. No record may be missing.
+// Works out the waits, and what the cars did during them, by looking back over all of the records.
+// It shares no code with the tower, which has to follow them one at a time. None may be missing.
 import ./causes { Causes, Hold }
 import ./landings { Wait }
 import ./records { Direction, Floor, Name, Record }
 
 // A car stood open at one floor, showing one direction. `opened` and `ended` are records' indexes.
-pub data Stop {
+data Stop {
   car: Name,
   floor: Floor,
   direction: Direction?,
@@ -14,7 +14,7 @@ pub data Stop {
   left_full: Bool,
 }
 
-pub fn stops_in(log: [Record]) -> List<Stop> {
+fn stops_in(log: [Record]) -> List<Stop> {
   var stops = List<Stop>()
   for opened, record in log {
     :open(floor, direction) = record.event else continue
@@ -27,6 +27,8 @@ pub fn stops_in(log: [Record]) -> List<Stop> {
 
   stops
 }
+
+// ## Causes
 
 // Returns the indexes of the records at which the wait began and ended.
 fn span_of(wait: Wait, log: [Record]) -> (Int, Int) {
@@ -113,4 +115,91 @@ pub fn expect_true_causes(waits: [Wait], log: [Record]) {
     )
     expect gone <= found.left_behind <= full.size
   }
+}
+
+// ## The waits to go down from floor 12
+
+data Visit { car: Name, opened_at: Moment, ended_at: Moment, left_full: Bool }
+
+fn visits_in(log: [Record]) -> List<Visit> {
+  stops_in(log).filter(stop => stop.floor == 12 and stop.direction == :down).map(stop => Visit {
+    car: stop.car,
+    opened_at: log[stop.opened].at,
+    ended_at: log[stop.ended].at,
+    left_full: stop.left_full,
+  })
+}
+
+fn presses_in(log: [Record]) -> List<Moment> {
+  log.filter(record => record.event is :press(12, :down, _)).map(record => record.at)
+}
+
+pub data Account { pressed_at: Moment, length: Duration, car: Name, presses: Int, left_behind: Int }
+
+// The answered waits, for cars that take turns.
+pub fn accounts_in(log: [Record]) -> List<Account> {
+  (visits, presses) = (visits_in(log), presses_in(log))
+  var accounts = List<Account>(), done_at = Moment.epoch()
+  for pressed_at in presses {
+    if pressed_at < done_at { continue }
+    ahead = visits.filter(visit => visit.ended_at > pressed_at)
+    (left_behind, lit_at) = follow_caller(pressed_at, ahead, presses)
+    taken = ahead.get(left_behind) else break
+    done_at = taken.ended_at
+    accounts.push(Account {
+      pressed_at,
+      length: max(taken.opened_at, lit_at) - pressed_at,
+      car: taken.car,
+      presses: presses.count(at => pressed_at <= at < taken.ended_at),
+      left_behind,
+    })
+  }
+
+  accounts
+}
+
+// Returns how many of the visits left the caller behind, and when they last lit the button.
+fn follow_caller(pressed_at: Moment, visits: [Visit], presses: [Moment]) -> (Int, Moment) {
+  var lit_at = pressed_at
+  for index, visit in visits {
+    if not visit.left_full { return (index, lit_at) }
+    if lit_at > visit.opened_at { continue }
+    again = presses.first_where(at => at > visit.opened_at) else return (index, lit_at)
+
+    // Each later car that opened before that press has to have come in time, and mustn't have
+    // taken the caller away.
+    var deadline = visit.ended_at + 30s
+    for next in visits[index + 1..].filter(next => next.opened_at < again) {
+      if next.opened_at > deadline or (not next.left_full and next.ended_at < again) {
+        return (index, lit_at)
+      }
+
+      if next.left_full { deadline = next.ended_at + 30s }
+    }
+
+    if again > deadline { return (index, lit_at) }
+    lit_at = again
+  }
+
+  (visits.size, lit_at)
+}
+
+// The presses that must not begin a wait, however the cars overlap: since the press before, only
+// full cars have come, and the landing has never been without one for over 30 seconds.
+pub fn presses_after_only_full_cars(log: [Record]) -> List<Moment> {
+  (visits, presses) = (visits_in(log), presses_in(log))
+  presses.filter(at => {
+    before = presses.last_where(other => other < at) else return false
+    since = visits.filter(visit => visit.ended_at > before and visit.opened_at < at)
+    came = since.filter(visit => visit.opened_at > before)
+    if came.is_empty() or since.any(visit => not visit.left_full) { return false }
+
+    // NOTES.md's one exception is a press that a second car opens for, while the first is open.
+    first_car = came.last_where(visit => visit.car == came[0].car) else panic("it came")
+    if visits.any(next => at < next.opened_at < first_car.ended_at) { return false }
+
+    (came[1..].map(visit => visit.opened_at) + [at]).all(moment => {
+      came.any(visit => visit.opened_at < moment <= visit.ended_at + 30s)
+    })
+  })
 }

@@ -186,6 +186,11 @@ pub fn Landing.open(edit self, opening: Opening) -> Wait? {
     self == old self and result is none
   }
 
+  // No car ends a wait by opening while someone who was left behind may still press again.
+  claim if old @left_full_at is some(left_at) and opening.at - left_at <= 30s and old @waiting is none {
+    result is none and @answered?.call == (old @answered)?.call
+  }
+
   if not @is_served_by(opening) or (@waiting is none and @left_full_at is none) { return none }
 
   // A full car may open again before it goes, as when someone has to step out.

@@ -41,29 +41,33 @@ pub fn state_after(story: [Str], controllers: [Name] = both) -> State {
 }
 
 // Three cars bunch around floor 12, mostly full and mostly going down, and often stand open there
-// together. Apart from beats, no two records have the same time.
-pub fn bunched_story(seed: u64) -> List<Text> {
+// together. If they take turns, they open for the down button one at a time, never the same one
+// twice running, and don't turn round. Apart from beats, no two records have the same time.
+pub fn bunched_story(seed: u64, takes_turns: Bool = false) -> List<Text> {
   cars: List<Str> = ["a", "b", "c"]
   places: List<Str> = ["12 down", "12 down", "12 down", "12 down", "12 up", "12 idle", "3 up"]
   var rng = random.new(seed), story = List<Text>(), open_at = Map<Text, Text>(), now = 0
+  var last_car = ""
   for step in 0..400 {
     if step % 3 == 0 { story += (cars + ["hall"]).map(name => "{now} {name} BEAT") }
     now += 1 + rng.below(if rng.below(4) == 0 { 20 } else { 6 })
     (car, place) = (cars[rng.below(cars.size)], places[rng.below(places.size)])
     (way, load) =
       (if rng.below(5) == 0 { "up" } else { "down" }, [30, 79, 80, 90, 90][rng.below(5)])
+    is_out_of_turn = place == "12 down" and (car == last_car or open_at.get(last_car) == place)
     if rng.below(6) == 0 {
       story.push("{now} hall PRESS 12 {way}")
-    } else if open_at.get(car) == "12 down" and rng.below(12) == 0 {
+    } else if open_at.get(car) == "12 down" and rng.below(12) == 0 and not takes_turns {
       story.push("{now} {car} OPEN 12 up")
       open_at[car] = "12 up"
     } else if open_at.swap_remove(car) is some(stop) {
       story.push("{now} {car} CLOSE {stop.cut(' ').0} {load}")
-    } else if rng.below(2) == 0 {
+    } else if rng.below(2) == 0 or (takes_turns and is_out_of_turn) {
       story.push("{now} {car} PASS 12 {way} {load}")
     } else {
       story.push("{now} {car} OPEN {place}")
       open_at[car] = place
+      if place == "12 down" { last_car = car }
     }
   }
 

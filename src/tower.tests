@@ -169,6 +169,34 @@ test "with two cars open at once, someone is left behind only if the last of the
   }
 }
 
+fn goes_down_from_12(call: Call) -> Bool { call.floor == 12 and call.direction is :down }
+
+test "when cars take turns, the waits are the ones that hindsight finds" (seed: u64) {
+  lines = bunched_story(seed, takes_turns: true)
+  story = lines.map(line => line[..])
+  found = replay(story).0
+    .filter(wait => goes_down_from_12(wait.call))
+    .map(wait => hindsight.Account {
+      pressed_at: wait.call.pressed_at,
+      length: wait.length(),
+      car: wait.opening.car,
+      presses: wait.call.presses,
+      left_behind: wait.call.causes.left_behind,
+    })
+
+  expect found == hindsight.accounts_in(records_of(story))
+}
+
+test "pressing again never restarts a wait, however many full cars leave it behind" (seed: u64) {
+  lines = bunched_story(seed)
+  story = lines.map(line => line[..])
+  (waits, unanswered) = replay(story)
+  calls = (waits.map(wait => wait.call) + unanswered).filter(call => goes_down_from_12(call))
+  for at in hindsight.presses_after_only_full_cars(records_of(story)) {
+    expect calls.all(call => call.pressed_at != at)
+  }
+}
+
 // ## Causes
 
 // Returns the causes of a call that waits from second 100 to second 200, to go down from floor 9.

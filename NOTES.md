@@ -16,7 +16,7 @@
 
 ## Rules that must always hold
 1. My call is answered only by a car that opens at my floor to go my way.
-2. Pressing again never restarts my wait, even after a full car has left me behind.
+2. Pressing again never restarts my wait, however many full cars leave me behind.
 3. A wait that overlaps missing records is counted separately, and moves no average.
 4. Every wait is counted exactly once, in whatever order the records arrive and however often.
 5. A record that the server has acknowledged is never lost.
@@ -45,5 +45,10 @@
   aren't a hold, and nor are those of a car that's been silent for five minutes.
 - Each car that leaves the landing full during a wait has left the caller behind. So has the car that
   opened for them and left full, even if they had just walked into another beside it.
-- If a second car opens for a press that was made while the first stood open, that's a second wait.
+- A car that was already open beside a full one follows the same rules as one that opens in the 30
+  seconds after it. A car that turns round or goes idle there takes nobody, and adds no time.
+- A full car that opens again within 30 seconds, before any press and before another has opened or
+  left full, leaves the caller behind only once.
+- If a second car opens for a press that was made while the first stood open, that's a second wait,
+  unless the first had itself followed a full car.
 - A wrong first line, a line of over 1,024 bytes or ten idle minutes closes a committee's connection.

@@ -10,6 +10,9 @@ const press_again_within = 30s
 // A car's doors opened. The direction is the one that it showed, or none if it was idle.
 pub data Opening { car: Name, floor: Floor, direction: Direction?, at: Moment }
 
+// A car whose doors stand open for this landing, as far as its records go.
+pub data OpenCar { opened_at: Moment, last_heard_at: Moment, is_silent: Bool }
+
 pub type Call {
   pub readonly floor: Floor,
   pub readonly direction: Direction,
@@ -48,13 +51,17 @@ pub fn Wait.length(self) -> Duration {
   @answered_at() - @call.pressed_at
 }
 
+// Which full car was the last to close its doors on an answered wait.
+type LastFullCar = answering | later(Name) | later_and_reopened
+
 pub type Landing {
   pub readonly floor: Floor,
   pub readonly direction: Direction,
   pub readonly waiting: Call? = none,
   pub readonly answered: Wait? = none,        // A wait that may yet go on, if its car leaves full.
-  pub readonly left_full_at: Moment? = none,  // When that car did.
-  emptied_at: Moment = Moment.epoch(),        // When the last car that left with room had opened.
+  pub readonly left_full_at: Moment? = none,  // When that car did, or the last full one after it.
+  last_full_car: LastFullCar = :answering,
+  emptied_at: Moment = Moment.epoch(),  // When the last car that left with room had opened.
   // When a full car last closed here, even if it answered no call.
   full_car_seen_at: Moment? = none,
 
@@ -62,7 +69,11 @@ pub type Landing {
   causes_so_far: Causes? = none,      // The answered wait's, in case it goes on after all.
   causes_when_relit: Causes? = none,  // The same at the next press, in case it ended there.
 }
-  claim if @left_full_at is not none { @answered is not none and @waiting is none }
+  claim if @left_full_at is not none { @answered is not none }
+  // A press in the 30 seconds is never kept apart from the wait that it carries on.
+  claim if @left_full_at is some(left_at) and @waiting is some(call) {
+    call.pressed_at - left_at > 30s
+  }
   claim if @answered is some(wait) {
     wait.call.floor == @floor and wait.call.direction == @direction
   }
@@ -101,20 +112,24 @@ fn Landing.has_just_been_left(self, now: Moment) -> Bool {
 }
 
 // A press that seems to begin a wait is an extra one if the first was lost. That's suspected if the
-// button was lit or a full car has just left, and then the wait may date from any time since the
-// landing was last emptied. Otherwise, only a full car's lost closing could have come before it.
-fn Landing.earliest_start(self, at: Moment, was_lit: Bool) -> Moment {
+// button was lit, a car is open or a full one has just left, and then the wait may date from any
+// time since the landing was last emptied. Otherwise, only a full car's lost closing could have
+// come before it.
+fn Landing.earliest_start(self, at: Moment, is_lit_or_open: Bool) -> Moment {
   lately = at - press_again_within
   follows_full_car = @full_car_seen_at is some(seen_at) and seen_at >= lately
-  if was_lit or follows_full_car { @emptied_at } else { max(@emptied_at, lately) }
+  if is_lit_or_open or follows_full_car { @emptied_at } else { max(@emptied_at, lately) }
 }
 
 // A car that may have been open for this landing is closing. Whoever pressed meanwhile, or presses
 // just after it has left full, may have been waiting since a press that was lost.
-pub fn Landing.see_closing(edit self, at: Moment, is_full: Bool) {
+pub fn Landing.see_closing(edit self, opened_at: Moment?, at: Moment, is_full: Bool) {
   claim @waiting?.pressed_at == (old @waiting)?.pressed_at
 
-  if edit @waiting is some(call) { call.watched_from = min(call.watched_from, @emptied_at) }
+  if edit @waiting is some(call) and (opened_at else call.pressed_at) <= call.pressed_at {
+    call.watched_from = min(call.watched_from, @emptied_at)
+  }
+
   if is_full { @full_car_seen_at = at }
 }
 
@@ -135,7 +150,6 @@ fn Landing.resume(edit self, again: Call) {
 // The wait of someone who pressed while these doors were open, and got in. It ended at that press.
 fn Landing.walked_in(self, call: Call, opening: Opening) -> Wait {
   proved require opening.floor == call.floor and opening.direction == call.direction
-  claim if result.length() == 0s { result.call.causes == Causes {} }
 
   causes = if call.lit_at == call.pressed_at {
     Causes {}
@@ -146,8 +160,8 @@ fn Landing.walked_in(self, call: Call, opening: Opening) -> Wait {
   Wait(Call { ..call, causes }, opening)
 }
 
-// This and the methods below return the wait that has become final, if one has.
-pub fn Landing.press(edit self, at: Moment, was_lit: Bool) -> Wait? {
+// This and the methods below return the waits that have become final.
+pub fn Landing.press(edit self, at: Moment, was_lit: Bool, open_cars: [OpenCar]) -> Wait? {
   // **Extra presses.** A press never restarts a wait, even one whose full car has just left.
   claim if old @waiting is some(call) {
     @waiting?.pressed_at == call.pressed_at and result is none
@@ -157,12 +171,17 @@ pub fn Landing.press(edit self, at: Moment, was_lit: Bool) -> Wait? {
     @waiting?.pressed_at == at
   }
 
+  // While a car is open, it may yet leave full, so the wait before this press is kept.
+  claim if not open_cars.is_empty() and old @waiting is none and old @answered is some(wait) {
+    result is none and (@answered?.call else @waiting)?.pressed_at == wait.call.pressed_at
+  }
+
   if edit @waiting is some(call) {
     call.presses += 1
     return none
   }
 
-  watched_from = min(at, @earliest_start(at, was_lit))
+  watched_from = min(at, @earliest_start(at, was_lit or not open_cars.is_empty()))
   call = Call { floor: @floor, direction: @direction, pressed_at: at, lit_at: at, watched_from }
   if @answered is some(wait) { @causes_when_relit = @causes_if_resumed(wait) }
   if @has_just_been_left(at) {
@@ -170,33 +189,53 @@ pub fn Landing.press(edit self, at: Moment, was_lit: Bool) -> Wait? {
     return none
   }
 
-  earlier = if @left_full_at is none { none } else { @take_answered(at) }
+  @watch_open_cars(open_cars)
+  earlier = if @left_full_at is none or not open_cars.is_empty() {
+    none
+  } else {
+    @take_answered(at)
+  }
+
   @waiting = call
   earlier
 }
 
-pub fn Landing.open(edit self, opening: Opening) -> Wait? {
+// `open_cars` are the others that stand open here.
+pub fn Landing.open(edit self, opening: Opening, open_cars: [OpenCar]) -> Wait? {
   // Every opening that can answer the call does, and no other changes anything.
   claim if opening.floor == @floor and opening.direction == @direction {
     @waiting is none
       and if old @waiting is some(call) {
-        @answered?.call == call and @answered?.opening == opening
+        @answered?.opening == opening
+          and (@answered?.call == call
+            or (old @left_full_at is not none
+              and result is none
+              and @answered?.call.pressed_at == (old @answered)?.call.pressed_at))
       }
   } else {
     self == old self and result is none
   }
 
   // No car ends a wait by opening while someone who was left behind may still press again.
-  claim if old @left_full_at is some(left_at) and opening.at - left_at <= 30s and old @waiting is none {
+  claim if old @left_full_at is some(left_at)
+      and opening.at - left_at <= 30s
+      and old @waiting is none {
     result is none and @answered?.call == (old @answered)?.call
   }
 
   if not @is_served_by(opening) or (@waiting is none and @left_full_at is none) { return none }
 
-  // A full car may open again before it goes, as when someone has to step out.
-  if @is_answered_by(opening.car) and @has_just_been_left(opening.at) {
-    @left_full_at = none
+  if @waiting is none and @has_just_been_left(opening.at) {
+    @take_back_leaving(opening.car, open_cars)
     return none
+  }
+
+  // A car that followed the full one is still open, and may leave full too. A press that has to be
+  // answered before that's known carries on the first wait, rather than risk restarting it.
+  @watch_open_cars(open_cars)
+  if @left_full_at is not none and is_any_open_since(open_cars, @answered?.opening.at) {
+    again = @waiting else return none  // Nobody has pressed yet, so the wait is kept.
+    @resume(again)
   }
 
   earlier = @take_answered(opening.at)
@@ -204,60 +243,99 @@ pub fn Landing.open(edit self, opening: Opening) -> Wait? {
   earlier
 }
 
+// The last full car may open again before it goes, as when someone has to step out. Then it hasn't
+// left anyone behind yet.
+fn Landing.take_back_leaving(edit self, car: Name, open_cars: [OpenCar]) {
+  if @last_full_car == :later(car) {
+    @last_full_car = :later_and_reopened
+    @explain((causes, _) => causes.left_behind -= 1)
+  } else if @last_full_car is :answering and @is_answered_by(car) {
+    if not is_any_open_since(open_cars, @left_full_at) { @left_full_at = none }
+  }
+}
+
+fn is_any_open_since(open_cars: [OpenCar], since: Moment?) -> Bool {
+  since is some(from) and open_cars.any(car => car.opened_at >= from and not car.is_silent)
+}
+
+// After a full car has left, the wait also depends on how each other car here leaves.
+fn Landing.watch_other_car(edit self, until: Moment) {
+  if @left_full_at is not none and edit @answered is some(wait) { wait.watch_until(until) }
+}
+
+// The record after an open car's last may be its closing.
+fn Landing.watch_open_cars(edit self, open_cars: [OpenCar]) {
+  if open_cars.map(car => car.last_heard_at).max() is some(at) { @watch_other_car(at) }
+}
+
 // The car that made this opening has closed its doors, with room to spare. Whoever pressed while
 // they were open has walked in.
-pub fn Landing.close(edit self, opening: Opening, at: Moment) -> Wait? {
+pub fn Landing.close(edit self, opening: Opening, at: Moment) -> List<Wait> {
   // A press while the doors were open doesn't restart the wait that they answered.
-  claim if result is some(wait) {
+  claim if result.first() is some(wait) {
     wait.call.pressed_at == ((old @answered)?.call.pressed_at else (old @waiting)?.pressed_at)
+  }
+
+  // It makes a wait of its own only if it came too late to carry on the one before.
+  claim result.size
+    <= if old @left_full_at is not none and old @waiting is not none { 2 } else { 1 }
+
+  // Someone who walks straight in hasn't waited through anything.
+  claim if old @answered is none and result.first() is some(wait) and wait.length() == 0s {
+    wait.call.causes == Causes {}
   }
 
   // Another floor's car, or one that's going the other way, changes nothing.
   claim if opening.floor != @floor or opening.direction != @direction {
-    self == old self and result is none
+    self == old self and result.is_empty()
   }
 
-  if not @is_served_by(opening) { return none }
+  if not @is_served_by(opening) { return [] }
   @emptied_at = opening.at
 
-  // It has also taken anyone whom a full car beside it left behind.
-  if @left_full_at is not none { return @take_answered(at) }
-  if not @is_boarding(opening) { return none }
+  // It has also taken anyone whom a full car left behind.
+  var ended = List<Wait>()
+  @watch_other_car(at)
+  if @left_full_at is not none and @take_answered(at) is some(wait) { ended.push(wait) }
+  if not @is_boarding(opening) { return ended }
 
-  latecomer = @waiting.take()
-  if edit @answered is some(wait) {
-    wait.call.presses += latecomer?.presses else 0
-  } else {
-    @answered = @walked_in(try latecomer, opening)
+  if @waiting.take() is some(latecomer) {
+    if edit @answered is some(wait) {
+      wait.call.presses += latecomer.presses
+    } else {
+      @answered = @walked_in(latecomer, opening)
+    }
   }
 
-  @take_answered(at)
+  if @take_answered(at) is some(wait) { ended.push(wait) }
+  ended
 }
 
 // The car that made this opening has closed its doors, and it's full. Whoever pressed while they
 // were open couldn't get in.
 pub fn Landing.close_full(edit self, opening: Opening, at: Moment) {
-  spec is_answering_car = (old @answered)?.opening.car == opening.car
+  // This is the car that answered the wait, or one that leaves after that car left full.
+  spec is_deciding = (old @answered)?.opening.car == opening.car or old @left_full_at is not none
   spec is_here = opening.floor == old @floor and opening.direction == old @direction
 
   // A full car's leaving ends no call, and one that goes on keeps its first press.
   claim (@waiting is none) == (old @waiting is none)
   claim if old @waiting is some(call) {
     @waiting?.pressed_at
-      == if is_here and is_answering_car {
-        (old @answered)?.call.pressed_at
-      } else {
-        call.pressed_at
-      }
+      == if is_here and is_deciding { (old @answered)?.call.pressed_at } else { call.pressed_at }
   }
 
-  // If nobody has pressed yet, the wait that this car answered is kept for the press that follows.
-  claim if is_here and is_answering_car and old @waiting is none {
+  // If nobody has pressed yet, the answered wait is kept for 30 seconds from now.
+  claim if is_here and is_deciding and old @waiting is none {
     @left_full_at == at and @answered?.call == (old @answered)?.call
   }
 
   if not @is_served_by(opening) { return }
-  if not @is_answered_by(opening.car) { return @explain((causes, _) => causes.left_behind += 1) }
+  if @left_full_at is not none or not @is_answered_by(opening.car) {
+    @explain((causes, _) => causes.left_behind += 1)
+    if @left_full_at is none { return }
+    @last_full_car = :later(opening.car)
+  }
 
   if @waiting is some(call) {
     @resume(call)
@@ -271,7 +349,8 @@ pub fn Landing.close_full(edit self, opening: Opening, at: Moment) {
 pub fn Landing.lose_car(edit self, opening: Opening, at: Moment) -> Wait? {
   claim @waiting == old @waiting
 
-  if @is_boarding(opening) { @take_answered(at) } else { none }
+  @watch_other_car(at)
+  if @left_full_at is none and @is_boarding(opening) { @take_answered(at) } else { none }
 }
 
 // If two cars are open here at once, the people get into the one that answered them.
@@ -282,9 +361,10 @@ fn Landing.is_boarding(self, opening: Opening) -> Bool {
 fn Landing.is_answered_by(self, car: Name) -> Bool { @answered?.opening.car == car }
 
 fn Landing.take_answered(edit self, now: Moment) -> Wait? {
-  // Once its car has left full, only the time for pressing again matters.
+  // Once its car has left full, only the time for pressing again and the other cars matter.
   if @left_full_at is none and edit @answered is some(wait) { wait.watch_until(now) }
   @left_full_at = none
+  @last_full_car = :answering
   @causes_so_far = none
   @answered.take()
 }

@@ -1,4 +1,5 @@
-import ./stories { both, morning, records_of, state_after }
+import random
+import ./stories { both, bunched_story, morning, records_of, state_after, with_two_cars }
 
 fn at(seconds: Int) -> Moment { Moment.from_seconds(seconds) }
 
@@ -121,7 +122,7 @@ fn outcomes_after_lost_press(clue: [Str]) -> List<Text> {
   var story: List<Str> = ["-3600 hall PRESS 9 down LOST", "-3590 hall BEAT"]
   story.extend(clue)
   story.extend(["40 a OPEN 9 down", "50 a CLOSE 9 10"])
-  state_after(story).outcomes()
+  state_after(story, with_two_cars).outcomes(with_two_cars)
 }
 
 test "a lost first press doesn't turn into a short wait, however long ago it was" {
@@ -138,6 +139,70 @@ test "a lost first press doesn't turn into a short wait, however long ago it was
 test "a wait is incomplete if a press after being left behind may have been lost" {
   expect outcomes_with_gap(80, load: 90) == ["incomplete"]
   expect outcomes_with_gap(81, load: 90) == ["40s"]
+}
+
+// A full car answers a wait from second 0, and another opens two seconds after it has left.
+fn outcomes_after_second_car(before: [Str], rest: [Str]) -> List<Text> {
+  var story: List<Str> = ["-70 a OPEN 9 down", "-60 a CLOSE 9 10"]
+  story.extend(before)
+  story.extend(["0 hall PRESS 9 down", "40 a OPEN 9 down", "50 a CLOSE 9 90", "52 b OPEN 9 down"])
+  story.extend(rest)
+  state_after(story, with_two_cars).outcomes(with_two_cars)
+}
+
+test "a wait is incomplete for a gap until a second car has left, and 30 seconds more if full" {
+  (load, gap_at, outcome) =
+    each((90, 130, "incomplete"), (90, 131, "40s"), (20, 100, "incomplete"), (20, 101, "40s"))
+  expect outcomes_after_second_car(
+    [],
+    ["100 b CLOSE 9 {load}", "{gap_at} hall BEAT", "{gap_at} hall BEAT LOST", "200 hall BEAT"],
+  ) == [outcome]
+}
+
+test "a wait is incomplete if the second car's closing is lost, however long that takes to show" {
+  lost: List<Str> = ["90 b BEAT", "100 b CLOSE 9 90 LOST"]
+  expect outcomes_after_second_car([], lost + ["110 b BEAT"]) == ["incomplete"]
+  expect outcomes_after_second_car([], lost + ["105 hall PRESS 9 down", "900 a OPEN 9 down"])
+    == ["incomplete", "incomplete"]
+}
+
+test "pressing again at a second car doesn't make an earlier gap matter" {
+  gap: List<Str> = ["-50 hall BEAT LOST", "-40 hall BEAT"]
+  expect outcomes_after_second_car(gap, ["55 hall PRESS 9 down", "60 b CLOSE 9 20"]) == ["55s"]
+}
+
+test "a lost first press is noticed if the next is made at an open car" {
+  expect outcomes_after_lost_press(["-9 b OPEN 9 down", "0 hall PRESS 9 down"]) == ["incomplete"]
+}
+
+// The complete waits to go down from floor 12, without the times that they were watched.
+fn complete_waits(log: [Record]) -> List<(Moment, Duration, Text, Int, Int)> {
+  controllers: List<Name> = with_two_cars + ["c"]
+  var state = State {}, found = List<(Moment, Duration, Text, Int, Int)>()
+  for record in log {
+    expect state.add(record, controllers, morning + 24h) == :saved
+  }
+
+  state.each_finding(controllers, morning, morning + 24h, finding => {
+    :answered(judged) = finding else return
+    (wait, call) = (judged.wait, judged.wait.call)
+    if judged.is_complete and call.floor == 12 and call.direction is :down {
+      found.push(
+        (call.pressed_at, wait.length(), wait.opening.car, call.presses, call.causes.left_behind)
+      )
+    }
+  })
+
+  found
+}
+
+test "whichever records are lost among bunched cars, a counted wait is one that happened" (
+  seed: u64,
+) {
+  log = records_of(bunched_story(seed, takes_turns: true).map(line => line[..]))
+  var rng = random.new(seed)
+  truth = complete_waits(log)
+  for wait in complete_waits(log.filter(_ => rng.below(60) > 0)) { expect truth.has(wait) }
 }
 
 test "a gap doesn't matter to the next wait, once a car has left that floor with room" {

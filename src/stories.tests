@@ -47,7 +47,7 @@ pub fn bunched_story(seed: u64, takes_turns: Bool = false) -> List<Text> {
   cars: List<Str> = ["a", "b", "c"]
   places: List<Str> = ["12 down", "12 down", "12 down", "12 down", "12 up", "12 idle", "3 up"]
   var rng = random.new(seed), story = List<Text>(), open_at = Map<Text, Text>(), now = 0
-  var last_car = ""
+  var last_car = "", lit = Set<Text>()
   for step in 0..400 {
     if step % 3 == 0 { story += (cars + ["hall"]).map(name => "{now} {name} BEAT") }
     now += 1 + rng.below(if rng.below(4) == 0 { 20 } else { 6 })
@@ -56,17 +56,20 @@ pub fn bunched_story(seed: u64, takes_turns: Bool = false) -> List<Text> {
       (if rng.below(5) == 0 { "up" } else { "down" }, [30, 79, 80, 90, 90][rng.below(5)])
     is_out_of_turn = place == "12 down" and (car == last_car or open_at.get(last_car) == place)
     if rng.below(6) == 0 {
-      story.push("{now} hall PRESS 12 {way}")
+      story.push("{now} hall PRESS 12 {way}{if lit.add("12 {way}") { "" } else { " lit" }}")
     } else if open_at.get(car) == "12 down" and rng.below(12) == 0 and not takes_turns {
       story.push("{now} {car} OPEN 12 up")
       open_at[car] = "12 up"
+      lit.swap_remove("12 up")
     } else if open_at.swap_remove(car) is some(stop) {
       story.push("{now} {car} CLOSE {stop.cut(' ').0} {load}")
+      if load < 80 { lit.swap_remove(stop) }
     } else if rng.below(2) == 0 or (takes_turns and is_out_of_turn) {
       story.push("{now} {car} PASS 12 {way} {load}")
     } else {
       story.push("{now} {car} OPEN {place}")
       open_at[car] = place
+      lit.swap_remove(place)
       if place == "12 down" { last_car = car }
     }
   }

@@ -1,7 +1,7 @@
 // Follows the cars' doors through the records, and tells each landing what happened there.
 import bytes { Bytes }
 import ./causes { Hold }
-import ./landings { Call, Landing, Opening, Wait }
+import ./landings { Call, Landing, OpenCar, Opening, Wait }
 import ./records { Direction, Floor, Load, Name, Number, Record }
 
 const longest_usual_stop = 20s  // Doors that stay open for longer are being held.
@@ -31,10 +31,16 @@ pub fn Tower.apply(edit self, record: Record, edit ended: List<Wait>) {
   if @follow_doors(record) is some(wait) { ended.push(wait) }
 
   outcome = match record.event {
-    :press(floor, direction, was_lit) => @landing(floor, direction).press(record.at, was_lit)
+    :press(floor, direction, was_lit) => {
+      open_cars = @open_cars(floor, direction, record.at)
+      @landing(floor, direction).press(record.at, was_lit, open_cars)
+    }
     :open(floor, direction) =>
       @open(Opening { car: record.controller, floor, direction, at: record.at }, record.number)
-    :close(floor, load) => @close(record.controller, floor, load, record.at)
+    :close(floor, load) => {
+      ended.append(@close(record.controller, floor, load, record.at))
+      none
+    }
     :pass(floor, direction, load) => {
       @note_pass(floor, direction, load)
       none
@@ -69,29 +75,47 @@ fn Stop.is_still_open_at(self, record: Record) -> Bool {
   }
 }
 
+fn Stop.is_silent_at(self, now: Moment) -> Bool { now - @last_heard_at > longest_silence }
+
+fn Tower.open_cars(self, floor: Floor, direction: Direction?, now: Moment) -> List<OpenCar> {
+  @stops.filter_map((_, stop) => {
+    if stop.opening.floor != floor or stop.opening.direction != direction { return none }
+    OpenCar {
+      opened_at: stop.opening.at,
+      last_heard_at: stop.last_heard_at,
+      is_silent: stop.is_silent_at(now),
+    }
+  })
+}
+
 fn Tower.landing(edit self, floor: Floor, direction: Direction) -> edit Landing {
   @landings.get_or_insert((floor, direction), Landing(floor, direction))
 }
 
 fn Tower.open(edit self, opening: Opening, number: Number) -> Wait? {
   if @stops.has(opening.car) { return none }  // The doors went back before they had shut.
+  others = @open_cars(opening.floor, opening.direction, opening.at)
   @stops[opening.car] = Stop { opening, last_number: number, last_heard_at: opening.at }
   @note_stop(opening)
-  @landing(opening.floor, try opening.direction).open(opening)
+  @landing(opening.floor, try opening.direction).open(opening, others)
 }
 
-fn Tower.close(edit self, car: Name, floor: Floor, load: Load, at: Moment) -> Wait? {
+fn Tower.close(edit self, car: Name, floor: Floor, load: Load, at: Moment) -> List<Wait> {
   opening = @stops.swap_remove(car)?.opening else {
     // Its opening is missing, so it may have been going either way.
-    for direction in Direction.all { @landing(floor, direction).see_closing(at, is_full(load)) }
-    return none
+    for direction in Direction.all {
+      @landing(floor, direction).see_closing(none, at, is_full(load))
+    }
+
+    return []
   }
 
-  edit landing = @landing(floor, try opening.direction)
-  landing.see_closing(at, is_full(load))
+  direction = opening.direction else return []
+  edit landing = @landing(floor, direction)
+  landing.see_closing(opening.at, at, is_full(load))
   if not is_full(load) { return landing.close(opening, at) }
   landing.close_full(opening, at)
-  none
+  []
 }
 
 // ## Causes
@@ -126,7 +150,7 @@ fn Tower.note_holds(edit self, now: Moment) {
   for car, stop in @stops {
     held_since = stop.opening.at + longest_usual_stop
     if stop.opening.direction is none or now <= held_since { continue }
-    if now - stop.last_heard_at > longest_silence { continue }
+    if stop.is_silent_at(now) { continue }
 
     for _, edit landing in @landings {
       if landing.is_served_by(stop.opening) { continue }

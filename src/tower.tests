@@ -169,6 +169,85 @@ test "with two cars open at once, someone is left behind only if the last of the
   }
 }
 
+// Each outcome, with the times that its caller was left behind.
+fn left_behind_in(story: [Str]) -> List<(Text, Int)> {
+  (waits, unanswered) = replay(story)
+  calls = waits.map(wait => wait.call) + unanswered
+  outcomes = outcome_of(story)
+  List.filled_by(calls.size, i => (outcomes[i], calls[i].causes.left_behind))
+}
+
+test "each full car starts the 30 seconds afresh, even one that opened beside the first" {
+  opening = each("5 b OPEN 9 down", "45 b OPEN 9 down", "80 b OPEN 9 down")
+  press = each("85 hall PRESS 9 down", "120 hall PRESS 9 down")
+  var story = after_full_car([opening, "90 b CLOSE 9 90", press])
+  story[0] = "10 hall PRESS 9 down"
+  story.sort_by(line => line.cut(' ').0.to_int() else panic("it has a time"))
+  expect left_behind_in(story) == [("9 down from 10: unanswered", 2)]
+}
+
+test "a car that opens after the 30 seconds is too late to keep the wait" {
+  story = after_full_car(["81 b OPEN 9 down", "90 b CLOSE 9 90", "91 hall PRESS 9 down"])
+  expect outcome_of(story) == ["9 down from 0: a in 40s", "9 down from 91: unanswered"]
+}
+
+test "a full car that opens once more leaves someone behind once, and again if it comes back" {
+  (car, times) = each(("b", 2), ("a", 3))
+  expect left_behind_in(after_full_car([
+    "52 b OPEN 9 down",
+    "60 b CLOSE 9 90",
+    "85 {car} OPEN 9 down",
+    "95 {car} CLOSE 9 90",
+    "125 hall PRESS 9 down",
+  ])) == [("9 down from 0: unanswered", times)]
+}
+
+test "the first car counts again if it comes back after the second has reopened and turned" {
+  expect left_behind_in(after_full_car([
+    "52 b OPEN 9 down",
+    "70 b CLOSE 9 90",
+    "72 b OPEN 9 down",
+    "75 b OPEN 9 up",
+    "85 a OPEN 9 down",
+    "95 a CLOSE 9 90",
+    "96 hall PRESS 9 down",
+  ])) == [("9 down from 0: unanswered", 2)]
+}
+
+test "a second car that turns round takes nobody, and adds no time" {
+  turning: List<Str> = ["52 b OPEN 9 down", "55 b OPEN 9 up", "60 b CLOSE 9 90"]
+  expect left_behind_in(after_full_car(turning + ["80 hall PRESS 9 down"]))
+    == [("9 down from 0: unanswered", 1)]
+  expect outcome_of(after_full_car(turning + ["81 hall PRESS 9 down"]))
+    == ["9 down from 0: a in 40s", "9 down from 81: unanswered"]
+}
+
+test "a third car answers the first wait, if the press came while the second stood open" {
+  press = each("55 hall PRESS 9 down", "85 hall PRESS 9 down")
+  closing = each("95 b CLOSE 9 90", "95 b CLOSE 9 20")
+  story =
+    after_full_car(["52 b OPEN 9 down", press, "90 c OPEN 9 down", closing, "99 c CLOSE 9 20"])
+  expect left_behind_in(story) == [("9 down from 0: c in 90s", 1)]
+}
+
+test "a second car that has gone silent doesn't join a later call to the first" {
+  expect outcome_of(after_full_car([
+    "52 b OPEN 9 down",
+    "900 hall PRESS 9 down",
+    "910 a OPEN 9 down",
+  ])) == ["9 down from 0: a in 40s", "9 down from 900: a in 10s"]
+}
+
+test "a second car that opens for a press at the first, before that has left, is a second wait" {
+  expect outcome_of([
+    "0 hall PRESS 9 down",
+    "40 a OPEN 9 down",
+    "42 hall PRESS 9 down",
+    "45 b OPEN 9 down",
+    "50 a CLOSE 9 90",
+  ]) == ["9 down from 0: a in 40s", "9 down from 42: b in 3s"]
+}
+
 fn goes_down_from_12(call: Call) -> Bool { call.floor == 12 and call.direction is :down }
 
 test "when cars take turns, the waits are the ones that hindsight finds" (seed: u64) {

@@ -1,18 +1,12 @@
 # Notes
 
 ## Open questions about the spec
-1. **Does a full car that opens, and leaves someone behind, end their wait?** It's the car that the
-   spec allows to answer, but pressing again is an extra press, which never restarts a wait. So the
-   wait goes on from the first press, and the next car answers it. A newcomer who presses just after
-   a full car has left can't be told from someone who was left behind.
-2. **Where does a wait begin and end, if records are missing beside it?** A lost record there could
-   make a long wait look short. So a wait is also set aside for a gap in the 30 seconds before it, or
-   before its car has left, or in the 30 seconds after that if the car was full. If its first known
-   press looks like an extra one (the button was lit, a car was open, or a full one had just left),
-   any gap counts since a car last left that landing with room.
-3. **What if the elevator forgets a call,** as in an inspection? The spec lets only an opening answer
-   a call, so the wait runs until the next one, however long that takes.
-4. **The spec gives no wire format and no thresholds.** README.md has the ones chosen here.
+1. **Should a press at an open car begin a second wait, if another car opens before the first has
+   left?** It does, as it always has, even if the first then leaves full. That may be one person
+   pressing again, but the call has to be answered before the first car's load is known.
+2. **What if a third car opens while the one that followed a full car is still open?** If someone has
+   pressed meanwhile, the third answers their first wait, however the second then leaves. That never
+   restarts a wait, but overstates it if they had walked into the second.
 
 ## Rules that must always hold
 1. My call is answered only by a car that opens at my floor to go my way.
@@ -25,6 +19,16 @@
    nothing else.
 
 ## Other rules
+- A newcomer who presses just after a full car has left can't be told from someone who was left
+  behind, and carries on that wait.
+- A lost record beside a wait could make it look short. So a wait is also set aside for a gap in the
+  30 seconds before it, or before its car has left, or in the 30 seconds after that if the car was
+  full. That goes for each car that follows a full one too. If its first known press looks like an
+  extra one (the button was lit, a car was open, or a full one had just left), any gap counts since a
+  car last left that landing with room.
+- If the elevator forgets a call, as in an inspection, the wait runs until the next opening that can
+  answer it, however long that takes.
+- The wire format and the thresholds are the ones in README.md.
 - A wait belongs to the day and the hour of its first press. It's the wait of a button, so several
   people on one landing make one wait, and someone who walks into an open car makes none.
 - The thirds divide the floors above the first that had calls in the report. The middle takes any that
@@ -50,5 +54,5 @@
 - A full car that opens again within 30 seconds, before any press and before another has opened or
   left full, leaves the caller behind only once.
 - If a second car opens for a press that was made while the first stood open, that's a second wait,
-  unless the first had itself followed a full car.
+  unless the first had itself followed a full car, and has been heard from in the last five minutes.
 - A wrong first line, a line of over 1,024 bytes or ten idle minutes closes a committee's connection.

@@ -70,7 +70,8 @@ pub type Landing {
   causes_when_relit: Causes? = none,  // The same at the next press, in case it ended there.
 }
   claim if @left_full_at is not none { @answered is not none }
-  // A press in the 30 seconds is never kept apart from the wait that it carries on.
+  // A press in the 30 seconds carries on the wait at once. A later one, at a car that's still open,
+  // is kept apart until that car's closing shows whether it left the caller behind too.
   claim if @left_full_at is some(left_at) and @waiting is some(call) {
     call.pressed_at - left_at > 30s
   }
@@ -122,7 +123,8 @@ fn Landing.earliest_start(self, at: Moment, is_lit_or_open: Bool) -> Moment {
 }
 
 // A car that may have been open for this landing is closing. Whoever pressed meanwhile, or presses
-// just after it has left full, may have been waiting since a press that was lost.
+// just after it has left full, may have been waiting since a press that was lost. A call that was
+// first pressed before the car opened is no such press. `opened_at` is none if that's unknown.
 pub fn Landing.see_closing(edit self, opened_at: Moment?, at: Moment, is_full: Bool) {
   claim @waiting?.pressed_at == (old @waiting)?.pressed_at
 

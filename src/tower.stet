@@ -7,7 +7,7 @@ import ./records { Direction, Floor, Load, Name, Number, Record }
 const longest_usual_stop = 20s  // Doors that stay open for longer are being held.
 
 // A car that's switched off with its doors open, and taken off the list of controllers, would
-// otherwise be blamed for every wait from then on.
+// otherwise be blamed for every wait from then on, and be taken for a car that may yet leave full.
 const longest_silence = 5m
 
 // Loads are rough, and people stop getting in well before a car reaches its rated capacity.

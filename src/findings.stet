@@ -6,6 +6,9 @@ import ./runs { Run }
 // A controller sends a record at least once a minute, so one that's further behind has gone silent.
 const usual_lag = 2m
 
+// A full car's lost closing could come this long before a press that carries on an earlier wait.
+const watched_before_press = 30s
+
 pub type JudgedWait { pub readonly wait: Wait, pub readonly is_complete: Bool }
 
 pub JudgedWait is store.Row
@@ -16,30 +19,45 @@ pub type Finding =
   | unanswered(Call)
   | lost(Call)  // No record answers it, but a missing one may have.
 
+// A record that's missing from this time on could have changed the call.
+pub fn start_of_watch(call: Call) -> Moment {
+  claim result == min(call.pressed_at - 30s, call.watched_from)
+
+  min(call.pressed_at - watched_before_press, call.watched_from)
+}
+
+// Whether the run begins before `from` and ends after `until`.
+pub spec fn spans(run: Run?, from: Moment, until: Moment) -> Bool {
+  run is some(it) and it.first.at < from and until < it.last.at
+}
+
 // `runs` has, for each controller, the run in which the wait's records would begin.
 pub fn judge(wait: Wait, runs: [Run?]) -> JudgedWait {
-  // **Missing records.** No controller has a gap between a complete wait's press and its answer.
+  // **Missing records.** No controller has a gap in a complete wait, or in the 30 seconds before
+  // it.
   claim if result.is_complete {
-    every run in runs {
-      run is some(it) and it.first.at < wait.call.pressed_at and wait.answered_at() < it.last.at
-    }
+    every run in runs { spans(run, wait.call.pressed_at - 30s, wait.answered_at()) }
   }
 
-  // A wait is set aside only for a gap in the time that decided it.
+  // A wait is set aside just if there's a gap in the time that decided it.
   claim result.wait == wait
-  claim result.is_complete or any run in runs {
-    run is not some(it) or it.first.at >= wait.call.watched_from or it.last.at <= wait.watched_until
-  }
+  claim result.is_complete
+    == every run in runs { spans(run, start_of_watch(wait.call), wait.watched_until) }
 
-  is_complete =
-    runs.all(run => run is some(it) and it.covers(wait.call.watched_from, wait.watched_until))
+  from = start_of_watch(wait.call)
+  is_complete = runs.all(run => run is some(it) and it.covers(from, wait.watched_until))
   JudgedWait { wait, is_complete }
 }
 
 // Judges a call that's still lit. `runs` has each controller's latest run, and `now` is the time of
 // the newest record.
 pub fn judge_unanswered(call: Call, runs: [Run?], now: Moment) -> Finding {
-  is_complete = runs.all(run => run is some(it) and it.covers(call.watched_from, now - usual_lag))
+  // A call is said to have no answer just if nothing is missing until two minutes ago.
+  spec is_whole = every run in runs { spans(run, start_of_watch(call), now - 2m) }
+  claim if is_whole { result == :unanswered(call) } else { result == :lost(call) }
+
+  from = start_of_watch(call)
+  is_complete = runs.all(run => run is some(it) and it.covers(from, now - usual_lag))
   if is_complete { :unanswered(call) } else { :lost(call) }
 }
 

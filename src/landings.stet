@@ -20,7 +20,7 @@ pub type Call {
   pub readonly lit_at: Moment,      // The same, or the press that followed being left behind.
   pub readonly presses: Int = 1,
   pub readonly causes: Causes = Causes {},
-  pub readonly watched_from: Moment,  // A record that's missing from here on could have changed it.
+  pub readonly watched_from: Moment,  // Before the first press, if an earlier one may be missing.
 }
   claim @watched_from <= @pressed_at <= @lit_at
 
@@ -114,12 +114,11 @@ fn Landing.has_just_been_left(self, now: Moment) -> Bool {
 
 // A press that seems to begin a wait is an extra one if the first was lost. That's suspected if the
 // button was lit, a car is open or a full one has just left, and then the wait may date from any
-// time since the landing was last emptied. Otherwise, only a full car's lost closing could have
-// come before it.
+// time since the landing was last emptied.
 fn Landing.earliest_start(self, at: Moment, is_lit_or_open: Bool) -> Moment {
   lately = at - press_again_within
   follows_full_car = @full_car_seen_at is some(seen_at) and seen_at >= lately
-  if is_lit_or_open or follows_full_car { @emptied_at } else { max(@emptied_at, lately) }
+  if is_lit_or_open or follows_full_car { @emptied_at } else { at }
 }
 
 // A car that may have been open for this landing is closing. Whoever pressed meanwhile, or presses

@@ -174,7 +174,7 @@ pub fn State.each_finding(
 }
 
 fn State.judge(self, wait: Wait, controllers: [Name]) -> JudgedWait {
-  findings.judge(wait, @runs_at(controllers, wait.call.watched_from))
+  findings.judge(wait, @runs_at(controllers, findings.start_of_watch(wait.call)))
 }
 
 fn State.runs_at(self, controllers: [Name], at: Moment) -> List<Run?> {

@@ -205,15 +205,34 @@ test "whichever records are lost among bunched cars, a counted wait is one that 
   for wait in complete_waits(log.filter(_ => rng.below(60) > 0)) { expect truth.has(wait) }
 }
 
-test "a gap doesn't matter to the next wait, once a car has left that floor with room" {
+test "once a car has left with room, an earlier gap matters only in the 30 seconds before a wait" {
+  (gap_ends_at, outcome) = each((-31, "40s"), (-30, "incomplete"), (-20, "incomplete"))
   expect state_after([
-    "-25 hall BEAT LOST",
-    "-20 hall BEAT",
+    "-35 hall BEAT LOST",
+    "{gap_ends_at} hall BEAT",
     "-15 a OPEN 9 down",
     "-5 a CLOSE 9 10",
-    "0 hall PRESS 9 down",
+    "0 hall PRESS 9 down{each("", " lit")}",
     "40 a OPEN 9 down",
-  ]).outcomes() == ["40s"]
+  ]).outcomes() == [outcome]
+}
+
+test "a wait isn't cut short by a lost opening, just before another car left with room" {
+  (ending, outcomes) =
+    each<(Str, List<Text>)>(("", ["153s"]), (" LOST", ["incomplete", "incomplete"]))
+  expect state_after(
+    [
+      "0 hall PRESS 9 down",
+      "86 b OPEN 9 down{ending}",
+      "90 b BEAT",
+      "93 a OPEN 9 down",
+      "106 a CLOSE 9 79",
+      "110 hall PRESS 9 down",
+      "121 b CLOSE 9 90",
+      "153 a OPEN 9 down",
+    ],
+    with_two_cars,
+  ).outcomes(with_two_cars) == outcomes
 }
 
 test "a lost opening doesn't turn into a long wait" {

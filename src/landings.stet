@@ -131,6 +131,11 @@ pub fn Landing.see_closing(edit self, opened_at: Moment?, at: Moment, is_full: B
     call.watched_from = min(call.watched_from, @emptied_at)
   }
 
+  // The press didn't know of this car, and another may have answered it since.
+  if opened_at is none and edit @answered is some(wait) {
+    wait.call.watched_from = min(wait.call.watched_from, @emptied_at)
+  }
+
   if is_full { @full_car_seen_at = at }
 }
 

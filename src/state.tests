@@ -175,6 +175,17 @@ test "a lost first press is noticed if the next is made at an open car" {
   expect outcomes_after_lost_press(["-9 b OPEN 9 down", "0 hall PRESS 9 down"]) == ["incomplete"]
 }
 
+test "a car whose opening was lost is noticed when it closes, even if another has answered" {
+  closing = each<List<Str>>(
+    ["30 b CLOSE 9 90", "40 a OPEN 9 down"],
+    ["40 a OPEN 9 down", "45 b CLOSE 9 90"],
+  )
+  var story: List<Str> = ["-60 b OPEN 9 down LOST", "-50 b BEAT", "0 hall PRESS 9 down"]
+  story.extend(closing)
+  story.push("50 a CLOSE 9 10")
+  expect state_after(story, with_two_cars).outcomes(with_two_cars) == ["incomplete"]
+}
+
 // The complete waits to go down from floor 12, without the times that they were watched.
 fn complete_waits(log: [Record]) -> List<(Moment, Duration, Text, Int, Int)> {
   controllers: List<Name> = with_two_cars + ["c"]

@@ -203,3 +203,74 @@ pub fn presses_after_only_full_cars(log: [Record]) -> List<Moment> {
     })
   })
 }
+
+// ## Missing records, for the same waits
+
+// `log` has every record, and `lost` those of them that never arrived.
+pub data Losses { log: List<Record>, lost: List<Record> }
+
+// When a car last left with room, before this time.
+fn last_emptied(log: [Record], before: Moment) -> Moment {
+  closings = visits_in(log).map(visit => (visit.ended_at, visit.left_full))
+  closings
+      .filter(
+        ((at, left_full)) => at < before
+          and not left_full
+          and log.any(record => record.at == at and record.event is :close(_, _))
+      )
+      .map(((at, _)) => at)
+      .max()
+    else Moment.epoch()
+}
+
+// The cars that stood open at this time, though a lost record hid that from the server.
+fn Losses.unseen_at(self, at: Moment) -> List<Visit> {
+  visits_in(@log).filter(
+    visit => visit.opened_at < at < visit.ended_at
+      and @lost.any(record => record.controller == visit.car and visit.opened_at <= record.at <= at)
+  )
+}
+
+// The time from which NOTES.md sets this wait aside for a gap.
+pub fn Losses.start_of_watch(self, wait: Wait) -> Moment {
+  (pressed_at, visits) = (wait.call.pressed_at, visits_in(@log))
+  unseen = @unseen_at(pressed_at)
+  was_lit = @log.any(record => record.at == pressed_at and record.event == :press(12, :down, true))
+  follows_a_car = visits.any(
+    visit => visit.opened_at < pressed_at
+      and (pressed_at < visit.ended_at or (visit.left_full and pressed_at <= visit.ended_at + 30s))
+      and not unseen.has(visit)
+  )
+
+  var from = pressed_at - 30s
+  if was_lit or follows_a_car { from = min(from, last_emptied(@log, pressed_at)) }
+
+  // An unseen car shows that it was open by closing, if it does that before the wait is over.
+  for visit in unseen {
+    has_closed = @log.any(record => record.at == visit.ended_at and record.event is :close(_, _))
+    if has_closed and visit.ended_at < @end_of_visit(wait) {
+      from = min(from, last_emptied(@log, visit.ended_at))
+    }
+  }
+
+  from
+}
+
+// When the wait's car left, or else when a second car opened for a later press.
+pub fn Losses.end_of_visit(self, wait: Wait) -> Moment {
+  (visits, presses) = (visits_in(@log), presses_in(@log))
+  own = visits.first_where(visit => visit.opened_at == wait.opening.at) else panic("a car answered")
+  second = visits.first_where(
+    visit => visit.opened_at < own.ended_at
+      and presses.any(at => wait.answered_at() < at < visit.opened_at)
+  )
+
+  second?.opened_at else own.ended_at
+}
+
+// Whether this is one of the two cases in which NOTES.md says that a counted wait may be wrong.
+pub fn Losses.can_hide_from(self, wait: Wait) -> Bool {
+  emptied_at = last_emptied(@log, wait.call.pressed_at)
+  visits_in(@log).any(visit => visit.opened_at < emptied_at < visit.ended_at)
+    or not @unseen_at(wait.call.pressed_at).is_empty()
+}

@@ -1,4 +1,5 @@
 import random
+import ./hindsight
 import ./stories { both, bunched_story, morning, records_of, state_after, with_two_cars }
 
 fn at(seconds: Int) -> Moment { Moment.from_seconds(seconds) }
@@ -186,25 +187,28 @@ test "a car whose opening was lost is noticed when it closes, even if another ha
   expect state_after(story, with_two_cars).outcomes(with_two_cars) == ["incomplete"]
 }
 
-// The complete waits to go down from floor 12, without the times that they were watched.
-fn complete_waits(log: [Record]) -> List<(Moment, Duration, Text, Int, Int)> {
+// The complete waits to go down from floor 12.
+fn complete_waits(log: [Record]) -> List<Wait> {
   controllers: List<Name> = with_two_cars + ["c"]
-  var state = State {}, found = List<(Moment, Duration, Text, Int, Int)>()
+  var state = State {}, found = List<Wait>()
   for record in log {
     expect state.add(record, controllers, morning + 24h) == :saved
   }
 
   state.each_finding(controllers, morning, morning + 24h, finding => {
     :answered(judged) = finding else return
-    (wait, call) = (judged.wait, judged.wait.call)
+    call = judged.wait.call
     if judged.is_complete and call.floor == 12 and call.direction is :down {
-      found.push(
-        (call.pressed_at, wait.length(), wait.opening.car, call.presses, call.causes.left_behind)
-      )
+      found.push(judged.wait)
     }
   })
 
   found
+}
+
+fn account_of(wait: Wait) -> (Moment, Duration, Text, Int, Int) {
+  call = wait.call
+  (call.pressed_at, wait.length(), wait.opening.car, call.presses, call.causes.left_behind)
 }
 
 test "whichever records are lost among bunched cars, a counted wait is one that happened" (
@@ -212,8 +216,56 @@ test "whichever records are lost among bunched cars, a counted wait is one that 
 ) {
   log = records_of(bunched_story(seed, takes_turns: true).map(line => line[..]))
   var rng = random.new(seed)
-  truth = complete_waits(log)
-  for wait in complete_waits(log.filter(_ => rng.below(60) > 0)) { expect truth.has(wait) }
+  truth = complete_waits(log).map(account_of)
+  for wait in complete_waits(log.filter(_ => rng.below(60) > 0)) {
+    expect truth.has(account_of(wait))
+  }
+}
+
+// Every wait that these records give, whether or not it's complete.
+fn replayed(log: [Record]) -> List<Wait> {
+  var tower = Tower(), ended = List<Wait>()
+  for record in log { tower.apply(record, edit ended) }
+  ended + tower.provisional_waits()
+}
+
+// Loses a record in a hundred, among cars that stand open together, and checks each counted wait
+// against NOTES.md. Returns how many of those waits never happened.
+fn count_wrong_waits(seed: u64) -> Int {
+  log = records_of(bunched_story(seed).map(line => line[..]))
+  var rng = random.new(seed +% 999), wrong = 0
+  lost = log.filter(_ => rng.below(100) == 0)
+  losses = hindsight.Losses { log, lost }
+  truth = replayed(log).map(account_of)
+  for wait in complete_waits(log.filter(record => not lost.has(record))) {
+    from = losses.start_of_watch(wait)
+    expect not lost.any(record => from <= record.at <= losses.end_of_visit(wait))
+
+    // No later record would have changed it either.
+    mended = replayed(log.filter(record => record.at >= from or not lost.has(record)))
+    expect mended.any(
+      other => account_of(other) == account_of(wait) and other.call.causes == wait.call.causes
+    )
+
+    if not truth.has(account_of(wait)) {
+      expect losses.can_hide_from(wait)
+      wrong += 1
+    }
+  }
+
+  wrong
+}
+
+test "among cars that are open together, a counted wait is wrong only as NOTES.md allows" (
+  seed: u64,
+) {
+  _ = count_wrong_waits(seed)
+}
+
+// Fewer than one story in a hundred has a wrong wait, so these were picked out of 100,000.
+test "the stories in which a gap was overlooked, or can't be noticed, stay as NOTES.md says" {
+  expect count_wrong_waits(each<u64>(2_379, 31_206, 74_432, 88_482)) == 0
+  expect count_wrong_waits(each<u64>(43, 735, 1_811, 3_586, 44_035, 72_936, 88_408)) == 1
 }
 
 test "once a car has left with room, an earlier gap matters only in the 30 seconds before a wait" {

@@ -2,6 +2,7 @@
 // make or change a Call or a Wait.
 import bytes { Bytes }
 import ./causes { Causes }
+import ./ledger { Group, carries_over }
 import ./records { Direction, Floor, Name }
 
 // A press this soon after a full car has closed its doors is from someone it left behind.
@@ -86,12 +87,26 @@ pub Landing is Bytes
 
 pub fn Landing.new(floor: Floor, direction: Direction) -> Landing { Landing { floor, direction } }
 
+pub spec fn Call.group(self) -> Group { Group { first_at: @pressed_at, presses: @presses } }
+
+pub spec fn groups_of(waits: [Wait]) -> [Group] { waits.map(wait => wait.call.group()) }
+
+pub spec fn group_of(wait: Wait?) -> [Group] {
+  if wait is some(it) { [it.call.group()] } else { [] }
+}
+
+// The waits that this landing hasn't given out yet, oldest first.
+pub spec fn Landing.held(self) -> [Group] {
+  group_of(@answered) + if @waiting is some(call) { [call.group()] } else { [] }
+}
+
 pub fn Landing.is_served_by(self, opening: Opening) -> Bool {
   opening.floor == @floor and opening.direction == @direction
 }
 
 // Lets `note` add to the causes of each wait that may be going on here, given its first press.
 pub fn Landing.explain(edit self, note: fn(edit Causes, Moment)) {
+  claim @held() == (old self).held()
   claim @waiting?.pressed_at == (old @waiting)?.pressed_at
   claim @answered == old @answered  // What happens after a wait's answer isn't its cause.
 
@@ -125,6 +140,7 @@ fn Landing.earliest_start(self, at: Moment, is_lit_or_open: Bool) -> Moment {
 // just after it has left full, may have been waiting since a press that was lost. A call that was
 // first pressed before the car opened is no such press. `opened_at` is none if that's unknown.
 pub fn Landing.see_closing(edit self, opened_at: Moment?, at: Moment, is_full: Bool) {
+  claim @held() == (old self).held()
   claim @waiting?.pressed_at == (old @waiting)?.pressed_at
 
   if edit @waiting is some(call) and (opened_at else call.pressed_at) <= call.pressed_at {
@@ -177,6 +193,12 @@ pub fn Landing.press(edit self, at: Moment, was_lit: Bool, open_cars: [OpenCar])
     @waiting?.pressed_at == at
   }
 
+  // **Counted once.** The press is counted, and each wait is either given out or kept.
+  claim carries_over(
+    (old self).held() + [Group { first_at: at, presses: 1 }],
+    group_of(result) + @held(),
+  )
+
   // While a car is open, it may yet leave full, so the wait before this press is kept.
   claim if not open_cars.is_empty() and old @waiting is none and old @answered is some(wait) {
     result is none and (@answered?.call else @waiting)?.pressed_at == wait.call.pressed_at
@@ -221,6 +243,8 @@ pub fn Landing.open(edit self, opening: Opening, open_cars: [OpenCar]) -> Wait? 
   } else {
     self == old self and result is none
   }
+
+  claim carries_over((old self).held(), group_of(result) + @held())
 
   // No car ends a wait by opening while someone who was left behind may still press again.
   claim if old @left_full_at is some(left_at)
@@ -282,6 +306,20 @@ pub fn Landing.close(edit self, opening: Opening, at: Moment) -> List<Wait> {
     wait.call.pressed_at == ((old @answered)?.call.pressed_at else (old @waiting)?.pressed_at)
   }
 
+  claim carries_over((old self).held(), groups_of(result) + @held())
+
+  // The car ends the wait that it answered, or that a full car left. With no such wait, it takes
+  // whoever is waiting. Only a wait that another car is still open for is kept.
+  claim if (old self).is_served_by(opening) {
+    if old @answered is some(wait)
+        and wait.opening.car != opening.car
+        and old @left_full_at is none {
+      result.is_empty() and @answered == old @answered and @waiting == old @waiting
+    } else {
+      @answered is none and @waiting is none
+    }
+  }
+
   // It makes a wait of its own only if it came too late to carry on the one before.
   claim result.size
     <= if old @left_full_at is not none and old @waiting is not none { 2 } else { 1 }
@@ -331,6 +369,8 @@ pub fn Landing.close_full(edit self, opening: Opening, at: Moment) {
       == if is_here and is_deciding { (old @answered)?.call.pressed_at } else { call.pressed_at }
   }
 
+  claim carries_over((old self).held(), @held())
+
   // If nobody has pressed yet, the answered wait is kept for 30 seconds from now.
   claim if is_here and is_deciding and old @waiting is none {
     @left_full_at == at and @answered?.call == (old @answered)?.call
@@ -354,6 +394,13 @@ pub fn Landing.close_full(edit self, opening: Opening, at: Moment) {
 // The car that made this opening is no longer here for it, though no record says that it closed.
 pub fn Landing.lose_car(edit self, opening: Opening, at: Moment) -> Wait? {
   claim @waiting == old @waiting
+  claim group_of(result) + @held() == (old self).held()
+
+  // It ends a wait just if it's the car that answered, and no full car has left.
+  claim (result is not none)
+    == ((old self).is_served_by(opening)
+      and (old @answered)?.opening.car == opening.car
+      and old @left_full_at is none)
 
   @watch_other_car(at)
   if @left_full_at is none and @is_boarding(opening) { @take_answered(at) } else { none }

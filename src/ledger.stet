@@ -1,0 +1,18 @@
+// How claims say that every wait is counted once. A button's presses fall into groups, in order,
+// and each group is one wait. None of this is built into the server.
+
+// The presses that make one wait.
+pub spec data Group { first_at: Moment, presses: Int }
+
+// The last group's presses turn out to be extra ones, of the wait before it.
+pub spec fn joined(groups: [Group]) -> [Group] {
+  if groups.size < 2 { return groups }
+  (earlier, last) = (groups[groups.size - 2], groups[groups.size - 1])
+  groups[..groups.size - 2]
+    + [Group { first_at: earlier.first_at, presses: earlier.presses + last.presses }]
+}
+
+// No wait has been dropped, repeated or given another start. At most, two have become one.
+pub spec fn carries_over(before: [Group], after: [Group]) -> Bool {
+  after == before or after == joined(before)
+}

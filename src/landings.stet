@@ -71,6 +71,9 @@ pub type Landing {
   causes_when_relit: Causes? = none,  // The same at the next press, in case it ended there.
 }
   claim if @left_full_at is not none { @answered is not none }
+  claim if @left_full_at is some(left_at) and @answered is some(wait) {
+    wait.watched_until >= left_at + 30s
+  }
   // A press in the 30 seconds carries on the wait at once. A later one, at a car that's still open,
   // is kept apart until that car's closing shows whether it left the caller behind too.
   claim if @left_full_at is some(left_at) and @waiting is some(call) {
@@ -98,6 +101,12 @@ pub spec fn group_of(wait: Wait?) -> [Group] {
 // The waits that this landing hasn't given out yet, oldest first.
 pub spec fn Landing.held(self) -> [Group] {
   group_of(@answered) + if @waiting is some(call) { [call.group()] } else { [] }
+}
+
+// A wait that ends now has to be watched for gaps until now, or if a full car has left, until that
+// car's 30 seconds are over.
+pub spec fn Landing.is_watched_enough(self, wait: Wait, now: Moment) -> Bool {
+  wait.watched_until >= if @left_full_at is some(left_at) { left_at + 30s } else { now }
 }
 
 pub fn Landing.is_served_by(self, opening: Opening) -> Bool {
@@ -198,6 +207,7 @@ pub fn Landing.press(edit self, at: Moment, was_lit: Bool, open_cars: [OpenCar])
     (old self).held() + [Group { first_at: at, presses: 1 }],
     group_of(result) + @held(),
   )
+  claim if result is some(wait) { (old self).is_watched_enough(wait, at) }
 
   // While a car is open, it may yet leave full, so the wait before this press is kept.
   claim if not open_cars.is_empty() and old @waiting is none and old @answered is some(wait) {
@@ -245,6 +255,7 @@ pub fn Landing.open(edit self, opening: Opening, open_cars: [OpenCar]) -> Wait? 
   }
 
   claim carries_over((old self).held(), group_of(result) + @held())
+  claim if result is some(wait) { (old self).is_watched_enough(wait, opening.at) }
 
   // No car ends a wait by opening while someone who was left behind may still press again.
   claim if old @left_full_at is some(left_at)
@@ -307,6 +318,9 @@ pub fn Landing.close(edit self, opening: Opening, at: Moment) -> List<Wait> {
   }
 
   claim carries_over((old self).held(), groups_of(result) + @held())
+  claim every wait in result {
+    wait.watched_until >= at and (old self).is_watched_enough(wait, at)
+  }
 
   // The car ends the wait that it answered, or that a full car left. With no such wait, it takes
   // whoever is waiting. Only a wait that another car is still open for is kept.
@@ -395,6 +409,7 @@ pub fn Landing.close_full(edit self, opening: Opening, at: Moment) {
 pub fn Landing.lose_car(edit self, opening: Opening, at: Moment) -> Wait? {
   claim @waiting == old @waiting
   claim group_of(result) + @held() == (old self).held()
+  claim if result is some(wait) { (old self).is_watched_enough(wait, at) }
 
   // It ends a wait just if it's the car that answered, and no full car has left.
   claim (result is not none)

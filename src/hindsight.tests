@@ -268,6 +268,18 @@ pub fn Losses.end_of_visit(self, wait: Wait) -> Moment {
   second?.opened_at else own.ended_at
 }
 
+// Whether the wait's car, or one that followed it, was never heard from after it had left. The server
+// still takes it to be open, so the wait isn't over.
+pub fn Losses.hides_the_end_of(self, wait: Wait) -> Bool {
+  visits_in(@log).any(
+    visit => visit.ended_at >= wait.answered_at()
+      and visit.opened_at <= wait.watched_until
+      and @log.all(
+        record => record.controller != visit.car or record.at < visit.ended_at or @lost.has(record)
+      )
+  )
+}
+
 // Whether this is one of the two cases in which NOTES.md says that a counted wait may be wrong.
 pub fn Losses.can_hide_from(self, wait: Wait) -> Bool {
   emptied_at = last_emptied(@log, wait.call.pressed_at)

@@ -232,13 +232,16 @@ fn replayed(log: [Record]) -> List<Wait> {
 // Loses a record in a hundred, among cars that stand open together, and checks each counted wait
 // against NOTES.md. Returns how many of those waits never happened.
 fn count_wrong_waits(seed: u64) -> Int {
-  log = records_of(bunched_story(seed).map(line => line[..]))
+  told = records_of(bunched_story(seed).map(line => line[..]))
   var rng = random.new(seed +% 999), wrong = 0
-  lost = log.filter(_ => rng.below(100) == 0)
+  lost = told.filter(_ => rng.below(100) == 0)
+  log = told.sorted_by(record => (record.at, record.controller[..]))  // As the server breaks ties.
   losses = hindsight.Losses { log, lost }
   truth = replayed(log).map(account_of)
   for wait in complete_waits(log.filter(record => not lost.has(record))) {
     from = losses.start_of_watch(wait)
+    expect not lost.any(record => from <= record.at <= wait.answered_at())
+    if losses.hides_the_end_of(wait) { continue }
     expect not lost.any(record => from <= record.at <= losses.end_of_visit(wait))
 
     // No later record would have changed it either.
@@ -266,6 +269,10 @@ test "among cars that are open together, a counted wait is wrong only as NOTES.m
 test "the stories in which a gap was overlooked, or can't be noticed, stay as NOTES.md says" {
   expect count_wrong_waits(each<u64>(2_379, 31_206, 74_432, 88_482)) == 0
   expect count_wrong_waits(each<u64>(43, 735, 1_811, 3_586, 44_035, 72_936, 88_408)) == 1
+}
+
+test "a gap that shows at the same time as a press, or that hasn't shown yet, is judged likewise" {
+  expect count_wrong_waits(each<u64>(45_820, 79_523, 86_650)) == 0
 }
 
 test "once a car has left with room, an earlier gap matters only in the 30 seconds before a wait" {

@@ -268,8 +268,8 @@ pub fn Losses.end_of_visit(self, wait: Wait) -> Moment {
   second?.opened_at else own.ended_at
 }
 
-// Whether the wait's car, or one that followed it, was never heard from after it had left. The server
-// still takes it to be open, so the wait isn't over.
+// Whether the wait's car, or one that followed it, was never heard from after it had left. The
+// server still takes it to be open, so the wait isn't over.
 pub fn Losses.hides_the_end_of(self, wait: Wait) -> Bool {
   visits_in(@log).any(
     visit => visit.ended_at >= wait.answered_at()

@@ -103,10 +103,20 @@ pub spec fn Landing.held(self) -> [Group] {
   group_of(@answered) + if @waiting is some(call) { [call.group()] } else { [] }
 }
 
-// A wait that ends now has to be watched for gaps until now, or if a full car has left, until that
-// car's 30 seconds are over.
-pub spec fn Landing.is_watched_enough(self, wait: Wait, now: Moment) -> Bool {
-  wait.watched_until >= if @left_full_at is some(left_at) { left_at + 30s } else { now }
+// The two agree on all that decides when a wait begins and ends. Their causes may differ.
+pub spec fn Landing.waits_like(self, other: Landing) -> Bool {
+  @answered == other.answered
+    and @left_full_at == other.left_full_at
+    and @waiting?.pressed_at == other.waiting?.pressed_at
+    and @waiting?.presses == other.waiting?.presses
+}
+
+// A wait that ends now is this button's own. It's watched for gaps until now, or if a full car has
+// left, until that car's 30 seconds are over.
+pub spec fn Landing.may_give_out(self, wait: Wait, now: Moment) -> Bool {
+  wait.call.floor == @floor
+    and wait.call.direction == @direction
+    and wait.watched_until >= if @left_full_at is some(left_at) { left_at + 30s } else { now }
 }
 
 pub fn Landing.is_served_by(self, opening: Opening) -> Bool {
@@ -115,8 +125,7 @@ pub fn Landing.is_served_by(self, opening: Opening) -> Bool {
 
 // Lets `note` add to the causes of each wait that may be going on here, given its first press.
 pub fn Landing.explain(edit self, note: fn(edit Causes, Moment)) {
-  claim @held() == (old self).held()
-  claim @waiting?.pressed_at == (old @waiting)?.pressed_at
+  claim @waits_like(old self)
   claim @answered == old @answered  // What happens after a wait's answer isn't its cause.
 
   if edit @waiting is some(call) { note(edit call.causes, call.pressed_at) }
@@ -207,7 +216,7 @@ pub fn Landing.press(edit self, at: Moment, was_lit: Bool, open_cars: [OpenCar])
     (old self).held() + [Group { first_at: at, presses: 1 }],
     group_of(result) + @held(),
   )
-  claim if result is some(wait) { (old self).is_watched_enough(wait, at) }
+  claim if result is some(wait) { (old self).may_give_out(wait, at) }
 
   // While a car is open, it may yet leave full, so the wait before this press is kept.
   claim if not open_cars.is_empty() and old @waiting is none and old @answered is some(wait) {
@@ -255,7 +264,7 @@ pub fn Landing.open(edit self, opening: Opening, open_cars: [OpenCar]) -> Wait? 
   }
 
   claim carries_over((old self).held(), group_of(result) + @held())
-  claim if result is some(wait) { (old self).is_watched_enough(wait, opening.at) }
+  claim if result is some(wait) { (old self).may_give_out(wait, opening.at) }
 
   // No car ends a wait by opening while someone who was left behind may still press again.
   claim if old @left_full_at is some(left_at)
@@ -319,7 +328,7 @@ pub fn Landing.close(edit self, opening: Opening, at: Moment) -> List<Wait> {
 
   claim carries_over((old self).held(), groups_of(result) + @held())
   claim every wait in result {
-    wait.watched_until >= at and (old self).is_watched_enough(wait, at)
+    wait.watched_until >= at and (old self).may_give_out(wait, at)
   }
 
   // The car ends the wait that it answered, or that a full car left. With no such wait, it takes
@@ -409,7 +418,7 @@ pub fn Landing.close_full(edit self, opening: Opening, at: Moment) {
 pub fn Landing.lose_car(edit self, opening: Opening, at: Moment) -> Wait? {
   claim @waiting == old @waiting
   claim group_of(result) + @held() == (old self).held()
-  claim if result is some(wait) { (old self).is_watched_enough(wait, at) }
+  claim if result is some(wait) { (old self).may_give_out(wait, at) }
 
   // It ends a wait just if it's the car that answered, and no full car has left.
   claim (result is not none)

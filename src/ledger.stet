@@ -14,5 +14,10 @@ pub spec fn joined(groups: [Group]) -> [Group] {
 
 // No wait has been dropped, repeated or given another start. At most, two have become one.
 pub spec fn carries_over(before: [Group], after: [Group]) -> Bool {
+  opaque
   after == before or after == joined(before)
+}
+
+pub proof fn carries_over_after(ended: [Group], before: [Group], after: [Group]) {
+  claim if carries_over(before, after) { carries_over(ended + before, ended + after) }
 }

@@ -2,6 +2,7 @@
 import bytes { Bytes }
 import ./causes { Hold }
 import ./landings { Call, Landing, OpenCar, Opening, Wait }
+import ./ledger { Group, carries_over }
 import ./records { Direction, Floor, Load, Name, Number, Record }
 
 const longest_usual_stop = 20s  // Doors that stay open for longer are being held.
@@ -16,31 +17,106 @@ fn is_full(load: Load) -> Bool { load >= 80 }
 // A car whose doors are open.
 data Stop { opening: Opening, last_number: Number, last_heard_at: Moment }
 
-pub type Tower {
-  landings: Map<(Floor, Direction), Landing> = Map(),
-  stops: Map<Name, Stop> = Map(),
-}
+pub type Button = (Floor, Direction)
+
+pub type Tower { landings: Map<Button, Landing> = Map(), stops: Map<Name, Stop> = Map() }
+  claim every button, landing in @landings { button == (landing.floor, landing.direction) }
+  claim every car, stop in @stops { stop.opening.car == car }
 
 pub Tower is Bytes
 
 pub fn Tower.new() -> Tower { Tower {} }
 
+pub spec fn Tower.at(self, button: Button) -> Landing {
+  @landings.get(button) else Landing(button.0, button.1)
+}
+
+// The button's waits that haven't ended yet.
+pub spec fn Tower.held(self, button: Button) -> [Group] { @at(button).held() }
+
+spec fn Tower.differs_only_in_causes(self, other: Tower) -> Bool {
+  identical(@stops, other.stops)
+    and every button: Button { @at(button).waits_like(other.at(button)) }
+}
+
+// The button's own among these waits.
+pub spec fn groups_at(button: Button, waits: [Wait]) -> [Group] {
+  landings.groups_of(waits.filter(wait => (wait.call.floor, wait.call.direction) == button))
+}
+
+spec fn group_at(button: Button, wait: Wait?) -> [Group] {
+  if wait is some(it) and (it.call.floor, it.call.direction) == button {
+    [it.call.group()]
+  } else {
+    []
+  }
+}
+
+// The record's press of this button, if it is one.
+pub spec fn press_in(record: Record, button: Button) -> [Group] {
+  if record.event is :press(floor, direction, _) and (floor, direction) == button {
+    [Group { first_at: record.at, presses: 1 }]
+  } else {
+    []
+  }
+}
+
 // Takes the next record in order of time, and adds the waits that it makes final to `ended`.
 pub fn Tower.apply(edit self, record: Record, edit ended: List<Wait>) {
+  // **Counted once.** At every button, each wait is either ended or kept, and only a press of that
+  // button adds one.
+  claim (old ended).is_prefix_of(ended)
+  claim every button: Button {
+    carries_over(
+      (old self).held(button) + press_in(record, button),
+      groups_at(button, ended[old ended.size..]) + @held(button),
+    )
+  }
+
   @note_holds(record.at)
+  prove every button: Button { @held(button) == (old self).held(button) }
   if @follow_doors(record) is some(wait) { ended.push(wait) }
+  prove every button: Button {
+    groups_at(button, ended[old ended.size..]) + @held(button) == (old self).held(button)
+  }
+
+  spec earlier = ended[old ended.size..]
+  spec middle = self
+  waits = @tell_landings(record)
+  spec later = waits
+  ended.append(waits)
+  prove ended[old ended.size..] == earlier + later
+  prove every button: Button {
+    groups_at(button, earlier + later) == groups_at(button, earlier) + groups_at(button, later)
+  }
+
+  prove every button: Button {
+    carries_over(
+      groups_at(button, earlier) + (middle.held(button) + press_in(record, button)),
+      groups_at(button, earlier) + (groups_at(button, later) + @held(button)),
+    )
+  } by {
+    ledger.carries_over_after(
+      groups_at(button, earlier),
+      middle.held(button) + press_in(record, button),
+      groups_at(button, later) + @held(button),
+    )
+  }
+}
+
+fn Tower.tell_landings(edit self, record: Record) -> List<Wait> {
+  claim every button: Button {
+    carries_over(
+      (old self).held(button) + press_in(record, button),
+      groups_at(button, result) + @held(button),
+    )
+  }
 
   outcome = match record.event {
-    :press(floor, direction, was_lit) => {
-      open_cars = @open_cars(floor, direction, record.at)
-      @landing(floor, direction).press(record.at, was_lit, open_cars)
-    }
+    :press(floor, direction, was_lit) => @press(floor, direction, was_lit, record.at)
     :open(floor, direction) =>
       @open(Opening { car: record.controller, floor, direction, at: record.at }, record.number)
-    :close(floor, load) => {
-      ended.append(@close(record.controller, floor, load, record.at))
-      none
-    }
+    :close(floor, load) => return @close(record.controller, floor, load, record.at)
     :pass(floor, direction, load) => {
       @note_pass(floor, direction, load)
       none
@@ -48,11 +124,15 @@ pub fn Tower.apply(edit self, record: Record, edit ended: List<Wait>) {
     :beat => none
   }
 
-  if outcome is some(wait) { ended.push(wait) }
+  if outcome is some(wait) { [wait] } else { [] }
 }
 
 // Ends a stop that this record doesn't continue.
 fn Tower.follow_doors(edit self, record: Record) -> Wait? {
+  claim every button: Button {
+    group_at(button, result) + @held(button) == (old self).held(button)
+  }
+
   edit stop = @stops.get(record.controller) else return none
   if stop.is_still_open_at(record) {
     stop.last_number = record.number
@@ -92,15 +172,37 @@ fn Tower.landing(edit self, floor: Floor, direction: Direction) -> edit Landing 
   @landings.get_or_insert((floor, direction), Landing(floor, direction))
 }
 
+fn Tower.press(edit self, floor: Floor, direction: Direction, was_lit: Bool, at: Moment) -> Wait? {
+  claim every button: Button {
+    carries_over(
+      (old self).held(button)
+        + if button == (floor, direction) { [Group { first_at: at, presses: 1 }] } else { [] },
+      group_at(button, result) + @held(button),
+    )
+  }
+
+  open_cars = @open_cars(floor, direction, at)
+  @landing(floor, direction).press(at, was_lit, open_cars)
+}
+
 fn Tower.open(edit self, opening: Opening, number: Number) -> Wait? {
+  claim every button: Button {
+    carries_over((old self).held(button), group_at(button, result) + @held(button))
+  }
+
   if @stops.has(opening.car) { return none }  // The doors went back before they had shut.
   others = @open_cars(opening.floor, opening.direction, opening.at)
   @stops[opening.car] = Stop { opening, last_number: number, last_heard_at: opening.at }
   @note_stop(opening)
+  prove every button: Button { @held(button) == (old self).held(button) }
   @landing(opening.floor, try opening.direction).open(opening, others)
 }
 
 fn Tower.close(edit self, car: Name, floor: Floor, load: Load, at: Moment) -> List<Wait> {
+  claim every button: Button {
+    carries_over((old self).held(button), groups_at(button, result) + @held(button))
+  }
+
   opening = @stops.swap_remove(car)?.opening else {
     // Its opening is missing, so it may have been going either way.
     for direction in Direction.all {
@@ -121,6 +223,8 @@ fn Tower.close(edit self, car: Name, floor: Floor, load: Load, at: Moment) -> Li
 // ## Causes
 
 fn Tower.note_pass(edit self, floor: Floor, direction: Direction, load: Load) {
+  claim @differs_only_in_causes(old self)
+
   for way in Direction.all {
     edit landing = @landings.get((floor, way)) else continue
     landing.explain((causes, _) => {
@@ -136,6 +240,8 @@ fn Tower.note_pass(edit self, floor: Floor, direction: Direction, load: Load) {
 }
 
 fn Tower.note_stop(edit self, opening: Opening) {
+  claim @differs_only_in_causes(old self)
+
   for _, edit landing in @landings {
     if landing.floor != opening.floor {
       landing.explain((causes, _) => causes.stops_elsewhere += 1)
@@ -147,6 +253,8 @@ fn Tower.note_stop(edit self, opening: Opening) {
 
 // An idle car has nowhere to go, so its open doors hold nobody up.
 fn Tower.note_holds(edit self, now: Moment) {
+  claim @differs_only_in_causes(old self)
+
   for car, stop in @stops {
     held_since = stop.opening.at + longest_usual_stop
     if stop.opening.direction is none or now <= held_since { continue }

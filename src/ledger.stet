@@ -18,6 +18,19 @@ pub spec fn carries_over(before: [Group], after: [Group]) -> Bool {
   after == before or after == joined(before)
 }
 
+// The groups take these presses in order, with none left over, and each begins at its first.
+pub spec fn divides(presses: [Moment], groups: [Group]) -> Bool {
+  last = groups.last() else return presses.is_empty()
+  start = presses.size - last.presses
+  0 <= start < presses.size
+    and presses[start] == last.first_at
+    and divides(presses[..start], groups[..groups.size - 1])
+}
+
+pub proof fn still_divides(presses: [Moment], before: [Group], after: [Group]) {
+  claim if divides(presses, before) and carries_over(before, after) { divides(presses, after) }
+}
+
 pub proof fn carries_over_after(ended: [Group], before: [Group], after: [Group]) {
   claim if carries_over(before, after) { carries_over(ended + before, ended + after) }
 }

@@ -1,4 +1,6 @@
 // Follows the cars' doors through the records, and tells each landing what happened there.
+part sequences
+
 import bytes { Bytes }
 import ./causes { Hold }
 import ./landings { Call, Landing, OpenCar, Opening, Wait }

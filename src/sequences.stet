@@ -43,3 +43,39 @@ pub fn counts_every_press_once(log: [Record], button: Button) -> ProofOnly<Bool>
 
   proof_only(ledger.divides(presses_of(button, log), groups_at(button, ended) + tower.held(button)))
 }
+
+// **Extra presses.** Someone presses at an empty landing, whatever has happened before. As long as
+// only full cars come for them, no records end their wait or move its start, and whenever no car is
+// open there, theirs is the button's only wait.
+pub fn never_restarts_a_wait(edit tower: Tower, press: Record, log: [Record]) -> ProofOnly<Bool> {
+  claim result
+
+  :press(floor, direction, _) = press.event else return proof_only(true)
+  button = (floor, direction)
+  spec was_empty = tower.is_empty_at(button)
+  spec first = callers.just_pressed(floor, direction, press.at)
+
+  var ended = List<Wait>()
+  tower.apply(press, edit ended)
+  prove if was_empty { tower.has(first) and groups_at(button, ended).is_empty() }
+  for done, record in log {
+    invariant if was_empty and first.after_all(log[..done]) is some(caller) {
+      tower.has(caller) and groups_at(button, ended).is_empty()
+    }
+
+    spec earlier = ended
+    tower.apply(record, edit ended)
+    prove ended == earlier + ended[earlier.size..]
+    prove groups_at(button, ended)
+      == groups_at(button, earlier) + groups_at(button, ended[earlier.size..])
+    prove log[..done + 1][..done] == log[..done]
+  }
+
+  proof_only(
+    if was_empty and first.after_all(log) is some(caller) {
+      groups_at(button, ended).is_empty()
+        and tower.held(button).first()?.first_at == press.at
+        and (tower.held(button).size == 1 or not caller.open_cars.is_empty())
+    }
+  )
+}

@@ -1,7 +1,8 @@
 // Follows the cars' doors through the records, and tells each landing what happened there.
-part sequences
+part sequences, terms
 
 import bytes { Bytes }
+import ./callers { Caller }
 import ./causes { Hold }
 import ./landings { Call, Landing, OpenCar, Opening, Wait }
 import ./ledger { Group, carries_over }
@@ -29,40 +30,6 @@ pub Tower is Bytes
 
 pub fn Tower.new() -> Tower { Tower {} }
 
-pub spec fn Tower.at(self, button: Button) -> Landing {
-  @landings.get(button) else Landing(button.0, button.1)
-}
-
-// The button's waits that haven't ended yet.
-pub spec fn Tower.held(self, button: Button) -> [Group] { @at(button).held() }
-
-spec fn Tower.differs_only_in_causes(self, other: Tower) -> Bool {
-  identical(@stops, other.stops)
-    and every button: Button { @at(button).waits_like(other.at(button)) }
-}
-
-// The button's own among these waits.
-pub spec fn groups_at(button: Button, waits: [Wait]) -> [Group] {
-  landings.groups_of(waits.filter(wait => (wait.call.floor, wait.call.direction) == button))
-}
-
-spec fn group_at(button: Button, wait: Wait?) -> [Group] {
-  if wait is some(it) and (it.call.floor, it.call.direction) == button {
-    [it.call.group()]
-  } else {
-    []
-  }
-}
-
-// The record's press of this button, if it is one.
-pub spec fn press_in(record: Record, button: Button) -> [Group] {
-  if record.event is :press(floor, direction, _) and (floor, direction) == button {
-    [Group { first_at: record.at, presses: 1 }]
-  } else {
-    []
-  }
-}
-
 // Takes the next record in order of time, and adds the waits that it makes final to `ended`.
 pub fn Tower.apply(edit self, record: Record, edit ended: List<Wait>) {
   // **Counted once.** At every button, each wait is either ended or kept, and only a press of that
@@ -73,6 +40,22 @@ pub fn Tower.apply(edit self, record: Record, edit ended: List<Wait>) {
       (old self).held(button) + press_in(record, button),
       groups_at(button, ended[old ended.size..]) + @held(button),
     )
+  }
+
+  // A press at an empty landing begins a wait there and then.
+  claim if record.event is :press(floor, direction, _)
+      and (old self).is_empty_at((floor, direction)) {
+    @has(callers.just_pressed(floor, direction, record.at))
+      and groups_at((floor, direction), ended[old ended.size..]).is_empty()
+  }
+
+  // **Extra presses.** While only full cars have come, the wait is neither ended nor begun again.
+  claim every caller: Caller {
+    if (old self).has(caller)
+        and caller.hears_from_car(record) is some(heard)
+        and heard.sees(record) is some(next) {
+      @has(next) and groups_at((caller.floor, caller.direction), ended[old ended.size..]).is_empty()
+    }
   }
 
   @note_holds(record.at)
@@ -107,11 +90,23 @@ pub fn Tower.apply(edit self, record: Record, edit ended: List<Wait>) {
 }
 
 fn Tower.tell_landings(edit self, record: Record) -> List<Wait> {
+  proved require @fits(record)
+  claim if record.event is :press(floor, direction, _)
+      and (old self).is_empty_at((floor, direction)) {
+    @has(callers.just_pressed(floor, direction, record.at)) and result.is_empty()
+  }
+
   claim every button: Button {
     carries_over(
       (old self).held(button) + press_in(record, button),
       groups_at(button, result) + @held(button),
     )
+  }
+
+  claim every caller: Caller {
+    if (old self).has(caller) and caller.sees(record) is some(next) {
+      @has(next) and groups_at((caller.floor, caller.direction), result).is_empty()
+    }
   }
 
   outcome = match record.event {
@@ -133,6 +128,17 @@ fn Tower.tell_landings(edit self, record: Record) -> List<Wait> {
 fn Tower.follow_doors(edit self, record: Record) -> Wait? {
   claim every button: Button {
     group_at(button, result) + @held(button) == (old self).held(button)
+  }
+
+  claim every caller: Caller {
+    if (old self).has(caller) and caller.hears_from_car(record) is some(next) {
+      @has(next) and group_at((caller.floor, caller.direction), result).is_empty()
+    }
+  }
+
+  claim @fits(record)
+  claim every button: Button {
+    if (old self).is_empty_at(button) { @is_empty_at(button) }
   }
 
   edit stop = @stops.get(record.controller) else return none
@@ -160,6 +166,10 @@ fn Stop.is_still_open_at(self, record: Record) -> Bool {
 fn Stop.is_silent_at(self, now: Moment) -> Bool { now - @last_heard_at > longest_silence }
 
 fn Tower.open_cars(self, floor: Floor, direction: Direction?, now: Moment) -> List<OpenCar> {
+  claim result.is_empty() == every _, stop in @stops {
+    stop.opening.floor != floor or stop.opening.direction != direction
+  }
+
   @stops.filter_map((_, stop) => {
     if stop.opening.floor != floor or stop.opening.direction != direction { return none }
     OpenCar {
@@ -183,13 +193,35 @@ fn Tower.press(edit self, floor: Floor, direction: Direction, was_lit: Bool, at:
     )
   }
 
+  claim if (old self).is_empty_at((floor, direction)) {
+    @has(callers.just_pressed(floor, direction, at)) and result is none
+  }
+
+  claim every caller: Caller {
+    if (old self).has(caller) and caller.sees_press(floor, direction, at) is some(next) {
+      @has(next) and group_at((caller.floor, caller.direction), result).is_empty()
+    }
+  }
+
   open_cars = @open_cars(floor, direction, at)
   @landing(floor, direction).press(at, was_lit, open_cars)
 }
 
 fn Tower.open(edit self, opening: Opening, number: Number) -> Wait? {
+  proved require if @stops.get(opening.car) is some(stop) {
+    stop.opening.floor == opening.floor and stop.opening.direction == opening.direction
+  }
+
   claim every button: Button {
     carries_over((old self).held(button), group_at(button, result) + @held(button))
+  }
+
+  claim every caller: Caller {
+    if (old self).has(caller)
+        and caller.sees_opening(opening.car, number, opening.floor, opening.direction, opening.at)
+          is some(next) {
+      @has(next) and group_at((caller.floor, caller.direction), result).is_empty()
+    }
   }
 
   if @stops.has(opening.car) { return none }  // The doors went back before they had shut.
@@ -201,8 +233,15 @@ fn Tower.open(edit self, opening: Opening, number: Number) -> Wait? {
 }
 
 fn Tower.close(edit self, car: Name, floor: Floor, load: Load, at: Moment) -> List<Wait> {
+  proved require if @stops.get(car) is some(stop) { stop.opening.floor == floor }
   claim every button: Button {
     carries_over((old self).held(button), groups_at(button, result) + @held(button))
+  }
+
+  claim every caller: Caller {
+    if (old self).has(caller) and caller.sees_closing(car, load, at) is some(next) {
+      @has(next) and groups_at((caller.floor, caller.direction), result).is_empty()
+    }
   }
 
   opening = @stops.swap_remove(car)?.opening else {

@@ -1,0 +1,112 @@
+// README.md's rule for when a wait goes on, told from the landing and in terms of the records
+// alone. It's only for claims, and shares no code with the tower. Each step returns none if the
+// record may have ended the wait.
+import ./records { Direction, Floor, Load, Name, Number, Record }
+
+// Someone who has been waiting since `pressed_at`, and whom only full cars have come for.
+pub spec data Caller {
+  floor: Floor,
+  direction: Direction,
+  pressed_at: Moment,
+  is_lit: Bool,                      // The button has been pressed since a car last opened for it.
+  open_cars: SpecMap<Name, Number>,  // Those that stand open for it, each with its last record.
+  left_at: Moment?,                  // When a full car last closed.
+}
+
+pub spec fn just_pressed(floor: Floor, direction: Direction, at: Moment) -> Caller {
+  Caller {
+    floor,
+    direction,
+    pressed_at: at,
+    is_lit: true,
+    open_cars: SpecMap<Name, Number>(),
+    left_at: none,
+  }
+}
+
+pub spec fn Caller.after_all(self, log: [Record]) -> Caller? {
+  claim if result is some(later) {
+    later.floor == @floor and later.direction == @direction and later.pressed_at == @pressed_at
+  }
+
+  last = log.last() else return self
+  (try (try @after_all(log[..log.size - 1])).hears_from_car(last)).sees(last)
+}
+
+// A car that's open here may have taken the caller if it loses a record, or goes without closing.
+pub spec fn Caller.hears_from_car(self, record: Record) -> Caller? {
+  last_number = @open_cars.get(record.controller) else return self
+  stays = match record.event {
+    :open(floor, direction) => floor == @floor and direction == @direction
+    :close(floor, _) => floor == @floor
+    :pass(_, _, _) => false
+    :press(_, _, _) | :beat => true
+  }
+
+  if not stays or record.number != last_number + 1 { return none }
+  Caller { ..self, open_cars: @open_cars.with_entry(record.controller, record.number) }
+}
+
+pub spec fn Caller.sees(self, record: Record) -> Caller? {
+  match record.event {
+    :press(floor, direction, _) => @sees_press(floor, direction, record.at)
+    :open(floor, direction) =>
+      @sees_opening(record.controller, record.number, floor, direction, record.at)
+    :close(_, load) => @sees_closing(record.controller, load, record.at)
+    :pass(_, _, _) | :beat => self
+  }
+}
+
+spec fn Caller.has_just_been_left(self, now: Moment) -> Bool {
+  @left_at is some(left_at) and now - left_at <= 30s
+}
+
+pub spec fn Caller.sees_press(self, floor: Floor, direction: Direction, at: Moment) -> Caller? {
+  if floor != @floor or direction != @direction { return self }
+  if not @is_lit and @open_cars.is_empty() and not @has_just_been_left(at) { return none }
+  Caller { ..self, is_lit: true }
+}
+
+// This leaves out a car that opens for a lit button while another is still open, which is the
+// subject of NOTES.md's first two questions.
+pub spec fn Caller.sees_opening(
+  self,
+  car: Name,
+  number: Number,
+  floor: Floor,
+  direction: Direction?,
+  at: Moment,
+) -> Caller? {
+  if floor != @floor or direction != @direction or @open_cars.has(car) { return self }
+  open_cars = @open_cars.with_entry(car, number)
+  if @is_lit {
+    if @open_cars.is_empty() {
+      Caller { ..self, is_lit: false, open_cars, left_at: none }
+    } else {
+      none
+    }
+  } else {
+    if @left_at is none or @has_just_been_left(at) { Caller { ..self, open_cars } } else { none }
+  }
+}
+
+pub spec fn Caller.sees_closing(self, car: Name, load: Load, at: Moment) -> Caller? {
+  if not @open_cars.has(car) { return self }
+  if load < 80 { return none }
+  Caller { ..self, open_cars: @open_cars.without(car), left_at: at }
+}
+
+// The rule isn't empty: a full car, and a press in the next 30 seconds, leave the caller as they
+// were. So that can happen any number of times.
+pub proof fn outlasts_a_full_car(caller: Caller, opening: Record, closing: Record, press: Record) {
+  require caller.is_lit and caller.open_cars.is_empty()
+  require opening.event == :open(caller.floor, caller.direction)
+  require closing.controller == opening.controller and closing.number == opening.number + 1
+  require closing.event is :close(floor, load) and floor == caller.floor and load >= 80
+  require press.event == :press(caller.floor, caller.direction, false)
+  require press.at - closing.at <= 30s
+
+  claim caller.after_all([opening, closing, press]) is some(later)
+    and later.is_lit
+    and later.open_cars.is_empty()
+}

@@ -1,0 +1,77 @@
+// The terms that the tower's claims use.
+part of tower
+
+pub spec fn Tower.at(self, button: Button) -> Landing {
+  @landings.get(button) else Landing(button.0, button.1)
+}
+
+// The button's waits that haven't ended yet.
+pub spec fn Tower.held(self, button: Button) -> [Group] { @at(button).held() }
+
+spec fn Tower.differs_only_in_causes(self, other: Tower) -> Bool {
+  identical(@stops, other.stops)
+    and every button: Button { @at(button).waits_like(other.at(button)) }
+}
+
+// The button's own among these waits.
+pub spec fn groups_at(button: Button, waits: [Wait]) -> [Group] {
+  landings.groups_of(waits.filter(wait => (wait.call.floor, wait.call.direction) == button))
+}
+
+spec fn group_at(button: Button, wait: Wait?) -> [Group] {
+  if wait is some(it) and (it.call.floor, it.call.direction) == button {
+    [it.call.group()]
+  } else {
+    []
+  }
+}
+
+// The record's press of this button, if it is one.
+pub spec fn press_in(record: Record, button: Button) -> [Group] {
+  if record.event is :press(floor, direction, _) and (floor, direction) == button {
+    [Group { first_at: record.at, presses: 1 }]
+  } else {
+    []
+  }
+}
+
+// If the record's car is open, the record opens or closes it where it stands.
+spec fn Tower.fits(self, record: Record) -> Bool {
+  stop = @stops.get(record.controller) else return true
+  match record.event {
+    :open(floor, direction) => floor == stop.opening.floor and direction == stop.opening.direction
+    :close(floor, _) => floor == stop.opening.floor
+    else => true
+  }
+}
+
+// The number of the car's last record, if it stands open for this button.
+spec fn Tower.open_for(self, button: Button, car: Name) -> Number? {
+  stop = try @stops.get(car)
+  if stop.opening.floor == button.0 and stop.opening.direction == button.1 {
+    stop.last_number
+  } else {
+    none
+  }
+}
+
+// Nobody is waiting for this button, and no car is open for it.
+pub spec fn Tower.is_empty_at(self, button: Button) -> Bool {
+  @held(button).is_empty() and every car: Name { @open_for(button, car) is none }
+}
+
+// The tower has the caller's wait, from its first press, and sees the landing as they do.
+pub spec fn Tower.has(self, caller: Caller) -> Bool {
+  button = (caller.floor, caller.direction)
+  landing = @at(button)
+  (landing.answered?.call.pressed_at else landing.waiting?.pressed_at) == caller.pressed_at
+    and (landing.waiting is not none) == caller.is_lit
+    and (every car: Name { @open_for(button, car) == caller.open_cars.get(car) })
+    and if landing.answered is some(wait) {
+      if landing.left_full_at is some(left_at) {
+        caller.left_at == left_at and not (caller.is_lit and caller.open_cars.is_empty())
+      } else {
+        caller.open_cars.has(wait.opening.car)
+      }
+    }
+}

@@ -79,3 +79,34 @@ pub fn never_restarts_a_wait(edit tower: Tower, press: Record, log: [Record]) ->
     }
   )
 }
+
+// **Answers.** Whatever the records, one of them says that a wait's car opened at its floor, to go
+// its way, at the time that the wait gives.
+pub fn answers_only_by_an_opening(log: [Record]) -> ProofOnly<Bool> {
+  claim result
+
+  var tower = Tower(), ended = List<Wait>()
+  for record in log {
+    invariant every wait in ended { is_recorded(wait.opening, log) }
+    invariant every opening: Opening {
+      if tower.remembers(opening) { is_recorded(opening, log) }
+    }
+
+    spec earlier = ended
+    tower.apply(record, edit ended)
+    prove ended == earlier + ended[earlier.size..]
+  }
+
+  waits = ended + tower.provisional_waits()
+  proof_only(
+    every wait in waits {
+      is_recorded(wait.opening, log)
+        and wait.opening.floor == wait.call.floor
+        and wait.opening.direction == wait.call.direction
+    }
+  )
+}
+
+spec fn is_recorded(opening: Opening, log: [Record]) -> Bool {
+  any record in log { opening_in(record) == opening }
+}

@@ -75,3 +75,47 @@ pub spec fn Tower.has(self, caller: Caller) -> Bool {
       }
     }
 }
+
+spec fn listed(wait: Wait?) -> [Wait] {
+  if wait is some(it) { [it] } else { [] }
+}
+
+pub spec fn Tower.may_give_out(self, waits: [Wait], now: Moment) -> Bool {
+  every wait in waits {
+    @at((wait.call.floor, wait.call.direction)).may_give_out(wait, now)
+  }
+}
+
+pub spec fn opening_in(record: Record) -> Opening? {
+  :open(floor, direction) = record.event else return none
+  Opening { car: record.controller, floor, direction, at: record.at }
+}
+
+// The opening is that of a car that's still open, or it answered a wait that hasn't ended.
+pub spec fn Tower.remembers(self, opening: Opening) -> Bool {
+  @stops.get(opening.car)?.opening == opening
+    or (opening.direction is some(direction)
+      and @at((opening.floor, direction)).answered?.opening == opening)
+}
+
+// Neither the tower nor these waits have any opening that `before` didn't, except `added`.
+pub spec fn Tower.adds_only(self, added: Opening?, before: Tower, waits: [Wait]) -> Bool {
+  (every wait in waits { before.remembers(wait.opening) or wait.opening == added })
+    and every opening: Opening {
+      if @remembers(opening) { before.remembers(opening) or opening == added }
+    }
+}
+
+// A car that opens for a lit button answers it. Any other record leaves that call waiting from the
+// same press, unless it closes a car at that floor.
+pub spec fn Tower.answers_rightly(self, before: Tower, record: Record, button: Button) -> Bool {
+  call = before.at(button).waiting else return true
+  landing = @at(button)
+  match record.event {
+    :open(floor, direction) if floor == button.0 and direction == button.1 => before.open_for(
+      button, record.controller,
+    ) is not none or (landing.waiting is none and landing.answered?.opening == opening_in(record))
+    :close(floor, _) if floor == button.0 => true
+    else => landing.waiting?.pressed_at == call.pressed_at
+  }
+}

@@ -32,6 +32,14 @@ pub fn Tower.new() -> Tower { Tower {} }
 
 // Takes the next record in order of time, and adds the waits that it makes final to `ended`.
 pub fn Tower.apply(edit self, record: Record, edit ended: List<Wait>) {
+  // **Answers.** A car that opens for a lit button answers it. Nothing else does, but the closing
+  // of a car at that floor. And every opening that a wait names came from a record.
+  claim every button: Button { @answers_rightly(old self, record, button) }
+  claim @adds_only(opening_in(record), old self, ended[old ended.size..])
+
+  // **Missing records.** A wait is watched until it ends, or until 30 seconds after a full car.
+  claim (old self).may_give_out(ended[old ended.size..], record.at)
+
   // **Counted once.** At every button, each wait is either ended or kept, and only a press of that
   // button adds one.
   claim (old ended).is_prefix_of(ended)
@@ -91,6 +99,9 @@ pub fn Tower.apply(edit self, record: Record, edit ended: List<Wait>) {
 
 fn Tower.tell_landings(edit self, record: Record) -> List<Wait> {
   proved require @fits(record)
+  claim every button: Button { @answers_rightly(old self, record, button) }
+  claim @adds_only(opening_in(record), old self, result)
+  claim (old self).may_give_out(result, record.at)
   claim if record.event is :press(floor, direction, _)
       and (old self).is_empty_at((floor, direction)) {
     @has(callers.just_pressed(floor, direction, record.at)) and result.is_empty()
@@ -126,6 +137,15 @@ fn Tower.tell_landings(edit self, record: Record) -> List<Wait> {
 
 // Ends a stop that this record doesn't continue.
 fn Tower.follow_doors(edit self, record: Record) -> Wait? {
+  claim @adds_only(none, old self, listed(result))
+  claim (old self).may_give_out(listed(result), record.at)
+  claim every button: Button {
+    @at(button).waiting == (old self).at(button).waiting
+      and @at(button).left_full_at == (old self).at(button).left_full_at
+      and (@open_for(button, record.controller) is none
+        or (old self).open_for(button, record.controller) is not none)
+  }
+
   claim every button: Button {
     group_at(button, result) + @held(button) == (old self).held(button)
   }
@@ -185,6 +205,7 @@ fn Tower.landing(edit self, floor: Floor, direction: Direction) -> edit Landing 
 }
 
 fn Tower.press(edit self, floor: Floor, direction: Direction, was_lit: Bool, at: Moment) -> Wait? {
+  claim @adds_only(none, old self, listed(result)) and (old self).may_give_out(listed(result), at)
   claim every button: Button {
     carries_over(
       (old self).held(button)
@@ -204,6 +225,14 @@ fn Tower.press(edit self, floor: Floor, direction: Direction, was_lit: Bool, at:
   }
 
   open_cars = @open_cars(floor, direction, at)
+
+  // The caller sees the same cars. This step makes the proof much quicker.
+  prove every caller: Caller {
+    if @has(caller) and (caller.floor, caller.direction) == (floor, direction) {
+      caller.open_cars.is_empty() == open_cars.is_empty()
+    }
+  }
+
   @landing(floor, direction).press(at, was_lit, open_cars)
 }
 
@@ -211,6 +240,9 @@ fn Tower.open(edit self, opening: Opening, number: Number) -> Wait? {
   proved require if @stops.get(opening.car) is some(stop) {
     stop.opening.floor == opening.floor and stop.opening.direction == opening.direction
   }
+
+  claim @adds_only(opening, old self, listed(result))
+  claim (old self).may_give_out(listed(result), opening.at)
 
   claim every button: Button {
     carries_over((old self).held(button), group_at(button, result) + @held(button))
@@ -226,6 +258,14 @@ fn Tower.open(edit self, opening: Opening, number: Number) -> Wait? {
 
   if @stops.has(opening.car) { return none }  // The doors went back before they had shut.
   others = @open_cars(opening.floor, opening.direction, opening.at)
+
+  // As for a press, this step makes the proof much quicker.
+  prove every caller: Caller {
+    if @has(caller) and caller.floor == opening.floor and opening.direction == caller.direction {
+      caller.open_cars.is_empty() == others.is_empty()
+    }
+  }
+
   @stops[opening.car] = Stop { opening, last_number: number, last_heard_at: opening.at }
   @note_stop(opening)
   prove every button: Button { @held(button) == (old self).held(button) }
@@ -234,6 +274,7 @@ fn Tower.open(edit self, opening: Opening, number: Number) -> Wait? {
 
 fn Tower.close(edit self, car: Name, floor: Floor, load: Load, at: Moment) -> List<Wait> {
   proved require if @stops.get(car) is some(stop) { stop.opening.floor == floor }
+  claim @adds_only(none, old self, result) and (old self).may_give_out(result, at)
   claim every button: Button {
     carries_over((old self).held(button), groups_at(button, result) + @held(button))
   }

@@ -2,7 +2,7 @@
 // places around it. Then it's settled: the saved tower takes it, and only the waits are kept.
 import server/saved_state
 import server/store
-import ./findings { Finding, JudgedWait }
+import ./findings { Finding, JudgedWait, spans, start_of_watch }
 import ./landings { Wait }
 import ./records { Event, Name, Number, Record }
 import ./runs { Mark, Run }
@@ -75,6 +75,13 @@ pub fn State.add(edit self, record: Record, controllers: [Name], now: Moment) ->
 
 // Joins a record to the runs on either side of it. Returns false if it falls inside one.
 fn State.add_to_runs(edit self, controller: Name, mark: Mark) -> Bool {
+  // No run reaches over a missing number, or takes in another controller's records.
+  claim every key: (Name, Mark) {
+    if @runs.row(key) is some(run) and (old @runs).row(key) != run {
+      key.0 == controller and (old self).can_join(controller, run, mark)
+    }
+  }
+
   var run = Run(mark)
   if @run_begun_by(controller, mark) is some(earlier) {
     if mark <= earlier.last { return false }
@@ -90,15 +97,50 @@ fn State.add_to_runs(edit self, controller: Name, mark: Mark) -> Bool {
   true
 }
 
+spec fn State.has_run(self, controller: Name, run: Run) -> Bool {
+  any first: Mark { @runs.row((controller, first)) == run }
+}
+
+// The run is this record, and any runs of its controller's that have the numbers next to it.
+spec fn State.can_join(self, controller: Name, run: Run, mark: Mark) -> Bool {
+  (run.first == mark or any earlier: Run {
+    @has_run(controller, earlier)
+      and earlier.first == run.first
+      and earlier.last.number + 1 == mark.number
+  })
+    and (run.last == mark or any later: Run {
+      @has_run(controller, later)
+        and later.last == run.last
+        and later.first.number == mark.number + 1
+    })
+}
+
+// Each of these controllers has one run that reaches from before `from` until after `until`.
+pub spec fn State.has_no_gap(self, controllers: [Name], from: Moment, until: Moment) -> Bool {
+  every controller in controllers {
+    any first: Mark { spans(@runs.row((controller, first)), from, until) }
+  }
+}
+
+// **Missing records.** The wait is set aside, or no controller has a gap while it's watched.
+pub spec fn State.vouches_for(self, judged: JudgedWait, controllers: [Name]) -> Bool {
+  not judged.is_complete
+    or @has_no_gap(controllers, start_of_watch(judged.wait.call), judged.wait.watched_until)
+}
+
 pub fn State.runs_of(self, controller: Name) -> List<Run> { @runs.all().under(controller).values() }
 
 // Returns the last of a controller's runs to begin at or before `mark`.
 fn State.run_begun_by(self, controller: Name, mark: Mark) -> Run? {
+  claim if result is some(run) { @has_run(controller, run) }
+
   var earlier = @runs.all().under(controller).through((controller, mark)).reversed()
   earlier.next()?.value()
 }
 
 fn State.run_begun_after(self, controller: Name, mark: Mark) -> Run? {
+  claim if result is some(run) { @has_run(controller, run) }
+
   var later = @runs.all().under(controller).after((controller, mark))
   later.next()?.value()
 }
@@ -136,6 +178,12 @@ pub fn State.settle(
 }
 
 fn State.settle_records(edit self, oldest: [(RecordKey, Event)], controllers: [Name]) {
+  claim every key: (Moment, Int) {
+    if @waits.row(key) is some(judged) and (old @waits).row(key) is none {
+      @vouches_for(judged, controllers)
+    }
+  }
+
   (last_key, _) = oldest.last() else return
   var tower = @settled_tower(), ended = List<Wait>()
   for (key, event) in oldest {
@@ -158,25 +206,57 @@ pub fn State.each_finding(
   visit: fn(Finding),
 ) {
   for row in @waits.all().from(from).before(until) { visit(:answered(row.value())) }
+  @each_unsettled(controllers, from, until, visit)
+}
+
+fn State.each_unsettled(
+  self,
+  controllers: [Name],
+  from: Moment,
+  until: Moment,
+  visit: fn(Finding),
+) {
+  claim before report(finding, _) { @is_sound(finding, controllers) }
 
   var tower = @settled_tower(), waits = List<Wait>()
   for row in @recent.all() { tower.apply(record_of(row.key(), row.value()), edit waits) }
 
   for wait in waits + tower.provisional_waits() {
-    if from <= wait.call.pressed_at < until { visit(:answered(@judge(wait, controllers))) }
+    if from <= wait.call.pressed_at < until { report(:answered(@judge(wait, controllers)), visit) }
   }
 
   now = @newest_record_at() else return
   latest_runs = @runs_at(controllers, now + 1ms)
   for call in tower.unanswered_calls() {
-    if from <= call.pressed_at < until { visit(findings.judge_unanswered(call, latest_runs, now)) }
+    if from <= call.pressed_at < until {
+      report(findings.judge_unanswered(call, latest_runs, now), visit)
+    }
+  }
+}
+
+// A claim can name this function's calls, but not those of `visit`.
+fn report(finding: Finding, visit: fn(Finding)) { visit(finding) }
+
+spec fn State.is_sound(self, finding: Finding, controllers: [Name]) -> Bool {
+  match finding {
+    :answered(judged) => @vouches_for(judged, controllers)
+    :unanswered(call) =>
+      @newest_record_at() is some(now) and @has_no_gap(controllers, start_of_watch(call), now - 2m)
+    :lost(_) => true
   }
 }
 
 fn State.judge(self, wait: Wait, controllers: [Name]) -> JudgedWait {
-  findings.judge(wait, @runs_at(controllers, findings.start_of_watch(wait.call)))
+  claim result.wait == wait and @vouches_for(result, controllers)
+
+  findings.judge(wait, @runs_at(controllers, start_of_watch(wait.call)))
 }
 
 fn State.runs_at(self, controllers: [Name], at: Moment) -> List<Run?> {
+  claim result.size == controllers.size
+  claim every i, found in result {
+    if found is some(run) { @has_run(controllers[i], run) }
+  }
+
   controllers.map(controller => @run_begun_by(controller, Mark { at, number: 1 }))
 }

@@ -92,6 +92,10 @@ pub fn Landing.new(floor: Floor, direction: Direction) -> Landing { Landing { fl
 
 pub spec fn Call.group(self) -> Group { Group { first_at: @pressed_at, presses: @presses } }
 
+pub spec fn Wait.presses_at(self, button: (Floor, Direction)) -> Int {
+  if (@call.floor, @call.direction) == button { @call.presses } else { 0 }
+}
+
 pub spec fn groups_of(waits: [Wait]) -> [Group] { waits.map(wait => wait.call.group()) }
 
 pub spec fn group_of(wait: Wait?) -> [Group] {

@@ -34,3 +34,9 @@ pub proof fn still_divides(presses: [Moment], before: [Group], after: [Group]) {
 pub proof fn carries_over_after(ended: [Group], before: [Group], after: [Group]) {
   claim if carries_over(before, after) { carries_over(ended + before, ended + after) }
 }
+
+pub spec fn total(groups: [Group]) -> Int { groups.sum(group => group.presses) }
+
+pub proof fn keeps_total(before: [Group], after: [Group]) {
+  claim if carries_over(before, after) { total(after) == total(before) }
+}

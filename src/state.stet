@@ -6,7 +6,7 @@ import ./findings { Finding, JudgedWait, spans, start_of_watch }
 import ./landings { Wait }
 import ./records { Event, Name, Number, Record }
 import ./runs { Mark, Run }
-import ./tower { Tower }
+import ./tower { Button, Tower, keeps_presses }
 
 const max_clock_lead = 1m  // How far a controller's clock may be ahead of the server's.
 
@@ -40,7 +40,27 @@ pub fn State.new() -> State { State {} }
 pub State is saved_state.Stored {
   fn rules(before: State, after: State, edit tx: saved_state.Tx) {
     waits_are_fixed = after.waits.all_old_rows(before.waits, _ => false)
-    tx.guard_rule("a settled wait is never changed or removed", waits_are_fixed)
+    kept_waits = tx.keeps_rule("a settled wait is never changed or removed", waits_are_fixed)
+    proved require kept_waits
+
+    was_through = before.settled.read(0, settled => settled.through)
+    through = after.settled.read(0, settled => settled.through)
+    are_records_kept = after.recent.all_changes(before.recent, (key, old_event, new_event) => {
+      if old_event is none {
+        was_through is not some(at) or key.0 > at
+      } else {
+        new_event is none and through is some(at) and key.0 <= at
+      }
+    })
+
+    tx.guard_rule(
+      "settling never goes back",
+      was_through is not some(at) or through is some(now) and at <= now,
+    )
+    tx.guard_rule(
+      "a record is only removed once it's settled, and can't come back",
+      are_records_kept,
+    )
   }
 }
 
@@ -59,6 +79,39 @@ pub type Receipt =
   | conflict  // Its controller's records around that time are all here, and it isn't one of them.
 
 pub fn State.add(edit self, record: Record, controllers: [Name], now: Moment) -> Receipt {
+  // **Acknowledged records.** The receipt is true, and no other record is touched.
+  spec place = (record.at, record.controller, record.number)
+  claim if result is :saved | :duplicate { @recent.row(place) == record.event }
+  claim @recent.differs_only_at(old @recent, place)
+  claim identical(@waits, old @waits) and identical(@settled, old @settled)
+
+  // A record is only refused for the reason that its receipt gives. The claim on a conflict is
+  // looser than the rule, and says that one that's newer than all its controller's others is taken.
+  claim match result {
+    :saved | :duplicate => true
+    :malformed => false
+    :unknown => not controllers.has(record.controller)
+    :future => record.at > now + 1m
+    :late => @settled.row(0) is some(settled) and record.at <= settled.through
+    :conflict =>
+      (old self).has_run_reaching(record.controller, Mark { at: record.at, number: record.number })
+  }
+
+  // **Counted once.** A record is only taken if it isn't here, and can't have been settled.
+  claim if result is :saved {
+    (old @recent).row(place) is none
+      and controllers.has(record.controller)
+      and (@settled.row(0) is not some(settled) or record.at > settled.through)
+  } else {
+    identical(@recent, old @recent) and identical(@runs, old @runs)
+  }
+
+  claim every button: Button {
+    @presses(button)
+      == (old self).presses(button)
+        + if result is :saved { presses_in(record.event, button) } else { 0 }
+  }
+
   if not controllers.has(record.controller) { return :unknown }
   if record.at > now + max_clock_lead { return :future }
 
@@ -75,6 +128,8 @@ pub fn State.add(edit self, record: Record, controllers: [Name], now: Moment) ->
 
 // Joins a record to the runs on either side of it. Returns false if it falls inside one.
 fn State.add_to_runs(edit self, controller: Name, mark: Mark) -> Bool {
+  claim result or (old self).has_run_reaching(controller, mark)
+
   // No run reaches over a missing number, or takes in another controller's records.
   claim every key: (Name, Mark) {
     if @runs.row(key) is some(run) and (old @runs).row(key) != run {
@@ -99,6 +154,13 @@ fn State.add_to_runs(edit self, controller: Name, mark: Mark) -> Bool {
 
 spec fn State.has_run(self, controller: Name, run: Run) -> Bool {
   any first: Mark { @runs.row((controller, first)) == run }
+}
+
+// One of the controller's runs ends at this record or later.
+spec fn State.has_run_reaching(self, controller: Name, mark: Mark) -> Bool {
+  any first: Mark {
+    @runs.row((controller, first)) is some(run) and mark <= run.last
+  }
 }
 
 // The run is this record, and any runs of its controller's that have the numbers next to it.
@@ -147,8 +209,37 @@ fn State.run_begun_after(self, controller: Name, mark: Mark) -> Run? {
 
 // ## Waits
 
-fn record_of(key: RecordKey, event: Event) -> Record {
-  Record { at: key.0, controller: key.1, number: key.2, event }
+spec fn presses_in(event: Event, button: Button) -> Int {
+  if event is :press(floor, direction, _) and (floor, direction) == button { 1 } else { 0 }
+}
+
+spec fn State.recent_presses(self, button: Button) -> Int {
+  @recent.sum(event => presses_in(event, button))
+}
+
+spec fn State.settled_presses(self, button: Button) -> Int {
+  @waits.sum(judged => judged.wait.presses_at(button))
+}
+
+// Each press that has been saved is in a settled wait, in the settled tower or in a recent record.
+pub spec fn State.presses(self, button: Button) -> Int {
+  @settled_presses(button) + @settled_tower().presses(button, []) + @recent_presses(button)
+}
+
+fn take_record(edit tower: Tower, key: RecordKey, event: Event, edit ended: List<Wait>) {
+  claim every button: Button {
+    tower.presses(button, ended)
+      == (old tower).presses(button, old ended) + presses_in(event, button)
+  }
+
+  record = Record { at: key.0, controller: key.1, number: key.2, event }
+  tower.apply(record, edit ended)
+  prove every button: Button {
+    tower.presses(button, ended)
+      == (old tower).presses(button, old ended) + presses_in(event, button)
+  } by {
+    keeps_presses(button, old tower, tower, record, old ended, ended)
+  }
 }
 
 fn State.settled_tower(self) -> Tower { @settled.get(0)?.tower else Tower() }
@@ -171,6 +262,11 @@ pub fn State.settle(
   max_recent: Int = max_recent_records,
   at_once: Int = max_settled_at_once,
 ) {
+  claim every button: Button { @presses(button) == (old self).presses(button) }
+  claim every key: (Moment, Int) {
+    if (old @waits).row(key) is some(judged) { @waits.row(key) == judged }
+  }
+
   newest = @newest_record_at() else return
   old_enough = @recent.all().before(newest.round_down(1h) - unsettled_for)
   due = if @recent.size() > max_recent { @recent.all() } else { old_enough }
@@ -178,6 +274,16 @@ pub fn State.settle(
 }
 
 fn State.settle_records(edit self, oldest: [(RecordKey, Event)], controllers: [Name]) {
+  proved require every row in oldest { @recent.row(row.0) == row.1 }
+  proved require every j in 0..oldest.size {
+    every i in 0..j { oldest[i].0 != oldest[j].0 }
+  }
+
+  claim every button: Button { @presses(button) == (old self).presses(button) }
+  claim every key: (Moment, Int) {
+    if (old @waits).row(key) is some(judged) { @waits.row(key) == judged }
+  }
+
   claim every key: (Moment, Int) {
     if @waits.row(key) is some(judged) and (old @waits).row(key) is none {
       @vouches_for(judged, controllers)
@@ -186,13 +292,24 @@ fn State.settle_records(edit self, oldest: [(RecordKey, Event)], controllers: [N
 
   (last_key, _) = oldest.last() else return
   var tower = @settled_tower(), ended = List<Wait>()
-  for (key, event) in oldest {
-    tower.apply(record_of(key, event), edit ended)
+  for done, (key, event) in oldest {
+    invariant every i in done..oldest.size { @recent.row(oldest[i].0) == oldest[i].1 }
+    invariant every button: Button {
+      tower.presses(button, ended) + @recent_presses(button)
+        == (old self).settled_tower().presses(button, []) + (old self).recent_presses(button)
+    }
+
+    take_record(edit tower, key, event, edit ended)
     @recent.remove(key)
   }
 
   @settled.put(0, Settled { tower, through: last_key.0 })
-  for wait in ended {
+  for done, wait in ended {
+    invariant every button: Button {
+      @settled_presses(button)
+        == (old self).settled_presses(button) + ended[..done].sum(it => it.presses_at(button))
+    }
+
     @waits.insert((wait.call.pressed_at, @waits.size()), @judge(wait, controllers))
   }
 }
@@ -219,7 +336,7 @@ fn State.each_unsettled(
   claim before report(finding, _) { @is_sound(finding, controllers) }
 
   var tower = @settled_tower(), waits = List<Wait>()
-  for row in @recent.all() { tower.apply(record_of(row.key(), row.value()), edit waits) }
+  for row in @recent.all() { take_record(edit tower, row.key(), row.value(), edit waits) }
 
   for wait in waits + tower.provisional_waits() {
     if from <= wait.call.pressed_at < until { report(:answered(@judge(wait, controllers)), visit) }

@@ -1,4 +1,5 @@
 import random
+import server/saved_state
 import ./hindsight
 import ./stories { both, bunched_story, morning, records_of, state_after, with_two_cars }
 
@@ -394,4 +395,35 @@ test "records are settled early if there are too many" {
   expect state.recent.size() == 7
   state.settle(both, max_recent: 6)
   expect state.recent.size() == 0 and state.outcomes() == ["40s"]
+}
+
+// ## Rules about stored data
+
+fn is_allowed(change: fn(edit State)) -> Bool {
+  before = settled_after([
+    "0 hall PRESS 9 down",
+    "40 a OPEN 9 down",
+    "50 a CLOSE 9 10",
+    "{days_later} hall BEAT",
+  ])
+  var after = copy before, tx = saved_state.fake_tx("", morning)
+  change(edit after)
+  saved_state.run_rules(before, after, edit tx)
+  tx.broken_rule is none
+}
+
+test "a change can add a record or settle one, but can't drop, alter or repeat one" {
+  kept: RecordKey = (morning + days_later * 1s, "hall", 2)
+  expect is_allowed(state => state.recent.put((morning + 51s, "a", 3), :beat))
+  expect is_allowed(state => state.settle(both, max_recent: 0))
+
+  expect not is_allowed(state => state.recent.remove(kept))
+  expect not is_allowed(state => state.recent.put(kept, :close(9, 10)))
+  expect not is_allowed(state => state.recent.put((morning + 50s, "a", 2), :close(9, 10)))
+  expect not is_allowed(state => state.settled.put(0, Settled { tower: Tower(), through: morning }))
+  expect not is_allowed(state => state.settled.remove(0))
+}
+
+test "a change can't remove a settled wait" {
+  expect not is_allowed(state => state.waits.remove((morning, 0)))
 }

@@ -119,3 +119,38 @@ pub spec fn Tower.answers_rightly(self, before: Tower, record: Record, button: B
     else => landing.waiting?.pressed_at == call.pressed_at
   }
 }
+
+// How many presses of the button are in the tower's waits, and in these that have ended.
+pub spec fn Tower.presses(self, button: Button, ended: [Wait]) -> Int {
+  ended.sum(wait => wait.presses_at(button)) + ledger.total(@held(button))
+}
+
+// A step that keeps the button's waits keeps their presses too.
+pub proof fn keeps_presses(
+  button: Button,
+  before: Tower,
+  after: Tower,
+  record: Record,
+  earlier: [Wait],
+  ended: [Wait],
+) {
+  require earlier.is_prefix_of(ended)
+  require carries_over(
+    before.held(button) + press_in(record, button),
+    groups_at(button, ended[earlier.size..]) + after.held(button),
+  )
+  claim after.presses(button, ended)
+    == before.presses(button, earlier) + press_in(record, button).size
+
+  added = ended[earlier.size..]
+  prove ended == earlier + added
+  ledger.keeps_total(
+    before.held(button) + press_in(record, button),
+    groups_at(button, added) + after.held(button),
+  )
+  total_at(button, added)
+}
+
+proof fn total_at(button: Button, waits: [Wait]) {
+  claim ledger.total(groups_at(button, waits)) == waits.sum(wait => wait.presses_at(button))
+}

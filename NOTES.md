@@ -14,6 +14,10 @@
 
    With three bunched cars and 1% of records lost, that's about 6 counted waits in 10,000. Watching
    for longer would catch most of them, and set more good waits aside.
+4. **Should a record say which start of its controller it's from?** It doesn't, so a restart is only
+   seen in the numbers. If a controller restarts after record 5, and its new record 6 arrives before
+   the new 1 to 5, the gap is missed and those get `conflict`. That takes a controller that restarts
+   soon after it started, and then rules 3 and 4 below can fail.
 
 ## Rules that must always hold
 1. My call is answered only by a car that opens at my floor to go my way.

@@ -1,6 +1,7 @@
 import random
 import server/saved_state
 import ./hindsight
+import ./records { Direction }
 import ./stories { both, bunched_story, morning, records_of, state_after, with_two_cars }
 
 fn at(seconds: Int) -> Moment { Moment.from_seconds(seconds) }
@@ -395,6 +396,54 @@ test "records are settled early if there are too many" {
   expect state.recent.size() == 7
   state.settle(both, max_recent: 6)
   expect state.recent.size() == 0 and state.outcomes() == ["40s"]
+}
+
+fn State.all_findings(self, controllers: [Name]) -> List<Finding> {
+  var found = List<Finding>()
+  @each_finding(controllers, morning, morning + 24h, finding => found.push(finding))
+  found.sorted_by(finding => {
+    call = finding.call()
+    (call.pressed_at, call.floor, call.direction is :up)
+  })
+}
+
+test "however records are lost, shuffled, repeated and settled, a report has each press once" (
+  seed: u64,
+) {
+  controllers: List<Name> = with_two_cars + ["c"]
+  var rng = random.new(seed), in_order = State {}, shuffled = State {}
+  log = records_of(bunched_story(seed).map(line => line[..])).filter(_ => rng.below(100) > 0)
+  var arrivals = log + log.filter(_ => rng.below(4) == 0)
+  rng.shuffle(edit arrivals)
+  for record in log {
+    expect in_order.add(record, controllers, morning + 24h) == :saved
+  }
+
+  for record in arrivals {
+    expect shuffled.add(record, controllers, morning + 24h) is :saved | :duplicate
+  }
+
+  expected = in_order.all_findings(controllers)
+  for direction in Direction.all {
+    calls = expected.map(finding => finding.call()).filter(call => call.direction == direction)
+    expect calls.sum(call => call.presses)
+      == log.count(record => record.event is :press(_, way, _) and way == direction)
+  }
+
+  while shuffled.recent.size() > 0 {
+    shuffled.settle(controllers, max_recent: 0, at_once: 1 + rng.below(400))
+    expect shuffled.add(log[0], controllers, morning + 24h) is :late | :duplicate
+    expect shuffled.all_findings(controllers) == expected
+  }
+}
+
+test "a restart that no number shows is taken for one run, as NOTES.md's fourth question says" {
+  var state = State {}
+  for (number, seconds, receipt) in [(1, 10, Receipt.saved), (2, 90, :saved), (1, 80, :conflict)] {
+    expect state.beat("hall", number, seconds) == receipt
+  }
+
+  expect state.has_hall(11, 89)
 }
 
 // ## Rules about stored data

@@ -42,6 +42,7 @@ fn next_datagram(socket: net.Socket) -> tasks.Next<Datagram> {
 fn handle_datagram(socket: net.Socket, key: keys.Key, controllers: [Name], datagram: Datagram) {
   // Only lines that were signed with the controllers' key are saved.
   claim before save(saved, _) { keys.verify(key, saved, _) returned some(_) }
+  claim never uses saved_state.Store except [save]
   claim before Udp.reply(_, _, _) { save(_, _) returned _ }
 
   (first_line, rest) = datagram.bytes.cut('\n')

@@ -3,6 +3,7 @@ import net
 import server/auth_throttle
 import server/config
 import server/listener
+import server/saved_state
 import server/store
 import ./queries
 import ./records { Name }
@@ -29,6 +30,17 @@ pub fn handle_connection(
 
   claim before respond(_, _, _) {
     auth_throttle.verify_token_text(_, _, tokens) returned :valid(_)
+  }
+
+  claim never uses saved_state.Store except [respond]
+  claim never uses saved_state.Database.change
+
+  // Until a token is accepted, all that's sent is one of these refusals.
+  claim before listener.Connection.send(_, reply) {
+    auth_throttle.verify_token_text(_, _, tokens) returned :valid(_)
+      or reply == "ERR begin with LOGIN and your token\n"
+      or reply == "ERR wrong token\n"
+      or reply == "ERR try later\n"
   }
 
   connection.mark_idle()  // A shutdown doesn't wait for a connection that is between requests.

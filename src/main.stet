@@ -40,6 +40,9 @@ fn collect(socket: net.Socket, key: keys.Key, controllers: [Name]) {
 }
 
 fn serve(options: Options, key: keys.Key, tokens: config.Tokens) {
+  // These two claim who may write and who may read, and there's no other way to the data.
+  claim never uses saved_state.Store except [collector.handle_datagram, committee.handle_connection]
+
   socket = net.listen_udp(options.collect.host, options.collect.port)
   has_listened = listener.serve(
     options.listen.host,

@@ -78,6 +78,7 @@ test "a datagram that isn't signed with the key gets no reply, and saves nothing
   with_server(() => {
     expect exchange("stranger", press) == ""
     expect exchange("stranger", "\n{press}") == ""
+    expect exchange("stranger", "not hex\n{press}") == ""
     expect exchange("stranger", "{signature_of(press, "some other long secret")}\n{press}") == ""
     expect exchange("stranger", "{signature_of(press, secret)[..32]}\n{press}") == ""
     expect exchange("stranger", "{signature_of("other lines", secret)}\n{press}") == ""
@@ -178,6 +179,18 @@ test "nobody reads a report without a token" {
       expect reply.bytes() == "ERR {refusal}\n" and reply.is_closed()
       close("stranger")
     }
+  })
+}
+
+test "a stranger is told the same whether or not anyone has pressed" {
+  with_server(() => {
+    if each(false, true) { expect send("hall", hall_lines) == "saved saved saved saved" }
+    (line, refusal) =
+      each(("LONGEST", "begin with LOGIN and your token"), ("LOGIN {token}x", "wrong token"))
+    expect write_bytes("stranger", "{line}\nLONGEST\n", 5s).bytes() == "ERR {refusal}\n"
+
+    // Nor does the committee's token let anyone add a record, or learn from its receipt.
+    expect exchange("other", "{signature_of(hall_lines[1], token)}\n{hall_lines[1]}") == ""
   })
 }
 

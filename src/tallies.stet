@@ -59,6 +59,19 @@ pub data Summary { mean: Duration, median: Duration, ninetieth: Duration, longes
 
 // Returns none if there's no complete wait.
 pub fn Tally.summary(self) -> Summary? {
+  // **Averages.** The mean is that of the complete waits, and of nothing else.
+  claim (result is none) == @lengths.is_empty()
+  claim if result is some(summary) {
+    summary.mean == Duration.from_ms(@lengths.sum(length => length.ms()) / @lengths.size)
+      and every length in @lengths { length <= summary.longest }
+  }
+
+  claim if result is some(summary) {
+    @lengths.has(summary.median)
+      and @lengths.has(summary.ninetieth)
+      and @lengths.has(summary.longest)
+  }
+
   sorted = @lengths.sorted()
   longest = try sorted.last()
   total_ms = sorted.sum(length => length.ms())

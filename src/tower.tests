@@ -80,6 +80,12 @@ test "a car whose closing was lost doesn't answer later calls" {
   ]) == ["1 up from 0: a in 10s", "1 up from 60: a in 4s"]
 }
 
+test "a car that goes by another floor has shut its doors, even if it didn't say so" {
+  story = ["0 hall PRESS 1 up", "10 a OPEN 1 up", "20 a PASS 2 up 10", "30 hall PRESS 1 up"]
+  expect outcome_of(story + ["60 a OPEN 1 up"])
+    == ["1 up from 0: a in 10s", "1 up from 30: a in 30s"]
+}
+
 // ## Being left behind
 
 fn after_full_car(rest: [Str]) -> List<Str> {

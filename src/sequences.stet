@@ -25,10 +25,7 @@ pub fn counts_every_press_once(log: [Record], button: Button) -> ProofOnly<Bool>
     prove ended == earlier + added
     prove groups_at(button, ended) == groups_at(button, earlier) + groups_at(button, added)
     spec so_far = groups_at(button, earlier) + held
-    spec times = presses_of(button, log[..done])
     spec pressed = press_in(record, button)
-    prove presses_of(button, log[..done + 1]) == times + pressed.map(group => group.first_at)
-    prove ledger.divides(presses_of(button, log[..done + 1]), so_far + pressed)
     proof ledger.carries_over_after(
       groups_at(button, earlier),
       held + pressed,
@@ -92,9 +89,7 @@ pub fn answers_only_by_an_opening(log: [Record]) -> ProofOnly<Bool> {
       if tower.remembers(opening) { is_recorded(opening, log) }
     }
 
-    spec earlier = ended
     tower.apply(record, edit ended)
-    prove ended == earlier + ended[earlier.size..]
   }
 
   waits = ended + tower.provisional_waits()

@@ -143,7 +143,6 @@ pub proof fn keeps_presses(
     == before.presses(button, earlier) + press_in(record, button).size
 
   added = ended[earlier.size..]
-  prove ended == earlier + added
   ledger.keeps_total(
     before.held(button) + press_in(record, button),
     groups_at(button, added) + after.held(button),

@@ -13,7 +13,7 @@
    - A car was open at the first press, a lost record hid that, and it doesn't close there in time.
 
    With three bunched cars and 1% of records lost, that's about 6 counted waits in 10,000. Watching
-   for longer would catch most of them, and set more good waits aside.
+   for longer would set more good waits aside too.
 4. **Should a record say which start of its controller it's from?** It doesn't, so a restart is only
    seen in the numbers. If a controller restarts after record 5, and its new record 6 arrives before
    the new 1 to 5, the gap is missed and those get `conflict`. That takes a controller that restarts

@@ -323,6 +323,22 @@ test "only the part of a hold that overlaps the wait counts, and the longest is 
     == Hold { car: "b", floor: 3, length: 70s }
 }
 
+test "a car that changes its direction with its doors open has stopped only once" {
+  (first, second) = each(("up", "down"), ("idle", "up"), ("down", "idle"))
+  expect causes_of([], ["110 a OPEN 17 {first}", "115 a OPEN 17 {second}", "119 a CLOSE 17 10"])
+    == Causes { stops_elsewhere: 1 }
+  expect causes_of(["99 a OPEN 17 {first}"], ["115 a OPEN 17 {second}", "119 a CLOSE 17 10"])
+    == Causes {}
+}
+
+test "a hold goes on while its car turns round, but leaves out the time that it was idle" {
+  (first, length) = each(("up", 45s), ("idle", 30s))
+  expect causes_of(
+    [],
+    ["110 a OPEN 17 {first}", "125 a OPEN 17 down", "175 a CLOSE 17 10"],
+  ).longest_hold == Hold { car: "a", floor: 17, length }
+}
+
 test "doors aren't held if their car is idle, or if they may have closed unseen" {
   expect causes_of(["0 a OPEN 1 idle"], []).longest_hold is none
   expect causes_of(["0 a OPEN 1 up", "9 a CLOSE 1 0 LOST", "30 a BEAT"], []).longest_hold is none

@@ -30,6 +30,25 @@ fn stops_in(log: [Record]) -> List<Stop> {
 
 // ## Causes
 
+// What the car was doing just before, if it has only changed its direction with its doors open.
+fn Stop.turned_from(self, stops: [Stop]) -> Stop? {
+  stops.first_where(other => other.ended == @opened and other.floor == @floor)
+}
+
+// From this time until the stop ends, its doors hold up a call at this floor and in this direction.
+fn Stop.held_from(self, call: (Floor, Direction?), log: [Record], stops: [Stop]) -> Moment {
+  var first = copy self, open_for_call_until = Moment.epoch()
+  while first.turned_from(stops) is some(earlier) and earlier.direction is not none {
+    if (earlier.floor, earlier.direction) == call {
+      open_for_call_until = max(open_for_call_until, log[earlier.ended].at)
+    }
+
+    first = earlier
+  }
+
+  max(log[first.opened].at + 20s, open_for_call_until)
+}
+
 // Returns the indexes of the records at which the wait began and ended.
 fn span_of(wait: Wait, log: [Record]) -> (Int, Int) {
   (floor, direction) = (wait.call.floor, wait.call.direction)
@@ -50,7 +69,7 @@ fn span_of(wait: Wait, log: [Record]) -> (Int, Int) {
   (first else panic("a wait begins with a press"), last else panic("a record ends it"))
 }
 
-// Every cause but being left behind.
+// Every cause but held doors and being left behind.
 fn causes_during(wait: Wait, log: [Record], stops: [Stop]) -> Causes {
   (floor, direction) = (wait.call.floor, wait.call.direction)
   (first, last) = span_of(wait, log)
@@ -60,42 +79,40 @@ fn causes_during(wait: Wait, log: [Record], stops: [Stop]) -> Causes {
       :pass(at, way, _) if at == floor and way != direction => causes.went_other_way += 1
       :pass(at, _, load) if at == floor and load >= 80 => causes.passed_full += 1
       :pass(at, _, _) if at == floor => causes.passed_with_room += 1
-      :open(at, _) if at != floor => causes.stops_elsewhere += 1
-      :open(_, some(way)) if way != direction => causes.went_other_way += 1
+      :open(at, some(way)) if at == floor and way != direction => causes.went_other_way += 1
       else => {}
     }
   }
 
-  holds = stops
-    .filter(
-      stop => stop.direction is not none and (stop.floor, stop.direction) != (floor, direction)
-    )
+  stops_elsewhere = stops.count(
+    stop => stop.floor != floor and first <= stop.opened < last and stop.turned_from(stops) is none
+  )
+  Causes { ..causes, stops_elsewhere }
+}
+
+fn holds_during(wait: Wait, log: [Record], stops: [Stop]) -> List<Hold> {
+  call: (Floor, Direction?) = (wait.call.floor, wait.call.direction)
+  (first, last) = span_of(wait, log)
+  stops
+    .filter(stop => stop.opened < last and first < stop.ended)
+    .filter(stop => stop.direction is not none and (stop.floor, stop.direction) != call)
     .map(stop => {
-      from = max(log[stop.opened].at + 20s, log[first].at)
+      from = max(stop.held_from(call, log, stops), log[first].at)
       Hold { car: stop.car, floor: stop.floor, length: log[min(stop.ended, last)].at - from }
     })
-
-  longest_hold = holds.filter(hold => hold.length > 0s).max_by(hold => hold.length)
-  Causes { ..causes, longest_hold }
+    .filter(hold => hold.length > 0s)
 }
 
 pub fn expect_true_causes(waits: [Wait], log: [Record]) {
   stops = stops_in(log)
   for wait in waits {
     (found, truth) = (wait.call.causes, causes_during(wait, log, stops))
-    expect Causes { ..found, left_behind: 0, longest_hold: none }
-      == Causes { ..truth, longest_hold: none }
+    expect Causes { ..found, left_behind: 0, longest_hold: none } == truth
 
     // Of two holds that are as long, either will do.
-    expect found.longest_hold?.length == truth.longest_hold?.length
-    if found.longest_hold is some(hold) {
-      expect stops.any(
-        stop => stop.car == hold.car
-          and stop.floor == hold.floor
-          and log[stop.ended].at - log[stop.opened].at >= 20s + hold.length
-          and log[stop.ended].at >= wait.call.pressed_at + hold.length
-      )
-    }
+    holds = holds_during(wait, log, stops)
+    expect found.longest_hold?.length == holds.map(hold => hold.length).max()
+    if found.longest_hold is some(hold) { expect holds.has(hold) }
 
     // A full car that opened and went during the wait left the caller behind. One that opened again
     // straight away, or that was still open when the wait ended, may have.

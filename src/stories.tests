@@ -81,3 +81,31 @@ pub fn bunched_story(seed: u64, takes_turns: Bool = false) -> List<Text> {
 
   story + (cars + ["hall"]).map(name => "{now + 60} {name} BEAT")
 }
+
+// Two cars stop at floors 3 and 12, and often change their direction while their doors are open.
+pub fn turning_story(seed: u64) -> List<Text> {
+  (cars, ways): (List<Str>, List<Str>) = (["a", "b"], ["up", "down", "idle"])
+  var rng = random.new(seed), story = List<Text>(), open_at = Map<Text, (Int, Int)>(), now = 0
+  for _ in 0..200 {
+    story += cars.map(name => "{now} {name} BEAT")
+    now += 1 + rng.below(15)
+    (car, floor) = (cars[rng.below(2)], [3, 12][rng.below(2)])
+    if rng.below(4) == 0 {
+      story.push("{now} hall PRESS {floor} {ways[rng.below(2)]}")
+    } else if open_at.swap_remove(car) is some((here, way)) {
+      if rng.below(2) == 0 {
+        story.push("{now} {car} CLOSE {here} {[30, 90][rng.below(2)]}")
+      } else {
+        other_way = (way + 1 + rng.below(2)) % 3
+        story.push("{now} {car} OPEN {here} {ways[other_way]}")
+        open_at[car] = (here, other_way)
+      }
+    } else {
+      way = rng.below(3)
+      story.push("{now} {car} OPEN {floor} {ways[way]}")
+      open_at[car] = (floor, way)
+    }
+  }
+
+  story + open_at.map((car, stop) => "{now + 1} {car} CLOSE {stop.0} 0")
+}

@@ -2,7 +2,7 @@ import bytes
 import codec
 import ./causes { Causes }
 import ./hindsight
-import ./stories { bunched_story, morning, records_of }
+import ./stories { bunched_story, morning, records_of, turning_story }
 
 // Returns the waits, including the provisional ones, and the calls that are still unanswered.
 fn replay(story: [Str]) -> (List<Wait>, List<Call>) {
@@ -364,6 +364,12 @@ test "causes from before being left behind are kept" {
 
 test "a wait's causes are what the cars did from its first press to its answer" (seed: u64) {
   lines = bunched_story(seed)
+  story = lines.map(line => line[..])
+  hindsight.expect_true_causes(replay(story).0, records_of(story))
+}
+
+test "a wait's causes are what the cars did, however they change direction at a stop" (seed: u64) {
+  lines = turning_story(seed)
   story = lines.map(line => line[..])
   hindsight.expect_true_causes(replay(story).0, records_of(story))
 }

@@ -63,6 +63,8 @@
 - A wait's causes give only its longest hold, and only the part of it that overlaps the wait. A hold
   that goes on while the caller is being left behind is one hold. Doors that are open for the caller
   aren't a hold, and nor are those of a car that's been silent for five minutes.
+- A car that changes its direction with its doors open has made one stop, and its hold goes on. The 20
+  seconds begin afresh if it has been idle.
 - Each car that leaves the landing full during a wait has left the caller behind. So has the car that
   opened for them and left full, even if they had just walked into another beside it.
 - A car that was already open beside a full one follows the same rules as one that opens in the 30

@@ -17,8 +17,13 @@ const longest_silence = 5m
 // Loads are rough, and people stop getting in well before a car reaches its rated capacity.
 fn is_full(load: Load) -> Bool { load >= 80 }
 
-// A car whose doors are open.
-data Stop { opening: Opening, last_number: Number, last_heard_at: Moment }
+// A car whose doors are open, and the direction that it has shown since `opening`.
+data Stop {
+  opening: Opening,
+  last_number: Number,
+  last_heard_at: Moment,
+  busy_since: Moment? = none,  // If it has turned round here, when it first had a direction.
+}
 
 pub type Button = (Floor, Direction)
 
@@ -68,6 +73,7 @@ pub fn Tower.apply(edit self, record: Record, edit ended: List<Wait>) {
 
   @note_holds(record.at)
   prove every button: Button { @held(button) == (old self).held(button) }
+  turned_from = @stop_turned_by(record)
   if @follow_doors(record) is some(wait) { ended.push(wait) }
   prove every button: Button {
     groups_at(button, ended[old ended.size..]) + @held(button) == (old self).held(button)
@@ -75,7 +81,7 @@ pub fn Tower.apply(edit self, record: Record, edit ended: List<Wait>) {
 
   spec earlier = ended[old ended.size..]
   spec middle = self
-  waits = @tell_landings(record)
+  waits = @tell_landings(record, turned_from)
   spec later = waits
   ended.append(waits)
   prove ended[old ended.size..] == earlier + later
@@ -97,7 +103,7 @@ pub fn Tower.apply(edit self, record: Record, edit ended: List<Wait>) {
   }
 }
 
-fn Tower.tell_landings(edit self, record: Record) -> List<Wait> {
+fn Tower.tell_landings(edit self, record: Record, turned_from: Stop?) -> List<Wait> {
   proved require @fits(record)
   claim every button: Button { @answers_rightly(old self, record, button) }
   claim @adds_only(opening_in(record), old self, result)
@@ -122,8 +128,10 @@ fn Tower.tell_landings(edit self, record: Record) -> List<Wait> {
 
   outcome = match record.event {
     :press(floor, direction, was_lit) => @press(floor, direction, was_lit, record.at)
-    :open(floor, direction) =>
-      @open(Opening { car: record.controller, floor, direction, at: record.at }, record.number)
+    :open(floor, direction) => {
+      opening = Opening { car: record.controller, floor, direction, at: record.at }
+      @open(opening, record.number, turned_from)
+    }
     :close(floor, load) => return @close(record.controller, floor, load, record.at)
     :pass(floor, direction, load) => {
       @note_pass(floor, direction, load)
@@ -183,6 +191,19 @@ fn Stop.is_still_open_at(self, record: Record) -> Bool {
   }
 }
 
+// The car's stop, if this record only gives it a direction afresh, with its doors still open.
+fn Tower.stop_turned_by(self, record: Record) -> Stop? {
+  stop = try @stops.get(record.controller)
+  :open(floor, _) = record.event else return none
+  if floor == stop.opening.floor and record.number - 1 == stop.last_number { stop } else { none }
+}
+
+// Since when the doors have stood open though the car has somewhere to go. An idle car's open doors
+// hold nobody up.
+fn Stop.start_of_delay(self) -> Moment? {
+  if @opening.direction is none { none } else { @busy_since else @opening.at }
+}
+
 fn Stop.is_silent_at(self, now: Moment) -> Bool { now - @last_heard_at > longest_silence }
 
 fn Tower.open_cars(self, floor: Floor, direction: Direction?, now: Moment) -> List<OpenCar> {
@@ -236,7 +257,7 @@ fn Tower.press(edit self, floor: Floor, direction: Direction, was_lit: Bool, at:
   @landing(floor, direction).press(at, was_lit, open_cars)
 }
 
-fn Tower.open(edit self, opening: Opening, number: Number) -> Wait? {
+fn Tower.open(edit self, opening: Opening, number: Number, turned_from: Stop?) -> Wait? {
   proved require if @stops.get(opening.car) is some(stop) {
     stop.opening.floor == opening.floor and stop.opening.direction == opening.direction
   }
@@ -266,8 +287,9 @@ fn Tower.open(edit self, opening: Opening, number: Number) -> Wait? {
     }
   }
 
-  @stops[opening.car] = Stop { opening, last_number: number, last_heard_at: opening.at }
-  @note_stop(opening)
+  busy_since = turned_from?.start_of_delay()
+  @stops[opening.car] = Stop { opening, last_number: number, last_heard_at: opening.at, busy_since }
+  @note_opening(opening, is_new_stop: turned_from is none)
   prove every button: Button { @held(button) == (old self).held(button) }
   @landing(opening.floor, try opening.direction).open(opening, others)
 }
@@ -321,31 +343,33 @@ fn Tower.note_pass(edit self, floor: Floor, direction: Direction, load: Load) {
   }
 }
 
-fn Tower.note_stop(edit self, opening: Opening) {
+fn Tower.note_opening(edit self, opening: Opening, is_new_stop: Bool) {
   claim @differs_only_in_causes(old self)
 
   for _, edit landing in @landings {
     if landing.floor != opening.floor {
-      landing.explain((causes, _) => causes.stops_elsewhere += 1)
+      if is_new_stop { landing.explain((causes, _) => causes.stops_elsewhere += 1) }
     } else if opening.direction is some(direction) and direction != landing.direction {
       landing.explain((causes, _) => causes.went_other_way += 1)
     }
   }
 }
 
-// An idle car has nowhere to go, so its open doors hold nobody up.
 fn Tower.note_holds(edit self, now: Moment) {
   claim @differs_only_in_causes(old self)
 
   for car, stop in @stops {
-    held_since = stop.opening.at + longest_usual_stop
-    if stop.opening.direction is none or now <= held_since { continue }
-    if stop.is_silent_at(now) { continue }
+    held_since = (stop.start_of_delay() else continue) + longest_usual_stop
+    if now <= held_since or stop.is_silent_at(now) { continue }
 
     for _, edit landing in @landings {
       if landing.is_served_by(stop.opening) { continue }
+
+      // If the car has turned round at this floor, its doors were open for this call until then.
+      is_here = landing.floor == stop.opening.floor
+      from = if is_here { max(held_since, stop.opening.at) } else { held_since }
       landing.explain((causes, pressed_at) => {
-        length = now - max(held_since, pressed_at)
+        length = now - max(from, pressed_at)
         causes.note_hold(Hold { car, floor: stop.opening.floor, length })
       })
     }

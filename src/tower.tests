@@ -244,14 +244,45 @@ test "a second car that has gone silent doesn't join a later call to the first" 
   ])) == ["9 down from 0: a in 40s", "9 down from 900: a in 10s"]
 }
 
-test "a second car that opens for a press at the first, before that has left, is a second wait" {
-  expect outcome_of([
+// Someone presses again while the first car stands open, and a second car opens for that press.
+fn beside_second_car(rest: [Str]) -> List<Str> {
+  var story: List<Str> = [
     "0 hall PRESS 9 down",
     "40 a OPEN 9 down",
     "42 hall PRESS 9 down",
     "45 b OPEN 9 down",
-    "50 a CLOSE 9 90",
-  ]) == ["9 down from 0: a in 40s", "9 down from 42: b in 3s"]
+  ]
+  story.extend(rest)
+  story
+}
+
+test "pressing again at a full car doesn't restart the wait, if another opens before it has left" {
+  (first, second) = each(("a", "b"), ("b", "a"))
+  story = beside_second_car(["50 {first} CLOSE 9 90", "55 {second} CLOSE 9 90"])
+  expect left_behind_in(story) == [("9 down from 0: b in 45s", 1)]
+  expect left_behind_in(story + ["85 hall PRESS 9 down", "200 a OPEN 9 down"])
+    == [("9 down from 0: a in 200s", 2)]
+}
+
+test "the second car answers that wait just if the first leaves full" {
+  (load, outcome) = each((90, ("9 down from 0: b in 45s", 1)), (20, ("9 down from 0: a in 40s", 0)))
+  (a_closes, b_closes) = ("a CLOSE 9 {load}", "b CLOSE 9 20")
+  (first, second) = each((a_closes[..], b_closes), (b_closes, a_closes[..]))
+  story = beside_second_car(["50 {first}", "55 {second}"])
+  expect left_behind_in(story) == [outcome]
+  expect replay(story).0[0].call.presses == 2
+}
+
+test "a car that stands open for long doesn't swallow the later waits on its floor" {
+  expect outcome_of(beside_second_car([
+    "55 b CLOSE 9 20",
+    "100 hall PRESS 9 down",
+    "160 b OPEN 9 down",
+  ])) == ["9 down from 0: a in 40s", "9 down from 100: b in 60s"]
+
+  silent: List<Str> = ["0 hall PRESS 9 down", "40 a OPEN 9 down", "900 hall PRESS 9 down"]
+  expect outcome_of(silent + ["960 b OPEN 9 down"])
+    == ["9 down from 0: a in 40s", "9 down from 900: b in 60s"]
 }
 
 fn goes_down_from_12(call: Call) -> Bool { call.floor == 12 and call.direction is :down }

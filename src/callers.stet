@@ -3,13 +3,16 @@
 // record may have ended the wait.
 import ./records { Direction, Floor, Load, Name, Number, Record }
 
+// A car's last record.
+pub spec data Heard { number: Number, at: Moment }
+
 // Someone who has been waiting since `pressed_at`, and whom only full cars have come for.
 pub spec data Caller {
   floor: Floor,
   direction: Direction,
   pressed_at: Moment,
   is_lit: Bool,                      // The button has been pressed since a car last opened for it.
-  open_cars: SpecMap<Name, Number>,  // Those that stand open for it, each with its last record.
+  open_cars: SpecMap<Name, Heard>,  // Those that stand open for it, each with its last record.
   left_at: Moment?,                  // When a full car last closed.
 }
 
@@ -19,7 +22,7 @@ pub spec fn just_pressed(floor: Floor, direction: Direction, at: Moment) -> Call
     direction,
     pressed_at: at,
     is_lit: true,
-    open_cars: SpecMap<Name, Number>(),
+    open_cars: SpecMap<Name, Heard>(),
     left_at: none,
   }
 }
@@ -35,7 +38,7 @@ pub spec fn Caller.after_all(self, log: [Record]) -> Caller? {
 
 // A car that's open here may have taken the caller if it loses a record, or goes without closing.
 pub spec fn Caller.hears_from_car(self, record: Record) -> Caller? {
-  last_number = @open_cars.get(record.controller) else return self
+  last = @open_cars.get(record.controller) else return self
   stays = match record.event {
     :open(floor, direction) => floor == @floor and direction == @direction
     :close(floor, _) => floor == @floor
@@ -43,8 +46,9 @@ pub spec fn Caller.hears_from_car(self, record: Record) -> Caller? {
     :press(_, _, _) | :beat => true
   }
 
-  if not stays or record.number != last_number + 1 { return none }
-  Caller { ..self, open_cars: @open_cars.with_entry(record.controller, record.number) }
+  if not stays or record.number != last.number + 1 { return none }
+  heard = Heard { number: record.number, at: record.at }
+  Caller { ..self, open_cars: @open_cars.with_entry(record.controller, heard) }
 }
 
 pub spec fn Caller.sees(self, record: Record) -> Caller? {
@@ -67,8 +71,8 @@ pub spec fn Caller.sees_press(self, floor: Floor, direction: Direction, at: Mome
   Caller { ..self, is_lit: true }
 }
 
-// This leaves out a car that opens for a lit button while another is still open, which is the
-// subject of NOTES.md's first two questions.
+// This leaves out a car that opens for a lit button beside one that has gone silent, or that was
+// already open when a full one left.
 pub spec fn Caller.sees_opening(
   self,
   car: Name,
@@ -78,9 +82,13 @@ pub spec fn Caller.sees_opening(
   at: Moment,
 ) -> Caller? {
   if floor != @floor or direction != @direction or @open_cars.has(car) { return self }
-  open_cars = @open_cars.with_entry(car, number)
+  open_cars = @open_cars.with_entry(car, Heard { number, at })
   if @is_lit {
-    if @open_cars.is_empty() {
+    is_none_silent = every other: Name {
+      if @open_cars.get(other) is some(heard) { at - heard.at <= 5m }
+    }
+
+    if @open_cars.is_empty() or (@left_at is none and is_none_silent) {
       Caller { ..self, is_lit: false, open_cars, left_at: none }
     } else {
       none

@@ -211,10 +211,6 @@ pub fn presses_after_only_full_cars(log: [Record]) -> List<Moment> {
     came = since.filter(visit => visit.opened_at > before)
     if came.is_empty() or since.any(visit => not visit.left_full) { return false }
 
-    // NOTES.md's one exception is a press that a second car opens for, while the first is open.
-    first_car = came.last_where(visit => visit.car == came[0].car) else panic("it came")
-    if visits.any(next => at < next.opened_at < first_car.ended_at) { return false }
-
     (came[1..].map(visit => visit.opened_at) + [at]).all(moment => {
       came.any(visit => visit.opened_at < moment <= visit.ended_at + 30s)
     })

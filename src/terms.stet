@@ -45,11 +45,11 @@ spec fn Tower.fits(self, record: Record) -> Bool {
   }
 }
 
-// The number of the car's last record, if it stands open for this button.
-spec fn Tower.open_for(self, button: Button, car: Name) -> Number? {
+// The car's last record, if it stands open for this button.
+spec fn Tower.open_for(self, button: Button, car: Name) -> Heard? {
   stop = try @stops.get(car)
   if stop.opening.floor == button.0 and stop.opening.direction == button.1 {
-    stop.last_number
+    Heard { number: stop.last_number, at: stop.last_heard_at }
   } else {
     none
   }

@@ -2,7 +2,7 @@
 part sequences, terms
 
 import bytes { Bytes }
-import ./callers { Caller }
+import ./callers { Caller, Heard }
 import ./causes { Hold }
 import ./landings { Call, Landing, OpenCar, Opening, Wait }
 import ./ledger { Group, carries_over }

@@ -1,9 +1,10 @@
 # Notes
 
 ## Open questions about the spec
-1. **Should a press at an open car begin a second wait, if another car opens before the first has
-   left?** It does, as it always has, even if the first then leaves full. That may be one person
-   pressing again, but the call has to be answered before the first car's load is known.
+1. **How long can a car that stands open keep a wait alive?** A full car leaves beside one that had
+   opened before it. Over 30 seconds later someone presses, and a third car opens for them. That's a
+   new wait, even if the one that stood there then leaves full. Carrying the first wait on would let a
+   car that's held for a house move join up all of that floor's waits.
 2. **What if a third car opens while the one that followed a full car is still open?** If someone has
    pressed meanwhile, the third answers their first wait, however the second then leaves. That never
    restarts a wait, but overstates it if they had walked into the second.
@@ -38,7 +39,7 @@
   extra one (the button was lit, a car was open, or a full one had just left), any gap counts since a
   car last left that landing with room, and while that car stood open. A car whose opening was lost is
   known to have been open only if it closes there before the wait is over.
-- A wait is watched only until it's over, so a second car that opens for a later press ends the watch
+- A wait is watched only until it's over, so a second car that answers a later wait ends the watch
   before the first has left. One whose car is still open is judged by the records up to its answer,
   and again when that car leaves.
 - A hold isn't known if a record of that car's stop was lost, even before the watched time.
@@ -71,6 +72,7 @@
   seconds after it. A car that turns round or goes idle there takes nobody, and adds no time.
 - A full car that opens again within 30 seconds, before any press and before another has opened or
   left full, leaves the caller behind only once.
-- If a second car opens for a press that was made while the first stood open, that's a second wait,
-  unless the first had itself followed a full car, and has been heard from in the last five minutes.
+- If a second car opens for a press that was made while the answering car stood open, that's an extra
+  press, and the second car answers the wait if the first leaves full. It's a wait of its own only if
+  the first car has been silent for five minutes, or another has left with room while it stood there.
 - A wrong first line, a line of over 1,024 bytes or ten idle minutes closes a committee's connection.

@@ -11,9 +11,9 @@ pub spec data Caller {
   floor: Floor,
   direction: Direction,
   pressed_at: Moment,
-  is_lit: Bool,                      // The button has been pressed since a car last opened for it.
+  is_lit: Bool,                     // The button has been pressed since a car last opened for it.
   open_cars: SpecMap<Name, Heard>,  // Those that stand open for it, each with its last record.
-  left_at: Moment?,                  // When a full car last closed.
+  left_at: Moment?,                 // When a full car last closed.
 }
 
 pub spec fn just_pressed(floor: Floor, direction: Direction, at: Moment) -> Caller {

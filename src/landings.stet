@@ -12,7 +12,7 @@ const press_again_within = 30s
 pub data Opening { car: Name, floor: Floor, direction: Direction?, at: Moment }
 
 // A car whose doors stand open for this landing, as far as its records go.
-pub data OpenCar { opened_at: Moment, last_heard_at: Moment, is_silent: Bool }
+pub data OpenCar { name: Name, opened_at: Moment, last_heard_at: Moment, is_silent: Bool }
 
 pub type Call {
   pub readonly floor: Floor,
@@ -55,6 +55,9 @@ pub fn Wait.length(self) -> Duration {
 // Which full car was the last to close its doors on an answered wait.
 type LastFullCar = answering | later(Name) | later_and_reopened
 
+// Another car's answer to a press that was made while the wait's own car stood open.
+pub data Fallback { opening: Opening, lit_at: Moment, causes: Causes }
+
 pub type Landing {
   pub readonly floor: Floor,
   pub readonly direction: Direction,
@@ -62,7 +65,10 @@ pub type Landing {
   pub readonly answered: Wait? = none,        // A wait that may yet go on, if its car leaves full.
   pub readonly left_full_at: Moment? = none,  // When that car did, or the last full one after it.
   last_full_car: LastFullCar = :answering,
-  emptied_at: Moment = Moment.epoch(),  // When the last car that left with room had opened.
+  // It answers the wait if the wait's own car leaves full.
+  pub readonly fallback: Fallback? = none,
+  pub readonly is_overtaken: Bool = false,  // Another car has left with room, while that one stood.
+  emptied_at: Moment = Moment.epoch(),      // When the last car that left with room had opened.
   // When a full car last closed here, even if it answered no call.
   full_car_seen_at: Moment? = none,
 
@@ -83,6 +89,11 @@ pub type Landing {
     wait.call.floor == @floor and wait.call.direction == @direction
   }
   claim if @waiting is some(call) { call.floor == @floor and call.direction == @direction }
+  claim if @fallback is some(it) {
+    it.opening.floor == @floor and it.opening.direction == @direction
+  }
+  claim if @fallback is not none or @is_overtaken { @answered is not none }
+  claim @fallback is none or @left_full_at is none
 
 pub Call is Bytes
 pub Wait is Bytes
@@ -102,6 +113,9 @@ pub spec fn group_of(wait: Wait?) -> [Group] {
   if wait is some(it) { [it.call.group()] } else { [] }
 }
 
+// The last opening to have answered a press here, of the wait that hasn't ended.
+pub spec fn Landing.latest_answer(self) -> Opening? { @fallback?.opening else @answered?.opening }
+
 // The waits that this landing hasn't given out yet, oldest first.
 pub spec fn Landing.held(self) -> [Group] {
   group_of(@answered) + if @waiting is some(call) { [call.group()] } else { [] }
@@ -111,6 +125,8 @@ pub spec fn Landing.held(self) -> [Group] {
 pub spec fn Landing.waits_like(self, other: Landing) -> Bool {
   @answered == other.answered
     and @left_full_at == other.left_full_at
+    and @fallback == other.fallback
+    and @is_overtaken == other.is_overtaken
     and @waiting?.pressed_at == other.waiting?.pressed_at
     and @waiting?.presses == other.waiting?.presses
 }
@@ -257,9 +273,9 @@ pub fn Landing.open(edit self, opening: Opening, open_cars: [OpenCar]) -> Wait? 
   claim if opening.floor == @floor and opening.direction == @direction {
     @waiting is none
       and if old @waiting is some(call) {
-        @answered?.opening == opening
+        @latest_answer() == opening
           and (@answered?.call == call
-            or (old @left_full_at is not none
+            or ((old @left_full_at is not none or @fallback is not none)
               and result is none
               and @answered?.call.pressed_at == (old @answered)?.call.pressed_at))
       }
@@ -284,6 +300,14 @@ pub fn Landing.open(edit self, opening: Opening, open_cars: [OpenCar]) -> Wait? 
     return none
   }
 
+  if @may_yet_be_left_behind(open_cars)
+      and edit @answered is some(wait)
+      and @waiting.take() is some(again) {
+    wait.call.presses += again.presses
+    @fallback = Fallback { opening, lit_at: again.lit_at, causes: @causes_if_resumed(wait) }
+    return none
+  }
+
   // A car that followed the full one is still open, and may leave full too. A press that has to be
   // answered before that's known carries on the first wait, rather than risk restarting it.
   @watch_open_cars(open_cars)
@@ -295,6 +319,14 @@ pub fn Landing.open(edit self, opening: Opening, open_cars: [OpenCar]) -> Wait? 
   earlier = @take_answered(opening.at)
   if @waiting.take() is some(call) { @answered = Wait(call, opening) }
   earlier
+}
+
+// Whether a press is the answered wait's own, as its car is still open and may leave full. A car
+// that stands there while others come and go isn't let to swallow all of their waits.
+fn Landing.may_yet_be_left_behind(self, open_cars: [OpenCar]) -> Bool {
+  @left_full_at is none
+    and not @is_overtaken
+    and open_cars.any(car => @is_answered_by(car.name) and not car.is_silent)
 }
 
 // The last full car may open again before it goes, as when someone has to step out. Then it hasn't
@@ -368,7 +400,10 @@ pub fn Landing.close(edit self, opening: Opening, at: Moment) -> List<Wait> {
   var ended = List<Wait>()
   @watch_other_car(at)
   if @left_full_at is not none and @take_answered(at) is some(wait) { ended.push(wait) }
-  if not @is_boarding(opening) { return ended }
+  if not @is_boarding(opening) {
+    @is_overtaken = true
+    return ended
+  }
 
   if @waiting.take() is some(latecomer) {
     if edit @answered is some(wait) {
@@ -400,7 +435,9 @@ pub fn Landing.close_full(edit self, opening: Opening, at: Moment) {
 
   // If nobody has pressed yet, the answered wait is kept for 30 seconds from now.
   claim if is_here and is_deciding and old @waiting is none {
-    @left_full_at == at and @answered?.call == (old @answered)?.call
+    @left_full_at == at
+      and @answered?.opening == (old self).latest_answer()
+      and if old @fallback is none { @answered?.call == (old @answered)?.call }
   }
 
   if not @is_served_by(opening) { return }
@@ -410,12 +447,21 @@ pub fn Landing.close_full(edit self, opening: Opening, at: Moment) {
     @last_full_car = :later(opening.car)
   }
 
-  if @waiting is some(call) {
-    @resume(call)
-  } else if edit @answered is some(wait) {
+  if @waiting is some(call) { return @resume(call) }
+  @fall_back(opening.car)
+  if edit @answered is some(wait) {
     wait.watch_until(at + press_again_within)
     @left_full_at = at
   }
+}
+
+// The wait's own car has left full, so it goes on to any car that has answered a press meanwhile.
+fn Landing.fall_back(edit self, full_car: Name) {
+  wait = @answered else return
+  Fallback { opening, lit_at, causes } = @fallback.take() else return
+  @causes_so_far = @causes_if_resumed(wait)
+  @answered = Wait(Call { ..wait.call, lit_at: max(wait.call.lit_at, lit_at), causes }, opening)
+  @last_full_car = :later(full_car)
 }
 
 // The car that made this opening is no longer here for it, though no record says that it closed.
@@ -446,6 +492,8 @@ fn Landing.take_answered(edit self, now: Moment) -> Wait? {
   if @left_full_at is none and edit @answered is some(wait) { wait.watch_until(now) }
   @left_full_at = none
   @last_full_car = :answering
+  @fallback = none
+  @is_overtaken = false
   @causes_so_far = none
   @answered.take()
 }

@@ -66,6 +66,7 @@ pub spec fn Tower.has(self, caller: Caller) -> Bool {
   landing = @at(button)
   (landing.answered?.call.pressed_at else landing.waiting?.pressed_at) == caller.pressed_at
     and (landing.waiting is not none) == caller.is_lit
+    and not landing.is_overtaken
     and (every car: Name { @open_for(button, car) == caller.open_cars.get(car) })
     and if landing.answered is some(wait) {
       if landing.left_full_at is some(left_at) {
@@ -93,9 +94,10 @@ pub spec fn opening_in(record: Record) -> Opening? {
 
 // The opening is that of a car that's still open, or it answered a wait that hasn't ended.
 pub spec fn Tower.remembers(self, opening: Opening) -> Bool {
-  @stops.get(opening.car)?.opening == opening
-    or (opening.direction is some(direction)
-      and @at((opening.floor, direction)).answered?.opening == opening)
+  if @stops.get(opening.car)?.opening == opening { return true }
+  direction = opening.direction else return false
+  landing = @at((opening.floor, direction))
+  landing.answered?.opening == opening or landing.fallback?.opening == opening
 }
 
 // Neither the tower nor these waits have any opening that `before` didn't, except `added`.
@@ -114,7 +116,7 @@ pub spec fn Tower.answers_rightly(self, before: Tower, record: Record, button: B
   match record.event {
     :open(floor, direction) if floor == button.0 and direction == button.1 => before.open_for(
       button, record.controller,
-    ) is not none or (landing.waiting is none and landing.answered?.opening == opening_in(record))
+    ) is not none or (landing.waiting is none and landing.latest_answer() == opening_in(record))
     :close(floor, _) if floor == button.0 => true
     else => landing.waiting?.pressed_at == call.pressed_at
   }

@@ -211,9 +211,16 @@ fn Tower.open_cars(self, floor: Floor, direction: Direction?, now: Moment) -> Li
     stop.opening.floor != floor or stop.opening.direction != direction
   }
 
+  claim every name, stop in @stops {
+    if stop.opening.floor == floor and stop.opening.direction == direction {
+      any car in result { car.name == name and car.is_silent == stop.is_silent_at(now) }
+    }
+  }
+
   @stops.filter_map((_, stop) => {
     if stop.opening.floor != floor or stop.opening.direction != direction { return none }
     OpenCar {
+      name: stop.opening.car,
       opened_at: stop.opening.at,
       last_heard_at: stop.last_heard_at,
       is_silent: stop.is_silent_at(now),

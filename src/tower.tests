@@ -285,6 +285,33 @@ test "a car that stands open for long doesn't swallow the later waits on its flo
     == ["9 down from 0: a in 40s", "9 down from 900: b in 60s"]
 }
 
+test "someone who walks into a second car isn't left waiting, while the first still stands open" {
+  story: List<Str> = [
+    "0 hall PRESS 9 down",
+    "10 a OPEN 9 down",
+    "100 b OPEN 9 down",
+    "103 hall PRESS 9 down",
+    "110 b CLOSE 9 20",
+  ]
+  (closing, outcome) = each(
+    ("130 a CLOSE 9 90", ("9 down from 0: b in 103s", 1)),
+    ("130 a CLOSE 9 20", ("9 down from 0: a in 10s", 0)),
+    ("130 a OPEN 9 up", ("9 down from 0: a in 10s", 0)),
+  )
+  expect left_behind_in(story + [closing, "4000 b OPEN 9 down"]) == [outcome]
+}
+
+test "a car that was switched off with its doors open doesn't keep anyone out of another" {
+  expect outcome_of([
+    "0 hall PRESS 9 down",
+    "10 a OPEN 9 down",
+    "1000 b OPEN 9 down",
+    "1003 hall PRESS 9 down",
+    "1010 b CLOSE 9 20",
+    "4000 b OPEN 9 down",
+  ]) == ["9 down from 0: a in 10s", "9 down from 1003: b in 0s"]
+}
+
 fn goes_down_from_12(call: Call) -> Bool { call.floor == 12 and call.direction is :down }
 
 test "when cars take turns, the waits are the ones that hindsight finds" (seed: u64) {

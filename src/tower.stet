@@ -303,6 +303,12 @@ fn Tower.open(edit self, opening: Opening, number: Number, turned_from: Stop?) -
 
 fn Tower.close(edit self, car: Name, floor: Floor, load: Load, at: Moment) -> List<Wait> {
   proved require if @stops.get(car) is some(stop) { stop.opening.floor == floor }
+
+  // Nobody is left waiting by a car that goes their way with room.
+  claim every button: Button {
+    if (old self).open_for(button, car) is not none and load < 80 { @at(button).waiting is none }
+  }
+
   claim @adds_only(none, old self, result) and (old self).may_give_out(result, at)
   claim every button: Button {
     carries_over((old self).held(button), groups_at(button, result) + @held(button))

@@ -72,7 +72,8 @@
   seconds after it. A car that turns round or goes idle there takes nobody, and adds no time.
 - A full car that opens again within 30 seconds, before any press and before another has opened or
   left full, leaves the caller behind only once.
-- If a second car opens for a press that was made while the answering car stood open, that's an extra
-  press, and the second car answers the wait if the first leaves full. It's a wait of its own only if
-  the first car has been silent for five minutes, or another has left with room while it stood there.
+- A press while the answering car stands open is an extra one. If a second car opens for it, or was
+  open too and leaves with room, that car answers the wait if the first leaves full. It's a wait of
+  its own only if the first has been silent for five minutes, or another car has already left with
+  room while it stood there.
 - A wrong first line, a line of over 1,024 bytes or ten idle minutes closes a committee's connection.

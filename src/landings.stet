@@ -300,11 +300,8 @@ pub fn Landing.open(edit self, opening: Opening, open_cars: [OpenCar]) -> Wait? 
     return none
   }
 
-  if @may_yet_be_left_behind(open_cars)
-      and edit @answered is some(wait)
-      and @waiting.take() is some(again) {
-    wait.call.presses += again.presses
-    @fallback = Fallback { opening, lit_at: again.lit_at, causes: @causes_if_resumed(wait) }
+  if @may_yet_be_left_behind(open_cars) {
+    @answer_extra_press(opening, none)
     return none
   }
 
@@ -327,6 +324,23 @@ fn Landing.may_yet_be_left_behind(self, open_cars: [OpenCar]) -> Bool {
   @left_full_at is none
     and not @is_overtaken
     and open_cars.any(car => @is_answered_by(car.name) and not car.is_silent)
+}
+
+// Another car answers any such press. `causes` are the wait's at the press, if the caller walked
+// in.
+fn Landing.answer_extra_press(edit self, opening: Opening, causes: Causes?) {
+  proved require opening.floor == @floor and opening.direction == @direction
+  proved require @left_full_at is none
+
+  edit wait = @answered else return
+  again = @waiting.take() else return
+  wait.call.presses += again.presses
+  if @fallback?.opening == opening { return }  // It has answered an earlier one.
+  @fallback = Fallback {
+    opening,
+    lit_at: again.lit_at,
+    causes: causes else @causes_if_resumed(wait),
+  }
 }
 
 // The last full car may open again before it goes, as when someone has to step out. Then it hasn't
@@ -355,8 +369,8 @@ fn Landing.watch_open_cars(edit self, open_cars: [OpenCar]) {
 }
 
 // The car that made this opening has closed its doors, with room to spare. Whoever pressed while
-// they were open has walked in.
-pub fn Landing.close(edit self, opening: Opening, at: Moment) -> List<Wait> {
+// they were open has walked in. `open_cars` are the others that stand open here.
+pub fn Landing.close(edit self, opening: Opening, at: Moment, open_cars: [OpenCar]) -> List<Wait> {
   // A press while the doors were open doesn't restart the wait that they answered.
   claim if result.first() is some(wait) {
     wait.call.pressed_at == ((old @answered)?.call.pressed_at else (old @waiting)?.pressed_at)
@@ -367,21 +381,23 @@ pub fn Landing.close(edit self, opening: Opening, at: Moment) -> List<Wait> {
     wait.watched_until >= at and (old self).may_give_out(wait, at)
   }
 
-  // The car ends the wait that it answered, or that a full car left. With no such wait, it takes
-  // whoever is waiting. Only a wait that another car is still open for is kept.
+  // The car takes whoever is waiting, and ends the wait that it answered or that a full car left.
+  // Only a wait that another car answered may be kept, and it is if nobody has pressed since.
+  spec is_anothers =
+    old @answered is some(wait) and wait.opening.car != opening.car and old @left_full_at is none
   claim if (old self).is_served_by(opening) {
-    if old @answered is some(wait)
-        and wait.opening.car != opening.car
-        and old @left_full_at is none {
-      result.is_empty() and @answered == old @answered and @waiting == old @waiting
-    } else {
-      @answered is none and @waiting is none
-    }
+    @waiting is none
+      and (is_anothers or @answered is none)
+      and if is_anothers and old @waiting is none { @answered == old @answered }
   }
 
   // It makes a wait of its own only if it came too late to carry on the one before.
   claim result.size
-    <= if old @left_full_at is not none and old @waiting is not none { 2 } else { 1 }
+    <= if (is_anothers or old @left_full_at is not none) and old @waiting is not none {
+      2
+    } else {
+      1
+    }
 
   // Someone who walks straight in hasn't waited through anything.
   claim if old @answered is none and result.first() is some(wait) and wait.length() == 0s {
@@ -396,13 +412,19 @@ pub fn Landing.close(edit self, opening: Opening, at: Moment) -> List<Wait> {
   if not @is_served_by(opening) { return [] }
   @emptied_at = opening.at
 
-  // It has also taken anyone whom a full car left behind.
+  // The wait that another car answered is kept until that car has left.
+  is_overtaking = @left_full_at is none and not @is_boarding(opening)
+  if is_overtaking and (@waiting is none or @may_yet_be_left_behind(open_cars)) {
+    @answer_extra_press(opening, @causes_when_relit)
+    @is_overtaken = true
+    return []
+  }
+
+  // Otherwise that wait is over, and so is one that a full car left behind.
   var ended = List<Wait>()
   @watch_other_car(at)
-  if @left_full_at is not none and @take_answered(at) is some(wait) { ended.push(wait) }
-  if not @is_boarding(opening) {
-    @is_overtaken = true
-    return ended
+  if (is_overtaking or @left_full_at is not none) and @take_answered(at) is some(wait) {
+    ended.push(wait)
   }
 
   if @waiting.take() is some(latecomer) {

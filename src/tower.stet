@@ -330,9 +330,10 @@ fn Tower.close(edit self, car: Name, floor: Floor, load: Load, at: Moment) -> Li
   }
 
   direction = opening.direction else return []
+  others = @open_cars(floor, direction, at)
   edit landing = @landing(floor, direction)
   landing.see_closing(opening.at, at, is_full(load))
-  if not is_full(load) { return landing.close(opening, at) }
+  if not is_full(load) { return landing.close(opening, at, others) }
   landing.close_full(opening, at)
   []
 }

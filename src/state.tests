@@ -178,6 +178,16 @@ test "a lost first press is noticed if the next is made at an open car" {
   expect outcomes_after_lost_press(["-9 b OPEN 9 down", "0 hall PRESS 9 down"]) == ["incomplete"]
 }
 
+test "a lost first press is noticed if a car left with room while the full one still stood open" {
+  expect outcomes_after_lost_press([
+    "-20 a OPEN 9 down",
+    "-18 b OPEN 9 down",
+    "-10 b CLOSE 9 10",
+    "-5 a CLOSE 9 90",
+    "0 hall PRESS 9 down",
+  ]) == ["incomplete"]
+}
+
 test "a car whose opening was lost is noticed when it closes, even if another has answered" {
   closing = each<List<Str>>(
     ["30 b CLOSE 9 90", "40 a OPEN 9 down"],

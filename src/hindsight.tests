@@ -222,18 +222,18 @@ pub fn presses_after_only_full_cars(log: [Record]) -> List<Moment> {
 // `log` has every record, and `lost` those of them that never arrived.
 pub data Losses { log: List<Record>, lost: List<Record> }
 
-// When a car last left with room, before this time.
-fn last_emptied(log: [Record], before: Moment) -> Moment {
-  closings = visits_in(log).map(visit => (visit.ended_at, visit.left_full))
-  closings
-      .filter(
-        ((at, left_full)) => at < before
-          and not left_full
-          and log.any(record => record.at == at and record.event is :close(_, _))
-      )
-      .map(((at, _)) => at)
-      .max()
-    else Moment.epoch()
+// When a car last left with room before this time, with no other known to be open.
+fn Losses.last_emptied(self, before: Moment) -> Moment {
+  visits = visits_in(@log)
+  emptying = visits.filter(visit => {
+    at = visit.ended_at
+    at < before
+      and not visit.left_full
+      and @log.any(record => record.at == at and record.event is :close(_, _))
+      and visits.count(other => other.opened_at < at < other.ended_at) == @unseen_at(at).size
+  })
+
+  emptying.map(visit => visit.ended_at).max() else Moment.epoch()
 }
 
 // The cars that stood open at this time, though a lost record hid that from the server.
@@ -256,29 +256,29 @@ pub fn Losses.start_of_watch(self, wait: Wait) -> Moment {
   )
 
   var from = pressed_at - 30s
-  if was_lit or follows_a_car { from = min(from, last_emptied(@log, pressed_at)) }
+  if was_lit or follows_a_car { from = min(from, @last_emptied(pressed_at)) }
 
   // An unseen car shows that it was open by closing, if it does that before the wait is over.
   for visit in unseen {
     has_closed = @log.any(record => record.at == visit.ended_at and record.event is :close(_, _))
     if has_closed and visit.ended_at < @end_of_visit(wait) {
-      from = min(from, last_emptied(@log, visit.ended_at))
+      from = min(from, @last_emptied(visit.ended_at))
     }
   }
 
   from
 }
 
-// When the wait's car left, or else when a second car opened for a later press.
+// When the wait's car left. If another had left with room meanwhile, a later wait may have been
+// answered before that.
 pub fn Losses.end_of_visit(self, wait: Wait) -> Moment {
   (visits, presses) = (visits_in(@log), presses_in(@log))
   own = visits.first_where(visit => visit.opened_at == wait.opening.at) else panic("a car answered")
-  second = visits.first_where(
-    visit => visit.opened_at < own.ended_at
-      and presses.any(at => wait.answered_at() < at < visit.opened_at)
-  )
-
-  second?.opened_at else own.ended_at
+  with_room = visits.filter(visit => not visit.left_full).map(visit => visit.ended_at)
+  overtaken_at = with_room.filter(at => at > own.opened_at).min() else return own.ended_at
+  pressed_at = presses.first_where(at => at > overtaken_at) else return own.ended_at
+  answers = visits.map(visit => visit.opened_at) + with_room
+  min(answers.filter(at => at > pressed_at).min() else own.ended_at, own.ended_at)
 }
 
 // Whether the wait's car, or one that followed it, was never heard from after it had left. The
@@ -293,9 +293,8 @@ pub fn Losses.hides_the_end_of(self, wait: Wait) -> Bool {
   )
 }
 
-// Whether this is one of the two cases in which NOTES.md says that a counted wait may be wrong.
+// Whether a lost record hid an open car, which is when NOTES.md says a counted wait may be wrong.
 pub fn Losses.can_hide_from(self, wait: Wait) -> Bool {
-  emptied_at = last_emptied(@log, wait.call.pressed_at)
-  visits_in(@log).any(visit => visit.opened_at < emptied_at < visit.ended_at)
-    or not @unseen_at(wait.call.pressed_at).is_empty()
+  pressed_at = wait.call.pressed_at
+  [@last_emptied(pressed_at), pressed_at].any(at => not @unseen_at(at).is_empty())
 }

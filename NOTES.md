@@ -8,13 +8,10 @@
 2. **What if a third car opens while the one that followed a full car is still open?** If someone has
    pressed meanwhile, the third answers their first wait, however the second then leaves. That never
    restarts a wait, but overstates it if they had walked into the second.
-3. **Should a gap count for longer where cars stand open together?** Today it doesn't, so in two cases
-   a record that was lost before a wait's watched time can leave a wrong wait in the averages:
-   - Another car stood open when the last one left with room, so the landing wasn't really emptied.
-   - A car was open at the first press, a lost record hid that, and it doesn't close there in time.
-
-   With three bunched cars and 1% of records lost, that's about 6 counted waits in 10,000. Watching
-   for longer would set more good waits aside too.
+3. **Should a lost record count for longer, since it may have hidden an open car?** Today it doesn't.
+   If a car stood open unseen at the first press, or when the landing was last emptied, a wrong wait
+   can be left in the averages. With three bunched cars and 1% of records lost, that's about 5 counted
+   waits in 10,000. Watching until that car next moves would set many good waits aside too.
 4. **Should a record say which start of its controller it's from?** It doesn't, so a restart is only
    seen in the numbers. If a controller restarts after record 5, and its new record 6 arrives before
    the new 1 to 5, the gap is missed and those get `conflict`. That takes a controller that restarts
@@ -37,11 +34,12 @@
   30 seconds before it, or before its car has left, or in the 30 seconds after that if the car was
   full. That goes for each car that follows a full one too. If its first known press looks like an
   extra one (the button was lit, a car was open, or a full one had just left), any gap counts since a
-  car last left that landing with room, and while that car stood open. A car whose opening was lost is
-  known to have been open only if it closes there before the wait is over.
-- A wait is watched only until it's over, so a second car that answers a later wait ends the watch
-  before the first has left. One whose car is still open is judged by the records up to its answer,
-  and again when that car leaves.
+  car last emptied that landing, by leaving with room when no other was open, and while that car stood
+  open. A car whose opening was lost is known to have been open only if it closes there before the
+  wait is over.
+- A wait is watched only until it's over, which is before its car has left if another answers a later
+  wait, or leaves with room after a full one. One whose car is still open is judged by the records up
+  to its answer, and again when that car leaves.
 - A hold isn't known if a record of that car's stop was lost, even before the watched time.
 - If the elevator forgets a call, as in an inspection, the wait runs until the next opening that can
   answer it, however long that takes.

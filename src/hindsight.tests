@@ -269,16 +269,28 @@ pub fn Losses.start_of_watch(self, wait: Wait) -> Moment {
   from
 }
 
-// When the wait's car left. If another had left with room meanwhile, a later wait may have been
-// answered before that.
+// When the wait's car left, unless the wait was over before that. It is once another car has left
+// with room and a later press has been answered, or if a car with room has followed a full one.
 pub fn Losses.end_of_visit(self, wait: Wait) -> Moment {
   (visits, presses) = (visits_in(@log), presses_in(@log))
   own = visits.first_where(visit => visit.opened_at == wait.opening.at) else panic("a car answered")
-  with_room = visits.filter(visit => not visit.left_full).map(visit => visit.ended_at)
-  overtaken_at = with_room.filter(at => at > own.opened_at).min() else return own.ended_at
-  pressed_at = presses.first_where(at => at > overtaken_at) else return own.ended_at
+  (full, with_room) = (
+    visits.filter(visit => visit.left_full).map(visit => visit.ended_at),
+    visits.filter(visit => not visit.left_full).map(visit => visit.ended_at),
+  )
   answers = visits.map(visit => visit.opened_at) + with_room
-  min(answers.filter(at => at > pressed_at).min() else own.ended_at, own.ended_at)
+
+  var ends: List<Moment?> = [next_of(answers, next_of(presses, next_of(with_room, own.opened_at)))]
+  if wait.call.causes.left_behind > 0 {
+    ends.push(next_of(with_room, next_of(full, own.opened_at)))
+  }
+
+  min(own.ended_at, ends.filter_map(end => end).min() else own.ended_at)
+}
+
+fn next_of(times: [Moment], after: Moment?) -> Moment? {
+  from = try after
+  times.filter(at => at > from).min()
 }
 
 // Whether the wait's car, or one that followed it, was never heard from after it had left. The

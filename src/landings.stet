@@ -68,7 +68,8 @@ pub type Landing {
   // It answers the wait if the wait's own car leaves full.
   pub readonly fallback: Fallback? = none,
   pub readonly is_overtaken: Bool = false,  // Another car has left with room, while that one stood.
-  emptied_at: Moment = Moment.epoch(),      // When the last car that left with room had opened.
+  // When the last car had opened that left with room, and left no other open.
+  emptied_at: Moment = Moment.epoch(),
   // When a full car last closed here, even if it answered no call.
   full_car_seen_at: Moment? = none,
 
@@ -410,7 +411,7 @@ pub fn Landing.close(edit self, opening: Opening, at: Moment, open_cars: [OpenCa
   }
 
   if not @is_served_by(opening) { return [] }
-  @emptied_at = opening.at
+  if open_cars.all(car => car.is_silent) { @emptied_at = opening.at }
 
   // The wait that another car answered is kept until that car has left.
   is_overtaking = @left_full_at is none and not @is_boarding(opening)

@@ -279,8 +279,13 @@ test "among cars that are open together, a counted wait is wrong only as NOTES.m
 
 // Fewer than one story in a hundred has a wrong wait, so these were picked out of 100,000.
 test "the stories in which a gap was overlooked, or can't be noticed, stay as NOTES.md says" {
-  expect count_wrong_waits(each<u64>(1_811, 2_379, 31_206, 44_035, 74_432, 88_408, 88_482)) == 0
-  expect count_wrong_waits(each<u64>(43, 735, 3_586, 72_936)) == 1
+  expect count_wrong_waits(each<u64>(735, 1_811, 2_379, 31_206, 44_035, 74_432, 88_408, 88_482))
+    == 0
+  expect count_wrong_waits(each<u64>(43, 3_586, 72_936)) == 1
+}
+
+test "a wait is over once a car with room has followed a full one, though its own is still open" {
+  expect count_wrong_waits(each<u64>(14_601, 14_995, 16_014, 24_027)) == 0
 }
 
 test "a gap that shows at the same time as a press, or that hasn't shown yet, is judged likewise" {

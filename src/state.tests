@@ -60,6 +60,19 @@ test "a record is refused if it's from a stranger or the future, or contradicts 
   expect state.beat("hall", 3, 1_060) == :saved
 }
 
+test "a restart that the numbers hid becomes a gap, once one of the delayed records arrives" {
+  var state = State {}
+  for (number, seconds) in [(1, 10), (2, 20), (3, 90), (4, 99), (1, 70)] {
+    expect state.beat("hall", number, seconds) == :saved
+  }
+
+  expect state.has_hall(11, 19) and state.has_hall(91, 98)
+  expect not state.has_hall(21, 69) and not state.has_hall(71, 89)
+
+  expect state.beat("hall", 2, 80) == :saved
+  expect state.has_hall(71, 98) and not state.has_hall(21, 69)
+}
+
 type FewNumbers = Int where 1 <= it <= 8
 
 // Record n is from second 10 n.
@@ -450,15 +463,6 @@ test "however records are lost, shuffled, repeated and settled, a report has eac
     expect shuffled.add(log[0], controllers, morning + 24h) is :late | :duplicate
     expect shuffled.all_findings(controllers) == expected
   }
-}
-
-test "a restart that no number shows is taken for one run, as NOTES.md's fourth question says" {
-  var state = State {}
-  for (number, seconds, receipt) in [(1, 10, Receipt.saved), (2, 90, :saved), (1, 80, :conflict)] {
-    expect state.beat("hall", number, seconds) == receipt
-  }
-
-  expect state.has_hall(11, 89)
 }
 
 // ## Rules about stored data

@@ -93,6 +93,47 @@ test "in any order of arrival, a time is covered just if the records around it a
   }
 }
 
+// A controller starts once for each of `lengths`, and sends that many records.
+test "however often a controller restarts, and in any order of arrival, each start is one run" (
+  lengths: [FewNumbers; 4],
+  seed: u64,
+) {
+  var rng = random.new(seed), sent = List<Mark>(), truth = List<(Mark, Mark)>(), now = 0
+  for length in lengths {
+    for number in 1..=length {
+      now += if number == 1 { 1 + rng.below(9) } else { rng.below(3) }
+      sent.push(Mark { at: at(now), number })
+    }
+
+    truth.push((sent[sent.size - length], sent[sent.size - 1]))
+  }
+
+  var state = State {}, refused = List<Mark>()
+  rng.shuffle(edit sent)
+  for mark in sent {
+    receipt = state.beat("hall", mark.number, mark.at.seconds())
+    if receipt is :saved { continue }
+
+    // It can't be told from a clock that was set back, if its number is beyond the run that it's
+    // in.
+    expect receipt == :conflict
+    expect state.runs_of("hall")
+      .any(run => run.first < mark < run.last and mark.number > run.last.number)
+    refused.push(mark)
+  }
+
+  // Every restart is a gap, and whatever was refused is in one.
+  for run in state.runs_of("hall") {
+    expect truth.any(((first, last)) => first <= run.first and run.last <= last)
+  }
+
+  for mark in refused {
+    expect state.beat("hall", mark.number, mark.at.seconds()) == :saved
+  }
+
+  expect state.runs_of("hall").map(run => (run.first, run.last)) == truth
+}
+
 // ## Missing records
 
 fn State.outcomes(self, controllers: [Name] = both) -> List<Text> {

@@ -13,9 +13,9 @@
    can be left in the averages. With three bunched cars and 1% of records lost, that's about 5 counted
    waits in 10,000. Watching until that car next moves would set many good waits aside too.
 4. **Should a record say which start of its controller it's from?** It doesn't, so a restart is only
-   seen in the numbers. If a controller restarts after record 5, and its new record 6 arrives before
-   the new 1 to 5, the gap is missed and those get `conflict`. That takes a controller that restarts
-   soon after it started, and then rules 3 and 4 below can fail.
+   seen in the numbers. If a controller restarts after record 5, and its new record 6 arrives first,
+   the gap is missed until one of the new 1 to 5 arrives. If none does before record 5 is settled,
+   rule 3 below can fail. And one that restarts with its clock behind makes gaps in its own past.
 
 ## Rules that must always hold
 1. My call is answered only by a car that opens at my floor to go my way.

@@ -26,6 +26,12 @@ pub fn Run.joined_to(self, later: Run) -> Run? {
   Run { first: @first, last: later.last }
 }
 
+// Returns the run as two, with a gap between these records of it. It's none if they're outside it.
+pub fn Run.parted(self, before: Mark, after: Mark) -> (Run, Run)? {
+  if not (@first <= before and before < after and after <= @last) { return none }
+  (Run { first: @first, last: before }, Run { first: after, last: @last })
+}
+
 // Whether the run has every record from `from` to `until`. Its own ends don't count, since a lost
 // record may have the same time as its neighbor.
 pub fn Run.covers(self, from: Moment, until: Moment) -> Bool {

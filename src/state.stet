@@ -76,7 +76,7 @@ pub type Receipt =
   | unknown   // Its controller isn't one of the tower's.
   | future    // Its time is ahead of the server's clock.
   | late      // The waits around its time have been settled.
-  | conflict  // Its controller's records around that time are all here, and it isn't one of them.
+  | conflict  // It falls among its controller's other records, and no restart explains that.
 
 pub fn State.add(edit self, record: Record, controllers: [Name], now: Moment) -> Receipt {
   // **Acknowledged records.** The receipt is true, and no other record is touched.
@@ -118,18 +118,51 @@ pub fn State.add(edit self, record: Record, controllers: [Name], now: Moment) ->
   key = (record.at, record.controller, record.number)
   if @recent.get(key) == record.event { return :duplicate }
   if @settled.read(0, settled => record.at <= settled.through) == true { return :late }
-  if not @add_to_runs(record.controller, Mark { at: record.at, number: record.number }) {
-    return :conflict
+
+  mark = Mark { at: record.at, number: record.number }
+  if @run_begun_by(record.controller, mark) is some(run) and mark <= run.last {
+    if not @part_at_restart(record.controller, run, mark) { return :conflict }
   }
 
+  @add_to_runs(record.controller, mark)
   @recent.insert(key, record.event)
   :saved
 }
 
-// Joins a record to the runs on either side of it. Returns false if it falls inside one.
-fn State.add_to_runs(edit self, controller: Name, mark: Mark) -> Bool {
-  claim result or (old self).has_run_reaching(controller, mark)
+// A run may join two starts of its controller, if their numbers happened to meet. A record that
+// falls inside it with one of the run's own numbers shows that, and parts it there. Returns false
+// for any other record, or if the one before it has been settled.
+fn State.part_at_restart(edit self, controller: Name, run: Run, mark: Mark) -> Bool {
+  claim result or identical(self, old self)
 
+  // No run covers any more than it did.
+  claim every key: (Name, Mark) {
+    if @runs.row(key) is some(part) and (old @runs).row(key) != part {
+      key.0 == controller and run.first <= part.first and part.last <= run.last
+    }
+  }
+
+  key = (mark.at, controller, mark.number)
+  if mark.number > run.last.number or @recent.has(key) { return false }
+  before = first_mark(@recent.all().before(key).reversed(), controller) else return false
+  after = first_mark(@recent.all().after(key), controller) else panic("the run ends later")
+  (earlier, later) = run.parted(before, after) else panic("both records are in the run")
+  @runs.put((controller, earlier.first), earlier)
+  @runs.put((controller, later.first), later)
+  true
+}
+
+fn first_mark(take rows: store.Iter<RecordKey, Event>, controller: Name) -> Mark? {
+  for row in take rows {
+    (at, name, number) = row.key()
+    if name == controller { return Mark { at, number } }
+  }
+
+  none
+}
+
+// Joins a record to the runs on either side of it.
+fn State.add_to_runs(edit self, controller: Name, mark: Mark) {
   // No run reaches over a missing number, or takes in another controller's records.
   claim every key: (Name, Mark) {
     if @runs.row(key) is some(run) and (old @runs).row(key) != run {
@@ -138,9 +171,8 @@ fn State.add_to_runs(edit self, controller: Name, mark: Mark) -> Bool {
   }
 
   var run = Run(mark)
-  if @run_begun_by(controller, mark) is some(earlier) {
-    if mark <= earlier.last { return false }
-    if earlier.joined_to(run) is some(joined) { run = joined }
+  if @run_begun_by(controller, mark) is some(earlier) and earlier.joined_to(run) is some(joined) {
+    run = joined
   }
 
   if @run_begun_after(controller, mark) is some(later) and run.joined_to(later) is some(joined) {
@@ -149,7 +181,6 @@ fn State.add_to_runs(edit self, controller: Name, mark: Mark) -> Bool {
   }
 
   @runs.put((controller, run.first), run)
-  true
 }
 
 spec fn State.has_run(self, controller: Name, run: Run) -> Bool {

@@ -399,6 +399,36 @@ test "a call isn't said to be unanswered if its answer may be missing" {
   expect settled_after(story + ["130 hall BEAT"]).outcomes() == ["lost"]
 }
 
+// ## Records that have the same time
+
+// The stored records are in order of name, so the car's come either before the hall's or after.
+fn outcomes_for_any_name(story: [Str]) -> List<Text> {
+  controllers: List<Name> = ["hall", each<Name>("a", "lift")]
+  lines = story.map(line => line.replace("car", controllers[1]))
+  state_after(lines.map(line => line[..]), controllers).outcomes(controllers)
+}
+
+test "a press in the second that a full car opens came before it just if the button was lit" {
+  (press, outcome) = each(("PRESS 9 down lit", "40s"), ("PRESS 9 down", "3000s"))
+  expect outcomes_for_any_name([
+    "0 hall PRESS 9 down",
+    "40 hall {press}",
+    "40 car OPEN 9 down",
+    "50 car CLOSE 9 90",
+    "3000 car OPEN 9 down",
+  ]) == [outcome]
+}
+
+test "someone who lights the button in the second that a car closes has missed it" {
+  expect outcomes_for_any_name([
+    "0 car OPEN 9 down",
+    "10 car CLOSE 9 10",
+    "10 hall PRESS 9 down",
+    "10 hall PRESS 9 down lit",
+    "300 car OPEN 9 down",
+  ]) == ["290s"]
+}
+
 // ## Settling
 
 const days_later = 4 * 86_400

@@ -429,6 +429,39 @@ test "someone who lights the button in the second that a car closes has missed i
   ]) == ["290s"]
 }
 
+// Bunched cars, where a press of a lit button has the time of the car's record that follows it, and
+// a press that lights one has the time of the record before. They're in the order that they
+// happened.
+fn tied_records(seed: u64, hall: Name) -> List<Record> {
+  lines = bunched_story(seed).filter(line => not line.ends_with("BEAT"))
+  told = records_of(lines.map(line => line[..]))
+  List.filled_by(told.size, i => {
+    :press(_, _, was_lit) = told[i].event else return told[i]
+    beside = told.get(if was_lit { i + 1 } else { i - 1 }) else told[i]
+    at = if beside.controller == "hall" { told[i].at } else { beside.at }
+    Record { ..told[i], controller: hall, at }
+  })
+}
+
+test "records with the same time make the waits that happened, whatever their controllers' names" (
+  seed: u64,
+) {
+  hall = each<Name>("A", "hall")
+  (log, controllers): (List<Record>, List<Name>) = (tied_records(seed, hall), [hall, "a", "b", "c"])
+  var rng = random.new(seed), state = State {}
+  for record in log {
+    expect state.add(record, controllers, morning + 24h) == :saved
+  }
+
+  truth = replayed(log)
+  while state.recent.size() > 0 {
+    found = state.all_findings(controllers)
+      .filter_map(finding => if finding is :answered(judged) { judged.wait } else { none })
+    expect found.size == truth.size and found.all(wait => truth.has(wait))
+    state.settle(controllers, max_recent: 0, at_once: 1 + rng.below(100))
+  }
+}
+
 // ## Settling
 
 const days_later = 4 * 86_400

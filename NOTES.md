@@ -44,6 +44,8 @@
 - If the elevator forgets a call, as in an inspection, the wait runs until the next opening that can
   answer it, however long that takes.
 - The wire format and the thresholds are the ones in README.md.
+- Of records that have the same time, a press of a lit button is taken first, then the cars' records
+  by name, and then a press that lights a button. One controller's records always keep their order.
 - A wait belongs to the day and the hour of its first press. It's the wait of a button, so several
   people on one landing make one wait, and someone who walks into an open car makes none.
 - The thirds divide the floors above the first that had calls in the report. The middle takes any that

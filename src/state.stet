@@ -6,13 +6,16 @@ import ./findings { Finding, JudgedWait, spans, start_of_watch }
 import ./landings { Wait }
 import ./records { Event, Name, Number, Record }
 import ./runs { Mark, Run }
+import ./ties
 import ./tower { Button, Tower, keeps_presses }
 
 const max_clock_lead = 1m  // How far a controller's clock may be ahead of the server's.
 
 const unsettled_for = 72h
 const max_recent_records = 1_000_000
-const max_settled_at_once = 10_000  // More than a datagram holds, so that settling keeps up.
+
+// More than a datagram holds, so that settling keeps up. Any with the last one's time go with it.
+const max_settled_at_once = 10_000
 
 type RecordKey = (Moment, Name, Number)
 
@@ -257,17 +260,48 @@ pub spec fn State.presses(self, button: Button) -> Int {
   @settled_presses(button) + @settled_tower().presses(button, []) + @recent_presses(button)
 }
 
-fn take_record(edit tower: Tower, key: RecordKey, event: Event, edit ended: List<Wait>) {
+spec fn presses_among(records: [Record], button: Button) -> Int {
+  records.sum(record => presses_in(record.event, button))
+}
+
+fn record_of(key: RecordKey, event: Event) -> Record {
+  Record { at: key.0, controller: key.1, number: key.2, event }
+}
+
+// Records that have the same time have to be taken together.
+fn take_records(edit tower: Tower, records: [Record], edit ended: List<Wait>) {
   claim every button: Button {
     tower.presses(button, ended)
-      == (old tower).presses(button, old ended) + presses_in(event, button)
+      == (old tower).presses(button, old ended) + presses_among(records, button)
   }
 
-  record = Record { at: key.0, controller: key.1, number: key.2, event }
+  in_order = ties.in_order(records)
+  for done, record in in_order {
+    invariant every button: Button {
+      tower.presses(button, ended)
+        == (old tower).presses(button, old ended) + presses_among(in_order[..done], button)
+    }
+
+    take_record(edit tower, record, edit ended)
+  }
+
+  prove every button: Button {
+    presses_among(in_order, button) == presses_among(records, button)
+  } by {
+    permutation_sum(in_order, records, record => presses_in(record.event, button))
+  }
+}
+
+fn take_record(edit tower: Tower, record: Record, edit ended: List<Wait>) {
+  claim every button: Button {
+    tower.presses(button, ended)
+      == (old tower).presses(button, old ended) + presses_in(record.event, button)
+  }
+
   tower.apply(record, edit ended)
   prove every button: Button {
     tower.presses(button, ended)
-      == (old tower).presses(button, old ended) + presses_in(event, button)
+      == (old tower).presses(button, old ended) + presses_in(record.event, button)
   } by {
     keeps_presses(button, old tower, tower, record, old ended, ended)
   }
@@ -301,7 +335,8 @@ pub fn State.settle(
   newest = @newest_record_at() else return
   old_enough = @recent.all().before(newest.round_down(1h) - unsettled_for)
   due = if @recent.size() > max_recent { @recent.all() } else { old_enough }
-  @settle_records(due.limit(at_once).to_list(), controllers)
+  (through, _, _) = due.limit(at_once).keys().last() else return
+  @settle_records(@recent.all().through(through).to_list(), controllers)
 }
 
 fn State.settle_records(edit self, oldest: [(RecordKey, Event)], controllers: [Name]) {
@@ -322,18 +357,19 @@ fn State.settle_records(edit self, oldest: [(RecordKey, Event)], controllers: [N
   }
 
   (last_key, _) = oldest.last() else return
-  var tower = @settled_tower(), ended = List<Wait>()
+  var records = List<Record>()
   for done, (key, event) in oldest {
     invariant every i in done..oldest.size { @recent.row(oldest[i].0) == oldest[i].1 }
     invariant every button: Button {
-      tower.presses(button, ended) + @recent_presses(button)
-        == (old self).settled_tower().presses(button, []) + (old self).recent_presses(button)
+      presses_among(records, button) + @recent_presses(button) == (old self).recent_presses(button)
     }
 
-    take_record(edit tower, key, event, edit ended)
+    records.push(record_of(key, event))
     @recent.remove(key)
   }
 
+  var tower = @settled_tower(), ended = List<Wait>()
+  take_records(edit tower, records, edit ended)
   @settled.put(0, Settled { tower, through: last_key.0 })
   for done, wait in ended {
     invariant every button: Button {
@@ -366,8 +402,14 @@ fn State.each_unsettled(
 ) {
   claim before report(finding, _) { @is_sound(finding, controllers) }
 
-  var tower = @settled_tower(), waits = List<Wait>()
-  for row in @recent.all() { take_record(edit tower, row.key(), row.value(), edit waits) }
+  var tower = @settled_tower(), waits = List<Wait>(), tied = List<Record>()
+  for row in @recent.all() {
+    record = record_of(row.key(), row.value())
+    if tied.last()?.at != record.at { take_records(edit tower, replace(edit tied, []), edit waits) }
+    tied.push(record)
+  }
+
+  take_records(edit tower, tied, edit waits)
 
   for wait in waits + tower.provisional_waits() {
     if from <= wait.call.pressed_at < until { report(:answered(@judge(wait, controllers)), visit) }

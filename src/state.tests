@@ -301,7 +301,7 @@ fn count_wrong_waits(seed: u64) -> Int {
   told = records_of(bunched_story(seed).map(line => line[..]))
   var rng = random.new(seed +% 999), wrong = 0
   lost = told.filter(_ => rng.below(100) == 0)
-  log = told.sorted_by(record => (record.at, record.controller[..]))  // As the server breaks ties.
+  log = ties.in_order(told.sorted_by(record => (record.at, record.controller[..])))
   losses = hindsight.Losses { log, lost }
   truth = replayed(log).map(account_of)
   for wait in complete_waits(log.filter(record => not lost.has(record))) {

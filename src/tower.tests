@@ -208,6 +208,19 @@ test "a full car that opens once more leaves someone behind once, and again if i
   ])) == [("9 down from 0: unanswered", times)]
 }
 
+test "a full car that opens once more beside the answering one leaves someone behind once" {
+  expect left_behind_in([
+    "0 hall PRESS 9 down",
+    "10 a OPEN 9 down",
+    "12 b OPEN 9 down",
+    "16 b CLOSE 9 90",
+    "18 b OPEN 9 down",
+    "22 b CLOSE 9 90",
+    "25 a CLOSE 9 90",
+    "27 hall PRESS 9 down",
+  ]) == [("9 down from 0: unanswered", 2)]
+}
+
 test "the first car counts again if it comes back after the second has reopened and turned" {
   expect left_behind_in(after_full_car([
     "52 b OPEN 9 down",

@@ -103,6 +103,20 @@ fn holds_during(wait: Wait, log: [Record], stops: [Stop]) -> List<Hold> {
     .filter(hold => hold.length > 0s)
 }
 
+// Whether the same car opened again within 30 seconds, with no press since `earlier` opened, and
+// nothing from another car since it closed.
+fn Stop.reopens(self, earlier: Stop, here: [Stop], log: [Record]) -> Bool {
+  @car == earlier.car
+    and earlier.ended < @opened
+    and log[@opened].at <= log[earlier.ended].at + 30s
+    and not log[earlier.opened..@opened].any(
+      record => record.event is :press(floor, way, _) and floor == @floor and way == @direction
+    )
+    and not here.any(
+      other => earlier.ended < other.opened < @opened or earlier.ended < other.ended < @opened
+    )
+}
+
 pub fn expect_true_causes(waits: [Wait], log: [Record]) {
   stops = stops_in(log)
   for wait in waits {
@@ -130,7 +144,8 @@ pub fn expect_true_causes(waits: [Wait], log: [Record]) {
             and log[next.opened].at <= log[stop.ended].at + 30s
         )
     )
-    expect gone <= found.left_behind <= full.size
+    repeats = full.count(stop => full.any(earlier => stop.reopens(earlier, here, log)))
+    expect gone <= found.left_behind <= full.size - repeats
   }
 }
 

@@ -166,13 +166,15 @@ fn Landing.has_just_been_left(self, now: Moment) -> Bool {
   @left_full_at is some(left_at) and now - left_at <= press_again_within
 }
 
+fn Landing.has_just_seen_full_car(self, now: Moment) -> Bool {
+  @full_car_seen_at is some(seen_at) and now - seen_at <= press_again_within
+}
+
 // A press that seems to begin a wait is an extra one if the first was lost. That's suspected if the
 // button was lit, a car is open or a full one has just left, and then the wait may date from any
 // time since the landing was last emptied.
 fn Landing.earliest_start(self, at: Moment, is_lit_or_open: Bool) -> Moment {
-  lately = at - press_again_within
-  follows_full_car = @full_car_seen_at is some(seen_at) and seen_at >= lately
-  if is_lit_or_open or follows_full_car { @emptied_at } else { at }
+  if is_lit_or_open or @has_just_seen_full_car(at) { @emptied_at } else { at }
 }
 
 // A car that may have been open for this landing is closing. Whoever pressed meanwhile, or presses
@@ -294,7 +296,11 @@ pub fn Landing.open(edit self, opening: Opening, open_cars: [OpenCar]) -> Wait? 
     result is none and @answered?.call == (old @answered)?.call
   }
 
-  if not @is_served_by(opening) or (@waiting is none and @left_full_at is none) { return none }
+  if not @is_served_by(opening) { return none }
+  if @waiting is none and @left_full_at is none {
+    if @has_just_seen_full_car(opening.at) { @take_back_leaving(opening.car, open_cars) }
+    return none
+  }
 
   if @waiting is none and @has_just_been_left(opening.at) {
     @take_back_leaving(opening.car, open_cars)
@@ -327,8 +333,8 @@ fn Landing.may_yet_be_left_behind(self, open_cars: [OpenCar]) -> Bool {
     and open_cars.any(car => @is_answered_by(car.name) and not car.is_silent)
 }
 
-// Another car answers any such press. `causes` are the wait's at the press, if the caller walked
-// in.
+// Counts any waiting press as one of the answered wait's, and makes this opening the fallback. If
+// the caller walked in, `causes` are the wait's at that press.
 fn Landing.answer_extra_press(edit self, opening: Opening, causes: Causes?) {
   proved require opening.floor == @floor and opening.direction == @direction
   proved require @left_full_at is none
@@ -336,6 +342,7 @@ fn Landing.answer_extra_press(edit self, opening: Opening, causes: Causes?) {
   edit wait = @answered else return
   again = @waiting.take() else return
   wait.call.presses += again.presses
+  @last_full_car = :answering                  // After a press, no car's leaving is taken back.
   if @fallback?.opening == opening { return }  // It has answered an earlier one.
   @fallback = Fallback {
     opening,
@@ -466,8 +473,10 @@ pub fn Landing.close_full(edit self, opening: Opening, at: Moment) {
   if not @is_served_by(opening) { return }
   if @left_full_at is not none or not @is_answered_by(opening.car) {
     @explain((causes, _) => causes.left_behind += 1)
-    if @left_full_at is none { return }
     @last_full_car = :later(opening.car)
+    if @left_full_at is none { return }
+  } else {
+    @last_full_car = :answering
   }
 
   if @waiting is some(call) { return @resume(call) }

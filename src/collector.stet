@@ -63,13 +63,7 @@ fn save(lines: [u8], controllers: [Name]) -> List<Receipt> {
 
   parsed = lines.trim_end().split('\n').map(line => records.parse(line))
   database.change(rules.no_caller(), (state, tx) => {
-    var receipts = List<Receipt>()
-    for line in parsed {
-      receipts.push(
-        if line is some(record) { state.add(record, controllers, tx.now) } else { :malformed }
-      )
-    }
-
+    receipts = state.add_all(parsed, controllers, tx.now)
     state.settle(controllers)
     receipts
   })

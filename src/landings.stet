@@ -47,7 +47,8 @@ fn Wait.watch_until(edit self, at: Moment) { @watched_until = max(@watched_until
 pub fn Wait.answered_at(self) -> Moment { max(@opening.at, @call.lit_at) }
 
 pub fn Wait.length(self) -> Duration {
-  claim result >= 0s
+  // **Extra presses.** It runs from the first press, however often the button has been lit since.
+  claim result >= 0s and @call.pressed_at + result == max(@opening.at, @call.lit_at)
 
   @answered_at() - @call.pressed_at
 }

@@ -81,6 +81,38 @@ pub type Receipt =
   | late      // The waits around its time have been settled.
   | conflict  // It falls among its controller's other records, and no restart explains that.
 
+// Takes a datagram's lines, each of which is none if it can't be read.
+pub fn State.add_all(
+  edit self,
+  lines: [Record?],
+  controllers: [Name],
+  now: Moment,
+) -> List<Receipt> {
+  // **Acknowledged records.** Each line has its own receipt, which is still true after the others.
+  claim result.size == lines.size
+  claim every i, receipt in result { @bears_out(receipt, lines[i]) }
+
+  var receipts = List<Receipt>()
+  for done, line in lines {
+    invariant receipts.size == done
+    invariant every i, receipt in receipts { @bears_out(receipt, lines[i]) }
+
+    receipts.push(if line is some(record) { @add(record, controllers, now) } else { :malformed })
+  }
+
+  receipts
+}
+
+spec fn State.bears_out(self, receipt: Receipt, line: Record?) -> Bool {
+  record = line else return receipt is :malformed
+  match receipt {
+    :saved | :duplicate =>
+      @recent.row((record.at, record.controller, record.number)) == record.event
+    :malformed => false
+    :unknown | :future | :late | :conflict => true
+  }
+}
+
 pub fn State.add(edit self, record: Record, controllers: [Name], now: Moment) -> Receipt {
   // **Acknowledged records.** The receipt is true, and no other record is touched.
   spec place = (record.at, record.controller, record.number)

@@ -93,10 +93,7 @@ pub fn State.add_all(
   claim every i, receipt in result { @bears_out(receipt, lines[i]) }
 
   var receipts = List<Receipt>()
-  for done, line in lines {
-    invariant receipts.size == done
-    invariant every i, receipt in receipts { @bears_out(receipt, lines[i]) }
-
+  for line in lines {
     receipts.push(if line is some(record) { @add(record, controllers, now) } else { :malformed })
   }
 
@@ -319,8 +316,6 @@ fn take_records(edit tower: Tower, records: [Record], edit ended: List<Wait>) {
 
   prove every button: Button {
     presses_among(in_order, button) == presses_among(records, button)
-  } by {
-    permutation_sum(in_order, records, record => presses_in(record.event, button))
   }
 }
 

@@ -152,11 +152,13 @@ pub fn State.add(edit self, record: Record, controllers: [Name], now: Moment) ->
   if @settled.read(0, settled => record.at <= settled.through) == true { return :late }
 
   mark = Mark { at: record.at, number: record.number }
-  if @run_begun_by(record.controller, mark) is some(run) and mark <= run.last {
+  var earlier = @run_begun_by(record.controller, mark)
+  if earlier is some(run) and mark <= run.last {
     if not @part_at_restart(record.controller, run, mark) { return :conflict }
+    earlier = @run_begun_by(record.controller, mark)
   }
 
-  @add_to_runs(record.controller, mark)
+  @add_to_runs(record.controller, mark, earlier)
   @recent.insert(key, record.event)
   :saved
 }
@@ -193,8 +195,10 @@ fn first_mark(take rows: store.Iter<RecordKey, Event>, controller: Name) -> Mark
   none
 }
 
-// Joins a record to the runs on either side of it.
-fn State.add_to_runs(edit self, controller: Name, mark: Mark) {
+// Joins a record to the runs on either side of it, of which `before` is the earlier.
+fn State.add_to_runs(edit self, controller: Name, mark: Mark, before: Run?) {
+  proved require if before is some(run) { @has_run(controller, run) }
+
   // No run reaches over a missing number, or takes in another controller's records.
   claim every key: (Name, Mark) {
     if @runs.row(key) is some(run) and (old @runs).row(key) != run {
@@ -203,9 +207,7 @@ fn State.add_to_runs(edit self, controller: Name, mark: Mark) {
   }
 
   var run = Run(mark)
-  if @run_begun_by(controller, mark) is some(earlier) and earlier.joined_to(run) is some(joined) {
-    run = joined
-  }
+  if before is some(earlier) and earlier.joined_to(run) is some(joined) { run = joined }
 
   if @run_begun_after(controller, mark) is some(later) and run.joined_to(later) is some(joined) {
     @runs.remove((controller, later.first))

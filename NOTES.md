@@ -14,8 +14,22 @@
    waits in 10,000. Watching until that car next moves would set many good waits aside too.
 4. **Should a record say which start of its controller it's from?** It doesn't, so a restart is only
    seen in the numbers. If a controller restarts after record 5, and its new record 6 arrives first,
-   the gap is missed until one of the new 1 to 5 arrives. If none does before record 5 is settled,
-   rule 3 below can fail. And one that restarts with its clock behind makes gaps in its own past.
+   the gap is missed until one of the new 1 to 5 arrives, and a delayed old 7 gets `conflict`
+   meanwhile. If none arrives before record 5 is settled, rules 3 and 4 below can fail. And a
+   controller that restarts with its clock behind makes gaps in its own past.
+5. **Should a press marked `lit` ever begin a wait, when no record is missing?** It does, if the last
+   car was taken to have ended the wait before. So if these elevators keep a call lit after a full
+   car, and the caller waits over 30 seconds to press again, one long wait is counted as two.
+6. **What of a press at an open car that then turns round or goes idle?** It begins a new wait, which
+   runs to the next opening. If the caller had really got in, that's a long wait that nobody had.
+7. **Should one silent controller set every wait aside?** It does, and for good after three days.
+   Settling by the slowest controller, and not the newest record, would leave longer to take it off
+   the list, and no backlog would be `late` after a long outage. It would keep more records in memory.
+8. **Should a wait be set aside if a car's hold is unknown?** A record that's lost over 30 seconds
+   before a wait can hide that a car's doors were held during it. The wait's length is right, so it's
+   counted, but rule 7 below then misses that cause.
+9. **Should the server's replies be signed?** They aren't, so anyone on the network who sees a datagram
+   can answer `saved` in the server's place. The record would then show as a gap.
 
 ## Rules that must always hold
 1. My call is answered only by a car that opens at my floor to go my way.

@@ -72,7 +72,7 @@ pub spec fn Caller.sees_press(self, floor: Floor, direction: Direction, at: Mome
 }
 
 // This leaves out a car that opens for a lit button beside one that has gone silent, or that was
-// already open when a full one left.
+// open as a full one left or just after.
 pub spec fn Caller.sees_opening(
   self,
   car: Name,

@@ -14,9 +14,8 @@ pub fn records_of(story: [Str]) -> List<Record> {
     words = line.words().list()
     numbers.increment(words[1])
     if line.ends_with("LOST") { continue }
-    seconds = words[0].to_int() else panic("a line begins with its time")
     number = numbers.get(words[1]) else panic("it has just been counted")
-    text = "{words[1]} {number} {morning + seconds * 1s} {words[2..].join(" ")}"
+    text = "{words[1]} {number} {morning + seconds_of(line) * 1s} {words[2..].join(" ")}"
     found.push(records.parse(text) else panic("a story's lines are well formed"))
   }
 
@@ -38,6 +37,24 @@ pub fn state_after(story: [Str], controllers: [Name] = both) -> State {
   }
 
   state
+}
+
+// Car a leaves floor 12 with room at -300, and then these things happen. The hall and both cars beat
+// every 30 seconds, until `quiet_for` after the last. A line can stand in for a beat, to lose it.
+pub fn among_beats(events: [Str], quiet_for: Int = 300) -> List<Text> {
+  var story: List<Text> = ["-310 a OPEN 12 down", "-300 a CLOSE 12 10"]
+  story += events.map(line => Text(line))
+  last = story.map(line => seconds_of(line)).max() else panic("it isn't empty")
+  for seconds in -420..=last + quiet_for by 30 {
+    beats = with_two_cars.map(name => "{seconds} {name} BEAT")
+    story += beats.filter(beat => not events.has("{beat} LOST"))
+  }
+
+  story.sorted_by(line => seconds_of(line))
+}
+
+fn seconds_of(line: Str) -> Int {
+  line.cut(' ').0.to_int() else panic("a line begins with its time")
 }
 
 // Three cars bunch around floor 12, mostly full and mostly going down, and often stand open there

@@ -1,0 +1,91 @@
+// What the committee reads in LONGEST, where the records leave room for a guess.
+import ./queries
+import ./reports
+import ./state { State }
+import ./stories { among_beats, morning, records_of, with_two_cars }
+
+fn deliver(edit state: State, story: [Text]) {
+  for record in records_of(story.map(line => line[..])) {
+    expect state.add(record, with_two_cars, morning + 24h) is :saved | :duplicate
+  }
+}
+
+// The report without the place and the day, which are always the same, or the line for no cause.
+fn longest_in(state: State) -> List<Text> {
+  reports.run(state, with_two_cars, queries.parse("LONGEST", ""))
+    .replace("  floor 12 going down, from 2020-01-06", " from")
+    .lines()
+    .map(line => Text(line.trim()))
+    .filter(line => line != "no car went by, and none stopped elsewhere")
+}
+
+fn longest_after(events: [Str], quiet_for: Int = 300) -> List<Text> {
+  var state = State.new()
+  deliver(edit state, among_beats(events, quiet_for))
+  longest_in(state)
+}
+
+const set_aside = "Waits left out, as they overlap missing records: 1"
+
+// ## A press at a car that then turns round or goes idle
+
+// Someone presses at 42, while the car that answered the last call stands open.
+fn after_turn(way: Str, rest: [Str]) -> List<Text> {
+  turn = "46 a OPEN 12 {way}"
+  var events: List<Str> = ["0 hall PRESS 12 down", "40 a OPEN 12 down", "42 hall PRESS 12 down"]
+  events.extend([turn, "50 a CLOSE 12 10"])
+  events.extend(rest)
+  longest_after(events)
+}
+
+test "someone who got into a car that then turned isn't kept waiting until a neighbor calls one" {
+  neighbor: List<Str> = ["3000 hall PRESS 12 down", "3020 a OPEN 12 down", "3030 a CLOSE 12 10"]
+  expect after_turn(each("idle", "up"), neighbor) == [
+    "0:40 from 07:00:00, pressed twice, answered by car a",
+    "0:20 from 07:50:00, pressed once, answered by car a",
+  ]
+}
+
+const walking_in: List<Str> = [
+  "40 a OPEN 12 down",
+  "42 hall PRESS 12 down",
+  "46 a OPEN 12 idle",
+  "50 a CLOSE 12 10",
+]
+
+test "getting into a car that answered no call is a wait of no time, once the 30 seconds are over" {
+  expect longest_after(walking_in) == ["0:00 from 07:00:42, pressed once, answered by car a"]
+  expect longest_after(walking_in + ["76 b BEAT"], quiet_for: 0)
+    == ["no answer yet from 07:00:42, pressed once"]
+  expect longest_after(walking_in + ["77 b BEAT"], quiet_for: 0) == [set_aside]
+}
+
+test "the wait runs from the press at the open car if the button is pressed within 30 seconds" {
+  press = each("76 hall PRESS 12 down", "77 hall PRESS 12 down lit")
+  expect after_turn("up", [press, "100 b OPEN 12 down", "110 b CLOSE 12 10"]) == [
+    "0:58 from 07:00:42, pressed twice, answered by car b",
+    "a car came by going the other way once",
+    "0:40 from 07:00:00, pressed once, answered by car a",
+  ]
+  expect after_turn("up", ["77 hall PRESS 12 down", "100 b OPEN 12 down", "110 b CLOSE 12 10"]) == [
+    "0:40 from 07:00:00, pressed twice, answered by car a",
+    "0:23 from 07:01:17, pressed once, answered by car b",
+  ]
+}
+
+test "the wait runs from the press at the open car if another opens within 30 seconds" {
+  (opens_at, length) = each((70, "0:28"), (76, "0:34"))
+  expect after_turn("up", ["{opens_at} b OPEN 12 down", "80 b CLOSE 12 10"]) == [
+    "0:40 from 07:00:00, pressed once, answered by car a",
+    "{length} from 07:00:42, pressed once, answered by car b",
+    "a car came by going the other way once",
+  ]
+  expect after_turn("up", ["77 b OPEN 12 down", "80 b CLOSE 12 10"])
+    == ["0:40 from 07:00:00, pressed twice, answered by car a"]
+}
+
+test "someone who got into a car that turned is watched for gaps for those 30 seconds alone" {
+  (gap_at, outcome) =
+    each((76, set_aside), (77, "0:40 from 07:00:00, pressed twice, answered by car a"))
+  expect after_turn("idle", ["{gap_at} hall BEAT", "{gap_at} hall PRESS 3 up LOST"]) == [outcome]
+}

@@ -151,7 +151,8 @@ pub fn expect_true_causes(waits: [Wait], log: [Record]) {
 
 // ## The waits to go down from floor 12
 
-data Visit { car: Name, opened_at: Moment, ended_at: Moment, left_full: Bool }
+// A visit ends when its car closes, or when it turns, which is to turn round or go idle.
+data Visit { car: Name, opened_at: Moment, ended_at: Moment, left_full: Bool, turned: Bool }
 
 fn visits_in(log: [Record]) -> List<Visit> {
   stops_in(log).filter(stop => stop.floor == 12 and stop.direction == :down).map(stop => Visit {
@@ -159,7 +160,16 @@ fn visits_in(log: [Record]) -> List<Visit> {
     opened_at: log[stop.opened].at,
     ended_at: log[stop.ended].at,
     left_full: stop.left_full,
+    turned: log[stop.ended].event is :open(_, _),
   })
+}
+
+// Whether the next press or opening after this visit came within 30 seconds, or was a lit press.
+fn Visit.is_followed_up(self, log: [Record]) -> Bool {
+  next = log.first_where(
+    record => record.at > @ended_at and record.event is :press(12, :down, _) | :open(12, some(:down))
+  ) else return false
+  next.at <= @ended_at + 30s or next.event is :press(_, _, true)
 }
 
 fn presses_in(log: [Record]) -> List<Moment> {
@@ -175,25 +185,31 @@ pub fn accounts_in(log: [Record]) -> List<Account> {
   for pressed_at in presses {
     if pressed_at < done_at { continue }
     ahead = visits.filter(visit => visit.ended_at > pressed_at)
-    (left_behind, lit_at) = follow_caller(pressed_at, ahead, presses)
-    taken = ahead.get(left_behind) else break
-    done_at = taken.ended_at
+    (missed, lit_at) = follow_caller(pressed_at, ahead, log)
+    taken = ahead.get(missed) else break
+    done_at = if taken.turned and taken.is_followed_up(log) { taken.opened_at } else { taken.ended_at }
     accounts.push(Account {
       pressed_at,
       length: max(taken.opened_at, lit_at) - pressed_at,
       car: taken.car,
-      presses: presses.count(at => pressed_at <= at < taken.ended_at),
-      left_behind,
+      presses: presses.count(at => pressed_at <= at < done_at),
+      left_behind: ahead[..missed].count(visit => visit.left_full),
     })
   }
 
   accounts
 }
 
-// Returns how many of the visits left the caller behind, and when they last lit the button.
-fn follow_caller(pressed_at: Moment, visits: [Visit], presses: [Moment]) -> (Int, Moment) {
+// Returns how many of the visits didn't take the caller, and when they last lit the button.
+fn follow_caller(pressed_at: Moment, visits: [Visit], log: [Record]) -> (Int, Moment) {
+  presses = presses_in(log)
   var lit_at = pressed_at
   for index, visit in visits {
+    // A press at a car that then turned goes on if it carried on a wait, or was followed up.
+    if visit.turned and lit_at > visit.opened_at {
+      if lit_at > pressed_at or visit.is_followed_up(log) { continue }
+    }
+
     if not visit.left_full { return (index, lit_at) }
     if lit_at > visit.opened_at { continue }
     again = presses.first_where(at => at > visit.opened_at) else return (index, lit_at)
@@ -202,10 +218,8 @@ fn follow_caller(pressed_at: Moment, visits: [Visit], presses: [Moment]) -> (Int
     // taken the caller away.
     var deadline = visit.ended_at + 30s
     for next in visits[index + 1..].filter(next => next.opened_at < again) {
-      if next.opened_at > deadline or (not next.left_full and next.ended_at < again) {
-        return (index, lit_at)
-      }
-
+      has_taken = not next.left_full and not next.turned and next.ended_at < again
+      if next.opened_at > deadline or has_taken { return (index, lit_at) }
       if next.left_full { deadline = next.ended_at + 30s }
     }
 
@@ -230,6 +244,19 @@ pub fn presses_after_only_full_cars(log: [Record]) -> List<Moment> {
       came.any(visit => visit.opened_at < moment <= visit.ended_at + 30s)
     })
   })
+}
+
+// The presses of people who got in, however the cars overlap: they pressed at an open car, none other
+// came, it turned while it was the only one open, and nothing followed that up.
+pub fn presses_before_getting_in(log: [Record]) -> List<Moment> {
+  visits = visits_in(log)
+  presses_in(log).filter(at => visits.any(
+    visit => visit.turned
+      and visit.opened_at < at < visit.ended_at
+      and not visits.any(other => at < other.opened_at < visit.ended_at)
+      and not visits.any(other => other.opened_at < visit.ended_at < other.ended_at)
+      and not visit.is_followed_up(log)
+  ))
 }
 
 // ## Missing records, for the same waits

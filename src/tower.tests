@@ -2,7 +2,7 @@ import bytes
 import codec
 import ./causes { Causes }
 import ./hindsight
-import ./stories { bunched_story, morning, records_of, turning_story }
+import ./stories { bunched_story, morning, quiet_story, records_of, turning_story }
 
 // Returns the waits, including the provisional ones, and the calls that are still unanswered.
 fn replay(story: [Str]) -> (List<Wait>, List<Call>) {
@@ -328,7 +328,7 @@ test "a car that was switched off with its doors open doesn't keep anyone out of
 fn goes_down_from_12(call: Call) -> Bool { call.floor == 12 and call.direction is :down }
 
 test "when cars take turns, the waits are the ones that hindsight finds" (seed: u64) {
-  lines = bunched_story(seed, takes_turns: true)
+  lines = each(bunched_story(seed, takes_turns: true), quiet_story(seed, takes_turns: true))
   story = lines.map(line => line[..])
   found = replay(story).0
     .filter(wait => goes_down_from_12(wait.call))
@@ -350,6 +350,16 @@ test "pressing again never restarts a wait, however many full cars leave it behi
   calls = (waits.map(wait => wait.call) + unanswered).filter(call => goes_down_from_12(call))
   for at in hindsight.presses_after_only_full_cars(records_of(story)) {
     expect calls.all(call => call.pressed_at != at)
+  }
+}
+
+test "someone who got into a car that then turned isn't counted as still waiting" (seed: u64) {
+  lines = each(bunched_story(seed), quiet_story(seed))
+  story = lines.map(line => line[..])
+  (waits, unanswered) = replay(story)
+  kept_waiting = waits.filter(wait => wait.length() > 0s).map(wait => wait.call) + unanswered
+  for at in hindsight.presses_before_getting_in(records_of(story)) {
+    expect not kept_waiting.any(call => goes_down_from_12(call) and call.pressed_at == at)
   }
 }
 
@@ -434,7 +444,7 @@ test "causes from before being left behind are kept" {
 }
 
 test "a wait's causes are what the cars did from its first press to its answer" (seed: u64) {
-  lines = bunched_story(seed)
+  lines = each(bunched_story(seed), quiet_story(seed))
   story = lines.map(line => line[..])
   hindsight.expect_true_causes(replay(story).0, records_of(story))
 }

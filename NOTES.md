@@ -20,8 +20,6 @@
 5. **Should a press marked `lit` ever begin a wait, when no record is missing?** It does, if the last
    car was taken to have ended the wait before. So if these elevators keep a call lit after a full
    car, and the caller waits over 30 seconds to press again, one long wait is counted as two.
-6. **What of a press at an open car that then turns round or goes idle?** It begins a new wait, which
-   runs to the next opening. If the caller had really got in, that's a long wait that nobody had.
 7. **Should one silent controller set every wait aside?** It does, and for good after three days.
    Settling by the slowest controller, and not the newest record, would leave longer to take it off
    the list, and no backlog would be `late` after a long outage. It would keep more records in memory.
@@ -40,6 +38,7 @@
 6. Only the controllers can add records, and only the committee can read when people come and go.
 7. A wait's causes are what the cars did between its first press and its answer: all of that, and
    nothing else.
+8. If I got into a car, by README.md's rules, I'm not counted as still waiting.
 
 ## Other rules
 - A newcomer who presses just after a full car has left can't be told from someone who was left
@@ -83,7 +82,10 @@
 - Each car that leaves the landing full during a wait has left the caller behind. So has the car that
   opened for them and left full, even if they had just walked into another beside it.
 - A car that was already open beside a full one follows the same rules as one that opens in the 30
-  seconds after it. A car that turns round or goes idle there takes nobody, and adds no time.
+  seconds after it. A car that turns round or goes idle there doesn't take whoever was left behind,
+  and adds no time.
+- For the 30 seconds after a car has turned, a press that was made at it shows as a call with no
+  answer. If the caller got in, their wait is watched for gaps until those seconds are over.
 - A full car that opens again within 30 seconds, before any press and before another has opened or
   left full, leaves the caller behind only once.
 - A press while the answering car stands open is an extra one. If a second car opens for it, or was

@@ -167,7 +167,8 @@ fn visits_in(log: [Record]) -> List<Visit> {
 // Whether the next press or opening after this visit came within 30 seconds, or was a lit press.
 fn Visit.is_followed_up(self, log: [Record]) -> Bool {
   next = log.first_where(
-    record => record.at > @ended_at and record.event is :press(12, :down, _) | :open(12, some(:down))
+    record => record.at > @ended_at
+      and record.event is :press(12, :down, _) | :open(12, some(:down))
   ) else return false
   next.at <= @ended_at + 30s or next.event is :press(_, _, true)
 }
@@ -187,7 +188,12 @@ pub fn accounts_in(log: [Record]) -> List<Account> {
     ahead = visits.filter(visit => visit.ended_at > pressed_at)
     (missed, lit_at) = follow_caller(pressed_at, ahead, log)
     taken = ahead.get(missed) else break
-    done_at = if taken.turned and taken.is_followed_up(log) { taken.opened_at } else { taken.ended_at }
+    done_at = if taken.turned and taken.is_followed_up(log) {
+      taken.opened_at
+    } else {
+      taken.ended_at
+    }
+
     accounts.push(Account {
       pressed_at,
       length: max(taken.opened_at, lit_at) - pressed_at,
@@ -246,17 +252,19 @@ pub fn presses_after_only_full_cars(log: [Record]) -> List<Moment> {
   })
 }
 
-// The presses of people who got in, however the cars overlap: they pressed at an open car, none other
-// came, it turned while it was the only one open, and nothing followed that up.
+// The presses of people who got in, however the cars overlap: they pressed at an open car, none
+// other came, it turned while it was the only one open, and nothing followed that up.
 pub fn presses_before_getting_in(log: [Record]) -> List<Moment> {
   visits = visits_in(log)
-  presses_in(log).filter(at => visits.any(
-    visit => visit.turned
-      and visit.opened_at < at < visit.ended_at
-      and not visits.any(other => at < other.opened_at < visit.ended_at)
-      and not visits.any(other => other.opened_at < visit.ended_at < other.ended_at)
-      and not visit.is_followed_up(log)
-  ))
+  presses_in(log).filter(
+    at => visits.any(
+      visit => visit.turned
+        and visit.opened_at < at < visit.ended_at
+        and not visits.any(other => at < other.opened_at < visit.ended_at)
+        and not visits.any(other => other.opened_at < visit.ended_at < other.ended_at)
+        and not visit.is_followed_up(log)
+    )
+  )
 }
 
 // ## Missing records, for the same waits

@@ -5,7 +5,8 @@ import ./causes { Causes }
 import ./ledger { Group, carries_over }
 import ./records { Direction, Floor, Name }
 
-// A press this soon after a full car has closed its doors is from someone it left behind.
+// A press this soon after a full car has closed its doors, or an open one has turned, is from
+// someone who didn't get in.
 const press_again_within = 30s
 
 // A car's doors opened. The direction is the one that it showed, or none if it was idle.
@@ -59,6 +60,9 @@ type LastFullCar = answering | later(Name) | later_and_reopened
 // Another car's answer to a press that was made while the wait's own car stood open.
 pub data Fallback { opening: Opening, lit_at: Moment, causes: Causes }
 
+// The only open car turned round or went idle, after a press that would begin a wait.
+pub data Turn { opening: Opening, at: Moment }
+
 pub type Landing {
   pub readonly floor: Floor,
   pub readonly direction: Direction,
@@ -69,6 +73,8 @@ pub type Landing {
   // It answers the wait if the wait's own car leaves full.
   pub readonly fallback: Fallback? = none,
   pub readonly is_overtaken: Bool = false,  // Another car has left with room, while that one stood.
+  // Whoever is waiting got into this car, unless the next press or opening shows otherwise.
+  pub readonly turn: Turn? = none,
   // When the last car had opened that left with room, and left no other open.
   emptied_at: Moment = Moment.epoch(),
   // When a full car last closed here, even if it answered no call.
@@ -96,6 +102,12 @@ pub type Landing {
   }
   claim if @fallback is not none or @is_overtaken { @answered is not none }
   claim @fallback is none or @left_full_at is none
+  claim if @turn is some(it) {
+    it.opening.floor == @floor
+      and it.opening.direction == @direction
+      and @waiting is some(call)
+      and call.lit_at == call.pressed_at
+  }
 
 pub Call is Bytes
 pub Wait is Bytes
@@ -129,16 +141,41 @@ pub spec fn Landing.waits_like(self, other: Landing) -> Bool {
     and @left_full_at == other.left_full_at
     and @fallback == other.fallback
     and @is_overtaken == other.is_overtaken
+    and @turn == other.turn
     and @waiting?.pressed_at == other.waiting?.pressed_at
     and @waiting?.presses == other.waiting?.presses
 }
 
 // A wait that ends now is this button's own. It's watched for gaps until now, or if a full car has
-// left, until that car's 30 seconds are over.
+// left, until that car's 30 seconds are over. If a car has turned, it's watched until that did.
 pub spec fn Landing.may_give_out(self, wait: Wait, now: Moment) -> Bool {
   wait.call.floor == @floor
     and wait.call.direction == @direction
-    and wait.watched_until >= if @left_full_at is some(left_at) { left_at + 30s } else { now }
+    and wait.watched_until
+      >= if @left_full_at is some(left_at) { left_at + 30s } else { min(now, @turn?.at else now) }
+}
+
+// Over 30 seconds have passed since a car turned, with no press and no opening.
+pub spec fn Landing.has_got_in(self, now: Moment) -> Bool {
+  @turn is some(turn) and now - turn.at > 30s
+}
+
+// The wait of whoever got into the car that turned. Their presses are extra ones of the wait that
+// it answered, or else make one that took no time. It's watched until the 30 seconds are over.
+pub spec fn Landing.is_wait_of_rider(self, wait: Wait?) -> Bool {
+  turn = @turn else return false
+  call = @waiting else return false
+  it = wait else return false
+  if @answered is some(earlier) {
+    it.call == Call { ..earlier.call, presses: it.call.presses }
+      and it.call.presses == earlier.call.presses + call.presses
+      and it.opening == earlier.opening
+      and it.watched_until == max(earlier.watched_until, turn.at + 30s)
+  } else {
+    it.call == Call { ..call, causes: Causes {} }
+      and it.opening == turn.opening
+      and it.watched_until == max(max(turn.opening.at, call.pressed_at), turn.at + 30s)
+  }
 }
 
 pub fn Landing.is_served_by(self, opening: Opening) -> Bool {
@@ -167,6 +204,10 @@ fn Landing.has_just_been_left(self, now: Moment) -> Bool {
   @left_full_at is some(left_at) and now - left_at <= press_again_within
 }
 
+fn Landing.has_just_turned(self, now: Moment) -> Bool {
+  @turn is some(turn) and now - turn.at <= press_again_within
+}
+
 fn Landing.has_just_seen_full_car(self, now: Moment) -> Bool {
   @full_car_seen_at is some(seen_at) and now - seen_at <= press_again_within
 }
@@ -190,7 +231,7 @@ pub fn Landing.see_closing(edit self, opened_at: Moment?, at: Moment, is_full: B
   }
 
   // The press didn't know of this car, and another may have answered it since.
-  if opened_at is none and edit @answered is some(wait) {
+  if opened_at is none and @turn is none and edit @answered is some(wait) {
     wait.call.watched_from = min(wait.call.watched_from, @emptied_at)
   }
 
@@ -224,11 +265,57 @@ fn Landing.walked_in(self, call: Call, opening: Opening) -> Wait {
   Wait(Call { ..call, causes }, opening)
 }
 
+// Whoever is waiting pressed while these doors were open, and got in.
+fn Landing.board(edit self, opening: Opening) {
+  proved require opening.floor == @floor and opening.direction == @direction
+
+  @turn = none
+  latecomer = @waiting.take() else return
+  if edit @answered is some(wait) {
+    wait.call.presses += latecomer.presses
+  } else {
+    @answered = @walked_in(latecomer, opening)
+  }
+}
+
+// Decides whether the caller got into a car that has turned, and returns that car's wait.
+fn Landing.end_turn(edit self, is_still_waiting: Bool) -> Wait? {
+  Turn { opening, at } = try @turn
+  if not is_still_waiting {
+    @board(opening)
+    if edit @answered is some(wait) { wait.watch_until(at + press_again_within) }
+  }
+
+  @take_answered(at)
+}
+
+// The wait that has been answered, if no record before `now` has ended it.
+pub fn Landing.provisional_wait(self, now: Moment) -> Wait? {
+  // **Getting in.** Whoever got into a car that turned isn't waiting, and no press is dropped.
+  claim if @has_got_in(now) { @is_wait_of_rider(result) and @unanswered_call(now) is none }
+  claim if not @has_got_in(now) {
+    result?.call == @answered?.call
+      and result?.opening == @answered?.opening
+      and @unanswered_call(now) == @waiting
+  }
+
+  if @turn is none { return @answered }
+  var landing = copy self
+  landing.end_turn(@has_just_turned(now))
+}
+
+pub fn Landing.unanswered_call(self, now: Moment) -> Call? {
+  if @turn is none or @has_just_turned(now) { @waiting } else { none }
+}
+
 // This and the methods below return the waits that have become final.
 pub fn Landing.press(edit self, at: Moment, was_lit: Bool, open_cars: [OpenCar]) -> Wait? {
-  // **Extra presses.** A press never restarts a wait, even one whose full car has just left.
-  claim if old @waiting is some(call) {
-    @waiting?.pressed_at == call.pressed_at and result is none
+  // **Extra presses.** A press never restarts a wait, even one whose full car has just left. It's a
+  // new call if the last caller got into a car that turned, which a lit button shows they didn't.
+  claim if (old self).has_got_in(at) and not was_lit {
+    @waiting?.pressed_at == at and (old self).is_wait_of_rider(result)
+  } else if old @waiting is some(call) {
+    @waiting?.pressed_at == call.pressed_at and (result is none or old @turn is not none)
   } else if old @left_full_at is some(left_at) and at - left_at <= 30s {
     @waiting?.pressed_at == (old @answered)?.call.pressed_at and result is none
   } else {
@@ -247,9 +334,10 @@ pub fn Landing.press(edit self, at: Moment, was_lit: Bool, open_cars: [OpenCar])
     result is none and (@answered?.call else @waiting)?.pressed_at == wait.call.pressed_at
   }
 
+  before_turn = @end_turn(was_lit or @has_just_turned(at))
   if edit @waiting is some(call) {
     call.presses += 1
-    return none
+    return before_turn
   }
 
   watched_from = min(at, @earliest_start(at, was_lit or not open_cars.is_empty()))
@@ -268,7 +356,7 @@ pub fn Landing.press(edit self, at: Moment, was_lit: Bool, open_cars: [OpenCar])
   }
 
   @waiting = call
-  earlier
+  before_turn else earlier
 }
 
 // `open_cars` are the others that stand open here.
@@ -276,7 +364,9 @@ pub fn Landing.open(edit self, opening: Opening, open_cars: [OpenCar]) -> Wait? 
   // Every opening that can answer the call does, and no other changes anything.
   claim if opening.floor == @floor and opening.direction == @direction {
     @waiting is none
-      and if old @waiting is some(call) {
+      and if (old self).has_got_in(opening.at) {
+        @answered is none and (old self).is_wait_of_rider(result)
+      } else if old @waiting is some(call) {
         @latest_answer() == opening
           and (@answered?.call == call
             or ((old @left_full_at is not none or @fallback is not none)
@@ -298,6 +388,12 @@ pub fn Landing.open(edit self, opening: Opening, open_cars: [OpenCar]) -> Wait? 
   }
 
   if not @is_served_by(opening) { return none }
+  if @turn is not none {
+    before_turn = @end_turn(@has_just_turned(opening.at))
+    if @waiting.take() is some(call) { @answered = Wait(call, opening) }
+    return before_turn
+  }
+
   if @waiting is none and @left_full_at is none {
     if @has_just_seen_full_car(opening.at) { @take_back_leaving(opening.car, open_cars) }
     return none
@@ -330,6 +426,7 @@ pub fn Landing.open(edit self, opening: Opening, open_cars: [OpenCar]) -> Wait? 
 // that stands there while others come and go isn't let to swallow all of their waits.
 fn Landing.may_yet_be_left_behind(self, open_cars: [OpenCar]) -> Bool {
   @left_full_at is none
+    and @turn is none
     and not @is_overtaken
     and open_cars.any(car => @is_answered_by(car.name) and not car.is_silent)
 }
@@ -338,7 +435,7 @@ fn Landing.may_yet_be_left_behind(self, open_cars: [OpenCar]) -> Bool {
 // the caller walked in, `causes` are the wait's at that press.
 fn Landing.answer_extra_press(edit self, opening: Opening, causes: Causes?) {
   proved require opening.floor == @floor and opening.direction == @direction
-  proved require @left_full_at is none
+  proved require @left_full_at is none and @turn is none
 
   edit wait = @answered else return
   again = @waiting.take() else return
@@ -436,14 +533,7 @@ pub fn Landing.close(edit self, opening: Opening, at: Moment, open_cars: [OpenCa
     ended.push(wait)
   }
 
-  if @waiting.take() is some(latecomer) {
-    if edit @answered is some(wait) {
-      wait.call.presses += latecomer.presses
-    } else {
-      @answered = @walked_in(latecomer, opening)
-    }
-  }
-
+  @board(opening)
   if @take_answered(at) is some(wait) { ended.push(wait) }
   ended
 }
@@ -513,6 +603,34 @@ pub fn Landing.lose_car(edit self, opening: Opening, at: Moment) -> Wait? {
   if @left_full_at is none and @is_boarding(opening) { @take_answered(at) } else { none }
 }
 
+// The car that made this opening has turned round or gone idle, with its doors still open.
+// `open_cars` are the others that stand open here.
+pub fn Landing.see_turn(edit self, opening: Opening, at: Moment, open_cars: [OpenCar]) -> Wait? {
+  proved require opening.floor == @floor and opening.direction == @direction
+  claim @waiting == old @waiting
+  claim group_of(result) + @held() == (old self).held()
+  claim if result is some(wait) { (old self).may_give_out(wait, at) }
+
+  // **Getting in.** The 30 seconds begin just if it was the only car open for a call that has been
+  // lit only once. The wait that it answered is kept for them, and any other is over.
+  claim if old @waiting is some(call)
+      and call.lit_at == call.pressed_at
+      and every car in open_cars { car.is_silent } {
+    @turn == Turn { opening, at }
+      and (@answered is not none) == ((old @answered)?.opening.car == opening.car)
+  } else {
+    @turn is none or @turn == old @turn
+  }
+
+  is_new_call = @waiting is some(call) and call.lit_at == call.pressed_at
+  if not is_new_call or open_cars.any(car => not car.is_silent) { return @lose_car(opening, at) }
+
+  @watch_other_car(at)
+  anothers = if @is_answered_by(opening.car) { none } else { @take_answered(at) }
+  @turn = Turn { opening, at }
+  anothers
+}
+
 // If two cars are open here at once, the people get into the one that answered them.
 fn Landing.is_boarding(self, opening: Opening) -> Bool {
   @is_served_by(opening) and (@answered is none or @is_answered_by(opening.car))
@@ -527,6 +645,7 @@ fn Landing.take_answered(edit self, now: Moment) -> Wait? {
   @last_full_car = :answering
   @fallback = none
   @is_overtaken = false
+  @turn = none
   @causes_so_far = none
   @answered.take()
 }

@@ -12,10 +12,13 @@ pub spec fn joined(groups: [Group]) -> [Group] {
     + [Group { first_at: earlier.first_at, presses: earlier.presses + last.presses }]
 }
 
-// No wait has been dropped, repeated or given another start. At most, two have become one.
+// No wait has been dropped, repeated or given another start. At most, two have become one: the last
+// two, or the two before the last.
 pub spec fn carries_over(before: [Group], after: [Group]) -> Bool {
   opaque
-  after == before or after == joined(before)
+  after == before
+    or after == joined(before)
+    or (before.last() is some(last) and after == joined(before[..before.size - 1]) + [last])
 }
 
 // The groups take these presses in order, with none left over, and each begins at its first.

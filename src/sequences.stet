@@ -79,7 +79,7 @@ pub fn never_restarts_a_wait(edit tower: Tower, press: Record, log: [Record]) ->
 
 // **Answers.** Whatever the records, one of them says that a wait's car opened at its floor, to go
 // its way, at the time that the wait gives.
-pub fn answers_only_by_an_opening(log: [Record]) -> ProofOnly<Bool> {
+pub fn answers_only_by_an_opening(log: [Record], now: Moment) -> ProofOnly<Bool> {
   claim result
 
   var tower = Tower(), ended = List<Wait>()
@@ -92,7 +92,7 @@ pub fn answers_only_by_an_opening(log: [Record]) -> ProofOnly<Bool> {
     tower.apply(record, edit ended)
   }
 
-  waits = ended + tower.provisional_waits()
+  waits = ended + tower.provisional_waits(now)
   proof_only(
     every wait in waits {
       is_recorded(wait.opening, log)

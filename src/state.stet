@@ -440,13 +440,13 @@ fn State.each_unsettled(
 
   take_records(edit tower, tied, edit waits)
 
-  for wait in waits + tower.provisional_waits() {
+  now = @newest_record_at() else return
+  for wait in waits + tower.provisional_waits(now) {
     if from <= wait.call.pressed_at < until { report(:answered(@judge(wait, controllers)), visit) }
   }
 
-  now = @newest_record_at() else return
   latest_runs = @runs_at(controllers, now + 1ms)
-  for call in tower.unanswered_calls() {
+  for call in tower.unanswered_calls(now) {
     if from <= call.pressed_at < until {
       report(findings.judge_unanswered(call, latest_runs, now), visit)
     }

@@ -292,7 +292,7 @@ test "whichever records are lost among bunched cars, a counted wait is one that 
 fn replayed(log: [Record]) -> List<Wait> {
   var tower = Tower(), ended = List<Wait>()
   for record in log { tower.apply(record, edit ended) }
-  ended + tower.provisional_waits()
+  ended + tower.provisional_waits(log[log.size - 1].at)
 }
 
 // Loses a record in a hundred, among cars that stand open together, and checks each counted wait

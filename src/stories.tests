@@ -39,8 +39,9 @@ pub fn state_after(story: [Str], controllers: [Name] = both) -> State {
   state
 }
 
-// Car a leaves floor 12 with room at -300, and then these things happen. The hall and both cars beat
-// every 30 seconds, until `quiet_for` after the last. A line can stand in for a beat, to lose it.
+// Car a leaves floor 12 with room at -300, and then these things happen. The hall and both cars
+// beat every 30 seconds, until `quiet_for` after the last. A line can stand in for a beat, to lose
+// it.
 pub fn among_beats(events: [Str], quiet_for: Int = 300) -> List<Text> {
   var story: List<Text> = ["-310 a OPEN 12 down", "-300 a CLOSE 12 10"]
   story += events.map(line => Text(line))
@@ -99,9 +100,10 @@ pub fn bunched_story(seed: u64, takes_turns: Bool = false) -> List<Text> {
   story + (cars + ["hall"]).map(name => "{now + 60} {name} BEAT")
 }
 
-// Three cars serve floor 12 at a quiet time, so that nothing may happen there for 30 seconds, or for
-// just about that long. They often turn round or go idle, and any press may be marked lit. If they
-// take turns, they open for the down button one at a time, and a full one doesn't come straight back.
+// Three cars serve floor 12 at a quiet time, so that nothing may happen there for 30 seconds, or
+// for just about that long. They often turn round or go idle, and any press may be marked lit. If
+// they take turns, they open for the down button one at a time, and a full one doesn't come
+// straight back.
 pub fn quiet_story(seed: u64, takes_turns: Bool = false) -> List<Text> {
   (cars, ways): (List<Str>, List<Str>) = (["a", "b", "c"], ["down", "down", "up", "idle"])
   var rng = random.new(seed), story = List<Text>(), open_at = Map<Text, Text>(), now = 0
@@ -111,12 +113,16 @@ pub fn quiet_story(seed: u64, takes_turns: Bool = false) -> List<Text> {
     now += [1 + rng.below(5), 1 + rng.below(5), 29 + rng.below(3), 1 + rng.below(90)][rng.below(4)]
     (car, way, load) = (cars[rng.below(3)], ways[rng.below(4)], [30, 90, 90][rng.below(3)])
     place = if open_at.get(car)?.cut(' ').0 == "3" { "3 {way}" } else { "12 {way}" }
-    is_out_of_turn = place == "12 down" and (car == last_full or open_at.any((_, it) => it == place))
+    is_out_of_turn =
+      place == "12 down" and (car == last_full or open_at.any((_, it) => it == place))
     if rng.below(4) == 0 {
       story.push("{now} hall PRESS 12 down{if rng.below(3) == 0 { " lit" } else { "" }}")
     } else if open_at.get(car) is some(stop) and (stop == place or rng.below(2) == 0) {
       story.push("{now} {car} CLOSE {stop.cut(' ').0} {load}")
-      if stop == "12 down" { last_full = if load >= 80 { car } else { "" } }
+      if stop == "12 down" {
+        last_full = if load >= 80 { car } else { "" }
+      }
+
       open_at.swap_remove(car)
     } else if not open_at.has(car) and way != "down" {
       story.push("{now} {car} {if way == "up" { "PASS 12 down {load}" } else { "OPEN 3 up" }}")

@@ -67,6 +67,7 @@ pub spec fn Tower.has(self, caller: Caller) -> Bool {
   (landing.answered?.call.pressed_at else landing.waiting?.pressed_at) == caller.pressed_at
     and (landing.waiting is not none) == caller.is_lit
     and not landing.is_overtaken
+    and landing.turn is none
     and (every car: Name { @open_for(button, car) == caller.open_cars.get(car) })
     and if landing.answered is some(wait) {
       if landing.left_full_at is some(left_at) {
@@ -92,12 +93,14 @@ pub spec fn opening_in(record: Record) -> Opening? {
   Opening { car: record.controller, floor, direction, at: record.at }
 }
 
-// The opening is that of a car that's still open, or it answered a wait that hasn't ended.
+// The opening is that of a car that's still open, or it may have answered a wait that hasn't ended.
 pub spec fn Tower.remembers(self, opening: Opening) -> Bool {
   if @stops.get(opening.car)?.opening == opening { return true }
   direction = opening.direction else return false
   landing = @at((opening.floor, direction))
-  landing.answered?.opening == opening or landing.fallback?.opening == opening
+  landing.answered?.opening == opening
+    or landing.fallback?.opening == opening
+    or landing.turn?.opening == opening
 }
 
 // Neither the tower nor these waits have any opening that `before` didn't, except `added`.
@@ -109,14 +112,19 @@ pub spec fn Tower.adds_only(self, added: Opening?, before: Tower, waits: [Wait])
 }
 
 // A car that opens for a lit button answers it. Any other record leaves that call waiting from the
-// same press, unless it closes a car at that floor.
+// same press, unless it closes a car at that floor. But if the caller got into a car that turned,
+// the next opening answers nothing, and the next press that lights the button is a new call.
 pub spec fn Tower.answers_rightly(self, before: Tower, record: Record, button: Button) -> Bool {
   call = before.at(button).waiting else return true
   landing = @at(button)
+  has_got_in = before.at(button).has_got_in(record.at)
   match record.event {
     :open(floor, direction) if floor == button.0 and direction == button.1 => before.open_for(
       button, record.controller,
-    ) is not none or (landing.waiting is none and landing.latest_answer() == opening_in(record))
+    ) is not none
+      or (landing.waiting is none and (has_got_in or landing.latest_answer() == opening_in(record)))
+    :press(floor, direction, false) if (floor, direction) == button and has_got_in =>
+      landing.waiting is not none
     :close(floor, _) if floor == button.0 => true
     else => landing.waiting?.pressed_at == call.pressed_at
   }

@@ -37,8 +37,8 @@ pub fn Tower.new() -> Tower { Tower {} }
 
 // Takes the next record in order of time, and adds the waits that it makes final to `ended`.
 pub fn Tower.apply(edit self, record: Record, edit ended: List<Wait>) {
-  // **Answers.** A car that opens for a lit button answers it. Nothing else does, but the closing
-  // of a car at that floor. And every opening that a wait names came from a record.
+  // **Answers.** A car that opens for a lit button answers it. Nothing else does, but a car at that
+  // floor that closes or has turned. And every opening that a wait names came from a record.
   claim every button: Button { @answers_rightly(old self, record, button) }
   claim @adds_only(opening_in(record), old self, ended[old ended.size..])
 
@@ -74,7 +74,7 @@ pub fn Tower.apply(edit self, record: Record, edit ended: List<Wait>) {
   @note_holds(record.at)
   prove every button: Button { @held(button) == (old self).held(button) }
   turned_from = @stop_turned_by(record)
-  if @follow_doors(record) is some(wait) { ended.push(wait) }
+  if @follow_doors(record, has_turned: turned_from is not none) is some(wait) { ended.push(wait) }
   prove every button: Button {
     groups_at(button, ended[old ended.size..]) + @held(button) == (old self).held(button)
   }
@@ -144,7 +144,7 @@ fn Tower.tell_landings(edit self, record: Record, turned_from: Stop?) -> List<Wa
 }
 
 // Ends a stop that this record doesn't continue.
-fn Tower.follow_doors(edit self, record: Record) -> Wait? {
+fn Tower.follow_doors(edit self, record: Record, has_turned: Bool) -> Wait? {
   claim @adds_only(none, old self, listed(result))
   claim (old self).may_give_out(listed(result), record.at)
   claim every button: Button {
@@ -177,7 +177,13 @@ fn Tower.follow_doors(edit self, record: Record) -> Wait? {
   }
 
   opening = (try @stops.swap_remove(record.controller)).opening
-  @landing(opening.floor, try opening.direction).lose_car(opening, record.at)
+  (floor, direction) = (opening.floor, try opening.direction)
+  if not has_turned {
+    return @landing(floor, direction).lose_car(opening, record.at)
+  }
+
+  others = @open_cars(floor, direction, record.at)
+  @landing(floor, direction).see_turn(opening, record.at, others)
 }
 
 // Whether the doors have stayed open until this record of the car's, for the same direction. After
@@ -392,11 +398,12 @@ fn Tower.note_holds(edit self, now: Moment) {
 
 // ## What isn't final
 
-// The waits that have been answered, but that a later record could still change.
-pub fn Tower.provisional_waits(self) -> List<Wait> {
-  @landings.filter_map((_, landing) => landing.answered)
+// The waits that have been answered, but that a later record could still change. `now` is the time
+// of the last record.
+pub fn Tower.provisional_waits(self, now: Moment) -> List<Wait> {
+  @landings.filter_map((_, landing) => landing.provisional_wait(now))
 }
 
-pub fn Tower.unanswered_calls(self) -> List<Call> {
-  @landings.filter_map((_, landing) => landing.waiting)
+pub fn Tower.unanswered_calls(self, now: Moment) -> List<Call> {
+  @landings.filter_map((_, landing) => landing.unanswered_call(now))
 }

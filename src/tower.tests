@@ -7,8 +7,10 @@ import ./stories { bunched_story, morning, quiet_story, records_of, turning_stor
 // Returns the waits, including the provisional ones, and the calls that are still unanswered.
 fn replay(story: [Str]) -> (List<Wait>, List<Call>) {
   var tower = Tower(), ended = List<Wait>()
-  for record in records_of(story) { tower.apply(record, edit ended) }
-  (ended + tower.provisional_waits(), tower.unanswered_calls())
+  log = records_of(story)
+  for record in log { tower.apply(record, edit ended) }
+  now = log[log.size - 1].at
+  (ended + tower.provisional_waits(now), tower.unanswered_calls(now))
 }
 
 fn call_text(call: Call) -> Text {
@@ -325,6 +327,52 @@ test "a car that was switched off with its doors open doesn't keep anyone out of
   ]) == ["9 down from 0: a in 10s", "9 down from 1003: b in 0s"]
 }
 
+// ## Cars that turn round or go idle
+
+test "a press that carries on a wait after a full car isn't ended by a car that turns" {
+  expect outcome_of(after_full_car([
+    "52 b OPEN 9 down",
+    "55 hall PRESS 9 down",
+    "58 b OPEN 9 idle",
+    "300 a OPEN 9 down",
+  ])) == ["9 down from 0: a in 300s"]
+}
+
+test "a press that came too late after a full car is a wait of no time, if its own car turns" {
+  expect outcome_of(after_full_car([
+    "52 b OPEN 9 down",
+    "81 hall PRESS 9 down",
+    "85 b OPEN 9 idle",
+    "300 a OPEN 9 down",
+  ])) == ["9 down from 0: a in 40s", "9 down from 81: b in 0s"]
+}
+
+test "a caller is taken to have got into a car that turns only if it's the last one open" {
+  (ending, outcome) = each(("b OPEN 9 up", "b in 0s"), ("b CLOSE 9 90", "a in 257s"))
+  expect outcome_of([
+    "0 hall PRESS 9 down",
+    "40 a OPEN 9 down",
+    "41 b OPEN 9 down",
+    "43 hall PRESS 9 down",
+    "45 a OPEN 9 idle",
+    "90 {ending}",
+    "300 a OPEN 9 down",
+  ]) == ["9 down from 0: a in 40s", "9 down from 43: {outcome}"]
+}
+
+test "a car that was switched off with its doors open doesn't keep anyone out of one that turns" {
+  expect outcome_of([
+    "0 hall PRESS 9 down",
+    "10 a OPEN 9 down",
+    "1000 b OPEN 9 down",
+    "1003 hall PRESS 9 down",
+    "1010 b OPEN 9 idle",
+    "4000 b OPEN 9 down",
+  ]) == ["9 down from 0: a in 10s", "9 down from 1003: b in 0s"]
+}
+
+// ## Drawn stories
+
 fn goes_down_from_12(call: Call) -> Bool { call.floor == 12 and call.direction is :down }
 
 test "when cars take turns, the waits are the ones that hindsight finds" (seed: u64) {
@@ -484,7 +532,7 @@ test "waits that the first release saved halfway go on, with the causes that the
   }
 
   expect ended.map(wait => (wait.length(), wait.call.causes.left_behind)) == [(16s, 1)]
-  call = tower.unanswered_calls()[0]
+  call = tower.unanswered_calls(morning + 60s)[0]
   expect call_text(call) == "9 down from 0"
   expect call.causes == Causes {
     left_behind: 1,

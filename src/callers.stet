@@ -53,7 +53,7 @@ pub spec fn Caller.hears_from_car(self, record: Record) -> Caller? {
 
 pub spec fn Caller.sees(self, record: Record) -> Caller? {
   match record.event {
-    :press(floor, direction, _) => @sees_press(floor, direction, record.at)
+    :press(floor, direction, was_lit) => @sees_press(floor, direction, was_lit, record.at)
     :open(floor, direction) =>
       @sees_opening(record.controller, record.number, floor, direction, record.at)
     :close(_, load) => @sees_closing(record.controller, load, record.at)
@@ -65,9 +65,11 @@ spec fn Caller.has_just_been_left(self, now: Moment) -> Bool {
   @left_at is some(left_at) and now - left_at <= 30s
 }
 
-pub spec fn Caller.sees_press(self, floor: Floor, direction: Direction, at: Moment) -> Caller? {
+// A button that has stayed lit since the last full car left shows that the caller is still there.
+pub spec fn Caller.sees_press(self, floor: Floor, direction: Direction, was_lit: Bool, at: Moment) -> Caller? {
   if floor != @floor or direction != @direction { return self }
-  if not @is_lit and @open_cars.is_empty() and not @has_just_been_left(at) { return none }
+  is_in_time = was_lit or @has_just_been_left(at)
+  if not @is_lit and @open_cars.is_empty() and not is_in_time { return none }
   Caller { ..self, is_lit: true }
 }
 
@@ -104,15 +106,15 @@ pub spec fn Caller.sees_closing(self, car: Name, load: Load, at: Moment) -> Call
   Caller { ..self, open_cars: @open_cars.without(car), left_at: at }
 }
 
-// The rule isn't empty: a full car, and a press in the next 30 seconds, leave the caller as they
-// were. So that can happen any number of times.
+// The rule isn't empty: a full car, and a press in the next 30 seconds or of a button that's still
+// lit, leave the caller as they were. So that can happen any number of times.
 pub proof fn outlasts_a_full_car(caller: Caller, opening: Record, closing: Record, press: Record) {
   require caller.is_lit and caller.open_cars.is_empty()
   require opening.event == :open(caller.floor, caller.direction)
   require closing.controller == opening.controller and closing.number == opening.number + 1
   require closing.event is :close(floor, load) and floor == caller.floor and load >= 80
-  require press.event == :press(caller.floor, caller.direction, false)
-  require press.at - closing.at <= 30s
+  require press.event == :press(caller.floor, caller.direction, true)
+    or (press.event == :press(caller.floor, caller.direction, false) and press.at - closing.at <= 30s)
 
   claim caller.after_all([opening, closing, press]) is some(later)
     and later.is_lit

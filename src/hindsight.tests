@@ -206,6 +206,14 @@ pub fn accounts_in(log: [Record]) -> List<Account> {
   accounts
 }
 
+// Whether the press at this time was marked lit, and no car has been open since a full one closed.
+fn is_lit_after_full_car(at: Moment, visits: [Visit], log: [Record]) -> Bool {
+  last = visits.filter(visit => visit.opened_at < at).max_by(visit => visit.ended_at) else return false
+  last.left_full
+    and last.ended_at < at
+    and log.any(record => record.at == at and record.event == :press(12, :down, true))
+}
+
 // Returns how many of the visits didn't take the caller, and when they last lit the button.
 fn follow_caller(pressed_at: Moment, visits: [Visit], log: [Record]) -> (Int, Moment) {
   presses = presses_in(log)
@@ -229,7 +237,7 @@ fn follow_caller(pressed_at: Moment, visits: [Visit], log: [Record]) -> (Int, Mo
       if next.left_full { deadline = next.ended_at + 30s }
     }
 
-    if again > deadline { return (index, lit_at) }
+    if again > deadline and not is_lit_after_full_car(again, visits, log) { return (index, lit_at) }
     lit_at = again
   }
 
@@ -237,7 +245,8 @@ fn follow_caller(pressed_at: Moment, visits: [Visit], log: [Record]) -> (Int, Mo
 }
 
 // The presses that must not begin a wait, however the cars overlap: since the press before, only
-// full cars have come, and the landing has never been without one for over 30 seconds.
+// full cars have come, and the landing has never been without one for over 30 seconds, unless
+// that was after the last of them and the button was still lit.
 pub fn presses_after_only_full_cars(log: [Record]) -> List<Moment> {
   (visits, presses) = (visits_in(log), presses_in(log))
   presses.filter(at => {
@@ -246,7 +255,9 @@ pub fn presses_after_only_full_cars(log: [Record]) -> List<Moment> {
     came = since.filter(visit => visit.opened_at > before)
     if came.is_empty() or since.any(visit => not visit.left_full) { return false }
 
-    (came[1..].map(visit => visit.opened_at) + [at]).all(moment => {
+    var moments = came[1..].map(visit => visit.opened_at)
+    if not is_lit_after_full_car(at, visits, log) { moments.push(at) }
+    moments.all(moment => {
       came.any(visit => visit.opened_at < moment <= visit.ended_at + 30s)
     })
   })

@@ -253,7 +253,7 @@ fn Tower.press(edit self, floor: Floor, direction: Direction, was_lit: Bool, at:
   }
 
   claim every caller: Caller {
-    if (old self).has(caller) and caller.sees_press(floor, direction, at) is some(next) {
+    if (old self).has(caller) and caller.sees_press(floor, direction, was_lit, at) is some(next) {
       @has(next) and group_at((caller.floor, caller.direction), result).is_empty()
     }
   }

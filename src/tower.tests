@@ -392,7 +392,7 @@ test "when cars take turns, the waits are the ones that hindsight finds" (seed: 
 }
 
 test "pressing again never restarts a wait, however many full cars leave it behind" (seed: u64) {
-  lines = bunched_story(seed)
+  lines = each(bunched_story(seed), quiet_story(seed))
   story = lines.map(line => line[..])
   (waits, unanswered) = replay(story)
   calls = (waits.map(wait => wait.call) + unanswered).filter(call => goes_down_from_12(call))

@@ -17,9 +17,6 @@
    the gap is missed until one of the new 1 to 5 arrives, and a delayed old 7 gets `conflict`
    meanwhile. If none arrives before record 5 is settled, rules 3 and 4 below can fail. And a
    controller that restarts with its clock behind makes gaps in its own past.
-5. **Should a press marked `lit` ever begin a wait, when no record is missing?** It does, if the last
-   car was taken to have ended the wait before. So if these elevators keep a call lit after a full
-   car, and the caller waits over 30 seconds to press again, one long wait is counted as two.
 7. **Should one silent controller set every wait aside?** It does, and for good after three days.
    Settling by the slowest controller, and not the newest record, would leave longer to take it off
    the list, and no backlog would be `late` after a long outage. It would keep more records in memory.
@@ -84,6 +81,10 @@
 - A car that was already open beside a full one follows the same rules as one that opens in the 30
   seconds after it. A car that turns round or goes idle there doesn't take whoever was left behind,
   and adds no time.
+- A car that has been silent for five minutes doesn't count as open beside one that turns. Nor does it
+  keep a `lit` press from carrying on a wait, unless it has been heard from since the full car left.
+- A wait that's been counted can go on after all, at a late press marked `lit`. It's then watched for
+  gaps throughout. Any other `lit` press can begin a wait.
 - For the 30 seconds after a car has turned, a press that was made at it shows as a call with no
   answer. If the caller got in, their wait is watched for gaps until those seconds are over.
 - A full car that opens again within 30 seconds, before any press and before another has opened or

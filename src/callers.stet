@@ -66,7 +66,13 @@ spec fn Caller.has_just_been_left(self, now: Moment) -> Bool {
 }
 
 // A button that has stayed lit since the last full car left shows that the caller is still there.
-pub spec fn Caller.sees_press(self, floor: Floor, direction: Direction, was_lit: Bool, at: Moment) -> Caller? {
+pub spec fn Caller.sees_press(
+  self,
+  floor: Floor,
+  direction: Direction,
+  was_lit: Bool,
+  at: Moment,
+) -> Caller? {
   if floor != @floor or direction != @direction { return self }
   is_in_time = was_lit or @has_just_been_left(at)
   if not @is_lit and @open_cars.is_empty() and not is_in_time { return none }
@@ -114,7 +120,8 @@ pub proof fn outlasts_a_full_car(caller: Caller, opening: Record, closing: Recor
   require closing.controller == opening.controller and closing.number == opening.number + 1
   require closing.event is :close(floor, load) and floor == caller.floor and load >= 80
   require press.event == :press(caller.floor, caller.direction, true)
-    or (press.event == :press(caller.floor, caller.direction, false) and press.at - closing.at <= 30s)
+    or (press.event == :press(caller.floor, caller.direction, false)
+      and press.at - closing.at <= 30s)
 
   claim caller.after_all([opening, closing, press]) is some(later)
     and later.is_lit

@@ -208,7 +208,8 @@ pub fn accounts_in(log: [Record]) -> List<Account> {
 
 // Whether the press at this time was marked lit, and no car has been open since a full one closed.
 fn is_lit_after_full_car(at: Moment, visits: [Visit], log: [Record]) -> Bool {
-  last = visits.filter(visit => visit.opened_at < at).max_by(visit => visit.ended_at) else return false
+  last =
+    visits.filter(visit => visit.opened_at < at).max_by(visit => visit.ended_at) else return false
   last.left_full
     and last.ended_at < at
     and log.any(record => record.at == at and record.event == :press(12, :down, true))

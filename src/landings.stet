@@ -70,6 +70,8 @@ pub type Landing {
   pub readonly answered: Wait? = none,        // A wait that may yet go on, if its car leaves full.
   pub readonly left_full_at: Moment? = none,  // When that car did, or the last full one after it.
   last_full_car: LastFullCar = :answering,
+  // Since that one left, a car has been open here and has gone without closing.
+  pub readonly has_lost_car: Bool = false,
   // It answers the wait if the wait's own car leaves full.
   pub readonly fallback: Fallback? = none,
   pub readonly is_overtaken: Bool = false,  // Another car has left with room, while that one stood.
@@ -140,6 +142,7 @@ pub spec fn Landing.waits_like(self, other: Landing) -> Bool {
   @answered == other.answered
     and @left_full_at == other.left_full_at
     and @fallback == other.fallback
+    and @has_lost_car == other.has_lost_car
     and @is_overtaken == other.is_overtaken
     and @turn == other.turn
     and @waiting?.pressed_at == other.waiting?.pressed_at
@@ -202,6 +205,13 @@ fn Landing.causes_if_resumed(self, wait: Wait) -> Causes {
 
 fn Landing.has_just_been_left(self, now: Moment) -> Bool {
   @left_full_at is some(left_at) and now - left_at <= press_again_within
+}
+
+// Whether no car has been open here since the last full one left. One that was silent by then, and
+// still is, doesn't count.
+fn Landing.has_had_no_car(self, open_cars: [OpenCar]) -> Bool {
+  left_at = @left_full_at else return false
+  not @has_lost_car and open_cars.all(car => car.is_silent and car.last_heard_at < left_at)
 }
 
 fn Landing.has_just_turned(self, now: Moment) -> Bool {
@@ -310,13 +320,15 @@ pub fn Landing.unanswered_call(self, now: Moment) -> Call? {
 
 // This and the methods below return the waits that have become final.
 pub fn Landing.press(edit self, at: Moment, was_lit: Bool, open_cars: [OpenCar]) -> Wait? {
-  // **Extra presses.** A press never restarts a wait, even one whose full car has just left. It's a
-  // new call if the last caller got into a car that turned, which a lit button shows they didn't.
+  // **Extra presses.** A press never restarts a wait, even one whose full car has just left, or
+  // has left the button lit. It's a new call if the last caller got into a car that turned, which a
+  // lit button shows they didn't.
   claim if (old self).has_got_in(at) and not was_lit {
     @waiting?.pressed_at == at and (old self).is_wait_of_rider(result)
   } else if old @waiting is some(call) {
     @waiting?.pressed_at == call.pressed_at and (result is none or old @turn is not none)
-  } else if old @left_full_at is some(left_at) and at - left_at <= 30s {
+  } else if old @left_full_at is some(left_at)
+      and (at - left_at <= 30s or (was_lit and (old self).has_had_no_car(open_cars))) {
     @waiting?.pressed_at == (old @answered)?.call.pressed_at and result is none
   } else {
     @waiting?.pressed_at == at
@@ -343,7 +355,7 @@ pub fn Landing.press(edit self, at: Moment, was_lit: Bool, open_cars: [OpenCar])
   watched_from = min(at, @earliest_start(at, was_lit or not open_cars.is_empty()))
   call = Call { floor: @floor, direction: @direction, pressed_at: at, lit_at: at, watched_from }
   if @answered is some(wait) { @causes_when_relit = @causes_if_resumed(wait) }
-  if @has_just_been_left(at) {
+  if @has_just_been_left(at) or (was_lit and @has_had_no_car(open_cars)) {
     @resume(call)
     return none
   }
@@ -575,6 +587,7 @@ pub fn Landing.close_full(edit self, opening: Opening, at: Moment) {
   if edit @answered is some(wait) {
     wait.watch_until(at + press_again_within)
     @left_full_at = at
+    @has_lost_car = false
   }
 }
 
@@ -599,6 +612,7 @@ pub fn Landing.lose_car(edit self, opening: Opening, at: Moment) -> Wait? {
       and (old @answered)?.opening.car == opening.car
       and old @left_full_at is none)
 
+  @has_lost_car = true
   @watch_other_car(at)
   if @left_full_at is none and @is_boarding(opening) { @take_answered(at) } else { none }
 }

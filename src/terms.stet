@@ -71,7 +71,9 @@ pub spec fn Tower.has(self, caller: Caller) -> Bool {
     and (every car: Name { @open_for(button, car) == caller.open_cars.get(car) })
     and if landing.answered is some(wait) {
       if landing.left_full_at is some(left_at) {
-        caller.left_at == left_at and not (caller.is_lit and caller.open_cars.is_empty())
+        caller.left_at == left_at
+          and not landing.has_lost_car
+          and not (caller.is_lit and caller.open_cars.is_empty())
       } else {
         caller.open_cars.has(wait.opening.car)
       }

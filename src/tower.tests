@@ -259,6 +259,13 @@ test "a second car that has gone silent doesn't join a later call to the first" 
   ])) == ["9 down from 0: a in 40s", "9 down from 900: a in 10s"]
 }
 
+test "a car that was switched off with its doors open doesn't let a lit press restart a wait" {
+  rest: List<Str> = ["900 hall PRESS 9 down lit", "910 a OPEN 9 down"]
+  expect outcome_of(["-900 b OPEN 9 down"] + after_full_car(rest)) == ["9 down from 0: a in 910s"]
+  expect outcome_of(after_full_car(["52 b OPEN 9 down"] + rest))
+    == ["9 down from 0: a in 40s", "9 down from 900: a in 10s"]
+}
+
 // Someone presses again while the first car stands open, and a second car opens for that press.
 fn beside_second_car(rest: [Str]) -> List<Str> {
   var story: List<Str> = [

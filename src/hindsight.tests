@@ -279,7 +279,27 @@ pub fn presses_before_getting_in(log: [Record]) -> List<Moment> {
   )
 }
 
-// ## Missing records, for the same waits
+// ## Missing records
+
+pub data Gap { from: Moment, until: Moment }
+
+// The gaps before a controller's records, of which `own` are those that arrived. One lasts until a
+// closing, if that's the first record after it, leaving aside beats and presses.
+pub fn gaps_before(own: [Record]) -> List<Gap> {
+  var gaps = List<Gap>()
+  for i, record in own {
+    if i > 0 and record.number == own[i - 1].number + 1 { continue }
+    next = own[i..].first_where(it => it.event is not :beat | :press(_, _, _)) else record
+    gaps.push(Gap {
+      from: own.get(i - 1)?.at else Moment.epoch(),
+      until: if next.event is :close(_, _) { next.at } else { record.at },
+    })
+  }
+
+  gaps
+}
+
+// ## Missing records, for the waits to go down from floor 12
 
 // `log` has every record, and `lost` those of them that never arrived.
 pub data Losses { log: List<Record>, lost: List<Record> }
@@ -367,8 +387,11 @@ pub fn Losses.hides_the_end_of(self, wait: Wait) -> Bool {
   )
 }
 
-// Whether a lost record hid an open car, which is when NOTES.md says a counted wait may be wrong.
+// Whether a lost record hid an open car that then turned, or whose closing was lost too. That's when
+// README.md says that a counted wait may be wrong.
 pub fn Losses.can_hide_from(self, wait: Wait) -> Bool {
   pressed_at = wait.call.pressed_at
-  [@last_emptied(pressed_at), pressed_at].any(at => not @unseen_at(at).is_empty())
+  [@last_emptied(pressed_at), pressed_at].any(at => @unseen_at(at).any(
+    visit => visit.turned or @lost.any(record => record.at == visit.ended_at and record.event is :close(_, _))
+  ))
 }

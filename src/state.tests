@@ -2,7 +2,9 @@ import random
 import server/saved_state
 import ./hindsight
 import ./records { Direction }
-import ./stories { both, bunched_story, morning, records_of, state_after, with_two_cars }
+import ./stories {
+  both, bunched_story, morning, quiet_story, records_of, state_after, with_two_cars,
+}
 
 fn at(seconds: Int) -> Moment { Moment.from_seconds(seconds) }
 
@@ -325,7 +327,7 @@ fn count_wrong_waits(seed: u64) -> Int {
   wrong
 }
 
-test "among cars that are open together, a counted wait is wrong only as NOTES.md allows" (
+test "among cars that are open together, a counted wait is wrong only as README.md allows" (
   seed: u64,
 ) {
   _ = count_wrong_waits(seed)
@@ -566,6 +568,38 @@ test "however records are lost, shuffled, repeated and settled, a report has eac
     shuffled.settle(controllers, max_recent: 0, at_once: 1 + rng.below(400))
     expect shuffled.add(log[0], controllers, morning + 24h) is :late | :duplicate
     expect shuffled.all_findings(controllers) == expected
+  }
+}
+
+test "in any order of arrival, and however it's settled, a call is set aside just for a gap" (
+  seed: u64,
+) {
+  controllers: List<Name> = with_two_cars + ["c"]
+  lines = each(bunched_story(seed), quiet_story(seed))
+  var rng = random.new(seed), state = State {}
+  log = records_of(lines.map(line => line[..])).filter(_ => rng.below(50) > 0)
+  var arrivals = copy log
+  rng.shuffle(edit arrivals)
+  for record in arrivals {
+    expect state.add(record, controllers, morning + 24h) == :saved
+  }
+
+  by_controller = controllers.map(name => log.filter(record => record.controller == name))
+  gaps = by_controller.flat_map(own => hindsight.gaps_before(own))
+  all_heard_at = by_controller.map(own => own[own.size - 1].at).min() else panic("there are four")
+  now = log[log.size - 1].at
+  while state.recent.size() > 0 {
+    state.settle(controllers, max_recent: 0, at_once: 1 + rng.below(1_000))
+    for finding in state.all_findings(controllers) {
+      (is_counted, until, lag) = match finding {
+        :answered(judged) => (judged.is_complete, judged.wait.watched_until, 0s)
+        :unanswered(_) | :lost(_) => (finding is :unanswered(_), now, 2m)
+      }
+
+      from = start_of_watch(finding.call())
+      has_gap = gaps.any(gap => gap.from <= until and from <= gap.until)
+      expect is_counted == (not has_gap and until - lag < all_heard_at)
+    }
   }
 }
 

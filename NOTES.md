@@ -8,10 +8,6 @@
 2. **What if a third car opens while the one that followed a full car is still open?** If someone has
    pressed meanwhile, the third answers their first wait, however the second then leaves. That never
    restarts a wait, but overstates it if they had walked into the second.
-3. **Should a lost record count for longer, since it may have hidden an open car?** Today it doesn't.
-   If a car stood open unseen at the first press, or when the landing was last emptied, a wrong wait
-   can be left in the averages. With three bunched cars and 1% of records lost, that's about 5 counted
-   waits in 10,000. Watching until that car next moves would set many good waits aside too.
 4. **Should a record say which start of its controller it's from?** It doesn't, so a restart is only
    seen in the numbers. If a controller restarts after record 5, and its new record 6 arrives first,
    the gap is missed until one of the new 1 to 5 arrives, and a delayed old 7 gets `conflict`
@@ -20,9 +16,6 @@
 7. **Should one silent controller set every wait aside?** It does, and for good after three days.
    Settling by the slowest controller, and not the newest record, would leave longer to take it off
    the list, and no backlog would be `late` after a long outage. It would keep more records in memory.
-8. **Should a wait be set aside if a car's hold is unknown?** A record that's lost over 30 seconds
-   before a wait can hide that a car's doors were held during it. The wait's length is right, so it's
-   counted, but rule 7 below then misses that cause.
 9. **Should the server's replies be signed?** They aren't, so anyone on the network who sees a datagram
    can answer `saved` in the server's place. The record would then show as a gap.
 
@@ -50,7 +43,9 @@
 - A wait is watched only until it's over, which is before its car has left if another answers a later
   wait, or leaves with room after a full one. One whose car is still open is judged by the records up
   to its answer, and again when that car leaves.
-- A hold isn't known if a record of that car's stop was lost, even before the watched time.
+- A gap that lasts until a closing is a gap like any other. That includes the one before a car's first
+  record or across its restart, and it goes on through later gaps. It sets aside a call with no answer
+  too, but a closing that arrives after a wait has been settled doesn't change that wait.
 - If the elevator forgets a call, as in an inspection, the wait runs until the next opening that can
   answer it, however long that takes.
 - The wire format and the thresholds are the ones in README.md.

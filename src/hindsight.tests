@@ -387,11 +387,14 @@ pub fn Losses.hides_the_end_of(self, wait: Wait) -> Bool {
   )
 }
 
-// Whether a lost record hid an open car that then turned, or whose closing was lost too. That's when
-// README.md says that a counted wait may be wrong.
+// Whether a lost record hid an open car that then turned, or whose closing was lost too. That's
+// when README.md says that a counted wait may be wrong.
 pub fn Losses.can_hide_from(self, wait: Wait) -> Bool {
   pressed_at = wait.call.pressed_at
-  [@last_emptied(pressed_at), pressed_at].any(at => @unseen_at(at).any(
-    visit => visit.turned or @lost.any(record => record.at == visit.ended_at and record.event is :close(_, _))
-  ))
+  [@last_emptied(pressed_at), pressed_at].any(
+    at => @unseen_at(at).any(
+      visit => visit.turned
+        or @lost.any(record => record.at == visit.ended_at and record.event is :close(_, _))
+    )
+  )
 }

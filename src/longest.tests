@@ -2,7 +2,7 @@
 import ./queries
 import ./reports
 import ./state { State }
-import ./stories { among_beats, morning, records_of, with_two_cars }
+import ./stories { among_beats, morning, records_of, wait_beside, with_two_cars }
 
 fn deliver(edit state: State, story: [Text]) {
   for record in records_of(story.map(line => line[..])) {
@@ -138,13 +138,6 @@ test "a wait that a lit press carries on is watched for gaps throughout, and no 
 
 // ## A lost record of a car that may have stood open
 
-// A call from second 0 is answered at 100, while car b does these things.
-fn beside(car_b: [Str]) -> List<Text> {
-  var events: List<Str> = ["0 hall PRESS 12 down", "100 a OPEN 12 down", "110 a CLOSE 12 10"]
-  events.extend(car_b)
-  among_beats(events)
-}
-
 // The report, and then the report once the lost records have arrived.
 fn before_and_after_arrival(story: [Text]) -> (List<Text>, List<Text>) {
   var state = State.new()
@@ -162,13 +155,13 @@ test "a wait is set aside if a lost record hid a held car, though that closes on
     ["-200 b OPEN 3 up LOST"],
     ["-200 b OPEN 3 up", "-150 b BEAT LOST", "-100 b PRESS 3 down LOST"],
   )
-  (before, after) = before_and_after_arrival(beside(losses + ["150 b CLOSE 3 10"]))
+  (before, after) = before_and_after_arrival(wait_beside(losses + ["150 b CLOSE 3 10"]))
   expect before == [set_aside]
   expect after[..2] == [counted, "car b was held open at floor 3 for 1:40"]
 }
 
 test "a wait is set aside if a lost record hid the car that the caller walked into" {
-  expect before_and_after_arrival(beside([
+  expect before_and_after_arrival(wait_beside([
     "-200 b OPEN 12 down",
     "-150 b BEAT LOST",
     "-40 a OPEN 12 down",
@@ -195,18 +188,18 @@ test "a gap lasts no longer if the car's next move isn't a closing, or hasn't ar
     ["-150 b BEAT LOST"],
     ["-150 b BEAT LOST", "140 b OPEN 3 idle", "150 b CLOSE 3 10"],
   )
-  expect before_and_after_arrival(beside(["-200 b OPEN 3 up"] + car_b)).0 == [counted]
+  expect before_and_after_arrival(wait_beside(["-200 b OPEN 3 up"] + car_b)).0 == [counted]
 }
 
 test "a gap that lasts until a closing matters in the 30 seconds before a wait, like any other" {
   (closes_at, outcome) = each((-31, counted), (-30, set_aside))
-  story = beside(["-200 b OPEN 3 up", "-150 b BEAT LOST", "{closes_at} b CLOSE 3 10"])
+  story = wait_beside(["-200 b OPEN 3 up", "-150 b BEAT LOST", "{closes_at} b CLOSE 3 10"])
   expect before_and_after_arrival(story).0 == [outcome]
 }
 
 test "GAPS doesn't lengthen a gap that lasts until a closing" {
   var state = State.new()
-  deliver(edit state, beside(["-200 b OPEN 3 up", "-150 b BEAT LOST", "150 b CLOSE 3 10"]))
+  deliver(edit state, wait_beside(["-200 b OPEN 3 up", "-150 b BEAT LOST", "150 b CLOSE 3 10"]))
   expect reports.run(state, ["b"], queries.parse("GAPS", "")).lines()[1].trim()
     == "1:00 from 2020-01-06 06:57:00, between records 10 and 12"
 }

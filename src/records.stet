@@ -22,6 +22,9 @@ pub type Event =
   | close(floor: Floor, load: Load)
   | beat  // Nothing happened. It shows that no record has been lost since the last one.
 
+// Whether it shows where a car is, and whether its doors are open.
+pub fn Event.is_move(self) -> Bool { self is not :beat | :press(_, _, _) }
+
 pub data Record { controller: Name, number: Number, at: Moment, event: Event }
 
 fn is_name(text: Str) -> Bool {

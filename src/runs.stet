@@ -32,6 +32,11 @@ pub fn Run.parted(self, before: Mark, after: Mark) -> (Run, Run)? {
   (Run { first: @first, last: before }, Run { first: after, last: @last })
 }
 
+// Returns the part of the run that begins at this record, or none if it ends earlier.
+pub fn Run.from(self, mark: Mark) -> Run? {
+  if mark <= @last { Run { first: max(@first, mark), last: @last } } else { none }
+}
+
 // Whether the run has every record from `from` to `until`. Its own ends don't count, since a lost
 // record may have the same time as its neighbor.
 pub fn Run.covers(self, from: Moment, until: Moment) -> Bool {

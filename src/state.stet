@@ -19,15 +19,31 @@ const max_settled_at_once = 10_000
 
 type RecordKey = (Moment, Name, Number)
 
+data RecordIndexes { moves: store.Index<(Name, Mark)> }
+
+RecordIndexes is store.Indexes<RecordKey, Event> {
+  fn add_keys(edit self, key: RecordKey, event: Event) {
+    if event.is_move() { @moves.add((key.1, Mark { at: key.0, number: key.2 })) }
+  }
+}
+
 // The tower as it stood after the last settled record.
-data Settled { tower: Tower, through: Moment }
+data Settled {
+  tower: Tower,
+  through: Moment,
+  // Earlier releases kept no first moves. This is none if one of those settled every record.
+  moves_kept_after: Moment? = none,
+}
 
 pub type State {
   // The records, in the order that they happened, which needn't be the order that they came in.
-  recent: store.Table<RecordKey, Event> = store.Table(),
+  recent: store.Table<RecordKey, Event, store.InMemory, RecordIndexes> = store.Table(),
 
   // Which records have arrived. Each run is under its controller and its first record.
   runs: store.Table<(Name, Mark), Run, store.OnDisk> = store.Table(),
+
+  // Each run's first move, once that has been settled, and whether it was a closing.
+  first_moves: store.Table<(Name, Mark), Bool, store.OnDisk> = store.Table(),
 
   // This has one row at most. As a plain field, it would be copied for every datagram.
   settled: store.Table<Int, Settled> = store.Table(max_rows: 1),
@@ -272,6 +288,53 @@ fn State.run_begun_after(self, controller: Name, mark: Mark) -> Run? {
   later.next()?.value()
 }
 
+// ## Gaps that may hide an open car
+
+data Move { mark: Mark, is_closing: Bool }
+
+// If a car's first move after a gap is a closing, its doors may have been open all along, so the
+// gap lasts until then. Returns what that leaves of the run after the gap.
+fn State.past_gap(self, car: Name, run: Run) -> Run? {
+  claim if result is some(part) { run.first <= part.first and part.last == run.last }
+
+  move = @first_move_from(car, run.first) else return run
+
+  // The closing may be in a later run, but then this one has to be known to have had no move.
+  is_first = move.mark <= run.last or run.first.at > @moves_kept_after()
+  if move.is_closing and is_first { run.from(move.mark) } else { run }
+}
+
+// `from` is where one of the car's runs begins.
+fn State.first_move_from(self, car: Name, from: Mark) -> Move? {
+  var settled = @first_moves.all().under(car).from((car, from))
+  if settled.next() is some(row) { return Move { mark: row.key().1, is_closing: row.value() } }
+
+  var recent = @recent.all_by(it => it.moves).under(car).from((car, from))
+  row = try recent.next()
+  (at, _, number) = row.key()
+
+  // An earlier release may have settled this closing's opening.
+  has_opened = @settled.read(0, it => from.at <= it.through and it.tower.is_open(car)) == true
+  Move { mark: Mark { at, number }, is_closing: row.value() is :close(_, _) and not has_opened }
+}
+
+fn State.moves_kept_after(self) -> Moment {
+  @settled.read(0, settled => settled.moves_kept_after else settled.through) else Moment.epoch()
+}
+
+// Saves the first move of each run that has a move among these records, before they're settled.
+fn State.keep_first_moves(edit self, oldest: [(RecordKey, Event)]) {
+  var kept_through = Map<Name, Mark>()
+  for ((at, car, number), event) in oldest {
+    mark = Mark { at, number }
+    if not event.is_move() or (kept_through.get(car) is some(last) and mark <= last) { continue }
+    run = @run_begun_by(car, mark) else panic("every record is in a run")
+    move = @first_move_from(car, run.first) else panic("this record is a move")
+    @first_moves.put((car, move.mark), move.is_closing)
+    kept_through[car] = run.last
+  }
+}
+
 // ## Waits
 
 spec fn presses_in(event: Event, button: Button) -> Int {
@@ -386,6 +449,7 @@ fn State.settle_records(edit self, oldest: [(RecordKey, Event)], controllers: [N
   }
 
   (last_key, _) = oldest.last() else return
+  @keep_first_moves(oldest)
   var records = List<Record>()
   for done, (key, event) in oldest {
     invariant every i in done..oldest.size { @recent.row(oldest[i].0) == oldest[i].1 }
@@ -399,7 +463,7 @@ fn State.settle_records(edit self, oldest: [(RecordKey, Event)], controllers: [N
 
   var tower = @settled_tower(), ended = List<Wait>()
   take_records(edit tower, records, edit ended)
-  @settled.put(0, Settled { tower, through: last_key.0 })
+  @settled.put(0, Settled { tower, through: last_key.0, moves_kept_after: @moves_kept_after() })
   for done, wait in ended {
     invariant every button: Button {
       @settled_presses(button)
@@ -471,11 +535,19 @@ fn State.judge(self, wait: Wait, controllers: [Name]) -> JudgedWait {
   findings.judge(wait, @runs_at(controllers, start_of_watch(wait.call)))
 }
 
+// Each controller's last run to begin by this time, without any part that its gap lasts into.
 fn State.runs_at(self, controllers: [Name], at: Moment) -> List<Run?> {
   claim result.size == controllers.size
   claim every i, found in result {
-    if found is some(run) { @has_run(controllers[i], run) }
+    if found is some(part) {
+      any run: Run {
+        @has_run(controllers[i], run) and run.first <= part.first and part.last == run.last
+      }
+    }
   }
 
-  controllers.map(controller => @run_begun_by(controller, Mark { at, number: 1 }))
+  controllers.map(controller => @past_gap(controller, try @run_begun_by(controller, Mark {
+    at,
+    number: 1,
+  })))
 }

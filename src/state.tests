@@ -333,11 +333,12 @@ test "among cars that are open together, a counted wait is wrong only as README.
   _ = count_wrong_waits(seed)
 }
 
-// Fewer than one story in a hundred has a wrong wait, so these were picked out of 100,000.
-test "the stories in which a gap was overlooked, or can't be noticed, stay as NOTES.md says" {
+// Fewer than one story in a thousand has a wrong wait, so these were picked out of 100,000.
+test "the stories in which a gap was overlooked, or can't be noticed, stay as README.md says" {
   expect count_wrong_waits(each<u64>(735, 1_811, 2_379, 31_206, 44_035, 74_432, 88_408, 88_482))
     == 0
-  expect count_wrong_waits(each<u64>(43, 3_586, 72_936)) == 1
+  expect count_wrong_waits(each<u64>(43, 3_586)) == 0
+  expect count_wrong_waits(each<u64>(20_067, 37_775, 72_936)) == 1
 }
 
 test "a wait is over once a car with room has followed a full one, though its own is still open" {
@@ -530,6 +531,51 @@ test "records are settled early if there are too many" {
   expect state.recent.size() == 7
   state.settle(both, max_recent: 6)
   expect state.recent.size() == 0 and state.outcomes() == ["40s"]
+}
+
+test "a gap lasts until its closing, wherever the settled records end" {
+  (car_b, outcome) = each<(List<Str>, Str)>(
+    (["-200 b OPEN 3 up", "-150 b BEAT LOST", "150 b CLOSE 3 10"], "incomplete"),
+    (["-200 b OPEN 3 up LOST", "120 b BEAT LOST", "150 b CLOSE 3 10"], "incomplete"),
+    (["-200 b OPEN 3 up LOST", "10 b CLOSE 3 10"], "incomplete"),
+    (["-200 b OPEN 3 up", "150 b CLOSE 3 10"], "100s"),
+    (["-200 b PASS 2 up 10", "160 b OPEN 3 up LOST", "190 b CLOSE 3 10"], "100s"),
+  )
+  var state = state_beside(car_b)
+  while state.recent.size() > 0 {
+    expect state.outcomes(with_two_cars) == [outcome]
+    state.settle(with_two_cars, max_recent: 0, at_once: 1)
+  }
+}
+
+fn state_beside(car_b: [Str]) -> State {
+  var state = State {}
+  for record in records_of(stories.wait_beside(car_b).map(line => line[..])) {
+    expect state.add(record, with_two_cars, morning + 24h) == :saved
+  }
+
+  state
+}
+
+test "a gap is judged rightly after an earlier release, which kept no first moves, has settled some" {
+  (car_b, outcome) = each<(List<Str>, Str)>(
+    (["-200 b OPEN 3 up", "-150 b BEAT LOST", "150 b CLOSE 3 10"], "incomplete"),
+    (["-200 b OPEN 3 up", "150 b CLOSE 3 10"], "100s"),
+    (["-200 b OPEN 3 up", "10 b CLOSE 3 10"], "100s"),
+    (["-200 b PASS 2 up 10", "160 b OPEN 3 up LOST", "190 b CLOSE 3 10"], "100s"),
+  )
+  var state = state_beside(car_b)
+  state.settle(
+    with_two_cars,
+    max_recent: 0,
+    at_once: state.recent.all().before(morning - 60s).count(),
+  )
+  state.first_moves = store.Table()
+  expect state.settled.update(0, settled => { settled.moves_kept_after = none })
+  while state.recent.size() > 0 {
+    expect state.outcomes(with_two_cars) == [outcome]
+    state.settle(with_two_cars, max_recent: 0, at_once: 1)
+  }
 }
 
 fn State.all_findings(self, controllers: [Name]) -> List<Finding> {

@@ -54,6 +54,13 @@ pub fn among_beats(events: [Str], quiet_for: Int = 300) -> List<Text> {
   story.sorted_by(line => seconds_of(line))
 }
 
+// A call from second 0 is answered at 100, while car b does these things.
+pub fn wait_beside(car_b: [Str]) -> List<Text> {
+  var events: List<Str> = ["0 hall PRESS 12 down", "100 a OPEN 12 down", "110 a CLOSE 12 10"]
+  events.extend(car_b)
+  among_beats(events)
+}
+
 fn seconds_of(line: Str) -> Int {
   line.cut(' ').0.to_int() else panic("a line begins with its time")
 }

@@ -398,6 +398,8 @@ fn Tower.note_holds(edit self, now: Moment) {
 
 // ## What isn't final
 
+pub fn Tower.is_open(self, car: Name) -> Bool { @stops.has(car) }
+
 // The waits that have been answered, but that a later record could still change. `now` is the time
 // of the last record.
 pub fn Tower.provisional_waits(self, now: Moment) -> List<Wait> {

@@ -312,14 +312,19 @@ fn count_wrong_waits(seed: u64) -> Int {
     if losses.hides_the_end_of(wait) { continue }
     expect not lost.any(record => from <= record.at <= losses.end_of_visit(wait))
 
-    // No later record would have changed it either.
-    mended = replayed(log.filter(record => record.at >= from or not lost.has(record)))
+    // No later record would have changed it either, but a lit press that was lost after its watch.
+    findable = log.filter(
+      record => not (record.at > wait.watched_until
+        and record.event is :press(_, _, true)
+        and lost.has(record))
+    )
+    mended = replayed(findable.filter(record => record.at >= from or not lost.has(record)))
     expect mended.any(
       other => account_of(other) == account_of(wait) and other.call.causes == wait.call.causes
     )
 
     if not truth.has(account_of(wait)) {
-      expect losses.can_hide_from(wait)
+      expect losses.can_hide_from(wait) or replayed(findable).map(account_of).has(account_of(wait))
       wrong += 1
     }
   }
@@ -339,6 +344,10 @@ test "the stories in which a gap was overlooked, or can't be noticed, stay as RE
     == 0
   expect count_wrong_waits(each<u64>(43, 3_586)) == 0
   expect count_wrong_waits(each<u64>(20_067, 37_775, 72_936)) == 1
+}
+
+test "a lit press that's lost after the 30 seconds leaves the wait as it was without it" {
+  expect count_wrong_waits(each<u64>(3_793, 12_706, 13_219)) == 1
 }
 
 test "a wait is over once a car with room has followed a full one, though its own is still open" {

@@ -19,11 +19,11 @@ const max_settled_at_once = 10_000
 
 type RecordKey = (Moment, Name, Number)
 
-data RecordIndexes { moves: store.Index<(Name, Mark)> }
+data RecordIndexes { moves: store.Index<Name> }
 
 RecordIndexes is store.Indexes<RecordKey, Event> {
   fn add_keys(edit self, key: RecordKey, event: Event) {
-    if event.is_move() { @moves.add((key.1, Mark { at: key.0, number: key.2 })) }
+    if event.is_move() { @moves.add(key.1) }
   }
 }
 
@@ -309,7 +309,7 @@ fn State.first_move_from(self, car: Name, from: Mark) -> Move? {
   var settled = @first_moves.all().under(car).from((car, from))
   if settled.next() is some(row) { return Move { mark: row.key().1, is_closing: row.value() } }
 
-  var recent = @recent.all_by(it => it.moves).under(car).from((car, from))
+  var recent = @recent.all_with_key(it => it.moves, car).from((from.at, car, from.number))
   row = try recent.next()
   (at, _, number) = row.key()
 

@@ -132,6 +132,10 @@ pub spec fn group_of(wait: Wait?) -> [Group] {
 // The last opening to have answered a press here, of the wait that hasn't ended.
 pub spec fn Landing.latest_answer(self) -> Opening? { @fallback?.opening else @answered?.opening }
 
+pub spec fn Landing.remembers(self, opening: Opening) -> Bool {
+  @answered?.opening == opening or @fallback?.opening == opening or @turn?.opening == opening
+}
+
 // The waits that this landing hasn't given out yet, oldest first.
 pub spec fn Landing.held(self) -> [Group] {
   group_of(@answered) + if @waiting is some(call) { [call.group()] } else { [] }
@@ -390,7 +394,13 @@ pub fn Landing.open(edit self, opening: Opening, open_cars: [OpenCar]) -> Wait? 
   }
 
   claim carries_over((old self).held(), group_of(result) + @held())
-  claim if result is some(wait) { (old self).may_give_out(wait, opening.at) }
+  claim if result is some(wait) {
+    (old self).may_give_out(wait, opening.at) and (old self).remembers(wait.opening)
+  }
+
+  claim every other: Opening {
+    if @remembers(other) { (old self).remembers(other) or other == opening }
+  }
 
   // No car ends a wait by opening while someone who was left behind may still press again.
   claim if old @left_full_at is some(left_at)

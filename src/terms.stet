@@ -99,10 +99,7 @@ pub spec fn opening_in(record: Record) -> Opening? {
 pub spec fn Tower.remembers(self, opening: Opening) -> Bool {
   if @stops.get(opening.car)?.opening == opening { return true }
   direction = opening.direction else return false
-  landing = @at((opening.floor, direction))
-  landing.answered?.opening == opening
-    or landing.fallback?.opening == opening
-    or landing.turn?.opening == opening
+  @at((opening.floor, direction)).remembers(opening)
 }
 
 // Neither the tower nor these waits have any opening that `before` didn't, except `added`.

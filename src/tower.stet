@@ -74,7 +74,7 @@ pub fn Tower.apply(edit self, record: Record, edit ended: List<Wait>) {
   @note_holds(record.at)
   prove every button: Button { @held(button) == (old self).held(button) }
   turned_from = @stop_turned_by(record)
-  if @follow_doors(record, has_turned: turned_from is not none) is some(wait) { ended.push(wait) }
+  if @follow_doors(record) is some(wait) { ended.push(wait) }
   prove every button: Button {
     groups_at(button, ended[old ended.size..]) + @held(button) == (old self).held(button)
   }
@@ -108,6 +108,12 @@ fn Tower.tell_landings(edit self, record: Record, turned_from: Stop?) -> List<Wa
   claim every button: Button { @answers_rightly(old self, record, button) }
   claim @adds_only(opening_in(record), old self, result)
   claim (old self).may_give_out(result, record.at)
+  claim if opening_in(record) is some(opening) {
+    every wait in result {
+      wait.call.floor == opening.floor and wait.call.direction == opening.direction
+    }
+  }
+
   claim if record.event is :press(floor, direction, _)
       and (old self).is_empty_at((floor, direction)) {
     @has(callers.just_pressed(floor, direction, record.at)) and result.is_empty()
@@ -144,14 +150,21 @@ fn Tower.tell_landings(edit self, record: Record, turned_from: Stop?) -> List<Wa
 }
 
 // Ends a stop that this record doesn't continue.
-fn Tower.follow_doors(edit self, record: Record, has_turned: Bool) -> Wait? {
+fn Tower.follow_doors(edit self, record: Record) -> Wait? {
   claim @adds_only(none, old self, listed(result))
   claim (old self).may_give_out(listed(result), record.at)
   claim every button: Button {
     @at(button).waiting == (old self).at(button).waiting
-      and @at(button).left_full_at == (old self).at(button).left_full_at
       and (@open_for(button, record.controller) is none
         or (old self).open_for(button, record.controller) is not none)
+  }
+
+  // Only a car that opens for something else can turn at a landing, or end its 30 seconds early.
+  claim every button: Button {
+    (landing, before) = (@at(button), (old self).at(button))
+    (landing.left_full_at == before.left_full_at
+        and (landing.turn is none or landing.turn == before.turn))
+      or (opening_in(record) is some(opening) and not landing.is_served_by(opening))
   }
 
   claim every button: Button {
@@ -176,6 +189,7 @@ fn Tower.follow_doors(edit self, record: Record, has_turned: Bool) -> Wait? {
     return none
   }
 
+  has_turned = @stop_turned_by(record) is not none
   opening = (try @stops.swap_remove(record.controller)).opening
   (floor, direction) = (opening.floor, try opening.direction)
   if not has_turned {

@@ -292,16 +292,17 @@ fn State.run_begun_after(self, controller: Name, mark: Mark) -> Run? {
 
 data Move { mark: Mark, is_closing: Bool }
 
-// If a car's first move after a gap is a closing, its doors may have been open all along, so the
-// gap lasts until then. Returns what that leaves of the run after the gap.
-fn State.past_gap(self, car: Name, run: Run) -> Run? {
-  claim if result is some(part) { run.first <= part.first and part.last == run.last }
+// Where each run's gap ends, under the run's key, so that it's looked up once for many waits.
+type GapEnds = Map<(Name, Mark), Mark>
 
-  move = @first_move_from(car, run.first) else return run
+// Where the gap before this run ends. If the car's first move after it is a closing, its doors may
+// have been open all along, so the gap lasts until then.
+fn State.end_of_gap(self, car: Name, run: Run) -> Mark {
+  move = @first_move_from(car, run.first) else return run.first
 
   // The closing may be in a later run, but then this one has to be known to have had no move.
   is_first = move.mark <= run.last or run.first.at > @moves_kept_after()
-  if move.is_closing and is_first { run.from(move.mark) } else { run }
+  if move.is_closing and is_first { move.mark } else { run.first }
 }
 
 // `from` is where one of the car's runs begins.
@@ -464,13 +465,15 @@ fn State.settle_records(edit self, oldest: [(RecordKey, Event)], controllers: [N
   var tower = @settled_tower(), ended = List<Wait>()
   take_records(edit tower, records, edit ended)
   @settled.put(0, Settled { tower, through: last_key.0, moves_kept_after: @moves_kept_after() })
+  var gap_ends = GapEnds()
   for done, wait in ended {
     invariant every button: Button {
       @settled_presses(button)
         == (old self).settled_presses(button) + ended[..done].sum(it => it.presses_at(button))
     }
 
-    @waits.insert((wait.call.pressed_at, @waits.size()), @judge(wait, controllers))
+    judged = @judge(wait, controllers, edit gap_ends)
+    @waits.insert((wait.call.pressed_at, @waits.size()), judged)
   }
 }
 
@@ -505,11 +508,14 @@ fn State.each_unsettled(
   take_records(edit tower, tied, edit waits)
 
   now = @newest_record_at() else return
+  var gap_ends = GapEnds()
   for wait in waits + tower.provisional_waits(now) {
-    if from <= wait.call.pressed_at < until { report(:answered(@judge(wait, controllers)), visit) }
+    if from <= wait.call.pressed_at < until {
+      report(:answered(@judge(wait, controllers, edit gap_ends)), visit)
+    }
   }
 
-  latest_runs = @runs_at(controllers, now + 1ms)
+  latest_runs = @runs_at(controllers, now + 1ms, edit gap_ends)
   for call in tower.unanswered_calls(now) {
     if from <= call.pressed_at < until {
       report(findings.judge_unanswered(call, latest_runs, now), visit)
@@ -529,14 +535,14 @@ spec fn State.is_sound(self, finding: Finding, controllers: [Name]) -> Bool {
   }
 }
 
-fn State.judge(self, wait: Wait, controllers: [Name]) -> JudgedWait {
+fn State.judge(self, wait: Wait, controllers: [Name], edit gap_ends: GapEnds) -> JudgedWait {
   claim result.wait == wait and @vouches_for(result, controllers)
 
-  findings.judge(wait, @runs_at(controllers, start_of_watch(wait.call)))
+  findings.judge(wait, @runs_at(controllers, start_of_watch(wait.call), edit gap_ends))
 }
 
 // Each controller's last run to begin by this time, without any part that its gap lasts into.
-fn State.runs_at(self, controllers: [Name], at: Moment) -> List<Run?> {
+fn State.runs_at(self, controllers: [Name], at: Moment, edit gap_ends: GapEnds) -> List<Run?> {
   claim result.size == controllers.size
   claim every i, found in result {
     if found is some(part) {
@@ -546,8 +552,8 @@ fn State.runs_at(self, controllers: [Name], at: Moment) -> List<Run?> {
     }
   }
 
-  controllers.map(controller => @past_gap(controller, try @run_begun_by(controller, Mark {
-    at,
-    number: 1,
-  })))
+  controllers.map(controller => {
+    run = try @run_begun_by(controller, Mark { at, number: 1 })
+    run.from(gap_ends.get_or_insert_by((controller, run.first), () => @end_of_gap(controller, run)))
+  })
 }

@@ -13,7 +13,9 @@ fn State.beat(edit self, controller: Name, number: Number, seconds: Int) -> Rece
 }
 
 fn State.has_all_records(self, controllers: [Name], from: Moment, until: Moment) -> Bool {
-  @runs_at(controllers, from).all(found => found is some(run) and run.covers(from, until))
+  var gap_ends = GapEnds()
+  @runs_at(controllers, from, edit gap_ends)
+    .all(found => found is some(run) and run.covers(from, until))
 }
 
 fn State.has_hall(self, from: Int, until: Int) -> Bool {

@@ -35,6 +35,8 @@ pub Tower is Bytes
 
 pub fn Tower.new() -> Tower { Tower {} }
 
+pub fn Tower.is_open(self, car: Name) -> Bool { @stops.has(car) }
+
 // Takes the next record in order of time, and adds the waits that it makes final to `ended`.
 pub fn Tower.apply(edit self, record: Record, edit ended: List<Wait>) {
   // **Answers.** A car that opens for a lit button answers it. Nothing else does, but a car at that
@@ -411,8 +413,6 @@ fn Tower.note_holds(edit self, now: Moment) {
 }
 
 // ## What isn't final
-
-pub fn Tower.is_open(self, car: Name) -> Bool { @stops.has(car) }
 
 // The waits that have been answered, but that a later record could still change. `now` is the time
 // of the last record.

@@ -1,23 +1,7 @@
 # Notes
 
 ## Open questions about the spec
-1. **How long can a car that stands open keep a wait alive?** A full car leaves beside one that had
-   opened before it. Over 30 seconds later someone presses, and a third car opens for them. That's a
-   new wait, even if the one that stood there then leaves full. Carrying the first wait on would let a
-   car that's held for a house move join up all of that floor's waits.
-2. **What if a third car opens while the one that followed a full car is still open?** If someone has
-   pressed meanwhile, the third answers their first wait, however the second then leaves. That never
-   restarts a wait, but overstates it if they had walked into the second.
-4. **Should a record say which start of its controller it's from?** It doesn't, so a restart is only
-   seen in the numbers. If a controller restarts after record 5, and its new record 6 arrives first,
-   the gap is missed until one of the new 1 to 5 arrives, and a delayed old 7 gets `conflict`
-   meanwhile. If none arrives before record 5 is settled, rules 3 and 4 below can fail. And a
-   controller that restarts with its clock behind makes gaps in its own past.
-7. **Should one silent controller set every wait aside?** It does, and for good after three days.
-   Settling by the slowest controller, and not the newest record, would leave longer to take it off
-   the list, and no backlog would be `late` after a long outage. It would keep more records in memory.
-9. **Should the server's replies be signed?** They aren't, so anyone on the network who sees a datagram
-   can answer `saved` in the server's place. The record would then show as a gap.
+None. README.md says what the rules can still get wrong.
 
 ## Rules that must always hold
 1. My call is answered only by a car that opens at my floor to go my way.
@@ -62,8 +46,10 @@
   controller is two minutes behind the newest record.
 - A wait is settled three days behind the newest record, or sooner if over a million records are
   unsettled. It's judged by the controllers that are listed then, and never changes. So adding or
-  removing a `--controller` affects the last three days. Take a car off the list while it's out of
-  service and silent, or every wait is set aside.
+  removing a `--controller` affects the last three days. But a wait that a `lit` press could still
+  carry on isn't settled until its landing's next press or opening is.
+- One silent controller sets every wait aside, and for good after three days. So take a car off the
+  list while it's out of service and silent.
 - After an outage of over three days, a controller whose backlog falls that far behind another's gets
   `late`, and those waits are set aside.
 - A wait's causes give only its longest hold, and only the part of it that overlaps the wait. A hold
@@ -76,6 +62,10 @@
 - A car that was already open beside a full one follows the same rules as one that opens in the 30
   seconds after it. A car that turns round or goes idle there doesn't take whoever was left behind,
   and adds no time.
+- If a full car leaves beside one that had opened before it, someone presses over 30 seconds later and
+  a third car opens for them, that's a new wait, even if the one that stood there then leaves full.
+- If someone presses while the car that followed a full one stands open, and a third car opens, the
+  third answers their first wait, however the second then leaves.
 - A car that has been silent for five minutes doesn't count as open beside one that turns. Nor does it
   keep a `lit` press from carrying on a wait, unless it has been heard from since the full car left.
 - A wait that's been counted can go on after all, at a late press marked `lit`. It's then watched for
@@ -88,4 +78,7 @@
   open too and leaves with room, that car answers the wait if the first leaves full. It's a wait of
   its own only if the first has been silent for five minutes, or another car has already left with
   room while it stood there.
+- A record doesn't say which start of its controller it's from, so a restart is seen only in the
+  numbers.
+- The server's replies to the controllers aren't signed.
 - A wrong first line, a line of over 1,024 bytes or ten idle minutes closes a committee's connection.

@@ -301,8 +301,14 @@ fn replayed(log: [Record]) -> List<Wait> {
 
 // Loses a record in a hundred, among cars that stand open together, and checks each counted wait
 // against NOTES.md. Returns how many of those waits never happened.
-fn count_wrong_waits(seed: u64) -> Int {
-  told = records_of(bunched_story(seed).map(line => line[..]))
+fn count_wrong_waits(seed: u64, is_quiet: Bool = false) -> Int {
+  lines = if is_quiet {
+    stories.with_every_lit_mark(quiet_story(seed))
+  } else {
+    bunched_story(seed)
+  }
+
+  told = records_of(lines.map(line => line[..]))
   var rng = random.new(seed +% 999), wrong = 0
   lost = told.filter(_ => rng.below(100) == 0)
   log = ties.in_order(told.sorted_by(record => (record.at, record.controller[..])))
@@ -337,7 +343,7 @@ fn count_wrong_waits(seed: u64) -> Int {
 test "among cars that are open together, a counted wait is wrong only as README.md allows" (
   seed: u64,
 ) {
-  _ = count_wrong_waits(seed)
+  _ = count_wrong_waits(seed, is_quiet: each(false, true))
 }
 
 // Fewer than one story in a thousand has a wrong wait, so these were picked out of 100,000.

@@ -148,6 +148,18 @@ pub fn quiet_story(seed: u64, takes_turns: Bool = false) -> List<Text> {
   story + (cars + ["hall"]).map(name => "{now + 60} {name} BEAT")
 }
 
+// Also marks each press that follows another with no opening between them, as a controller would.
+pub fn with_every_lit_mark(story: [Text]) -> List<Text> {
+  var marked = List<Text>(), is_lit = false
+  for line in story {
+    marked.push(if is_lit and line.ends_with("PRESS 12 down") { "{line} lit" } else { line })
+    if line.contains("PRESS 12 down") { is_lit = true }
+    if line.ends_with("OPEN 12 down") { is_lit = false }
+  }
+
+  marked
+}
+
 // Two cars stop at floors 3 and 12, and often change their direction while their doors are open.
 pub fn turning_story(seed: u64) -> List<Text> {
   (cars, ways): (List<Str>, List<Str>) = (["a", "b"], ["up", "down", "idle"])

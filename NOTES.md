@@ -22,7 +22,7 @@ None. README.md says what the rules can still get wrong.
   full. That goes for each car that follows a full one too. If its first known press looks like an
   extra one (the button was lit, a car was open, or a full one had just left), any gap counts since a
   car last emptied that landing, by leaving with room when no other was open, and while that car stood
-  open. A car whose opening was lost is known to have been open only if it closes there before the
+  open. A car whose opening was lost makes the press look like that only if it closes there before the
   wait is over.
 - A wait is watched only until it's over, which is before its car has left if another answers a later
   wait, or leaves with room after a full one. One whose car is still open is judged by the records up
@@ -77,7 +77,7 @@ None. README.md says what the rules can still get wrong.
 - A press while the answering car stands open is an extra one. If a second car opens for it, or was
   open too and leaves with room, that car answers the wait if the first leaves full. It's a wait of
   its own only if the first has been silent for five minutes, or another car has already left with
-  room while it stood there.
+  room while it stood there, or the first turns and the caller isn't taken to have got into it.
 - A record doesn't say which start of its controller it's from, so a restart is seen only in the
   numbers.
 - The server's replies to the controllers aren't signed.

@@ -5,14 +5,19 @@ None. README.md says what the rules can still get wrong.
 
 ## Rules that must always hold
 1. My call is answered only by a car that opens at my floor to go my way.
-2. Pressing again never restarts my wait, however many full cars leave me behind.
+2. Pressing again never restarts my wait, however many full cars leave me behind. Once my call has been
+   canceled, by README.md's rules, the next press begins a new one.
 3. A wait that overlaps missing records is counted separately, and moves no average.
-4. Every wait is counted exactly once, in whatever order the records arrive and however often.
+4. Every call is counted exactly once, in just one of `service=full` and `service=short`, in whatever
+   order the records arrive and however often.
 5. A record that the server has acknowledged is never lost.
 6. Only the controllers can add records, and only the committee can read when people come and go.
 7. A wait's causes are what the cars did between its first press and its answer: all of that, and
    nothing else.
 8. If I got into a car, by README.md's rules, I'm not counted as still waiting.
+9. A car that has said it's out of service sets no wait aside by its silence, but a skipped number
+   still does.
+10. A canceled call moves no average.
 
 ## Other rules
 - A newcomer who presses just after a full car has left can't be told from someone who was left
@@ -30,28 +35,41 @@ None. README.md says what the rules can still get wrong.
 - A gap that lasts until a closing is a gap like any other. That includes the one before a car's first
   record or across its restart, and it goes on through later gaps. It sets aside a call with no answer
   too, but a closing that arrives after a wait has been settled doesn't change that wait.
-- If the elevator forgets a call, as in an inspection, the wait runs until the next opening that can
+- If the elevator forgets a call and sends no `CANCEL`, the wait runs until the next opening that can
   answer it, however long that takes.
 - The wire format and the thresholds are the ones in README.md.
-- Of records that have the same time, a press of a lit button is taken first, then the cars' records
-  by name, and then a press that lights a button. One controller's records always keep their order.
+- Of records that have the same time, a press of a lit button is taken first, then the cars' records,
+  `OUT` and `CANCEL` by name, and then a press that lights a button. One controller's records always
+  keep their order. That order also decides whether a car was out at a press, or before an answer.
 - A wait belongs to the day and the hour of its first press. It's the wait of a button, so several
   people on one landing make one wait, and someone who walks into an open car makes none.
 - The thirds divide the floors above the first that had calls in the report. The middle takes any that
   are left over. With fewer than three such floors, there are no thirds.
 - The median and the 90% figure are waits that really happened: the shortest that at least that share
   don't exceed. Of two equally long waits, the earlier ranks first.
-- The newest waits count under missing records until every controller has sent a later record.
+- The newest waits count under missing records until every controller has sent a later record, or is
+  out of service. So do the newest canceled calls.
 - A call with no answer counts under missing records if there's a gap since it was pressed, or if a
-  controller is two minutes behind the newest record.
+  controller that's in service is two minutes behind the newest record.
 - A wait is settled three days behind the newest record, or sooner if over a million records are
   unsettled. It's judged by the controllers that are listed then, and never changes. So adding or
   removing a `--controller` affects the last three days. But a wait that a `lit` press could still
   carry on isn't settled until its landing's next press or opening is.
-- One silent controller sets every wait aside, and for good after three days. So take a car off the
-  list while it's out of service and silent.
-- After an outage of over three days, a controller whose backlog falls that far behind another's gets
-  `late`, and those waits are set aside.
+- One controller that falls silent with no `OUT` sets every wait aside, and for good after three days.
+  So take such a car off the list. One that has sent `OUT` should stay on it, or its outage can't end.
+- If records are held up for over three days, a controller whose backlog falls that far behind another's
+  gets `late`, and those waits are set aside.
+- A press or a `CANCEL` from a car that's out doesn't end its outage, and the silence after one is still
+  silence after the `OUT`, unless the car has skipped a number or restarted in between.
+- A restart after an `OUT` is no gap, so it doesn't last until a closing. Nor does a gap that has an
+  `OUT` before the closing. A `CANCEL` is left aside there, like a press.
+- A closing that's a car's first move after an `OUT` is an idle car's, and takes or leaves nobody.
+- An outage that takes up none of a wait's time isn't its cause, though it can put it in
+  `service=short`. A canceled call is in that only for an outage that began before its first `CANCEL`.
+- An outage that ends at midnight doesn't overlap the new day. Of two that are as long and as early,
+  `OUTAGES` lists the cars by name.
+- A `CANCEL` in the 30 seconds after a car has turned changes nothing, unless a press has already shown
+  that the caller didn't get in. A `lit` press can't bring back a canceled call.
 - A wait's causes give only its longest hold, and only the part of it that overlaps the wait. A hold
   that goes on while the caller is being left behind is one hold. Doors that are open for the caller
   aren't a hold, and nor are those of a car that's been silent for five minutes.
@@ -66,8 +84,9 @@ None. README.md says what the rules can still get wrong.
   a third car opens for them, that's a new wait, even if the one that stood there then leaves full.
 - If someone presses while the car that followed a full one stands open, and a third car opens, the
   third answers their first wait, however the second then leaves.
-- A car that has been silent for five minutes doesn't count as open beside one that turns. Nor does it
-  keep a `lit` press from carrying on a wait, unless it has been heard from since the full car left.
+- A car that has been silent for five minutes doesn't count as open beside one that turns, or at a
+  `CANCEL`. Nor does it keep a `lit` press from carrying on a wait, unless it has been heard from since
+  the full car left.
 - A wait that's been counted can go on after all, at a late press marked `lit`. It's then watched for
   gaps throughout. Any other `lit` press can begin a wait.
 - For the 30 seconds after a car has turned, a press that was made at it shows as a call with no

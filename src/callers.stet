@@ -42,7 +42,7 @@ pub spec fn Caller.hears_from_car(self, record: Record) -> Caller? {
   stays = match record.event {
     :open(floor, direction) => floor == @floor and direction == @direction
     :close(floor, _) => floor == @floor
-    :pass(_, _, _) => false
+    :pass(_, _, _) | :out => false
     :press(_, _, _) | :beat => true
   }
 
@@ -57,7 +57,7 @@ pub spec fn Caller.sees(self, record: Record) -> Caller? {
     :open(floor, direction) =>
       @sees_opening(record.controller, record.number, floor, direction, record.at)
     :close(_, load) => @sees_closing(record.controller, load, record.at)
-    :pass(_, _, _) | :beat => self
+    :pass(_, _, _) | :beat | :out => self
   }
 }
 

@@ -186,6 +186,7 @@ test "a gap lasts no longer if the car's next move isn't a closing, or hasn't ar
     ["-190 b CLOSE 3 10", "-150 b BEAT LOST", "150 b PASS 4 up 10"],
     ["-190 b CLOSE 3 10 LOST", "150 b PASS 4 up 10"],
     ["-150 b BEAT LOST"],
+    ["-150 b BEAT LOST", "140 b OUT", "145 b CLOSE 3 10"],
     ["-150 b BEAT LOST", "140 b OPEN 3 idle", "150 b CLOSE 3 10"],
   )
   expect before_and_after_arrival(wait_beside(["-200 b OPEN 3 up"] + car_b)).0 == [counted]

@@ -21,8 +21,9 @@ pub type Event =
   | open(floor: Floor, direction: Direction?)
   | close(floor: Floor, load: Load)
   | beat  // Nothing happened. It shows that no record has been lost since the last one.
+  | out   // The car is out of service.
 
-// Whether it shows where a car is, and whether its doors are open.
+// Whether it shows what a car's doors are doing. They count as shut from an OUT.
 pub fn Event.is_move(self) -> Bool { self is not :beat | :press(_, _, _) }
 
 pub data Record { controller: Name, number: Number, at: Moment, event: Event }
@@ -58,6 +59,7 @@ fn parse_event(words: [Str]) -> Event? {
     ["OPEN", floor, direction] => :open(try parse_floor(floor), try Direction.from_name(direction))
     ["CLOSE", floor, load] => :close(try parse_floor(floor), try parse_load(load))
     ["BEAT"] => :beat
+    ["OUT"] => :out
     else => none
   }
 }

@@ -257,6 +257,13 @@ test "a car whose opening was lost is noticed when it closes, even if another ha
   expect state_after(story, with_two_cars).outcomes(with_two_cars) == ["incomplete"]
 }
 
+test "the closing of a car that went out of service isn't taken for one whose opening was lost" {
+  var story: List<Str> = ["-70 b OPEN 9 down", "-60 b OUT"]
+  if each(false, true) { story.push("-50 b BEAT") }
+  story.extend(["0 hall PRESS 9 down", "30 b CLOSE 9 90"])
+  expect outcomes_after_lost_press(story) == ["40s"]
+}
+
 // The complete waits to go down from floor 12.
 fn complete_waits(log: [Record]) -> List<Wait> {
   controllers: List<Name> = with_two_cars + ["c"]

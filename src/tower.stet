@@ -27,7 +27,11 @@ data Stop {
 
 pub type Button = (Floor, Direction)
 
-pub type Tower { landings: Map<Button, Landing> = Map(), stops: Map<Name, Stop> = Map() }
+pub type Tower {
+  landings: Map<Button, Landing> = Map(),
+  stops: Map<Name, Stop> = Map(),
+  parked: Set<Name> = Set(),  // The cars that haven't moved since an OUT.
+}
   claim every button, landing in @landings { button == (landing.floor, landing.direction) }
   claim every car, stop in @stops { stop.opening.car == car }
 
@@ -86,6 +90,7 @@ pub fn Tower.apply(edit self, record: Record, edit ended: List<Wait>) {
   waits = @tell_landings(record, turned_from)
   spec later = waits
   ended.append(waits)
+  @note_parking(record)
   prove ended[old ended.size..] == earlier + later
   prove every button: Button {
     groups_at(button, earlier + later) == groups_at(button, earlier) + groups_at(button, later)
@@ -145,7 +150,7 @@ fn Tower.tell_landings(edit self, record: Record, turned_from: Stop?) -> List<Wa
       @note_pass(floor, direction, load)
       none
     }
-    :beat => none
+    :beat | :out => none
   }
 
   if outcome is some(wait) { [wait] } else { [] }
@@ -161,12 +166,14 @@ fn Tower.follow_doors(edit self, record: Record) -> Wait? {
         or (old self).open_for(button, record.controller) is not none)
   }
 
-  // Only a car that opens for something else can turn at a landing, or end its 30 seconds early.
+  // Only a car that opens for something else, or goes out of service, can turn at a landing or end
+  // its 30 seconds early.
   claim every button: Button {
     (landing, before) = (@at(button), (old self).at(button))
     (landing.left_full_at == before.left_full_at
         and (landing.turn is none or landing.turn == before.turn))
       or (opening_in(record) is some(opening) and not landing.is_served_by(opening))
+      or record.event is :out
   }
 
   claim every button: Button {
@@ -208,16 +215,26 @@ fn Stop.is_still_open_at(self, record: Record) -> Bool {
   record.number == @last_number + 1 and match record.event {
     :open(floor, direction) => floor == @opening.floor and direction == @opening.direction
     :close(floor, _) => floor == @opening.floor
-    :pass(_, _, _) => false
+    :pass(_, _, _) | :out => false
     :press(_, _, _) | :beat => true
   }
 }
 
-// The car's stop, if this record only gives it a direction afresh, with its doors still open.
+// The car's stop, if this record only gives it a direction afresh, with its doors still open. A car
+// that goes out of service counts as going idle.
 fn Tower.stop_turned_by(self, record: Record) -> Stop? {
   stop = try @stops.get(record.controller)
-  :open(floor, _) = record.event else return none
-  if floor == stop.opening.floor and record.number - 1 == stop.last_number { stop } else { none }
+  is_turn =
+    record.event is :out or (record.event is :open(floor, _) and floor == stop.opening.floor)
+  if is_turn and record.number - 1 == stop.last_number { stop } else { none }
+}
+
+fn Tower.note_parking(edit self, record: Record) {
+  if record.event is :out {
+    @parked.add(record.controller)
+  } else if record.event.is_move() {
+    @parked.swap_remove(record.controller)
+  }
 }
 
 // Since when the doors have stood open though the car has somewhere to go. An idle car's open doors
@@ -343,6 +360,8 @@ fn Tower.close(edit self, car: Name, floor: Floor, load: Load, at: Moment) -> Li
   }
 
   opening = @stops.swap_remove(car)?.opening else {
+    if @parked.has(car) { return [] }  // It has counted as shut since its OUT.
+
     // Its opening is missing, so it may have been going either way.
     for direction in Direction.all {
       @landing(floor, direction).see_closing(none, at, is_full(load))

@@ -378,6 +378,28 @@ test "a car that was switched off with its doors open doesn't keep anyone out of
   ]) == ["9 down from 0: a in 10s", "9 down from 1003: b in 0s"]
 }
 
+// ## Cars that go out of service with their doors open
+
+test "whoever pressed at a car that then goes out of service got in, unless they press again" {
+  story: List<Str> = ["0 hall PRESS 9 down", "40 a OPEN 9 down", "42 hall PRESS 9 down", "46 a OUT"]
+  expect outcome_of(story + ["100 b OPEN 9 down"]) == ["9 down from 0: a in 40s"]
+  expect outcome_of(story + ["76 hall PRESS 9 down", "100 b OPEN 9 down"])
+    == ["9 down from 0: a in 40s", "9 down from 42: b in 58s"]
+}
+
+test "nobody walks into a car that's out of service, and it leaves nobody behind" {
+  story: List<Str> = ["0 a OPEN 9 down", "5 a OUT", "10 hall PRESS 9 down", "15 a BEAT"]
+  closing = "20 a CLOSE 9 {each(10, 90)}"
+  expect left_behind_in(story + [closing, "50 b OPEN 9 down"]) == [("9 down from 10: b in 40s", 0)]
+  expect outcome_of(story + ["20 a OPEN 9 down"]) == ["9 down from 10: a in 10s"]
+}
+
+test "a hold ends when its car goes out of service, and its next opening is a new stop" {
+  expect causes_of(["90 a OPEN 3 up"], ["140 a OUT", "190 a CLOSE 3 10"]).longest_hold?.length
+    == 30s
+  expect causes_of(["90 a OPEN 3 up", "95 a OUT"], ["190 a OPEN 3 up"]).stops_elsewhere == 1
+}
+
 // ## Drawn stories
 
 fn goes_down_from_12(call: Call) -> Bool { call.floor == 12 and call.direction is :down }

@@ -1,7 +1,7 @@
 // Decides whether a wait can be trusted. Only this module can say that one is complete.
 import server/store
 import ./landings { Call, Wait }
-import ./runs { Run }
+import ./runs { Stretch }
 
 // A controller sends a record at least once a minute, so one that's further behind has gone silent.
 const usual_lag = 2m
@@ -26,38 +26,43 @@ pub fn start_of_watch(call: Call) -> Moment {
   min(call.pressed_at - watched_before_press, call.watched_from)
 }
 
-// Whether the run begins before `from` and ends after `until`.
-pub spec fn spans(run: Run?, from: Moment, until: Moment) -> Bool {
-  run is some(it) and it.first.at < from and until < it.last.at
+// Whether the stretch begins before `from`, and doesn't end by `until`.
+pub spec fn spans(stretch: Stretch?, from: Moment, until: Moment) -> Bool {
+  stretch is some(it) and it.from < from and if it.until is some(end) { until < end }
 }
 
-// `runs` has, for each controller, the run in which the wait's records would begin.
-pub fn judge(wait: Wait, runs: [Run?]) -> JudgedWait {
+fn are_all_covering(stretches: [Stretch?], from: Moment, until: Moment) -> Bool {
+  stretches.all(stretch => stretch is some(it) and it.covers(from, until))
+}
+
+// `stretches` has, for each controller, the one in which the wait's records would begin.
+pub fn judge(wait: Wait, stretches: [Stretch?]) -> JudgedWait {
   // **Missing records.** No controller has a gap in a complete wait, or in the 30 seconds before
   // it.
   claim if result.is_complete {
-    every run in runs { spans(run, wait.call.pressed_at - 30s, wait.answered_at()) }
+    every stretch in stretches {
+      spans(stretch, wait.call.pressed_at - 30s, wait.answered_at())
+    }
   }
 
   // A wait is set aside just if there's a gap in the time that decided it.
   claim result.wait == wait
-  claim result.is_complete
-    == every run in runs { spans(run, start_of_watch(wait.call), wait.watched_until) }
+  claim result.is_complete == every stretch in stretches {
+    spans(stretch, start_of_watch(wait.call), wait.watched_until)
+  }
 
-  from = start_of_watch(wait.call)
-  is_complete = runs.all(run => run is some(it) and it.covers(from, wait.watched_until))
+  is_complete = are_all_covering(stretches, start_of_watch(wait.call), wait.watched_until)
   JudgedWait { wait, is_complete }
 }
 
-// Judges a call that's still lit. `runs` has each controller's latest run, and `now` is the time of
-// the newest record.
-pub fn judge_unanswered(call: Call, runs: [Run?], now: Moment) -> Finding {
+// Judges a call that's still lit. `stretches` has each controller's latest, and `now` is the time
+// of the newest record.
+pub fn judge_unanswered(call: Call, stretches: [Stretch?], now: Moment) -> Finding {
   // A call is said to have no answer just if nothing is missing until two minutes ago.
-  spec is_whole = every run in runs { spans(run, start_of_watch(call), now - 2m) }
+  spec is_whole = every stretch in stretches { spans(stretch, start_of_watch(call), now - 2m) }
   claim if is_whole { result == :unanswered(call) } else { result == :lost(call) }
 
-  from = start_of_watch(call)
-  is_complete = runs.all(run => run is some(it) and it.covers(from, now - usual_lag))
+  is_complete = are_all_covering(stretches, start_of_watch(call), now - usual_lag)
   if is_complete { :unanswered(call) } else { :lost(call) }
 }
 

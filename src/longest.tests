@@ -2,13 +2,7 @@
 import ./queries
 import ./reports
 import ./state { State }
-import ./stories { among_beats, morning, records_of, wait_beside, with_two_cars }
-
-fn deliver(edit state: State, story: [Text]) {
-  for record in records_of(story.map(line => line[..])) {
-    expect state.add(record, with_two_cars, morning + 24h) is :saved | :duplicate
-  }
-}
+import ./stories { among_beats, deliver, set_aside, wait_beside, with_two_cars }
 
 // The report without the place and the day, which are always the same, or the line for no cause.
 fn longest_in(state: State) -> List<Text> {
@@ -24,8 +18,6 @@ fn longest_after(events: [Str], quiet_for: Int = 300) -> List<Text> {
   deliver(edit state, among_beats(events, quiet_for))
   longest_in(state)
 }
-
-const set_aside = "Waits left out, as they overlap missing records: 1"
 
 // ## A press at a car that then turns round or goes idle
 

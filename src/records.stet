@@ -26,6 +26,15 @@ pub type Event =
 // Whether it shows what a car's doors are doing. They count as shut from an OUT.
 pub fn Event.is_move(self) -> Bool { self is not :beat | :press(_, _, _) }
 
+pub type Status = in_service | out_of_service
+
+// A press says nothing of the car whose controller sent it.
+pub table status_in(event: Event) -> Status? {
+  :out            => :out_of_service
+  :pass(_, _, _) or :open(_, _) or :close(_, _) or :beat => :in_service
+  :press(_, _, _) => none
+}
+
 pub data Record { controller: Name, number: Number, at: Moment, event: Event }
 
 fn is_name(text: Str) -> Bool {

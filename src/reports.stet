@@ -204,6 +204,7 @@ fn gaps(state: State, controller: Name, query: Query) -> Text {
 
   var found = List<(Mark, Mark)>()
   for i in 1..runs.size {
+    if runs[i - 1].is_excused_before(runs[i]) { continue }
     (before, after) = (runs[i - 1].last, runs[i].first)
     if after.at >= query.filter.from and before.at < query.filter.until {
       found.push((before, after))

@@ -4,8 +4,8 @@ import server/saved_state
 import server/store
 import ./findings { Finding, JudgedWait, spans, start_of_watch }
 import ./landings { Wait }
-import ./records { Event, Name, Number, Record }
-import ./runs { Mark, Run }
+import ./records { Event, Name, Number, Record, Status, status_in }
+import ./runs { Mark, Run, Stretch }
 import ./ties
 import ./tower { Button, Tower, keeps_presses }
 
@@ -174,7 +174,7 @@ pub fn State.add(edit self, record: Record, controllers: [Name], now: Moment) ->
     earlier = @run_begun_by(record.controller, mark)
   }
 
-  @add_to_runs(record.controller, mark, earlier)
+  @add_to_runs(record.controller, mark, status_in(record.event), earlier)
   @recent.insert(key, record.event)
   :saved
 }
@@ -196,7 +196,9 @@ fn State.part_at_restart(edit self, controller: Name, run: Run, mark: Mark) -> B
   if mark.number > run.last.number or @recent.has(key) { return false }
   before = first_mark(@recent.all().before(key).reversed(), controller) else return false
   after = first_mark(@recent.all().after(key), controller) else panic("the run ends later")
-  (earlier, later) = run.parted(before, after) else panic("both records are in the run")
+  statuses =
+    (@last_status(controller, run.first, before), @last_status(controller, after, run.last))
+  (earlier, later) = run.parted(before, after, statuses) else panic("both records are in the run")
   @runs.put((controller, earlier.first), earlier)
   @runs.put((controller, later.first), later)
   true
@@ -211,8 +213,19 @@ fn first_mark(take rows: store.Iter<RecordKey, Event>, controller: Name) -> Mark
   none
 }
 
+// What a controller last said in its records from `first` to `last`, which hasn't been settled.
+fn State.last_status(self, controller: Name, first: Mark, last: Mark) -> Status? {
+  rows = @recent.all().from((first.at, controller, first.number))
+  for row in rows.through((last.at, controller, last.number)).reversed() {
+    if row.key().1 == controller and status_in(row.value()) is some(status) { return status }
+  }
+
+  was_out = @settled.read(0, it => first.at <= it.through and it.tower.is_out(controller)) == true
+  if was_out { :out_of_service } else { none }
+}
+
 // Joins a record to the runs on either side of it, of which `before` is the earlier.
-fn State.add_to_runs(edit self, controller: Name, mark: Mark, before: Run?) {
+fn State.add_to_runs(edit self, controller: Name, mark: Mark, status: Status?, before: Run?) {
   proved require if before is some(run) { @has_run(controller, run) }
 
   // No run reaches over a missing number, or takes in another controller's records.
@@ -222,7 +235,7 @@ fn State.add_to_runs(edit self, controller: Name, mark: Mark, before: Run?) {
     }
   }
 
-  var run = Run(mark)
+  var run = Run(mark, status)
   if before is some(earlier) and earlier.joined_to(run) is some(joined) { run = joined }
 
   if @run_begun_after(controller, mark) is some(later) and run.joined_to(later) is some(joined) {
@@ -258,10 +271,41 @@ spec fn State.can_join(self, controller: Name, run: Run, mark: Mark) -> Bool {
     })
 }
 
-// Each of these controllers has one run that reaches from before `from` until after `until`.
+// From the controller's run at `first` to the one at `last`, each but the last ends with its car
+// out of service, and each but the first begins with number 1.
+spec fn State.has_only_outages(self, controller: Name, first: Mark, last: Mark) -> Bool {
+  first <= last and every mark: Mark {
+    if @runs.row((controller, mark)) is some(run) {
+      (if first <= mark and mark < last { run.status == :out_of_service })
+        and if first < mark and mark <= last { run.first.number == 1 }
+    }
+  }
+}
+
+// The stretch lies in one run, or in several with only outages between them. If it has no end, the
+// last of them is the controller's newest, and ends with its car out of service.
+spec fn State.has_stretch(self, controller: Name, stretch: Stretch) -> Bool {
+  any first: Mark, last: Mark {
+    @runs.row((controller, first)) is some(earliest)
+      and @runs.row((controller, last)) is some(latest)
+      and @has_only_outages(controller, first, last)
+      and earliest.first.at <= stretch.from
+      and if stretch.until is some(end) {
+        end == latest.last.at
+      } else {
+        latest.status == :out_of_service and every mark: Mark {
+          if last < mark { @runs.row((controller, mark)) is none }
+        }
+      }
+  }
+}
+
+// Each of these controllers has one stretch that reaches from before `from` until after `until`.
 pub spec fn State.has_no_gap(self, controllers: [Name], from: Moment, until: Moment) -> Bool {
   every controller in controllers {
-    any first: Mark { spans(@runs.row((controller, first)), from, until) }
+    any stretch: Stretch {
+      @has_stretch(controller, stretch) and spans(stretch, from, until)
+    }
   }
 }
 
@@ -298,6 +342,8 @@ type GapEnds = Map<(Name, Mark), Mark>
 // Where the gap before this run ends. If the car's first move after it is a closing, its doors may
 // have been open all along, so the gap lasts until then.
 fn State.end_of_gap(self, car: Name, run: Run) -> Mark {
+  var earlier = @runs.all().under(car).before((car, run.first)).reversed()
+  if earlier.next() is some(row) and row.value().is_excused_before(run) { return run.first }
   move = @first_move_from(car, run.first) else return run.first
 
   // The closing may be in a later run, but then this one has to be known to have had no move.
@@ -515,10 +561,10 @@ fn State.each_unsettled(
     }
   }
 
-  latest_runs = @runs_at(controllers, now + 1ms, edit gap_ends)
   for call in tower.unanswered_calls(now) {
     if from <= call.pressed_at < until {
-      report(findings.judge_unanswered(call, latest_runs, now), visit)
+      stretches = @stretches(controllers, start_of_watch(call), now, edit gap_ends)
+      report(findings.judge_unanswered(call, stretches, now), visit)
     }
   }
 }
@@ -538,22 +584,54 @@ spec fn State.is_sound(self, finding: Finding, controllers: [Name]) -> Bool {
 fn State.judge(self, wait: Wait, controllers: [Name], edit gap_ends: GapEnds) -> JudgedWait {
   claim result.wait == wait and @vouches_for(result, controllers)
 
-  findings.judge(wait, @runs_at(controllers, start_of_watch(wait.call), edit gap_ends))
+  from = start_of_watch(wait.call)
+  findings.judge(wait, @stretches(controllers, from, wait.watched_until, edit gap_ends))
 }
 
-// Each controller's last run to begin by this time, without any part that its gap lasts into.
-fn State.runs_at(self, controllers: [Name], at: Moment, edit gap_ends: GapEnds) -> List<Run?> {
+// Each controller's stretch that begins before `from`. It's none if a later one begins by `until`.
+fn State.stretches(
+  self,
+  controllers: [Name],
+  from: Moment,
+  until: Moment,
+  edit gap_ends: GapEnds,
+) -> List<Stretch?> {
   claim result.size == controllers.size
   claim every i, found in result {
-    if found is some(part) {
-      any run: Run {
-        @has_run(controllers[i], run) and run.first <= part.first and part.last == run.last
-      }
-    }
+    if found is some(stretch) { @has_stretch(controllers[i], stretch) }
   }
 
-  controllers.map(controller => {
-    run = try @run_begun_by(controller, Mark { at, number: 1 })
-    run.from(gap_ends.get_or_insert_by((controller, run.first), () => @end_of_gap(controller, run)))
-  })
+  controllers.map(controller => @stretch(controller, from, until, edit gap_ends))
+}
+
+// The stretch leaves out any part of its first run that a gap lasts into. It's followed across the
+// car's outages only until it has passed `until`.
+fn State.stretch(
+  self,
+  controller: Name,
+  from: Moment,
+  until: Moment,
+  edit gap_ends: GapEnds,
+) -> Stretch? {
+  claim if result is some(stretch) { @has_stretch(controller, stretch) }
+
+  var earlier =
+    @runs.all().under(controller).before((controller, Mark { at: from, number: 1 })).reversed()
+  row = try earlier.next()
+  var key = row.key(), run = row.value()
+  gap_end = gap_ends.get_or_insert_by(key, () => @end_of_gap(controller, run))
+  start = max(run.first.at, gap_end.at)
+  while run.last.at <= until {
+    var later = @runs.all().under(controller).after(key)
+    next = later.next() else return Stretch {
+      from: start,
+      until: if run.is_excused_before(none) { none } else { run.last.at },
+    }
+
+    if not run.is_excused_before(next.value()) { return none }
+    key = next.key()
+    run = next.value()
+  }
+
+  Stretch { from: start, until: run.last.at }
 }

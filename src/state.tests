@@ -14,8 +14,8 @@ fn State.beat(edit self, controller: Name, number: Number, seconds: Int) -> Rece
 
 fn State.has_all_records(self, controllers: [Name], from: Moment, until: Moment) -> Bool {
   var gap_ends = GapEnds()
-  @runs_at(controllers, from, edit gap_ends)
-    .all(found => found is some(run) and run.covers(from, until))
+  @stretches(controllers, from, until, edit gap_ends)
+    .all(found => found is some(stretch) and stretch.covers(from, until))
 }
 
 fn State.has_hall(self, from: Int, until: Int) -> Bool {
@@ -136,6 +136,51 @@ test "however often a controller restarts, and in any order of arrival, each sta
   }
 
   expect state.runs_of("hall").map(run => (run.first, run.last)) == truth
+}
+
+// ## Silence after an OUT
+
+// Each of `lines` is a record of car a's, with its number and its second.
+fn State.hear(edit self, lines: [(Number, Int, Event)]) {
+  for (number, seconds, event) in lines {
+    record = Record { controller: "a", number, at: at(seconds), event }
+    expect @add(record, both, at(1_000)) == :saved
+  }
+}
+
+fn State.has_car(self, from: Int, until: Int) -> Bool {
+  @has_all_records(["a"], at(from), at(until))
+}
+
+test "silence after an OUT isn't missing, unless the next record skips a number" {
+  var state = State {}
+  state.hear([(1, 10, :beat), (2, 20, :out)])
+  expect state.has_car(11, 900) and not state.has_car(10, 900)
+
+  (number, is_whole) = each<(Number, Bool)>((3, true), (1, true), (4, false), (2, false))
+  state.hear([(number, 90, :beat), (number + 1, 99, :beat)])
+  for (from, until) in [(11, 20), (11, 98), (20, 90), (50, 60), (90, 98)] {
+    expect state.has_car(from, until) == is_whole
+  }
+
+  expect state.has_car(11, 19) and state.has_car(91, 98) and not state.has_car(11, 99)
+}
+
+test "a car's silence is excused after a press of its own, but not once it's back in service" {
+  event =
+    each<Event>(:press(3, :up, false), :out, :beat, :pass(3, :up, 0), :open(3, none), :close(3, 0))
+  var state = State {}
+  state.hear([(1, 10, :out), (2, 20, event)])
+  expect state.has_car(11, 900) == (event is :press(_, _, _) | :out)
+}
+
+test "a restart after an OUT is no gap, even if the numbers hid it or the OUT has been settled" {
+  (event, is_whole) = each<(Event, Bool)>((:out, true), (:beat, false))
+  var state = State {}
+  state.hear([(1, 10, event)])
+  if each(false, true) { state.settle(both, max_recent: 0) }
+  state.hear([(2, 20, :press(3, :up, false)), (3, 90, :beat), (1, 70, :beat), (2, 80, :beat)])
+  expect state.has_car(11, 89) == is_whole and not state.has_car(11, 90)
 }
 
 // ## Missing records

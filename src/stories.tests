@@ -1,17 +1,21 @@
 // Helpers that let a test tell a story in a few lines.
 import random
+import ./queries
 import ./records { Name, Record }
+import ./reports
 import ./state { State }
 
 // Monday 6 January 2020, 07:00 in Korea.
 pub const morning = Moment.from_seconds(1_578_261_600)
 
 // Turns lines such as "30 a OPEN 12 down", which begin with the seconds since `morning`, into
-// numbered records. A line that ends with "LOST" uses up its number, and is left out.
+// numbered records. A line that ends with "LOST" uses up its number, and is left out. One that ends
+// with "FIRST", before any "LOST", has number 1.
 pub fn records_of(story: [Str]) -> List<Record> {
   var numbers = Map<Text, Int>(), found = List<Record>()
   for line in story {
-    words = line.words().list()
+    words = line.replace(" FIRST", "").words().map(word => Text(word))
+    if line.contains(" FIRST") { numbers[words[1]] = 0 }
     numbers.increment(words[1])
     if line.ends_with("LOST") { continue }
     number = numbers.get(words[1]) else panic("it has just been counted")
@@ -40,18 +44,24 @@ pub fn state_after(story: [Str], controllers: [Name] = both) -> State {
 }
 
 // Car a leaves floor 12 with room at -300, and then these things happen. The hall and both cars
-// beat every 30 seconds, until `quiet_for` after the last. A line can stand in for a beat, to lose
-// it.
+// beat every 30 seconds, until `quiet_for` after the last, except while they're out of service. A
+// line can stand in for a beat.
 pub fn among_beats(events: [Str], quiet_for: Int = 300) -> List<Text> {
   var story: List<Text> = ["-310 a OPEN 12 down", "-300 a CLOSE 12 10"]
   story += events.map(line => Text(line))
   last = story.map(line => seconds_of(line)).max() else panic("it isn't empty")
   for seconds in -420..=last + quiet_for by 30 {
-    beats = with_two_cars.map(name => "{seconds} {name} BEAT")
-    story += beats.filter(beat => not events.has("{beat} LOST"))
+    beating = with_two_cars.filter(name => not is_out_after(events, name, seconds))
+    beats = beating.map(name => "{seconds} {name} BEAT")
+    story += beats.filter(beat => not events.any(line => line.starts_with(beat)))
   }
 
   story.sorted_by(line => seconds_of(line))
+}
+
+fn is_out_after(events: [Str], car: Name, seconds: Int) -> Bool {
+  own = events.filter(line => line.words().get(1) == car and seconds_of(line) <= seconds)
+  own.sorted_by(line => seconds_of(line)).last()?.words().get(2) == "OUT"
 }
 
 // A call from second 0 is answered at 100, while car b does these things.
@@ -60,6 +70,29 @@ pub fn wait_beside(car_b: [Str]) -> List<Text> {
   events.extend(car_b)
   among_beats(events)
 }
+
+pub fn deliver(edit state: State, story: [Text]) {
+  for record in records_of(story.map(line => line[..])) {
+    expect state.add(record, with_two_cars, morning + 240h) is :saved | :duplicate
+  }
+}
+
+pub fn state_of(story: [Text]) -> State {
+  var state = State.new()
+  deliver(edit state, story)
+  state
+}
+
+// The report's lines with one space between words, and without the usual place and day.
+pub fn ask(state: State, command: Str) -> List<Text> {
+  (name, options) = command.cut(' ')
+  reports.run(state, with_two_cars, queries.parse(name, options else ""))
+    .replace("floor 12 going down, from 2020-01-06", "from")
+    .lines()
+    .map(line => line.words().list().join(" "))
+}
+
+pub const set_aside = "Waits left out, as they overlap missing records: 1"
 
 fn seconds_of(line: Str) -> Int {
   line.cut(' ').0.to_int() else panic("a line begins with its time")

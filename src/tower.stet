@@ -6,6 +6,7 @@ import ./callers { Caller, Heard }
 import ./causes { Hold }
 import ./landings { Call, Landing, OpenCar, Opening, Wait }
 import ./ledger { Group, carries_over }
+import ./outages { Outages }
 import ./records { Direction, Floor, Load, Name, Number, Record }
 
 const longest_usual_stop = 20s  // Doors that stay open for longer are being held.
@@ -31,6 +32,7 @@ pub type Tower {
   landings: Map<Button, Landing> = Map(),
   stops: Map<Name, Stop> = Map(),
   parked: Set<Name> = Set(),  // The cars that haven't moved since an OUT.
+  pub readonly outages: Outages = Outages(),
 }
   claim every button, landing in @landings { button == (landing.floor, landing.direction) }
   claim every car, stop in @stops { stop.opening.car == car }
@@ -40,6 +42,8 @@ pub Tower is Bytes
 pub fn Tower.new() -> Tower { Tower {} }
 
 pub fn Tower.is_open(self, car: Name) -> Bool { @stops.has(car) }
+
+pub fn Tower.is_out(self, car: Name) -> Bool { @outages.has(car) }
 
 // Takes the next record in order of time, and adds the waits that it makes final to `ended`.
 pub fn Tower.apply(edit self, record: Record, edit ended: List<Wait>) {
@@ -91,6 +95,7 @@ pub fn Tower.apply(edit self, record: Record, edit ended: List<Wait>) {
   spec later = waits
   ended.append(waits)
   @note_parking(record)
+  _ = @outages.follow(record)
   prove ended[old ended.size..] == earlier + later
   prove every button: Button {
     groups_at(button, earlier + later) == groups_at(button, earlier) + groups_at(button, later)

@@ -24,6 +24,7 @@ const columns: List<(Text, Text)> = [
   ("passed", "full"),
   ("passed", "w/room"),
   ("held", "doors"),
+  ("out of", "service"),
   ("missing", "records"),
   ("no", "answer"),
 ]
@@ -140,12 +141,17 @@ fn cells(row: Row, worst_mean: Duration) -> List<Text> {
   tally = row.tally
   waits = tally.lengths.size
   counts: List<Text> = ["{tally.incomplete}", "{tally.unanswered}"]
-  summary = tally.summary() else return [row.label, "0"] + List.filled(8, Text("-")) + counts
+  summary = tally.summary() else return [row.label, "0"] + List.filled(9, Text("-")) + counts
 
   times = [summary.mean, summary.median, summary.ninetieth, summary.longest].map(clock_text)
-  shares = [tally.left_behind, tally.passed_full, tally.passed_with_room, tally.held].map(
-    count => percent_text(count, waits)
-  )
+  with_cause = [
+    tally.left_behind,
+    tally.passed_full,
+    tally.passed_with_room,
+    tally.held,
+    tally.out_of_service,
+  ]
+  shares = with_cause.map(count => percent_text(count, waits))
   [row.label, "{waits}"] + times + shares + counts + [bar(summary.mean, worst_mean)]
 }
 

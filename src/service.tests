@@ -1,7 +1,9 @@
 // What the committee reads about cars that are out of service.
+import ./state { State }
 import ./stories { among_beats, ask, deliver, set_aside, state_of, wait_beside }
 
 const counted = "1:40 from 07:00:00, pressed once, answered by car a"
+const no_cause = "no car went by, and none stopped elsewhere"
 
 test "a wait is counted while a car is silent, just if that has said that it's out of service" {
   story = wait_beside(["-100 b OUT"])
@@ -32,4 +34,99 @@ test "a restart after an OUT doesn't last until a closing, but a skipped number 
   (back, outcome) = each(("-100 b BEAT FIRST", counted), ("-100 b BEAT LOST", set_aside))
   story = wait_beside(["-210 b OPEN 3 up", "-200 b OUT", back, "150 b CLOSE 3 10"])
   expect ask(state_of(story), "LONGEST")[0] == outcome
+}
+
+// ## An outage as a cause
+
+fn longest_after(events: [Str]) -> List<Text> { ask(state_of(among_beats(events)), "LONGEST") }
+
+test "a wait has the part of an outage that it overlaps as a cause" {
+  state = state_of(wait_beside(["-100 b OUT"]))
+  expect ask(state, "LONGEST") == [counted, "car b was out of service for 1:40"]
+  expect ask(state, "FLOORS")[2].starts_with("12 1 1:40 1:40 1:40 1:40 0% 0% 0% 0% 100% 0 0 ")
+  expect ask(state, "HOURS")[2].starts_with("07h 1 1:40 1:40 1:40 1:40 0% 0% 0% 0% 100% 0 0 ")
+  expect ask(state_of(wait_beside(["-100 b OUT", "60 b BEAT FIRST"])), "LONGEST")
+    == [counted, "car b was out of service for 1:00"]
+}
+
+test "an outage that takes up none of a wait's time isn't its cause" {
+  car_b = each<List<Str>>(["-100 b OUT", "0 b BEAT"], ["100 b OUT"], ["50 b OUT", "50 b BEAT"])
+  expect ask(state_of(wait_beside(car_b)), "LONGEST") == [counted, no_cause]
+}
+
+fn parked_open() -> State {
+  repeats = [40, 70, 100, 130, 160, 190].map(seconds => "{seconds} b OUT")
+  state_of(wait_beside(["-10 b OPEN 3 up", "200 b CLOSE 3 10"] + repeats.map(line => line[..])))
+}
+
+test "a car that's parked open is a held door only until it goes out of service" {
+  expect ask(parked_open(), "LONGEST")
+    == [counted, "car b was out of service for 1:00", "car b was held open at floor 3 for 0:30"]
+}
+
+const out_twice: List<Str> = [
+  "0 hall PRESS 12 down",
+  "10 b OUT",
+  "30 b BEAT",
+  "40 a OPEN 12 down",
+  "45 b OUT",
+  "50 a CLOSE 12 90",
+  "70 b BEAT",
+  "200 a OPEN 12 down",
+  "210 a CLOSE 12 10",
+]
+
+test "a car's outages add up until the answer, even while the caller is being left behind" {
+  expect longest_after(out_twice + ["60 hall PRESS 12 down"]) == [
+    "3:20 from 07:00:00, pressed twice, answered by car a",
+    "car b was out of service for 0:45",
+    "left behind by a full car once",
+  ]
+  expect longest_after(out_twice)
+    == ["0:40 from 07:00:00, pressed once, answered by car a", "car b was out of service for 0:20"]
+}
+
+test "each car that was out of service has a line, in order of name" {
+  expect ask(state_of(wait_beside(["-100 b OUT", "20 a OUT"])), "LONGEST")
+    == [counted, "car a was out of service for 1:20", "car b was out of service for 1:40"]
+}
+
+// ## A car that goes out of service as it stands open for the caller
+
+const out_while_open: List<Str> = [
+  "0 hall PRESS 12 down",
+  "40 a OPEN 12 down",
+  "42 hall PRESS 12 down",
+  "46 a OUT",
+]
+
+const pressing_again: List<Str> = [
+  "60 hall PRESS 12 down",
+  "100 b OPEN 12 down",
+  "110 b CLOSE 12 10",
+]
+
+const walking_in: List<Str> = ["100 b OPEN 12 down", "102 hall PRESS 12 down", "110 b CLOSE 12 10"]
+
+test "the caller got in, if nothing follows" {
+  expect longest_after(out_while_open)
+    == ["0:40 from 07:00:00, pressed twice, answered by car a", no_cause]
+}
+
+test "the caller waits from their press at the open car, if they press again" {
+  expect longest_after(out_while_open + pressing_again) == [
+    "0:58 from 07:00:42, pressed twice, answered by car b",
+    "car a was out of service for 0:54",
+    "0:40 from 07:00:00, pressed once, answered by car a",
+    no_cause,
+  ]
+}
+
+test "someone who walks into another car later has no cause" {
+  expect longest_after(out_while_open + walking_in) == [
+    "0:40 from 07:00:00, pressed twice, answered by car a",
+    no_cause,
+    "0:00 from 07:01:42, pressed once, answered by car b",
+    no_cause,
+  ]
 }

@@ -11,6 +11,7 @@ pub type Tally {
   pub readonly passed_full: Int = 0,
   pub readonly passed_with_room: Int = 0,
   pub readonly held: Int = 0,
+  pub readonly out_of_service: Int = 0,
 }
 
 pub fn Tally.new() -> Tally { Tally {} }
@@ -35,6 +36,7 @@ pub fn Tally.add(edit self, finding: Finding) {
       if causes.passed_full > 0 { @passed_full += 1 }
       if causes.passed_with_room > 0 { @passed_with_room += 1 }
       if causes.longest_hold is not none { @held += 1 }
+      if not causes.absences.is_empty() { @out_of_service += 1 }
     }
     :answered(_) | :lost(_) => @incomplete += 1
     :unanswered(_) => @unanswered += 1
@@ -53,6 +55,7 @@ pub fn Tally.add_all(edit self, other: Tally) {
   @passed_full += other.passed_full
   @passed_with_room += other.passed_with_room
   @held += other.held
+  @out_of_service += other.out_of_service
 }
 
 pub data Summary { mean: Duration, median: Duration, ninetieth: Duration, longest: Duration }

@@ -33,6 +33,7 @@ pub type Tower {
   stops: Map<Name, Stop> = Map(),
   parked: Set<Name> = Set(),  // The cars that haven't moved since an OUT.
   pub readonly outages: Outages = Outages(),
+  last_record_at: Moment = Moment.epoch(),
 }
   claim every button, landing in @landings { button == (landing.floor, landing.direction) }
   claim every car, stop in @stops { stop.opening.car == car }
@@ -82,6 +83,7 @@ pub fn Tower.apply(edit self, record: Record, edit ended: List<Wait>) {
   }
 
   @note_holds(record.at)
+  @note_outages(record)
   prove every button: Button { @held(button) == (old self).held(button) }
   turned_from = @stop_turned_by(record)
   if @follow_doors(record) is some(wait) { ended.push(wait) }
@@ -95,7 +97,6 @@ pub fn Tower.apply(edit self, record: Record, edit ended: List<Wait>) {
   spec later = waits
   ended.append(waits)
   @note_parking(record)
-  _ = @outages.follow(record)
   prove ended[old ended.size..] == earlier + later
   prove every button: Button {
     groups_at(button, earlier + later) == groups_at(button, earlier) + groups_at(button, later)
@@ -434,6 +435,22 @@ fn Tower.note_holds(edit self, now: Moment) {
       })
     }
   }
+}
+
+// Each wait that's going on began by the last record, so all of the time since then is part of it.
+fn Tower.note_outages(edit self, record: Record) {
+  claim @differs_only_in_causes(old self)
+
+  length = record.at - replace(edit @last_record_at, record.at)
+  if length > 0s {
+    for car, _ in @outages.since {
+      for _, edit landing in @landings {
+        landing.explain((causes, _) => causes.note_absence(car, length))
+      }
+    }
+  }
+
+  _ = @outages.follow(record)
 }
 
 // ## What isn't final

@@ -21,9 +21,12 @@ pub fn call_text(call: Call) -> Text {
   "{place}, from {korea.text_of(call.pressed_at)}, pressed {times(call.presses)}"
 }
 
-// The causes that single out this floor come first, and the ordinary ones last.
+// Cars that were out of service come first, then the causes that single out this floor, and the
+// ordinary ones last.
 pub fn cause_lines(causes: Causes) -> List<Text> {
-  var lines = List<Text>()
+  var lines = causes.absences
+    .sorted_by(absence => absence.car[..])
+    .map(absence => "car {absence.car} was out of service for {clock_text(absence.length)}")
   add_count(edit lines, "left behind by a full car", causes.left_behind)
   add_count(edit lines, "passed by a full car", causes.passed_full)
   if causes.longest_hold is some(hold) {

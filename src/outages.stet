@@ -1,9 +1,18 @@
 // Which cars are out of service, and since when.
 import bytes { Bytes }
+import server/store
 import ./records { Name, Record, status_in }
 
-// It lasts from a car's first OUT until its next beat, passing, opening or closing.
-pub data Outage { car: Name, from: Moment, until: Moment }
+// It lasts from a car's first OUT until its next beat, passing, opening or closing. If that
+// hasn't come, `until` is the time of the tower's newest record.
+pub data Outage { car: Name, from: Moment, until: Moment, is_over: Bool = true }
+
+pub Outage is store.Row
+
+// A car is back in service at the moment that its outage ends.
+pub fn Outage.overlaps(self, from: Moment, until: Moment) -> Bool {
+  @from < until and (from <= @from or from < @until or (from == @until and not @is_over))
+}
 
 // The outages that haven't ended.
 pub type Outages { pub readonly since: Map<Name, Moment> = Map() }
@@ -13,6 +22,10 @@ pub Outages is Bytes
 pub fn Outages.new() -> Outages { Outages {} }
 
 pub fn Outages.has(self, car: Name) -> Bool { @since.has(car) }
+
+pub fn Outages.so_far(self, now: Moment) -> List<Outage> {
+  @since.map((car, from) => Outage { car, from, until: now, is_over: false })
+}
 
 // Takes a controller's next record, and returns the outage that it ends.
 pub fn Outages.follow(edit self, record: Record) -> Outage? {

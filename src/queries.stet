@@ -10,9 +10,10 @@ pub const help = """
   GRID     the mean wait for each floor in each hour
   LONGEST  the longest waits, and their causes
   GAPS     the longest stretches of missing records
+  OUTAGES  the longest times that a car was out of service, from its OUT until it was back
   QUIT
   A report takes options, as in: LONGEST from=2027-01-04 to=2027-01-08 top=5
-  All but GAPS also take these:  floors=B1-9 hours=7-8 going=down
+  All but GAPS and OUTAGES also take these:  floors=B1-9 hours=7-8 going=down
   """
 
 pub table Report | is_of_calls: Bool | is_ranking: Bool {
@@ -21,6 +22,7 @@ pub table Report | is_of_calls: Bool | is_ranking: Bool {
   grid           | true              | false
   longest        | true              | true
   gaps           | false             | true
+  outages        | false             | true
 }
 
 // Which calls a report is about. A call belongs to the day and the hour of its first press.

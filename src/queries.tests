@@ -14,6 +14,7 @@ test "a bad command is told what's wrong" {
     ("FLORS", "", "unknown command, try HELP"),
     ("HOURS", "car=a", "unknown option"),
     ("GAPS", "floors=3", "unknown option"),
+    ("OUTAGES", "hours=7", "unknown option"),
     ("HOURS", "top=3", "unknown option"),
     ("LONGEST", "top=0", "top is from 1 to 1000"),
     ("HOURS", "going", "going is up or down"),

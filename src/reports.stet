@@ -41,6 +41,7 @@ pub fn run(state: State, controllers: [Name], query: Query) -> Text {
     :grid => grid(calls.tally_by(call => (call.floor, korea.hour_of(call.pressed_at))))
     :longest => longest(calls, query.top)
     :gaps => controllers.map(controller => gaps(state, controller, query)).join("")
+    :outages => outages(state, query)
   }
 }
 
@@ -224,6 +225,24 @@ fn gaps(state: State, controller: Name, query: Query) -> Text {
     length = clock_text(after.at - before.at)
     numbers = "between records {before.number} and {after.number}"
     report.add("      {length} from {korea.text_of(before.at)}, {numbers}\n")
+  }
+
+  report
+}
+
+// ## Cars out of service
+
+// Longest first. Of two that are as long, the earlier comes first.
+fn outages(state: State, query: Query) -> Text {
+  var found = state.outages_in(query.filter.from, query.filter.until)
+  if found.is_empty() { return "No outages.\n" }
+
+  found.sort_by(outage => (outage.from - outage.until, outage.from, outage.car[..]))
+  var report = ""
+  for outage in found.first_items(query.top) {
+    length = clock_text(outage.until - outage.from)
+    ending = if outage.is_over { "" } else { ", still out" }
+    report.add("{length}  car {outage.car}, from {korea.text_of(outage.from)}{ending}\n")
   }
 
   report

@@ -1,6 +1,8 @@
 // What the committee reads about cars that are out of service.
+import ./queries
+import ./reports
 import ./state { State }
-import ./stories { among_beats, ask, deliver, set_aside, state_of, wait_beside }
+import ./stories { among_beats, ask, deliver, set_aside, state_of, wait_beside, with_two_cars }
 
 const counted = "1:40 from 07:00:00, pressed once, answered by car a"
 const no_cause = "no car went by, and none stopped elsewhere"
@@ -129,4 +131,62 @@ test "someone who walks into another car later has no cause" {
     "0:00 from 07:01:42, pressed once, answered by car b",
     no_cause,
   ]
+}
+
+// ## OUTAGES
+
+test "an outage lasts from the first OUT until the car is back, or else to the newest record" {
+  back = state_of(wait_beside(["-100 b OUT", "60 b BEAT FIRST"]))
+  expect reports.run(back, with_two_cars, queries.parse("OUTAGES", ""))
+    == "2:40  car b, from 2020-01-06 06:58:20\n"
+  expect ask(parked_open(), "OUTAGES") == ["2:40 car b, from 2020-01-06 07:00:40"]
+  expect ask(state_of(wait_beside(["-100 b OUT"])), "OUTAGES")
+    == ["8:10 car b, from 2020-01-06 06:58:20, still out"]
+  expect ask(each(State.new(), state_of(wait_beside([]))), "OUTAGES") == ["No outages."]
+}
+
+test "outages are listed longest first, and the earlier of two equal ones first" {
+  expect ask(state_of(among_beats(out_twice)), "OUTAGES")
+    == ["0:25 car b, from 2020-01-06 07:00:45", "0:20 car b, from 2020-01-06 07:00:10"]
+
+  equal = state_of(["0 b OUT", "5 a OUT", "9 b BEAT", "14 a BEAT", "20 a OUT", "21 a BEAT"])
+  expect ask(equal, "OUTAGES top=2")
+    == ["0:09 car b, from 2020-01-06 07:00:00", "0:09 car a, from 2020-01-06 07:00:05"]
+}
+
+// Midnight is at second 61,200.
+test "the days choose whole outages, however much has been settled" {
+  var state = state_of([
+    "61100 a OUT",
+    "61140 b OUT",
+    "61200 a BEAT",
+    "61260 b BEAT",
+    "61300 a OUT",
+    "147600 hall BEAT",
+  ])
+  (first, across, last): (Text, Text, Text) = (
+    "1:40 car a, from 2020-01-06 23:58:20",
+    "2:00 car b, from 2020-01-06 23:59:00",
+    "1438:20 car a, from 2020-01-07 00:01:40, still out",
+  )
+  for _ in 0..=6 {
+    expect ask(state, "OUTAGES") == [last, across, first]
+    expect ask(state, "OUTAGES to=2020-01-06") == [across, first]
+    expect ask(state, "OUTAGES from=2020-01-07 to=2020-01-07") == [last, across]
+    expect ask(state, "OUTAGES from=2020-01-08") == [last]
+    expect ask(state, "OUTAGES {each("to=2020-01-05", "from=2020-01-09")}") == ["No outages."]
+    state.settle(with_two_cars, max_recent: 0, at_once: 1)
+  }
+}
+
+test "a wait during an outage reads the same after four more days of the others' beats" {
+  var state = State.new()
+  story = among_beats(
+    ["-100 b OUT", "0 hall PRESS 12 down", "100 a OPEN 12 down", "110 a CLOSE 12 10"],
+    quiet_for: 4 * 86_400,
+  )
+  deliver(edit state, story)
+  state.settle(with_two_cars)
+  expect ask(state, "LONGEST") == [counted, "car b was out of service for 1:40"]
+  expect ask(state, "OUTAGES") == ["5763:10 car b, from 2020-01-06 06:58:20, still out"]
 }

@@ -4,6 +4,7 @@ import server/saved_state
 import server/store
 import ./findings { Finding, JudgedWait, spans, start_of_watch }
 import ./landings { Wait }
+import ./outages { Outage }
 import ./records { Event, Name, Number, Record, Status, status_in }
 import ./runs { Mark, Run, Stretch }
 import ./ties
@@ -50,6 +51,9 @@ pub type State {
 
   // The settled waits, by first press, and then by the order in which they were settled.
   waits: store.Table<(Moment, Int), JudgedWait, store.OnDisk> = store.Table(),
+
+  // The outages whose end has been settled, by that end and then likewise.
+  outages: store.Table<(Moment, Int), Outage, store.OnDisk> = store.Table(),
 }
 
 pub State is store.Tables
@@ -382,6 +386,28 @@ fn State.keep_first_moves(edit self, oldest: [(RecordKey, Event)]) {
   }
 }
 
+// ## Outages
+
+// Saves the outages that these records end, before the settled tower takes them.
+fn State.keep_outages(edit self, records: [Record]) {
+  var ongoing = @settled_tower().outages
+  for record in records {
+    outage = ongoing.follow(record) else continue
+    @outages.insert((outage.until, @outages.size()), outage)
+  }
+}
+
+// The outages that overlap the time from `from` to just before `until`.
+pub fn State.outages_in(self, from: Moment, until: Moment) -> List<Outage> {
+  now = @newest_record_at() else return []
+  var found = @outages.all().from(from).values(), ongoing = @settled_tower().outages
+  for row in @recent.all() {
+    if ongoing.follow(record_of(row.key(), row.value())) is some(outage) { found.push(outage) }
+  }
+
+  (found + ongoing.so_far(now)).filter(outage => outage.overlaps(from, until))
+}
+
 // ## Waits
 
 spec fn presses_in(event: Event, button: Button) -> Int {
@@ -508,6 +534,7 @@ fn State.settle_records(edit self, oldest: [(RecordKey, Event)], controllers: [N
     @recent.remove(key)
   }
 
+  @keep_outages(records)
   var tower = @settled_tower(), ended = List<Wait>()
   take_records(edit tower, records, edit ended)
   @settled.put(0, Settled { tower, through: last_key.0, moves_kept_after: @moves_kept_after() })

@@ -45,7 +45,7 @@ fn found_in(state: State) -> (List<TrueWait>, Int) {
   var complete = List<TrueWait>(), others = 0
   state.each_finding(names, seven_in_korea, seven_in_korea + 24h, finding => match finding {
     :answered(judged) if judged.is_complete => complete.push(as_told(judged.wait))
-    :answered(_) | :unanswered(_) | :lost(_) => others += 1
+    :answered(_) | :canceled(_) | :unanswered(_) | :lost(_) => others += 1
   })
 
   (in_order(complete), others)

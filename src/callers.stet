@@ -43,7 +43,7 @@ pub spec fn Caller.hears_from_car(self, record: Record) -> Caller? {
     :open(floor, direction) => floor == @floor and direction == @direction
     :close(floor, _) => floor == @floor
     :pass(_, _, _) | :out => false
-    :press(_, _, _) | :beat => true
+    :press(_, _, _) | :cancel(_, _) | :beat => true
   }
 
   if not stays or record.number != last.number + 1 { return none }
@@ -57,7 +57,7 @@ pub spec fn Caller.sees(self, record: Record) -> Caller? {
     :open(floor, direction) =>
       @sees_opening(record.controller, record.number, floor, direction, record.at)
     :close(_, load) => @sees_closing(record.controller, load, record.at)
-    :pass(_, _, _) | :beat | :out => self
+    :pass(_, _, _) | :beat | :out | :cancel(_, _) => self
   }
 }
 

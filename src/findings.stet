@@ -1,6 +1,6 @@
 // Decides whether a wait can be trusted. Only this module can say that one is complete.
 import server/store
-import ./landings { Call, Wait }
+import ./landings { Call, CanceledCall, Wait }
 import ./runs { Stretch }
 
 // A controller sends a record at least once a minute, so one that's further behind has gone silent.
@@ -13,9 +13,14 @@ pub type JudgedWait { pub readonly wait: Wait, pub readonly is_complete: Bool }
 
 pub JudgedWait is store.Row
 
+pub type JudgedCancellation { pub readonly canceled: CanceledCall, pub readonly is_complete: Bool }
+
+pub JudgedCancellation is store.Row
+
 // What became of a call.
 pub type Finding =
   | answered(JudgedWait)
+  | canceled(JudgedCancellation)
   | unanswered(Call)
   | lost(Call)  // No record answers it, but a missing one may have.
 
@@ -55,6 +60,17 @@ pub fn judge(wait: Wait, stretches: [Stretch?]) -> JudgedWait {
   JudgedWait { wait, is_complete }
 }
 
+pub fn judge_canceled(canceled: CanceledCall, stretches: [Stretch?]) -> JudgedCancellation {
+  // A call counts as canceled just if there's no gap in the time that decided it.
+  claim result.canceled == canceled
+  claim result.is_complete == every stretch in stretches {
+    spans(stretch, start_of_watch(canceled.call), canceled.watched_until)
+  }
+
+  is_complete = are_all_covering(stretches, start_of_watch(canceled.call), canceled.watched_until)
+  JudgedCancellation { canceled, is_complete }
+}
+
 // Judges a call that's still lit. `stretches` has each controller's latest, and `now` is the time
 // of the newest record.
 pub fn judge_unanswered(call: Call, stretches: [Stretch?], now: Moment) -> Finding {
@@ -69,6 +85,7 @@ pub fn judge_unanswered(call: Call, stretches: [Stretch?], now: Moment) -> Findi
 pub fn Finding.call(self) -> Call {
   match self {
     :answered(judged) => judged.wait.call
+    :canceled(judged) => judged.canceled.call
     :unanswered(call) | :lost(call) => call
   }
 }

@@ -5,8 +5,8 @@ import ./causes { Causes }
 import ./ledger { Group, carries_over }
 import ./records { Direction, Floor, Name }
 
-// A press this soon after a full car has closed its doors, or an open one has turned, is from
-// someone who didn't get in.
+// A press this soon after a full car has closed its doors, or an open one has turned, or the button
+// has been put out, is from someone who's still waiting.
 const press_again_within = 30s
 
 // A car's doors opened. The direction is the one that it showed, or none if it was idle.
@@ -52,6 +52,25 @@ pub fn Wait.length(self) -> Duration {
   claim result >= 0s and @call.pressed_at + result == max(@opening.at, @call.lit_at)
 
   @answered_at() - @call.pressed_at
+}
+
+// The elevator put a button out with no car, when its call had these causes.
+pub data Cancellation { at: Moment, causes: Causes }
+
+// Until then, a press or an opening lets the wait go on.
+pub fn Cancellation.is_final(self, now: Moment) -> Bool { now - @at > press_again_within }
+
+// A call that the elevator dropped. It has no length.
+pub type CanceledCall { pub readonly call: Call, pub readonly watched_until: Moment }
+
+// How a call ended.
+pub type Ending = answered(Wait) | canceled(CanceledCall)
+
+pub fn Ending.call(self) -> read Call {
+  match self {
+    :answered(wait) => wait.call
+    :canceled(canceled) => canceled.call
+  }
 }
 
 // Which full car was the last to close its doors on an answered wait.
@@ -113,14 +132,15 @@ pub type Landing {
 
 pub Call is Bytes
 pub Wait is Bytes
+pub CanceledCall is Bytes
 pub Landing is Bytes
 
 pub fn Landing.new(floor: Floor, direction: Direction) -> Landing { Landing { floor, direction } }
 
 pub spec fn Call.group(self) -> Group { Group { first_at: @pressed_at, presses: @presses } }
 
-pub spec fn Wait.presses_at(self, button: (Floor, Direction)) -> Int {
-  if (@call.floor, @call.direction) == button { @call.presses } else { 0 }
+pub spec fn Call.presses_at(self, button: (Floor, Direction)) -> Int {
+  if (@floor, @direction) == button { @presses } else { 0 }
 }
 
 pub spec fn groups_of(waits: [Wait]) -> [Group] { waits.map(wait => wait.call.group()) }
@@ -653,6 +673,29 @@ pub fn Landing.see_turn(edit self, opening: Opening, at: Moment, open_cars: [Ope
   anothers = if @is_answered_by(opening.car) { none } else { @take_answered(at) }
   @turn = Turn { opening, at }
   anothers
+}
+
+// Returns none if putting the button out now changes nothing. `open_cars` stand open here.
+pub fn Landing.see_cancel(self, at: Moment, open_cars: [OpenCar]) -> Cancellation? {
+  call = try @waiting
+  if @turn is not none or open_cars.any(car => not car.is_silent) { return none }
+  Cancellation { at, causes: call.causes }
+}
+
+// Nobody has pressed and no car has opened since the cancellation, so the call is over. So is any
+// wait before it, which was only kept for a car that has been lost or has gone silent.
+pub fn Landing.cancel(edit self, cancellation: Cancellation, now: Moment) -> List<Ending> {
+  // A car that seemed to be switched off may have taken the caller after all.
+  if @turn is not none { return [] }
+  call = @waiting.take() else return []
+
+  canceled = CanceledCall {
+    call: Call { ..call, causes: cancellation.causes },
+    watched_until: cancellation.at + press_again_within,
+  }
+
+  earlier = @take_answered(now) else return [:canceled(canceled)]
+  [:answered(earlier), :canceled(canceled)]
 }
 
 // If two cars are open here at once, the people get into the one that answered them.

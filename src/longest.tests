@@ -145,6 +145,7 @@ test "a wait is set aside if a lost record hid a held car, though that closes on
   losses = each<List<Str>>(
     ["-200 b OPEN 3 up", "-150 b BEAT LOST"],
     ["-200 b OPEN 3 up LOST"],
+    ["-200 b OPEN 3 up LOST", "-100 b CANCEL 3 down"],
     ["-200 b OPEN 3 up", "-150 b BEAT LOST", "-100 b PRESS 3 down LOST"],
   )
   (before, after) = before_and_after_arrival(wait_beside(losses + ["150 b CLOSE 3 10"]))

@@ -34,7 +34,7 @@ pub fn Outages.follow(edit self, record: Record) -> Outage? {
     :out => @since.get(record.controller) == (was_since else record.at) and result is none
     :beat | :pass(_, _, _) | :open(_, _) | :close(_, _) => not @has(record.controller)
       and result == was_since.map(from => Outage { car: record.controller, from, until: record.at })
-    else => @since.get(record.controller) == was_since and result is none
+    :press(_, _, _) | :cancel(_, _) => @since.get(record.controller) == was_since and result is none
   }
 
   claim every other: Name {

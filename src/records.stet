@@ -21,18 +21,20 @@ pub type Event =
   | open(floor: Floor, direction: Direction?)
   | close(floor: Floor, load: Load)
   | beat  // Nothing happened. It shows that no record has been lost since the last one.
-  | out   // The car is out of service.
+  | out  // The car is out of service.
+  | cancel(floor: Floor, direction: Direction)  // The button was put out, with no car.
 
 // Whether it shows what a car's doors are doing. They count as shut from an OUT.
-pub fn Event.is_move(self) -> Bool { self is not :beat | :press(_, _, _) }
+pub fn Event.is_move(self) -> Bool { self is not :beat | :press(_, _, _) | :cancel(_, _) }
 
 pub type Status = in_service | out_of_service
 
-// A press says nothing of the car whose controller sent it.
+// A press or a cancellation says nothing of the car whose controller sent it.
 pub table status_in(event: Event) -> Status? {
-  :out            => :out_of_service
-  :pass(_, _, _) or :open(_, _) or :close(_, _) or :beat => :in_service
-  :press(_, _, _) => none
+  :out                             => :out_of_service
+  :pass(_, _, _) or :open(_, _) or :close(_, _) => :in_service
+  :beat                            => :in_service
+  :press(_, _, _) or :cancel(_, _) => none
 }
 
 pub data Record { controller: Name, number: Number, at: Moment, event: Event }
@@ -69,6 +71,8 @@ fn parse_event(words: [Str]) -> Event? {
     ["CLOSE", floor, load] => :close(try parse_floor(floor), try parse_load(load))
     ["BEAT"] => :beat
     ["OUT"] => :out
+    ["CANCEL", floor, direction] =>
+      :cancel(try parse_floor(floor), try Direction.from_name(direction))
     else => none
   }
 }

@@ -19,13 +19,25 @@ test "each kind of event is read" {
   expect event_of("CLOSE 200 0") == :close(200, 0)
   expect event_of("BEAT") == :beat
   expect event_of("OUT") == :out
+  expect event_of("CANCEL B2 up") == :cancel(-2, :up)
 }
 
 test "a malformed event is refused" {
   floor = each("0", "B0", "-1", "201", "B21", "B", "99999999999999999999")
   expect event_of("PRESS {floor} up") is none
-  expect event_of(each("", "PRESS 3", "PRESS 3 idle", "CLOSE 3 201", "BEAT 1", "beat", "OUT 3"))
-    is none
+  expect event_of(
+    each(
+      "",
+      "PRESS 3",
+      "PRESS 3 idle",
+      "CLOSE 3 201",
+      "BEAT 1",
+      "beat",
+      "OUT 3",
+      "CANCEL 3",
+      "CANCEL 3 idle",
+    )
+  ) is none
 }
 
 test "a malformed name, number or time is refused" {

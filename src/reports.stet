@@ -27,6 +27,7 @@ const columns: List<(Text, Text)> = [
   ("out of", "service"),
   ("missing", "records"),
   ("no", "answer"),
+  ("", "canceled"),
 ]
 
 data Row { label: Text, tally: Tally }
@@ -90,12 +91,14 @@ fn grid(groups: Map<(Floor, time.Hour), Tally>) -> Text {
     )
   }
 
-  aligned(lines) + "* leaves out waits that overlap missing records, or calls with no answer\n"
+  canceled = if groups.any((_, tally) => tally.canceled > 0) { ", or canceled calls" } else { "" }
+  aligned(lines)
+    + "* leaves out waits that overlap missing records, or calls with no answer{canceled}\n"
 }
 
 fn grid_cell(tally: Tally) -> Text {
   mean: Text = if tally.summary() is some(summary) { clock_text(summary.mean) } else { "-" }
-  if tally.incomplete + tally.unanswered > 0 { "*{mean}" } else { mean }
+  if tally.incomplete + tally.unanswered + tally.canceled > 0 { "*{mean}" } else { mean }
 }
 
 // Divides the floors above the lobby that had calls. The middle takes any that are left over.
@@ -141,7 +144,7 @@ fn aligned(lines: [List<Text>]) -> Text {
 fn cells(row: Row, worst_mean: Duration) -> List<Text> {
   tally = row.tally
   waits = tally.lengths.size
-  counts: List<Text> = ["{tally.incomplete}", "{tally.unanswered}"]
+  counts: List<Text> = ["{tally.incomplete}", "{tally.unanswered}", "{tally.canceled}"]
   summary = tally.summary() else return [row.label, "0"] + List.filled(9, Text("-")) + counts
 
   times = [summary.mean, summary.median, summary.ninetieth, summary.longest].map(clock_text)
@@ -163,10 +166,11 @@ fn bar(mean: Duration, worst_mean: Duration) -> Text {
 // ## The longest waits
 
 fn longest(calls: Calls, top: Size) -> Text {
-  var worst = List<Wait>(), unanswered = List<Call>(), incomplete = 0
+  var worst = List<Wait>(), unanswered = List<Call>(), incomplete = 0, canceled = 0
   calls.each(finding => match finding {
     :answered(judged) if judged.is_complete => rank(edit worst, judged.wait, top)
-    :answered(_) | :lost(_) => incomplete += 1
+    :canceled(judged) if judged.is_complete => canceled += 1
+    :answered(_) | :canceled(_) | :lost(_) => incomplete += 1
     :unanswered(call) => unanswered.push(call)
   })
 
@@ -184,6 +188,7 @@ fn longest(calls: Calls, top: Size) -> Text {
     report.add("Waits left out, as they overlap missing records: {incomplete}\n")
   }
 
+  if canceled > 0 { report.add("Calls canceled: {canceled}\n") }
   if report.is_empty() { no_calls } else { report }
 }
 

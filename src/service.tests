@@ -174,7 +174,8 @@ test "the days choose whole outages, however much has been settled" {
     expect ask(state, "OUTAGES to=2020-01-06") == [across, first]
     expect ask(state, "OUTAGES from=2020-01-07 to=2020-01-07") == [last, across]
     expect ask(state, "OUTAGES from=2020-01-08") == [last]
-    expect ask(state, "OUTAGES {each("to=2020-01-05", "from=2020-01-09")}") == ["No outages."]
+    expect ask(state, "OUTAGES to=2020-01-05") == ["No outages."]
+    expect ask(state, "OUTAGES from=2020-01-09") == ["No outages."]
     state.settle(with_two_cars, max_recent: 0, at_once: 1)
   }
 }

@@ -2,8 +2,8 @@
 // places around it. Then it's settled: the saved tower takes it, and only the waits are kept.
 import server/saved_state
 import server/store
-import ./findings { Finding, JudgedWait, spans, start_of_watch }
-import ./landings { Wait }
+import ./findings { Finding, JudgedCancellation, JudgedWait, spans, start_of_watch }
+import ./landings { CanceledCall, Ending, Wait }
 import ./outages { Outage }
 import ./records { Event, Name, Number, Record, Status, status_in }
 import ./runs { Mark, Run, Stretch }
@@ -52,7 +52,10 @@ pub type State {
   // The settled waits, by first press, and then by the order in which they were settled.
   waits: store.Table<(Moment, Int), JudgedWait, store.OnDisk> = store.Table(),
 
-  // The outages whose end has been settled, by that end and then likewise.
+  // The settled calls that were canceled, likewise.
+  canceled: store.Table<(Moment, Int), JudgedCancellation, store.OnDisk> = store.Table(),
+
+  // The outages whose end has been settled, by that end and then by the same order.
   outages: store.Table<(Moment, Int), Outage, store.OnDisk> = store.Table(),
 }
 
@@ -65,6 +68,12 @@ pub State is saved_state.Stored {
     waits_are_fixed = after.waits.all_old_rows(before.waits, _ => false)
     kept_waits = tx.keeps_rule("a settled wait is never changed or removed", waits_are_fixed)
     proved require kept_waits
+
+    tx.guard_rule(
+      "a settled cancellation or outage is never changed or removed",
+      after.canceled.all_old_rows(before.canceled, _ => false)
+        and after.outages.all_old_rows(before.outages, _ => false),
+    )
 
     was_through = before.settled.read(0, settled => settled.through)
     through = after.settled.read(0, settled => settled.through)
@@ -319,6 +328,15 @@ pub spec fn State.vouches_for(self, judged: JudgedWait, controllers: [Name]) -> 
     or @has_no_gap(controllers, start_of_watch(judged.wait.call), judged.wait.watched_until)
 }
 
+pub spec fn State.vouches_for_canceled(
+  self,
+  judged: JudgedCancellation,
+  controllers: [Name],
+) -> Bool {
+  not judged.is_complete
+    or @has_no_gap(controllers, start_of_watch(judged.canceled.call), judged.canceled.watched_until)
+}
+
 pub fn State.runs_of(self, controller: Name) -> List<Run> { @runs.all().under(controller).values() }
 
 // Returns the last of a controller's runs to begin at or before `mark`.
@@ -419,10 +437,11 @@ spec fn State.recent_presses(self, button: Button) -> Int {
 }
 
 spec fn State.settled_presses(self, button: Button) -> Int {
-  @waits.sum(judged => judged.wait.presses_at(button))
+  @waits.sum(judged => judged.wait.call.presses_at(button))
+    + @canceled.sum(judged => judged.canceled.call.presses_at(button))
 }
 
-// Each press that has been saved is in a settled wait, in the settled tower or in a recent record.
+// Each press that has been saved is in a settled call, in the settled tower or in a recent record.
 pub spec fn State.presses(self, button: Button) -> Int {
   @settled_presses(button) + @settled_tower().presses(button, []) + @recent_presses(button)
 }
@@ -436,7 +455,7 @@ fn record_of(key: RecordKey, event: Event) -> Record {
 }
 
 // Records that have the same time have to be taken together.
-fn take_records(edit tower: Tower, records: [Record], edit ended: List<Wait>) {
+fn take_records(edit tower: Tower, records: [Record], edit ended: List<Ending>) {
   claim every button: Button {
     tower.presses(button, ended)
       == (old tower).presses(button, old ended) + presses_among(records, button)
@@ -457,7 +476,7 @@ fn take_records(edit tower: Tower, records: [Record], edit ended: List<Wait>) {
   }
 }
 
-fn take_record(edit tower: Tower, record: Record, edit ended: List<Wait>) {
+fn take_record(edit tower: Tower, record: Record, edit ended: List<Ending>) {
   claim every button: Button {
     tower.presses(button, ended)
       == (old tower).presses(button, old ended) + presses_in(record.event, button)
@@ -521,6 +540,12 @@ fn State.settle_records(edit self, oldest: [(RecordKey, Event)], controllers: [N
     }
   }
 
+  claim every key: (Moment, Int) {
+    if @canceled.row(key) is some(judged) and (old @canceled).row(key) is none {
+      @vouches_for_canceled(judged, controllers)
+    }
+  }
+
   (last_key, _) = oldest.last() else return
   @keep_first_moves(oldest)
   var records = List<Record>()
@@ -535,18 +560,27 @@ fn State.settle_records(edit self, oldest: [(RecordKey, Event)], controllers: [N
   }
 
   @keep_outages(records)
-  var tower = @settled_tower(), ended = List<Wait>()
+  var tower = @settled_tower(), ended = List<Ending>()
   take_records(edit tower, records, edit ended)
   @settled.put(0, Settled { tower, through: last_key.0, moves_kept_after: @moves_kept_after() })
   var gap_ends = GapEnds()
-  for done, wait in ended {
+  for done, ending in ended {
     invariant every button: Button {
       @settled_presses(button)
-        == (old self).settled_presses(button) + ended[..done].sum(it => it.presses_at(button))
+        == (old self).settled_presses(button)
+          + ended[..done].sum(it => it.call().presses_at(button))
     }
 
-    judged = @judge(wait, controllers, edit gap_ends)
-    @waits.insert((wait.call.pressed_at, @waits.size()), judged)
+    match ending {
+      :answered(wait) => {
+        judged = @judge(wait, controllers, edit gap_ends)
+        @waits.insert((wait.call.pressed_at, @waits.size()), judged)
+      }
+      :canceled(canceled) => {
+        judged = @judge_canceled(canceled, controllers, edit gap_ends)
+        @canceled.insert((canceled.call.pressed_at, @canceled.size()), judged)
+      }
+    }
   }
 }
 
@@ -559,6 +593,7 @@ pub fn State.each_finding(
   visit: fn(Finding),
 ) {
   for row in @waits.all().from(from).before(until) { visit(:answered(row.value())) }
+  for row in @canceled.all().from(from).before(until) { visit(:canceled(row.value())) }
   @each_unsettled(controllers, from, until, visit)
 }
 
@@ -571,21 +606,25 @@ fn State.each_unsettled(
 ) {
   claim before report(finding, _) { @is_sound(finding, controllers) }
 
-  var tower = @settled_tower(), waits = List<Wait>(), tied = List<Record>()
+  var tower = @settled_tower(), ended = List<Ending>(), tied = List<Record>()
   for row in @recent.all() {
     record = record_of(row.key(), row.value())
-    if tied.last()?.at != record.at { take_records(edit tower, replace(edit tied, []), edit waits) }
+    if tied.last()?.at != record.at { take_records(edit tower, replace(edit tied, []), edit ended) }
     tied.push(record)
   }
 
-  take_records(edit tower, tied, edit waits)
+  take_records(edit tower, tied, edit ended)
 
   now = @newest_record_at() else return
   var gap_ends = GapEnds()
-  for wait in waits + tower.provisional_waits(now) {
-    if from <= wait.call.pressed_at < until {
-      report(:answered(@judge(wait, controllers, edit gap_ends)), visit)
+  for ending in ended + tower.provisional_waits(now).map(wait => Ending.answered(wait)) {
+    if not (from <= ending.call().pressed_at < until) { continue }
+    finding: Finding = match ending {
+      :answered(wait) => :answered(@judge(wait, controllers, edit gap_ends))
+      :canceled(canceled) => :canceled(@judge_canceled(canceled, controllers, edit gap_ends))
     }
+
+    report(finding, visit)
   }
 
   for call in tower.unanswered_calls(now) {
@@ -602,6 +641,7 @@ fn report(finding: Finding, visit: fn(Finding)) { visit(finding) }
 spec fn State.is_sound(self, finding: Finding, controllers: [Name]) -> Bool {
   match finding {
     :answered(judged) => @vouches_for(judged, controllers)
+    :canceled(judged) => @vouches_for_canceled(judged, controllers)
     :unanswered(call) =>
       @newest_record_at() is some(now) and @has_no_gap(controllers, start_of_watch(call), now - 2m)
     :lost(_) => true
@@ -613,6 +653,19 @@ fn State.judge(self, wait: Wait, controllers: [Name], edit gap_ends: GapEnds) ->
 
   from = start_of_watch(wait.call)
   findings.judge(wait, @stretches(controllers, from, wait.watched_until, edit gap_ends))
+}
+
+fn State.judge_canceled(
+  self,
+  canceled: CanceledCall,
+  controllers: [Name],
+  edit gap_ends: GapEnds,
+) -> JudgedCancellation {
+  claim result.canceled == canceled and @vouches_for_canceled(result, controllers)
+
+  from = start_of_watch(canceled.call)
+  stretches = @stretches(controllers, from, canceled.watched_until, edit gap_ends)
+  findings.judge_canceled(canceled, stretches)
 }
 
 // Each controller's stretch that begins before `from`. It's none if a later one begins by `until`.

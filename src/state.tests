@@ -190,6 +190,7 @@ fn State.outcomes(self, controllers: [Name] = both) -> List<Text> {
   @each_finding(controllers, morning - 24h, morning + 365 * 24h, finding => {
     found.push(match finding {
       :answered(judged) => if judged.is_complete { "{judged.wait.length()}" } else { "incomplete" }
+      :canceled(judged) => if judged.is_complete { "canceled" } else { "incomplete" }
       :unanswered(_) => "unanswered"
       :lost(_) => "lost"
     })
@@ -346,9 +347,9 @@ test "whichever records are lost among bunched cars, a counted wait is one that 
 
 // Every wait that these records give, whether or not it's complete.
 fn replayed(log: [Record]) -> List<Wait> {
-  var tower = Tower(), ended = List<Wait>()
+  var tower = Tower(), ended = List<Ending>()
   for record in log { tower.apply(record, edit ended) }
-  ended + tower.provisional_waits(log[log.size - 1].at)
+  stories.waits_among(ended) + tower.provisional_waits(log[log.size - 1].at)
 }
 
 // Loses a record in a hundred, among cars that stand open together, and checks each counted wait
@@ -708,6 +709,7 @@ test "in any order of arrival, and however it's settled, a call is set aside jus
     for finding in state.all_findings(controllers) {
       (is_counted, until, lag) = match finding {
         :answered(judged) => (judged.is_complete, judged.wait.watched_until, 0s)
+        :canceled(judged) => (judged.is_complete, judged.canceled.watched_until, 0s)
         :unanswered(_) | :lost(_) => (finding is :unanswered(_), now, 2m)
       }
 

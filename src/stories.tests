@@ -1,5 +1,6 @@
 // Helpers that let a test tell a story in a few lines.
 import random
+import ./landings { Ending, Wait }
 import ./queries
 import ./records { Name, Record }
 import ./reports
@@ -94,7 +95,11 @@ pub fn ask(state: State, command: Str) -> List<Text> {
 
 pub const set_aside = "Waits left out, as they overlap missing records: 1"
 
-fn seconds_of(line: Str) -> Int {
+pub fn waits_among(ended: [Ending]) -> List<Wait> {
+  ended.filter_map(ending => if ending is :answered(wait) { wait } else { none })
+}
+
+pub fn seconds_of(line: Str) -> Int {
   line.cut(' ').0.to_int() else panic("a line begins with its time")
 }
 

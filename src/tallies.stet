@@ -5,6 +5,7 @@ pub type Tally {
   pub readonly lengths: List<Duration> = [],  // Of the complete waits.
   pub readonly incomplete: Int = 0,
   pub readonly unanswered: Int = 0,
+  pub readonly canceled: Int = 0,
 
   // How many of the complete waits had each cause.
   pub readonly left_behind: Int = 0,
@@ -22,7 +23,10 @@ pub fn Tally.add(edit self, finding: Finding) {
     :answered(judged) if judged.is_complete => @lengths == old @lengths + [judged.wait.length()]
       and @incomplete == old @incomplete
       and @unanswered == old @unanswered
-    :answered(_) | :lost(_) =>
+      and @canceled == old @canceled
+    :canceled(judged) if judged.is_complete =>
+      self == Tally { ..old self, canceled: @canceled } and @canceled == old @canceled + 1
+    :answered(_) | :canceled(_) | :lost(_) =>
       self == Tally { ..old self, incomplete: @incomplete } and @incomplete == old @incomplete + 1
     :unanswered(_) =>
       self == Tally { ..old self, unanswered: @unanswered } and @unanswered == old @unanswered + 1
@@ -38,7 +42,8 @@ pub fn Tally.add(edit self, finding: Finding) {
       if causes.longest_hold is not none { @held += 1 }
       if not causes.absences.is_empty() { @out_of_service += 1 }
     }
-    :answered(_) | :lost(_) => @incomplete += 1
+    :canceled(judged) if judged.is_complete => @canceled += 1
+    :answered(_) | :canceled(_) | :lost(_) => @incomplete += 1
     :unanswered(_) => @unanswered += 1
   }
 }
@@ -47,10 +52,12 @@ pub fn Tally.add_all(edit self, other: Tally) {
   claim @lengths == old @lengths + other.lengths
   claim @incomplete == old @incomplete + other.incomplete
   claim @unanswered == old @unanswered + other.unanswered
+  claim @canceled == old @canceled + other.canceled
 
   @lengths.extend(other.lengths)
   @incomplete += other.incomplete
   @unanswered += other.unanswered
+  @canceled += other.canceled
   @left_behind += other.left_behind
   @passed_full += other.passed_full
   @passed_with_room += other.passed_with_room

@@ -18,6 +18,12 @@ pub spec fn groups_at(button: Button, waits: [Wait]) -> [Group] {
   landings.groups_of(waits.filter(wait => (wait.call.floor, wait.call.direction) == button))
 }
 
+// The same, among calls that may have been canceled.
+pub spec fn groups_ended_at(button: Button, ended: [Ending]) -> [Group] {
+  own = ended.filter(ending => (ending.call().floor, ending.call().direction) == button)
+  own.map(ending => ending.call().group())
+}
+
 spec fn group_at(button: Button, wait: Wait?) -> [Group] {
   if wait is some(it) and (it.call.floor, it.call.direction) == button {
     [it.call.group()]
@@ -130,8 +136,8 @@ pub spec fn Tower.answers_rightly(self, before: Tower, record: Record, button: B
 }
 
 // How many presses of the button are in the tower's waits, and in these that have ended.
-pub spec fn Tower.presses(self, button: Button, ended: [Wait]) -> Int {
-  ended.sum(wait => wait.presses_at(button)) + ledger.total(@held(button))
+pub spec fn Tower.presses(self, button: Button, ended: [Ending]) -> Int {
+  ended.sum(ending => ending.call().presses_at(button)) + ledger.total(@held(button))
 }
 
 // A step that keeps the button's waits keeps their presses too.
@@ -140,13 +146,13 @@ pub proof fn keeps_presses(
   before: Tower,
   after: Tower,
   record: Record,
-  earlier: [Wait],
-  ended: [Wait],
+  earlier: [Ending],
+  ended: [Ending],
 ) {
   require earlier.is_prefix_of(ended)
   require carries_over(
     before.held(button) + press_in(record, button),
-    groups_at(button, ended[earlier.size..]) + after.held(button),
+    groups_ended_at(button, ended[earlier.size..]) + after.held(button),
   )
   claim after.presses(button, ended)
     == before.presses(button, earlier) + press_in(record, button).size
@@ -154,11 +160,12 @@ pub proof fn keeps_presses(
   added = ended[earlier.size..]
   ledger.keeps_total(
     before.held(button) + press_in(record, button),
-    groups_at(button, added) + after.held(button),
+    groups_ended_at(button, added) + after.held(button),
   )
   total_at(button, added)
 }
 
-proof fn total_at(button: Button, waits: [Wait]) {
-  claim ledger.total(groups_at(button, waits)) == waits.sum(wait => wait.presses_at(button))
+proof fn total_at(button: Button, ended: [Ending]) {
+  claim ledger.total(groups_ended_at(button, ended))
+    == ended.sum(ending => ending.call().presses_at(button))
 }

@@ -5,9 +5,10 @@ import ./records { Event, Record }
 // A car that opens or closes puts the button out. So a press of a lit button came before the car's
 // record, and a press that lit it came after.
 table turn_of(event: Event) -> Int {
-  :press(_, _, true) or :beat                           => 0
-  :pass(_, _, _) or :open(_, _) or :close(_, _) or :out => 1
-  :press(_, _, false)                                   => 2
+  :press(_, _, true) or :beat                   => 0
+  :pass(_, _, _) or :open(_, _) or :close(_, _) => 1
+  :out or :cancel(_, _)                         => 1
+  :press(_, _, false)                           => 2
 }
 
 // `records` are in order of time, and then of controller and number. One controller's own records

@@ -4,7 +4,7 @@ part sequences, terms
 import bytes { Bytes }
 import ./callers { Caller, Heard }
 import ./causes { Hold }
-import ./landings { Call, Landing, OpenCar, Opening, Wait }
+import ./landings { Call, Cancellation, Ending, Landing, OpenCar, Opening, Wait }
 import ./ledger { Group, carries_over }
 import ./outages { Outages }
 import ./records { Direction, Floor, Load, Name, Number, Record }
@@ -34,6 +34,7 @@ pub type Tower {
   parked: Set<Name> = Set(),  // The cars that haven't moved since an OUT.
   pub readonly outages: Outages = Outages(),
   last_record_at: Moment = Moment.epoch(),
+  cancellations: Map<Button, Cancellation> = Map(),  // Those that aren't final yet.
 }
   claim every button, landing in @landings { button == (landing.floor, landing.direction) }
   claim every car, stop in @stops { stop.opening.car == car }
@@ -46,8 +47,17 @@ pub fn Tower.is_open(self, car: Name) -> Bool { @stops.has(car) }
 
 pub fn Tower.is_out(self, car: Name) -> Bool { @outages.has(car) }
 
-// Takes the next record in order of time, and adds the waits that it makes final to `ended`.
-pub fn Tower.apply(edit self, record: Record, edit ended: List<Wait>) {
+// Takes the next record in order of time, and adds the calls that it makes final to `ended`.
+pub fn Tower.apply(edit self, record: Record, edit ended: List<Ending>) {
+  @cancel_calls(record.at, edit ended)
+  var waits = List<Wait>()
+  @follow(record, edit waits)
+  ended.append(waits.map(wait => Ending.answered(wait)))
+  @note_cancellation(record)
+}
+
+// This is all that a record does to the waits, if no call is canceled.
+fn Tower.follow(edit self, record: Record, edit ended: List<Wait>) {
   // **Answers.** A car that opens for a lit button answers it. Nothing else does, but a car at that
   // floor that closes or has turned. And every opening that a wait names came from a record.
   claim every button: Button { @answers_rightly(old self, record, button) }
@@ -156,7 +166,7 @@ fn Tower.tell_landings(edit self, record: Record, turned_from: Stop?) -> List<Wa
       @note_pass(floor, direction, load)
       none
     }
-    :beat | :out => none
+    :beat | :out | :cancel(_, _) => none
   }
 
   if outcome is some(wait) { [wait] } else { [] }
@@ -222,7 +232,7 @@ fn Stop.is_still_open_at(self, record: Record) -> Bool {
     :open(floor, direction) => floor == @opening.floor and direction == @opening.direction
     :close(floor, _) => floor == @opening.floor
     :pass(_, _, _) | :out => false
-    :press(_, _, _) | :beat => true
+    :press(_, _, _) | :cancel(_, _) | :beat => true
   }
 }
 
@@ -383,6 +393,38 @@ fn Tower.close(edit self, car: Name, floor: Floor, load: Load, at: Moment) -> Li
   if not is_full(load) { return landing.close(opening, at, others) }
   landing.close_full(opening, at)
   []
+}
+
+// ## Canceled calls
+
+// A landing isn't told of a cancellation until it's final, so one that's undone leaves no trace.
+fn Tower.note_cancellation(edit self, record: Record) {
+  match record.event {
+    :press(floor, direction, _) | :open(floor, some(direction)) =>
+      _ = @cancellations.swap_remove((floor, direction))
+    :cancel(floor, direction) if not @cancellations.has((floor, direction)) => {
+      landing = @landings.get((floor, direction)) else return
+      cancellation =
+        landing.see_cancel(record.at, @open_cars(floor, direction, record.at)) else return
+      @cancellations[(floor, direction)] = cancellation
+    }
+    else => {}
+  }
+}
+
+fn Tower.cancel_calls(edit self, now: Moment, edit ended: List<Ending>) {
+  while @final_cancellation(now) is some((button, cancellation)) {
+    @cancellations.swap_remove(button)
+    ended.append(@landing(button.0, button.1).cancel(cancellation, now))
+  }
+}
+
+fn Tower.final_cancellation(self, now: Moment) -> (Button, Cancellation)? {
+  for button, cancellation in @cancellations {
+    if cancellation.is_final(now) { return (button, cancellation) }
+  }
+
+  none
 }
 
 // ## Causes

@@ -2,15 +2,15 @@ import bytes
 import codec
 import ./causes { Causes }
 import ./hindsight
-import ./stories { bunched_story, morning, quiet_story, records_of, turning_story }
+import ./stories { bunched_story, morning, quiet_story, records_of, turning_story, waits_among }
 
 // Returns the waits, including the provisional ones, and the calls that are still unanswered.
 fn replay(story: [Str]) -> (List<Wait>, List<Call>) {
-  var tower = Tower(), ended = List<Wait>()
+  var tower = Tower(), ended = List<Ending>()
   log = records_of(story)
   for record in log { tower.apply(record, edit ended) }
   now = log[log.size - 1].at
-  (ended + tower.provisional_waits(now), tower.unanswered_calls(now))
+  (waits_among(ended) + tower.provisional_waits(now), tower.unanswered_calls(now))
 }
 
 fn call_text(call: Call) -> Text {
@@ -550,7 +550,7 @@ const first_release_tower: List<Str> = [
 test "waits that the first release saved halfway go on, with the causes that they had" {
   saved = codec.from_hex(first_release_tower.join("")) else panic("it's hex")
   var tower = bytes.try_decode<Tower>(saved) else panic("old data has to open")
-  var ended = List<Wait>()
+  var ended = List<Ending>()
   for record in records_of([
     "1 c OPEN 1 up LOST",  // This only uses up the number that the saved tower has seen.
     "52 c CLOSE 1 20",
@@ -560,7 +560,7 @@ test "waits that the first release saved halfway go on, with the causes that the
     tower.apply(record, edit ended)
   }
 
-  expect ended.map(wait => (wait.length(), wait.call.causes.left_behind)) == [(16s, 1)]
+  expect waits_among(ended).map(wait => (wait.length(), wait.call.causes.left_behind)) == [(16s, 1)]
   call = tower.unanswered_calls(morning + 60s)[0]
   expect call_text(call) == "9 down from 0"
   expect call.causes == Causes {

@@ -1,0 +1,117 @@
+// What the committee reads about calls that the elevator canceled.
+import ./stories { among_beats, ask, seconds_of, set_aside, state_of, with_two_cars }
+
+const no_cause = "no car went by, and none stopped elsewhere"
+const one_canceled = "Calls canceled: 1"
+
+fn longest_after(events: [Str], quiet_for: Int = 300) -> List<Text> {
+  ask(state_of(among_beats(events, quiet_for)), "LONGEST").filter(line => line != no_cause)
+}
+
+const dropped: List<Str> = ["0 hall PRESS 12 down", "20 hall CANCEL 12 down"]
+const neighbor: List<Str> = ["3000 hall PRESS 12 down", "3020 a OPEN 12 down", "3030 a CLOSE 12 10"]
+const car_at_100: List<Str> = ["100 a OPEN 12 down", "110 a CLOSE 12 10"]
+
+test "a canceled call is counted apart and moves no average, however much has been settled" {
+  var state = state_of(among_beats(dropped + neighbor))
+  for _ in 0..20 {
+    expect ask(state, "FLOORS")[2].starts_with("12 1 0:20 0:20 0:20 0:20 0% 0% 0% 0% 0% 0 0 1 ")
+    expect ask(state, "HOURS")[4].starts_with("all 1 0:20 0:20 0:20 0:20 0% 0% 0% 0% 0% 0 0 1 ")
+    expect ask(state, "GRID")[1..] == [
+      "12 *0:20",
+      "* leaves out waits that overlap missing records, or calls with no answer, or canceled calls",
+    ]
+    expect ask(state, "LONGEST")
+      == ["0:20 from 07:50:00, pressed once, answered by car a", no_cause, one_canceled]
+    expect ask(state, "LONGEST floors=11") == ["No calls."]
+    expect ask(state, "LONGEST from=2020-01-07") == ["No calls."]
+    state.settle(with_two_cars, max_recent: 0, at_once: 20)
+  }
+}
+
+test "a canceled call counts under missing records for a gap, until its 30 seconds are over" {
+  state = state_of(among_beats(dropped + neighbor + ["30 a BEAT LOST"]))
+  expect ask(state, "FLOORS")[2].starts_with("12 1 0:20 0:20 0:20 0:20 0% 0% 0% 0% 0% 1 0 0 ")
+  expect ask(state, "LONGEST").last() == set_aside
+
+  (gap_at, outcome) = each((50, set_aside), (51, one_canceled))
+  expect longest_after(dropped + ["{gap_at} b BEAT", "{gap_at} b PASS 3 up 0 LOST"]) == [outcome]
+}
+
+test "a press within 30 seconds carries on the wait, and a later one begins another" {
+  lit = each("", " lit")
+  expect longest_after(dropped + car_at_100 + ["50 hall PRESS 12 down{lit}"])
+    == ["1:40 from 07:00:00, pressed twice, answered by car a"]
+  expect longest_after(dropped + car_at_100 + ["51 hall PRESS 12 down{lit}"])
+    == ["0:49 from 07:00:51, pressed once, answered by car a", one_canceled]
+}
+
+test "a car that opens to go that way within 30 seconds answers the call" {
+  expect longest_after(dropped + ["50 a OPEN 12 down", "60 a CLOSE 12 10"])
+    == ["0:50 from 07:00:00, pressed once, answered by car a"]
+  other = each("51 a OPEN 12 down", "50 a OPEN 12 up", "50 a OPEN 12 idle")
+  expect longest_after(dropped + [other, "60 a CLOSE 12 10"]) == [one_canceled]
+}
+
+test "the call shows as having no answer for 30 seconds, and a second CANCEL adds no time" {
+  twice = dropped + ["40 b CANCEL 12 down"]
+  expect longest_after(twice + ["50 a BEAT"], quiet_for: 0)
+    == ["no answer yet from 07:00:00, pressed once"]
+  expect longest_after(twice + ["51 a BEAT", "51 b BEAT", "51 hall BEAT"], quiet_for: 0)
+    == [one_canceled]
+}
+
+test "a call that's pressed again can be canceled again, with 30 seconds of its own" {
+  again = dropped + ["30 hall PRESS 12 down", "40 hall CANCEL 12 down"]
+  expect longest_after(again) == [one_canceled]
+  expect longest_after(again + car_at_100 + ["70 hall PRESS 12 down"])
+    == ["1:40 from 07:00:00, pressed 3 times, answered by car a"]
+}
+
+const full_car: List<Str> = ["0 hall PRESS 12 down", "40 a OPEN 12 down", "50 a CLOSE 12 90"]
+
+test "after a full car, a CANCEL matters only once the caller has pressed again" {
+  later: List<Str> = ["70 hall PRESS 12 down", "200 a OPEN 12 down", "210 a CLOSE 12 10"]
+  expect longest_after(full_car + ["55 hall CANCEL 12 down"] + later)
+    == ["3:20 from 07:00:00, pressed twice, answered by car a", "left behind by a full car once"]
+  expect longest_after(full_car + ["60 hall PRESS 12 down", "90 hall CANCEL 12 down"])
+    == [one_canceled]
+}
+
+test "a CANCEL changes nothing with no call, at an open car, or for someone who got in" {
+  turn: List<Str> = ["0 a OPEN 12 down", "2 hall PRESS 12 down", "5 a OPEN 12 idle"]
+  (cancel, events) = each<(Str, List<Str>)>(
+    ("-5 hall CANCEL 12 down", ["0 hall PRESS 12 down"]),
+    ("20 hall CANCEL 12 up", ["0 hall PRESS 12 down"]),
+    ("20 hall CANCEL 12 down", ["0 b OPEN 12 down", "2 hall PRESS 12 down", "25 b CLOSE 12 90"]),
+    ("20 hall CANCEL 12 down", turn),
+    ("40 hall CANCEL 12 down", turn),
+    ("20 hall CANCEL 12 down", turn + ["70 hall PRESS 12 down lit"]),
+  )
+  expect longest_after(events + car_at_100 + [cancel]) == longest_after(events + car_at_100)
+}
+
+test "a car that's out of service or switched off with its doors open doesn't keep a call alive" {
+  expect longest_after(["-100 b OPEN 12 down", "-90 b OUT"] + dropped) == [one_canceled]
+
+  story = among_beats(["-295 b OPEN 12 down"] + dropped)
+  silent = story.filter(line => not line.ends_with("b BEAT") or seconds_of(line) < -295)
+  expect ask(state_of(silent + ["400 b BEAT"]), "LONGEST") == [one_canceled]
+}
+
+test "a car's own CANCEL neither ends its outage nor makes its silence a gap" {
+  story = among_beats(["0 hall PRESS 12 down", "10 b OUT"])
+  state = state_of(story + ["20 b CANCEL 12 down"])
+  expect ask(state, "LONGEST") == [one_canceled]
+  expect ask(state, "OUTAGES") == ["4:50 car b, from 2020-01-06 07:00:10, still out"]
+}
+
+test "a CANCEL comes after a lit press that has its time, and before one that lights the button" {
+  (lit, outcome) = each((" lit", one_canceled), ("", "no answer yet from 07:00:00, pressed twice"))
+  (canceler, presser) = each(("a", "hall"), ("hall", "a"))
+  expect longest_after([
+    "0 hall PRESS 12 down",
+    "20 {canceler} CANCEL 12 down",
+    "20 {presser} PRESS 12 down{lit}",
+  ]) == [outcome]
+}

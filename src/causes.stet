@@ -15,6 +15,7 @@ pub data Causes {
   stops_elsewhere: Int = 0,
   longest_hold: Hold? = none,
   absences: List<Absence> = [],
+  has_car_gone_out: Bool = false,  // Even if it was back at once.
 }
 
 pub fn Causes.note_hold(edit self, hold: Hold) {

@@ -23,8 +23,15 @@ pub type Call {
   pub readonly presses: Int = 1,
   pub readonly causes: Causes = Causes {},
   pub readonly watched_from: Moment,  // Before the first press, if an earlier one may be missing.
+  pub readonly was_car_out: Bool = false,  // One was out of service at the first press.
 }
   claim @watched_from <= @pressed_at <= @lit_at
+
+pub type Service = full | short
+
+pub fn Call.service(self) -> Service {
+  if @was_car_out or @causes.has_car_gone_out { :short } else { :full }
+}
 
 // A call, and the opening that answered it.
 pub type Wait {
@@ -343,7 +350,13 @@ pub fn Landing.unanswered_call(self, now: Moment) -> Call? {
 }
 
 // This and the methods below return the waits that have become final.
-pub fn Landing.press(edit self, at: Moment, was_lit: Bool, open_cars: [OpenCar]) -> Wait? {
+pub fn Landing.press(
+  edit self,
+  at: Moment,
+  was_lit: Bool,
+  open_cars: [OpenCar],
+  was_car_out: Bool,
+) -> Wait? {
   // **Extra presses.** A press never restarts a wait, even one whose full car has just left, or
   // has left the button lit. It's a new call if the last caller got into a car that turned, which a
   // lit button shows they didn't.
@@ -377,7 +390,15 @@ pub fn Landing.press(edit self, at: Moment, was_lit: Bool, open_cars: [OpenCar])
   }
 
   watched_from = min(at, @earliest_start(at, was_lit or not open_cars.is_empty()))
-  call = Call { floor: @floor, direction: @direction, pressed_at: at, lit_at: at, watched_from }
+  call = Call {
+    floor: @floor,
+    direction: @direction,
+    pressed_at: at,
+    lit_at: at,
+    watched_from,
+    was_car_out,
+  }
+
   if @answered is some(wait) { @causes_when_relit = @causes_if_resumed(wait) }
   if @has_just_been_left(at) or (was_lit and @has_had_no_car(open_cars)) {
     @resume(call)

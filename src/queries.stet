@@ -1,7 +1,7 @@
 // Parses a committee's command, such as "HOURS from=2027-01-04 floors=9-16 going=down".
 import time
 import ./korea
-import ./landings { Call }
+import ./landings { Call, Service }
 import ./records { Direction, Floor, parse_floor }
 
 pub const help = """
@@ -12,8 +12,11 @@ pub const help = """
   GAPS     the longest stretches of missing records
   OUTAGES  the longest times that a car was out of service, from its OUT until it was back
   QUIT
+  A wait has the cause "out of service" if a car was out during it. That car's silence isn't a gap.
+  A call is canceled if no press or car follows its CANCEL in 30 seconds. It's in no average.
+  service=short keeps the calls that had a car out at any time, and service=full all the others.
   A report takes options, as in: LONGEST from=2027-01-04 to=2027-01-08 top=5
-  All but GAPS and OUTAGES also take these:  floors=B1-9 hours=7-8 going=down
+  All but GAPS and OUTAGES also take these:  service=short floors=B1-9 hours=7-8 going=down
   """
 
 pub table Report | is_of_calls: Bool | is_ranking: Bool {
@@ -32,6 +35,7 @@ pub data Filter {
   floors: (Floor, Floor)? = none,
   hours: (time.Hour, time.Hour) = (0, 23),
   going: Direction? = none,
+  service: Service? = none,
 }
 
 pub type Top = Int where 1 <= it <= 1_000  // How many of the longest to list.
@@ -47,6 +51,7 @@ pub fn Filter.admits(self, call: Call) -> Bool {
 
   hours_in <= (last_hour - first_hour).floor_mod(24)
     and (@going is none or @going == call.direction)
+    and (@service is none or @service == call.service())
     and (@floors is not some((lowest, highest)) or lowest <= call.floor <= highest)
 }
 
@@ -74,6 +79,8 @@ fn Query.set(edit self, option: Str, value: Str) {
       else fail BadQuery { advice: "hours looks like 7 or 22-2" }
     "going" if @report.is_of_calls => @filter.going = Direction.from_name(value)
       else fail BadQuery { advice: "going is up or down" }
+    "service" if @report.is_of_calls => @filter.service = Service.from_name(value)
+      else fail BadQuery { advice: "service is full or short" }
     "top" if @report.is_ranking => @top = parse_top(value)
       else fail BadQuery { advice: "top is from 1 to 1000" }
     else => fail BadQuery { advice: "unknown option" }

@@ -15,6 +15,10 @@ test "a bad command is told what's wrong" {
     ("HOURS", "car=a", "unknown option"),
     ("GAPS", "floors=3", "unknown option"),
     ("OUTAGES", "hours=7", "unknown option"),
+    ("OUTAGES", "service=short", "unknown option"),
+    ("GAPS", "service=full", "unknown option"),
+    ("GRID", "service=half", "service is full or short"),
+    ("LONGEST", "service", "service is full or short"),
     ("HOURS", "top=3", "unknown option"),
     ("LONGEST", "top=0", "top is from 1 to 1000"),
     ("HOURS", "going", "going is up or down"),

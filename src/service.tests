@@ -133,6 +133,58 @@ test "someone who walks into another car later has no cause" {
   ]
 }
 
+// ## service=full and service=short
+
+// The first word of each call's entry in LONGEST, with full service and then with short.
+fn by_service(events: [Str]) -> List<Text> {
+  state = state_of(among_beats(events))
+  ["full", "short"].map(service => {
+    entries = ask(state, "LONGEST service={service}")
+      .filter(line => line.contains(":") and not line.starts_with("car "))
+    entries.map(line => line.cut(' ').0).join(" ")
+  })
+}
+
+test "each report on calls can be narrowed to full or short service" {
+  (state, name) =
+    (state_of(wait_beside(["-100 b OUT"])), each("FLOORS", "HOURS", "GRID", "LONGEST"))
+  expect ask(state, "{name} service=full") == ["No calls."]
+  expect ask(state, "{name} service=short") == ask(state, name)
+}
+
+test "service is short if a car was out at the first press, or went out before the answer" {
+  (car_b, is_short) = each<(List<Str>, Bool)>(
+    (["-100 b OUT", "1 b BEAT"], true),
+    (["-100 b OUT", "0 b BEAT"], false),
+    (["0 b OUT", "1 b BEAT"], true),
+    (["50 b OUT", "50 b BEAT"], true),
+    (["99 b OUT"], true),
+    (["100 b OUT"], false),
+  )
+  wait: List<Str> = ["0 hall PRESS 12 down", "100 a OPEN 12 down", "110 a CLOSE 12 90"]
+  expect by_service(wait + car_b) == if is_short { ["", "1:40"] } else { ["1:40", ""] }
+}
+
+test "a car that goes out as it stands open makes service short only for the waits after it" {
+  expect by_service(out_while_open) == ["0:40", ""]
+  expect by_service(out_while_open[1..]) == ["0:00", ""]
+  expect by_service(out_while_open + pressing_again) == ["0:40", "0:58"]
+  expect by_service(out_while_open + walking_in) == ["0:40", "0:00"]
+}
+
+test "a canceled call had short service just if a car was out by its first CANCEL" {
+  (out_at, outcome) = each<(Int, List<Text>)>((19, ["", "Calls"]), (21, ["Calls", ""]))
+  out = "{out_at} b OUT"
+  events: List<Str> = ["0 hall PRESS 12 down", "20 hall CANCEL 12 down", "25 a CANCEL 12 down", out]
+  expect by_service(events) == outcome
+  expect by_service(events + ["50 a OPEN 12 down"]) == ["", "0:50"]
+}
+
+test "a call that's set aside or has no answer is in one kind of service too" {
+  expect by_service(["0 hall PRESS 12 down", "50 b OUT"]) == ["", "no"]
+  expect by_service(["0 hall PRESS 12 down", "30 a BEAT LOST", "50 b OUT"]) == ["", "Waits"]
+}
+
 // ## OUTAGES
 
 test "an outage lasts from the first OUT until the car is back, or else to the newest record" {

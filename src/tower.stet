@@ -316,7 +316,8 @@ fn Tower.press(edit self, floor: Floor, direction: Direction, was_lit: Bool, at:
     }
   }
 
-  @landing(floor, direction).press(at, was_lit, open_cars)
+  was_car_out = not @outages.since.is_empty()
+  @landing(floor, direction).press(at, was_lit, open_cars, was_car_out)
 }
 
 fn Tower.open(edit self, opening: Opening, number: Number, turned_from: Stop?) -> Wait? {
@@ -489,6 +490,12 @@ fn Tower.note_outages(edit self, record: Record) {
       for _, edit landing in @landings {
         landing.explain((causes, _) => causes.note_absence(car, length))
       }
+    }
+  }
+
+  if record.event is :out and not @is_out(record.controller) {
+    for _, edit landing in @landings {
+      landing.explain((causes, _) => causes.has_car_gone_out = true)
     }
   }
 

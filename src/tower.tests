@@ -563,6 +563,7 @@ test "waits that the first release saved halfway go on, with the causes that the
   expect waits_among(ended).map(wait => (wait.length(), wait.call.causes.left_behind)) == [(16s, 1)]
   call = tower.unanswered_calls(morning + 60s)[0]
   expect call_text(call) == "9 down from 0"
+  expect call.service() == :full and ended[0].call().service() == :full
   expect call.causes == Causes {
     left_behind: 1,
     passed_full: 1,

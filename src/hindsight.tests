@@ -1,7 +1,8 @@
 // Works out the waits, and what the cars did during them, by looking back over all of the records.
 // It shares no code with the tower, which has to follow them one at a time. None may be missing.
-import ./causes { Causes, Hold }
+import ./causes { Absence, Causes, Hold }
 import ./landings { Wait }
+import ./outages { Outage }
 import ./records { Direction, Floor, Name, Record }
 
 // A car stood open at one floor, showing one direction. `opened` and `ended` are records' indexes.
@@ -19,13 +20,54 @@ fn stops_in(log: [Record]) -> List<Stop> {
   for opened, record in log {
     :open(floor, direction) = record.event else continue
     car = record.controller
-    steps = log[opened + 1..].find_where(next => next.controller == car and next.event is not :beat)
+    steps = log[opened + 1..].find_where(
+      next => next.controller == car and next.event is not :beat | :cancel(_, _)
+    )
     ended = opened + 1 + (steps else panic("every car closes in the end"))
     left_full = log[ended].event is :close(_, load) and load >= 80
     stops.push(Stop { car, floor, direction, opened, ended, left_full })
   }
 
   stops
+}
+
+// ## Outages
+
+pub fn outages_in(log: [Record]) -> List<Outage> {
+  var outages = List<Outage>()
+  for i, record in log {
+    if record.event is not :out { continue }
+    car = record.controller
+    if outages.any(it => it.car == car and (not it.is_over or record.at < it.until)) { continue }
+    back = log[i..].first_where(
+      next => next.controller == car
+        and next.event is :beat | :pass(_, _, _) | :open(_, _) | :close(_, _)
+    )
+    until = back?.at else log[log.size - 1].at
+    outages.push(Outage { car, from: record.at, until, is_over: back is not none })
+  }
+
+  outages
+}
+
+// Whether a car was out at any time from the first press to the call's end.
+pub fn is_short(pressed_at: Moment, ended_at: Moment, outages: [Outage]) -> Bool {
+  outages.any(outage => outage.from < ended_at and pressed_at < outage.until)
+}
+
+fn absences_during(wait: Wait, outages: [Outage]) -> List<Absence> {
+  cars = Set.of(outages.map(outage => outage.car)).keys().sorted()
+  cars.filter_map(car => {
+    var length = 0s
+    for outage in outages.filter(it => it.car == car) {
+      length += max(
+        0s,
+        min(outage.until, wait.answered_at()) - max(outage.from, wait.call.pressed_at),
+      )
+    }
+
+    if length > 0s { Absence { car, length } } else { none }
+  })
 }
 
 // ## Causes
@@ -69,7 +111,7 @@ fn span_of(wait: Wait, log: [Record]) -> (Int, Int) {
   (first else panic("a wait begins with a press"), last else panic("a record ends it"))
 }
 
-// Every cause but held doors and being left behind.
+// Every cause but outages, held doors and being left behind.
 fn causes_during(wait: Wait, log: [Record], stops: [Stop]) -> Causes {
   (floor, direction) = (wait.call.floor, wait.call.direction)
   (first, last) = span_of(wait, log)
@@ -118,10 +160,14 @@ fn Stop.reopens(self, earlier: Stop, here: [Stop], log: [Record]) -> Bool {
 }
 
 pub fn expect_true_causes(waits: [Wait], log: [Record]) {
-  stops = stops_in(log)
+  (stops, outages) = (stops_in(log), outages_in(log))
   for wait in waits {
     (found, truth) = (wait.call.causes, causes_during(wait, log, stops))
-    expect Causes { ..found, left_behind: 0, longest_hold: none } == truth
+    others = Causes { ..found, absences: [], has_car_gone_out: false }
+    expect Causes { ..others, left_behind: 0, longest_hold: none } == truth
+    expect found.absences.sorted_by(absence => absence.car[..]) == absences_during(wait, outages)
+    expect (wait.call.service() is :short)
+      == is_short(wait.call.pressed_at, wait.answered_at(), outages)
 
     // Of two holds that are as long, either will do.
     holds = holds_during(wait, log, stops)
@@ -151,7 +197,8 @@ pub fn expect_true_causes(waits: [Wait], log: [Record]) {
 
 // ## The waits to go down from floor 12
 
-// A visit ends when its car closes, or when it turns, which is to turn round or go idle.
+// A visit ends when its car closes, or when it turns, which is to turn round, go idle or go out of
+// service.
 data Visit { car: Name, opened_at: Moment, ended_at: Moment, left_full: Bool, turned: Bool }
 
 fn visits_in(log: [Record]) -> List<Visit> {
@@ -160,7 +207,7 @@ fn visits_in(log: [Record]) -> List<Visit> {
     opened_at: log[stop.opened].at,
     ended_at: log[stop.ended].at,
     left_full: stop.left_full,
-    turned: log[stop.ended].event is :open(_, _),
+    turned: log[stop.ended].event is :open(_, _) | :out,
   })
 }
 
@@ -179,14 +226,42 @@ fn presses_in(log: [Record]) -> List<Moment> {
 
 pub data Account { pressed_at: Moment, length: Duration, car: Name, presses: Int, left_behind: Int }
 
-// The answered waits, for cars that take turns.
-pub fn accounts_in(log: [Record]) -> List<Account> {
+pub data Dropped { pressed_at: Moment, canceled_at: Moment, presses: Int }
+
+// The first CANCEL between these times that found the caller waiting with no car open, and that
+// nothing followed for 30 seconds.
+fn cancel_between(pressed_at: Moment, until: Moment, visits: [Visit], log: [Record]) -> Moment? {
+  presses = presses_in(log)
+  cancels = log.filter(record => record.event == :cancel(12, :down)).map(record => record.at)
+  cancels.first_where(at => {
+    if at < pressed_at or at > until { return false }
+    lit_at = presses.last_where(press => press < at) else panic("the call has been pressed")
+    has_got_in =
+      visits.any(visit => visit.turned and visit.opened_at < pressed_at and lit_at < visit.ended_at)
+
+    not has_got_in
+      and not visits.any(visit => visit.opened_at < at < visit.ended_at)
+      and not visits.any(visit => lit_at < visit.opened_at <= at + 30s)
+      and not presses.any(press => at < press <= at + 30s)
+  })
+}
+
+// The answered waits and the canceled calls, for cars that take turns.
+pub fn accounts_in(log: [Record]) -> (List<Account>, List<Dropped>) {
   (visits, presses) = (visits_in(log), presses_in(log))
-  var accounts = List<Account>(), done_at = Moment.epoch()
+  var accounts = List<Account>(), dropped = List<Dropped>(), done_at = Moment.epoch()
   for pressed_at in presses {
     if pressed_at < done_at { continue }
     ahead = visits.filter(visit => visit.ended_at > pressed_at)
     (missed, lit_at) = follow_caller(pressed_at, ahead, log)
+    until = ahead.get(missed)?.opened_at else log[log.size - 1].at
+    if cancel_between(pressed_at, until, visits, log) is some(canceled_at) {
+      count = presses.count(at => pressed_at <= at < canceled_at)
+      dropped.push(Dropped { pressed_at, canceled_at, presses: count })
+      done_at = canceled_at
+      continue
+    }
+
     taken = ahead.get(missed) else break
     done_at = if taken.turned and taken.is_followed_up(log) {
       taken.opened_at
@@ -203,7 +278,7 @@ pub fn accounts_in(log: [Record]) -> List<Account> {
     })
   }
 
-  accounts
+  (accounts, dropped)
 }
 
 // Whether the press at this time was marked lit, and no car has been open since a full one closed.
@@ -283,13 +358,23 @@ pub fn presses_before_getting_in(log: [Record]) -> List<Moment> {
 
 pub data Gap { from: Moment, until: Moment }
 
+// Whether the last of a controller's records is an OUT, or follows one with nothing between them
+// but presses and cancellations, and no number out of turn.
+pub fn ends_with_out(own: [Record]) -> Bool {
+  last = own.last() else return false
+  if last.event is not :press(_, _, _) | :cancel(_, _) { return last.event is :out }
+  own.get(own.size - 2)?.number == last.number - 1 and ends_with_out(own[..own.size - 1])
+}
+
 // The gaps before a controller's records, of which `own` are those that arrived. One lasts until a
-// closing, if that's the first record after it, leaving aside beats and presses.
+// closing, if that's the first record after it, leaving aside beats, presses and cancellations.
 pub fn gaps_before(own: [Record]) -> List<Gap> {
   var gaps = List<Gap>()
   for i, record in own {
     if i > 0 and record.number == own[i - 1].number + 1 { continue }
-    next = own[i..].first_where(it => it.event is not :beat | :press(_, _, _)) else record
+    if record.number == 1 and ends_with_out(own[..i]) { continue }
+    next = own[i..].first_where(it => it.event is not :beat | :press(_, _, _) | :cancel(_, _))
+      else record
     gaps.push(Gap {
       from: own.get(i - 1)?.at else Moment.epoch(),
       until: if next.event is :close(_, _) { next.at } else { record.at },

@@ -1,6 +1,7 @@
 import random
 import server/saved_state
 import ./hindsight
+import ./queries
 import ./records { Direction }
 import ./stories {
   both, bunched_story, morning, quiet_story, records_of, state_after, with_two_cars,
@@ -700,9 +701,15 @@ test "in any order of arrival, and however it's settled, a call is set aside jus
     expect state.add(record, controllers, morning + 24h) == :saved
   }
 
+  expect_gaps_as_in(log, controllers, edit state, edit rng)
+}
+
+// Settles the state, which has just these records, a part at a time.
+fn expect_gaps_as_in(log: [Record], controllers: [Name], edit state: State, edit rng: random.Rng) {
   by_controller = controllers.map(name => log.filter(record => record.controller == name))
   gaps = by_controller.flat_map(own => hindsight.gaps_before(own))
-  all_heard_at = by_controller.map(own => own[own.size - 1].at).min() else panic("there are four")
+  in_service = by_controller.filter(own => not hindsight.ends_with_out(own))
+  all_heard_at = in_service.map(own => own[own.size - 1].at).min() else panic("the hall is")
   now = log[log.size - 1].at
   while state.recent.size() > 0 {
     state.settle(controllers, max_recent: 0, at_once: 1 + rng.below(1_000))
@@ -717,6 +724,58 @@ test "in any order of arrival, and however it's settled, a call is set aside jus
       has_gap = gaps.any(gap => gap.from <= until and from <= gap.until)
       expect is_counted == (not has_gap and until - lag < all_heard_at)
     }
+  }
+}
+
+// Sends each record in any order until it's taken, as a controller would, and returns those that
+// were. One can be refused for good if lost records hide a restart.
+fn State.add_shuffled(
+  edit self,
+  log: [Record],
+  controllers: [Name],
+  edit rng: random.Rng,
+) -> List<Record> {
+  var unsent = copy log
+  rng.shuffle(edit unsent)
+  loop {
+    refused = unsent.filter(record => @add(record, controllers, morning + 24h) is :conflict)
+    if refused.size == unsent.size { return log.filter(record => not refused.has(record)) }
+    unsent = refused
+  }
+}
+
+test "however records are lost and settled, an outage sets a call aside only by a skipped number" (
+  seed: u64,
+) {
+  controllers: List<Name> = with_two_cars + ["c"]
+  var rng = random.new(seed), state = State {}
+  told = records_of(quiet_story(seed, is_troubled: true).map(line => line[..]))
+  log = state.add_shuffled(told.filter(_ => rng.below(100) > 0), controllers, edit rng)
+  expect_gaps_as_in(log, controllers, edit state, edit rng)
+}
+
+test "in any order of arrival, and however it's settled, each call and outage is counted once" (
+  seed: u64,
+) {
+  controllers: List<Name> = with_two_cars + ["c"]
+  var rng = random.new(seed), in_order = State {}, shuffled = State {}
+  log = records_of(quiet_story(seed, is_troubled: true).map(line => line[..]))
+  expect in_order.add_all(log.map(record => some(record)), controllers, morning + 24h)
+    .all(it => it is :saved)
+  expect shuffled.add_shuffled(log, controllers, edit rng) == log
+
+  expected = in_order.all_findings(controllers)
+  calls = expected.map(finding => finding.call())
+  expect calls.sum(call => call.presses) == log.count(record => record.event is :press(_, _, _))
+  (full, short) = (queries.Filter { service: :full }, queries.Filter { service: :short })
+  expect calls.all(call => full.admits(call) != short.admits(call))
+
+  outages = hindsight.outages_in(log)
+  while shuffled.recent.size() > 0 {
+    shuffled.settle(controllers, max_recent: 0, at_once: 1 + rng.below(600))
+    expect shuffled.all_findings(controllers) == expected
+    found = shuffled.outages_in(morning, morning + 24h)
+    expect found.size == outages.size and outages.all(outage => found.has(outage))
   }
 }
 
@@ -749,4 +808,13 @@ test "a change can add a record or settle one, but can't drop, alter or repeat o
 
 test "a change can't remove a settled wait" {
   expect not is_allowed(state => state.waits.remove((morning, 0)))
+}
+
+test "a change can't remove a settled cancellation or outage" {
+  var before = state_after(["0 hall PRESS 9 down", "5 a OUT", "20 hall CANCEL 9 down"])
+  before.settle(both, max_recent: 0)
+  var after = copy before, tx = saved_state.fake_tx("", morning)
+  if each(false, true) { after.canceled.clear() } else { after.outages.clear() }
+  saved_state.run_rules(before, after, edit tx)
+  expect tx.broken_rule is not none
 }

@@ -148,19 +148,36 @@ pub fn bunched_story(seed: u64, takes_turns: Bool = false) -> List<Text> {
 // Three cars serve floor 12 at a quiet time, so that nothing may happen there for 30 seconds, or
 // for just about that long. They often turn round or go idle, and any press may be marked lit. If
 // they take turns, they open for the down button one at a time, and a full one doesn't come
-// straight back.
-pub fn quiet_story(seed: u64, takes_turns: Bool = false) -> List<Text> {
+// straight back. If it's troubled, calls are canceled, and cars go out of service, where they
+// repeat that or fall silent, and may restart.
+pub fn quiet_story(seed: u64, takes_turns: Bool = false, is_troubled: Bool = false) -> List<Text> {
   (cars, ways): (List<Str>, List<Str>) = (["a", "b", "c"], ["down", "down", "up", "idle"])
   var rng = random.new(seed), story = List<Text>(), open_at = Map<Text, Text>(), now = 0
-  var last_full = ""
+  var last_full = "", out = Set<Text>()
   for _ in 0..300 {
-    story += (cars + ["hall"]).map(name => "{now} {name} BEAT")
+    for name in cars + ["hall"] {
+      if not out.has(name) {
+        story.push("{now} {name} BEAT")
+      } else if rng.below(3) == 0 {
+        story.push("{now} {name} OUT")
+      }
+    }
+
     now += [1 + rng.below(5), 1 + rng.below(5), 29 + rng.below(3), 1 + rng.below(90)][rng.below(4)]
     (car, way, load) = (cars[rng.below(3)], ways[rng.below(4)], [30, 90, 90][rng.below(3)])
     place = if open_at.get(car)?.cut(' ').0 == "3" { "3 {way}" } else { "12 {way}" }
     is_out_of_turn =
       place == "12 down" and (car == last_full or open_at.any((_, it) => it == place))
-    if rng.below(4) == 0 {
+    if is_troubled and rng.below(7) == 0 {
+      story.push("{now} {[car, "hall"][rng.below(2)]} CANCEL 12 down")
+    } else if is_troubled and rng.below(12) == 0 {
+      story.push("{now} {car} OUT")
+      out.add(car)
+      open_at.swap_remove(car)
+    } else if out.swap_remove(car) {
+      event = ["BEAT", "CLOSE 12 {load}", "PASS 12 down {load}"][rng.below(3)]
+      story.push("{now} {car} {event}{["", " FIRST"][rng.below(2)]}")
+    } else if rng.below(4) == 0 {
       story.push("{now} hall PRESS 12 down{if rng.below(3) == 0 { " lit" } else { "" }}")
     } else if open_at.get(car) is some(stop) and (stop == place or rng.below(2) == 0) {
       story.push("{now} {car} CLOSE {stop.cut(' ').0} {load}")
@@ -183,7 +200,7 @@ pub fn quiet_story(seed: u64, takes_turns: Bool = false) -> List<Text> {
     story.push("{now} {car} CLOSE {stop.cut(' ').0} 0")
   }
 
-  story + (cars + ["hall"]).map(name => "{now + 60} {name} BEAT")
+  story + (cars + ["hall"]).filter(name => not out.has(name)).map(name => "{now + 60} {name} BEAT")
 }
 
 // Also marks each press that follows another with no opening between them, as a controller would.

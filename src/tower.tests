@@ -2,6 +2,7 @@ import bytes
 import codec
 import ./causes { Causes }
 import ./hindsight
+import ./landings { CanceledCall }
 import ./stories { bunched_story, morning, quiet_story, records_of, turning_story, waits_among }
 
 // Returns the waits, including the provisional ones, and the calls that are still unanswered.
@@ -404,8 +405,18 @@ test "a hold ends when its car goes out of service, and its next opening is a ne
 
 fn goes_down_from_12(call: Call) -> Bool { call.floor == 12 and call.direction is :down }
 
+fn canceled_in(log: [Record]) -> List<CanceledCall> {
+  var tower = Tower(), ended = List<Ending>()
+  for record in log { tower.apply(record, edit ended) }
+  ended.filter_map(ending => if ending is :canceled(canceled) { canceled } else { none })
+}
+
 test "when cars take turns, the waits are the ones that hindsight finds" (seed: u64) {
-  lines = each(bunched_story(seed, takes_turns: true), quiet_story(seed, takes_turns: true))
+  lines = each(
+    bunched_story(seed, takes_turns: true),
+    quiet_story(seed, takes_turns: true),
+    quiet_story(seed, takes_turns: true, is_troubled: true),
+  )
   story = lines.map(line => line[..])
   found = replay(story).0
     .filter(wait => goes_down_from_12(wait.call))
@@ -417,7 +428,13 @@ test "when cars take turns, the waits are the ones that hindsight finds" (seed: 
       left_behind: wait.call.causes.left_behind,
     })
 
-  expect found == hindsight.accounts_in(records_of(story))
+  dropped = canceled_in(records_of(story)).map(canceled => hindsight.Dropped {
+    pressed_at: canceled.call.pressed_at,
+    canceled_at: canceled.watched_until - 30s,
+    presses: canceled.call.presses,
+  })
+
+  expect (found, dropped) == hindsight.accounts_in(records_of(story))
 }
 
 test "pressing again never restarts a wait, however many full cars leave it behind" (seed: u64) {
@@ -431,12 +448,23 @@ test "pressing again never restarts a wait, however many full cars leave it behi
 }
 
 test "someone who got into a car that then turned isn't counted as still waiting" (seed: u64) {
-  lines = each(bunched_story(seed), quiet_story(seed))
+  lines = each(bunched_story(seed), quiet_story(seed), quiet_story(seed, is_troubled: true))
   story = lines.map(line => line[..])
   (waits, unanswered) = replay(story)
-  kept_waiting = waits.filter(wait => wait.length() > 0s).map(wait => wait.call) + unanswered
+  kept_waiting = waits.filter(wait => wait.length() > 0s).map(wait => wait.call)
+    + unanswered
+    + canceled_in(records_of(story)).map(canceled => canceled.call)
   for at in hindsight.presses_before_getting_in(records_of(story)) {
     expect not kept_waiting.any(call => goes_down_from_12(call) and call.pressed_at == at)
+  }
+}
+
+test "a canceled call had short service just if a car was out before it was canceled" (seed: u64) {
+  log = records_of(quiet_story(seed, is_troubled: true).map(line => line[..]))
+  outages = hindsight.outages_in(log)
+  for CanceledCall { call, watched_until } in canceled_in(log) {
+    expect (call.service() is :short)
+      == hindsight.is_short(call.pressed_at, watched_until - 30s, outages)
   }
 }
 
@@ -521,7 +549,7 @@ test "causes from before being left behind are kept" {
 }
 
 test "a wait's causes are what the cars did from its first press to its answer" (seed: u64) {
-  lines = each(bunched_story(seed), quiet_story(seed))
+  lines = each(bunched_story(seed), quiet_story(seed), quiet_story(seed, is_troubled: true))
   story = lines.map(line => line[..])
   hindsight.expect_true_causes(replay(story).0, records_of(story))
 }

@@ -1,6 +1,7 @@
 // Works out the waits, and what the cars did during them, by looking back over all of the records.
 // It shares no code with the tower, which has to follow them one at a time. None may be missing.
 import ./causes { Absence, Causes, Hold }
+import ./findings { Finding }
 import ./landings { Wait }
 import ./outages { Outage }
 import ./records { Direction, Floor, Name, Record }
@@ -482,4 +483,48 @@ pub fn Losses.can_hide_from(self, wait: Wait) -> Bool {
         or @lost.any(record => record.at == visit.ended_at and record.event is :close(_, _))
     )
   )
+}
+
+// ## Missing records, among outages and cancellations
+
+// Whether README.md says that these losses can make this call wrong, though it's counted.
+pub fn Losses.can_mislead(self, finding: Finding) -> Bool {
+  pressed_at = finding.call().pressed_at
+  from = min(pressed_at - 30s, @last_emptied(pressed_at))
+  if @hides_a_car(from, pressed_at) or @hides_a_loss_after(from) { return true }
+
+  :answered(judged) = finding else return false
+  @hides_the_end_of(judged.wait) or @misleads_by_a_lit_press(judged.wait.watched_until)
+}
+
+// Whether the next press is marked lit, and either it or an opening before it was lost.
+fn Losses.misleads_by_a_lit_press(self, after: Moment) -> Bool {
+  press = @log.first_where(it => it.at > after and it.event is :press(_, _, _)) else return false
+  press.event is :press(_, _, true)
+    and @lost.any(it => it == press or (after < it.at < press.at and it.event == :open(12, :down)))
+}
+
+// Whether a lost record hid a car that stood open in this time, on any floor, and that then turned,
+// went out of service or lost its closing.
+fn Losses.hides_a_car(self, from: Moment, until: Moment) -> Bool {
+  stops_in(@log).any(stop => {
+    (opening, ending) = (@log[stop.opened], @log[stop.ended])
+    ending.at >= from
+      and (ending.event is not :close(_, _) or @lost.has(ending))
+      and @lost.any(
+        it => it.controller == stop.car and opening.at <= it.at <= min(ending.at, until)
+      )
+  })
+}
+
+// Whether a record was lost after an OUT, with only a restart or nothing to follow it. An OUT
+// that's only repeated says nothing new.
+fn Losses.hides_a_loss_after(self, from: Moment) -> Bool {
+  @lost.any(record => {
+    arrived = @log.filter(it => it.controller == record.controller and not @lost.has(it))
+    later = arrived.first_where(it => it.at >= record.at)
+    record.event is not :out
+      and ends_with_out(arrived.filter(it => it.at < record.at))
+      and (later is not some(next) or (next.number == 1 and next.at >= from))
+  })
 }

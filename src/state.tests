@@ -1,6 +1,8 @@
 import random
 import server/saved_state
+import ./causes { Causes, Hold }
 import ./hindsight
+import ./landings { Service }
 import ./queries
 import ./records { Direction }
 import ./stories {
@@ -777,6 +779,65 @@ test "in any order of arrival, and however it's settled, each call and outage is
     found = shuffled.outages_in(morning, morning + 24h)
     expect found.size == outages.size and outages.all(outage => found.has(outage))
   }
+}
+
+// What a report says of a call, if it counts it.
+fn told_of(finding: Finding) -> (Moment, Duration?, Int, Causes, Service) {
+  call = finding.call()
+  length: Duration? = if finding is :answered(judged) { judged.wait.length() } else { none }
+
+  // Of two holds that are as long, either will do.
+  hold = call.causes.longest_hold.map(it => Hold { car: "any", floor: 1, length: it.length })
+  (
+    call.pressed_at,
+    length,
+    call.presses,
+    Causes { ..call.causes, longest_hold: hold },
+    call.service(),
+  )
+}
+
+fn is_ended_and_complete(finding: Finding) -> Bool {
+  match finding {
+    :answered(judged) => judged.is_complete
+    :canceled(judged) => judged.is_complete
+    :unanswered(_) | :lost(_) => false
+  }
+}
+
+// Loses a record in two hundred, and returns how many of the counted calls never happened. Each has
+// to be one that README.md allows.
+fn count_wrong_calls(seed: u64) -> Int {
+  controllers: List<Name> = with_two_cars + ["c"]
+  lines = stories.with_every_lit_mark(quiet_story(seed, is_troubled: true))
+  log = records_of(lines.map(line => line[..]))
+  var rng = random.new(seed +% 999), whole = State {}, lossy = State {}
+  losses = hindsight.Losses { log, lost: log.filter(_ => rng.below(200) == 0) }
+  for record in log {
+    expect whole.add(record, controllers, morning + 24h) == :saved
+    if losses.lost.has(record) { continue }
+    expect lossy.add(record, controllers, morning + 24h) == :saved
+  }
+
+  truth = whole.all_findings(controllers).map(told_of)
+  counted = lossy.all_findings(controllers).filter(is_ended_and_complete)
+  wrong = counted.filter(finding => not truth.has(told_of(finding)))
+  for finding in wrong { expect losses.can_mislead(finding) }
+  wrong.size
+}
+
+test "among outages and cancellations, a counted call is wrong only as README.md allows" (
+  seed: u64,
+) {
+  _ = count_wrong_calls(seed)
+}
+
+test "a car that's hidden at a CANCEL, or a CANCEL that's lost before a restart, makes a wrong wait" {
+  expect count_wrong_calls(each<u64>(13_461, 13_550)) > 0
+}
+
+test "a lost opening before a lit press leaves the presses at a car that turned out of its wait" {
+  expect count_wrong_calls(each<u64>(11_678, 17_158, 35_238)) > 0
 }
 
 // ## Rules about stored data

@@ -13,10 +13,11 @@ const collector_port: net.Port = 8091
 const token = "the-chair-of-the-committee"
 const secret = "the controllers' shared secret"
 
-fn with_server(scenario: fn()) {
+fn with_server(scenario: fn(), has_car_b: Bool = false) {
   var settings: List<Text> = ["CONTROLLER_KEY={secret}", "COMMITTEE_TOKENS=chair:{token}"]
   settings += ["--collect", "127.0.0.1:{collector_port}", "--listen", "127.0.0.1:8090"]
   settings += ["--data", "data", "--controller", "hall", "--controller", "a"]
+  if has_car_b { settings += ["--controller", "b"] }
   scenarios.run(main, settings: settings, scenario)
 }
 
@@ -166,6 +167,46 @@ test "whatever fails while a wait is being settled, it's counted once" {
     sign_in("chair")
     expect overall("chair") == "1 0:40"
   })
+}
+
+// This too runs with many crashes and disk faults.
+test "outages and canceled calls outlast settling and a restart, whatever fails" {
+  with_server(() => {
+    troubles: List<Text> = [
+      "b 1 2020-01-06T06:00:00+09:00 BEAT",
+      "b 2 2020-01-06T06:50:00+09:00 OUT",
+      "b 1 2020-01-06T06:52:40+09:00 BEAT",
+      "b 2 2020-01-06T06:58:20+09:00 OUT",
+      "hall 5 2020-01-06T08:10:00+09:00 PRESS 3 up",
+      "hall 6 2020-01-06T08:10:20+09:00 CANCEL 3 up",
+      "hall 7 2020-01-06T08:20:00+09:00 BEAT",
+      "a 5 2020-01-06T08:20:00+09:00 BEAT",
+    ]
+    expect send("hall", hall_lines + car_lines + troubles)
+      .words()
+      .all(receipt => receipt == "saved")
+    days_later = "hall 8 2020-01-10T08:58:20+09:00 BEAT"
+    _ = simulate(() => send("hall", [days_later]))
+    wait(5s)
+    expect send("hall again", [days_later]) is "saved" | "duplicate"
+    expect send("hall again", troubles[5..6]) == "late"
+
+    power_loss()
+    start([])
+    sign_in("chair")
+    expect ask("chair", "LONGEST service=short").lines() == [
+      "0:40  floor 12 going down, from 2020-01-06 07:00:00, pressed twice, answered by car a",
+      "      car b was out of service for 0:40",
+      "Calls canceled: 1",
+      "OK",
+    ]
+    expect ask("chair", "LONGEST service=full") == "No calls.\nOK\n"
+    expect ask("chair", "outages").lines() == [
+      "5880:00  car b, from 2020-01-06 06:58:20, still out",
+      "2:40  car b, from 2020-01-06 06:50:00",
+      "OK",
+    ]
+  }, has_car_b: true)
 }
 
 test "nobody reads a report without a token" {

@@ -46,7 +46,9 @@ fn send_all(port: net.Port, lines: [Text]) {
 
 fn reports(port: net.Port) -> Text {
   connection = net.connect("127.0.0.1", port)
-  connection.add("LOGIN {token}\nFLOORS\nHOURS\nGRID\nLONGEST top=1000\nGAPS\nQUIT\n".bytes)
+  connection.add(
+    "LOGIN {token}\nFLOORS\nHOURS\nGRID\nLONGEST top=1000\nGAPS\nOUTAGES\nQUIT\n".bytes
+  )
   var bytes = List<u8>()
   while connection.next() is some(part) { bytes.extend(part) }
   bytes.utf8_lossy()
@@ -63,7 +65,7 @@ fn main() {
   text = reports(port)
   stop_server(server)
 
-  if text.lines().count(line => line == "OK") != 7 { panic("a command was refused") }
+  if text.lines().count(line => line == "OK") != 8 { panic("a command was refused") }
   row = text.lines().first_where(line => line.trim().starts_with("all ")) else panic("no total")
   total_ms = tower.waits.sum(wait => (wait.answered_at - wait.pressed_at).ms())
   mean = (total_ms / tower.waits.size + 500) / 1_000

@@ -1,6 +1,6 @@
 // Works out the waits, and what the cars did during them, by looking back over all of the records.
 // It shares no code with the tower, which has to follow them one at a time. None may be missing.
-import ./causes { Absence, Causes, Hold }
+import ./causes { Causes, Hold }
 import ./findings { Finding }
 import ./landings { Wait }
 import ./outages { Outage }
@@ -56,7 +56,7 @@ pub fn is_short(pressed_at: Moment, ended_at: Moment, outages: [Outage]) -> Bool
   outages.any(outage => outage.from < ended_at and pressed_at < outage.until)
 }
 
-fn absences_during(wait: Wait, outages: [Outage]) -> List<Absence> {
+fn times_out_during(wait: Wait, outages: [Outage]) -> List<(Name, Duration)> {
   cars = Set.of(outages.map(outage => outage.car)).keys().sorted()
   cars.filter_map(car => {
     var length = 0s
@@ -67,7 +67,7 @@ fn absences_during(wait: Wait, outages: [Outage]) -> List<Absence> {
       )
     }
 
-    if length > 0s { Absence { car, length } } else { none }
+    if length > 0s { (car, length) } else { none }
   })
 }
 
@@ -164,9 +164,8 @@ pub fn expect_true_causes(waits: [Wait], log: [Record]) {
   (stops, outages) = (stops_in(log), outages_in(log))
   for wait in waits {
     (found, truth) = (wait.call.causes, causes_during(wait, log, stops))
-    others = Causes { ..found, absences: [], has_car_gone_out: false }
-    expect Causes { ..others, left_behind: 0, longest_hold: none } == truth
-    expect found.absences.sorted_by(absence => absence.car[..]) == absences_during(wait, outages)
+    expect Causes { ..found, absences: [], left_behind: 0, longest_hold: none } == truth
+    expect found.times_out(wait.answered_at()) == times_out_during(wait, outages)
     expect (wait.call.service() is :short)
       == is_short(wait.call.pressed_at, wait.answered_at(), outages)
 

@@ -1,7 +1,7 @@
 // One button on one floor, and the rules for when its wait begins and ends. Only this module can
 // make or change a Call or a Wait.
 import bytes { Bytes }
-import ./causes { Causes }
+import ./causes { Absence, Causes }
 import ./ledger { Group, carries_over }
 import ./records { Direction, Floor, Name }
 
@@ -23,14 +23,15 @@ pub type Call {
   pub readonly presses: Int = 1,
   pub readonly causes: Causes = Causes {},
   pub readonly watched_from: Moment,  // Before the first press, if an earlier one may be missing.
-  pub readonly was_car_out: Bool = false,  // One was out of service at the first press.
+  // One was out of service at the first press. That counts even if the wait has no causes.
+  pub readonly was_car_out: Bool = false,
 }
   claim @watched_from <= @pressed_at <= @lit_at
 
 pub type Service = full | short
 
 pub fn Call.service(self) -> Service {
-  if @was_car_out or @causes.has_car_gone_out { :short } else { :full }
+  if @was_car_out or not @causes.absences.is_empty() { :short } else { :full }
 }
 
 // A call, and the opening that answered it.
@@ -355,7 +356,7 @@ pub fn Landing.press(
   at: Moment,
   was_lit: Bool,
   open_cars: [OpenCar],
-  was_car_out: Bool,
+  cars_out: [Name],
 ) -> Wait? {
   // **Extra presses.** A press never restarts a wait, even one whose full car has just left, or
   // has left the button lit. It's a new call if the last caller got into a car that turned, which a
@@ -396,7 +397,8 @@ pub fn Landing.press(
     pressed_at: at,
     lit_at: at,
     watched_from,
-    was_car_out,
+    causes: Causes { absences: cars_out.map(car => Absence { car, since: at }) },
+    was_car_out: not cars_out.is_empty(),
   }
 
   if @answered is some(wait) { @causes_when_relit = @causes_if_resumed(wait) }

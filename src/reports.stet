@@ -177,11 +177,14 @@ fn longest(calls: Calls, top: Size) -> Text {
   var report = ""
   for wait in worst {
     heading = "{clock_text(wait.length())}  {call_text(wait.call)}"
-    report.add(explained("{heading}, answered by car {wait.opening.car}", wait.call))
+    report.add(
+      explained("{heading}, answered by car {wait.opening.car}", wait.call, wait.answered_at())
+    )
   }
 
   for call in unanswered.sorted_by(call => call.pressed_at) {
-    report.add(explained("no answer yet  {call_text(call)}", call))
+    now = calls.state.newest_record_at() else panic("the call's press is a record")
+    report.add(explained("no answer yet  {call_text(call)}", call, now))
   }
 
   if incomplete > 0 {
@@ -202,8 +205,8 @@ fn rank(edit worst: List<Wait>, wait: Wait, top: Size) {
 
 fn ranking_key(wait: Wait) -> (Duration, Moment) { (-wait.length(), wait.call.pressed_at) }
 
-fn explained(heading: Str, call: Call) -> Text {
-  "{heading}\n" + cause_lines(call.causes).map(line => "      {line}\n").join("")
+fn explained(heading: Str, call: Call, until: Moment) -> Text {
+  "{heading}\n" + cause_lines(call.causes, until).map(line => "      {line}\n").join("")
 }
 
 // ## Missing records

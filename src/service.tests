@@ -14,8 +14,8 @@ test "a wait is counted while a car is silent, just if that has said that it's o
 }
 
 test "a call has no answer, and isn't set aside, while a car is out of service and silent" {
-  expect ask(state_of(among_beats(["-100 b OUT", "0 hall PRESS 12 down"])), "LONGEST")[0]
-    == "no answer yet from 07:00:00, pressed once"
+  expect ask(state_of(among_beats(["-100 b OUT", "0 hall PRESS 12 down"])), "LONGEST")
+    == ["no answer yet from 07:00:00, pressed once", "car b was out of service for 5:00"]
 }
 
 test "a restart after an OUT is a gap only while its first record is missing" {

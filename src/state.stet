@@ -493,7 +493,7 @@ fn take_record(edit tower: Tower, record: Record, edit ended: List<Ending>) {
 
 fn State.settled_tower(self) -> Tower { @settled.get(0)?.tower else Tower() }
 
-fn State.newest_record_at(self) -> Moment? {
+pub fn State.newest_record_at(self) -> Moment? {
   var newest_first = @recent.all().reversed()
   if newest_first.next() is some(row) {
     row.key().0

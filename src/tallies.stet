@@ -40,7 +40,7 @@ pub fn Tally.add(edit self, finding: Finding) {
       if causes.passed_full > 0 { @passed_full += 1 }
       if causes.passed_with_room > 0 { @passed_with_room += 1 }
       if causes.longest_hold is not none { @held += 1 }
-      if not causes.absences.is_empty() { @out_of_service += 1 }
+      if not causes.times_out(judged.wait.answered_at()).is_empty() { @out_of_service += 1 }
     }
     :canceled(judged) if judged.is_complete => @canceled += 1
     :answered(_) | :canceled(_) | :lost(_) => @incomplete += 1

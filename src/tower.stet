@@ -33,7 +33,6 @@ pub type Tower {
   stops: Map<Name, Stop> = Map(),
   parked: Set<Name> = Set(),  // The cars that haven't moved since an OUT.
   pub readonly outages: Outages = Outages(),
-  last_record_at: Moment = Moment.epoch(),
   cancellations: Map<Button, Cancellation> = Map(),  // Those that aren't final yet.
 }
   claim every button, landing in @landings { button == (landing.floor, landing.direction) }
@@ -93,7 +92,7 @@ fn Tower.follow(edit self, record: Record, edit ended: List<Wait>) {
   }
 
   @note_holds(record.at)
-  @note_outages(record)
+  @note_outage(record)
   prove every button: Button { @held(button) == (old self).held(button) }
   turned_from = @stop_turned_by(record)
   if @follow_doors(record) is some(wait) { ended.push(wait) }
@@ -316,8 +315,7 @@ fn Tower.press(edit self, floor: Floor, direction: Direction, was_lit: Bool, at:
     }
   }
 
-  was_car_out = not @outages.since.is_empty()
-  @landing(floor, direction).press(at, was_lit, open_cars, was_car_out)
+  @landing(floor, direction).press(at, was_lit, open_cars, @outages.since.keys())
 }
 
 fn Tower.open(edit self, opening: Opening, number: Number, turned_from: Stop?) -> Wait? {
@@ -480,26 +478,19 @@ fn Tower.note_holds(edit self, now: Moment) {
   }
 }
 
-// Each wait that's going on began by the last record, so all of the time since then is part of it.
-fn Tower.note_outages(edit self, record: Record) {
+fn Tower.note_outage(edit self, record: Record) {
   claim @differs_only_in_causes(old self)
 
-  length = record.at - replace(edit @last_record_at, record.at)
-  if length > 0s {
-    for car, _ in @outages.since {
-      for _, edit landing in @landings {
-        landing.explain((causes, _) => causes.note_absence(car, length))
-      }
-    }
-  }
+  (car, at) = (record.controller, record.at)
+  is_going_out = record.event is :out and not @is_out(car)
+  is_back = @outages.follow(record) is not none
+  if not is_going_out and not is_back { return }
 
-  if record.event is :out and not @is_out(record.controller) {
-    for _, edit landing in @landings {
-      landing.explain((causes, _) => causes.has_car_gone_out = true)
-    }
+  for _, edit landing in @landings {
+    landing.explain((causes, _) => {
+      if is_back { causes.note_coming_back(car, at) } else { causes.note_going_out(car, at) }
+    })
   }
-
-  _ = @outages.follow(record)
 }
 
 // ## What isn't final

@@ -22,11 +22,10 @@ pub fn call_text(call: Call) -> Text {
 }
 
 // Cars that were out of service come first, then the causes that single out this floor, and the
-// ordinary ones last.
-pub fn cause_lines(causes: Causes) -> List<Text> {
-  var lines = causes.absences
-    .sorted_by(absence => absence.car[..])
-    .map(absence => "car {absence.car} was out of service for {clock_text(absence.length)}")
+// ordinary ones last. `until` is when the wait ended, or how far it has got.
+pub fn cause_lines(causes: Causes, until: Moment) -> List<Text> {
+  var lines = causes.times_out(until)
+    .map(((car, length)) => "car {car} was out of service for {clock_text(length)}")
   add_count(edit lines, "left behind by a full car", causes.left_behind)
   add_count(edit lines, "passed by a full car", causes.passed_full)
   if causes.longest_hold is some(hold) {

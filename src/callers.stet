@@ -14,6 +14,7 @@ pub spec data Caller {
   is_lit: Bool,                     // The button has been pressed since a car last opened for it.
   open_cars: SpecMap<Name, Heard>,  // Those that stand open for it, each with its last record.
   left_at: Moment?,                 // When a full car last closed.
+  canceled_at: Moment?,             // When the button was put out, if no press or car has followed.
 }
 
 pub spec fn just_pressed(floor: Floor, direction: Direction, at: Moment) -> Caller {
@@ -24,6 +25,7 @@ pub spec fn just_pressed(floor: Floor, direction: Direction, at: Moment) -> Call
     is_lit: true,
     open_cars: SpecMap<Name, Heard>(),
     left_at: none,
+    canceled_at: none,
   }
 }
 
@@ -33,7 +35,33 @@ pub spec fn Caller.after_all(self, log: [Record]) -> Caller? {
   }
 
   last = log.last() else return self
-  (try (try @after_all(log[..log.size - 1])).hears_from_car(last)).sees(last)
+  (try @after_all(log[..log.size - 1])).after(last)
+}
+
+pub spec fn Caller.after(self, record: Record) -> Caller? {
+  if @canceled_at is some(at) and record.at - at > 30s { return none }
+  (try (try @hears_from_car(record)).sees(record)).sees_button(record)
+}
+
+// A CANCEL starts its 30 seconds unless a car is open that hasn't gone silent. A press or an
+// opening stops them.
+spec fn Caller.sees_button(self, record: Record) -> Caller {
+  match record.event {
+    :press(floor, direction, _) | :open(floor, some(direction))
+      if floor == @floor and direction == @direction => Caller { ..self, canceled_at: none }
+    :cancel(floor, direction) if floor == @floor and direction == @direction => {
+      has_car = any car: Name {
+        @open_cars.get(car) is some(heard) and record.at - heard.at <= 5m
+      }
+
+      if @is_lit and @canceled_at is none and not has_car {
+        Caller { ..self, canceled_at: record.at }
+      } else {
+        self
+      }
+    }
+    else => self
+  }
 }
 
 // A car that's open here may have taken the caller if it loses a record, or goes without closing.
@@ -115,7 +143,7 @@ pub spec fn Caller.sees_closing(self, car: Name, load: Load, at: Moment) -> Call
 // The rule isn't empty: a full car, and a press in the next 30 seconds or of a button that's still
 // lit, leave the caller as they were. So that can happen any number of times.
 pub proof fn outlasts_a_full_car(caller: Caller, opening: Record, closing: Record, press: Record) {
-  require caller.is_lit and caller.open_cars.is_empty()
+  require caller.is_lit and caller.open_cars.is_empty() and caller.canceled_at is none
   require opening.event == :open(caller.floor, caller.direction)
   require closing.controller == opening.controller and closing.number == opening.number + 1
   require closing.event is :close(floor, load) and floor == caller.floor and load >= 80
@@ -126,4 +154,14 @@ pub proof fn outlasts_a_full_car(caller: Caller, opening: Record, closing: Recor
   claim caller.after_all([opening, closing, press]) is some(later)
     and later.is_lit
     and later.open_cars.is_empty()
+}
+
+// So does a CANCEL, if a press follows it in 30 seconds.
+pub proof fn outlasts_a_cancel(caller: Caller, cancel: Record, press: Record, was_lit: Bool) {
+  require caller.is_lit and caller.open_cars.is_empty() and caller.canceled_at is none
+  require cancel.event == :cancel(caller.floor, caller.direction)
+  require press.event == :press(caller.floor, caller.direction, was_lit)
+  require press.at - cancel.at <= 30s
+
+  claim caller.after_all([cancel, press]) == caller
 }

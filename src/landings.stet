@@ -379,6 +379,11 @@ pub fn Landing.press(
   )
   claim if result is some(wait) { (old self).may_give_out(wait, at) }
 
+  // A call that begins while a car is out has short service, and any other begins with full.
+  claim if (old self).held().is_empty() and @waiting is some(call) {
+    (call.service() is :full) == cars_out.is_empty()
+  }
+
   // While a car is open, it may yet leave full, so the wait before this press is kept.
   claim if not open_cars.is_empty() and old @waiting is none and old @answered is some(wait) {
     result is none and (@answered?.call else @waiting)?.pressed_at == wait.call.pressed_at
@@ -708,6 +713,21 @@ pub fn Landing.see_cancel(self, at: Moment, open_cars: [OpenCar]) -> Cancellatio
 // Nobody has pressed and no car has opened since the cancellation, so the call is over. So is any
 // wait before it, which was only kept for a car that has been lost or has gone silent.
 pub fn Landing.cancel(edit self, cancellation: Cancellation, now: Moment) -> List<Ending> {
+  // **Canceled calls.** The call is given out once, after any wait before it, and nothing is kept.
+  claim if old @turn is none and old @waiting is some(call) {
+    @held().is_empty() and result.last() is some(:canceled(it)) and it.call.group() == call.group()
+  } else {
+    self == old self and result.is_empty()
+  }
+
+  claim result.map(ending => ending.call().group()) + @held() == (old self).held()
+  claim every ending in result {
+    ending.call().floor == @floor and ending.call().direction == @direction and match ending {
+      :answered(wait) => (old self).may_give_out(wait, now)
+      :canceled(it) => it.watched_until == cancellation.at + 30s
+    }
+  }
+
   // A car that seemed to be switched off may have taken the caller after all.
   if @turn is not none { return [] }
   call = @waiting.take() else return []

@@ -55,6 +55,15 @@ pub fn Filter.admits(self, call: Call) -> Bool {
     and (@floors is not some((lowest, highest)) or lowest <= call.floor <= highest)
 }
 
+// **Counted once.** Whatever else narrows a report, each of its calls has just one kind of service.
+pub proof fn has_one_service(filter: Filter, call: Call) {
+  require filter.service is none
+
+  spec (full, short) = (Filter { ..filter, service: :full }, Filter { ..filter, service: :short })
+  claim filter.admits(call) == (full.admits(call) or short.admits(call))
+  claim not (full.admits(call) and short.admits(call))
+}
+
 pub fn parse(name: Str, options: Str) -> Query {
   report = Report.from_name(name.lower_ascii())
     else fail BadQuery { advice: "unknown command, try HELP" }

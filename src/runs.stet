@@ -45,6 +45,9 @@ pub fn Run.parted(self, before: Mark, after: Mark, statuses: (Status?, Status?))
 // Whether nothing is missing after this run, as its car had gone out of service. `next` is the run
 // that follows it, if any has arrived.
 pub fn Run.is_excused_before(self, next: Run?) -> Bool {
+  // **Outages.** A car that's out may be silent or restart, but a skipped number is still a gap.
+  claim result == (@status == :out_of_service and (next?.first.number else 1) == 1)
+
   @status == :out_of_service and (next is not some(run) or run.first.number == 1)
 }
 

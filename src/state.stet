@@ -284,33 +284,29 @@ spec fn State.can_join(self, controller: Name, run: Run, mark: Mark) -> Bool {
     })
 }
 
-// From the controller's run at `first` to the one at `last`, each but the last ends with its car
-// out of service, and each but the first begins with number 1.
-spec fn State.has_only_outages(self, controller: Name, first: Mark, last: Mark) -> Bool {
-  first <= last and every mark: Mark {
-    if @runs.row((controller, mark)) is some(run) {
-      (if first <= mark and mark < last { run.status == :out_of_service })
-        and if first < mark and mark <= last { run.first.number == 1 }
+// Runs of one controller's, with outages between them.
+spec data Chain { runs: List<Run> }
+
+// Each run but the last ends with its car out of service, and each but the first begins with number
+// 1. The stretch lies in them, and has no end only if the last ends with its car out too.
+spec fn State.is_stretch_of(self, controller: Name, chain: Chain, stretch: Stretch) -> Bool {
+  runs = chain.runs
+  if runs.is_empty() { return false }
+  latest = runs[runs.size - 1]
+  (every run in runs { @has_run(controller, run) })
+    and (every i in 1..runs.size {
+      runs[i - 1].status == :out_of_service and runs[i].first.number == 1
+    })
+    and runs[0].first.at <= stretch.from
+    and if stretch.until is some(end) {
+      end == latest.last.at
+    } else {
+      latest.status == :out_of_service
     }
-  }
 }
 
-// The stretch lies in one run, or in several with only outages between them. If it has no end, the
-// last of them is the controller's newest, and ends with its car out of service.
 spec fn State.has_stretch(self, controller: Name, stretch: Stretch) -> Bool {
-  any first: Mark, last: Mark {
-    @runs.row((controller, first)) is some(earliest)
-      and @runs.row((controller, last)) is some(latest)
-      and @has_only_outages(controller, first, last)
-      and earliest.first.at <= stretch.from
-      and if stretch.until is some(end) {
-        end == latest.last.at
-      } else {
-        latest.status == :out_of_service and every mark: Mark {
-          if last < mark { @runs.row((controller, mark)) is none }
-        }
-      }
-  }
+  any chain: Chain { @is_stretch_of(controller, chain, stretch) }
 }
 
 // Each of these controllers has one stretch that reaches from before `from` until after `until`.
@@ -668,7 +664,7 @@ fn State.judge_canceled(
   findings.judge_canceled(canceled, stretches)
 }
 
-// Each controller's stretch that begins before `from`. It's none if a later one begins by `until`.
+// Each controller's stretch that begins before `from`. It may be none if it ends by `until`.
 fn State.stretches(
   self,
   controllers: [Name],
@@ -698,20 +694,28 @@ fn State.stretch(
   var earlier =
     @runs.all().under(controller).before((controller, Mark { at: from, number: 1 })).reversed()
   row = try earlier.next()
-  var key = row.key(), run = row.value()
-  gap_end = gap_ends.get_or_insert_by(key, () => @end_of_gap(controller, run))
-  start = max(run.first.at, gap_end.at)
-  while run.last.at <= until {
-    var later = @runs.all().under(controller).after(key)
-    next = later.next() else return Stretch {
-      from: start,
-      until: if run.is_excused_before(none) { none } else { run.last.at },
-    }
+  var run = row.value()
+  gap_end = gap_ends.get_or_insert_by(row.key(), () => @end_of_gap(controller, run))
+  var stretch = Stretch { from: max(run.first.at, gap_end.at), until: run.last.at }
+  spec var chain = Chain { runs: [run] }
+  prove @is_stretch_of(controller, chain, stretch)
+  if until < run.last.at { return stretch }
+
+  for next in @runs.all().under(controller).after(row.key()) {
+    invariant @is_stretch_of(controller, chain, stretch) and chain.runs.last() == run
 
     if not run.is_excused_before(next.value()) { return none }
-    key = next.key()
     run = next.value()
+    stretch.until = run.last.at
+    prove next.key().0 == controller
+    prove @runs.row((controller, next.key().1)) == run
+    prove @has_run(controller, run)
+    spec chain = Chain { runs: chain.runs + [run] }
+    prove @is_stretch_of(controller, chain, stretch)
+    if until < run.last.at { return stretch }
   }
 
-  Stretch { from: start, until: run.last.at }
+  if run.is_excused_before(none) { stretch.until = none }
+  prove @is_stretch_of(controller, chain, stretch)
+  stretch
 }

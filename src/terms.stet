@@ -116,6 +116,13 @@ pub spec fn Tower.adds_only(self, added: Opening?, before: Tower, waits: [Wait])
     }
 }
 
+// The same, for calls that may have been canceled.
+pub spec fn Tower.ends_with_only(self, added: Opening?, before: Tower, ended: [Ending]) -> Bool {
+  @adds_only(added, before, []) and every ending in ended {
+    if ending is :answered(wait) { before.remembers(wait.opening) or wait.opening == added }
+  }
+}
+
 // A car that opens for a lit button answers it. Any other record leaves that call waiting from the
 // same press, unless it closes a car at that floor. But if the caller got into a car that turned,
 // the next opening answers nothing, and the next press that lights the button is a new call.
@@ -133,6 +140,74 @@ pub spec fn Tower.answers_rightly(self, before: Tower, record: Record, button: B
     :close(floor, _) if floor == button.0 => true
     else => landing.waiting?.pressed_at == call.pressed_at
   }
+}
+
+// When the button was put out, if no press or opening has followed.
+pub spec fn Tower.canceled_at(self, button: Button) -> Moment? { @cancellations.get(button)?.at }
+
+pub spec fn Tower.is_canceled(self, button: Button, now: Moment) -> Bool {
+  @canceled_at(button) is some(at) and now - at > 30s
+}
+
+// The tower has the caller's wait, and knows of any CANCEL as they do.
+pub spec fn Tower.keeps(self, caller: Caller) -> Bool {
+  @has(caller) and @canceled_at((caller.floor, caller.direction)) == caller.canceled_at
+}
+
+spec fn Tower.notes_cancel_rightly(self, before: Tower, record: Record, button: Button) -> Bool {
+  (earlier, later) = (before.canceled_at(button), @canceled_at(button))
+  match record.event {
+    :press(floor, direction, _) | :open(floor, some(direction)) if (floor, direction) == button =>
+      later is none
+    :cancel(floor, direction) if (floor, direction) == button and earlier is none => {
+      landing = before.at(button)
+      has_live_car = any car: Name {
+        before.open_for(button, car) is some(heard) and record.at - heard.at <= 5m
+      }
+
+      if landing.waiting is none or landing.turn is not none or has_live_car {
+        later is none
+      } else {
+        later == record.at
+      }
+    }
+    else => later == earlier
+  }
+}
+
+spec fn Tower.leaves_alone(self, before: Tower, button: Button, ended: [Ending]) -> Bool {
+  @at(button) == before.at(button)
+    and @cancellations.get(button) == before.cancellations.get(button)
+    and groups_ended_at(button, ended).is_empty()
+}
+
+// The call that was waiting has been given out as canceled, and the next press finds no wait.
+spec fn Tower.has_canceled(self, before: Tower, button: Button, ended: [Ending]) -> Bool {
+  landing = before.at(button)
+  @cancellations.get(button) is none
+    and if landing.turn is none and landing.waiting is some(call) {
+      @held(button).is_empty() and any ending in ended {
+        ending is :canceled(it)
+          and (it.call.floor, it.call.direction) == button
+          and it.call.group() == call.group()
+      }
+    } else {
+      @at(button) == landing
+    }
+}
+
+// A canceled call is watched for gaps until its 30 seconds are over.
+spec fn Tower.may_end(self, ending: Ending, now: Moment) -> Bool {
+  match ending {
+    :answered(wait) => @at((wait.call.floor, wait.call.direction)).may_give_out(wait, now)
+    :canceled(it) =>
+      @canceled_at((it.call.floor, it.call.direction)) is some(at) and it.watched_until == at + 30s
+  }
+}
+
+pub proof fn same_groups(button: Button, waits: [Wait], ended: [Ending]) {
+  require ended == waits.map(wait => Ending.answered(wait))
+  claim groups_ended_at(button, ended) == groups_at(button, waits)
 }
 
 // How many presses of the button are in the tower's waits, and in these that have ended.

@@ -48,11 +48,69 @@ pub fn Tower.is_out(self, car: Name) -> Bool { @outages.has(car) }
 
 // Takes the next record in order of time, and adds the calls that it makes final to `ended`.
 pub fn Tower.apply(edit self, record: Record, edit ended: List<Ending>) {
-  @cancel_calls(record.at, edit ended)
+  // These carry the claims on `follow` over to a tower in which calls may be canceled.
+  claim every button: Button {
+    (old self).is_canceled(button, record.at) or @answers_rightly(old self, record, button)
+  }
+
+  claim @ends_with_only(opening_in(record), old self, ended[old ended.size..])
+  claim (old ended).is_prefix_of(ended)
+  claim every button: Button {
+    carries_over(
+      (old self).held(button) + press_in(record, button),
+      groups_ended_at(button, ended[old ended.size..]) + @held(button),
+    )
+  }
+
+  claim if record.event is :press(floor, direction, _)
+      and (old self).is_empty_at((floor, direction)) {
+    @keeps(callers.just_pressed(floor, direction, record.at))
+      and groups_ended_at((floor, direction), ended[old ended.size..]).is_empty()
+  }
+
+  claim every caller: Caller {
+    if (old self).keeps(caller) and caller.after(record) is some(next) {
+      @keeps(next)
+        and groups_ended_at((caller.floor, caller.direction), ended[old ended.size..]).is_empty()
+    }
+  }
+
+  canceled = @cancel_calls(record.at)
+  spec middle = self
   var waits = List<Wait>()
   @follow(record, edit waits)
-  ended.append(waits.map(wait => Ending.answered(wait)))
+  spec followed = self
   @note_cancellation(record)
+  prove every button: Button { @at(button) == followed.at(button) }
+
+  answered = waits.map(wait => Ending.answered(wait))
+  prove every button: Button {
+    groups_ended_at(button, answered) == groups_at(button, waits)
+  } by {
+    same_groups(button, waits, answered)
+  }
+
+  spec (earlier, later) = (canceled, answered)
+  ended.append(canceled)
+  ended.append(answered)
+  prove ended[old ended.size..] == earlier + later
+  prove every button: Button {
+    groups_ended_at(button, earlier + later)
+      == groups_ended_at(button, earlier) + groups_ended_at(button, later)
+  }
+
+  prove every button: Button {
+    carries_over(
+      groups_ended_at(button, earlier) + (middle.held(button) + press_in(record, button)),
+      groups_ended_at(button, earlier) + (groups_ended_at(button, later) + @held(button)),
+    )
+  } by {
+    ledger.carries_over_after(
+      groups_ended_at(button, earlier),
+      middle.held(button) + press_in(record, button),
+      groups_ended_at(button, later) + @held(button),
+    )
+  }
 }
 
 // This is all that a record does to the waits, if no call is canceled.
@@ -102,6 +160,7 @@ fn Tower.follow(edit self, record: Record, edit ended: List<Wait>) {
 
   spec earlier = ended[old ended.size..]
   spec middle = self
+  prove (old self).may_give_out(earlier, record.at)
   waits = @tell_landings(record, turned_from)
   spec later = waits
   ended.append(waits)
@@ -130,6 +189,7 @@ fn Tower.tell_landings(edit self, record: Record, turned_from: Stop?) -> List<Wa
   claim every button: Button { @answers_rightly(old self, record, button) }
   claim @adds_only(opening_in(record), old self, result)
   claim (old self).may_give_out(result, record.at)
+  claim if record.event is :out { result.is_empty() }
   claim if opening_in(record) is some(opening) {
     every wait in result {
       wait.call.floor == opening.floor and wait.call.direction == opening.direction
@@ -271,6 +331,13 @@ fn Tower.open_cars(self, floor: Floor, direction: Direction?, now: Moment) -> Li
     }
   }
 
+  claim every car in result {
+    @stops.get(car.name) is some(stop)
+      and stop.opening.floor == floor
+      and stop.opening.direction == direction
+      and car.is_silent == stop.is_silent_at(now)
+  }
+
   @stops.filter_map((_, stop) => {
     if stop.opening.floor != floor or stop.opening.direction != direction { return none }
     OpenCar {
@@ -398,6 +465,12 @@ fn Tower.close(edit self, car: Name, floor: Floor, load: Load, at: Moment) -> Li
 
 // A landing isn't told of a cancellation until it's final, so one that's undone leaves no trace.
 fn Tower.note_cancellation(edit self, record: Record) {
+  claim identical(@landings, old @landings) and identical(@stops, old @stops)
+
+  // **Canceled calls.** A press or an opening undoes a CANCEL, and a second adds no time. The first
+  // counts if a call is waiting with no car, and nobody is taken to have got into one that turned.
+  claim every button: Button { @notes_cancel_rightly(old self, record, button) }
+
   match record.event {
     :press(floor, direction, _) | :open(floor, some(direction)) =>
       _ = @cancellations.swap_remove((floor, direction))
@@ -411,14 +484,66 @@ fn Tower.note_cancellation(edit self, record: Record) {
   }
 }
 
-fn Tower.cancel_calls(edit self, now: Moment, edit ended: List<Ending>) {
-  while @final_cancellation(now) is some((button, cancellation)) {
-    @cancellations.swap_remove(button)
-    ended.append(@landing(button.0, button.1).cancel(cancellation, now))
+fn Tower.cancel_calls(edit self, now: Moment) -> List<Ending> {
+  // **Canceled calls.** A call is canceled once its 30 seconds are over, and no other is touched.
+  claim every button: Button {
+    if (old self).is_canceled(button, now) {
+      @has_canceled(old self, button, result)
+    } else {
+      @leaves_alone(old self, button, result)
+    }
   }
+
+  claim identical(@stops, old @stops) and @ends_with_only(none, old self, result)
+  claim every ending in result { (old self).may_end(ending, now) }
+  claim every button: Button {
+    groups_ended_at(button, result) + @held(button) == (old self).held(button)
+  }
+
+  var ended = List<Ending>()
+  while @final_cancellation(now) is some((button, cancellation)) {
+    invariant every other: Button {
+      @leaves_alone(old self, other, ended)
+        or ((old self).is_canceled(other, now) and @has_canceled(old self, other, ended))
+    }
+
+    invariant identical(@stops, old @stops) and @ends_with_only(none, old self, ended)
+    invariant every ending in ended { (old self).may_end(ending, now) }
+    invariant every other: Button {
+      groups_ended_at(other, ended) + @held(other) == (old self).held(other)
+    }
+
+    spec (earlier, before) = (ended, self)
+    @cancellations.swap_remove(button)
+    endings = @landing(button.0, button.1).cancel(cancellation, now)
+    spec later = endings
+    prove before.at(button) == (old self).at(button)
+    prove before.canceled_at(button) == (old self).canceled_at(button)
+    prove every ending in later { (ending.call().floor, ending.call().direction) == button }
+    prove every ending in later { (old self).may_end(ending, now) }
+    prove groups_ended_at(button, later) == later.map(ending => ending.call().group())
+    prove every other: Button { other == button or groups_ended_at(other, later).is_empty() }
+    prove every other: Button {
+      groups_ended_at(other, later) + @held(other) == before.held(other)
+    }
+
+    ended.append(endings)
+    prove every other: Button {
+      groups_ended_at(other, ended)
+        == groups_ended_at(other, earlier) + groups_ended_at(other, later)
+    }
+  }
+
+  ended
 }
 
 fn Tower.final_cancellation(self, now: Moment) -> (Button, Cancellation)? {
+  claim if result is some((button, found)) {
+    @is_canceled(button, now) and @cancellations.get(button) == found
+  } else {
+    every button: Button { not @is_canceled(button, now) }
+  }
+
   for button, cancellation in @cancellations {
     if cancellation.is_final(now) { return (button, cancellation) }
   }

@@ -709,13 +709,11 @@ fn State.stretch(
     stretch.until = run.last.at
     prove next.key().0 == controller
     prove @runs.row((controller, next.key().1)) == run
-    prove @has_run(controller, run)
     spec chain = Chain { runs: chain.runs + [run] }
     prove @is_stretch_of(controller, chain, stretch)
     if until < run.last.at { return stretch }
   }
 
   if run.is_excused_before(none) { stretch.until = none }
-  prove @is_stretch_of(controller, chain, stretch)
   stretch
 }

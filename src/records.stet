@@ -32,8 +32,8 @@ pub type Status = in_service | out_of_service
 // A press or a cancellation says nothing of the car whose controller sent it.
 pub table status_in(event: Event) -> Status? {
   :out                             => :out_of_service
-  :pass(_, _, _) or :open(_, _) or :close(_, _) => :in_service
-  :beat                            => :in_service
+  :beat or :pass(_, _, _)          => :in_service
+  :open(_, _) or :close(_, _)      => :in_service
   :press(_, _, _) or :cancel(_, _) => none
 }
 

@@ -1,4 +1,4 @@
-// A run is a stretch of one controller's records with no number missing. Whatever lies outside a
+// A run is a series of one controller's records with no number missing. Whatever lies outside a
 // controller's runs is missing: a lost datagram, a restart, or a silence that hasn't ended yet.
 // Only a car that's out of service is excused.
 must not panic

@@ -1,7 +1,13 @@
 # Notes
 
 ## Open questions about the spec
-None. README.md says what the rules can still get wrong.
+1. Should a press just after a `CANCEL` that found no call look like an extra one? The ticket says that
+   such a `CANCEL` changes nothing, and that's what the server does. But if the first press was lost, the
+   wait is then counted short, where a `lit` press would have set it aside.
+2. Should an outage end when its car is taken off the list of controllers? The ticket ends one only by a
+   record of that car's, so for now it doesn't.
+
+README.md says what else the rules can still get wrong.
 
 ## Rules that must always hold
 1. My call is answered only by a car that opens at my floor to go my way.

@@ -1,18 +1,19 @@
 # Notes
 
 ## Open questions about the spec
-1. Should a press just after a `CANCEL` that found no call look like an extra one? The ticket says that
-   such a `CANCEL` changes nothing, and that's what the server does. But if the first press was lost, the
-   wait is then counted short, where a `lit` press would have set it aside.
-2. Should an outage end when its car is taken off the list of controllers? The ticket ends one only by a
-   record of that car's, so for now it doesn't.
+1. Should a `CANCEL` within 3 seconds of an *extra* press end the call at once? The ticket says "a press",
+   but then someone who has waited for minutes, presses again, sees the light go out and presses once more
+   would start from nothing, against rule 2. So only the call's first press does that. After an extra one
+   the `CANCEL` keeps its 30 seconds, and the call is taken back if no press or car comes in them.
+2. Should that call count as canceled instead? It's taken back, as the ticket says. But that hides a long
+   wait that the elevator dropped just as someone was pressing again.
 
 README.md says what else the rules can still get wrong.
 
 ## Rules that must always hold
 1. My call is answered only by a car that opens at my floor to go my way.
 2. Pressing again never restarts my wait, however many full cars leave me behind. Once my call has been
-   canceled, by README.md's rules, the next press begins a new one.
+   canceled or taken back, by README.md's rules, the next press begins a new one.
 3. A wait that overlaps missing records is counted separately, and moves no average.
 4. Every call is counted exactly once, in just one of `service=full` and `service=short`, in whatever
    order the records arrive and however often.
@@ -23,7 +24,8 @@ README.md says what else the rules can still get wrong.
 8. If I got into a car, by README.md's rules, I'm not counted as still waiting.
 9. A car that has said it's out of service sets no wait aside by its silence, but a skipped number
    still does.
-10. A canceled call moves no average.
+10. A call that's canceled or taken back moves no average, and none is counted as both.
+11. A call that has been settled reads as it did before.
 
 ## Other rules
 - A newcomer who presses just after a full car has left can't be told from someone who was left
@@ -31,10 +33,15 @@ README.md says what else the rules can still get wrong.
 - A lost record beside a wait could make it look short. So a wait is also set aside for a gap in the
   30 seconds before it, or before its car has left, or in the 30 seconds after that if the car was
   full. That goes for each car that follows a full one too. If its first known press looks like an
-  extra one (the button was lit, a car was open, or a full one had just left), any gap counts since a
-  car last emptied that landing, by leaving with room when no other was open, and while that car stood
-  open. A car whose opening was lost makes the press look like that only if it closes there before the
-  wait is over.
+  extra one (the button was lit, a car was open, or in the last 30 seconds a full one had left or a
+  `CANCEL` had found no call), any gap counts since a car last emptied that landing, by leaving with
+  room when no other was open, and while that car stood open. A car whose opening was lost makes the
+  press look like that only if it closes there before the wait is over.
+- A `CANCEL` finds no call if the last one has been answered, canceled or taken back, or if its caller
+  is taken to have got into a car that turned.
+- A lost record could make an extra press look like a slip. So a wait that begins within 30 seconds
+  after a call was taken back at once, with no opening in between, is watched from as early as that
+  call was.
 - A wait is watched only until it's over, which is before its car has left if another answers a later
   wait, or leaves with room after a full one. One whose car is still open is judged by the records up
   to its answer, and again when that car leaves.
@@ -54,7 +61,7 @@ README.md says what else the rules can still get wrong.
 - The median and the 90% figure are waits that really happened: the shortest that at least that share
   don't exceed. Of two equally long waits, the earlier ranks first.
 - The newest waits count under missing records until every controller has sent a later record, or is
-  out of service. So do the newest canceled calls.
+  out of service. So do the newest calls that were canceled or taken back.
 - A call with no answer counts under missing records if there's a gap since it was pressed, or if a
   controller that's in service is two minutes behind the newest record.
 - A wait is settled three days behind the newest record, or sooner if over a million records are
@@ -76,6 +83,9 @@ README.md says what else the rules can still get wrong.
   `OUTAGES` lists the cars by name.
 - A `CANCEL` in the 30 seconds after a car has turned changes nothing, unless a press has already shown
   that the caller didn't get in. A `lit` press can't bring back a canceled call.
+- A press counts as an extra one for taking a call back if it carried on a wait, or still may: that's
+  while the wait before it is kept for a car that has gone silent there or lost a record.
+- A `CANCEL` that an earlier release settled takes no call back, even if its 30 seconds weren't over.
 - A wait's causes give only its longest hold, and only the part of it that overlaps the wait. A hold
   that goes on while the caller is being left behind is one hold. Doors that are open for the caller
   aren't a hold, and nor are those of a car that's been silent for five minutes.

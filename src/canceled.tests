@@ -115,3 +115,39 @@ test "a CANCEL comes after a lit press that has its time, and before one that li
     "20 {presser} PRESS 12 down{lit}",
   ]) == [outcome]
 }
+
+// ## A CANCEL that finds no call
+
+const car_at_150: List<Str> = ["150 a OPEN 12 down", "160 a CLOSE 12 10"]
+
+test "a first press within 30 seconds of a CANCEL that found no call is watched as a lit one is" {
+  stray: List<Str> = ["100 hall CANCEL 12 down"] + car_at_150
+  after_loss: List<Str> = ["10 hall PRESS 12 down LOST"] + stray
+  expect longest_after(after_loss + ["130 hall PRESS 12 down"]) == [set_aside]
+  expect longest_after(after_loss + ["131 hall PRESS 12 down"])
+    == ["0:19 from 07:02:11, pressed once, answered by car a"]
+
+  // A gap doesn't matter if a car has emptied the landing since.
+  earlier = each<List<Str>>([], ["-360 a BEAT LOST"])
+  expect longest_after(earlier + stray + ["130 hall PRESS 12 down"])
+    == ["0:20 from 07:02:10, pressed once, answered by car a"]
+}
+
+test "a CANCEL finds no call once the last is canceled, or its caller got into a car that turned" {
+  turn: List<Str> = ["30 a OPEN 12 down", "32 hall PRESS 12 down", "35 a OPEN 12 idle"]
+  (before, cancel_at, other) = each<(List<Str>, Int, Text)>(
+    (dropped, 70, one_canceled),
+    (turn + ["36 a CLOSE 12 0"], 70, set_aside),
+    (turn + ["36 a CLOSE 12 0"], 60, set_aside),
+  )
+  events = before + car_at_150 + ["-120 b BEAT LOST", "90 hall PRESS 12 down"]
+  expect longest_after(events) == ["1:00 from 07:01:30, pressed once, answered by car a", other]
+  expect longest_after(events + ["{cancel_at} hall CANCEL 12 down"])
+    .all(line => not line.contains("answered"))
+}
+
+test "a CANCEL that found a call, or was for another button, doesn't make an older gap matter" {
+  events = car_at_150 + ["-120 b BEAT LOST", "130 hall PRESS 12 down"]
+  cancel = each("110 hall CANCEL 12 up", "110 hall CANCEL 11 down", "140 hall CANCEL 12 down")
+  expect longest_after(events + [cancel]) == ["0:20 from 07:02:10, pressed once, answered by car a"]
+}

@@ -108,6 +108,7 @@ pub type Landing {
   emptied_at: Moment = Moment.epoch(),
   // When a full car last closed here, even if it answered no call.
   full_car_seen_at: Moment? = none,
+  stray_cancel_at: Moment? = none,  // When a CANCEL last found no call here.
 
   // Only a car's closing shows when a wait ended, so these keep the causes for the other outcome.
   causes_so_far: Causes? = none,      // The answered wait's, in case it goes on after all.
@@ -254,11 +255,16 @@ fn Landing.has_just_seen_full_car(self, now: Moment) -> Bool {
   @full_car_seen_at is some(seen_at) and now - seen_at <= press_again_within
 }
 
+fn Landing.has_just_seen_stray_cancel(self, now: Moment) -> Bool {
+  @stray_cancel_at is some(seen_at) and now - seen_at <= press_again_within
+}
+
 // A press that seems to begin a wait is an extra one if the first was lost. That's suspected if the
-// button was lit, a car is open or a full one has just left, and then the wait may date from any
-// time since the landing was last emptied.
+// button was lit, a car is open, a full one has just left or a CANCEL has just found no call, and
+// then the wait may date from any time since the landing was last emptied.
 fn Landing.earliest_start(self, at: Moment, is_lit_or_open: Bool) -> Moment {
-  if is_lit_or_open or @has_just_seen_full_car(at) { @emptied_at } else { at }
+  looks_extra = is_lit_or_open or @has_just_seen_full_car(at) or @has_just_seen_stray_cancel(at)
+  if looks_extra { @emptied_at } else { at }
 }
 
 // A car that may have been open for this landing is closing. Whoever pressed meanwhile, or presses
@@ -703,8 +709,9 @@ pub fn Landing.see_turn(edit self, opening: Opening, at: Moment, open_cars: [Ope
   anothers
 }
 
-// Returns none if putting the button out now changes nothing. `open_cars` stand open here.
-pub fn Landing.see_cancel(self, at: Moment, open_cars: [OpenCar]) -> Cancellation? {
+// Returns none if putting the button out now can't end a call. `open_cars` stand open here.
+pub fn Landing.see_cancel(edit self, at: Moment, open_cars: [OpenCar]) -> Cancellation? {
+  if @waiting is none or @turn is not none { @stray_cancel_at = at }
   call = try @waiting
   if @turn is not none or open_cars.any(car => not car.is_silent) { return none }
   Cancellation { at, causes: call.causes }

@@ -475,9 +475,8 @@ fn Tower.note_cancellation(edit self, record: Record) {
     :press(floor, direction, _) | :open(floor, some(direction)) =>
       _ = @cancellations.swap_remove((floor, direction))
     :cancel(floor, direction) if not @cancellations.has((floor, direction)) => {
-      landing = @landings.get((floor, direction)) else return
-      cancellation =
-        landing.see_cancel(record.at, @open_cars(floor, direction, record.at)) else return
+      open_cars = @open_cars(floor, direction, record.at)
+      cancellation = @landing(floor, direction).see_cancel(record.at, open_cars) else return
       @cancellations[(floor, direction)] = cancellation
     }
     else => {}

@@ -1,5 +1,6 @@
-// What the committee reads about calls that the elevator canceled.
-import ./stories { among_beats, ask, seconds_of, set_aside, state_of, with_two_cars }
+// What the committee reads about calls that the elevator canceled, or that were taken back.
+import ./records { Record }
+import ./stories { among_beats, ask, records_of, seconds_of, set_aside, state_of, with_two_cars }
 
 const no_cause = "no car went by, and none stopped elsewhere"
 const one_canceled = "Calls canceled: 1"
@@ -15,8 +16,8 @@ const car_at_100: List<Str> = ["100 a OPEN 12 down", "110 a CLOSE 12 10"]
 test "a canceled call is counted apart and moves no average, however much has been settled" {
   var state = state_of(among_beats(dropped + neighbor))
   for _ in 0..20 {
-    expect ask(state, "FLOORS")[2].starts_with("12 1 0:20 0:20 0:20 0:20 0% 0% 0% 0% 0% 0 0 1 ")
-    expect ask(state, "HOURS")[4].starts_with("all 1 0:20 0:20 0:20 0:20 0% 0% 0% 0% 0% 0 0 1 ")
+    expect ask(state, "FLOORS")[2].starts_with("12 1 0:20 0:20 0:20 0:20 0% 0% 0% 0% 0% 0 0 1 0 ")
+    expect ask(state, "HOURS")[4].starts_with("all 1 0:20 0:20 0:20 0:20 0% 0% 0% 0% 0% 0 0 1 0 ")
     expect ask(state, "GRID")[1..] == [
       "12 *0:20",
       "* leaves out waits that overlap missing records, or calls with no answer, or canceled calls",
@@ -31,7 +32,7 @@ test "a canceled call is counted apart and moves no average, however much has be
 
 test "a canceled call counts under missing records for a gap, until its 30 seconds are over" {
   state = state_of(among_beats(dropped + neighbor + ["30 a BEAT LOST"]))
-  expect ask(state, "FLOORS")[2].starts_with("12 1 0:20 0:20 0:20 0:20 0% 0% 0% 0% 0% 1 0 0 ")
+  expect ask(state, "FLOORS")[2].starts_with("12 1 0:20 0:20 0:20 0:20 0% 0% 0% 0% 0% 1 0 0 0 ")
   expect ask(state, "LONGEST").last() == set_aside
 
   (gap_at, outcome) = each((50, set_aside), (51, one_canceled))
@@ -150,4 +151,95 @@ test "a CANCEL that found a call, or was for another button, doesn't make an old
   events = car_at_150 + ["-120 b BEAT LOST", "130 hall PRESS 12 down"]
   cancel = each("110 hall CANCEL 12 up", "110 hall CANCEL 11 down", "140 hall CANCEL 12 down")
   expect longest_after(events + [cancel]) == ["0:20 from 07:02:10, pressed once, answered by car a"]
+}
+
+// ## Calls that are taken back
+
+const slip: List<Str> = ["0 hall PRESS 12 down", "2 hall CANCEL 12 down"]
+const pressed_at_30: List<Str> = ["30 hall PRESS 12 down", "50 a OPEN 12 down", "60 a CLOSE 12 10"]
+const one_taken_back = "Calls taken back: 1"
+const wait_from_30 = "0:20 from 07:00:30, pressed once, answered by car a"
+
+test "a call that's taken back has its own count and no star, however much has been settled" {
+  var state = state_of(among_beats(slip))
+  for _ in 0..10 {
+    expect ask(state, "FLOORS")[2] == "12 0 - - - - - - - - - 0 0 0 1"
+    expect ask(state, "HOURS")[2..]
+      == ["07h 0 - - - - - - - - - 0 0 0 1", "", "all 0 - - - - - - - - - 0 0 0 1"]
+    expect ask(state, "GRID")[1..]
+      == ["12 -", "* leaves out waits that overlap missing records, or calls with no answer"]
+    expect ask(state, "LONGEST") == [one_taken_back]
+    state.settle(with_two_cars, max_recent: 0, at_once: 10)
+  }
+}
+
+test "the next press begins a new wait, however soon it comes" {
+  state = state_of(among_beats(slip + pressed_at_30))
+  expect ask(state, "LONGEST") == [wait_from_30, no_cause, one_taken_back]
+  expect ask(state, "FLOORS")[2].starts_with("12 1 0:20 0:20 0:20 0:20 0% 0% 0% 0% 0% 0 0 0 1 ")
+  expect ask(state, "GRID")[1] == "12 0:20"
+
+  expect longest_after(slip + ["2 hall PRESS 12 down{each("", " lit")}"] + car_at_100)
+    == ["1:38 from 07:00:02, pressed once, answered by car a", one_taken_back]
+}
+
+test "a CANCEL takes a call back for 3 seconds, and not a millisecond longer" {
+  (delay, outcome) = each<(Duration, List<Text>)>(
+    (0ms, [wait_from_30, no_cause, one_taken_back]),
+    (1ms, ["0:50 from 07:00:00, pressed twice, answered by car a", no_cause]),
+  )
+  story = among_beats(["0 hall PRESS 12 down", "3 hall CANCEL 12 down"] + pressed_at_30)
+  var state = state_of([])
+  for record in records_of(story.map(line => line[..])) {
+    at = if record.event is :cancel(_, _) { record.at + delay } else { record.at }
+    expect state.add(Record { ..record, at }, with_two_cars, at) == :saved
+  }
+
+  expect ask(state, "LONGEST") == outcome
+}
+
+test "a call is taken back at once, and no car answers it" {
+  expect longest_after(slip + ["10 a OPEN 12 down", "20 a CLOSE 12 10"]) == [one_taken_back]
+  expect longest_after(slip, quiet_for: 0) == [set_aside]
+  expect longest_after(slip + ["3 a BEAT", "3 b BEAT", "3 hall BEAT"], quiet_for: 0)
+    == [one_taken_back]
+}
+
+test "a call is taken back or canceled, but never both" {
+  expect longest_after(slip + ["{each(2, 3, 20)} hall CANCEL 12 down"]) == [one_taken_back]
+
+  state = state_of(among_beats(slip + ["100 hall PRESS 12 down", "120 hall CANCEL 12 down"]))
+  expect ask(state, "LONGEST") == [one_canceled, one_taken_back]
+  expect ask(state, "GRID")[1] == "12 *-"
+}
+
+test "a CANCEL at an open car takes nothing back" {
+  leaving = each("50 a CLOSE 12 10", "43 a OPEN 12 idle")
+  expect longest_after([
+    "40 a OPEN 12 down",
+    "42 hall PRESS 12 down",
+    leaving,
+    "43 hall CANCEL 12 down",
+  ]) == ["0:00 from 07:00:42, pressed once, answered by car a"]
+}
+
+test "a call that's taken back is watched for gaps as a canceled one is, but only until its CANCEL" {
+  (gap, outcome) = each<(List<Str>, Text)>(
+    (["0 a BEAT LOST"], set_aside),
+    (["60 a BEAT LOST"], one_taken_back),
+    (["2 b BEAT", "2 b PASS 3 up 0 LOST"], set_aside),
+    (["3 b BEAT", "3 b PASS 3 up 0 LOST"], one_taken_back),
+    (["-60 a BEAT LOST"], set_aside),
+    (["-90 a BEAT LOST"], one_taken_back),
+  )
+  expect longest_after(slip + gap) == [outcome]
+  expect longest_after(["-90 a BEAT LOST", "0 hall PRESS 12 down lit", slip[1]]) == [set_aside]
+}
+
+test "a call that's taken back had short service just if a car was out by its CANCEL" {
+  (out_at, service, other) =
+    each((-100, "short", "full"), (1, "short", "full"), (3, "full", "short"))
+  state = state_of(among_beats(slip + ["{out_at} b OUT"]))
+  expect ask(state, "FLOORS service={service}")[2] == "12 0 - - - - - - - - - 0 0 0 1"
+  expect ask(state, "FLOORS service={other}") == ["No calls."]
 }

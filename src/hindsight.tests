@@ -226,10 +226,10 @@ fn presses_in(log: [Record]) -> List<Moment> {
 
 pub data Account { pressed_at: Moment, length: Duration, car: Name, presses: Int, left_behind: Int }
 
-pub data Dropped { pressed_at: Moment, canceled_at: Moment, presses: Int }
+pub data Dropped { pressed_at: Moment, watched_until: Moment, presses: Int, is_taken_back: Bool }
 
 // The first CANCEL between these times that found the caller waiting with no car open, and that
-// nothing followed for 30 seconds.
+// came within 3 seconds of the first press, or that nothing followed for 30 seconds.
 fn cancel_between(pressed_at: Moment, until: Moment, visits: [Visit], log: [Record]) -> Moment? {
   presses = presses_in(log)
   cancels = log.filter(record => record.event == :cancel(12, :down)).map(record => record.at)
@@ -239,14 +239,15 @@ fn cancel_between(pressed_at: Moment, until: Moment, visits: [Visit], log: [Reco
     has_got_in =
       visits.any(visit => visit.turned and visit.opened_at < pressed_at and lit_at < visit.ended_at)
 
+    final_at = if at <= pressed_at + 3s { at } else { at + 30s }
     not has_got_in
       and not visits.any(visit => visit.opened_at < at < visit.ended_at)
-      and not visits.any(visit => lit_at < visit.opened_at <= at + 30s)
-      and not presses.any(press => at < press <= at + 30s)
+      and not visits.any(visit => lit_at < visit.opened_at <= final_at)
+      and not presses.any(press => at < press <= final_at)
   })
 }
 
-// The answered waits and the canceled calls, for cars that take turns.
+// The answered waits, and the calls that were canceled or taken back, for cars that take turns.
 pub fn accounts_in(log: [Record]) -> (List<Account>, List<Dropped>) {
   (visits, presses) = (visits_in(log), presses_in(log))
   var accounts = List<Account>(), dropped = List<Dropped>(), done_at = Moment.epoch()
@@ -257,7 +258,9 @@ pub fn accounts_in(log: [Record]) -> (List<Account>, List<Dropped>) {
     until = ahead.get(missed)?.opened_at else log[log.size - 1].at
     if cancel_between(pressed_at, until, visits, log) is some(canceled_at) {
       count = presses.count(at => pressed_at <= at < canceled_at)
-      dropped.push(Dropped { pressed_at, canceled_at, presses: count })
+      is_taken_back = canceled_at <= pressed_at + 3s
+      watched_until = if is_taken_back { canceled_at } else { canceled_at + 30s }
+      dropped.push(Dropped { pressed_at, watched_until, presses: count, is_taken_back })
       done_at = canceled_at
       continue
     }

@@ -9,6 +9,9 @@ import ./records { Direction, Floor, Name }
 // has been put out, is from someone who's still waiting.
 const press_again_within = 30s
 
+// A button that's put out this soon after a press was put out by whoever pressed it.
+const take_back_within = 3s
+
 // A car's doors opened. The direction is the one that it showed, or none if it was idle.
 pub data Opening { car: Name, floor: Floor, direction: Direction?, at: Moment }
 
@@ -68,8 +71,12 @@ pub data Cancellation { at: Moment, causes: Causes }
 // Until then, a press or an opening lets the wait go on.
 pub fn Cancellation.is_final(self, now: Moment) -> Bool { now - @at > press_again_within }
 
-// A call that the elevator dropped. It has no length.
-pub type CanceledCall { pub readonly call: Call, pub readonly watched_until: Moment }
+// A call that the elevator dropped, or that its caller took back. It has no length.
+pub type CanceledCall {
+  pub readonly call: Call,
+  pub readonly watched_until: Moment,
+  pub readonly is_taken_back: Bool = false,
+}
 
 // How a call ended.
 pub type Ending = answered(Wait) | canceled(CanceledCall)
@@ -715,6 +722,15 @@ pub fn Landing.see_cancel(edit self, at: Moment, open_cars: [OpenCar]) -> Cancel
   call = try @waiting
   if @turn is not none or open_cars.any(car => not car.is_silent) { return none }
   Cancellation { at, causes: call.causes }
+}
+
+// Ends the call at once, if a CANCEL that counts has come just after its first press. While an
+// earlier wait is kept, that press may yet turn out to be an extra one.
+pub fn Landing.take_back(edit self, at: Moment) -> CanceledCall? {
+  call = try @waiting
+  if at - call.pressed_at > take_back_within or @answered is not none { return none }
+  @waiting = none
+  CanceledCall { call, watched_until: at, is_taken_back: true }
 }
 
 // Nobody has pressed and no car has opened since the cancellation, so the call is over. So is any

@@ -28,6 +28,7 @@ const columns: List<(Text, Text)> = [
   ("missing", "records"),
   ("no", "answer"),
   ("", "canceled"),
+  ("taken", "back"),
 ]
 
 data Row { label: Text, tally: Tally }
@@ -144,7 +145,7 @@ fn aligned(lines: [List<Text>]) -> Text {
 fn cells(row: Row, worst_mean: Duration) -> List<Text> {
   tally = row.tally
   waits = tally.lengths.size
-  counts: List<Text> = ["{tally.incomplete}", "{tally.unanswered}", "{tally.canceled}"]
+  counts = [tally.incomplete, tally.unanswered, tally.canceled, tally.taken_back].map(n => "{n}")
   summary = tally.summary() else return [row.label, "0"] + List.filled(9, Text("-")) + counts
 
   times = [summary.mean, summary.median, summary.ninetieth, summary.longest].map(clock_text)
@@ -166,10 +167,15 @@ fn bar(mean: Duration, worst_mean: Duration) -> Text {
 // ## The longest waits
 
 fn longest(calls: Calls, top: Size) -> Text {
-  var worst = List<Wait>(), unanswered = List<Call>(), incomplete = 0, canceled = 0
+  var worst = List<Wait>(), unanswered = List<Call>()
+  var incomplete = 0, canceled = 0, taken_back = 0
   calls.each(finding => match finding {
     :answered(judged) if judged.is_complete => rank(edit worst, judged.wait, top)
-    :canceled(judged) if judged.is_complete => canceled += 1
+    :canceled(judged) if judged.is_complete => if judged.canceled.is_taken_back {
+      taken_back += 1
+    } else {
+      canceled += 1
+    }
     :answered(_) | :canceled(_) | :lost(_) => incomplete += 1
     :unanswered(call) => unanswered.push(call)
   })
@@ -192,6 +198,7 @@ fn longest(calls: Calls, top: Size) -> Text {
   }
 
   if canceled > 0 { report.add("Calls canceled: {canceled}\n") }
+  if taken_back > 0 { report.add("Calls taken back: {taken_back}\n") }
   if report.is_empty() { no_calls } else { report }
 }
 

@@ -36,26 +36,26 @@ fn busy_morning() -> State {
 
 test "the floors are listed from the top, and then the tower's thirds" {
   expect ask(busy_morning(), "FLOORS") == [
-    "left passed passed held out of missing no",
-    "floor waits mean median 90% longest behind full w/room doors service records answer canceled",
-    "15 1 0:10 0:10 0:10 0:10 0% 0% 0% 0% 0% 0 0 0 ██",
-    "9 2 1:40 0:20 3:00 3:00 50% 50% 50% 50% 0% 0 0 0 ████████████████████",
-    "3 0 - - - - - - - - - 1 0 0",
-    "B1 0 - - - - - - - - - 0 1 0",
+    "left passed passed held out of missing no taken",
+    "floor waits mean median 90% longest behind full w/room doors service records answer canceled back",
+    "15 1 0:10 0:10 0:10 0:10 0% 0% 0% 0% 0% 0 0 0 0 ██",
+    "9 2 1:40 0:20 3:00 3:00 50% 50% 50% 50% 0% 0 0 0 0 ████████████████████",
+    "3 0 - - - - - - - - - 1 0 0 0",
+    "B1 0 - - - - - - - - - 0 1 0 0",
     "",
-    "high 15-15 1 0:10 0:10 0:10 0:10 0% 0% 0% 0% 0% 0 0 0 ██",
-    "middle 9-9 2 1:40 0:20 3:00 3:00 50% 50% 50% 50% 0% 0 0 0 ████████████████████",
-    "low 3-3 0 - - - - - - - - - 1 0 0",
-    "all 3 1:10 0:20 3:00 3:00 33% 33% 33% 33% 0% 1 1 0 ██████████████",
+    "high 15-15 1 0:10 0:10 0:10 0:10 0% 0% 0% 0% 0% 0 0 0 0 ██",
+    "middle 9-9 2 1:40 0:20 3:00 3:00 50% 50% 50% 50% 0% 0 0 0 0 ████████████████████",
+    "low 3-3 0 - - - - - - - - - 1 0 0 0",
+    "all 3 1:10 0:20 3:00 3:00 33% 33% 33% 33% 0% 1 1 0 0 ██████████████",
   ]
 }
 
 test "the hours are Korean hours" {
   expect ask(busy_morning(), "HOURS")[2..] == [
-    "07h 1 3:00 3:00 3:00 3:00 100% 100% 0% 100% 0% 0 0 0 ████████████████████",
-    "08h 2 0:15 0:10 0:20 0:20 0% 0% 50% 0% 0% 1 1 0 █",
+    "07h 1 3:00 3:00 3:00 3:00 100% 100% 0% 100% 0% 0 0 0 0 ████████████████████",
+    "08h 2 0:15 0:10 0:20 0:20 0% 0% 50% 0% 0% 1 1 0 0 █",
     "",
-    "all 3 1:10 0:20 3:00 3:00 33% 33% 33% 33% 0% 1 1 0 ███████",
+    "all 3 1:10 0:20 3:00 3:00 33% 33% 33% 33% 0% 1 1 0 0 ███████",
   ]
 }
 

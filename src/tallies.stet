@@ -6,6 +6,7 @@ pub type Tally {
   pub readonly incomplete: Int = 0,
   pub readonly unanswered: Int = 0,
   pub readonly canceled: Int = 0,
+  pub readonly taken_back: Int = 0,
 
   // How many of the complete waits had each cause.
   pub readonly left_behind: Int = 0,
@@ -24,6 +25,9 @@ pub fn Tally.add(edit self, finding: Finding) {
       and @incomplete == old @incomplete
       and @unanswered == old @unanswered
       and @canceled == old @canceled
+      and @taken_back == old @taken_back
+    :canceled(judged) if judged.is_complete and judged.canceled.is_taken_back =>
+      self == Tally { ..old self, taken_back: @taken_back } and @taken_back == old @taken_back + 1
     :canceled(judged) if judged.is_complete =>
       self == Tally { ..old self, canceled: @canceled } and @canceled == old @canceled + 1
     :answered(_) | :canceled(_) | :lost(_) =>
@@ -42,7 +46,11 @@ pub fn Tally.add(edit self, finding: Finding) {
       if causes.longest_hold is not none { @held += 1 }
       if not causes.times_out(judged.wait.answered_at()).is_empty() { @out_of_service += 1 }
     }
-    :canceled(judged) if judged.is_complete => @canceled += 1
+    :canceled(judged) if judged.is_complete => if judged.canceled.is_taken_back {
+      @taken_back += 1
+    } else {
+      @canceled += 1
+    }
     :answered(_) | :canceled(_) | :lost(_) => @incomplete += 1
     :unanswered(_) => @unanswered += 1
   }
@@ -53,11 +61,13 @@ pub fn Tally.add_all(edit self, other: Tally) {
   claim @incomplete == old @incomplete + other.incomplete
   claim @unanswered == old @unanswered + other.unanswered
   claim @canceled == old @canceled + other.canceled
+  claim @taken_back == old @taken_back + other.taken_back
 
   @lengths.extend(other.lengths)
   @incomplete += other.incomplete
   @unanswered += other.unanswered
   @canceled += other.canceled
+  @taken_back += other.taken_back
   @left_behind += other.left_behind
   @passed_full += other.passed_full
   @passed_with_room += other.passed_with_room

@@ -4,7 +4,7 @@ part sequences, terms
 import bytes { Bytes }
 import ./callers { Caller, Heard }
 import ./causes { Hold }
-import ./landings { Call, Cancellation, Ending, Landing, OpenCar, Opening, Wait }
+import ./landings { Call, CanceledCall, Cancellation, Ending, Landing, OpenCar, Opening, Wait }
 import ./ledger { Group, carries_over }
 import ./outages { Outages }
 import ./records { Direction, Floor, Load, Name, Number, Record }
@@ -80,7 +80,7 @@ pub fn Tower.apply(edit self, record: Record, edit ended: List<Ending>) {
   var waits = List<Wait>()
   @follow(record, edit waits)
   spec followed = self
-  @note_cancellation(record)
+  taken_back = @note_cancellation(record)
   prove every button: Button { @at(button) == followed.at(button) }
 
   answered = waits.map(wait => Ending.answered(wait))
@@ -111,6 +111,8 @@ pub fn Tower.apply(edit self, record: Record, edit ended: List<Ending>) {
       groups_ended_at(button, later) + @held(button),
     )
   }
+
+  if taken_back is some(it) { ended.push(:canceled(it)) }
 }
 
 // This is all that a record does to the waits, if no call is canceled.
@@ -463,8 +465,9 @@ fn Tower.close(edit self, car: Name, floor: Floor, load: Load, at: Moment) -> Li
 
 // ## Canceled calls
 
-// A landing isn't told of a cancellation until it's final, so one that's undone leaves no trace.
-fn Tower.note_cancellation(edit self, record: Record) {
+// A landing keeps its call until a cancellation is final, so one that's undone leaves no trace.
+// Returns the call that this record takes back at once.
+fn Tower.note_cancellation(edit self, record: Record) -> CanceledCall? {
   claim identical(@landings, old @landings) and identical(@stops, old @stops)
 
   // **Canceled calls.** A press or an opening undoes a CANCEL, and a second adds no time. The first
@@ -476,11 +479,15 @@ fn Tower.note_cancellation(edit self, record: Record) {
       _ = @cancellations.swap_remove((floor, direction))
     :cancel(floor, direction) if not @cancellations.has((floor, direction)) => {
       open_cars = @open_cars(floor, direction, record.at)
-      cancellation = @landing(floor, direction).see_cancel(record.at, open_cars) else return
+      edit landing = @landing(floor, direction)
+      cancellation = try landing.see_cancel(record.at, open_cars)
+      if landing.take_back(record.at) is some(taken_back) { return taken_back }
       @cancellations[(floor, direction)] = cancellation
     }
     else => {}
   }
+
+  none
 }
 
 fn Tower.cancel_calls(edit self, now: Moment) -> List<Ending> {

@@ -430,8 +430,9 @@ test "when cars take turns, the waits are the ones that hindsight finds" (seed: 
 
   dropped = canceled_in(records_of(story)).map(canceled => hindsight.Dropped {
     pressed_at: canceled.call.pressed_at,
-    canceled_at: canceled.watched_until - 30s,
+    watched_until: canceled.watched_until,
     presses: canceled.call.presses,
+    is_taken_back: canceled.is_taken_back,
   })
 
   expect (found, dropped) == hindsight.accounts_in(records_of(story))
@@ -462,9 +463,10 @@ test "someone who got into a car that then turned isn't counted as still waiting
 test "a canceled call had short service just if a car was out before it was canceled" (seed: u64) {
   log = records_of(quiet_story(seed, is_troubled: true).map(line => line[..]))
   outages = hindsight.outages_in(log)
-  for CanceledCall { call, watched_until } in canceled_in(log) {
-    expect (call.service() is :short)
-      == hindsight.is_short(call.pressed_at, watched_until - 30s, outages)
+  for CanceledCall { call, watched_until, .. } in canceled_in(log) {
+    is_over_at_once = watched_until <= call.pressed_at + 3s
+    canceled_at = if is_over_at_once { watched_until } else { watched_until - 30s }
+    expect (call.service() is :short) == hindsight.is_short(call.pressed_at, canceled_at, outages)
   }
 }
 

@@ -108,7 +108,8 @@ test "a car's own CANCEL neither ends its outage nor makes its silence a gap" {
 }
 
 test "a CANCEL comes after a lit press that has its time, and before one that lights the button" {
-  (lit, outcome) = each((" lit", one_canceled), ("", "no answer yet from 07:00:00, pressed twice"))
+  (lit, outcome) =
+    each((" lit", one_taken_back), ("", "no answer yet from 07:00:00, pressed twice"))
   (canceler, presser) = each(("a", "hall"), ("hall", "a"))
   expect longest_after([
     "0 hall PRESS 12 down",
@@ -242,4 +243,56 @@ test "a call that's taken back had short service just if a car was out by its CA
   state = state_of(among_beats(slip + ["{out_at} b OUT"]))
   expect ask(state, "FLOORS service={service}")[2] == "12 0 - - - - - - - - - 0 0 0 1"
   expect ask(state, "FLOORS service={other}") == ["No calls."]
+}
+
+// ## A CANCEL just after an extra press
+
+const pressed_again: List<Str> = ["0 hall PRESS 12 down", "60 hall PRESS 12 down lit"]
+
+test "a CANCEL within 3 seconds of an extra press takes the call back, if nothing follows" {
+  before = each(pressed_again, full_car + ["60 hall PRESS 12 down"])
+  expect longest_after(before + ["63 hall CANCEL 12 down", "70 b CANCEL 12 down"])
+    == [one_taken_back]
+  expect longest_after(before + ["64 hall CANCEL 12 down"]) == [one_canceled]
+  expect longest_after(before + ["63 hall CANCEL 12 down", "94 hall PRESS 12 down"] + car_at_100)
+    == ["0:06 from 07:01:34, pressed once, answered by car a", one_taken_back]
+}
+
+test "pressing again doesn't restart a wait, even if that puts the button out" {
+  put_out: List<Str> = ["62 hall CANCEL 12 down"]
+  noticed = put_out + ["{each(63, 92)} hall PRESS 12 down"] + car_at_100
+  whole = "1:40 from 07:00:00, pressed 3 times, answered by car a"
+  left_behind = "left behind by a full car once"
+  expect longest_after(pressed_again + noticed) == [whole]
+  expect longest_after(full_car + ["60 hall PRESS 12 down"] + noticed) == [whole, left_behind]
+
+  second_full_car: List<Str> = ["70 b OPEN 12 down", "80 b CLOSE 12 90", "95 hall PRESS 12 down"]
+  expect longest_after(pressed_again + put_out + second_full_car + car_at_100)
+    == [whole, left_behind]
+}
+
+test "two presses that are both within 3 seconds of the CANCEL are one slip" {
+  expect longest_after(slip + ["1 hall PRESS 12 down lit"] + pressed_at_30)
+    == [wait_from_30, one_taken_back]
+}
+
+test "a call that's taken back after an extra press is watched while a press could carry it on" {
+  (gap_at, outcome) = each((92, set_aside), (93, one_taken_back))
+  gap: List<Str> = ["{gap_at} b BEAT", "{gap_at} b PASS 3 up 0 LOST"]
+  expect longest_after(pressed_again + ["62 hall CANCEL 12 down"] + gap) == [outcome]
+}
+
+test "a press at a car that has gone silent may be an extra one, so a CANCEL doesn't end it at once" {
+  story = among_beats([
+    "0 hall PRESS 12 down",
+    "40 b OPEN 12 down",
+    "400 hall PRESS 12 down",
+    "402 hall CANCEL 12 down",
+    "410 hall PRESS 12 down",
+    "415 b CLOSE 12 90",
+    "500 a OPEN 12 down",
+  ])
+  silent = story.filter(line => not (line.ends_with("b BEAT") and 40 < seconds_of(line) < 415))
+  expect ask(state_of(silent), "LONGEST")
+    == ["8:20 from 07:00:00, pressed 3 times, answered by car a", "left behind by a full car once"]
 }

@@ -65,8 +65,8 @@ pub fn Wait.length(self) -> Duration {
   @answered_at() - @call.pressed_at
 }
 
-// The elevator put a button out with no car, when its call had these causes.
-pub data Cancellation { at: Moment, causes: Causes }
+// A button was put out with no car, when its call had these causes.
+pub data Cancellation { at: Moment, causes: Causes, follows_press: Bool = false }
 
 // Until then, a press or an opening lets the wait go on.
 pub fn Cancellation.is_final(self, now: Moment) -> Bool { now - @at > press_again_within }
@@ -116,6 +116,7 @@ pub type Landing {
   // When a full car last closed here, even if it answered no call.
   full_car_seen_at: Moment? = none,
   stray_cancel_at: Moment? = none,  // When a CANCEL last found no call here.
+  last_pressed_at: Moment? = none,  // Earlier releases didn't keep this.
 
   // Only a car's closing shows when a wait ended, so these keep the causes for the other outcome.
   causes_so_far: Causes? = none,      // The answered wait's, in case it goes on after all.
@@ -402,6 +403,7 @@ pub fn Landing.press(
     result is none and (@answered?.call else @waiting)?.pressed_at == wait.call.pressed_at
   }
 
+  @last_pressed_at = at
   before_turn = @end_turn(was_lit or @has_just_turned(at))
   if edit @waiting is some(call) {
     call.presses += 1
@@ -721,11 +723,13 @@ pub fn Landing.see_cancel(edit self, at: Moment, open_cars: [OpenCar]) -> Cancel
   if @waiting is none or @turn is not none { @stray_cancel_at = at }
   call = try @waiting
   if @turn is not none or open_cars.any(car => not car.is_silent) { return none }
-  Cancellation { at, causes: call.causes }
+  follows_press = at - (@last_pressed_at else call.lit_at) <= take_back_within
+  Cancellation { at, causes: call.causes, follows_press }
 }
 
-// Ends the call at once, if a CANCEL that counts has come just after its first press. While an
-// earlier wait is kept, that press may yet turn out to be an extra one.
+// Ends the call at once, if a CANCEL that counts has come just after its first press. After an
+// extra press that would let pressing again restart a wait, so the CANCEL keeps its 30 seconds.
+// While an earlier wait is kept, a first press may yet turn out to be an extra one.
 pub fn Landing.take_back(edit self, at: Moment) -> CanceledCall? {
   call = try @waiting
   if at - call.pressed_at > take_back_within or @answered is not none { return none }
@@ -758,6 +762,7 @@ pub fn Landing.cancel(edit self, cancellation: Cancellation, now: Moment) -> Lis
   canceled = CanceledCall {
     call: Call { ..call, causes: cancellation.causes },
     watched_until: cancellation.at + press_again_within,
+    is_taken_back: cancellation.follows_press,
   }
 
   earlier = @take_answered(now) else return [:canceled(canceled)]

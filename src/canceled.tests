@@ -296,3 +296,23 @@ test "a press at a car that has gone silent may be an extra one, so a CANCEL doe
   expect ask(state_of(silent), "LONGEST")
     == ["8:20 from 07:00:00, pressed 3 times, answered by car a", "left behind by a full car once"]
 }
+
+test "a lost record can't cut a wait short by making an extra press look like a slip" {
+  before = each<List<Str>>(
+    ["-200 hall PRESS 12 down LOST", "0 hall PRESS 12 down lit"],
+    ["-25 hall PRESS 12 down LOST", "-20 hall CANCEL 12 down LOST", "0 hall PRESS 12 down"],
+  )
+  events = before + ["2 hall CANCEL 12 down"] + car_at_100
+  expect longest_after(events + ["32 hall PRESS 12 down"])
+    == ["Waits left out, as they overlap missing records: 2"]
+
+  // Any wait would have been over by a later press, or once a car had taken its caller.
+  expect longest_after(events + ["33 hall PRESS 12 down"])
+    == ["1:07 from 07:00:33, pressed once, answered by car a", set_aside]
+  expect longest_after(events + ["10 a OPEN 12 down", "20 a CLOSE 12 10", "32 hall PRESS 12 down"])
+    == ["1:08 from 07:00:32, pressed once, answered by car a", set_aside]
+}
+
+test "a gap that doesn't set a slip aside doesn't set aside the wait that follows it" {
+  expect longest_after(["-90 a BEAT LOST"] + slip + pressed_at_30) == [wait_from_30, one_taken_back]
+}

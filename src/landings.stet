@@ -97,6 +97,10 @@ pub data Fallback { opening: Opening, lit_at: Moment, causes: Causes }
 // The only open car turned round or went idle, after a press that would begin a wait.
 pub data Turn { opening: Opening, at: Moment }
 
+// A call was taken back at once. A record that's missing since `watched_from` could show that its
+// press was an extra one, of a wait that the next press carries on.
+data Slip { at: Moment, watched_from: Moment }
+
 pub type Landing {
   pub readonly floor: Floor,
   pub readonly direction: Direction,
@@ -117,6 +121,7 @@ pub type Landing {
   full_car_seen_at: Moment? = none,
   stray_cancel_at: Moment? = none,  // When a CANCEL last found no call here.
   last_pressed_at: Moment? = none,  // Earlier releases didn't keep this.
+  slip: Slip? = none,               // The last, unless a car has opened since.
 
   // Only a car's closing shows when a wait ended, so these keep the causes for the other outcome.
   causes_so_far: Causes? = none,      // The answered wait's, in case it goes on after all.
@@ -272,7 +277,9 @@ fn Landing.has_just_seen_stray_cancel(self, now: Moment) -> Bool {
 // then the wait may date from any time since the landing was last emptied.
 fn Landing.earliest_start(self, at: Moment, is_lit_or_open: Bool) -> Moment {
   looks_extra = is_lit_or_open or @has_just_seen_full_car(at) or @has_just_seen_stray_cancel(at)
-  if looks_extra { @emptied_at } else { at }
+  from = if looks_extra { @emptied_at } else { at }
+  slip = @slip else return from
+  if at - slip.at <= press_again_within { min(from, slip.watched_from) } else { from }
 }
 
 // A car that may have been open for this landing is closing. Whoever pressed meanwhile, or presses
@@ -473,6 +480,7 @@ pub fn Landing.open(edit self, opening: Opening, open_cars: [OpenCar]) -> Wait? 
   }
 
   if not @is_served_by(opening) { return none }
+  @slip = none
   if @turn is not none {
     before_turn = @end_turn(@has_just_turned(opening.at))
     if @waiting.take() is some(call) { @answered = Wait(call, opening) }
@@ -734,6 +742,7 @@ pub fn Landing.take_back(edit self, at: Moment) -> CanceledCall? {
   call = try @waiting
   if at - call.pressed_at > take_back_within or @answered is not none { return none }
   @waiting = none
+  @slip = Slip { at, watched_from: min(call.watched_from, call.pressed_at - press_again_within) }
   CanceledCall { call, watched_until: at, is_taken_back: true }
 }
 

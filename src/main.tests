@@ -209,6 +209,32 @@ test "outages and canceled calls outlast settling and a restart, whatever fails"
   }, has_car_b: true)
 }
 
+test "a call that's taken back reads the same after four more days and a restart" {
+  with_server(() => {
+    expect send("hall", [
+      "hall 1 2020-01-06T06:00:00+09:00 BEAT",
+      "hall 2 2020-01-06T07:00:00+09:00 PRESS 12 down",
+      "hall 3 2020-01-06T07:00:02+09:00 CANCEL 12 down",
+      "hall 4 2020-01-06T08:00:00+09:00 BEAT",
+      "a 1 2020-01-06T06:00:00+09:00 BEAT",
+      "a 2 2020-01-06T08:00:00+09:00 BEAT",
+    ]) == "saved saved saved saved saved saved"
+    commands: List<Str> = ["LONGEST", "FLOORS", "HOURS", "GRID"]
+    sign_in("chair")
+    reports = commands.map(command => ask("chair", command))
+    expect reports[0] == "Calls taken back: 1\nOK\n"
+    expect ask("chair", "HELP")
+      .contains("within 3 seconds of a press means that the call is taken back")
+
+    expect send("hall", ["hall 5 2020-01-10T08:00:00+09:00 BEAT"]) == "saved"
+    expect send("hall", ["hall 3 2020-01-06T07:00:02+09:00 CANCEL 12 down"]) == "late"
+    power_loss()
+    start([])
+    sign_in("secretary")
+    expect commands.map(command => ask("secretary", command)) == reports
+  })
+}
+
 test "nobody reads a report without a token" {
   with_server(() => {
     for (first_line, refusal) in [

@@ -602,3 +602,38 @@ test "waits that the first release saved halfway go on, with the causes that the
     longest_hold: Hold { car: "c", floor: 1, length: 31s },
   }
 }
+
+// A tower as it was saved before calls could be taken back, and the call that it had canceled:
+//   -100 hall PRESS 3 up, -98 hall CANCEL 3 up, 0 hall PRESS 9 down, 2 hall CANCEL 9 down,
+//   3 hall PRESS 12 down
+const tower_before_slips: List<Str> = [
+  "859a12cea34de3e6e534e96060626209c0ac84829c26ad4287490cf11cc527b234d6899aa696c600e000006000001e",
+  "805c26aa6b9b05666203c063488e37120718a531314333632f92fab43bbe11c0abde72e8dee822f0c7f5e0c0634800",
+  "e0e0e003e000c054a2e0e000e06209c0ac848e37120718a531314333632f92fab43bbe11c0abde72e8dee822f0c7f5",
+  "e0c0ac8400e0e0e009e000c054a28807189c26fc5a227a4f91fab418cc47d5c0ac8487490cf11cc527b234d6899aa6",
+  "96c600e0000060000000011e00d807aa6b9b05091e00d807aa6b9b051e00d807aa6b9b05e000e0620cc0ac848e3712",
+  "0718a531314333632f92fab43bbe11c0abde72e8dee822f0c7f5e0c0ac8400e0e0e00ce000c054a28807189c26fc5a",
+  "227a4f91fab418cc47d5c0ac8487490cf11cc527b234d6899aa696c600e0000060000000011ec09e35aa6b9b050c1e",
+  "c09e35aa6b9b051ec09e35aa6b9b05e000e081ab1c60",
+]
+
+const call_before_slips: List<Str> = [
+  "82852258371e003ffaa56b9b058807189c26fc5a227a4f91fab418cc47d5c0634887490cf11cc527b234d6899aa696",
+  "c600e0000060000000011e00f711a46b9b05031e00f711a46b9b051e00f711a46b9b05",
+]
+
+test "a slip whose CANCEL an earlier release settled stays canceled, and a later one is taken back" {
+  saved_call = codec.from_hex(call_before_slips.join("")) else panic("it's hex")
+  settled = bytes.try_decode<CanceledCall>(saved_call) else panic("old data has to open")
+  expect call_text(settled.call) == "3 up from -100" and not settled.is_taken_back
+
+  saved = codec.from_hex(tower_before_slips.join("")) else panic("it's hex")
+  var tower = bytes.try_decode<Tower>(saved) else panic("old data has to open")
+  var ended = List<Ending>()
+  for record in records_of(["3 a CANCEL 9 down", "5 a CANCEL 12 down", "60 a BEAT"]) {
+    tower.apply(record, edit ended)
+  }
+
+  expect ended.map(it => (call_text(it.call()), it is :canceled(call) and call.is_taken_back))
+    == [("12 down from 3", true), ("9 down from 0", false)]
+}

@@ -44,8 +44,9 @@ pub spec fn Caller.after(self, record: Record) -> Caller? {
 }
 
 // A CANCEL starts its 30 seconds unless a car is open that hasn't gone silent. A press or an
-// opening stops them.
-spec fn Caller.sees_button(self, record: Record) -> Caller {
+// opening stops them. It takes the call back at once only within 3 seconds of the first press, so
+// no other press makes a difference to that.
+spec fn Caller.sees_button(self, record: Record) -> Caller? {
   match record.event {
     :press(floor, direction, _) | :open(floor, some(direction))
       if floor == @floor and direction == @direction => Caller { ..self, canceled_at: none }
@@ -55,6 +56,7 @@ spec fn Caller.sees_button(self, record: Record) -> Caller {
       }
 
       if @is_lit and @canceled_at is none and not has_car {
+        if record.at - @pressed_at <= 3s { return none }
         Caller { ..self, canceled_at: record.at }
       } else {
         self
@@ -156,10 +158,12 @@ pub proof fn outlasts_a_full_car(caller: Caller, opening: Record, closing: Recor
     and later.open_cars.is_empty()
 }
 
-// So does a CANCEL, if a press follows it in 30 seconds.
+// So does a CANCEL that's over 3 seconds after the first press, if a press follows it in 30
+// seconds.
 pub proof fn outlasts_a_cancel(caller: Caller, cancel: Record, press: Record, was_lit: Bool) {
   require caller.is_lit and caller.open_cars.is_empty() and caller.canceled_at is none
   require cancel.event == :cancel(caller.floor, caller.direction)
+  require cancel.at - caller.pressed_at > 3s
   require press.event == :press(caller.floor, caller.direction, was_lit)
   require press.at - cancel.at <= 30s
 

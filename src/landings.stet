@@ -405,6 +405,17 @@ pub fn Landing.press(
     (call.service() is :full) == cars_out.is_empty()
   }
 
+  // **Missing records.** A first press just after a CANCEL that found no call is watched as a lit
+  // one is, and one just after a slip from as early as that was.
+  claim if (old self).held().is_empty() and @waiting is some(call) {
+    (if was_lit or (old @stray_cancel_at is some(seen_at) and at - seen_at <= 30s) {
+      call.watched_from <= @emptied_at
+    })
+      and if old @slip is some(slip) and at - slip.at <= 30s {
+        call.watched_from <= slip.watched_from
+      }
+  }
+
   // While a car is open, it may yet leave full, so the wait before this press is kept.
   claim if not open_cars.is_empty() and old @waiting is none and old @answered is some(wait) {
     result is none and (@answered?.call else @waiting)?.pressed_at == wait.call.pressed_at
@@ -739,6 +750,15 @@ pub fn Landing.see_cancel(edit self, at: Moment, open_cars: [OpenCar]) -> Cancel
 // extra press that would let pressing again restart a wait, so the CANCEL keeps its 30 seconds.
 // While an earlier wait is kept, a first press may yet turn out to be an extra one.
 pub fn Landing.take_back(edit self, at: Moment) -> CanceledCall? {
+  proved require @turn is none
+
+  // **Taken back.** The call is given out as it stands, and watched no longer.
+  claim if old @waiting is some(call) and at - call.pressed_at <= 3s and old @answered is none {
+    result == CanceledCall { call, watched_until: at, is_taken_back: true } and @held().is_empty()
+  } else {
+    result is none and self == old self
+  }
+
   call = try @waiting
   if at - call.pressed_at > take_back_within or @answered is not none { return none }
   @waiting = none
@@ -760,7 +780,8 @@ pub fn Landing.cancel(edit self, cancellation: Cancellation, now: Moment) -> Lis
   claim every ending in result {
     ending.call().floor == @floor and ending.call().direction == @direction and match ending {
       :answered(wait) => (old self).may_give_out(wait, now)
-      :canceled(it) => it.watched_until == cancellation.at + 30s
+      :canceled(it) =>
+        it.watched_until == cancellation.at + 30s and it.is_taken_back == cancellation.follows_press
     }
   }
 

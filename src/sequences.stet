@@ -45,8 +45,8 @@ pub fn counts_every_press_once(log: [Record], button: Button) -> ProofOnly<Bool>
 }
 
 // **Extra presses.** Someone presses at an empty landing, whatever has happened before. As long as
-// only full cars come for them, and their call isn't canceled, no records end their wait or move
-// its start, and whenever no car is open there, theirs is the button's only wait.
+// only full cars come for them, and their call isn't canceled or taken back, no records end their
+// wait or move its start, and whenever no car is open there, theirs is the button's only wait.
 pub fn never_restarts_a_wait(edit tower: Tower, press: Record, log: [Record]) -> ProofOnly<Bool> {
   claim result
 

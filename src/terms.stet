@@ -154,23 +154,60 @@ pub spec fn Tower.keeps(self, caller: Caller) -> Bool {
   @has(caller) and @canceled_at((caller.floor, caller.direction)) == caller.canceled_at
 }
 
+// A call is waiting, with no car open that hasn't gone silent, no turn and no earlier CANCEL.
+spec fn Tower.counts_cancel(self, button: Button, now: Moment) -> Bool {
+  has_live_car = any car: Name {
+    @open_for(button, car) is some(heard) and now - heard.at <= 5m
+  }
+
+  @at(button).waiting is not none
+    and @at(button).turn is none
+    and not has_live_car
+    and @canceled_at(button) is none
+}
+
+// The record is a CANCEL that counts, within 3 seconds of the first press of the only wait there.
+spec fn Tower.is_slip(self, record: Record, button: Button) -> Bool {
+  record.event == :cancel(button.0, button.1)
+    and @counts_cancel(button, record.at)
+    and @at(button).answered is none
+    and @at(button).waiting is some(call)
+    and record.at - call.pressed_at <= 3s
+}
+
+// The record is a CANCEL within 3 seconds of the first press of the call that was waiting. That has
+// been given out as taken back, watched only until then, and the next press finds no wait.
+pub spec fn Tower.has_taken_back(
+  self,
+  before: Tower,
+  record: Record,
+  button: Button,
+  ending: Ending?,
+) -> Bool {
+  call = before.at(button).waiting else return false
+  record.event == :cancel(button.0, button.1)
+    and record.at - call.pressed_at <= 3s
+    and @held(button).is_empty()
+    and ending is some(:canceled(it))
+    and (it.call.floor, it.call.direction) == button
+    and it.call.pressed_at == call.pressed_at
+    and it.is_taken_back
+    and it.watched_until == record.at
+}
+
 spec fn Tower.notes_cancel_rightly(self, before: Tower, record: Record, button: Button) -> Bool {
   (earlier, later) = (before.canceled_at(button), @canceled_at(button))
   match record.event {
     :press(floor, direction, _) | :open(floor, some(direction)) if (floor, direction) == button =>
       later is none
-    :cancel(floor, direction) if (floor, direction) == button and earlier is none => {
-      landing = before.at(button)
-      has_live_car = any car: Name {
-        before.open_for(button, car) is some(heard) and record.at - heard.at <= 5m
-      }
-
-      if landing.waiting is none or landing.turn is not none or has_live_car {
-        later is none
-      } else {
+    :cancel(floor, direction)
+      if (floor, direction) == button and earlier is none => if before.counts_cancel(
+        button, record.at,
+      ) and not before.is_slip(record, button) {
         later == record.at
+      } else {
+        later is none
       }
-    }
     else => later == earlier
   }
 }

@@ -4,7 +4,7 @@ part sequences, terms
 import bytes { Bytes }
 import ./callers { Caller, Heard }
 import ./causes { Hold }
-import ./landings { Call, CanceledCall, Cancellation, Ending, Landing, OpenCar, Opening, Wait }
+import ./landings { Call, Cancellation, Ending, Landing, OpenCar, Opening, Wait }
 import ./ledger { Group, carries_over }
 import ./outages { Outages }
 import ./records { Direction, Floor, Load, Name, Number, Record }
@@ -50,7 +50,9 @@ pub fn Tower.is_out(self, car: Name) -> Bool { @outages.has(car) }
 pub fn Tower.apply(edit self, record: Record, edit ended: List<Ending>) {
   // These carry the claims on `follow` over to a tower in which calls may be canceled.
   claim every button: Button {
-    (old self).is_canceled(button, record.at) or @answers_rightly(old self, record, button)
+    (old self).is_canceled(button, record.at)
+      or @answers_rightly(old self, record, button)
+      or @has_taken_back(old self, record, button, ended.last())
   }
 
   claim @ends_with_only(opening_in(record), old self, ended[old ended.size..])
@@ -81,7 +83,11 @@ pub fn Tower.apply(edit self, record: Record, edit ended: List<Ending>) {
   @follow(record, edit waits)
   spec followed = self
   taken_back = @note_cancellation(record)
-  prove every button: Button { @at(button) == followed.at(button) }
+  prove every caller: Caller {
+    if (old self).keeps(caller) and caller.after(record) is some(next) {
+      not followed.is_slip(record, (caller.floor, caller.direction)) and @keeps(next)
+    }
+  }
 
   answered = waits.map(wait => Ending.answered(wait))
   prove every button: Button {
@@ -102,17 +108,23 @@ pub fn Tower.apply(edit self, record: Record, edit ended: List<Ending>) {
   prove every button: Button {
     carries_over(
       groups_ended_at(button, earlier) + (middle.held(button) + press_in(record, button)),
-      groups_ended_at(button, earlier) + (groups_ended_at(button, later) + @held(button)),
+      groups_ended_at(button, earlier) + (groups_ended_at(button, later) + followed.held(button)),
     )
   } by {
     ledger.carries_over_after(
       groups_ended_at(button, earlier),
       middle.held(button) + press_in(record, button),
-      groups_ended_at(button, later) + @held(button),
+      groups_ended_at(button, later) + followed.held(button),
     )
   }
 
-  if taken_back is some(it) { ended.push(:canceled(it)) }
+  spec last = taken_back
+  ended.append(taken_back)
+  prove ended[old ended.size..] == earlier + later + last
+  prove every button: Button {
+    groups_ended_at(button, earlier + later + last)
+      == groups_ended_at(button, earlier + later) + groups_ended_at(button, last)
+  }
 }
 
 // This is all that a record does to the waits, if no call is canceled.
@@ -467,8 +479,20 @@ fn Tower.close(edit self, car: Name, floor: Floor, load: Load, at: Moment) -> Li
 
 // A landing keeps its call until a cancellation is final, so one that's undone leaves no trace.
 // Returns the call that this record takes back at once.
-fn Tower.note_cancellation(edit self, record: Record) -> CanceledCall? {
-  claim identical(@landings, old @landings) and identical(@stops, old @stops)
+fn Tower.note_cancellation(edit self, record: Record) -> List<Ending> {
+  claim identical(@stops, old @stops) and @ends_with_only(none, old self, result)
+  claim every button: Button {
+    groups_ended_at(button, result) + @held(button) == (old self).held(button)
+  }
+
+  // **Taken back.** A call ends here just if the record takes it back, and no other is touched.
+  claim every button: Button {
+    if (old self).is_slip(record, button) {
+      result.size == 1 and @has_taken_back(old self, record, button, result.last())
+    } else {
+      @at(button).waits_like((old self).at(button)) and groups_ended_at(button, result).is_empty()
+    }
+  }
 
   // **Canceled calls.** A press or an opening undoes a CANCEL, and a second adds no time. The first
   // counts if a call is waiting with no car, and nobody is taken to have got into one that turned.
@@ -480,14 +504,14 @@ fn Tower.note_cancellation(edit self, record: Record) -> CanceledCall? {
     :cancel(floor, direction) if not @cancellations.has((floor, direction)) => {
       open_cars = @open_cars(floor, direction, record.at)
       edit landing = @landing(floor, direction)
-      cancellation = try landing.see_cancel(record.at, open_cars)
-      if landing.take_back(record.at) is some(taken_back) { return taken_back }
+      cancellation = landing.see_cancel(record.at, open_cars) else return []
+      if landing.take_back(record.at) is some(taken_back) { return [:canceled(taken_back)] }
       @cancellations[(floor, direction)] = cancellation
     }
     else => {}
   }
 
-  none
+  []
 }
 
 fn Tower.cancel_calls(edit self, now: Moment) -> List<Ending> {

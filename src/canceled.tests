@@ -151,7 +151,11 @@ test "a CANCEL finds no call once the last is canceled, or its caller got into a
 test "a CANCEL that found a call, or was for another button, doesn't make an older gap matter" {
   events = car_at_150 + ["-120 b BEAT LOST", "130 hall PRESS 12 down"]
   cancel = each("110 hall CANCEL 12 up", "110 hall CANCEL 11 down", "140 hall CANCEL 12 down")
-  expect longest_after(events + [cancel]) == ["0:20 from 07:02:10, pressed once, answered by car a"]
+  counted = "0:20 from 07:02:10, pressed once, answered by car a"
+  expect longest_after(events + [cancel]) == [counted]
+
+  twice: List<Str> = ["60 hall PRESS 12 down", "80 hall CANCEL 12 down", "105 b CANCEL 12 down"]
+  expect longest_after(events + twice) == [counted, one_canceled]
 }
 
 // ## Calls that are taken back

@@ -200,14 +200,10 @@ spec fn Tower.notes_cancel_rightly(self, before: Tower, record: Record, button: 
   match record.event {
     :press(floor, direction, _) | :open(floor, some(direction)) if (floor, direction) == button =>
       later is none
-    :cancel(floor, direction)
-      if (floor, direction) == button and earlier is none => if before.counts_cancel(
-        button, record.at,
-      ) and not before.is_slip(record, button) {
-        later == record.at
-      } else {
-        later is none
-      }
+    :cancel(floor, direction) if (floor, direction) == button and earlier is none => {
+      starts = before.counts_cancel(button, record.at) and not before.is_slip(record, button)
+      if starts { later == record.at } else { later is none }
+    }
     else => later == earlier
   }
 }

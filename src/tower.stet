@@ -490,7 +490,9 @@ fn Tower.note_cancellation(edit self, record: Record) -> List<Ending> {
     if (old self).is_slip(record, button) {
       result.size == 1 and @has_taken_back(old self, record, button, result.last())
     } else {
-      @at(button).waits_like((old self).at(button)) and groups_ended_at(button, result).is_empty()
+      @at(button).waits_like((old self).at(button))
+        and @at(button).waiting == (old self).at(button).waiting
+        and groups_ended_at(button, result).is_empty()
     }
   }
 

@@ -262,6 +262,37 @@ test "a CANCEL within 3 seconds of an extra press takes the call back, if nothin
     == ["0:06 from 07:01:34, pressed once, answered by car a", one_taken_back]
 }
 
+test "a long wait that's dropped just after an extra press is canceled, and gets its star" {
+  events: List<Str> = [
+    "0 hall PRESS 12 down",
+    "600 hall PRESS 12 down lit",
+    "602 hall CANCEL 12 down",
+  ]
+  state = state_of(among_beats(events))
+  expect ask(state, "LONGEST") == [one_canceled]
+  expect ask(state, "GRID")[1] == "12 *-"
+
+  noticed: List<Str> = ["605 hall PRESS 12 down", "700 a OPEN 12 down", "710 a CLOSE 12 10"]
+  expect longest_after(events + noticed)
+    == ["11:40 from 07:00:00, pressed 3 times, answered by car a"]
+}
+
+test "a press and a CANCEL just after a full car cancel the wait that it left behind" {
+  expect longest_after([
+    "0 hall PRESS 12 down",
+    "600 a OPEN 12 down",
+    "610 a CLOSE 12 90",
+    "620 hall PRESS 12 down",
+    "621 hall CANCEL 12 down",
+  ]) == [one_canceled]
+}
+
+test "the 3 seconds for taking a call back run from its first press" {
+  (cancel_at, outcome) = each((3, one_taken_back), (4, one_canceled))
+  cancel = "{cancel_at} hall CANCEL 12 down"
+  expect longest_after(["0 hall PRESS 12 down", "2 hall PRESS 12 down", cancel]) == [outcome]
+}
+
 test "pressing again doesn't restart a wait, even if that puts the button out" {
   put_out: List<Str> = ["62 hall CANCEL 12 down"]
   noticed = put_out + ["{each(63, 92)} hall PRESS 12 down"] + car_at_100

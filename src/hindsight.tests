@@ -258,8 +258,8 @@ pub fn accounts_in(log: [Record]) -> (List<Account>, List<Dropped>) {
     until = ahead.get(missed)?.opened_at else log[log.size - 1].at
     if cancel_between(pressed_at, until, visits, log) is some(canceled_at) {
       count = presses.count(at => pressed_at <= at < canceled_at)
-      is_taken_back = presses.any(at => canceled_at - 3s <= at < canceled_at)
-      watched_until = if canceled_at <= pressed_at + 3s { canceled_at } else { canceled_at + 30s }
+      is_taken_back = canceled_at <= pressed_at + 3s
+      watched_until = if is_taken_back { canceled_at } else { canceled_at + 30s }
       dropped.push(Dropped { pressed_at, watched_until, presses: count, is_taken_back })
       done_at = canceled_at
       continue

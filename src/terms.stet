@@ -229,12 +229,14 @@ spec fn Tower.has_canceled(self, before: Tower, button: Button, ended: [Ending])
     }
 }
 
-// A canceled call is watched for gaps until its 30 seconds are over.
+// A canceled call is watched for gaps until its 30 seconds are over. Nobody who has waited for over
+// 3 seconds is said to have taken theirs back.
 spec fn Tower.may_end(self, ending: Ending, now: Moment) -> Bool {
   match ending {
     :answered(wait) => @at((wait.call.floor, wait.call.direction)).may_give_out(wait, now)
-    :canceled(it) =>
-      @canceled_at((it.call.floor, it.call.direction)) is some(at) and it.watched_until == at + 30s
+    :canceled(it) => @canceled_at((it.call.floor, it.call.direction)) is some(at)
+      and it.watched_until == at + 30s
+      and if it.is_taken_back { at - it.call.pressed_at <= 3s }
   }
 }
 

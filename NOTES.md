@@ -1,14 +1,7 @@
 # Notes
 
 ## Open questions about the spec
-1. Should a `CANCEL` within 3 seconds of an *extra* press end the call at once? The ticket says "a press",
-   but then someone who has waited for minutes, presses again, sees the light go out and presses once more
-   would start from nothing, against rule 2. So only the call's first press does that. After an extra one
-   the `CANCEL` keeps its 30 seconds, and the call is taken back if no press or car comes in them.
-2. Should that call count as canceled instead? It's taken back, as the ticket says. But that hides a long
-   wait that the elevator dropped just as someone was pressing again.
-
-README.md says what else the rules can still get wrong.
+None. README.md says what the rules can still get wrong.
 
 ## Rules that must always hold
 1. My call is answered only by a car that opens at my floor to go my way.
@@ -83,8 +76,9 @@ README.md says what else the rules can still get wrong.
   `OUTAGES` lists the cars by name.
 - A `CANCEL` in the 30 seconds after a car has turned changes nothing, unless a press has already shown
   that the caller didn't get in. A `lit` press can't bring back a canceled call.
-- A press counts as an extra one for taking a call back if it carried on a wait, or still may: that's
-  while the wait before it is kept for a car that has gone silent there or lost a record.
+- A press may still turn out to be an extra one while the wait before it is kept for a car that has gone
+  silent there or lost a record. So a `CANCEL` within 3 seconds of it keeps its 30 seconds. The call is
+  then taken back, unless that press has carried on the wait.
 - A `CANCEL` that an earlier release settled takes no call back, even if its 30 seconds weren't over.
 - A wait's causes give only its longest hold, and only the part of it that overlaps the wait. A hold
   that goes on while the caller is being left behind is one hold. Doors that are open for the caller

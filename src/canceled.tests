@@ -108,8 +108,7 @@ test "a car's own CANCEL neither ends its outage nor makes its silence a gap" {
 }
 
 test "a CANCEL comes after a lit press that has its time, and before one that lights the button" {
-  (lit, outcome) =
-    each((" lit", one_taken_back), ("", "no answer yet from 07:00:00, pressed twice"))
+  (lit, outcome) = each((" lit", one_canceled), ("", "no answer yet from 07:00:00, pressed twice"))
   (canceler, presser) = each(("a", "hall"), ("hall", "a"))
   expect longest_after([
     "0 hall PRESS 12 down",
@@ -253,13 +252,12 @@ test "a call that's taken back had short service just if a car was out by its CA
 
 const pressed_again: List<Str> = ["0 hall PRESS 12 down", "60 hall PRESS 12 down lit"]
 
-test "a CANCEL within 3 seconds of an extra press takes the call back, if nothing follows" {
+test "a CANCEL within 3 seconds of an extra press cancels the call, if nothing follows" {
   before = each(pressed_again, full_car + ["60 hall PRESS 12 down"])
-  expect longest_after(before + ["63 hall CANCEL 12 down", "70 b CANCEL 12 down"])
-    == [one_taken_back]
+  expect longest_after(before + ["63 hall CANCEL 12 down", "70 b CANCEL 12 down"]) == [one_canceled]
   expect longest_after(before + ["64 hall CANCEL 12 down"]) == [one_canceled]
   expect longest_after(before + ["63 hall CANCEL 12 down", "94 hall PRESS 12 down"] + car_at_100)
-    == ["0:06 from 07:01:34, pressed once, answered by car a", one_taken_back]
+    == ["0:06 from 07:01:34, pressed once, answered by car a", one_canceled]
 }
 
 test "a long wait that's dropped just after an extra press is canceled, and gets its star" {
@@ -311,8 +309,8 @@ test "two presses that are both within 3 seconds of the CANCEL are one slip" {
     == [wait_from_30, one_taken_back]
 }
 
-test "a call that's taken back after an extra press is watched while a press could carry it on" {
-  (gap_at, outcome) = each((92, set_aside), (93, one_taken_back))
+test "a call that's canceled just after an extra press is watched while a press could carry it on" {
+  (gap_at, outcome) = each((92, set_aside), (93, one_canceled))
   gap: List<Str> = ["{gap_at} b BEAT", "{gap_at} b PASS 3 up 0 LOST"]
   expect longest_after(pressed_again + ["62 hall CANCEL 12 down"] + gap) == [outcome]
 }
@@ -330,6 +328,25 @@ test "a press at a car that has gone silent may be an extra one, so a CANCEL doe
   silent = story.filter(line => not (line.ends_with("b BEAT") and 40 < seconds_of(line) < 415))
   expect ask(state_of(silent), "LONGEST")
     == ["8:20 from 07:00:00, pressed 3 times, answered by car a", "left behind by a full car once"]
+}
+
+test "a slip at a car that has gone silent is taken back, unless that car then leaves full" {
+  (closing, outcome) = each<(Str, List<Text>)>(
+    ("415 b CLOSE 12 90", [one_canceled]),
+    (
+      "440 b CLOSE 12 90",
+      ["0:40 from 07:00:00, pressed once, answered by car b", no_cause, one_taken_back],
+    ),
+  )
+  story = among_beats([
+    "0 hall PRESS 12 down",
+    "40 b OPEN 12 down",
+    "400 hall PRESS 12 down",
+    "402 hall CANCEL 12 down",
+    closing,
+  ])
+  silent = story.filter(line => not (line.ends_with("b BEAT") and 40 < seconds_of(line) < 440))
+  expect ask(state_of(silent), "LONGEST") == outcome
 }
 
 test "a lost record can't cut a wait short by making an extra press look like a slip" {

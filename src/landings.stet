@@ -9,7 +9,7 @@ import ./records { Direction, Floor, Name }
 // has been put out, is from someone who's still waiting.
 const press_again_within = 30s
 
-// A button that's put out this soon after a press was put out by whoever pressed it.
+// A button that's put out this soon after a call's first press was put out by whoever pressed it.
 const take_back_within = 3s
 
 // A car's doors opened. The direction is the one that it showed, or none if it was idle.
@@ -36,6 +36,8 @@ pub type Service = full | short
 pub fn Call.service(self) -> Service {
   if @was_car_out or not @causes.absences.is_empty() { :short } else { :full }
 }
+
+fn Call.is_just_made(self, now: Moment) -> Bool { now - @pressed_at <= take_back_within }
 
 // A call, and the opening that answered it.
 pub type Wait {
@@ -65,7 +67,8 @@ pub fn Wait.length(self) -> Duration {
   @answered_at() - @call.pressed_at
 }
 
-// A button was put out with no car, when its call had these causes.
+// A button was put out with no car, when its call had these causes. `follows_press` says that this
+// may have been a slip. Earlier releases set it after any press, or never.
 pub data Cancellation { at: Moment, causes: Causes, follows_press: Bool = false }
 
 // Until then, a press or an opening lets the wait go on.
@@ -120,7 +123,6 @@ pub type Landing {
   // When a full car last closed here, even if it answered no call.
   full_car_seen_at: Moment? = none,
   stray_cancel_at: Moment? = none,  // When a CANCEL last found no call here.
-  last_pressed_at: Moment? = none,  // Earlier releases didn't keep this.
   slip: Slip? = none,               // The last, unless a car has opened since.
 
   // Only a car's closing shows when a wait ended, so these keep the causes for the other outcome.
@@ -155,7 +157,7 @@ pub type Landing {
 pub Call is Bytes
 pub Wait is Bytes
 pub CanceledCall is Bytes
-pub Landing is Bytes
+pub Landing is Bytes { removed = ["last_pressed_at"] }
 
 pub fn Landing.new(floor: Floor, direction: Direction) -> Landing { Landing { floor, direction } }
 
@@ -421,7 +423,6 @@ pub fn Landing.press(
     result is none and (@answered?.call else @waiting)?.pressed_at == wait.call.pressed_at
   }
 
-  @last_pressed_at = at
   before_turn = @end_turn(was_lit or @has_just_turned(at))
   if edit @waiting is some(call) {
     call.presses += 1
@@ -742,8 +743,7 @@ pub fn Landing.see_cancel(edit self, at: Moment, open_cars: [OpenCar]) -> Cancel
   if @waiting is none or @turn is not none { @stray_cancel_at = at }
   call = try @waiting
   if @turn is not none or open_cars.any(car => not car.is_silent) { return none }
-  follows_press = at - (@last_pressed_at else call.lit_at) <= take_back_within
-  Cancellation { at, causes: call.causes, follows_press }
+  Cancellation { at, causes: call.causes, follows_press: call.is_just_made(at) }
 }
 
 // Ends the call at once, if a CANCEL that counts has come just after its first press. After an
@@ -760,7 +760,7 @@ pub fn Landing.take_back(edit self, at: Moment) -> CanceledCall? {
   }
 
   call = try @waiting
-  if at - call.pressed_at > take_back_within or @answered is not none { return none }
+  if not call.is_just_made(at) or @answered is not none { return none }
   @waiting = none
   @slip = Slip { at, watched_from: min(call.watched_from, call.pressed_at - press_again_within) }
   CanceledCall { call, watched_until: at, is_taken_back: true }
@@ -780,8 +780,9 @@ pub fn Landing.cancel(edit self, cancellation: Cancellation, now: Moment) -> Lis
   claim every ending in result {
     ending.call().floor == @floor and ending.call().direction == @direction and match ending {
       :answered(wait) => (old self).may_give_out(wait, now)
-      :canceled(it) =>
-        it.watched_until == cancellation.at + 30s and it.is_taken_back == cancellation.follows_press
+      :canceled(it) => it.watched_until == cancellation.at + 30s
+        and it.is_taken_back
+          == (cancellation.follows_press and cancellation.at - it.call.pressed_at <= 3s)
     }
   }
 
@@ -789,10 +790,11 @@ pub fn Landing.cancel(edit self, cancellation: Cancellation, now: Moment) -> Lis
   if @turn is not none { return [] }
   call = @waiting.take() else return []
 
+  // Since the CANCEL, a car that left full may have shown that its press was an extra one.
   canceled = CanceledCall {
     call: Call { ..call, causes: cancellation.causes },
     watched_until: cancellation.at + press_again_within,
-    is_taken_back: cancellation.follows_press,
+    is_taken_back: cancellation.follows_press and call.is_just_made(cancellation.at),
   }
 
   earlier = @take_answered(now) else return [:canceled(canceled)]

@@ -2,7 +2,7 @@
 import ./queries
 import ./reports
 import ./state { State }
-import ./stories { among_beats, deliver, set_aside, wait_beside, with_two_cars }
+import ./stories { among_beats, deliver, seconds_of, set_aside, wait_beside, with_two_cars }
 
 // The report without the place and the day, which are always the same, or the line for no cause.
 fn longest_in(state: State) -> List<Text> {
@@ -196,4 +196,36 @@ test "GAPS doesn't lengthen a gap that lasts until a closing" {
   deliver(edit state, wait_beside(["-200 b OPEN 3 up", "-150 b BEAT LOST", "150 b CLOSE 3 10"]))
   expect reports.run(state, ["b"], queries.parse("GAPS", "")).lines()[1].trim()
     == "1:00 from 2020-01-06 06:57:00, between records 10 and 12"
+}
+
+// ## Records that have the same time
+
+const much_later: List<Str> = [
+  "2980 hall PRESS 12 down",
+  "3000 a OPEN 12 down",
+  "3010 a CLOSE 12 10",
+]
+
+test "a press on another floor doesn't move a lit press past a car's opening or closing" {
+  (tied, presses) = each<(List<Str>, Str)>(
+    (["40 hall PRESS 5 up", "40 hall PRESS 12 down lit", "50 a CLOSE 12 90"], "twice"),
+    (
+      ["40 hall PRESS 5 up", "40 hall BEAT", "40 hall PRESS 12 down lit", "50 a CLOSE 12 90"],
+      "twice",
+    ),
+    (
+      [
+        "45 hall PRESS 12 down",
+        "50 hall PRESS 5 up",
+        "50 hall PRESS 12 down lit",
+        "50 a CLOSE 12 10",
+      ],
+      "3 times",
+    ),
+  )
+  expect longest_after(["0 hall PRESS 12 down", "40 a OPEN 12 down"] + tied + much_later)[..3] == [
+    "0:40 from 07:00:00, pressed {presses}, answered by car a",
+    "0:20 from 07:49:40, pressed once, answered by car a",
+    "no answer yet  floor 5 going up, from 2020-01-06 07:00:{seconds_of(tied[tied.size - 2])}, pressed once",
+  ]
 }

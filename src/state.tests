@@ -538,6 +538,46 @@ test "records with the same time make the waits that happened, whatever their co
   }
 }
 
+// Before each of the sender's records come some of the same time that say nothing of floor 12.
+fn among_other_floors(log: [Record], sender: Name, edit rng: random.Rng) -> List<Record> {
+  others: List<Event> = [:press(5, :up, false), :press(5, :up, true), :cancel(5, :up), :beat]
+  var mixed = List<Record>(), number = 0
+  for record in log {
+    if record.controller != sender {
+      mixed.push(record)
+      continue
+    }
+
+    for event in List.filled_by(rng.below(4), _ => others[rng.below(4)]) + [record.event] {
+      number += 1
+      mixed.push(Record { ..record, number, event })
+    }
+  }
+
+  mixed
+}
+
+test "presses and cancellations on other floors change no wait, even if an open car sends them" (
+  seed: u64,
+) {
+  sender = each<Name>("A", "hall")
+  controllers: List<Name> = [sender, "a", "b", "c"]
+  var rng = random.new(seed), state = State {}, told = tied_records(seed, sender)
+  if each(false, true) {
+    told.insert(0, Record { controller: sender, number: 1, at: morning, event: :open(7, :up) })
+  }
+
+  log = among_other_floors(told, sender, edit rng)
+  for record in log {
+    expect state.add(record, controllers, morning + 24h) == :saved
+  }
+
+  truth = replayed(log).filter(wait => wait.call.floor == 12)
+  found = state.all_findings(controllers)
+    .filter_map(finding => if finding is :answered(judged) { judged.wait } else { none })
+  expect found.size == truth.size and found.all(wait => truth.has(wait))
+}
+
 // ## Settling
 
 const days_later = 4 * 86_400

@@ -19,6 +19,7 @@ None. README.md says what the rules can still get wrong.
    still does.
 10. A call that's canceled or taken back moves no average, and none is counted as both.
 11. A call that has been settled reads as it did before.
+12. The hall's presses on other floors never change my wait's length.
 
 ## Other rules
 - A newcomer who presses just after a full car has left can't be told from someone who was left
@@ -45,8 +46,9 @@ None. README.md says what the rules can still get wrong.
   answer it, however long that takes.
 - The wire format and the thresholds are the ones in README.md.
 - Of records that have the same time, a press of a lit button is taken first, then the cars' records,
-  `OUT` and `CANCEL` by name, and then a press that lights a button. One controller's records always
-  keep their order. That order also decides whether a car was out at a press, or before an answer.
+  `OUT` and `CANCEL` by name, and then a press that lights a button. One controller's records keep
+  their order, except that a press or a `CANCEL` doesn't wait for its beats or its other buttons'
+  records. That order also decides whether a car was out at a press, or before an answer.
 - A wait belongs to the day and the hour of its first press. It's the wait of a button, so several
   people on one landing make one wait, and someone who walks into an open car makes none.
 - The thirds divide the floors above the first that had calls in the report. The middle takes any that

@@ -469,6 +469,12 @@ fn take_records(edit tower: Tower, records: [Record], edit ended: List<Ending>) 
 
   prove every button: Button {
     presses_among(in_order, button) == presses_among(records, button)
+  } by {
+    permutation_sum(
+      in_order.map(ties.unnumbered),
+      records.map(ties.unnumbered),
+      record => presses_in(record.event, button),
+    )
   }
 }
 

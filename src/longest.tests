@@ -82,6 +82,40 @@ test "someone who got into a car that turned is watched for gaps for those 30 se
   expect after_turn("idle", ["{gap_at} hall BEAT", "{gap_at} hall PRESS 3 up LOST"]) == [outcome]
 }
 
+// ## A press at an open car, and then a second car
+
+test "someone who leaves in the car that they pressed at doesn't wait for a second that has opened" {
+  (press_at, neighbor) = each<(Int, List<Text>)>(
+    (40, ["2:40 from 07:00:40, pressed once, answered by car a"]),
+    (12, ["3:08 from 07:00:12, pressed once, answered by car a", "left behind by a full car once"]),
+  )
+  expect longest_after([
+    "0 a OPEN 12 down",
+    "2 hall PRESS 12 down",
+    "8 b OPEN 12 down",
+    "10 a CLOSE 12 10",
+    "18 b CLOSE 12 90",
+    "{press_at} hall PRESS 12 down",
+    "200 a OPEN 12 down",
+    "210 a CLOSE 12 10",
+  ]) == neighbor + ["0:00 from 07:00:02, pressed once, answered by car a"]
+}
+
+test "the second car answers that press if it closes first, or if the first leaves full" {
+  (closing, length, car) = each(
+    ("105 a CLOSE 12 10", "0:00", "a"),
+    ("120 a CLOSE 12 10", "1:30", "b"),
+    ("105 a CLOSE 12 90", "1:30", "b"),
+  )
+  expect longest_after([
+    "0 a OPEN 12 down",
+    "10 hall PRESS 12 down",
+    "100 b OPEN 12 down",
+    "110 b CLOSE 12 10",
+    closing,
+  ]) == ["{length} from 07:00:10, pressed once, answered by car {car}"]
+}
+
 // ## A press of a button that stayed lit
 
 // A car answers a call from second 0, and leaves at 50.

@@ -357,6 +357,20 @@ pub fn presses_before_getting_in(log: [Record]) -> List<Moment> {
   )
 }
 
+pub data Boarding { pressed_at: Moment, car: Name, closed_at: Moment }
+
+// The presses at an open car that then closed with room, before any other car had left but a full
+// one that was open at the press too.
+pub fn presses_at_a_car_with_room(log: [Record]) -> List<Boarding> {
+  visits = visits_in(log)
+  presses_in(log).filter_map(at => {
+    leaving = visits.filter(it => at < it.ended_at and not (it.left_full and it.opened_at < at))
+    first = try leaving.min_by(visit => visit.ended_at)
+    if first.opened_at > at or first.turned { return none }
+    Boarding { pressed_at: at, car: first.car, closed_at: first.ended_at }
+  })
+}
+
 // ## Missing records
 
 pub data Gap { from: Moment, until: Moment }

@@ -460,6 +460,22 @@ test "someone who got into a car that then turned isn't counted as still waiting
   }
 }
 
+test "a wait that begins at an open car with room takes no time, and ends as it closes" (
+  seed: u64,
+) {
+  lines = each(bunched_story(seed), quiet_story(seed), quiet_story(seed, is_troubled: true))
+  story = lines.map(line => line[..])
+  (log, waits) = (records_of(story), replay(story).0.filter(wait => goes_down_from_12(wait.call)))
+  for hindsight.Boarding { pressed_at, car, closed_at } in hindsight.presses_at_a_car_with_room(
+    log
+  ) {
+    wait = waits.first_where(it => it.call.pressed_at == pressed_at) else continue
+    expect (wait.length(), wait.opening.car, wait.call.causes) == (0s, car, Causes {})
+    expect wait.call.presses
+      == log.count(it => it.event is :press(12, :down, _) and pressed_at <= it.at < closed_at)
+  }
+}
+
 test "a canceled call had short service just if a car was out before it was canceled" (seed: u64) {
   log = records_of(quiet_story(seed, is_troubled: true).map(line => line[..]))
   outages = hindsight.outages_in(log)

@@ -57,6 +57,11 @@ fn Wait.new(call: Call, opening: Opening) -> Wait {
 
 fn Wait.watch_until(edit self, at: Moment) { @watched_until = max(@watched_until, at) }
 
+// Whether the button was only lit while an earlier car, which made this opening, stood open.
+fn Wait.began_at(self, earlier: Opening) -> Bool {
+  earlier.at <= @call.pressed_at and @call.lit_at == @call.pressed_at and earlier.at < @opening.at
+}
+
 // A wait takes no time if the doors were already open when the button was pressed.
 pub fn Wait.answered_at(self) -> Moment { max(@opening.at, @call.lit_at) }
 
@@ -569,6 +574,10 @@ fn is_any_open_since(open_cars: [OpenCar], since: Moment?) -> Bool {
   since is some(from) and open_cars.any(car => car.opened_at >= from and not car.is_silent)
 }
 
+fn is_still_open(opening: Opening?, open_cars: [OpenCar]) -> Bool {
+  opening is some(it) and open_cars.any(car => car.name == it.car and car.opened_at == it.at)
+}
+
 // After a full car has left, the wait also depends on how each other car here leaves.
 fn Landing.watch_other_car(edit self, until: Moment) {
   if @left_full_at is not none and edit @answered is some(wait) { wait.watch_until(until) }
@@ -592,10 +601,28 @@ pub fn Landing.close(edit self, opening: Opening, at: Moment, open_cars: [OpenCa
     wait.watched_until >= at and (old self).may_give_out(wait, at)
   }
 
+  // **Getting in.** A wait that began at this car takes no time, and is over, if the car that has
+  // opened for it since is still open.
+  spec began_here = old @answered is some(wait)
+    and opening.at <= wait.call.pressed_at == wait.call.lit_at
+    and opening.at < wait.opening.at
+    and any car in open_cars {
+      car.name == wait.opening.car and car.opened_at == wait.opening.at
+    }
+
+  claim if (old self).is_served_by(opening) and began_here {
+    result.first() is some(wait)
+      and wait.opening == opening
+      and wait.length() == 0s
+      and wait.call.causes == Causes {}
+  }
+
   // The car takes whoever is waiting, and ends the wait that it answered or that a full car left.
   // Only a wait that another car answered may be kept, and it is if nobody has pressed since.
-  spec is_anothers =
-    old @answered is some(wait) and wait.opening.car != opening.car and old @left_full_at is none
+  spec is_anothers = old @answered is some(wait)
+    and wait.opening.car != opening.car
+    and old @left_full_at is none
+    and not began_here
   claim if (old self).is_served_by(opening) {
     @waiting is none
       and (is_anothers or @answered is none)
@@ -622,6 +649,11 @@ pub fn Landing.close(edit self, opening: Opening, at: Moment, open_cars: [OpenCa
 
   if not @is_served_by(opening) { return [] }
   if open_cars.all(car => car.is_silent) { @emptied_at = opening.at }
+
+  // Whoever began their wait at this car has left in it, and not in one that has opened since.
+  if @answered is some(wait) and wait.began_at(opening) and is_still_open(wait.opening, open_cars) {
+    @answered = @walked_in(wait.call, opening)
+  }
 
   // The wait that another car answered is kept until that car has left.
   is_overtaking = @left_full_at is none and not @is_boarding(opening)

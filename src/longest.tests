@@ -2,7 +2,9 @@
 import ./queries
 import ./reports
 import ./state { State }
-import ./stories { among_beats, deliver, seconds_of, set_aside, wait_beside, with_two_cars }
+import ./stories {
+  among_beats, ask, deliver, seconds_of, set_aside, state_of, wait_beside, with_two_cars,
+}
 
 // The report without the place and the day, which are always the same, or the line for no cause.
 fn longest_in(state: State) -> List<Text> {
@@ -114,6 +116,51 @@ test "the second car answers that press if it closes first, or if the first leav
     "110 b CLOSE 12 10",
     closing,
   ]) == ["{length} from 07:00:10, pressed once, answered by car {car}"]
+}
+
+// ## A press at a car that's stuck open, and then a second car
+
+// The car that answered a neighbor stays open, and a second opens for a press at 60.
+fn beside_stuck_car(rest: [Str]) -> List<Str> {
+  var events: List<Str> = [
+    "0 hall PRESS 12 down",
+    "40 a OPEN 12 down",
+    "60 hall PRESS 12 down",
+    "300 b OPEN 12 down",
+  ]
+  events.extend(rest)
+  events
+}
+
+const neighbors_wait = "0:40 from 07:00:00, pressed once, answered by car a"
+
+test "a press at a stuck car is a wait of its own, if that car turns while the second is open" {
+  events =
+    beside_stuck_car(["305 a {each("OUT", "OPEN 12 idle", "OPEN 12 up")}", "310 b CLOSE 12 10"])
+  expect longest_after(events)
+    == ["4:00 from 07:01:00, pressed once, answered by car b", neighbors_wait]
+  expect ask(state_of(among_beats(events)), "LONGEST service=short") == ["No calls."]
+}
+
+test "it stays an extra press if the second car has already closed" {
+  expect longest_after(beside_stuck_car(["310 b CLOSE 12 {each(10, 90)}", "311 a OUT"]))
+    == ["0:40 from 07:00:00, pressed twice, answered by car a"]
+}
+
+test "that wait goes on if the second car leaves full, and its causes go by the real times" {
+  expect longest_after(beside_stuck_car([
+    "305 a OUT",
+    "310 b CLOSE 12 90",
+    "{each(302, 315)} hall PRESS 12 down",
+    "500 b OPEN 12 down",
+    "510 b CLOSE 12 10",
+  ]))
+    == [
+      "7:20 from 07:01:00, pressed twice, answered by car b",
+      "car a was out of service for 3:15",
+      "left behind by a full car once",
+      neighbors_wait,
+    ]
 }
 
 // ## A press of a button that stayed lit

@@ -242,3 +242,62 @@ pub fn turning_story(seed: u64) -> List<Text> {
 
   story + open_at.map((car, stop) => "{now + 1} {car} CLOSE {stop.0} 0")
 }
+
+// Tells a story at floor 12 a line at a time, with drawn pauses. `open` has the way that each open
+// car shows, and those cars beat before each line.
+pub data Teller {
+  rng: random.Rng,
+  lines: List<Text> = [],
+  now: Int = 0,
+  open: Map<Text, Text> = Map(),
+}
+
+pub fn Teller.new(seed: u64) -> Teller { Teller { rng: random.new(seed) } }
+
+fn Teller.tell(edit self, line: Str) {
+  @lines += @open.map((car, _) => "{@now} {car} BEAT")
+  @now += 1 + @rng.below([3, 3, 12, 40][@rng.below(4)])
+  @lines.push("{@now} {line}")
+}
+
+pub fn Teller.press(edit self) { @tell("hall PRESS 12 down{["", "", " lit"][@rng.below(3)]}") }
+
+pub fn Teller.show(edit self, car: Str, way: Str) {
+  @tell("{car} OPEN 12 {way}")
+  @open[car] = way
+}
+
+pub fn Teller.close(edit self, car: Str, load: Int) {
+  @tell("{car} CLOSE 12 {load}")
+  @open.swap_remove(car)
+}
+
+// The car turns round, goes idle or goes out of service.
+pub fn Teller.turn(edit self, car: Str) {
+  if @rng.below(2) == 0 { return @show(car, ["up", "idle"][@rng.below(2)]) }
+  @tell("{car} OUT")
+  @open.swap_remove(car)
+}
+
+// Presses, and moves of these cars.
+pub fn Teller.improvise(edit self, cars: [Str], steps: Int) {
+  for _ in 0..steps {
+    car = cars[@rng.below(cars.size)]
+    if @rng.below(3) == 0 {
+      @press()
+    } else if @open.get(car) == "down" and @rng.below(4) == 0 {
+      @turn(car)
+    } else if @open.get(car) == "down" or (@open.has(car) and @rng.below(2) == 0) {
+      @close(car, [10, 90, 90][@rng.below(3)])
+    } else {
+      @show(car, "down")
+    }
+  }
+}
+
+// Anything may happen, and then every car leaves.
+pub fn Teller.finish(edit self) -> List<Text> {
+  @improvise(["a", "b", "c"], 12)
+  for car in @open.keys() { @close(car, 10) }
+  @lines
+}

@@ -3,7 +3,9 @@ import codec
 import ./causes { Causes }
 import ./hindsight
 import ./landings { CanceledCall }
-import ./stories { bunched_story, morning, quiet_story, records_of, turning_story, waits_among }
+import ./stories {
+  Teller, bunched_story, morning, quiet_story, records_of, seconds_of, turning_story, waits_among,
+}
 
 // Returns the waits, including the provisional ones, and the calls that are still unanswered.
 fn replay(story: [Str]) -> (List<Wait>, List<Call>) {
@@ -474,6 +476,39 @@ test "a wait that begins at an open car with room takes no time, and ends as it 
     expect wait.call.presses
       == log.count(it => it.event is :press(12, :down, _) and pressed_at <= it.at < closed_at)
   }
+}
+
+// Each call's outcome, with its number of presses.
+fn calls_in(lines: [Text]) -> List<(Text, Int)> {
+  story = lines.map(line => line[..])
+  (waits, unanswered) = replay(story)
+  (calls, outcomes) = (waits.map(wait => wait.call) + unanswered, outcome_of(story))
+  List.filled_by(calls.size, i => (outcomes[i], calls[i].presses))
+}
+
+test "the waits are the same whether the answering car turns just before a second opens or after" (
+  seed: u64,
+) {
+  var teller = Teller(seed)
+  teller.press()
+  teller.show("a", "down")
+  for _ in 0..=teller.rng.below(2) { teller.press() }
+  teller.show("b", "down")
+  (opened, opened_at) = (teller.lines.size - 1, teller.now)
+  for _ in 0..teller.rng.below(3) { teller.press() }
+  teller.turn("a")
+  turned = teller.lines.size - 1
+  lines = teller.finish()
+
+  var sooner = copy lines
+  sooner.insert(
+    opened,
+    sooner.remove(turned).replace("{seconds_of(lines[turned])} a", "{opened_at} a"),
+  )
+  expect calls_in(lines) == calls_in(sooner)
+
+  story = lines.map(line => line[..])
+  hindsight.expect_true_causes(replay(story).0, records_of(story))
 }
 
 test "a canceled call had short service just if a car was out before it was canceled" (seed: u64) {

@@ -109,6 +109,9 @@ None. README.md says what the rules can still get wrong.
   open too and leaves with room, that car answers the wait if the first leaves full. It's a wait of
   its own only if the first has been silent for five minutes, or another car has already left with
   room while it stood there, or the first turns and the caller isn't taken to have got into it.
+- A second car that has gone silent still counts as open when the first closes with room or turns. One
+  that has closed or turned doesn't, even if it has opened again, unless that was for a later press.
+- A wait that's parted from the answering car's at a turn is watched for gaps at least until that turn.
 - A record doesn't say which start of its controller it's from, so a restart is seen only in the
   numbers.
 - The server's replies to the controllers aren't signed.

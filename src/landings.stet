@@ -102,6 +102,15 @@ type LastFullCar = answering | later(Name) | later_and_reopened
 // Another car's answer to a press that was made while the wait's own car stood open.
 pub data Fallback { opening: Opening, lit_at: Moment, causes: Causes }
 
+// The wait that such a press has, if the first car turns while the second is still open. The causes
+// are those that the Landing would then keep for it.
+pub data SecondWait {
+  wait: Wait,
+  causes_so_far: Causes,
+  causes_when_relit: Causes? = none,
+  fallback_causes: Causes? = none,
+}
+
 // The only open car turned round or went idle, after a press that would begin a wait.
 pub data Turn { opening: Opening, at: Moment }
 
@@ -120,6 +129,7 @@ pub type Landing {
   pub readonly has_lost_car: Bool = false,
   // It answers the wait if the wait's own car leaves full.
   pub readonly fallback: Fallback? = none,
+  pub readonly second: SecondWait? = none,  // Its presses are counted in `answered` too.
   pub readonly is_overtaken: Bool = false,  // Another car has left with room, while that one stood.
   // Whoever is waiting got into this car, unless the next press or opening shows otherwise.
   pub readonly turn: Turn? = none,
@@ -249,11 +259,17 @@ pub fn Landing.explain(edit self, note: fn(edit Causes, Moment)) {
     note(edit causes, wait.call.pressed_at)
     @causes_so_far = causes
   }
+
+  if edit @second is some(it) { note(edit it.causes_so_far, it.wait.call.pressed_at) }
+}
+
+fn Call.causes_if_left(self) -> Causes {
+  Causes { ..@causes, left_behind: @causes.left_behind + 1 }
 }
 
 // The answered wait's causes up to now, supposing that its car leaves the caller behind.
 fn Landing.causes_if_resumed(self, wait: Wait) -> Causes {
-  @causes_so_far else Causes { ..wait.call.causes, left_behind: wait.call.causes.left_behind + 1 }
+  @causes_so_far else wait.call.causes_if_left()
 }
 
 fn Landing.has_just_been_left(self, now: Moment) -> Bool {
@@ -446,6 +462,7 @@ pub fn Landing.press(
   }
 
   if @answered is some(wait) { @causes_when_relit = @causes_if_resumed(wait) }
+  if edit @second is some(it) { it.causes_when_relit = it.causes_so_far }
   if @has_just_been_left(at) or (was_lit and @has_had_no_car(open_cars)) {
     @resume(call)
     return none
@@ -515,7 +532,7 @@ pub fn Landing.open(edit self, opening: Opening, open_cars: [OpenCar]) -> Wait? 
   }
 
   if @may_yet_be_left_behind(open_cars) {
-    @answer_extra_press(opening, none)
+    @answer_extra_press(opening, open_cars, has_walked_in: false)
     return none
   }
 
@@ -542,21 +559,52 @@ fn Landing.may_yet_be_left_behind(self, open_cars: [OpenCar]) -> Bool {
 }
 
 // Counts any waiting press as one of the answered wait's, and makes this opening the fallback. If
-// the caller walked in, `causes` are the wait's at that press.
-fn Landing.answer_extra_press(edit self, opening: Opening, causes: Causes?) {
+// the caller walked in, that has the wait's causes at the press.
+fn Landing.answer_extra_press(
+  edit self,
+  opening: Opening,
+  open_cars: [OpenCar],
+  has_walked_in: Bool,
+) {
   proved require opening.floor == @floor and opening.direction == @direction
   proved require @left_full_at is none and @turn is none
 
   edit wait = @answered else return
   again = @waiting.take() else return
   wait.call.presses += again.presses
+  if edit @second is some(it) { it.wait.call.presses += again.presses }
   @last_full_car = :answering                  // After a press, no car's leaving is taken back.
   if @fallback?.opening == opening { return }  // It has answered an earlier one.
-  @fallback = Fallback {
-    opening,
-    lit_at: again.lit_at,
-    causes: causes else @causes_if_resumed(wait),
+
+  causes = (if has_walked_in { @causes_when_relit } else { none }) else @causes_if_resumed(wait)
+  @fallback = Fallback { opening, lit_at: again.lit_at, causes }
+  if edit @second is some(it) and is_still_open(it.wait.opening, open_cars) {
+    it.fallback_causes = if has_walked_in { it.causes_when_relit } else { it.causes_so_far }
+  } else if not has_walked_in {
+    @second = SecondWait { wait: Wait(again, opening), causes_so_far: again.causes_if_left() }
   }
+}
+
+// The answering car has turned, so whoever pressed at it is getting into the second. Returns the
+// first car's wait, without their presses.
+fn Landing.part_from_second(edit self, at: Moment) -> Wait? {
+  second = try @second
+  (fallback, last_full_car, is_overtaken) = (@fallback, @last_full_car, @is_overtaken)
+  var first = try @take_answered(at)
+  first.call.presses -= second.wait.call.presses
+
+  var wait = second.wait
+  wait.watch_until(at)
+  @answered = wait
+  @causes_so_far = second.causes_so_far
+  @causes_when_relit = second.causes_when_relit
+  @last_full_car = last_full_car
+  @is_overtaken = is_overtaken
+  if fallback is some(it) and second.fallback_causes is some(causes) {
+    @fallback = Fallback { ..it, causes }
+  }
+
+  first
 }
 
 // The last full car may open again before it goes, as when someone has to step out. Then it hasn't
@@ -655,10 +703,12 @@ pub fn Landing.close(edit self, opening: Opening, at: Moment, open_cars: [OpenCa
     @answered = @walked_in(wait.call, opening)
   }
 
+  if @second is some(it) and it.wait.began_at(opening) { @second = none }
+
   // The wait that another car answered is kept until that car has left.
   is_overtaking = @left_full_at is none and not @is_boarding(opening)
   if is_overtaking and (@waiting is none or @may_yet_be_left_behind(open_cars)) {
-    @answer_extra_press(opening, @causes_when_relit)
+    @answer_extra_press(opening, open_cars, has_walked_in: true)
     @is_overtaken = true
     return []
   }
@@ -720,6 +770,7 @@ pub fn Landing.close_full(edit self, opening: Opening, at: Moment) {
 fn Landing.fall_back(edit self, full_car: Name) {
   wait = @answered else return
   Fallback { opening, lit_at, causes } = @fallback.take() else return
+  @second = none
   @causes_so_far = @causes_if_resumed(wait)
   @answered = Wait(Call { ..wait.call, lit_at: max(wait.call.lit_at, lit_at), causes }, opening)
   @last_full_car = :later(full_car)
@@ -759,6 +810,10 @@ pub fn Landing.see_turn(edit self, opening: Opening, at: Moment, open_cars: [Ope
       and (@answered is not none) == ((old @answered)?.opening.car == opening.car)
   } else {
     @turn is none or @turn == old @turn
+  }
+
+  if @is_answered_by(opening.car) and is_still_open(@second?.wait.opening, open_cars) {
+    return @part_from_second(at)
   }
 
   is_new_call = @waiting is some(call) and call.lit_at == call.pressed_at
@@ -846,6 +901,7 @@ fn Landing.take_answered(edit self, now: Moment) -> Wait? {
   @left_full_at = none
   @last_full_car = :answering
   @fallback = none
+  @second = none
   @is_overtaken = false
   @turn = none
   @causes_so_far = none

@@ -381,6 +381,32 @@ test "a car that was switched off with its doors open doesn't keep anyone out of
   ]) == ["9 down from 0: a in 10s", "9 down from 1003: b in 0s"]
 }
 
+test "a third car answers the wait at a car that turned, just if the second leaves full" {
+  (opening, press) = ("c OPEN 9 down", "hall PRESS 9 down")
+  (third, answer) = each<(List<Text>, Str)>(
+    (["47 {press}", "48 {opening}"], "c in 6s"),
+    (["46 {opening}", "47 {press}", "49 c CLOSE 9 20"], "c in 5s"),
+  )
+  (load, outcome) =
+    each((90, ("9 down from 42: {answer}", 1)), (20, ("9 down from 42: b in 3s", 0)))
+  closing = "55 b CLOSE 9 {load}"
+  story = beside_second_car(third.map(line => line[..]) + ["50 a OPEN 9 idle", closing])
+  expect left_behind_in(story) == [("9 down from 0: a in 40s", 0), outcome]
+  expect replay(story).0[1].call.presses == 2
+}
+
+test "someone who got into a third car has no wait for the second, though the first turns" {
+  expect outcome_of([
+    "0 hall PRESS 9 down",
+    "40 a OPEN 9 down",
+    "41 c OPEN 9 down",
+    "42 hall PRESS 9 down",
+    "45 b OPEN 9 down",
+    "47 c CLOSE 9 20",
+    "50 a OPEN 9 idle",
+  ]) == ["9 down from 0: a in 40s"]
+}
+
 // ## Cars that go out of service with their doors open
 
 test "whoever pressed at a car that then goes out of service got in, unless they press again" {

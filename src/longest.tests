@@ -163,6 +163,62 @@ test "that wait goes on if the second car leaves full, and its causes go by the 
     ]
 }
 
+// ## A full car that opens again, and then turns
+
+// Car a leaves full at 610 and opens again at 612, and car b comes at 900.
+fn after_reopening(rest: [Str]) -> List<Text> {
+  var events: List<Str> = ["0 hall PRESS 12 down", "600 a OPEN 12 down", "610 a CLOSE 12 90"]
+  events.extend(["612 a OPEN 12 down", "900 b OPEN 12 down", "910 b CLOSE 12 10"])
+  events.extend(rest)
+  longest_after(events)
+}
+
+const left_once = "left behind by a full car once"
+const until_600 = "10:00 from 07:00:00, pressed once, answered by car a"
+
+test "a press within 30 seconds of a full closing carries on the wait, though that car has turned" {
+  press = "{each(613, 620, 640)} hall PRESS 12 down{each("", " lit")}"
+  whole = "15:00 from 07:00:00, pressed twice, answered by car b"
+  expect after_reopening([press, "615 a OUT"])
+    == [whole, "car a was out of service for 4:45", left_once]
+  expect after_reopening([press, "615 a OPEN 12 idle", "618 a CLOSE 12 10"]) == [whole, left_once]
+  expect after_reopening([press, "800 a OPEN 12 idle", "805 a CLOSE 12 10"]) == [whole, left_once]
+}
+
+test "a later press doesn't, and nor does one at a car that then leaves with room" {
+  press = "641 hall PRESS 12 down{each("", " lit")}"
+  expect after_reopening([press, "615 a OUT"]) == [
+    until_600,
+    "4:19 from 07:10:41, pressed once, answered by car b",
+    "car a was out of service for 4:19",
+  ]
+
+  got_in = each<List<Str>>([press, "645 a OUT"], ["613 hall PRESS 12 down", "618 a CLOSE 12 10"])
+  expect after_reopening(got_in) == ["10:00 from 07:00:00, pressed twice, answered by car a"]
+  expect after_reopening(["615 a OUT"]) == [until_600]
+}
+
+test "the wait is carried on too if the full car opened again for a lit button" {
+  events: List<Str> = [
+    "{each(605, 611)} hall PRESS 12 down",
+    "615 a OPEN 12 idle",
+    "618 a CLOSE 12 10",
+  ]
+  expect after_reopening(events + ["{each(613, 640)} hall PRESS 12 down"])
+    == ["15:00 from 07:00:00, pressed 3 times, answered by car b", left_once]
+  expect after_reopening(events)
+    == ["10:12 from 07:00:00, pressed twice, answered by car a", left_once]
+}
+
+test "a second car answers that wait, whether or not it has left by the time the first turns" {
+  expect after_reopening([
+    "613 hall PRESS 12 down",
+    "700 b OPEN 12 down",
+    "710 b CLOSE 12 10",
+    "{each(705, 800)} a OUT",
+  ]) == ["11:40 from 07:00:00, pressed twice, answered by car b", left_once]
+}
+
 // ## A press of a button that stayed lit
 
 // A car answers a call from second 0, and leaves at 50.

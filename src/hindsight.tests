@@ -293,6 +293,15 @@ fn is_lit_after_full_car(at: Moment, visits: [Visit], log: [Record]) -> Bool {
     and log.any(record => record.at == at and record.event == :press(12, :down, true))
 }
 
+// When the 30 seconds for pressing again begin, if this visit may have left the caller behind. A
+// full car that opens again within them, and then turns, takes nobody and adds no time.
+fn Visit.last_full_closing(self, earlier: [Visit]) -> Moment? {
+  if @left_full { return @ended_at }
+  full = earlier.filter(visit => visit.left_full)
+  is_back = full.any(visit => visit.car == @car and @opened_at <= visit.ended_at + 30s)
+  if @turned and is_back { full.last()?.ended_at } else { none }
+}
+
 // Returns how many of the visits didn't take the caller, and when they last lit the button.
 fn follow_caller(pressed_at: Moment, visits: [Visit], log: [Record]) -> (Int, Moment) {
   presses = presses_in(log)
@@ -303,13 +312,13 @@ fn follow_caller(pressed_at: Moment, visits: [Visit], log: [Record]) -> (Int, Mo
       if lit_at > pressed_at or visit.is_followed_up(log) { continue }
     }
 
-    if not visit.left_full { return (index, lit_at) }
+    left_at = visit.last_full_closing(visits[..index]) else return (index, lit_at)
     if lit_at > visit.opened_at { continue }
     again = presses.first_where(at => at > visit.opened_at) else return (index, lit_at)
 
     // Each later car that opened before that press has to have come in time, and mustn't have
     // taken the caller away.
-    var deadline = visit.ended_at + 30s
+    var deadline = left_at + 30s
     for next in visits[index + 1..].filter(next => next.opened_at < again) {
       has_taken = not next.left_full and not next.turned and next.ended_at < again
       if next.opened_at > deadline or has_taken { return (index, lit_at) }

@@ -250,13 +250,14 @@ pub data Teller {
   lines: List<Text> = [],
   now: Int = 0,
   open: Map<Text, Text> = Map(),
+  longest_pauses: List<Int> = [3, 3, 12, 40],
 }
 
 pub fn Teller.new(seed: u64) -> Teller { Teller { rng: random.new(seed) } }
 
 fn Teller.tell(edit self, line: Str) {
   @lines += @open.map((car, _) => "{@now} {car} BEAT")
-  @now += 1 + @rng.below([3, 3, 12, 40][@rng.below(4)])
+  @now += 1 + @rng.below(@longest_pauses[@rng.below(@longest_pauses.size)])
   @lines.push("{@now} {line}")
 }
 
@@ -270,6 +271,13 @@ pub fn Teller.show(edit self, car: Str, way: Str) {
 pub fn Teller.close(edit self, car: Str, load: Int) {
   @tell("{car} CLOSE 12 {load}")
   @open.swap_remove(car)
+}
+
+// What follows comes within 30 seconds, if it's no more than four lines.
+pub fn Teller.hurry(edit self, tell: fn(edit Teller)) {
+  pauses = replace(edit @longest_pauses, [2, 7])
+  tell(edit self)
+  @longest_pauses = pauses
 }
 
 // The car turns round, goes idle or goes out of service.

@@ -537,6 +537,44 @@ test "the waits are the same whether the answering car turns just before a secon
   hindsight.expect_true_causes(replay(story).0, records_of(story))
 }
 
+test "if a press follows a full closing in time, it's as if a car that turned hadn't reopened" (
+  seed: u64,
+) {
+  var teller = Teller(seed)
+  teller.press()
+  teller.show("a", "down")
+  if each(false, true) { teller.press() }
+  teller.close("a", 90)
+  closed = teller.lines.size
+  turns_first = each(false, true)
+  teller.hurry(it => {
+    it.show("a", "down")
+    if turns_first { it.turn("a") }
+    it.press()
+  })
+
+  // A second car may come first, and may have left.
+  if not turns_first {
+    steps = teller.rng.below(3)
+    if steps > 0 { teller.show("b", "down") }
+    if teller.rng.below(2) == 0 { teller.press() }
+    if steps > 1 { teller.close("b", [10, 90][teller.rng.below(2)]) }
+    teller.turn("a")
+  }
+
+  if teller.open.has("a") { teller.close("a", 10) }
+  gone = teller.lines.size
+
+  // A late lit press does depend on whether a car has been open since the last full one left.
+  lines = teller.finish().map(line => Text(line.trim_suffix(" lit")))
+  without =
+    lines[..closed] + lines[closed..gone].filter(it => not it.contains(" a ")) + lines[gone..]
+  expect calls_in(lines) == calls_in(without)
+
+  story = lines.map(line => line[..])
+  hindsight.expect_true_causes(replay(story).0, records_of(story))
+}
+
 test "a canceled call had short service just if a car was out before it was canceled" (seed: u64) {
   log = records_of(quiet_story(seed, is_troubled: true).map(line => line[..]))
   outages = hindsight.outages_in(log)

@@ -105,6 +105,8 @@ None. README.md says what the rules can still get wrong.
   answer. If the caller got in, their wait is watched for gaps until those seconds are over.
 - A full car that opens again within 30 seconds, before any press and before another has opened or
   left full, leaves the caller behind only once.
+- A full car that opens again for a lit button answers it. If it then turns, a press after that opening
+  and within 30 seconds of the full closing still carries on the wait. With no such press, the answer stands.
 - A press while the answering car stands open is an extra one. If a second car opens for it, or was
   open too and leaves with room, that car answers the wait if the first leaves full. It's a wait of
   its own only if the first has been silent for five minutes, or another car has already left with

@@ -111,6 +111,12 @@ pub data SecondWait {
   fallback_causes: Causes? = none,
 }
 
+// The answering car stands open again after it had closed full. `left_at` is when it did, or the
+// last full one after it. `has_answered` says that it opened again for a lit button.
+pub data Reopening { left_at: Moment, has_answered: Bool }
+
+fn Reopening.is_in_time(self, at: Moment) -> Bool { at - @left_at <= press_again_within }
+
 // The only open car turned round or went idle, after a press that would begin a wait.
 pub data Turn { opening: Opening, at: Moment }
 
@@ -125,6 +131,7 @@ pub type Landing {
   pub readonly answered: Wait? = none,        // A wait that may yet go on, if its car leaves full.
   pub readonly left_full_at: Moment? = none,  // When that car did, or the last full one after it.
   last_full_car: LastFullCar = :answering,
+  pub readonly reopening: Reopening? = none,  // If that car turns, this opening took nobody.
   // Since that one left, a car has been open here and has gone without closing.
   pub readonly has_lost_car: Bool = false,
   // It answers the wait if the wait's own car leaves full.
@@ -137,8 +144,9 @@ pub type Landing {
   emptied_at: Moment = Moment.epoch(),
   // When a full car last closed here, even if it answered no call.
   full_car_seen_at: Moment? = none,
-  stray_cancel_at: Moment? = none,  // When a CANCEL last found no call here.
-  slip: Slip? = none,               // The last, unless a car has opened since.
+  full_closings: Map<Name, Moment> = Map(),  // When each car last did, if its opening was known.
+  stray_cancel_at: Moment? = none,           // When a CANCEL last found no call here.
+  slip: Slip? = none,                        // The last, unless a car has opened since.
 
   // Only a car's closing shows when a wait ended, so these keep the causes for the other outcome.
   causes_so_far: Causes? = none,      // The answered wait's, in case it goes on after all.
@@ -518,6 +526,7 @@ pub fn Landing.open(edit self, opening: Opening, open_cars: [OpenCar]) -> Wait? 
   if @turn is not none {
     before_turn = @end_turn(@has_just_turned(opening.at))
     if @waiting.take() is some(call) { @answered = Wait(call, opening) }
+    @note_reopening()
     return before_turn
   }
 
@@ -546,7 +555,17 @@ pub fn Landing.open(edit self, opening: Opening, open_cars: [OpenCar]) -> Wait? 
 
   earlier = @take_answered(opening.at)
   if @waiting.take() is some(call) { @answered = Wait(call, opening) }
+  @note_reopening()
   earlier
+}
+
+// Notes whether the car that has answered had only just closed full on the same caller.
+fn Landing.note_reopening(edit self) {
+  wait = @answered else return
+  closed_at = @full_closings.get(wait.opening.car) else return
+  if wait.call.pressed_at <= closed_at and wait.opening.at - closed_at <= press_again_within {
+    @reopening = Reopening { left_at: @full_car_seen_at else closed_at, has_answered: true }
+  }
 }
 
 // Whether a press is the answered wait's own, as its car is still open and may leave full. A car
@@ -576,6 +595,13 @@ fn Landing.answer_extra_press(
   @last_full_car = :answering                  // After a press, no car's leaving is taken back.
   if @fallback?.opening == opening { return }  // It has answered an earlier one.
 
+  // After a full car has opened again, a late press doesn't carry on the wait if that car turns.
+  if @reopening is some(it)
+      and not it.is_in_time(again.pressed_at)
+      and not is_still_open(@fallback?.opening, open_cars) {
+    @reopening = none
+  }
+
   causes = (if has_walked_in { @causes_when_relit } else { none }) else @causes_if_resumed(wait)
   @fallback = Fallback { opening, lit_at: again.lit_at, causes }
   if edit @second is some(it) and is_still_open(it.wait.opening, open_cars) {
@@ -596,6 +622,7 @@ fn Landing.part_from_second(edit self, at: Moment) -> Wait? {
   var wait = second.wait
   wait.watch_until(at)
   @answered = wait
+  @note_reopening()
   @causes_so_far = second.causes_so_far
   @causes_when_relit = second.causes_when_relit
   @last_full_car = last_full_car
@@ -614,8 +641,52 @@ fn Landing.take_back_leaving(edit self, car: Name, open_cars: [OpenCar]) {
     @last_full_car = :later_and_reopened
     @explain((causes, _) => causes.left_behind -= 1)
   } else if @last_full_car is :answering and @is_answered_by(car) {
-    if not is_any_open_since(open_cars, @left_full_at) { @left_full_at = none }
+    if is_any_open_since(open_cars, @left_full_at) { return }
+    @reopening = @left_full_at.take().map(left_at => Reopening { left_at, has_answered: false })
   }
+}
+
+// The car that had opened again has turned, so it left the caller behind after all, when it closed
+// full. Returns their wait if another car has since ended it.
+fn Landing.undo_reopening(edit self, at: Moment, open_cars: [OpenCar]) -> Wait? {
+  reopening = try @reopening.take()
+  if reopening.has_answered { @count_no_leaving() }
+  has_other_answer = @fallback is not none
+  @fall_back()
+  edit wait = @answered else return none
+  wait.watch_until(at)
+  if @last_full_car == :later(wait.opening.car) { @last_full_car = :answering }
+  if is_still_open(wait.opening, open_cars) {
+    if edit @causes_so_far is some(causes) { causes.left_behind += 1 }
+    @note_reopening()
+    return none
+  }
+
+  // The wait can go on until a car has left with room, or the 30 seconds pass with no press or car.
+  is_in_time = reopening.is_in_time(@waiting?.pressed_at else at)
+  is_followed = open_cars.any(car => reopening.is_in_time(car.opened_at) and not car.is_silent)
+  if @is_overtaken or not (is_in_time or is_followed) {
+    return if has_other_answer { @take_answered(at) } else { none }
+  }
+
+  if is_in_time and @waiting is some(again) {
+    @resume(again)
+  } else {
+    wait.watch_until(reopening.left_at + press_again_within)
+    @left_full_at = reopening.left_at
+  }
+
+  none
+}
+
+// The causes for the wait's going on have supposed that its car would leave full, and it hasn't.
+fn Landing.count_no_leaving(edit self) {
+  wait = @answered else return
+  var causes = @causes_if_resumed(wait)
+  causes.left_behind -= 1
+  @causes_so_far = causes
+  if edit @causes_when_relit is some(relit) { relit.left_behind -= 1 }
+  if edit @fallback is some(it) { it.causes.left_behind -= 1 }
 }
 
 fn is_any_open_since(open_cars: [OpenCar], since: Moment?) -> Bool {
@@ -749,16 +820,23 @@ pub fn Landing.close_full(edit self, opening: Opening, at: Moment) {
   }
 
   if not @is_served_by(opening) { return }
+  @full_closings[opening.car] = at
   if @left_full_at is not none or not @is_answered_by(opening.car) {
     @explain((causes, _) => causes.left_behind += 1)
     @last_full_car = :later(opening.car)
+    if edit @reopening is some(it)
+        and (it.is_in_time(opening.at) or @fallback?.opening == opening) {
+      it.left_at = at
+    }
+
     if @left_full_at is none { return }
   } else {
-    @last_full_car = :answering
+    @last_full_car = if @fallback is none { :answering } else { :later(opening.car) }
+    @reopening = none
   }
 
   if @waiting is some(call) { return @resume(call) }
-  @fall_back(opening.car)
+  @fall_back()
   if edit @answered is some(wait) {
     wait.watch_until(at + press_again_within)
     @left_full_at = at
@@ -767,13 +845,12 @@ pub fn Landing.close_full(edit self, opening: Opening, at: Moment) {
 }
 
 // The wait's own car has left full, so it goes on to any car that has answered a press meanwhile.
-fn Landing.fall_back(edit self, full_car: Name) {
+fn Landing.fall_back(edit self) {
   wait = @answered else return
   Fallback { opening, lit_at, causes } = @fallback.take() else return
   @second = none
   @causes_so_far = @causes_if_resumed(wait)
   @answered = Wait(Call { ..wait.call, lit_at: max(wait.call.lit_at, lit_at), causes }, opening)
-  @last_full_car = :later(full_car)
 }
 
 // The car that made this opening is no longer here for it, though no record says that it closed.
@@ -812,9 +889,22 @@ pub fn Landing.see_turn(edit self, opening: Opening, at: Moment, open_cars: [Ope
     @turn is none or @turn == old @turn
   }
 
-  if @is_answered_by(opening.car) and is_still_open(@second?.wait.opening, open_cars) {
-    return @part_from_second(at)
+  var earlier: Wait? = none
+  if @is_answered_by(opening.car) {
+    if @reopening is not none {
+      earlier = @undo_reopening(at, open_cars)
+    } else if is_still_open(@second?.wait.opening, open_cars) {
+      return @part_from_second(at)
+    }
   }
+
+  later = @go_without(opening, at, open_cars)
+  earlier else later
+}
+
+// Whoever pressed at the car that has turned may have got in, if no other is open.
+fn Landing.go_without(edit self, opening: Opening, at: Moment, open_cars: [OpenCar]) -> Wait? {
+  proved require opening.floor == @floor and opening.direction == @direction
 
   is_new_call = @waiting is some(call) and call.lit_at == call.pressed_at
   if not is_new_call or open_cars.any(car => not car.is_silent) { return @lose_car(opening, at) }
@@ -900,6 +990,7 @@ fn Landing.take_answered(edit self, now: Moment) -> Wait? {
   if @left_full_at is none and edit @answered is some(wait) { wait.watch_until(now) }
   @left_full_at = none
   @last_full_car = :answering
+  @reopening = none
   @fallback = none
   @second = none
   @is_overtaken = false

@@ -510,6 +510,17 @@ pub fn Losses.can_hide_from(self, wait: Wait) -> Bool {
   )
 }
 
+// Whether this is a lost opening between the turn that ended the wait and the next press, which is
+// marked lit. README.md says that the wait can then miss the presses at the open car.
+pub fn Losses.is_lost_after_turn(self, record: Record, wait: Wait) -> Bool {
+  if record.event != :open(12, :down) or not @lost.has(record) { return false }
+  end = wait.watched_until
+  press = @log.first_where(it => it.at > end and it.event is :press(_, _, _)) else return false
+  press.event is :press(_, _, true)
+    and end < record.at < press.at
+    and visits_in(@log).any(it => it.car == wait.opening.car and it.turned and it.ended_at == end)
+}
+
 // ## Missing records, among outages and cancellations
 
 // Whether README.md says that these losses can make this call wrong, though it's counted.

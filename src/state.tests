@@ -376,11 +376,13 @@ fn count_wrong_waits(seed: u64, is_quiet: Bool = false) -> Int {
     if losses.hides_the_end_of(wait) { continue }
     expect not lost.any(record => from <= record.at <= losses.end_of_visit(wait))
 
-    // No later record would have changed it either, but a lit press that was lost after its watch.
+    // No later record would have changed it either, but a lit press that was lost after its watch,
+    // or an opening between its car's turn and a lit press.
     findable = log.filter(
       record => not (record.at > wait.watched_until
-        and record.event is :press(_, _, true)
-        and lost.has(record))
+          and record.event is :press(_, _, true)
+          and lost.has(record))
+        and not losses.is_lost_after_turn(record, wait)
     )
     mended = replayed(findable.filter(record => record.at >= from or not lost.has(record)))
     expect mended.any(
@@ -878,6 +880,7 @@ test "a car that's hidden at a CANCEL, or a CANCEL that's lost before a restart,
 
 test "a lost opening before a lit press leaves the presses at a car that turned out of its wait" {
   expect count_wrong_calls(each<u64>(11_678, 17_158, 35_238)) > 0
+  expect count_wrong_waits(5_124, is_quiet: true) == 1
 }
 
 // ## Rules about stored data

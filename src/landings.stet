@@ -170,6 +170,9 @@ pub type Landing {
   }
   claim if @fallback is not none or @is_overtaken { @answered is not none }
   claim @fallback is none or @left_full_at is none
+  claim if @second is some(it) {
+    @fallback is not none and it.wait.call.floor == @floor and it.wait.call.direction == @direction
+  }
   claim if @turn is some(it) {
     it.opening.floor == @floor
       and it.opening.direction == @direction
@@ -200,19 +203,32 @@ pub spec fn group_of(wait: Wait?) -> [Group] {
 pub spec fn Landing.latest_answer(self) -> Opening? { @fallback?.opening else @answered?.opening }
 
 pub spec fn Landing.remembers(self, opening: Opening) -> Bool {
-  @answered?.opening == opening or @fallback?.opening == opening or @turn?.opening == opening
+  @answered?.opening == opening
+    or @fallback?.opening == opening
+    or @second?.wait.opening == opening
+    or @turn?.opening == opening
 }
 
-// The waits that this landing hasn't given out yet, oldest first.
+// The waits that this landing hasn't given out yet, oldest first. A second wait stands apart from
+// the one that counts its presses, until they can no longer be parted.
 pub spec fn Landing.held(self) -> [Group] {
-  group_of(@answered) + if @waiting is some(call) { [call.group()] } else { [] }
+  answered: [Group] = if @answered is some(first) and @second is some(it) {
+    presses = first.call.presses - it.wait.call.presses
+    [Group { first_at: first.call.pressed_at, presses }, it.wait.call.group()]
+  } else {
+    group_of(@answered)
+  }
+
+  answered + if @waiting is some(call) { [call.group()] } else { [] }
 }
 
 // The two agree on all that decides when a wait begins and ends. Their causes may differ.
 pub spec fn Landing.waits_like(self, other: Landing) -> Bool {
   @answered == other.answered
     and @left_full_at == other.left_full_at
+    and @reopening == other.reopening
     and @fallback == other.fallback
+    and @second?.wait == other.second?.wait
     and @has_lost_car == other.has_lost_car
     and @is_overtaken == other.is_overtaken
     and @turn == other.turn
@@ -518,7 +534,17 @@ pub fn Landing.open(edit self, opening: Opening, open_cars: [OpenCar]) -> Wait? 
   claim if old @left_full_at is some(left_at)
       and opening.at - left_at <= 30s
       and old @waiting is none {
-    result is none and @answered?.call == (old @answered)?.call
+    result is none
+      and @answered?.call == (old @answered)?.call
+      and (@left_full_at else @reopening?.left_at) == left_at
+  }
+
+  // The first press at the answering car that another opens for has a wait ready, in case it turns.
+  claim if (old self).is_served_by(opening)
+      and (old self).may_yet_be_left_behind(open_cars)
+      and old @fallback is none
+      and old @waiting is some(call) {
+    @second?.wait.call == call and @second?.wait.opening == opening
   }
 
   if not @is_served_by(opening) { return none }
@@ -656,7 +682,7 @@ fn Landing.undo_reopening(edit self, at: Moment, open_cars: [OpenCar]) -> Wait? 
   edit wait = @answered else return none
   wait.watch_until(at)
   if @last_full_car == :later(wait.opening.car) { @last_full_car = :answering }
-  if is_still_open(wait.opening, open_cars) {
+  if has_other_answer and is_still_open(wait.opening, open_cars) {
     if edit @causes_so_far is some(causes) { causes.left_behind += 1 }
     @note_reopening()
     return none
@@ -723,6 +749,7 @@ pub fn Landing.close(edit self, opening: Opening, at: Moment, open_cars: [OpenCa
   // **Getting in.** A wait that began at this car takes no time, and is over, if the car that has
   // opened for it since is still open.
   spec began_here = old @answered is some(wait)
+    and old @left_full_at is none
     and opening.at <= wait.call.pressed_at == wait.call.lit_at
     and opening.at < wait.opening.at
     and any car in open_cars {
@@ -770,7 +797,10 @@ pub fn Landing.close(edit self, opening: Opening, at: Moment, open_cars: [OpenCa
   if open_cars.all(car => car.is_silent) { @emptied_at = opening.at }
 
   // Whoever began their wait at this car has left in it, and not in one that has opened since.
-  if @answered is some(wait) and wait.began_at(opening) and is_still_open(wait.opening, open_cars) {
+  if @answered is some(wait)
+      and @left_full_at is none
+      and wait.began_at(opening)
+      and is_still_open(wait.opening, open_cars) {
     @answered = @walked_in(wait.call, opening)
   }
 
@@ -856,7 +886,7 @@ fn Landing.fall_back(edit self) {
 // The car that made this opening is no longer here for it, though no record says that it closed.
 pub fn Landing.lose_car(edit self, opening: Opening, at: Moment) -> Wait? {
   claim @waiting == old @waiting
-  claim group_of(result) + @held() == (old self).held()
+  claim carries_over((old self).held(), group_of(result) + @held())
   claim if result is some(wait) { (old self).may_give_out(wait, at) }
 
   // It ends a wait just if it's the car that answered, and no full car has left.
@@ -874,19 +904,59 @@ pub fn Landing.lose_car(edit self, opening: Opening, at: Moment) -> Wait? {
 // `open_cars` are the others that stand open here.
 pub fn Landing.see_turn(edit self, opening: Opening, at: Moment, open_cars: [OpenCar]) -> Wait? {
   proved require opening.floor == @floor and opening.direction == @direction
-  claim @waiting == old @waiting
-  claim group_of(result) + @held() == (old self).held()
-  claim if result is some(wait) { (old self).may_give_out(wait, at) }
+  claim carries_over((old self).held(), group_of(result) + @held())
+  claim if result is some(wait) {
+    (old self).may_give_out(wait, at) and (old self).remembers(wait.opening)
+  }
 
-  // **Getting in.** The 30 seconds begin just if it was the only car open for a call that has been
-  // lit only once. The wait that it answered is kept for them, and any other is over.
-  claim if old @waiting is some(call)
-      and call.lit_at == call.pressed_at
-      and every car in open_cars { car.is_silent } {
-    @turn == Turn { opening, at }
-      and (@answered is not none) == ((old @answered)?.opening.car == opening.car)
-  } else {
-    @turn is none or @turn == old @turn
+  claim every other: Opening {
+    if @remembers(other) { (old self).remembers(other) or other == opening }
+  }
+
+  // **Extra presses.** A full car that opened again takes nobody by turning. A press in the 30
+  // seconds has carried on the wait, or still can, unless another car has come for it.
+  spec is_answering = (old @answered)?.opening.car == opening.car
+  spec left_at = if is_answering { (old @reopening)?.left_at } else { none }
+  spec has_pressed_in_time =
+    left_at is some(from) and old @waiting is some(call) and call.pressed_at - from <= 30s
+  claim @waiting == old @waiting
+    or (has_pressed_in_time and @waiting?.pressed_at == (old @answered)?.call.pressed_at)
+  claim if left_at is some(from) and old @fallback is none and not old @is_overtaken {
+    if has_pressed_in_time {
+      result is none and @waiting?.pressed_at == (old @answered)?.call.pressed_at
+    } else if old @waiting is none and at - from <= 30s {
+      result is none and @answered?.call == (old @answered)?.call and @left_full_at == from
+    }
+  }
+
+  // **A second car.** If one that opened for a press at this car is still open, it has answered a
+  // wait that runs from that press, and this car's wait is over.
+  spec has_second = is_answering
+    and left_at is none
+    and old @second is some(it)
+    and any car in open_cars {
+      car.name == it.wait.opening.car and car.opened_at == it.wait.opening.at
+    }
+
+  claim if has_second {
+    result?.opening == (old @answered)?.opening
+      and @answered?.call == (old @second)?.wait.call
+      and @answered?.opening == (old @second)?.wait.opening
+      and @turn is none
+  }
+
+  // **Getting in.** Otherwise the 30 seconds begin just if it was the only car open for a call that
+  // has been lit only once. The wait that it answered is kept for them, and any other is over.
+  spec goes_on = (has_pressed_in_time and not old @is_overtaken)
+    or (left_at is not none and old @fallback is not none)
+  claim if not has_second and not goes_on {
+    if old @waiting is some(call)
+        and call.lit_at == call.pressed_at
+        and every car in open_cars { car.is_silent } {
+      @turn == Turn { opening, at } and (@answered is not none) == is_answering
+    } else {
+      @turn is none or @turn == old @turn
+    }
   }
 
   var earlier: Wait? = none
@@ -953,7 +1023,7 @@ pub fn Landing.cancel(edit self, cancellation: Cancellation, now: Moment) -> Lis
     self == old self and result.is_empty()
   }
 
-  claim result.map(ending => ending.call().group()) + @held() == (old self).held()
+  claim carries_over((old self).held(), result.map(ending => ending.call().group()) + @held())
   claim every ending in result {
     ending.call().floor == @floor and ending.call().direction == @direction and match ending {
       :answered(wait) => (old self).may_give_out(wait, now)

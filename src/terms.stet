@@ -142,6 +142,24 @@ pub spec fn Tower.answers_rightly(self, before: Tower, record: Record, button: B
   }
 }
 
+// The record's car opens for something else than this button, or goes out of service.
+spec fn may_turn_from(button: Button, record: Record) -> Bool {
+  record.event is :out
+    or (record.event is :open(floor, direction) and (floor != button.0 or direction != button.1))
+}
+
+// The record turns a full car that had opened again, and the call that was waiting has become part
+// of the wait that it left behind.
+pub spec fn Tower.has_carried_on(self, before: Tower, record: Record, button: Button) -> Bool {
+  landing = before.at(button)
+  may_turn_from(button, record)
+    and landing.reopening is not none
+    and landing.waiting is not none
+    and landing.answered is some(wait)
+    and wait.opening.car == record.controller
+    and @at(button).waiting?.pressed_at == wait.call.pressed_at
+}
+
 // When the button was put out, if no press or opening has followed.
 pub spec fn Tower.canceled_at(self, button: Button) -> Moment? { @cancellations.get(button)?.at }
 

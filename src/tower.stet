@@ -52,6 +52,7 @@ pub fn Tower.apply(edit self, record: Record, edit ended: List<Ending>) {
   claim every button: Button {
     (old self).is_canceled(button, record.at)
       or @answers_rightly(old self, record, button)
+      or @has_carried_on(old self, record, button)
       or @has_taken_back(old self, record, button, ended.last())
   }
 
@@ -107,13 +108,15 @@ pub fn Tower.apply(edit self, record: Record, edit ended: List<Ending>) {
 
   prove every button: Button {
     carries_over(
-      groups_ended_at(button, earlier) + (middle.held(button) + press_in(record, button)),
+      (old self).held(button) + press_in(record, button),
       groups_ended_at(button, earlier) + (groups_ended_at(button, later) + followed.held(button)),
     )
   } by {
-    ledger.carries_over_after(
+    ledger.carries_over_twice(
+      (old self).held(button),
       groups_ended_at(button, earlier),
-      middle.held(button) + press_in(record, button),
+      middle.held(button),
+      press_in(record, button),
       groups_ended_at(button, later) + followed.held(button),
     )
   }
@@ -131,7 +134,10 @@ pub fn Tower.apply(edit self, record: Record, edit ended: List<Ending>) {
 fn Tower.follow(edit self, record: Record, edit ended: List<Wait>) {
   // **Answers.** A car that opens for a lit button answers it. Nothing else does, but a car at that
   // floor that closes or has turned. And every opening that a wait names came from a record.
-  claim every button: Button { @answers_rightly(old self, record, button) }
+  claim every button: Button {
+    @answers_rightly(old self, record, button) or @has_carried_on(old self, record, button)
+  }
+
   claim @adds_only(opening_in(record), old self, ended[old ended.size..])
 
   // **Missing records.** A wait is watched until it ends, or until 30 seconds after a full car.
@@ -169,7 +175,10 @@ fn Tower.follow(edit self, record: Record, edit ended: List<Wait>) {
   turned_from = @stop_turned_by(record)
   if @follow_doors(record) is some(wait) { ended.push(wait) }
   prove every button: Button {
-    groups_at(button, ended[old ended.size..]) + @held(button) == (old self).held(button)
+    carries_over(
+      (old self).held(button),
+      groups_at(button, ended[old ended.size..]) + @held(button),
+    )
   }
 
   spec earlier = ended[old ended.size..]
@@ -186,13 +195,15 @@ fn Tower.follow(edit self, record: Record, edit ended: List<Wait>) {
 
   prove every button: Button {
     carries_over(
-      groups_at(button, earlier) + (middle.held(button) + press_in(record, button)),
+      (old self).held(button) + press_in(record, button),
       groups_at(button, earlier) + (groups_at(button, later) + @held(button)),
     )
   } by {
-    ledger.carries_over_after(
+    ledger.carries_over_twice(
+      (old self).held(button),
       groups_at(button, earlier),
-      middle.held(button) + press_in(record, button),
+      middle.held(button),
+      press_in(record, button),
       groups_at(button, later) + @held(button),
     )
   }
@@ -250,7 +261,8 @@ fn Tower.follow_doors(edit self, record: Record) -> Wait? {
   claim @adds_only(none, old self, listed(result))
   claim (old self).may_give_out(listed(result), record.at)
   claim every button: Button {
-    @at(button).waiting == (old self).at(button).waiting
+    (@at(button).waiting == (old self).at(button).waiting
+        or @has_carried_on(old self, record, button))
       and (@open_for(button, record.controller) is none
         or (old self).open_for(button, record.controller) is not none)
   }
@@ -261,12 +273,11 @@ fn Tower.follow_doors(edit self, record: Record) -> Wait? {
     (landing, before) = (@at(button), (old self).at(button))
     (landing.left_full_at == before.left_full_at
         and (landing.turn is none or landing.turn == before.turn))
-      or (opening_in(record) is some(opening) and not landing.is_served_by(opening))
-      or record.event is :out
+      or may_turn_from(button, record)
   }
 
   claim every button: Button {
-    group_at(button, result) + @held(button) == (old self).held(button)
+    carries_over((old self).held(button), group_at(button, result) + @held(button))
   }
 
   claim every caller: Caller {
@@ -460,6 +471,10 @@ fn Tower.close(edit self, car: Name, floor: Floor, load: Load, at: Moment) -> Li
 
     // Its opening is missing, so it may have been going either way.
     for direction in Direction.all {
+      invariant every caller: Caller {
+        if (old self).has(caller) { @has(caller) }
+      }
+
       @landing(floor, direction).see_closing(none, at, is_full(load))
     }
 
@@ -529,7 +544,7 @@ fn Tower.cancel_calls(edit self, now: Moment) -> List<Ending> {
   claim identical(@stops, old @stops) and @ends_with_only(none, old self, result)
   claim every ending in result { (old self).may_end(ending, now) }
   claim every button: Button {
-    groups_ended_at(button, result) + @held(button) == (old self).held(button)
+    carries_over((old self).held(button), groups_ended_at(button, result) + @held(button))
   }
 
   var ended = List<Ending>()
@@ -542,7 +557,7 @@ fn Tower.cancel_calls(edit self, now: Moment) -> List<Ending> {
     invariant identical(@stops, old @stops) and @ends_with_only(none, old self, ended)
     invariant every ending in ended { (old self).may_end(ending, now) }
     invariant every other: Button {
-      groups_ended_at(other, ended) + @held(other) == (old self).held(other)
+      carries_over((old self).held(other), groups_ended_at(other, ended) + @held(other))
     }
 
     spec (earlier, before) = (ended, self)
@@ -555,9 +570,9 @@ fn Tower.cancel_calls(edit self, now: Moment) -> List<Ending> {
     prove every ending in later { (old self).may_end(ending, now) }
     prove groups_ended_at(button, later) == later.map(ending => ending.call().group())
     prove every other: Button { other == button or groups_ended_at(other, later).is_empty() }
-    prove every other: Button {
-      groups_ended_at(other, later) + @held(other) == before.held(other)
-    }
+    prove groups_ended_at(button, earlier).is_empty()
+    prove carries_over((old self).held(button), groups_ended_at(button, later) + @held(button))
+    prove every other: Button { other == button or @held(other) == before.held(other) }
 
     ended.append(endings)
     prove every other: Button {

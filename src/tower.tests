@@ -752,3 +752,22 @@ test "a slip whose CANCEL an earlier release settled stays canceled, and a later
   expect ended.map(it => (call_text(it.call()), it is :canceled(call) and call.is_taken_back))
     == [("12 down from 3", true), ("9 down from 0", false)]
 }
+
+// A tower as it was saved when a CANCEL just after any press took a call back:
+//   0 hall PRESS 9 down, 60 hall PRESS 9 down lit, 62 hall CANCEL 9 down
+const tower_with_last_press: List<Str> = [
+  "859a12cea34de3e6e534e96060626209c0ac84839c26ad42c0d687490cf11cc527b234d6899aa696c600e000006000",
+  "001e80e3b9ad6b9b0501626209c0ac849137120718ca18f627a5312442314333632f92fab43bbe11c0abde72e8dee8",
+  "22f0c7f5e0c0ac841e005f9bad6b9b05e000e0e0e0e009e000c054a28807189c26fc5a227a4f91fab418cc47d5c0ac",
+  "8487490cf11cc527b234d6899aa696c600e0000060000000021e00d807aa6b9b05091e00d807aa6b9b051e00d807aa",
+  "6b9b05e000e081ab1c60",
+]
+
+test "a call that an earlier release was about to take back after an extra press is canceled" {
+  saved = codec.from_hex(tower_with_last_press.join("")) else panic("it's hex")
+  var tower = bytes.try_decode<Tower>(saved) else panic("old data has to open")
+  var ended = List<Ending>()
+  tower.apply(records_of(["93 a BEAT"])[0], edit ended)
+  [:canceled(it)] = ended[..] else panic("the call has ended")
+  expect call_text(it.call) == "9 down from 0" and not it.is_taken_back
+}

@@ -1,7 +1,13 @@
 # Notes
 
 ## Open questions about the spec
-None. README.md says what the rules can still get wrong.
+1. Should a press at a stuck car keep its wait if the second car leaves full just *before* the first turns?
+   The owner's rule is that nothing changes once the second has closed. So the press stays an extra one of
+   a neighbor's wait, and whoever was left behind starts afresh at their next press, which rule 2 is against.
+2. Should a second full car that opens again, and then turns, count as having left the caller behind? The
+   wait goes on past it, but only the first full car is counted then.
+
+README.md says what else the rules can still get wrong.
 
 ## Rules that must always hold
 1. My call is answered only by a car that opens at my floor to go my way.
@@ -81,7 +87,8 @@ None. README.md says what the rules can still get wrong.
 - A press may still turn out to be an extra one while the wait before it is kept for a car that has gone
   silent there or lost a record. So a `CANCEL` within 3 seconds of it keeps its 30 seconds. The call is
   then taken back, unless that press has carried on the wait.
-- A `CANCEL` that an earlier release settled takes no call back, even if its 30 seconds weren't over.
+- A `CANCEL` that was settled before the server took calls back takes none, even if its 30 seconds weren't
+  over.
 - A wait's causes give only its longest hold, and only the part of it that overlaps the wait. A hold
   that goes on while the caller is being left behind is one hold. Doors that are open for the caller
   aren't a hold, and nor are those of a car that's been silent for five minutes.

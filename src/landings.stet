@@ -131,9 +131,9 @@ pub type Landing {
   pub readonly answered: Wait? = none,        // A wait that may yet go on, if its car leaves full.
   pub readonly left_full_at: Moment? = none,  // When that car did, or the last full one after it.
   last_full_car: LastFullCar = :answering,
-  pub readonly reopening: Reopening? = none,  // If that car turns, this opening took nobody.
   // Since that one left, a car has been open here and has gone without closing.
   pub readonly has_lost_car: Bool = false,
+  pub readonly reopening: Reopening? = none,  // It has taken nobody, if the answering car turns.
   // It answers the wait if the wait's own car leaves full.
   pub readonly fallback: Fallback? = none,
   pub readonly second: SecondWait? = none,  // Its presses are counted in `answered` too.
@@ -682,6 +682,8 @@ fn Landing.undo_reopening(edit self, at: Moment, open_cars: [OpenCar]) -> Wait? 
   edit wait = @answered else return none
   wait.watch_until(at)
   if @last_full_car == :later(wait.opening.car) { @last_full_car = :answering }
+
+  // Another car has answered the wait, and may yet leave full too.
   if has_other_answer and is_still_open(wait.opening, open_cars) {
     if edit @causes_so_far is some(causes) { causes.left_behind += 1 }
     @note_reopening()
@@ -804,6 +806,7 @@ pub fn Landing.close(edit self, opening: Opening, at: Moment, open_cars: [OpenCa
     @answered = @walked_in(wait.call, opening)
   }
 
+  // So has whoever pressed at both this car and the answering one, so they have no second wait.
   if @second is some(it) and it.wait.began_at(opening) { @second = none }
 
   // The wait that another car answered is kept until that car has left.
@@ -968,12 +971,12 @@ pub fn Landing.see_turn(edit self, opening: Opening, at: Moment, open_cars: [Ope
     }
   }
 
-  later = @go_without(opening, at, open_cars)
+  later = @begin_turn(opening, at, open_cars)
   earlier else later
 }
 
 // Whoever pressed at the car that has turned may have got in, if no other is open.
-fn Landing.go_without(edit self, opening: Opening, at: Moment, open_cars: [OpenCar]) -> Wait? {
+fn Landing.begin_turn(edit self, opening: Opening, at: Moment, open_cars: [OpenCar]) -> Wait? {
   proved require opening.floor == @floor and opening.direction == @direction
 
   is_new_call = @waiting is some(call) and call.lit_at == call.pressed_at

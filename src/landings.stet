@@ -131,9 +131,9 @@ pub type Landing {
   pub readonly answered: Wait? = none,        // A wait that may yet go on, if its car leaves full.
   pub readonly left_full_at: Moment? = none,  // When that car did, or the last full one after it.
   last_full_car: LastFullCar = :answering,
-  // Since that one left, a car has been open here and has gone without closing.
-  pub readonly has_lost_car: Bool = false,
   pub readonly reopening: Reopening? = none,  // It has taken nobody, if the answering car turns.
+  // Since the last full car left, a car has been open here and has gone without closing.
+  pub readonly has_lost_car: Bool = false,
   // It answers the wait if the wait's own car leaves full.
   pub readonly fallback: Fallback? = none,
   pub readonly second: SecondWait? = none,  // Its presses are counted in `answered` too.

@@ -52,12 +52,7 @@ proof fn joins_alike(before: [Group], after: [Group], last: Group) {
   claim carries_over(joined(before + [last]), joined(after + [last]))
 
   if after == before { return }
-  unfold carries_over(before, after)
-  unfold carries_over(joined(before + [last]), joined(after + [last]))
-  if carries_over(joined(before), after) {
-    joins_alike(joined(before), after, last)
-    prove joined(joined(before + [last])) == joined(joined(before) + [last])
-  }
+  if carries_over(joined(before), after) { joins_alike(joined(before), after, last) }
 }
 
 proof fn carries_on(before: [Group], middle: [Group], after: [Group]) {
@@ -68,15 +63,11 @@ proof fn carries_on(before: [Group], middle: [Group], after: [Group]) {
 
   if not carries_over(before, middle) or not carries_over(middle, after) { return }
   if before == middle or middle == after { return }
-  unfold carries_over(before, middle)
-  unfold carries_over(middle, after)
-  unfold carries_over(before, after)
   (earlier, last) = (before[..before.size - 1], before[before.size - 1])
   if carries_over(joined(before), middle) {
     carries_on(joined(before), middle, after)
   } else if carries_over(joined(middle), after) {
     joins_alike(earlier, middle[..middle.size - 1], last)
-    prove earlier + [last] == before and middle[..middle.size - 1] + [last] == middle
     carries_on(joined(before), joined(middle), after)
   } else {
     carries_on(earlier, middle[..middle.size - 1], after[..after.size - 1])

@@ -7,7 +7,7 @@ import ./causes { Hold }
 import ./landings { Call, Cancellation, Ending, Landing, OpenCar, Opening, Wait }
 import ./ledger { Group, carries_over }
 import ./outages { Outages }
-import ./records { Direction, Floor, Load, Name, Number, Record }
+import ./records { Direction, Event, Floor, Load, Name, Number, Record }
 
 const longest_usual_stop = 20s  // Doors that stay open for longer are being held.
 
@@ -417,6 +417,11 @@ fn Tower.open(edit self, opening: Opening, number: Number, turned_from: Stop?) -
 
   claim @adds_only(opening, old self, listed(result))
   claim (old self).may_give_out(listed(result), opening.at)
+
+  // This makes the proof of the same for any record much quicker.
+  spec event = Event.open(opening.floor, opening.direction)
+  spec record = Record { controller: opening.car, number, at: opening.at, event }
+  claim every button: Button { @answers_rightly(old self, record, button) }
 
   claim every button: Button {
     carries_over((old self).held(button), group_at(button, result) + @held(button))

@@ -272,6 +272,10 @@ pub fn accounts_in(log: [Record]) -> (List<Account>, List<Dropped>) {
       taken.ended_at
     }
 
+    if taken.return_with_rider(ahead[..missed], ahead[missed + 1..], log) is some(visit) {
+      done_at = visit.ended_at
+    }
+
     accounts.push(Account {
       pressed_at,
       length: max(taken.opened_at, lit_at) - pressed_at,
@@ -300,6 +304,21 @@ fn Visit.last_full_closing(self, earlier: [Visit]) -> Moment? {
   full = earlier.filter(visit => visit.left_full)
   is_back = full.any(visit => visit.car == @car and @opened_at <= visit.ended_at + 30s)
   if @turned and is_back { full.last()?.ended_at } else { none }
+}
+
+// The same car's later visit, if the wait that it answered could still have gone on when it opened,
+// and whoever pressed next got into it as it turned. Theirs are extra presses of that wait.
+fn Visit.return_with_rider(self, earlier: [Visit], later: [Visit], log: [Record]) -> Visit? {
+  var deadline = (try @last_full_closing(earlier)) + 30s
+  again = try presses_in(log).first_where(at => at > @opened_at)
+  for next in later.filter(next => next.opened_at < again) {
+    if next.opened_at > deadline or not (next.left_full or next.turned) { return none }
+    has_got_in = again < next.ended_at and next.turned and not next.is_followed_up(log)
+    if has_got_in and next.car == @car { return next }
+    if next.left_full { deadline = next.ended_at + 30s }
+  }
+
+  none
 }
 
 // Returns how many of the visits didn't take the caller, and when they last lit the button.

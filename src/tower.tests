@@ -357,6 +357,19 @@ test "a press that came too late after a full car is a wait of no time, if its o
   ])) == ["9 down from 0: a in 40s", "9 down from 81: b in 0s"]
 }
 
+test "that press is an extra one if it's the answering car that has come back and turns" {
+  story = after_full_car([
+    "52 b OPEN 9 down",
+    "90 b CLOSE 9 90",
+    "95 a OPEN 9 down",
+    "125 hall PRESS 9 down",
+    "130 a OPEN 9 idle",
+    "300 b OPEN 9 down",
+  ])
+  expect outcome_of(story) == ["9 down from 0: a in 40s"]
+  expect replay(story).0[0].call.presses == 2
+}
+
 test "a caller is taken to have got into a car that turns only if it's the last one open" {
   (ending, outcome) = each(("b OPEN 9 up", "b in 0s"), ("b CLOSE 9 90", "a in 257s"))
   expect outcome_of([

@@ -708,11 +708,13 @@ fn Landing.undo_reopening(edit self, at: Moment, open_cars: [OpenCar]) -> Wait? 
 }
 
 // The causes for the wait's going on have supposed that its car would leave full, and it hasn't.
+// Its leaving before the press still counts, even if it opens once more.
 fn Landing.count_no_leaving(edit self) {
   wait = @answered else return
   var causes = @causes_if_resumed(wait)
   causes.left_behind -= 1
   @causes_so_far = causes
+  if @last_full_car is :answering { @last_full_car = :later_and_reopened }
   if edit @causes_when_relit is some(relit) { relit.left_behind -= 1 }
   if edit @fallback is some(it) { it.causes.left_behind -= 1 }
 }

@@ -238,6 +238,13 @@ test "the first car counts again if it comes back after the second has reopened 
   ])) == [("9 down from 0: unanswered", 2)]
 }
 
+test "a full car that reopened for a press counts twice, though it turns before it's full again" {
+  story: List<Str> = ["51 hall PRESS 9 down", "52 a OPEN 9 down"]
+  turns = each<List<Str>>([], ["55 a OPEN 9 up", "58 a OPEN 9 down"])
+  rest: List<Str> = ["70 a CLOSE 9 90", "75 hall PRESS 9 down"]
+  expect left_behind_in(after_full_car(story + turns + rest)) == [("9 down from 0: unanswered", 2)]
+}
+
 test "a second car that turns round takes nobody, and adds no time" {
   turning: List<Str> = ["52 b OPEN 9 down", "55 b OPEN 9 up", "60 b CLOSE 9 90"]
   expect left_behind_in(after_full_car(turning + ["80 hall PRESS 9 down"]))

@@ -202,6 +202,16 @@ test "a CANCEL takes a call back for 3 seconds, and not a millisecond longer" {
   expect ask(state, "LONGEST") == outcome
 }
 
+test "a press just after a CANCEL at the last moment for taking a call back is a new call" {
+  expect longest_after([
+    "0 hall PRESS 12 down",
+    "3 hall CANCEL 12 down",
+    "10 hall PRESS 12 down",
+    "40 a OPEN 12 down",
+    "50 a CLOSE 12 10",
+  ]) == ["0:30 from 07:00:10, pressed once, answered by car a", one_taken_back]
+}
+
 test "a call is taken back at once, and no car answers it" {
   expect longest_after(slip + ["10 a OPEN 12 down", "20 a CLOSE 12 10"]) == [one_taken_back]
   expect longest_after(slip, quiet_for: 0) == [set_aside]
@@ -302,6 +312,14 @@ test "pressing again doesn't restart a wait, even if that puts the button out" {
   second_full_car: List<Str> = ["70 b OPEN 12 down", "80 b CLOSE 12 90", "95 hall PRESS 12 down"]
   expect longest_after(pressed_again + put_out + second_full_car + car_at_100)
     == [whole, left_behind]
+}
+
+test "a CANCEL just after an extra press keeps its 30 seconds, and no more" {
+  events = pressed_again + ["62 hall CANCEL 12 down"] + car_at_100
+  expect longest_after(events + ["92 hall PRESS 12 down"])
+    == ["1:40 from 07:00:00, pressed 3 times, answered by car a"]
+  expect longest_after(events + ["93 hall PRESS 12 down"])
+    == ["0:07 from 07:01:33, pressed once, answered by car a", one_canceled]
 }
 
 test "two presses that are both within 3 seconds of the CANCEL are one slip" {

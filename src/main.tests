@@ -223,8 +223,6 @@ test "a call that's taken back reads the same after four more days and a restart
     sign_in("chair")
     reports = commands.map(command => ask("chair", command))
     expect reports[0] == "Calls taken back: 1\nOK\n"
-    expect ask("chair", "HELP")
-      .contains("within 3 seconds of a press means that the call is taken back")
 
     expect send("hall", ["hall 5 2020-01-10T08:00:00+09:00 BEAT"]) == "saved"
     expect send("hall", ["hall 3 2020-01-06T07:00:02+09:00 CANCEL 12 down"]) == "late"
@@ -232,6 +230,22 @@ test "a call that's taken back reads the same after four more days and a restart
     start([])
     sign_in("secretary")
     expect commands.map(command => ask("secretary", command)) == reports
+  })
+}
+
+test "HELP counts the 3 seconds for taking a call back from its first press" {
+  with_server(() => {
+    sign_in("chair")
+    help = ask("chair", "HELP")
+    lines = help.lines()
+    canceled = lines.find_where(line => line.starts_with("A call is canceled if"))
+      else panic("HELP has no rule for canceled calls")
+    expect lines[canceled + 1..canceled + 3] == [
+      "A CANCEL within 3 seconds of a call's first press takes the call back. It's in no average.",
+      "An extra press doesn't start those 3 seconds afresh, even after a full car.",
+    ]
+    expect not help.contains("within 3 seconds of a press")
+    expect not help.contains("it still gets the 30 seconds")
   })
 }
 

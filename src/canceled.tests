@@ -1,4 +1,6 @@
 // What the committee reads about calls that the elevator canceled, or that were taken back.
+import random
+import ./queries
 import ./records { Record }
 import ./stories { among_beats, ask, records_of, seconds_of, set_aside, state_of, with_two_cars }
 
@@ -385,4 +387,80 @@ test "a lost record can't cut a wait short by making an extra press look like a 
 
 test "a gap that doesn't set a slip aside doesn't set aside the wait that follows it" {
   expect longest_after(["-90 a BEAT LOST"] + slip + pressed_at_30) == [wait_from_30, one_taken_back]
+}
+
+// ## What HELP says
+
+// The rule as the committee reads it, so that neither HELP nor the reports can change alone.
+data HelpRule { take_back_seconds: Int, is_from_first_press: Bool, follow_up_seconds: Int }
+
+// The number that follows these words in HELP, and the rest of its line.
+fn number_in_help(words: Str) -> (Int, Text) {
+  rest = queries.help.lines().filter_map(line => line.strip_prefix(words)).first()
+    else panic("HELP has no line that begins with these words")
+  (number, remainder) = rest.cut(' ')
+  (number.to_int() else panic("a number follows them"), remainder else "")
+}
+
+fn rule_in_help() -> HelpRule {
+  (take_back_seconds, rest) = number_in_help("A CANCEL within ")
+  HelpRule {
+    take_back_seconds,
+    is_from_first_press: rest.starts_with("seconds of a call's first press"),
+    follow_up_seconds: number_in_help(
+      "A call is canceled if no press or car follows its CANCEL in "
+    ).0,
+  }
+}
+
+// A press at second 0, and up to two extra ones, each of which may follow a full car.
+fn presses_of_one_call(edit rng: random.Rng) -> List<Text> {
+  var events: List<Text> = ["0 hall PRESS 12 down"], now = 0
+  for _ in 0..rng.below(3) {
+    if rng.below(3) == 0 {
+      now += 11 + rng.below(100)
+      events += ["{now - 10} a OPEN 12 down", "{now} a CLOSE 12 90"]
+      now += 1 + rng.below(30)
+    } else {
+      now += 1 + rng.below([2, 600][rng.below(2)])
+    }
+
+    events.push("{now} hall PRESS 12 down{["", " lit"][rng.below(2)]}")
+  }
+
+  events
+}
+
+test "a waiting call is taken back, is canceled or goes on just as HELP says" (seed: u64) {
+  var rng = random.new(seed), events = presses_of_one_call(edit rng)
+  last_press_at = seconds_of(events[events.size - 1])
+  cancel_at = last_press_at + 1 + rng.below([5, 5, 60][rng.below(3)])
+  pause = [1 + rng.below(90), 30, 31][rng.below(3)]
+  next_at = cancel_at + pause
+
+  // The next to come is a car, or else a press that a car answers 10 seconds later.
+  is_pressed_next = each(false, true)
+  opens_at = if is_pressed_next { next_at + 10 } else { next_at }
+  events.push("{cancel_at} hall CANCEL 12 down")
+  if is_pressed_next { events.push("{next_at} hall PRESS 12 down") }
+  events += ["{opens_at} b OPEN 12 down", "{opens_at + 10} b CLOSE 12 10"]
+
+  rule = rule_in_help()
+  counted_from = if rule.is_from_first_press { 0 } else { last_press_at }
+  is_taken_back = cancel_at - counted_from <= rule.take_back_seconds
+  is_canceled = not is_taken_back and pause > rule.follow_up_seconds
+  state = state_of(among_beats(events.map(line => line[..])))
+  longest = ask(state, "LONGEST")
+  expect (longest.has(one_taken_back), longest.has(one_canceled)) == (is_taken_back, is_canceled)
+
+  // Neither is in an average, so that has only the next press's wait, if there is one.
+  waits_and_mean: Text = if not is_taken_back and not is_canceled {
+    "1 {opens_at / 60}:{(opens_at % 60).zero_pad(2)}"
+  } else if is_pressed_next {
+    "1 0:10"
+  } else {
+    "0 -"
+  }
+
+  expect ask(state, "FLOORS")[2].starts_with("12 {waits_and_mean} ")
 }

@@ -14,8 +14,8 @@ pub const help = """
   QUIT
   A wait has the cause "out of service" if a car was out during it. That car's silence isn't a gap.
   A call is canceled if no press or car follows its CANCEL in 30 seconds. It's in no average.
-  A CANCEL within 3 seconds of a press means that the call is taken back. It's in no average.
-  After its first press it's over at once. After an extra one, it still gets the 30 seconds.
+  A CANCEL within 3 seconds of a call's first press takes the call back. It's in no average.
+  An extra press doesn't start those 3 seconds afresh, even after a full car.
   service=short keeps the calls that had a car out at any time, and service=full all the others.
   A report takes options, as in: LONGEST from=2027-01-04 to=2027-01-08 top=5
   All but GAPS and OUTAGES also take these:  service=short floors=B1-9 hours=7-8 going=down

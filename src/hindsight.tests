@@ -529,15 +529,25 @@ pub fn Losses.can_hide_from(self, wait: Wait) -> Bool {
   )
 }
 
-// Whether this is a lost opening between the turn that ended the wait and the next press, which is
-// marked lit. README.md says that the wait can then miss the presses at the open car.
-pub fn Losses.is_lost_after_turn(self, record: Record, wait: Wait) -> Bool {
-  if record.event != :open(12, :down) or not @lost.has(record) { return false }
-  end = wait.watched_until
-  press = @log.first_where(it => it.at > end and it.event is :press(_, _, _)) else return false
-  press.event is :press(_, _, true)
-    and end < record.at < press.at
-    and visits_in(@log).any(it => it.car == wait.opening.car and it.turned and it.ended_at == end)
+// How many presses README.md lets this wait be counted without. If its car turned, and an opening
+// was lost between that and a lit press, they're the ones at the open car that no other answered.
+pub fn Losses.missable_presses(self, wait: Wait) -> Int {
+  (visits, end) = (visits_in(@log), wait.watched_until)
+  own = visits.first_where(it => it.car == wait.opening.car and it.turned and it.ended_at == end)
+    else return 0
+  next = @next_lit_press(end) else return 0
+  if not @lost.any(it => it.event == :open(12, :down) and end < it.at < next.at) { return 0 }
+
+  with_room = visits.filter(visit => not visit.left_full and not visit.turned)
+  answers = visits.map(visit => visit.opened_at) + with_room.map(visit => visit.ended_at)
+  presses_in(@log)
+    .count(at => own.opened_at < at < end and not answers.any(answer => at < answer < end))
+}
+
+// The first press after this time, if it's marked lit.
+fn Losses.next_lit_press(self, after: Moment) -> Record? {
+  press = try @log.first_where(it => it.at > after and it.event is :press(_, _, _))
+  if press.event is :press(_, _, true) { press } else { none }
 }
 
 // ## Missing records, among outages and cancellations

@@ -335,6 +335,30 @@ test "GAPS doesn't lengthen a gap that lasts until a closing" {
     == "1:00 from 2020-01-06 06:57:00, between records 10 and 12"
 }
 
+test "an opening that's lost between a turn and a lit press leaves out the press at the open car" {
+  story = among_beats([
+    "-200 b PASS 3 up 10",
+    "0 hall PRESS 12 down",
+    "40 a OPEN 12 down",
+    "42 hall PRESS 12 down",
+    "46 a OPEN 12 idle",
+    "50 a CLOSE 12 10",
+    "200 b OPEN 12 down LOST",
+    "210 b CLOSE 12 10",
+    "3000 hall PRESS 12 down lit",
+    "3020 a OPEN 12 down",
+    "3030 a CLOSE 12 10",
+  ])
+  expect before_and_after_arrival(story)
+    == (
+      ["0:40 from 07:00:00, pressed once, answered by car a", set_aside],
+      [
+        "0:40 from 07:00:00, pressed twice, answered by car a",
+        "0:20 from 07:50:00, pressed once, answered by car a",
+      ],
+    )
+}
+
 // ## Records that have the same time
 
 const much_later: List<Str> = [

@@ -332,9 +332,11 @@ fn complete_waits(log: [Record]) -> List<Wait> {
   found
 }
 
-fn account_of(wait: Wait) -> (Moment, Duration, Text, Int, Int) {
-  call = wait.call
-  (call.pressed_at, wait.length(), wait.opening.car, call.presses, call.causes.left_behind)
+fn account_of(wait: Wait) -> (Moment, Duration, Text, Int, Int) { account_with(wait, 0) }
+
+fn account_with(wait: Wait, more_presses: Int) -> (Moment, Duration, Text, Int, Int) {
+  (call, presses) = (wait.call, wait.call.presses + more_presses)
+  (call.pressed_at, wait.length(), wait.opening.car, presses, call.causes.left_behind)
 }
 
 test "whichever records are lost among bunched cars, a counted wait is one that happened" (
@@ -376,21 +378,22 @@ fn count_wrong_waits(seed: u64, is_quiet: Bool = false) -> Int {
     if losses.hides_the_end_of(wait) { continue }
     expect not lost.any(record => from <= record.at <= losses.end_of_visit(wait))
 
-    // No later record would have changed it either, but a lit press that was lost after its watch,
-    // or an opening between its car's turn and a lit press.
+    // No later record would have changed it either, but a lit press that was lost after its watch.
+    // An opening that was lost after its car's turn may change only its count of presses.
     findable = log.filter(
       record => not (record.at > wait.watched_until
-          and record.event is :press(_, _, true)
-          and lost.has(record))
-        and not losses.is_lost_after_turn(record, wait)
+        and record.event is :press(_, _, true)
+        and lost.has(record))
     )
+    accounts = [account_of(wait), account_with(wait, losses.missable_presses(wait))]
     mended = replayed(findable.filter(record => record.at >= from or not lost.has(record)))
     expect mended.any(
-      other => account_of(other) == account_of(wait) and other.call.causes == wait.call.causes
+      other => accounts.has(account_of(other)) and other.call.causes == wait.call.causes
     )
 
     if not truth.has(account_of(wait)) {
-      expect losses.can_hide_from(wait) or replayed(findable).map(account_of).has(account_of(wait))
+      expect losses.can_hide_from(wait)
+        or replayed(findable).any(other => accounts.has(account_of(other)))
       wrong += 1
     }
   }

@@ -552,21 +552,16 @@ fn Losses.next_lit_press(self, after: Moment) -> Record? {
 
 // ## Missing records, among outages and cancellations
 
-// Whether README.md says that these losses can make this call wrong, though it's counted.
+// Whether README.md says that these losses can make this call wrong, though it's counted, in more
+// than its missable presses.
 pub fn Losses.can_mislead(self, finding: Finding) -> Bool {
   pressed_at = finding.call().pressed_at
   from = min(pressed_at - 30s, @last_emptied(pressed_at))
   if @hides_a_car(from, pressed_at) or @hides_a_loss_after(from) { return true }
 
   :answered(judged) = finding else return false
-  @hides_the_end_of(judged.wait) or @misleads_by_a_lit_press(judged.wait.watched_until)
-}
-
-// Whether the next press is marked lit, and either it or an opening before it was lost.
-fn Losses.misleads_by_a_lit_press(self, after: Moment) -> Bool {
-  press = @log.first_where(it => it.at > after and it.event is :press(_, _, _)) else return false
-  press.event is :press(_, _, true)
-    and @lost.any(it => it == press or (after < it.at < press.at and it.event == :open(12, :down)))
+  @hides_the_end_of(judged.wait)
+    or (@next_lit_press(judged.wait.watched_until) is some(press) and @lost.has(press))
 }
 
 // Whether a lost record hid a car that stood open in this time, on any floor, and that then turned,

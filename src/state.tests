@@ -826,20 +826,32 @@ test "in any order of arrival, and however it's settled, each call and outage is
   }
 }
 
-// What a report says of a call, if it counts it.
-fn told_of(finding: Finding) -> (Moment, Duration?, Int, Causes, Service) {
+// What a report says of a call, if it counts it. Only a wait has a length and a car.
+data Told {
+  pressed_at: Moment,
+  answer: (Duration, Name)?,
+  presses: Int,
+  causes: Causes,
+  service: Service,
+}
+
+fn told_of(finding: Finding) -> Told {
   call = finding.call()
-  length: Duration? = if finding is :answered(judged) { judged.wait.length() } else { none }
+  answer: (Duration, Name)? = if finding is :answered(judged) {
+    (judged.wait.length(), judged.wait.opening.car)
+  } else {
+    none
+  }
 
   // Of two holds that are as long, either will do.
   hold = call.causes.longest_hold.map(it => Hold { car: "any", floor: 1, length: it.length })
-  (
-    call.pressed_at,
-    length,
-    call.presses,
-    Causes { ..call.causes, longest_hold: hold },
-    call.service(),
-  )
+  Told {
+    pressed_at: call.pressed_at,
+    answer,
+    presses: call.presses,
+    causes: Causes { ..call.causes, longest_hold: hold },
+    service: call.service(),
+  }
 }
 
 fn is_ended_and_complete(finding: Finding) -> Bool {
@@ -867,7 +879,13 @@ fn count_wrong_calls(seed: u64) -> Int {
   truth = whole.all_findings(controllers).map(told_of)
   counted = lossy.all_findings(controllers).filter(is_ended_and_complete)
   wrong = counted.filter(finding => not truth.has(told_of(finding)))
-  for finding in wrong { expect losses.can_mislead(finding) }
+  for finding in wrong {
+    told = told_of(finding)
+    missable = if finding is :answered(judged) { losses.missable_presses(judged.wait) } else { 0 }
+    expect losses.can_mislead(finding)
+      or truth.has(Told { ..told, presses: told.presses + missable })
+  }
+
   wrong.size
 }
 

@@ -1,18 +1,13 @@
 # Notes
 
 ## Open questions about the spec
-1. Should a press at a stuck car keep its wait if the second car leaves full just *before* the first turns?
-   The owner's rule is that nothing changes once the second has closed. So the press stays an extra one of
-   a neighbor's wait, and whoever was left behind starts afresh at their next press, which rule 2 is against.
-2. Should a second full car that opens again, and then turns, count as having left the caller behind? The
-   wait goes on past it, but only the first full car is counted then.
-
-README.md says what else the rules can still get wrong.
+None. README.md says what the rules can still get wrong.
 
 ## Rules that must always hold
 1. My call is answered only by a car that opens at my floor to go my way.
 2. Pressing again never restarts my wait, however many full cars leave me behind. Once my call has been
-   canceled or taken back, by README.md's rules, the next press begins a new one.
+   canceled or taken back, by README.md's rules, the next press begins a new one. A press at a stuck car
+   stays an extra one of that car's wait if a second has left before it turns, so it begins no wait of mine.
 3. A wait that overlaps missing records is counted separately, and moves no average.
 4. Every call is counted exactly once, in just one of `service=full` and `service=short`, in whatever
    order the records arrive and however often.
@@ -26,6 +21,7 @@ README.md says what else the rules can still get wrong.
 10. A call that's canceled or taken back moves no average, and none is counted as both.
 11. A call that has been settled reads as it did before.
 12. The hall's presses on other floors never change my wait's length.
+13. What `HELP` says of canceled calls, and of those that are taken back, is what the reports do.
 
 ## Other rules
 - A newcomer who presses just after a full car has left can't be told from someone who was left
@@ -95,7 +91,8 @@ README.md says what else the rules can still get wrong.
 - A car that changes its direction with its doors open has made one stop, and its hold goes on. The 20
   seconds begin afresh if it has been idle.
 - Each car that leaves the landing full during a wait has left the caller behind. So has the car that
-  opened for them and left full, even if they had just walked into another beside it.
+  opened for them and left full, even if they had just walked into another beside it. A second full car
+  that opens again, and then turns, isn't counted.
 - A car that was already open beside a full one follows the same rules as one that opens in the 30
   seconds after it. A car that turns round or goes idle there doesn't take whoever was left behind,
   and adds no time.

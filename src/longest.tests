@@ -163,6 +163,21 @@ test "that wait goes on if the second car leaves full, and its causes go by the 
     ]
 }
 
+test "if the second car leaves full before the turn, the wait runs from the next press" {
+  expect longest_after(beside_stuck_car([
+    "310 b CLOSE 12 90",
+    "311 a OUT",
+    "315 hall PRESS 12 down",
+    "500 b OPEN 12 down",
+    "510 b CLOSE 12 10",
+  ]))
+    == [
+      "3:05 from 07:05:15, pressed once, answered by car b",
+      "car a was out of service for 3:05",
+      "0:40 from 07:00:00, pressed twice, answered by car a",
+    ]
+}
+
 // ## A full car that opens again, and then turns
 
 // Car a leaves full at 610 and opens again at 612, and car b comes at 900.
@@ -217,6 +232,22 @@ test "a second car answers that wait, whether or not it has left by the time the
     "710 b CLOSE 12 10",
     "{each(705, 800)} a OUT",
   ]) == ["11:40 from 07:00:00, pressed twice, answered by car b", left_once]
+}
+
+test "a second full car that opens again and turns doesn't count as leaving the caller behind" {
+  expect longest_after([
+    "0 hall PRESS 12 down",
+    "40 a OPEN 12 down",
+    "50 a CLOSE 12 90",
+    "52 b OPEN 12 down",
+    "60 b CLOSE 12 90",
+    "62 b OPEN 12 down",
+    "65 b OPEN 12 idle",
+    "68 b CLOSE 12 10",
+    "70 hall PRESS 12 down",
+    "200 a OPEN 12 down",
+    "210 a CLOSE 12 10",
+  ]) == ["3:20 from 07:00:00, pressed twice, answered by car a", left_once]
 }
 
 // ## A press of a button that stayed lit

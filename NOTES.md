@@ -1,7 +1,11 @@
 # Notes
 
 ## Open questions about the spec
-None. README.md says what the rules can still get wrong.
+1. Should `HELP` add that a `CANCEL` ends no call at an open car, or for someone who got into one that turned?
+   If a opens at 40, with a press at 42 and a `CANCEL` at 43, `HELP` reads as if the call were taken back, but
+   the reports count a wait. That falls short of rule 13, since the owner has fixed both the words and the reports.
+
+README.md says what else the rules can still get wrong.
 
 ## Rules that must always hold
 1. My call is answered only by a car that opens at my floor to go my way.

@@ -1,12 +1,5 @@
 # Notes
 
-## Open questions about the spec
-1. Should `HELP` add that a `CANCEL` ends no call at an open car, or for someone who got into one that turned?
-   If a opens at 40, with a press at 42 and a `CANCEL` at 43, `HELP` reads as if the call were taken back, but
-   the reports count a wait. That falls short of rule 13, since the owner has fixed both the words and the reports.
-
-README.md says what else the rules can still get wrong.
-
 ## Rules that must always hold
 1. My call is answered only by a car that opens at my floor to go my way.
 2. Pressing again never restarts my wait, however many full cars leave me behind. Once my call has been
@@ -25,7 +18,8 @@ README.md says what else the rules can still get wrong.
 10. A call that's canceled or taken back moves no average, and none is counted as both.
 11. A call that has been settled reads as it did before.
 12. The hall's presses on other floors never change my wait's length.
-13. What `HELP` says of canceled calls, and of those that are taken back, is what the reports do.
+13. For a call that's waiting, with no car open for it and no turn, what `HELP` says of canceled calls and
+    of those that are taken back is what the reports do. It's a short guide, and README.md has the exceptions.
 
 ## Other rules
 - A newcomer who presses just after a full car has left can't be told from someone who was left

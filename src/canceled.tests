@@ -239,6 +239,17 @@ test "a CANCEL at an open car takes nothing back" {
   ]) == ["0:00 from 07:00:42, pressed once, answered by car a"]
 }
 
+test "a CANCEL at an open car that leaves full ends no call, though HELP doesn't mention that" {
+  expect longest_after([
+    "40 a OPEN 12 down",
+    "42 hall PRESS 12 down",
+    "43 hall CANCEL 12 down",
+    "50 a CLOSE 12 90",
+    "200 b OPEN 12 down",
+    "210 b CLOSE 12 10",
+  ]) == ["2:38 from 07:00:42, pressed once, answered by car b", "left behind by a full car once"]
+}
+
 test "a call that's taken back is watched for gaps as a canceled one is, but only until its CANCEL" {
   (gap, outcome) = each<(List<Str>, Text)>(
     (["0 a BEAT LOST"], set_aside),

@@ -75,6 +75,17 @@ test "each line of a datagram gets its own receipt" {
   })
 }
 
+test "a record may end in CR LF, and an empty line gets a receipt unless it's at the end" {
+  with_server(() => {
+    beats: List<Text> = [
+      "hall 1 2020-01-06T07:00:01+09:00 BEAT",
+      "hall 2 2020-01-06T07:00:02+09:00 BEAT",
+    ]
+    expect send("hall", ["{beats[0]}\r\n\r\n{beats[1]}\r\n\r\n"]) == "saved malformed saved"
+    expect send("hall", beats) == "duplicate duplicate"
+  })
+}
+
 test "a datagram that isn't signed with the key gets no reply, and saves nothing" {
   with_server(() => {
     expect exchange("stranger", press) == ""
@@ -283,6 +294,24 @@ test "a mistyped command leaves the connection open, and QUIT or an endless line
     (line, farewell) = each(("QUIT", "OK\n"), ("x".repeat(2_000)[..], "ERR line too long\n"))
     reply = write_bytes("chair", "{line}\n", 5s)
     expect reply.bytes() == farewell and reply.is_closed()
+  })
+}
+
+test "a command may be in lower case and end in CR LF, and a reply's lines end in LF alone" {
+  with_server(() => {
+    reply = write_bytes("chair", "login {token}\r\n\r\noutages\r\nquit\r\n", 5s)
+    expect reply.bytes() == "OK\nERR unknown command, try HELP\nNo outages.\nOK\nOK\n"
+  })
+}
+
+test "a command may have 1,024 bytes before its line's end, and no more" {
+  with_server(() => {
+    sign_in("chair")
+    ending = each("\n", "\r\n")
+    longest = write_bytes("chair", "{"OUTAGES".pad_end(1_024)}{ending}", 5s)
+    expect longest.bytes() == "No outages.\nOK\n" and not longest.is_closed()
+    too_long = write_bytes("chair", "{"OUTAGES".pad_end(1_025)}{ending}", 5s)
+    expect too_long.bytes() == "ERR line too long\n" and too_long.is_closed()
   })
 }
 

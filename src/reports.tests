@@ -50,6 +50,24 @@ test "the floors are listed from the top, and then the tower's thirds" {
   ]
 }
 
+test "the thirds leave out the lobby and the basements, and the middle takes any floors left over" {
+  var story: List<Text> = []
+  calls: List<(Int, Text, Text, Int)> = [(0, "B1", "up", 5), (200, "1", "up", 5)]
+  for (at, floor, way, length) in calls
+      + List.filled_by(8, i => (200 * (i + 2), "{i + 2}", Text("down"), 10 * (i + 2))) {
+    story.push("{at} hall PRESS {floor} {way}")
+    story.push("{at + length} a OPEN {floor} {way}")
+    story.push("{at + length + 10} a CLOSE {floor} 10")
+  }
+
+  state = state_after(story.map(line => line[..]))
+  totals = ask(state, "FLOORS")[13..].map(line => line.words().list()[..4].join(" "))
+  expect totals == ["high 8-9 2 1:25", "middle 4-7 4 0:55", "low 2-3 2 0:25", "all 10 0:45 0:40"]
+
+  [.., "", all] = ask(state, "FLOORS", "floors=B1-3")[..] else panic("there are no thirds")
+  expect all.starts_with("all 4 0:15 ")
+}
+
 test "the hours are Korean hours" {
   expect ask(busy_morning(), "HOURS")[2..] == [
     "07h 1 3:00 3:00 3:00 3:00 100% 100% 0% 100% 0% 0 0 0 0 ████████████████████",
@@ -118,6 +136,27 @@ test "a longer wait pushes a shorter one off the list, and an equal one doesn't"
   ])
   expect ask(state, "LONGEST", "top=1")[0].starts_with("0:09 floor 3 ")
   expect ask(state, "LONGEST", "top=1").size == 2
+}
+
+test "top doesn't limit the calls that have no answer, which are listed earliest first" {
+  state = state_after([
+    "0 hall PRESS 12 down",
+    "40 a OPEN 12 down",
+    "50 a CLOSE 12 10",
+    "100 hall PRESS 12 down",
+    "120 a OPEN 12 down",
+    "130 a CLOSE 12 10",
+    "200 hall PRESS 9 down",
+    "210 hall PRESS 5 down",
+  ])
+  expect ask(state, "LONGEST", "top=1") == [
+    "0:40 floor 12 going down, from 2020-01-06 07:00:00, pressed once, answered by car a",
+    no_cause,
+    "no answer yet floor 9 going down, from 2020-01-06 07:03:20, pressed once",
+    no_cause,
+    "no answer yet floor 5 going down, from 2020-01-06 07:03:30, pressed once",
+    no_cause,
+  ]
 }
 
 test "each controller's gaps are listed, longest first" {

@@ -206,6 +206,16 @@ test "outages are listed longest first, and the earlier of two equal ones first"
     == ["0:09 car b, from 2020-01-06 07:00:00", "0:09 car a, from 2020-01-06 07:00:05"]
 }
 
+test "outages that are as long and as early are listed by name, whichever arrived first" {
+  state = state_of(["100 b OUT", "160 b BEAT", "100 a OUT", "160 a BEAT"])
+  lines: List<Text> = [
+    "1:00 car a, from 2020-01-06 07:01:40",
+    "1:00 car b, from 2020-01-06 07:01:40",
+  ]
+  expect ask(state, "OUTAGES") == lines
+  expect ask(state, "OUTAGES top=1") == lines[..1]
+}
+
 // Midnight is at second 61,200.
 test "the days choose whole outages, however much has been settled" {
   var state = state_of([

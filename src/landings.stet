@@ -1,5 +1,7 @@
 // One button on one floor, and the rules for when its wait begins and ends. Only this module can
 // make or change a Call or a Wait.
+part landings/calls, landings/turns, landings/cancellations, landings/terms
+
 import bytes { Bytes }
 import ./causes { Absence, Causes }
 import ./ledger { Group, carries_over }
@@ -17,84 +19,6 @@ pub data Opening { car: Name, floor: Floor, direction: Direction?, at: Moment }
 
 // A car whose doors stand open for this landing, as far as its records go.
 pub data OpenCar { name: Name, opened_at: Moment, last_heard_at: Moment, is_silent: Bool }
-
-pub type Call {
-  pub readonly floor: Floor,
-  pub readonly direction: Direction,
-  pub readonly pressed_at: Moment,  // The first press.
-  pub readonly lit_at: Moment,      // The same, or the press that followed being left behind.
-  pub readonly presses: Int = 1,
-  pub readonly causes: Causes = Causes {},
-  pub readonly watched_from: Moment,  // Before the first press, if an earlier one may be missing.
-  // One was out of service at the first press. That counts even if the wait has no causes.
-  pub readonly was_car_out: Bool = false,
-}
-  claim @watched_from <= @pressed_at <= @lit_at
-
-pub type Service = full | short
-
-pub fn Call.service(self) -> Service {
-  if @was_car_out or not @causes.absences.is_empty() { :short } else { :full }
-}
-
-fn Call.is_just_made(self, now: Moment) -> Bool { now - @pressed_at <= take_back_within }
-
-// A call, and the opening that answered it.
-pub type Wait {
-  pub readonly call: Call,
-  pub readonly opening: Opening,
-  pub readonly watched_until: Moment,  // Until then, it could have gone on after all.
-}
-  // **Answers.** A call is answered only by a car that opens at its floor to go its way.
-  claim @opening.floor == @call.floor and @opening.direction == @call.direction
-  claim @watched_until >= @opening.at and @watched_until >= @call.lit_at
-
-fn Wait.new(call: Call, opening: Opening) -> Wait {
-  proved require opening.floor == call.floor and opening.direction == call.direction
-
-  Wait { call, opening, watched_until: max(opening.at, call.lit_at) }
-}
-
-fn Wait.watch_until(edit self, at: Moment) { @watched_until = max(@watched_until, at) }
-
-// Whether the button was only lit while an earlier car, which made this opening, stood open.
-fn Wait.began_at(self, earlier: Opening) -> Bool {
-  earlier.at <= @call.pressed_at and @call.lit_at == @call.pressed_at and earlier.at < @opening.at
-}
-
-// A wait takes no time if the doors were already open when the button was pressed.
-pub fn Wait.answered_at(self) -> Moment { max(@opening.at, @call.lit_at) }
-
-pub fn Wait.length(self) -> Duration {
-  // **Extra presses.** It runs from the first press, however often the button has been lit since.
-  claim result >= 0s and @call.pressed_at + result == max(@opening.at, @call.lit_at)
-
-  @answered_at() - @call.pressed_at
-}
-
-// A button was put out with no car, when its call had these causes. `follows_press` says that this
-// may have been a slip. Earlier releases set it after any press, or never.
-pub data Cancellation { at: Moment, causes: Causes, follows_press: Bool = false }
-
-// Until then, a press or an opening lets the wait go on.
-pub fn Cancellation.is_final(self, now: Moment) -> Bool { now - @at > press_again_within }
-
-// A call that the elevator dropped, or that its caller took back. It has no length.
-pub type CanceledCall {
-  pub readonly call: Call,
-  pub readonly watched_until: Moment,
-  pub readonly is_taken_back: Bool = false,
-}
-
-// How a call ended.
-pub type Ending = answered(Wait) | canceled(CanceledCall)
-
-pub fn Ending.call(self) -> read Call {
-  match self {
-    :answered(wait) => wait.call
-    :canceled(canceled) => canceled.call
-  }
-}
 
 // Which full car was the last to close its doors on an answered wait.
 type LastFullCar = answering | later(Name) | later_and_reopened
@@ -116,9 +40,6 @@ pub data SecondWait {
 pub data Reopening { left_at: Moment, has_answered: Bool }
 
 fn Reopening.is_in_time(self, at: Moment) -> Bool { at - @left_at <= press_again_within }
-
-// The only open car turned round or went idle, after a press that would begin a wait.
-pub data Turn { opening: Opening, at: Moment }
 
 // A call was taken back at once. A record that's missing since `watched_from` could show that its
 // press was an extra one, of a wait that the next press carries on.
@@ -180,93 +101,9 @@ pub type Landing {
       and call.lit_at == call.pressed_at
   }
 
-pub Call is Bytes
-pub Wait is Bytes
-pub CanceledCall is Bytes
 pub Landing is Bytes { removed = ["last_pressed_at"] }
 
 pub fn Landing.new(floor: Floor, direction: Direction) -> Landing { Landing { floor, direction } }
-
-pub spec fn Call.group(self) -> Group { Group { first_at: @pressed_at, presses: @presses } }
-
-pub spec fn Call.presses_at(self, button: (Floor, Direction)) -> Int {
-  if (@floor, @direction) == button { @presses } else { 0 }
-}
-
-pub spec fn groups_of(waits: [Wait]) -> [Group] { waits.map(wait => wait.call.group()) }
-
-pub spec fn group_of(wait: Wait?) -> [Group] {
-  if wait is some(it) { [it.call.group()] } else { [] }
-}
-
-// The last opening to have answered a press here, of the wait that hasn't ended.
-pub spec fn Landing.latest_answer(self) -> Opening? { @fallback?.opening else @answered?.opening }
-
-pub spec fn Landing.remembers(self, opening: Opening) -> Bool {
-  @answered?.opening == opening
-    or @fallback?.opening == opening
-    or @second?.wait.opening == opening
-    or @turn?.opening == opening
-}
-
-// The waits that this landing hasn't given out yet, oldest first. A second wait stands apart from
-// the one that counts its presses, until they can no longer be parted.
-pub spec fn Landing.held(self) -> [Group] {
-  answered: [Group] = if @answered is some(first) and @second is some(it) {
-    presses = first.call.presses - it.wait.call.presses
-    [Group { first_at: first.call.pressed_at, presses }, it.wait.call.group()]
-  } else {
-    group_of(@answered)
-  }
-
-  answered + if @waiting is some(call) { [call.group()] } else { [] }
-}
-
-// The two agree on all that decides when a wait begins and ends. Their causes may differ.
-pub spec fn Landing.waits_like(self, other: Landing) -> Bool {
-  @answered == other.answered
-    and @left_full_at == other.left_full_at
-    and @reopening == other.reopening
-    and @fallback == other.fallback
-    and @second?.wait == other.second?.wait
-    and @has_lost_car == other.has_lost_car
-    and @is_overtaken == other.is_overtaken
-    and @turn == other.turn
-    and @waiting?.pressed_at == other.waiting?.pressed_at
-    and @waiting?.presses == other.waiting?.presses
-}
-
-// A wait that ends now is this button's own. It's watched for gaps until now, or if a full car has
-// left, until that car's 30 seconds are over. If a car has turned, it's watched until that did.
-pub spec fn Landing.may_give_out(self, wait: Wait, now: Moment) -> Bool {
-  wait.call.floor == @floor
-    and wait.call.direction == @direction
-    and wait.watched_until
-      >= if @left_full_at is some(left_at) { left_at + 30s } else { min(now, @turn?.at else now) }
-}
-
-// Over 30 seconds have passed since a car turned, with no press and no opening.
-pub spec fn Landing.has_got_in(self, now: Moment) -> Bool {
-  @turn is some(turn) and now - turn.at > 30s
-}
-
-// The wait of whoever got into the car that turned. Their presses are extra ones of the wait that
-// it answered, or else make one that took no time. It's watched until the 30 seconds are over.
-pub spec fn Landing.is_wait_of_rider(self, wait: Wait?) -> Bool {
-  turn = @turn else return false
-  call = @waiting else return false
-  it = wait else return false
-  if @answered is some(earlier) {
-    it.call == Call { ..earlier.call, presses: it.call.presses }
-      and it.call.presses == earlier.call.presses + call.presses
-      and it.opening == earlier.opening
-      and it.watched_until == max(earlier.watched_until, turn.at + 30s)
-  } else {
-    it.call == Call { ..call, causes: Causes {} }
-      and it.opening == turn.opening
-      and it.watched_until == max(max(turn.opening.at, call.pressed_at), turn.at + 30s)
-  }
-}
 
 pub fn Landing.is_served_by(self, opening: Opening) -> Bool {
   opening.floor == @floor and opening.direction == @direction
@@ -305,10 +142,6 @@ fn Landing.has_just_been_left(self, now: Moment) -> Bool {
 fn Landing.has_had_no_car(self, open_cars: [OpenCar]) -> Bool {
   left_at = @left_full_at else return false
   not @has_lost_car and open_cars.all(car => car.is_silent and car.last_heard_at < left_at)
-}
-
-fn Landing.has_just_turned(self, now: Moment) -> Bool {
-  @turn is some(turn) and now - turn.at <= press_again_within
 }
 
 fn Landing.has_just_seen_full_car(self, now: Moment) -> Bool {
@@ -386,36 +219,6 @@ fn Landing.board(edit self, opening: Opening) {
   } else {
     @answered = @walked_in(latecomer, opening)
   }
-}
-
-// Decides whether the caller got into a car that has turned, and returns that car's wait.
-fn Landing.end_turn(edit self, is_still_waiting: Bool) -> Wait? {
-  Turn { opening, at } = try @turn
-  if not is_still_waiting {
-    @board(opening)
-    if edit @answered is some(wait) { wait.watch_until(at + press_again_within) }
-  }
-
-  @take_answered(at)
-}
-
-// The wait that has been answered, if no record before `now` has ended it.
-pub fn Landing.provisional_wait(self, now: Moment) -> Wait? {
-  // **Getting in.** Whoever got into a car that turned isn't waiting, and no press is dropped.
-  claim if @has_got_in(now) { @is_wait_of_rider(result) and @unanswered_call(now) is none }
-  claim if not @has_got_in(now) {
-    result?.call == @answered?.call
-      and result?.opening == @answered?.opening
-      and @unanswered_call(now) == @waiting
-  }
-
-  if @turn is none { return @answered }
-  var landing = copy self
-  landing.end_turn(@has_just_turned(now))
-}
-
-pub fn Landing.unanswered_call(self, now: Moment) -> Call? {
-  if @turn is none or @has_just_turned(now) { @waiting } else { none }
 }
 
 // This and the methods below return the waits that have become final.
@@ -637,29 +440,6 @@ fn Landing.answer_extra_press(
   }
 }
 
-// The answering car has turned, so whoever pressed at it is getting into the second. Returns the
-// first car's wait, without their presses.
-fn Landing.part_from_second(edit self, at: Moment) -> Wait? {
-  second = try @second
-  (fallback, last_full_car, is_overtaken) = (@fallback, @last_full_car, @is_overtaken)
-  var first = try @take_answered(at)
-  first.call.presses -= second.wait.call.presses
-
-  var wait = second.wait
-  wait.watch_until(at)
-  @answered = wait
-  @note_reopening()
-  @causes_so_far = second.causes_so_far
-  @causes_when_relit = second.causes_when_relit
-  @last_full_car = last_full_car
-  @is_overtaken = is_overtaken
-  if fallback is some(it) and second.fallback_causes is some(causes) {
-    @fallback = Fallback { ..it, causes }
-  }
-
-  first
-}
-
 // The last full car may open again before it goes, as when someone has to step out. Then it hasn't
 // left anyone behind yet.
 fn Landing.take_back_leaving(edit self, car: Name, open_cars: [OpenCar]) {
@@ -670,53 +450,6 @@ fn Landing.take_back_leaving(edit self, car: Name, open_cars: [OpenCar]) {
     if is_any_open_since(open_cars, @left_full_at) { return }
     @reopening = @left_full_at.take().map(left_at => Reopening { left_at, has_answered: false })
   }
-}
-
-// The car that had opened again has turned, so it left the caller behind after all, when it closed
-// full. Returns their wait if another car has since ended it.
-fn Landing.undo_reopening(edit self, at: Moment, open_cars: [OpenCar]) -> Wait? {
-  reopening = try @reopening.take()
-  if reopening.has_answered { @count_no_leaving() }
-  has_other_answer = @fallback is not none
-  @fall_back()
-  edit wait = @answered else return none
-  wait.watch_until(at)
-  if @last_full_car == :later(wait.opening.car) { @last_full_car = :answering }
-
-  // Another car has answered the wait, and may yet leave full too.
-  if has_other_answer and is_still_open(wait.opening, open_cars) {
-    if edit @causes_so_far is some(causes) { causes.left_behind += 1 }
-    @note_reopening()
-    return none
-  }
-
-  // The wait can go on until a car has left with room, or the 30 seconds pass with no press or car.
-  is_in_time = reopening.is_in_time(@waiting?.pressed_at else at)
-  is_followed = open_cars.any(car => reopening.is_in_time(car.opened_at) and not car.is_silent)
-  if @is_overtaken or not (is_in_time or is_followed) {
-    return if has_other_answer { @take_answered(at) } else { none }
-  }
-
-  if is_in_time and @waiting is some(again) {
-    @resume(again)
-  } else {
-    wait.watch_until(reopening.left_at + press_again_within)
-    @left_full_at = reopening.left_at
-  }
-
-  none
-}
-
-// The causes for the wait's going on have supposed that its car would leave full, and it hasn't.
-// Its leaving before the press still counts, even if it opens once more.
-fn Landing.count_no_leaving(edit self) {
-  wait = @answered else return
-  var causes = @causes_if_resumed(wait)
-  causes.left_behind -= 1
-  @causes_so_far = causes
-  if @last_full_car is :answering { @last_full_car = :later_and_reopened }
-  if edit @causes_when_relit is some(relit) { relit.left_behind -= 1 }
-  if edit @fallback is some(it) { it.causes.left_behind -= 1 }
 }
 
 fn is_any_open_since(open_cars: [OpenCar], since: Moment?) -> Bool {
@@ -903,154 +636,6 @@ pub fn Landing.lose_car(edit self, opening: Opening, at: Moment) -> Wait? {
   @has_lost_car = true
   @watch_other_car(at)
   if @left_full_at is none and @is_boarding(opening) { @take_answered(at) } else { none }
-}
-
-// The car that made this opening has turned round or gone idle, with its doors still open.
-// `open_cars` are the others that stand open here.
-pub fn Landing.see_turn(edit self, opening: Opening, at: Moment, open_cars: [OpenCar]) -> Wait? {
-  proved require opening.floor == @floor and opening.direction == @direction
-  claim carries_over((old self).held(), group_of(result) + @held())
-  claim if result is some(wait) {
-    (old self).may_give_out(wait, at) and (old self).remembers(wait.opening)
-  }
-
-  claim every other: Opening {
-    if @remembers(other) { (old self).remembers(other) or other == opening }
-  }
-
-  // **Extra presses.** A full car that opened again takes nobody by turning. A press in the 30
-  // seconds has carried on the wait, or still can, unless another car has come for it.
-  spec is_answering = (old @answered)?.opening.car == opening.car
-  spec left_at = if is_answering { (old @reopening)?.left_at } else { none }
-  spec has_pressed_in_time =
-    left_at is some(from) and old @waiting is some(call) and call.pressed_at - from <= 30s
-  claim @waiting == old @waiting
-    or (has_pressed_in_time and @waiting?.pressed_at == (old @answered)?.call.pressed_at)
-  claim if left_at is some(from) and old @fallback is none and not old @is_overtaken {
-    if has_pressed_in_time {
-      result is none and @waiting?.pressed_at == (old @answered)?.call.pressed_at
-    } else if old @waiting is none and at - from <= 30s {
-      result is none and @answered?.call == (old @answered)?.call and @left_full_at == from
-    }
-  }
-
-  // **A second car.** If one that opened for a press at this car is still open, it has answered a
-  // wait that runs from that press, and this car's wait is over.
-  spec has_second = is_answering
-    and left_at is none
-    and old @second is some(it)
-    and any car in open_cars {
-      car.name == it.wait.opening.car and car.opened_at == it.wait.opening.at
-    }
-
-  claim if has_second {
-    result?.opening == (old @answered)?.opening
-      and @answered?.call == (old @second)?.wait.call
-      and @answered?.opening == (old @second)?.wait.opening
-      and @turn is none
-  }
-
-  // **Getting in.** Otherwise the 30 seconds begin just if it was the only car open for a call that
-  // has been lit only once. The wait that it answered is kept for them, and any other is over.
-  spec goes_on = (has_pressed_in_time and not old @is_overtaken)
-    or (left_at is not none and old @fallback is not none)
-  claim if not has_second and not goes_on {
-    if old @waiting is some(call)
-        and call.lit_at == call.pressed_at
-        and every car in open_cars { car.is_silent } {
-      @turn == Turn { opening, at } and (@answered is not none) == is_answering
-    } else {
-      @turn is none or @turn == old @turn
-    }
-  }
-
-  var earlier: Wait? = none
-  if @is_answered_by(opening.car) {
-    if @reopening is not none {
-      earlier = @undo_reopening(at, open_cars)
-    } else if is_still_open(@second?.wait.opening, open_cars) {
-      return @part_from_second(at)
-    }
-  }
-
-  later = @begin_turn(opening, at, open_cars)
-  earlier else later
-}
-
-// Whoever pressed at the car that has turned may have got in, if no other is open.
-fn Landing.begin_turn(edit self, opening: Opening, at: Moment, open_cars: [OpenCar]) -> Wait? {
-  proved require opening.floor == @floor and opening.direction == @direction
-
-  is_new_call = @waiting is some(call) and call.lit_at == call.pressed_at
-  if not is_new_call or open_cars.any(car => not car.is_silent) { return @lose_car(opening, at) }
-
-  @watch_other_car(at)
-  anothers = if @is_answered_by(opening.car) { none } else { @take_answered(at) }
-  @turn = Turn { opening, at }
-  anothers
-}
-
-// Returns none if putting the button out now can't end a call. `open_cars` stand open here.
-pub fn Landing.see_cancel(edit self, at: Moment, open_cars: [OpenCar]) -> Cancellation? {
-  if @waiting is none or @turn is not none { @stray_cancel_at = at }
-  call = try @waiting
-  if @turn is not none or open_cars.any(car => not car.is_silent) { return none }
-  Cancellation { at, causes: call.causes, follows_press: call.is_just_made(at) }
-}
-
-// Ends the call at once, if a CANCEL that counts has come just after its first press. After an
-// extra press that would let pressing again restart a wait, so the CANCEL keeps its 30 seconds.
-// While an earlier wait is kept, a first press may yet turn out to be an extra one.
-pub fn Landing.take_back(edit self, at: Moment) -> CanceledCall? {
-  proved require @turn is none
-
-  // **Taken back.** The call is given out as it stands, and watched no longer.
-  claim if old @waiting is some(call) and at - call.pressed_at <= 3s and old @answered is none {
-    result == CanceledCall { call, watched_until: at, is_taken_back: true } and @held().is_empty()
-  } else {
-    result is none and self == old self
-  }
-
-  call = try @waiting
-  if not call.is_just_made(at) or @answered is not none { return none }
-  @waiting = none
-  @slip = Slip { at, watched_from: min(call.watched_from, call.pressed_at - press_again_within) }
-  CanceledCall { call, watched_until: at, is_taken_back: true }
-}
-
-// Nobody has pressed and no car has opened since the cancellation, so the call is over. So is any
-// wait before it, which was only kept for a car that has been lost or has gone silent.
-pub fn Landing.cancel(edit self, cancellation: Cancellation, now: Moment) -> List<Ending> {
-  // **Canceled calls.** The call is given out once, after any wait before it, and nothing is kept.
-  claim if old @turn is none and old @waiting is some(call) {
-    @held().is_empty() and result.last() is some(:canceled(it)) and it.call.group() == call.group()
-  } else {
-    self == old self and result.is_empty()
-  }
-
-  claim carries_over((old self).held(), result.map(ending => ending.call().group()) + @held())
-  claim every ending in result {
-    ending.call().floor == @floor and ending.call().direction == @direction and match ending {
-      :answered(wait) => (old self).may_give_out(wait, now)
-      :canceled(it) => it.watched_until == cancellation.at + 30s
-        and it.is_taken_back
-          == (cancellation.follows_press and cancellation.at - it.call.pressed_at <= 3s)
-    }
-  }
-
-  // A car that seemed to be switched off may have taken the caller after all.
-  if @turn is not none { return [] }
-  call = @waiting.take() else return []
-
-  // Since the CANCEL, a car that left full may have shown that its press was an extra one.
-  canceled = CanceledCall {
-    call: Call { ..call, causes: cancellation.causes },
-    watched_until: cancellation.at + press_again_within,
-    is_taken_back: cancellation.follows_press and call.is_just_made(cancellation.at),
-  }
-
-  earlier = @take_answered(now) else return [:canceled(canceled)]
-  [:answered(earlier), :canceled(canceled)]
 }
 
 // If two cars are open here at once, the people get into the one that answered them.

@@ -1,0 +1,83 @@
+// The terms that a landing's claims use.
+part of landings
+
+pub spec fn Call.group(self) -> Group { Group { first_at: @pressed_at, presses: @presses } }
+
+pub spec fn Call.presses_at(self, button: (Floor, Direction)) -> Int {
+  if (@floor, @direction) == button { @presses } else { 0 }
+}
+
+pub spec fn groups_of(waits: [Wait]) -> [Group] { waits.map(wait => wait.call.group()) }
+
+pub spec fn group_of(wait: Wait?) -> [Group] {
+  if wait is some(it) { [it.call.group()] } else { [] }
+}
+
+// The last opening to have answered a press here, of the wait that hasn't ended.
+pub spec fn Landing.latest_answer(self) -> Opening? { @fallback?.opening else @answered?.opening }
+
+pub spec fn Landing.remembers(self, opening: Opening) -> Bool {
+  @answered?.opening == opening
+    or @fallback?.opening == opening
+    or @second?.wait.opening == opening
+    or @turn?.opening == opening
+}
+
+// The waits that this landing hasn't given out yet, oldest first. A second wait stands apart from
+// the one that counts its presses, until they can no longer be parted.
+pub spec fn Landing.held(self) -> [Group] {
+  answered: [Group] = if @answered is some(first) and @second is some(it) {
+    presses = first.call.presses - it.wait.call.presses
+    [Group { first_at: first.call.pressed_at, presses }, it.wait.call.group()]
+  } else {
+    group_of(@answered)
+  }
+
+  answered + if @waiting is some(call) { [call.group()] } else { [] }
+}
+
+// The two agree on all that decides when a wait begins and ends. Their causes may differ.
+pub spec fn Landing.waits_like(self, other: Landing) -> Bool {
+  @answered == other.answered
+    and @left_full_at == other.left_full_at
+    and @reopening == other.reopening
+    and @fallback == other.fallback
+    and @second?.wait == other.second?.wait
+    and @has_lost_car == other.has_lost_car
+    and @is_overtaken == other.is_overtaken
+    and @turn == other.turn
+    and @waiting?.pressed_at == other.waiting?.pressed_at
+    and @waiting?.presses == other.waiting?.presses
+}
+
+// A wait that ends now is this button's own. It's watched for gaps until now, or if a full car has
+// left, until that car's 30 seconds are over. If a car has turned, it's watched until that did.
+pub spec fn Landing.may_give_out(self, wait: Wait, now: Moment) -> Bool {
+  wait.call.floor == @floor
+    and wait.call.direction == @direction
+    and wait.watched_until
+      >= if @left_full_at is some(left_at) { left_at + 30s } else { min(now, @turn?.at else now) }
+}
+
+// Over 30 seconds have passed since a car turned, with no press and no opening.
+pub spec fn Landing.has_got_in(self, now: Moment) -> Bool {
+  @turn is some(turn) and now - turn.at > 30s
+}
+
+// The wait of whoever got into the car that turned. Their presses are extra ones of the wait that
+// it answered, or else make one that took no time. It's watched until the 30 seconds are over.
+pub spec fn Landing.is_wait_of_rider(self, wait: Wait?) -> Bool {
+  turn = @turn else return false
+  call = @waiting else return false
+  it = wait else return false
+  if @answered is some(earlier) {
+    it.call == Call { ..earlier.call, presses: it.call.presses }
+      and it.call.presses == earlier.call.presses + call.presses
+      and it.opening == earlier.opening
+      and it.watched_until == max(earlier.watched_until, turn.at + 30s)
+  } else {
+    it.call == Call { ..call, causes: Causes {} }
+      and it.opening == turn.opening
+      and it.watched_until == max(max(turn.opening.at, call.pressed_at), turn.at + 30s)
+  }
+}

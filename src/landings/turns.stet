@@ -1,0 +1,195 @@
+// A car turns if it changes its direction, goes idle or goes out of service with its doors open.
+// The records don't say whether a caller got into it, so the next 30 seconds decide that.
+part of landings
+
+// The only open car turned round or went idle, after a press that would begin a wait.
+pub data Turn { opening: Opening, at: Moment }
+
+fn Landing.has_just_turned(self, now: Moment) -> Bool {
+  @turn is some(turn) and now - turn.at <= press_again_within
+}
+
+// The car that made this opening has turned round or gone idle, with its doors still open.
+// `open_cars` are the others that stand open here.
+pub fn Landing.see_turn(edit self, opening: Opening, at: Moment, open_cars: [OpenCar]) -> Wait? {
+  proved require opening.floor == @floor and opening.direction == @direction
+  claim carries_over((old self).held(), group_of(result) + @held())
+  claim if result is some(wait) {
+    (old self).may_give_out(wait, at) and (old self).remembers(wait.opening)
+  }
+
+  claim every other: Opening {
+    if @remembers(other) { (old self).remembers(other) or other == opening }
+  }
+
+  // **Extra presses.** A full car that opened again takes nobody by turning. A press in the 30
+  // seconds has carried on the wait, or still can, unless another car has come for it.
+  spec is_answering = (old @answered)?.opening.car == opening.car
+  spec left_at = if is_answering { (old @reopening)?.left_at } else { none }
+  spec has_pressed_in_time =
+    left_at is some(from) and old @waiting is some(call) and call.pressed_at - from <= 30s
+  claim @waiting == old @waiting
+    or (has_pressed_in_time and @waiting?.pressed_at == (old @answered)?.call.pressed_at)
+  claim if left_at is some(from) and old @fallback is none and not old @is_overtaken {
+    if has_pressed_in_time {
+      result is none and @waiting?.pressed_at == (old @answered)?.call.pressed_at
+    } else if old @waiting is none and at - from <= 30s {
+      result is none and @answered?.call == (old @answered)?.call and @left_full_at == from
+    }
+  }
+
+  // **A second car.** If one that opened for a press at this car is still open, it has answered a
+  // wait that runs from that press, and this car's wait is over.
+  spec has_second = is_answering
+    and left_at is none
+    and old @second is some(it)
+    and any car in open_cars {
+      car.name == it.wait.opening.car and car.opened_at == it.wait.opening.at
+    }
+
+  claim if has_second {
+    result?.opening == (old @answered)?.opening
+      and @answered?.call == (old @second)?.wait.call
+      and @answered?.opening == (old @second)?.wait.opening
+      and @turn is none
+  }
+
+  // **Getting in.** Otherwise the 30 seconds begin just if it was the only car open for a call that
+  // has been lit only once. The wait that it answered is kept for them, and any other is over.
+  spec goes_on = (has_pressed_in_time and not old @is_overtaken)
+    or (left_at is not none and old @fallback is not none)
+  claim if not has_second and not goes_on {
+    if old @waiting is some(call)
+        and call.lit_at == call.pressed_at
+        and every car in open_cars { car.is_silent } {
+      @turn == Turn { opening, at } and (@answered is not none) == is_answering
+    } else {
+      @turn is none or @turn == old @turn
+    }
+  }
+
+  var earlier: Wait? = none
+  if @is_answered_by(opening.car) {
+    if @reopening is not none {
+      earlier = @undo_reopening(at, open_cars)
+    } else if is_still_open(@second?.wait.opening, open_cars) {
+      return @part_from_second(at)
+    }
+  }
+
+  later = @begin_turn(opening, at, open_cars)
+  earlier else later
+}
+
+// The answering car has turned, so whoever pressed at it is getting into the second. Returns the
+// first car's wait, without their presses.
+fn Landing.part_from_second(edit self, at: Moment) -> Wait? {
+  second = try @second
+  (fallback, last_full_car, is_overtaken) = (@fallback, @last_full_car, @is_overtaken)
+  var first = try @take_answered(at)
+  first.call.presses -= second.wait.call.presses
+
+  var wait = second.wait
+  wait.watch_until(at)
+  @answered = wait
+  @note_reopening()
+  @causes_so_far = second.causes_so_far
+  @causes_when_relit = second.causes_when_relit
+  @last_full_car = last_full_car
+  @is_overtaken = is_overtaken
+  if fallback is some(it) and second.fallback_causes is some(causes) {
+    @fallback = Fallback { ..it, causes }
+  }
+
+  first
+}
+
+// The car that had opened again has turned, so it left the caller behind after all, when it closed
+// full. Returns their wait if another car has since ended it.
+fn Landing.undo_reopening(edit self, at: Moment, open_cars: [OpenCar]) -> Wait? {
+  reopening = try @reopening.take()
+  if reopening.has_answered { @count_no_leaving() }
+  has_other_answer = @fallback is not none
+  @fall_back()
+  edit wait = @answered else return none
+  wait.watch_until(at)
+  if @last_full_car == :later(wait.opening.car) { @last_full_car = :answering }
+
+  // Another car has answered the wait, and may yet leave full too.
+  if has_other_answer and is_still_open(wait.opening, open_cars) {
+    if edit @causes_so_far is some(causes) { causes.left_behind += 1 }
+    @note_reopening()
+    return none
+  }
+
+  // The wait can go on until a car has left with room, or the 30 seconds pass with no press or car.
+  is_in_time = reopening.is_in_time(@waiting?.pressed_at else at)
+  is_followed = open_cars.any(car => reopening.is_in_time(car.opened_at) and not car.is_silent)
+  if @is_overtaken or not (is_in_time or is_followed) {
+    return if has_other_answer { @take_answered(at) } else { none }
+  }
+
+  if is_in_time and @waiting is some(again) {
+    @resume(again)
+  } else {
+    wait.watch_until(reopening.left_at + press_again_within)
+    @left_full_at = reopening.left_at
+  }
+
+  none
+}
+
+// The causes for the wait's going on have supposed that its car would leave full, and it hasn't.
+// Its leaving before the press still counts, even if it opens once more.
+fn Landing.count_no_leaving(edit self) {
+  wait = @answered else return
+  var causes = @causes_if_resumed(wait)
+  causes.left_behind -= 1
+  @causes_so_far = causes
+  if @last_full_car is :answering { @last_full_car = :later_and_reopened }
+  if edit @causes_when_relit is some(relit) { relit.left_behind -= 1 }
+  if edit @fallback is some(it) { it.causes.left_behind -= 1 }
+}
+
+// Whoever pressed at the car that has turned may have got in, if no other is open.
+fn Landing.begin_turn(edit self, opening: Opening, at: Moment, open_cars: [OpenCar]) -> Wait? {
+  proved require opening.floor == @floor and opening.direction == @direction
+
+  is_new_call = @waiting is some(call) and call.lit_at == call.pressed_at
+  if not is_new_call or open_cars.any(car => not car.is_silent) { return @lose_car(opening, at) }
+
+  @watch_other_car(at)
+  anothers = if @is_answered_by(opening.car) { none } else { @take_answered(at) }
+  @turn = Turn { opening, at }
+  anothers
+}
+
+// Decides whether the caller got into a car that has turned, and returns that car's wait.
+fn Landing.end_turn(edit self, is_still_waiting: Bool) -> Wait? {
+  Turn { opening, at } = try @turn
+  if not is_still_waiting {
+    @board(opening)
+    if edit @answered is some(wait) { wait.watch_until(at + press_again_within) }
+  }
+
+  @take_answered(at)
+}
+
+// The wait that has been answered, if no record before `now` has ended it.
+pub fn Landing.provisional_wait(self, now: Moment) -> Wait? {
+  // **Getting in.** Whoever got into a car that turned isn't waiting, and no press is dropped.
+  claim if @has_got_in(now) { @is_wait_of_rider(result) and @unanswered_call(now) is none }
+  claim if not @has_got_in(now) {
+    result?.call == @answered?.call
+      and result?.opening == @answered?.opening
+      and @unanswered_call(now) == @waiting
+  }
+
+  if @turn is none { return @answered }
+  var landing = copy self
+  landing.end_turn(@has_just_turned(now))
+}
+
+pub fn Landing.unanswered_call(self, now: Moment) -> Call? {
+  if @turn is none or @has_just_turned(now) { @waiting } else { none }
+}

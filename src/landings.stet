@@ -352,40 +352,54 @@ pub fn Landing.open(edit self, opening: Opening, open_cars: [OpenCar]) -> Wait? 
 
   if not @is_served_by(opening) { return none }
   @slip = none
-  if @turn is not none {
-    before_turn = @end_turn(@has_just_turned(opening.at))
-    if @waiting.take() is some(call) { @answered = Wait(call, opening) }
-    @note_reopening()
-    return before_turn
-  }
+  if @turn is not none { return @open_after_turn(opening) }
+  if @waiting is none { return @open_for_nobody(opening, open_cars) }
+  if not @may_yet_be_left_behind(open_cars) { return @open_for_call(opening, open_cars) }
+  @answer_extra_press(opening, open_cars, has_walked_in: false)
+  none
+}
 
-  if @waiting is none and @left_full_at is none {
-    if @has_just_seen_full_car(opening.at) { @take_back_leaving(opening.car, open_cars) }
+// With nobody waiting, this may be a full car that's opening again. If it's too late for that, the
+// wait that a full car left behind is over, unless a car that followed it may yet leave full too.
+fn Landing.open_for_nobody(edit self, opening: Opening, open_cars: [OpenCar]) -> Wait? {
+  if @left_full_at is none {
+    if @has_just_seen_full_car(opening.at) { @see_opening_again(opening.car, open_cars) }
     return none
   }
 
-  if @waiting is none and @has_just_been_left(opening.at) {
-    @take_back_leaving(opening.car, open_cars)
+  if @has_just_been_left(opening.at) {
+    @see_opening_again(opening.car, open_cars)
     return none
   }
 
-  if @may_yet_be_left_behind(open_cars) {
-    @answer_extra_press(opening, open_cars, has_walked_in: false)
-    return none
-  }
-
-  // A car that followed the full one is still open, and may leave full too. A press that has to be
-  // answered before that's known carries on the first wait, rather than risk restarting it.
   @watch_open_cars(open_cars)
-  if @left_full_at is not none and is_any_open_since(open_cars, @answered?.opening.at) {
-    again = @waiting else return none  // Nobody has pressed yet, so the wait is kept.
-    @resume(again)
-  }
+  if @is_full_car_followed(open_cars) { none } else { @take_answered(opening.at) }
+}
 
+// Any earlier wait is over, unless a car that followed its full one may yet leave full too. A press
+// that has to be answered before that's known carries on that wait, rather than risk restarting it.
+fn Landing.open_for_call(edit self, opening: Opening, open_cars: [OpenCar]) -> Wait? {
+  proved require opening.floor == @floor and opening.direction == @direction
+
+  @watch_open_cars(open_cars)
+  if @is_full_car_followed(open_cars) and @waiting is some(again) { @resume(again) }
   earlier = @take_answered(opening.at)
-  if @waiting.take() is some(call) { @answered = Wait(call, opening) }
-  @note_reopening()
+  @answer(opening)
   earlier
+}
+
+// Whether the answering car has left full, and one that opened no sooner than it is still open.
+fn Landing.is_full_car_followed(self, open_cars: [OpenCar]) -> Bool {
+  @left_full_at is not none and is_any_open_since(open_cars, @answered?.opening.at)
+}
+
+fn Landing.answer(edit self, opening: Opening) {
+  proved require opening.floor == @floor and opening.direction == @direction
+  proved require @answered is none and @turn is none
+
+  call = @waiting.take() else return
+  @answered = Wait(call, opening)
+  @note_reopening()
 }
 
 // Notes whether the car that has answered had only just closed full on the same caller.
@@ -421,7 +435,7 @@ fn Landing.answer_extra_press(
   again = @waiting.take() else return
   wait.call.presses += again.presses
   if edit @second is some(it) { it.wait.call.presses += again.presses }
-  @last_full_car = :answering                  // After a press, no car's leaving is taken back.
+  @last_full_car = :answering                  // After a press, no car's leaving is undone.
   if @fallback?.opening == opening { return }  // It has answered an earlier one.
 
   // After a full car has opened again, a late press doesn't carry on the wait if that car turns.
@@ -442,7 +456,7 @@ fn Landing.answer_extra_press(
 
 // The last full car may open again before it goes, as when someone has to step out. Then it hasn't
 // left anyone behind yet.
-fn Landing.take_back_leaving(edit self, car: Name, open_cars: [OpenCar]) {
+fn Landing.see_opening_again(edit self, car: Name, open_cars: [OpenCar]) {
   if @last_full_car == :later(car) {
     @last_full_car = :later_and_reopened
     @explain((causes, _) => causes.left_behind -= 1)

@@ -2,9 +2,11 @@
 // later.
 part of landings
 
-// A button was put out with no car, when its call had these causes. `follows_press` says that this
-// may have been a slip. Earlier releases set it after any press, or never.
-pub data Cancellation { at: Moment, causes: Causes, follows_press: Bool = false }
+// A button was put out with no car, when its call had these causes. It may be a slip if that was
+// just after the call's first press. Earlier releases said so after any press, or never.
+pub data Cancellation { at: Moment, causes: Causes, may_be_slip: Bool = false }
+
+pub Cancellation is Bytes { may_be_slip as "follows_press" }
 
 // Until then, a press or an opening lets the wait go on.
 pub fn Cancellation.is_final(self, now: Moment) -> Bool { now - @at > press_again_within }
@@ -14,7 +16,7 @@ pub fn Landing.see_cancel(edit self, at: Moment, open_cars: [OpenCar]) -> Cancel
   if @waiting is none or @turn is not none { @stray_cancel_at = at }
   call = try @waiting
   if @turn is not none or open_cars.any(car => not car.is_silent) { return none }
-  Cancellation { at, causes: call.causes, follows_press: call.is_just_made(at) }
+  Cancellation { at, causes: call.causes, may_be_slip: call.is_just_made(at) }
 }
 
 // Ends the call at once, if a CANCEL that counts has come just after its first press. After an
@@ -53,7 +55,7 @@ pub fn Landing.cancel(edit self, cancellation: Cancellation, now: Moment) -> Lis
       :answered(wait) => (old self).may_give_out(wait, now)
       :canceled(it) => it.watched_until == cancellation.at + 30s
         and it.is_taken_back
-          == (cancellation.follows_press and cancellation.at - it.call.pressed_at <= 3s)
+          == (cancellation.may_be_slip and cancellation.at - it.call.pressed_at <= 3s)
     }
   }
 
@@ -65,7 +67,7 @@ pub fn Landing.cancel(edit self, cancellation: Cancellation, now: Moment) -> Lis
   canceled = CanceledCall {
     call: Call { ..call, causes: cancellation.causes },
     watched_until: cancellation.at + press_again_within,
-    is_taken_back: cancellation.follows_press and call.is_just_made(cancellation.at),
+    is_taken_back: cancellation.may_be_slip and call.is_just_made(cancellation.at),
   }
 
   earlier = @take_answered(now) else return [:canceled(canceled)]

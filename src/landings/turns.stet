@@ -175,6 +175,16 @@ fn Landing.end_turn(edit self, is_still_waiting: Bool) -> Wait? {
   @take_answered(at)
 }
 
+// A car that opens within 30 seconds of the turn answers the caller. A later one answers nobody.
+fn Landing.open_after_turn(edit self, opening: Opening) -> Wait? {
+  proved require opening.floor == @floor and opening.direction == @direction
+  proved require @turn is not none
+
+  before_turn = @end_turn(@has_just_turned(opening.at))
+  @answer(opening)
+  before_turn
+}
+
 // The wait that has been answered, if no record before `now` has ended it.
 pub fn Landing.provisional_wait(self, now: Moment) -> Wait? {
   // **Getting in.** Whoever got into a car that turned isn't waiting, and no press is dropped.

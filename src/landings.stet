@@ -1,6 +1,7 @@
 // One button on one floor, and the rules for when its wait begins and ends. Only this module can
 // make or change a Call or a Wait.
-part landings/calls, landings/turns, landings/cancellations, landings/terms
+part landings/calls, landings/turns, landings/cancellations, landings/history, landings/terms
+part landings/upgrade
 
 import bytes { Bytes }
 import ./causes { Absence, Causes }
@@ -41,10 +42,6 @@ pub data Reopening { left_at: Moment, has_answered: Bool }
 
 fn Reopening.is_in_time(self, at: Moment) -> Bool { at - @left_at <= press_again_within }
 
-// A call was taken back at once. A record that's missing since `watched_from` could show that its
-// press was an extra one, of a wait that the next press carries on.
-data Slip { at: Moment, watched_from: Moment }
-
 pub type Landing {
   pub readonly floor: Floor,
   pub readonly direction: Direction,
@@ -61,13 +58,7 @@ pub type Landing {
   pub readonly is_overtaken: Bool = false,  // Another car has left with room, while that one stood.
   // Whoever is waiting got into this car, unless the next press or opening shows otherwise.
   pub readonly turn: Turn? = none,
-  // When the last car had opened that left with room, and left no other open.
-  emptied_at: Moment = Moment.epoch(),
-  // When a full car last closed here, even if it answered no call.
-  full_car_seen_at: Moment? = none,
-  full_closings: Map<Name, Moment> = Map(),  // When each car last did, if its opening was known.
-  stray_cancel_at: Moment? = none,           // When a CANCEL last found no call here.
-  slip: Slip? = none,                        // The last, unless a car has opened since.
+  history: History = History {},
 
   // Only a car's closing shows when a wait ended, so these keep the causes for the other outcome.
   causes_so_far: Causes? = none,      // The answered wait's, in case it goes on after all.
@@ -100,8 +91,6 @@ pub type Landing {
       and @waiting is some(call)
       and call.lit_at == call.pressed_at
   }
-
-pub Landing is Bytes { removed = ["last_pressed_at"] }
 
 pub fn Landing.new(floor: Floor, direction: Direction) -> Landing { Landing { floor, direction } }
 
@@ -144,24 +133,6 @@ fn Landing.has_had_no_car(self, open_cars: [OpenCar]) -> Bool {
   not @has_lost_car and open_cars.all(car => car.is_silent and car.last_heard_at < left_at)
 }
 
-fn Landing.has_just_seen_full_car(self, now: Moment) -> Bool {
-  @full_car_seen_at is some(seen_at) and now - seen_at <= press_again_within
-}
-
-fn Landing.has_just_seen_stray_cancel(self, now: Moment) -> Bool {
-  @stray_cancel_at is some(seen_at) and now - seen_at <= press_again_within
-}
-
-// A press that seems to begin a wait is an extra one if the first was lost. That's suspected if the
-// button was lit, a car is open, a full one has just left or a CANCEL has just found no call, and
-// then the wait may date from any time since the landing was last emptied.
-fn Landing.earliest_start(self, at: Moment, is_lit_or_open: Bool) -> Moment {
-  looks_extra = is_lit_or_open or @has_just_seen_full_car(at) or @has_just_seen_stray_cancel(at)
-  from = if looks_extra { @emptied_at } else { at }
-  slip = @slip else return from
-  if at - slip.at <= press_again_within { min(from, slip.watched_from) } else { from }
-}
-
 // A car that may have been open for this landing is closing. Whoever pressed meanwhile, or presses
 // just after it has left full, may have been waiting since a press that was lost. A call that was
 // first pressed before the car opened is no such press. `opened_at` is none if that's unknown.
@@ -170,15 +141,15 @@ pub fn Landing.see_closing(edit self, opened_at: Moment?, at: Moment, is_full: B
   claim @waiting?.pressed_at == (old @waiting)?.pressed_at
 
   if edit @waiting is some(call) and (opened_at else call.pressed_at) <= call.pressed_at {
-    call.watched_from = min(call.watched_from, @emptied_at)
+    call.watched_from = min(call.watched_from, @history.emptied_at)
   }
 
   // The press didn't know of this car, and another may have answered it since.
   if opened_at is none and @turn is none and edit @answered is some(wait) {
-    wait.call.watched_from = min(wait.call.watched_from, @emptied_at)
+    wait.call.watched_from = min(wait.call.watched_from, @history.emptied_at)
   }
 
-  if is_full { @full_car_seen_at = at }
+  if is_full { @history.full_car_seen_at = at }
 }
 
 // Lets the answered wait go on, with the presses of whoever its car left behind.
@@ -258,10 +229,10 @@ pub fn Landing.press(
   // **Missing records.** A first press just after a CANCEL that found no call is watched as a lit
   // one is, and one just after a slip from as early as that was.
   claim if (old self).held().is_empty() and @waiting is some(call) {
-    (if was_lit or (old @stray_cancel_at is some(seen_at) and at - seen_at <= 30s) {
-      call.watched_from <= @emptied_at
+    (if was_lit or (old @history.stray_cancel_at is some(seen_at) and at - seen_at <= 30s) {
+      call.watched_from <= @history.emptied_at
     })
-      and if old @slip is some(slip) and at - slip.at <= 30s {
+      and if old @history.slip is some(slip) and at - slip.at <= 30s {
         call.watched_from <= slip.watched_from
       }
   }
@@ -277,7 +248,7 @@ pub fn Landing.press(
     return before_turn
   }
 
-  watched_from = min(at, @earliest_start(at, was_lit or not open_cars.is_empty()))
+  watched_from = min(at, @history.earliest_start(at, was_lit or not open_cars.is_empty()))
   call = Call {
     floor: @floor,
     direction: @direction,
@@ -351,7 +322,7 @@ pub fn Landing.open(edit self, opening: Opening, open_cars: [OpenCar]) -> Wait? 
   }
 
   if not @is_served_by(opening) { return none }
-  @slip = none
+  @history.slip = none
   if @turn is not none { return @open_after_turn(opening) }
   if @waiting is none { return @open_for_nobody(opening, open_cars) }
   if not @may_yet_be_left_behind(open_cars) { return @open_for_call(opening, open_cars) }
@@ -363,7 +334,7 @@ pub fn Landing.open(edit self, opening: Opening, open_cars: [OpenCar]) -> Wait? 
 // wait that a full car left behind is over, unless a car that followed it may yet leave full too.
 fn Landing.open_for_nobody(edit self, opening: Opening, open_cars: [OpenCar]) -> Wait? {
   if @left_full_at is none {
-    if @has_just_seen_full_car(opening.at) { @see_opening_again(opening.car, open_cars) }
+    if @history.has_just_seen_full_car(opening.at) { @see_opening_again(opening.car, open_cars) }
     return none
   }
 
@@ -402,13 +373,8 @@ fn Landing.answer(edit self, opening: Opening) {
   @note_reopening()
 }
 
-// Notes whether the car that has answered had only just closed full on the same caller.
 fn Landing.note_reopening(edit self) {
-  wait = @answered else return
-  closed_at = @full_closings.get(wait.opening.car) else return
-  if wait.call.pressed_at <= closed_at and wait.opening.at - closed_at <= press_again_within {
-    @reopening = Reopening { left_at: @full_car_seen_at else closed_at, has_answered: true }
-  }
+  if @answered is some(wait) { @reopening = @history.reopening_for(wait) }
 }
 
 // Whether a press is the answered wait's own, as its car is still open and may leave full. A car
@@ -545,7 +511,7 @@ pub fn Landing.close(edit self, opening: Opening, at: Moment, open_cars: [OpenCa
   }
 
   if not @is_served_by(opening) { return [] }
-  if open_cars.all(car => car.is_silent) { @emptied_at = opening.at }
+  if open_cars.all(car => car.is_silent) { @history.emptied_at = opening.at }
 
   // Whoever began their wait at this car has left in it, and not in one that has opened since.
   if @answered is some(wait)
@@ -602,7 +568,7 @@ pub fn Landing.close_full(edit self, opening: Opening, at: Moment) {
   }
 
   if not @is_served_by(opening) { return }
-  @full_closings[opening.car] = at
+  @history.full_closings[opening.car] = at
   if @left_full_at is not none or not @is_answered_by(opening.car) {
     @explain((causes, _) => causes.left_behind += 1)
     @last_full_car = :later(opening.car)

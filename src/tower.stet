@@ -38,7 +38,7 @@ pub type Tower {
   claim every button, landing in @landings { button == (landing.floor, landing.direction) }
   claim every car, stop in @stops { stop.opening.car == car }
 
-pub Tower is Bytes
+pub Tower is Bytes { is_saved = true }
 
 pub fn Tower.new() -> Tower { Tower {} }
 

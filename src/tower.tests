@@ -791,3 +791,122 @@ test "a call that an earlier release was about to take back after an extra press
   [:canceled(it)] = ended[..] else panic("the call has ended")
   expect call_text(it.call) == "9 down from 0" and not it.is_taken_back
 }
+
+// The last release with flat landings saved a tower after the first part of each of these stories,
+// which all begin with a press at 0. flat_landings.hex has those towers, one on each line.
+const interrupted: List<(List<Text>, List<Text>)> = [
+  // The answering car stands open.
+  (["10 z PASS 9 down 90", "40 a OPEN 9 down"], ["50 a CLOSE 9 90", "55 hall PRESS 9 down"]),
+  // It has left full.
+  (["40 a OPEN 9 down", "50 a CLOSE 9 90", "52 z PASS 9 down 10"], ["55 hall PRESS 9 down"]),
+  // A car has turned since, so a late lit press is a new call.
+  (
+    ["40 a OPEN 9 down", "50 a CLOSE 9 90", "52 b OPEN 9 down", "55 b OUT"],
+    ["90 hall PRESS 9 down lit"],
+  ),
+  // It has opened again, and someone has pressed at it.
+  (
+    ["40 a OPEN 9 down", "50 a CLOSE 9 90", "52 a OPEN 9 down", "53 hall PRESS 9 down"],
+    ["55 a OUT"],
+  ),
+  // It opens again for a lit button.
+  (
+    ["40 a OPEN 9 down", "50 a CLOSE 9 90", "51 hall PRESS 9 down"],
+    ["52 a OPEN 9 down", "53 hall PRESS 9 down", "55 a OUT"],
+  ),
+  // It has done so.
+  (
+    ["40 a OPEN 9 down", "50 a CLOSE 9 90", "51 hall PRESS 9 down", "52 a OPEN 9 down"],
+    ["53 hall PRESS 9 down", "55 a OUT"],
+  ),
+  // A second full car has left, and will open again.
+  (
+    ["40 a OPEN 9 down", "50 a CLOSE 9 90", "52 b OPEN 9 down", "55 b CLOSE 9 90"],
+    ["57 b OPEN 9 down", "58 b OUT", "60 hall PRESS 9 down"],
+  ),
+  // It has opened again, and has turned.
+  (
+    [
+      "40 a OPEN 9 down", "50 a CLOSE 9 90", "52 b OPEN 9 down", "55 b CLOSE 9 90",
+      "57 b OPEN 9 down", "58 b OUT",
+    ],
+    ["60 a OPEN 9 down", "62 a CLOSE 9 90", "65 hall PRESS 9 down"],
+  ),
+  // A press has carried on the wait at a car that will leave with room.
+  (
+    [
+      "40 a OPEN 9 down",
+      "50 a CLOSE 9 90",
+      "52 b OPEN 9 down",
+      "53 hall PRESS 9 down",
+      "54 z PASS 9 down 10",
+    ],
+    ["55 b CLOSE 9 10"],
+  ),
+  // A press beside two open cars will do so.
+  (
+    ["40 a OPEN 9 down", "41 b OPEN 9 down", "42 hall PRESS 9 down", "43 z PASS 9 down 10"],
+    ["50 a CLOSE 9 90", "55 b CLOSE 9 10"],
+  ),
+  // A second car has opened for a press at the first, which will leave full.
+  (
+    ["40 a OPEN 9 down", "42 hall PRESS 9 down", "45 b OPEN 9 down", "46 z PASS 9 down 10"],
+    ["50 a CLOSE 9 90"],
+  ),
+  // The first will turn instead, and someone will walk into a third car.
+  (
+    [
+      "40 a OPEN 9 down",
+      "42 hall PRESS 9 down",
+      "45 b OPEN 9 down",
+      "46 c OPEN 9 down",
+      "47 hall PRESS 9 down",
+      "48 z PASS 9 down 10",
+    ],
+    ["50 a OUT", "52 b CLOSE 9 90", "54 c CLOSE 9 10"],
+  ),
+  // The third has opened for a press of its own.
+  (
+    [
+      "40 a OPEN 9 down",
+      "42 hall PRESS 9 down",
+      "45 b OPEN 9 down",
+      "46 hall PRESS 9 down",
+      "47 c OPEN 9 down",
+      "48 z PASS 9 down 10",
+    ],
+    ["50 a OUT", "52 b CLOSE 9 90"],
+  ),
+  // Another car has left with room, while the answering one stood open.
+  (["40 a OPEN 9 down", "42 b OPEN 9 down", "45 b CLOSE 9 10"], ["50 hall PRESS 9 down"]),
+  // The answering car has turned, after a press at it.
+  (["40 a OPEN 9 down", "42 hall PRESS 9 down", "45 a OUT"], []),
+  // A call has been taken back.
+  (["2 hall CANCEL 9 down"], ["10 hall PRESS 9 down"]),
+  // A CANCEL has found no call.
+  (["40 a OPEN 9 down", "50 a CLOSE 9 10", "90 hall CANCEL 9 down"], ["100 hall PRESS 9 down"]),
+  // A slip at a silent car is keeping its 30 seconds.
+  (["40 a OPEN 9 down", "400 hall PRESS 9 down", "402 hall CANCEL 9 down"], []),
+]
+
+const flat_landings: [u8] = embed "flat_landings.hex"
+
+test "a wait that was saved in a flat landing ends as it would have with no upgrade" {
+  index = each(0..interrupted.size)
+  (before, after) = interrupted[index]
+  story = [Text("0 hall PRESS 9 down")] + before + after + ["900 y OPEN 9 down", "910 y CLOSE 9 10"]
+  log = records_of(story.map(line => line[..]))
+
+  var whole = Tower(), earlier = List<Ending>()
+  for record in log[..=before.size] { whole.apply(record, edit earlier) }
+  saved = codec.from_hex(flat_landings.words().list()[index]) else panic("it's hex")
+  var upgraded = bytes.try_decode<Tower>(saved) else panic("old data has to open")
+
+  var expected = List<Ending>(), ended = List<Ending>()
+  for record in log[before.size + 1..] {
+    whole.apply(record, edit expected)
+    upgraded.apply(record, edit ended)
+  }
+
+  expect ended == expected and not ended.is_empty()
+}

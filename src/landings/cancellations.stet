@@ -13,7 +13,7 @@ pub fn Cancellation.is_final(self, now: Moment) -> Bool { now - @at > press_agai
 
 // Returns none if putting the button out now can't end a call. `open_cars` stand open here.
 pub fn Landing.see_cancel(edit self, at: Moment, open_cars: [OpenCar]) -> Cancellation? {
-  if @waiting is none or @turn is not none { @stray_cancel_at = at }
+  if @waiting is none or @turn is not none { @history.stray_cancel_at = at }
   call = try @waiting
   if @turn is not none or open_cars.any(car => not car.is_silent) { return none }
   Cancellation { at, causes: call.causes, may_be_slip: call.is_just_made(at) }
@@ -35,7 +35,11 @@ pub fn Landing.take_back(edit self, at: Moment) -> CanceledCall? {
   call = try @waiting
   if not call.is_just_made(at) or @answered is not none { return none }
   @waiting = none
-  @slip = Slip { at, watched_from: min(call.watched_from, call.pressed_at - press_again_within) }
+  @history.slip = Slip {
+    at,
+    watched_from: min(call.watched_from, call.pressed_at - press_again_within),
+  }
+
   CanceledCall { call, watched_until: at, is_taken_back: true }
 }
 

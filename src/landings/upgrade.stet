@@ -1,0 +1,81 @@
+// Reads a landing that an earlier release saved, which kept all of its state in one flat record.
+part of landings
+
+pub Landing is Bytes {
+  version = 2
+
+  fn upgrade(take old: LandingV1) -> Landing {
+    Landing {
+      floor: old.floor,
+      direction: old.direction,
+      waiting: old.waiting,
+      answered: old.answered,
+      left_full_at: old.left_full_at,
+      last_full_car: old.last_full_car,
+      reopening: old.reopening,
+      has_lost_car: old.has_lost_car,
+      fallback: old.fallback,
+      second: old.second,
+      is_overtaken: old.is_overtaken,
+      turn: old.turn,
+      history: History {
+        emptied_at: old.emptied_at,
+        full_car_seen_at: old.full_car_seen_at,
+        full_closings: old.full_closings,
+        stray_cancel_at: old.stray_cancel_at,
+        slip: old.slip,
+      },
+      causes_so_far: old.causes_so_far,
+      causes_when_relit: old.causes_when_relit,
+    }
+  }
+}
+
+type LandingV1 {
+  floor: Floor,
+  direction: Direction,
+  waiting: Call? = none,
+  answered: Wait? = none,
+  left_full_at: Moment? = none,
+  last_full_car: LastFullCar = :answering,
+  reopening: Reopening? = none,
+  has_lost_car: Bool = false,
+  fallback: Fallback? = none,
+  second: SecondWait? = none,
+  is_overtaken: Bool = false,
+  turn: Turn? = none,
+  emptied_at: Moment = Moment.epoch(),
+  full_car_seen_at: Moment? = none,
+  full_closings: Map<Name, Moment> = Map(),
+  stray_cancel_at: Moment? = none,
+  slip: Slip? = none,
+  causes_so_far: Causes? = none,
+  causes_when_relit: Causes? = none,
+}
+  claim if @left_full_at is not none { @answered is not none }
+  claim if @left_full_at is some(left_at) and @answered is some(wait) {
+    wait.watched_until >= left_at + 30s
+  }
+  claim if @left_full_at is some(left_at) and @waiting is some(call) {
+    call.pressed_at - left_at > 30s
+  }
+  claim if @answered is some(wait) {
+    wait.call.floor == @floor and wait.call.direction == @direction
+  }
+  claim if @waiting is some(call) { call.floor == @floor and call.direction == @direction }
+  claim if @fallback is some(it) {
+    it.opening.floor == @floor and it.opening.direction == @direction
+  }
+  claim if @fallback is not none or @is_overtaken { @answered is not none }
+  claim @fallback is none or @left_full_at is none
+  claim if @second is some(it) {
+    @fallback is not none and it.wait.call.floor == @floor and it.wait.call.direction == @direction
+  }
+  claim if @turn is some(it) {
+    it.opening.floor == @floor
+      and it.opening.direction == @direction
+      and @waiting is some(call)
+      and call.lit_at == call.pressed_at
+  }
+
+pub LandingV1 is Bytes { removed = ["last_pressed_at"] }

@@ -1,7 +1,7 @@
 // One button on one floor, and the rules for when its wait begins and ends. Only this module can
 // make or change a Call or a Wait.
-part landings/calls, landings/turns, landings/cancellations, landings/history, landings/terms
-part landings/upgrade
+part landings/calls, landings/answered, landings/turns, landings/cancellations, landings/history
+part landings/terms, landings/upgrade
 
 import bytes { Bytes }
 import ./causes { Absence, Causes }
@@ -21,70 +21,26 @@ pub data Opening { car: Name, floor: Floor, direction: Direction?, at: Moment }
 // A car whose doors stand open for this landing, as far as its records go.
 pub data OpenCar { name: Name, opened_at: Moment, last_heard_at: Moment, is_silent: Bool }
 
-// Which full car was the last to close its doors on an answered wait.
-type LastFullCar = answering | later(Name) | later_and_reopened
-
-// Another car's answer to a press that was made while the wait's own car stood open.
-pub data Fallback { opening: Opening, lit_at: Moment, causes: Causes }
-
-// The wait that such a press has, if the first car turns while the second is still open. The causes
-// are those that the Landing would then keep for it.
-pub data SecondWait {
-  wait: Wait,
-  causes_so_far: Causes,
-  causes_when_relit: Causes? = none,
-  fallback_causes: Causes? = none,
-}
-
-// The answering car stands open again after it had closed full. `left_at` is when it did, or the
-// last full one after it. `has_answered` says that it opened again for a lit button.
-pub data Reopening { left_at: Moment, has_answered: Bool }
-
-fn Reopening.is_in_time(self, at: Moment) -> Bool { at - @left_at <= press_again_within }
-
 pub type Landing {
   pub readonly floor: Floor,
   pub readonly direction: Direction,
   pub readonly waiting: Call? = none,
-  pub readonly answered: Wait? = none,        // A wait that may yet go on, if its car leaves full.
-  pub readonly left_full_at: Moment? = none,  // When that car did, or the last full one after it.
-  last_full_car: LastFullCar = :answering,
-  pub readonly reopening: Reopening? = none,  // It has taken nobody, if the answering car turns.
-  // Since the last full car left, a car has been open here and has gone without closing.
-  pub readonly has_lost_car: Bool = false,
-  // It answers the wait if the wait's own car leaves full.
-  pub readonly fallback: Fallback? = none,
-  pub readonly second: SecondWait? = none,  // Its presses are counted in `answered` too.
-  pub readonly is_overtaken: Bool = false,  // Another car has left with room, while that one stood.
+  // If that call has carried on a wait after a full car, its causes at the press that did so.
+  causes_when_relit: Causes? = none,
+  pub readonly answered: Answered? = none,  // An earlier wait, which may yet go on.
   // Whoever is waiting got into this car, unless the next press or opening shows otherwise.
   pub readonly turn: Turn? = none,
   history: History = History {},
-
-  // Only a car's closing shows when a wait ended, so these keep the causes for the other outcome.
-  causes_so_far: Causes? = none,      // The answered wait's, in case it goes on after all.
-  causes_when_relit: Causes? = none,  // The same at the next press, in case it ended there.
 }
-  claim if @left_full_at is not none { @answered is not none }
-  claim if @left_full_at is some(left_at) and @answered is some(wait) {
-    wait.watched_until >= left_at + 30s
-  }
   // A press in the 30 seconds carries on the wait at once. A later one, at a car that's still open,
   // is kept apart until that car's closing shows whether it left the caller behind too.
-  claim if @left_full_at is some(left_at) and @waiting is some(call) {
-    call.pressed_at - left_at > 30s
+  claim if @answered?.stage is some(:left_full(leaving)) and @waiting is some(call) {
+    call.pressed_at - leaving.at > 30s
   }
-  claim if @answered is some(wait) {
-    wait.call.floor == @floor and wait.call.direction == @direction
+  claim if @answered is some(it) {
+    it.wait.call.floor == @floor and it.wait.call.direction == @direction
   }
   claim if @waiting is some(call) { call.floor == @floor and call.direction == @direction }
-  claim if @fallback is some(it) {
-    it.opening.floor == @floor and it.opening.direction == @direction
-  }
-  claim if @fallback is not none or @is_overtaken { @answered is not none }
-  claim @fallback is none or @left_full_at is none
-  claim if @second is some(it) {
-    @fallback is not none and it.wait.call.floor == @floor and it.wait.call.direction == @direction
-  }
   claim if @turn is some(it) {
     it.opening.floor == @floor
       and it.opening.direction == @direction
@@ -98,39 +54,23 @@ pub fn Landing.is_served_by(self, opening: Opening) -> Bool {
   opening.floor == @floor and opening.direction == @direction
 }
 
+pub fn Landing.left_full_at(self) -> Moment? { @answered?.left_full_at() }
+
 // Lets `note` add to the causes of each wait that may be going on here, given its first press.
 pub fn Landing.explain(edit self, note: fn(edit Causes, Moment)) {
   claim @waits_like(old self)
-  claim @answered == old @answered  // What happens after a wait's answer isn't its cause.
+  claim @answered?.wait == (old @answered)?.wait  // What follows its answer isn't a wait's cause.
 
   if edit @waiting is some(call) { note(edit call.causes, call.pressed_at) }
-  if @answered is some(wait) {
-    var causes = @causes_if_resumed(wait)
-    note(edit causes, wait.call.pressed_at)
-    @causes_so_far = causes
-  }
-
-  if edit @second is some(it) { note(edit it.causes_so_far, it.wait.call.pressed_at) }
-}
-
-fn Call.causes_if_left(self) -> Causes {
-  Causes { ..@causes, left_behind: @causes.left_behind + 1 }
-}
-
-// The answered wait's causes up to now, supposing that its car leaves the caller behind.
-fn Landing.causes_if_resumed(self, wait: Wait) -> Causes {
-  @causes_so_far else wait.call.causes_if_left()
+  if edit @answered is some(it) { it.explain(note) }
 }
 
 fn Landing.has_just_been_left(self, now: Moment) -> Bool {
-  @left_full_at is some(left_at) and now - left_at <= press_again_within
+  @left_full_at() is some(left_at) and now - left_at <= press_again_within
 }
 
-// Whether no car has been open here since the last full one left. One that was silent by then, and
-// still is, doesn't count.
 fn Landing.has_had_no_car(self, open_cars: [OpenCar]) -> Bool {
-  left_at = @left_full_at else return false
-  not @has_lost_car and open_cars.all(car => car.is_silent and car.last_heard_at < left_at)
+  @answered is some(it) and it.has_had_no_car(open_cars)
 }
 
 // A car that may have been open for this landing is closing. Whoever pressed meanwhile, or presses
@@ -145,8 +85,8 @@ pub fn Landing.see_closing(edit self, opened_at: Moment?, at: Moment, is_full: B
   }
 
   // The press didn't know of this car, and another may have answered it since.
-  if opened_at is none and @turn is none and edit @answered is some(wait) {
-    wait.call.watched_from = min(wait.call.watched_from, @history.emptied_at)
+  if opened_at is none and @turn is none and edit @answered is some(it) {
+    it.wait.call.watched_from = min(it.wait.call.watched_from, @history.emptied_at)
   }
 
   if is_full { @history.full_car_seen_at = at }
@@ -154,16 +94,10 @@ pub fn Landing.see_closing(edit self, opened_at: Moment?, at: Moment, is_full: B
 
 // Lets the answered wait go on, with the presses of whoever its car left behind.
 fn Landing.resume(edit self, again: Call) {
-  wait = @answered else return
-  call = Call {
-    ..wait.call,
-    lit_at: max(wait.call.lit_at, again.lit_at),
-    presses: wait.call.presses + again.presses,
-    causes: @causes_if_resumed(wait),
-  }
-
-  _ = @take_answered(again.lit_at)
-  @waiting = call
+  answered = @answered.take() else return
+  @turn = none
+  @waiting = answered.resumed(again)
+  @causes_when_relit = answered.outlook.at_press
 }
 
 // The wait of someone who pressed while these doors were open, and got in. It ended at that press.
@@ -185,10 +119,10 @@ fn Landing.board(edit self, opening: Opening) {
 
   @turn = none
   latecomer = @waiting.take() else return
-  if edit @answered is some(wait) {
-    wait.call.presses += latecomer.presses
+  if edit @answered is some(it) {
+    it.wait.call.presses += latecomer.presses
   } else {
-    @answered = @walked_in(latecomer, opening)
+    @answered = Answered(@walked_in(latecomer, opening))
   }
 }
 
@@ -207,9 +141,9 @@ pub fn Landing.press(
     @waiting?.pressed_at == at and (old self).is_wait_of_rider(result)
   } else if old @waiting is some(call) {
     @waiting?.pressed_at == call.pressed_at and (result is none or old @turn is not none)
-  } else if old @left_full_at is some(left_at)
+  } else if (old self).left_full_at() is some(left_at)
       and (at - left_at <= 30s or (was_lit and (old self).has_had_no_car(open_cars))) {
-    @waiting?.pressed_at == (old @answered)?.call.pressed_at and result is none
+    @waiting?.pressed_at == (old @answered)?.wait.call.pressed_at and result is none
   } else {
     @waiting?.pressed_at == at
   }
@@ -238,8 +172,10 @@ pub fn Landing.press(
   }
 
   // While a car is open, it may yet leave full, so the wait before this press is kept.
-  claim if not open_cars.is_empty() and old @waiting is none and old @answered is some(wait) {
-    result is none and (@answered?.call else @waiting)?.pressed_at == wait.call.pressed_at
+  claim if not open_cars.is_empty()
+      and old @waiting is none
+      and (old @answered)?.wait is some(wait) {
+    result is none and (@answered?.wait.call else @waiting)?.pressed_at == wait.call.pressed_at
   }
 
   before_turn = @end_turn(was_lit or @has_just_turned(at))
@@ -259,15 +195,14 @@ pub fn Landing.press(
     was_car_out: not cars_out.is_empty(),
   }
 
-  if @answered is some(wait) { @causes_when_relit = @causes_if_resumed(wait) }
-  if edit @second is some(it) { it.causes_when_relit = it.causes_so_far }
+  if edit @answered is some(it) { it.see_press() }
   if @has_just_been_left(at) or (was_lit and @has_had_no_car(open_cars)) {
     @resume(call)
     return none
   }
 
   @watch_open_cars(open_cars)
-  earlier = if @left_full_at is none or not open_cars.is_empty() {
+  earlier = if @left_full_at() is none or not open_cars.is_empty() {
     none
   } else {
     @take_answered(at)
@@ -286,10 +221,10 @@ pub fn Landing.open(edit self, opening: Opening, open_cars: [OpenCar]) -> Wait? 
         @answered is none and (old self).is_wait_of_rider(result)
       } else if old @waiting is some(call) {
         @latest_answer() == opening
-          and (@answered?.call == call
-            or ((old @left_full_at is not none or @fallback is not none)
+          and (@answered?.wait.call == call
+            or (((old self).left_full_at() is not none or @fallback() is not none)
               and result is none
-              and @answered?.call.pressed_at == (old @answered)?.call.pressed_at))
+              and @answered?.wait.call.pressed_at == (old @answered)?.wait.call.pressed_at))
       }
   } else {
     self == old self and result is none
@@ -305,20 +240,20 @@ pub fn Landing.open(edit self, opening: Opening, open_cars: [OpenCar]) -> Wait? 
   }
 
   // No car ends a wait by opening while someone who was left behind may still press again.
-  claim if old @left_full_at is some(left_at)
+  claim if (old self).left_full_at() is some(left_at)
       and opening.at - left_at <= 30s
       and old @waiting is none {
     result is none
-      and @answered?.call == (old @answered)?.call
-      and (@left_full_at else @reopening?.left_at) == left_at
+      and @answered?.wait.call == (old @answered)?.wait.call
+      and (@left_full_at() else @reopening()?.left_at) == left_at
   }
 
   // The first press at the answering car that another opens for has a wait ready, in case it turns.
   claim if (old self).is_served_by(opening)
       and (old self).may_yet_be_left_behind(open_cars)
-      and old @fallback is none
+      and (old self).fallback() is none
       and old @waiting is some(call) {
-    @second?.wait.call == call and @second?.wait.opening == opening
+    @second_wait()?.call == call and @second_wait()?.opening == opening
   }
 
   if not @is_served_by(opening) { return none }
@@ -333,18 +268,23 @@ pub fn Landing.open(edit self, opening: Opening, open_cars: [OpenCar]) -> Wait? 
 // With nobody waiting, this may be a full car that's opening again. If it's too late for that, the
 // wait that a full car left behind is over, unless a car that followed it may yet leave full too.
 fn Landing.open_for_nobody(edit self, opening: Opening, open_cars: [OpenCar]) -> Wait? {
-  if @left_full_at is none {
-    if @history.has_just_seen_full_car(opening.at) { @see_opening_again(opening.car, open_cars) }
+  if @may_be_opening_again(opening.at) {
+    if edit @answered is some(it) { it.see_opening_again(opening.car, open_cars) }
     return none
   }
 
-  if @has_just_been_left(opening.at) {
-    @see_opening_again(opening.car, open_cars)
-    return none
-  }
-
+  if @left_full_at() is none { return none }
   @watch_open_cars(open_cars)
   if @is_full_car_followed(open_cars) { none } else { @take_answered(opening.at) }
+}
+
+// The 30 seconds run from the wait's last full car, or from any if its own hasn't left.
+fn Landing.may_be_opening_again(self, now: Moment) -> Bool {
+  if @left_full_at() is none {
+    @history.has_just_seen_full_car(now)
+  } else {
+    @has_just_been_left(now)
+  }
 }
 
 // Any earlier wait is over, unless a car that followed its full one may yet leave full too. A press
@@ -361,7 +301,7 @@ fn Landing.open_for_call(edit self, opening: Opening, open_cars: [OpenCar]) -> W
 
 // Whether the answering car has left full, and one that opened no sooner than it is still open.
 fn Landing.is_full_car_followed(self, open_cars: [OpenCar]) -> Bool {
-  @left_full_at is not none and is_any_open_since(open_cars, @answered?.opening.at)
+  @left_full_at() is not none and is_any_open_since(open_cars, @answered?.wait.opening.at)
 }
 
 fn Landing.answer(edit self, opening: Opening) {
@@ -369,25 +309,21 @@ fn Landing.answer(edit self, opening: Opening) {
   proved require @answered is none and @turn is none
 
   call = @waiting.take() else return
-  @answered = Wait(call, opening)
-  @note_reopening()
-}
-
-fn Landing.note_reopening(edit self) {
-  if @answered is some(wait) { @reopening = @history.reopening_for(wait) }
+  var answered = Answered(Wait(call, opening))
+  answered.note_reopening(@history)
+  @answered = answered
 }
 
 // Whether a press is the answered wait's own, as its car is still open and may leave full. A car
 // that stands there while others come and go isn't let to swallow all of their waits.
 fn Landing.may_yet_be_left_behind(self, open_cars: [OpenCar]) -> Bool {
-  @left_full_at is none
+  @left_full_at() is none
     and @turn is none
-    and not @is_overtaken
+    and @answered?.is_overtaken != true
     and open_cars.any(car => @is_answered_by(car.name) and not car.is_silent)
 }
 
-// Counts any waiting press as one of the answered wait's, and makes this opening the fallback. If
-// the caller walked in, that has the wait's causes at the press.
+// Any press that's waiting is an extra one of the answered wait's, and this opening answers it.
 fn Landing.answer_extra_press(
   edit self,
   opening: Opening,
@@ -395,41 +331,11 @@ fn Landing.answer_extra_press(
   has_walked_in: Bool,
 ) {
   proved require opening.floor == @floor and opening.direction == @direction
-  proved require @left_full_at is none and @turn is none
+  proved require @left_full_at() is none and @turn is none
 
-  edit wait = @answered else return
+  edit answered = @answered else return
   again = @waiting.take() else return
-  wait.call.presses += again.presses
-  if edit @second is some(it) { it.wait.call.presses += again.presses }
-  @last_full_car = :answering                  // After a press, no car's leaving is undone.
-  if @fallback?.opening == opening { return }  // It has answered an earlier one.
-
-  // After a full car has opened again, a late press doesn't carry on the wait if that car turns.
-  if @reopening is some(it)
-      and not it.is_in_time(again.pressed_at)
-      and not is_still_open(@fallback?.opening, open_cars) {
-    @reopening = none
-  }
-
-  causes = (if has_walked_in { @causes_when_relit } else { none }) else @causes_if_resumed(wait)
-  @fallback = Fallback { opening, lit_at: again.lit_at, causes }
-  if edit @second is some(it) and is_still_open(it.wait.opening, open_cars) {
-    it.fallback_causes = if has_walked_in { it.causes_when_relit } else { it.causes_so_far }
-  } else if not has_walked_in {
-    @second = SecondWait { wait: Wait(again, opening), causes_so_far: again.causes_if_left() }
-  }
-}
-
-// The last full car may open again before it goes, as when someone has to step out. Then it hasn't
-// left anyone behind yet.
-fn Landing.see_opening_again(edit self, car: Name, open_cars: [OpenCar]) {
-  if @last_full_car == :later(car) {
-    @last_full_car = :later_and_reopened
-    @explain((causes, _) => causes.left_behind -= 1)
-  } else if @last_full_car is :answering and @is_answered_by(car) {
-    if is_any_open_since(open_cars, @left_full_at) { return }
-    @reopening = @left_full_at.take().map(left_at => Reopening { left_at, has_answered: false })
-  }
+  answered.see_extra_press_answered(again, opening, open_cars, has_walked_in)
 }
 
 fn is_any_open_since(open_cars: [OpenCar], since: Moment?) -> Bool {
@@ -442,7 +348,7 @@ fn is_still_open(opening: Opening?, open_cars: [OpenCar]) -> Bool {
 
 // After a full car has left, the wait also depends on how each other car here leaves.
 fn Landing.watch_other_car(edit self, until: Moment) {
-  if @left_full_at is not none and edit @answered is some(wait) { wait.watch_until(until) }
+  if @left_full_at() is not none and edit @answered is some(it) { it.wait.watch_until(until) }
 }
 
 // The record after an open car's last may be its closing.
@@ -455,7 +361,7 @@ fn Landing.watch_open_cars(edit self, open_cars: [OpenCar]) {
 pub fn Landing.close(edit self, opening: Opening, at: Moment, open_cars: [OpenCar]) -> List<Wait> {
   // A press while the doors were open doesn't restart the wait that they answered.
   claim if result.first() is some(wait) {
-    wait.call.pressed_at == ((old @answered)?.call.pressed_at else (old @waiting)?.pressed_at)
+    wait.call.pressed_at == ((old @answered)?.wait.call.pressed_at else (old @waiting)?.pressed_at)
   }
 
   claim carries_over((old self).held(), groups_of(result) + @held())
@@ -465,8 +371,8 @@ pub fn Landing.close(edit self, opening: Opening, at: Moment, open_cars: [OpenCa
 
   // **Getting in.** A wait that began at this car takes no time, and is over, if the car that has
   // opened for it since is still open.
-  spec began_here = old @answered is some(wait)
-    and old @left_full_at is none
+  spec began_here = (old @answered)?.wait is some(wait)
+    and (old self).left_full_at() is none
     and opening.at <= wait.call.pressed_at == wait.call.lit_at
     and opening.at < wait.opening.at
     and any car in open_cars {
@@ -482,19 +388,19 @@ pub fn Landing.close(edit self, opening: Opening, at: Moment, open_cars: [OpenCa
 
   // The car takes whoever is waiting, and ends the wait that it answered or that a full car left.
   // Only a wait that another car answered may be kept, and it is if nobody has pressed since.
-  spec is_anothers = old @answered is some(wait)
+  spec is_anothers = (old @answered)?.wait is some(wait)
     and wait.opening.car != opening.car
-    and old @left_full_at is none
+    and (old self).left_full_at() is none
     and not began_here
   claim if (old self).is_served_by(opening) {
     @waiting is none
       and (is_anothers or @answered is none)
-      and if is_anothers and old @waiting is none { @answered == old @answered }
+      and if is_anothers and old @waiting is none { @answered?.wait == (old @answered)?.wait }
   }
 
   // It makes a wait of its own only if it came too late to carry on the one before.
   claim result.size
-    <= if (is_anothers or old @left_full_at is not none) and old @waiting is not none {
+    <= if (is_anothers or (old self).left_full_at() is not none) and old @waiting is not none {
       2
     } else {
       1
@@ -514,28 +420,28 @@ pub fn Landing.close(edit self, opening: Opening, at: Moment, open_cars: [OpenCa
   if open_cars.all(car => car.is_silent) { @history.emptied_at = opening.at }
 
   // Whoever began their wait at this car has left in it, and not in one that has opened since.
-  if @answered is some(wait)
-      and @left_full_at is none
+  if @answered?.wait is some(wait)
+      and @left_full_at() is none
       and wait.began_at(opening)
       and is_still_open(wait.opening, open_cars) {
-    @answered = @walked_in(wait.call, opening)
+    @answered = Answered(@walked_in(wait.call, opening))
   }
 
   // So has whoever pressed at both this car and the answering one, so they have no second wait.
-  if @second is some(it) and it.wait.began_at(opening) { @second = none }
+  if edit @answered is some(it) and it.second?.wait.began_at(opening) == true { it.second = none }
 
   // The wait that another car answered is kept until that car has left.
-  is_overtaking = @left_full_at is none and not @is_boarding(opening)
+  is_overtaking = @left_full_at() is none and not @is_boarding(opening)
   if is_overtaking and (@waiting is none or @may_yet_be_left_behind(open_cars)) {
     @answer_extra_press(opening, open_cars, has_walked_in: true)
-    @is_overtaken = true
+    if edit @answered is some(it) { it.is_overtaken = true }
     return []
   }
 
   // Otherwise that wait is over, and so is one that a full car left behind.
   var ended = List<Wait>()
   @watch_other_car(at)
-  if (is_overtaking or @left_full_at is not none) and @take_answered(at) is some(wait) {
+  if (is_overtaking or @left_full_at() is not none) and @take_answered(at) is some(wait) {
     ended.push(wait)
   }
 
@@ -548,57 +454,44 @@ pub fn Landing.close(edit self, opening: Opening, at: Moment, open_cars: [OpenCa
 // were open couldn't get in.
 pub fn Landing.close_full(edit self, opening: Opening, at: Moment) {
   // This is the car that answered the wait, or one that leaves after that car left full.
-  spec is_deciding = (old @answered)?.opening.car == opening.car or old @left_full_at is not none
+  spec is_deciding =
+    (old @answered)?.wait.opening.car == opening.car or (old self).left_full_at() is not none
   spec is_here = opening.floor == old @floor and opening.direction == old @direction
 
   // A full car's leaving ends no call, and one that goes on keeps its first press.
   claim (@waiting is none) == (old @waiting is none)
   claim if old @waiting is some(call) {
     @waiting?.pressed_at
-      == if is_here and is_deciding { (old @answered)?.call.pressed_at } else { call.pressed_at }
+      == if is_here and is_deciding {
+        (old @answered)?.wait.call.pressed_at
+      } else {
+        call.pressed_at
+      }
   }
 
   claim carries_over((old self).held(), @held())
 
   // If nobody has pressed yet, the answered wait is kept for 30 seconds from now.
   claim if is_here and is_deciding and old @waiting is none {
-    @left_full_at == at
-      and @answered?.opening == (old self).latest_answer()
-      and if old @fallback is none { @answered?.call == (old @answered)?.call }
+    @left_full_at() == at
+      and @answered?.wait.opening == (old self).latest_answer()
+      and if (old self).fallback() is none { @answered?.wait.call == (old @answered)?.wait.call }
   }
 
   if not @is_served_by(opening) { return }
   @history.full_closings[opening.car] = at
-  if @left_full_at is not none or not @is_answered_by(opening.car) {
-    @explain((causes, _) => causes.left_behind += 1)
-    @last_full_car = :later(opening.car)
-    if edit @reopening is some(it)
-        and (it.is_in_time(opening.at) or @fallback?.opening == opening) {
-      it.left_at = at
-    }
-
-    if @left_full_at is none { return }
+  if @left_full_at() is none and @is_answered_by(opening.car) {
+    if edit @answered is some(it) { it.see_own_car_fill() }
   } else {
-    @last_full_car = if @fallback is none { :answering } else { :later(opening.car) }
-    @reopening = none
+    @explain((causes, _) => causes.left_behind += 1)
+    if edit @answered is some(it) { it.see_other_car_fill(opening, at) }
+    if @left_full_at() is none { return }
   }
 
   if @waiting is some(call) { return @resume(call) }
-  @fall_back()
-  if edit @answered is some(wait) {
-    wait.watch_until(at + press_again_within)
-    @left_full_at = at
-    @has_lost_car = false
-  }
-}
-
-// The wait's own car has left full, so it goes on to any car that has answered a press meanwhile.
-fn Landing.fall_back(edit self) {
-  wait = @answered else return
-  Fallback { opening, lit_at, causes } = @fallback.take() else return
-  @second = none
-  @causes_so_far = @causes_if_resumed(wait)
-  @answered = Wait(Call { ..wait.call, lit_at: max(wait.call.lit_at, lit_at), causes }, opening)
+  edit answered = @answered else return
+  answered.fall_back()
+  answered.await_press(at)
 }
 
 // The car that made this opening is no longer here for it, though no record says that it closed.
@@ -610,12 +503,15 @@ pub fn Landing.lose_car(edit self, opening: Opening, at: Moment) -> Wait? {
   // It ends a wait just if it's the car that answered, and no full car has left.
   claim (result is not none)
     == ((old self).is_served_by(opening)
-      and (old @answered)?.opening.car == opening.car
-      and old @left_full_at is none)
+      and (old @answered)?.wait.opening.car == opening.car
+      and (old self).left_full_at() is none)
 
-  @has_lost_car = true
+  if edit @answered is some(it) and it.left_full_at() is some(left_at) {
+    it.stage = :left_full(Leaving { at: left_at, has_lost_car: true })
+  }
+
   @watch_other_car(at)
-  if @left_full_at is none and @is_boarding(opening) { @take_answered(at) } else { none }
+  if @left_full_at() is none and @is_boarding(opening) { @take_answered(at) } else { none }
 }
 
 // If two cars are open here at once, the people get into the one that answered them.
@@ -623,18 +519,9 @@ fn Landing.is_boarding(self, opening: Opening) -> Bool {
   @is_served_by(opening) and (@answered is none or @is_answered_by(opening.car))
 }
 
-fn Landing.is_answered_by(self, car: Name) -> Bool { @answered?.opening.car == car }
+fn Landing.is_answered_by(self, car: Name) -> Bool { @answered?.wait.opening.car == car }
 
 fn Landing.take_answered(edit self, now: Moment) -> Wait? {
-  // Once its car has left full, only the time for pressing again and the other cars matter.
-  if @left_full_at is none and edit @answered is some(wait) { wait.watch_until(now) }
-  @left_full_at = none
-  @last_full_car = :answering
-  @reopening = none
-  @fallback = none
-  @second = none
-  @is_overtaken = false
   @turn = none
-  @causes_so_far = none
-  @answered.take()
+  (try @answered.take()).ended(now)
 }

@@ -70,15 +70,15 @@ pub spec fn Tower.is_empty_at(self, button: Button) -> Bool {
 pub spec fn Tower.has(self, caller: Caller) -> Bool {
   button = (caller.floor, caller.direction)
   landing = @at(button)
-  (landing.answered?.call.pressed_at else landing.waiting?.pressed_at) == caller.pressed_at
+  (landing.answered?.wait.call.pressed_at else landing.waiting?.pressed_at) == caller.pressed_at
     and (landing.waiting is not none) == caller.is_lit
-    and not landing.is_overtaken
+    and not landing.is_overtaken()
     and landing.turn is none
     and (every car: Name { @open_for(button, car) == caller.open_cars.get(car) })
-    and if landing.answered is some(wait) {
-      if landing.left_full_at is some(left_at) {
+    and if landing.answered?.wait is some(wait) {
+      if landing.left_full_at() is some(left_at) {
         caller.left_at == left_at
-          and not landing.has_lost_car
+          and not landing.has_lost_car()
           and not (caller.is_lit and caller.open_cars.is_empty())
       } else {
         caller.open_cars.has(wait.opening.car)
@@ -153,9 +153,9 @@ spec fn may_turn_from(button: Button, record: Record) -> Bool {
 pub spec fn Tower.has_carried_on(self, before: Tower, record: Record, button: Button) -> Bool {
   landing = before.at(button)
   may_turn_from(button, record)
-    and landing.reopening is not none
+    and landing.reopening() is not none
     and landing.waiting is not none
-    and landing.answered is some(wait)
+    and landing.answered?.wait is some(wait)
     and wait.opening.car == record.controller
     and @at(button).waiting?.pressed_at == wait.call.pressed_at
 }

@@ -271,7 +271,7 @@ fn Tower.follow_doors(edit self, record: Record) -> Wait? {
   // its 30 seconds early.
   claim every button: Button {
     (landing, before) = (@at(button), (old self).at(button))
-    (landing.left_full_at == before.left_full_at
+    (landing.left_full_at() == before.left_full_at()
         and (landing.turn is none or landing.turn == before.turn))
       or may_turn_from(button, record)
   }

@@ -13,24 +13,38 @@ pub spec fn group_of(wait: Wait?) -> [Group] {
   if wait is some(it) { [it.call.group()] } else { [] }
 }
 
+pub spec fn Landing.reopening(self) -> Reopening? { @answered?.reopening() }
+
+pub spec fn Landing.fallback(self) -> Fallback? { @answered?.fallback }
+
+pub spec fn Landing.second_wait(self) -> Wait? { @answered?.second?.wait }
+
+pub spec fn Landing.is_overtaken(self) -> Bool { @answered is some(it) and it.is_overtaken }
+
+pub spec fn Landing.has_lost_car(self) -> Bool {
+  @answered?.stage is some(:left_full(leaving)) and leaving.has_lost_car
+}
+
 // The last opening to have answered a press here, of the wait that hasn't ended.
-pub spec fn Landing.latest_answer(self) -> Opening? { @fallback?.opening else @answered?.opening }
+pub spec fn Landing.latest_answer(self) -> Opening? {
+  @fallback()?.opening else @answered?.wait.opening
+}
 
 pub spec fn Landing.remembers(self, opening: Opening) -> Bool {
-  @answered?.opening == opening
-    or @fallback?.opening == opening
-    or @second?.wait.opening == opening
+  @answered?.wait.opening == opening
+    or @fallback()?.opening == opening
+    or @second_wait()?.opening == opening
     or @turn?.opening == opening
 }
 
 // The waits that this landing hasn't given out yet, oldest first. A second wait stands apart from
 // the one that counts its presses, until they can no longer be parted.
 pub spec fn Landing.held(self) -> [Group] {
-  answered: [Group] = if @answered is some(first) and @second is some(it) {
-    presses = first.call.presses - it.wait.call.presses
-    [Group { first_at: first.call.pressed_at, presses }, it.wait.call.group()]
+  answered: [Group] = if @answered?.wait is some(first) and @second_wait() is some(second) {
+    presses = first.call.presses - second.call.presses
+    [Group { first_at: first.call.pressed_at, presses }, second.call.group()]
   } else {
-    group_of(@answered)
+    group_of(@answered?.wait)
   }
 
   answered + if @waiting is some(call) { [call.group()] } else { [] }
@@ -38,13 +52,11 @@ pub spec fn Landing.held(self) -> [Group] {
 
 // The two agree on all that decides when a wait begins and ends. Their causes may differ.
 pub spec fn Landing.waits_like(self, other: Landing) -> Bool {
-  @answered == other.answered
-    and @left_full_at == other.left_full_at
-    and @reopening == other.reopening
-    and @fallback == other.fallback
-    and @second?.wait == other.second?.wait
-    and @has_lost_car == other.has_lost_car
-    and @is_overtaken == other.is_overtaken
+  @answered?.wait == other.answered?.wait
+    and @answered?.stage == other.answered?.stage
+    and @fallback() == other.fallback()
+    and @second_wait() == other.second_wait()
+    and @is_overtaken() == other.is_overtaken()
     and @turn == other.turn
     and @waiting?.pressed_at == other.waiting?.pressed_at
     and @waiting?.presses == other.waiting?.presses
@@ -56,7 +68,7 @@ pub spec fn Landing.may_give_out(self, wait: Wait, now: Moment) -> Bool {
   wait.call.floor == @floor
     and wait.call.direction == @direction
     and wait.watched_until
-      >= if @left_full_at is some(left_at) { left_at + 30s } else { min(now, @turn?.at else now) }
+      >= if @left_full_at() is some(left_at) { left_at + 30s } else { min(now, @turn?.at else now) }
 }
 
 // Over 30 seconds have passed since a car turned, with no press and no opening.
@@ -70,7 +82,7 @@ pub spec fn Landing.is_wait_of_rider(self, wait: Wait?) -> Bool {
   turn = @turn else return false
   call = @waiting else return false
   it = wait else return false
-  if @answered is some(earlier) {
+  if @answered?.wait is some(earlier) {
     it.call == Call { ..earlier.call, presses: it.call.presses }
       and it.call.presses == earlier.call.presses + call.presses
       and it.opening == earlier.opening

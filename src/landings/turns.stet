@@ -24,17 +24,21 @@ pub fn Landing.see_turn(edit self, opening: Opening, at: Moment, open_cars: [Ope
 
   // **Extra presses.** A full car that opened again takes nobody by turning. A press in the 30
   // seconds has carried on the wait, or still can, unless another car has come for it.
-  spec is_answering = (old @answered)?.opening.car == opening.car
-  spec left_at = if is_answering { (old @reopening)?.left_at } else { none }
+  spec is_answering = (old @answered)?.wait.opening.car == opening.car
+  spec left_at = if is_answering { (old self).reopening()?.left_at } else { none }
   spec has_pressed_in_time =
     left_at is some(from) and old @waiting is some(call) and call.pressed_at - from <= 30s
   claim @waiting == old @waiting
-    or (has_pressed_in_time and @waiting?.pressed_at == (old @answered)?.call.pressed_at)
-  claim if left_at is some(from) and old @fallback is none and not old @is_overtaken {
+    or (has_pressed_in_time and @waiting?.pressed_at == (old @answered)?.wait.call.pressed_at)
+  claim if left_at is some(from)
+      and (old self).fallback() is none
+      and not (old self).is_overtaken() {
     if has_pressed_in_time {
-      result is none and @waiting?.pressed_at == (old @answered)?.call.pressed_at
+      result is none and @waiting?.pressed_at == (old @answered)?.wait.call.pressed_at
     } else if old @waiting is none and at - from <= 30s {
-      result is none and @answered?.call == (old @answered)?.call and @left_full_at == from
+      result is none
+        and @answered?.wait.call == (old @answered)?.wait.call
+        and @left_full_at() == from
     }
   }
 
@@ -42,22 +46,22 @@ pub fn Landing.see_turn(edit self, opening: Opening, at: Moment, open_cars: [Ope
   // wait that runs from that press, and this car's wait is over.
   spec has_second = is_answering
     and left_at is none
-    and old @second is some(it)
+    and (old self).second_wait() is some(it)
     and any car in open_cars {
-      car.name == it.wait.opening.car and car.opened_at == it.wait.opening.at
+      car.name == it.opening.car and car.opened_at == it.opening.at
     }
 
   claim if has_second {
-    result?.opening == (old @answered)?.opening
-      and @answered?.call == (old @second)?.wait.call
-      and @answered?.opening == (old @second)?.wait.opening
+    result?.opening == (old @answered)?.wait.opening
+      and @answered?.wait.call == (old self).second_wait()?.call
+      and @answered?.wait.opening == (old self).second_wait()?.opening
       and @turn is none
   }
 
   // **Getting in.** Otherwise the 30 seconds begin just if it was the only car open for a call that
   // has been lit only once. The wait that it answered is kept for them, and any other is over.
-  spec goes_on = (has_pressed_in_time and not old @is_overtaken)
-    or (left_at is not none and old @fallback is not none)
+  spec goes_on = (has_pressed_in_time and not (old self).is_overtaken())
+    or (left_at is not none and (old self).fallback() is not none)
   claim if not has_second and not goes_on {
     if old @waiting is some(call)
         and call.lit_at == call.pressed_at
@@ -70,9 +74,9 @@ pub fn Landing.see_turn(edit self, opening: Opening, at: Moment, open_cars: [Ope
 
   var earlier: Wait? = none
   if @is_answered_by(opening.car) {
-    if @reopening is not none {
+    if @answered?.reopening() is not none {
       earlier = @undo_reopening(at, open_cars)
-    } else if is_still_open(@second?.wait.opening, open_cars) {
+    } else if is_still_open(@answered?.second?.wait.opening, open_cars) {
       return @part_from_second(at)
     }
   }
@@ -84,56 +88,56 @@ pub fn Landing.see_turn(edit self, opening: Opening, at: Moment, open_cars: [Ope
 // The answering car has turned, so whoever pressed at it is getting into the second. Returns the
 // first car's wait, without their presses.
 fn Landing.part_from_second(edit self, at: Moment) -> Wait? {
-  second = try @second
-  (fallback, last_full_car, is_overtaken) = (@fallback, @last_full_car, @is_overtaken)
-  var first = try @take_answered(at)
-  first.call.presses -= second.wait.call.presses
-
-  var wait = second.wait
-  wait.watch_until(at)
-  @answered = wait
-  @note_reopening()
-  @causes_so_far = second.causes_so_far
-  @causes_when_relit = second.causes_when_relit
-  @last_full_car = last_full_car
-  @is_overtaken = is_overtaken
-  if fallback is some(it) and second.fallback_causes is some(causes) {
-    @fallback = Fallback { ..it, causes }
+  first = try @answered
+  SecondWait { wait, outlook } = try first.second
+  var second = Answered {
+    wait,
+    outlook,
+    last_full_car: first.last_full_car,
+    fallback: if outlook.at_fallback is none { none } else { first.fallback },
+    is_overtaken: first.is_overtaken,
   }
 
-  first
+  second.wait.watch_until(at)
+  second.note_reopening(@history)
+  var ended = try @take_answered(at)
+  ended.call.presses -= second.wait.call.presses
+  @answered = second
+  ended
 }
 
 // The car that had opened again has turned, so it left the caller behind after all, when it closed
 // full. Returns their wait if another car has since ended it.
 fn Landing.undo_reopening(edit self, at: Moment, open_cars: [OpenCar]) -> Wait? {
-  reopening = try @reopening.take()
-  if reopening.has_answered { @count_no_leaving() }
-  has_other_answer = @fallback is not none
-  @fall_back()
-  edit wait = @answered else return none
-  wait.watch_until(at)
-  if @last_full_car == :later(wait.opening.car) { @last_full_car = :answering }
+  edit answered = @answered else return none
+  reopening = try answered.reopening()
+  has_other_answer = answered.fallback is not none
+  answered.stage = :open
+  if reopening.has_answered { answered.count_no_leaving() }
+  answered.fall_back()
+  answered.wait.watch_until(at)
+  if answered.last_full_car == :later(answered.wait.opening.car) {
+    answered.last_full_car = :answering
+  }
 
   // Another car has answered the wait, and may yet leave full too.
-  if has_other_answer and is_still_open(wait.opening, open_cars) {
-    if edit @causes_so_far is some(causes) { causes.left_behind += 1 }
-    @note_reopening()
+  if has_other_answer and is_still_open(answered.wait.opening, open_cars) {
+    answered.outlook.so_far.left_behind += 1
+    answered.note_reopening(@history)
     return none
   }
 
   // The wait can go on until a car has left with room, or the 30 seconds pass with no press or car.
   is_in_time = reopening.is_in_time(@waiting?.pressed_at else at)
   is_followed = open_cars.any(car => reopening.is_in_time(car.opened_at) and not car.is_silent)
-  if @is_overtaken or not (is_in_time or is_followed) {
+  if answered.is_overtaken or not (is_in_time or is_followed) {
     return if has_other_answer { @take_answered(at) } else { none }
   }
 
   if is_in_time and @waiting is some(again) {
     @resume(again)
   } else {
-    wait.watch_until(reopening.left_at + press_again_within)
-    @left_full_at = reopening.left_at
+    answered.await_press(reopening.left_at)
   }
 
   none
@@ -141,14 +145,11 @@ fn Landing.undo_reopening(edit self, at: Moment, open_cars: [OpenCar]) -> Wait? 
 
 // The causes for the wait's going on have supposed that its car would leave full, and it hasn't.
 // Its leaving before the press still counts, even if it opens once more.
-fn Landing.count_no_leaving(edit self) {
-  wait = @answered else return
-  var causes = @causes_if_resumed(wait)
-  causes.left_behind -= 1
-  @causes_so_far = causes
+fn Answered.count_no_leaving(edit self) {
+  @outlook.so_far.left_behind -= 1
   if @last_full_car is :answering { @last_full_car = :later_and_reopened }
-  if edit @causes_when_relit is some(relit) { relit.left_behind -= 1 }
-  if edit @fallback is some(it) { it.causes.left_behind -= 1 }
+  if edit @outlook.at_press is some(causes) { causes.left_behind -= 1 }
+  if edit @outlook.at_fallback is some(causes) { causes.left_behind -= 1 }
 }
 
 // Whoever pressed at the car that has turned may have got in, if no other is open.
@@ -169,7 +170,7 @@ fn Landing.end_turn(edit self, is_still_waiting: Bool) -> Wait? {
   Turn { opening, at } = try @turn
   if not is_still_waiting {
     @board(opening)
-    if edit @answered is some(wait) { wait.watch_until(at + press_again_within) }
+    if edit @answered is some(it) { it.wait.watch_until(at + press_again_within) }
   }
 
   @take_answered(at)
@@ -190,12 +191,12 @@ pub fn Landing.provisional_wait(self, now: Moment) -> Wait? {
   // **Getting in.** Whoever got into a car that turned isn't waiting, and no press is dropped.
   claim if @has_got_in(now) { @is_wait_of_rider(result) and @unanswered_call(now) is none }
   claim if not @has_got_in(now) {
-    result?.call == @answered?.call
-      and result?.opening == @answered?.opening
+    result?.call == @answered?.wait.call
+      and result?.opening == @answered?.wait.opening
       and @unanswered_call(now) == @waiting
   }
 
-  if @turn is none { return @answered }
+  if @turn is none { return @answered?.wait }
   var landing = copy self
   landing.end_turn(@has_just_turned(now))
 }

@@ -9,14 +9,8 @@ pub Landing is Bytes {
       floor: old.floor,
       direction: old.direction,
       waiting: old.waiting,
-      answered: old.answered,
-      left_full_at: old.left_full_at,
-      last_full_car: old.last_full_car,
-      reopening: old.reopening,
-      has_lost_car: old.has_lost_car,
-      fallback: old.fallback,
-      second: old.second,
-      is_overtaken: old.is_overtaken,
+      causes_when_relit: old.causes_when_relit,
+      answered: old.gather_answered(),
       turn: old.turn,
       history: History {
         emptied_at: old.emptied_at,
@@ -25,10 +19,49 @@ pub Landing is Bytes {
         stray_cancel_at: old.stray_cancel_at,
         slip: old.slip,
       },
-      causes_so_far: old.causes_so_far,
-      causes_when_relit: old.causes_when_relit,
     }
   }
+}
+
+fn LandingV1.gather_answered(self) -> Answered? {
+  wait = try @answered
+  stage: Stage = if @left_full_at is some(at) {
+    :left_full(Leaving { at, has_lost_car: @has_lost_car })
+  } else if @reopening is some(reopening) {
+    :reopened(reopening)
+  } else {
+    :open
+  }
+
+  Answered {
+    wait,
+    outlook: Outlook {
+      so_far: @causes_so_far else Outlook(wait).so_far,
+      at_press: @causes_when_relit,
+      at_fallback: @fallback?.causes,
+    },
+    stage,
+    last_full_car: @last_full_car,
+    fallback: @fallback.map(it => Fallback { opening: it.opening, lit_at: it.lit_at }),
+    second: @second.map(it => SecondWait {
+      wait: it.wait,
+      outlook: Outlook {
+        so_far: it.causes_so_far,
+        at_press: it.causes_when_relit,
+        at_fallback: it.fallback_causes,
+      },
+    }),
+    is_overtaken: @is_overtaken,
+  }
+}
+
+data FallbackV1 { opening: Opening, lit_at: Moment, causes: Causes }
+
+data SecondWaitV1 {
+  wait: Wait,
+  causes_so_far: Causes,
+  causes_when_relit: Causes? = none,
+  fallback_causes: Causes? = none,
 }
 
 type LandingV1 {
@@ -40,8 +73,8 @@ type LandingV1 {
   last_full_car: LastFullCar = :answering,
   reopening: Reopening? = none,
   has_lost_car: Bool = false,
-  fallback: Fallback? = none,
-  second: SecondWait? = none,
+  fallback: FallbackV1? = none,
+  second: SecondWaitV1? = none,
   is_overtaken: Bool = false,
   turn: Turn? = none,
   emptied_at: Moment = Moment.epoch(),
@@ -77,5 +110,7 @@ type LandingV1 {
       and @waiting is some(call)
       and call.lit_at == call.pressed_at
   }
+  // This is new, so that the upgrade can't overflow. A count only ever moved by one for a record.
+  claim if @answered is some(wait) { wait.call.causes.left_behind < Int.max_value() }
 
 pub LandingV1 is Bytes { removed = ["last_pressed_at"] }

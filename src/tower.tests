@@ -415,6 +415,28 @@ test "a third car answers the wait at a car that turned, just if the second leav
   expect replay(story).0[1].call.presses == 2
 }
 
+// Car a leaves full, opens again and turns. By then car b has opened for a press at it, and
+// someone has pressed again, who'll walk into car c.
+const walking_into_third_car: List<Str> = [
+  "50 a CLOSE 9 90",
+  "52 a OPEN 9 down",
+  "53 hall PRESS 9 down",
+  "54 b OPEN 9 down",
+  "55 c OPEN 9 down",
+  "56 hall PRESS 9 down",
+  "57 a OUT",
+]
+
+test "a car that takes over from a reopened one adds no leaving to a press that was waiting" {
+  (before, leaving) = each<(List<Str>, Str)>(
+    ([], "58 b CLOSE 9 90"),
+    (["41 b OPEN 9 down", "45 b CLOSE 9 90"], "58 b OUT"),  // README.md lists this miscount.
+  )
+  story: List<Str> = ["0 hall PRESS 9 down", "40 a OPEN 9 down"]
+  expect left_behind_in(story + before + walking_into_third_car + [leaving, "60 c CLOSE 9 10"])
+    == [("9 down from 0: c in 56s", 1)]
+}
+
 test "someone who got into a third car has no wait for the second, though the first turns" {
   expect outcome_of([
     "0 hall PRESS 9 down",

@@ -16,8 +16,8 @@ pub data Reopening { left_at: Moment, has_answered: Bool }
 
 fn Reopening.is_in_time(self, at: Moment) -> Bool { at - @left_at <= press_again_within }
 
-// Which full car was the last to close its doors on the wait.
-type LastFullCar = answering | later(Name) | later_and_reopened
+// Which car has closed its doors on the wait.
+type FullCar = answering | other(Name)
 
 // Another car's answer to a press that was made while the answering car stood open.
 pub data Fallback { opening: Opening, lit_at: Moment }
@@ -29,8 +29,14 @@ data Outlook {
   at_fallback: Causes? = none,  // When the fallback answered.
 }
 
-fn Outlook.new(wait: Wait) -> Outlook {
-  Outlook { so_far: Causes { ..wait.call.causes, left_behind: wait.call.causes.left_behind + 1 } }
+fn Outlook.new(wait: Wait) -> Outlook { Outlook { so_far: wait.call.causes } }
+
+// The car that opened for the caller has left them behind, even if they had already walked into
+// another or been answered by one.
+fn Outlook.count_own_car(edit self) {
+  @so_far.left_behind += 1
+  if edit @at_press is some(causes) { causes.left_behind += 1 }
+  if edit @at_fallback is some(causes) { causes.left_behind += 1 }
 }
 
 fn Outlook.see_press(edit self) { @at_press = @so_far }
@@ -48,7 +54,8 @@ pub type Answered {
   pub readonly wait: Wait,  // As it is if it doesn't go on.
   outlook: Outlook,
   pub readonly stage: Stage = :open,
-  last_full_car: LastFullCar = :answering,
+  // Only this car's leaving is undone if it opens again. It's none if no car's can be.
+  last_full_car: FullCar? = :answering,
 
   // What other cars have done while the answering one stood open.
   pub readonly fallback: Fallback? = none,  // It answers the wait if that one leaves full.
@@ -134,32 +141,51 @@ fn Answered.see_extra_press_answered(
   }
 }
 
-// The answering car has closed full.
+// The answering car has closed full. If there's a fallback, that's about to take its place.
 fn Answered.see_own_car_fill(edit self) {
   proved require @stage is not :left_full(_)
 
-  @last_full_car = if @fallback is none { :answering } else { :later(@wait.opening.car) }
+  @outlook.count_own_car()
+  @last_full_car = if @fallback is none { :answering } else { :other(@wait.opening.car) }
 }
 
 // Any other car has closed full, or the answering one has done so again after it had left.
 fn Answered.see_other_car_fill(edit self, opening: Opening, at: Moment) {
-  @last_full_car = :later(opening.car)
+  @last_full_car = :other(opening.car)
   if @stage is :reopened(it) and (it.is_in_time(opening.at) or @fallback?.opening == opening) {
     @stage = :reopened(Reopening { ..it, left_at: at })
   }
 }
 
 // The last full car may open again before it goes, as when someone has to step out. Then it hasn't
-// left anyone behind yet.
+// left anyone behind yet, and it's counted afresh when it does.
 fn Answered.see_opening_again(edit self, car: Name, open_cars: [OpenCar]) {
-  if @last_full_car == :later(car) {
-    @last_full_car = :later_and_reopened
-    @explain((causes, _) => causes.left_behind -= 1)
-  } else if @last_full_car is :answering and @wait.opening.car == car {
+  if @last_full_car == :other(car) {
+    @last_full_car = none
+  } else if @last_full_car == :answering and @wait.opening.car == car {
     left_at = @left_full_at() else return
     if is_any_open_since(open_cars, left_at) { return }
     @stage = :reopened(Reopening { left_at, has_answered: false })
+  } else {
+    return
   }
+
+  @explain((causes, _) => causes.left_behind -= 1)
+}
+
+// The answering car has turned after opening again, so it takes nobody. Its full closing counts
+// now, unless that was counted at the press that it opened again for.
+fn Answered.see_reopened_car_turn(edit self, reopening: Reopening, at: Moment) {
+  @stage = :open
+  if not reopening.has_answered {
+    @outlook.count_own_car()
+  } else if @last_full_car == :answering {
+    @last_full_car = none
+  }
+
+  @fall_back()
+  @wait.watch_until(at)
+  if @last_full_car == :other(@wait.opening.car) { @last_full_car = :answering }
 }
 
 // The answering car has left the caller behind, so the wait goes on to any other that has answered

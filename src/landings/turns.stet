@@ -75,7 +75,7 @@ pub fn Landing.see_turn(edit self, opening: Opening, at: Moment, open_cars: [Ope
   var earlier: Wait? = none
   if @is_answered_by(opening.car) {
     if @answered?.reopening() is not none {
-      earlier = @undo_reopening(at, open_cars)
+      earlier = @turn_reopened_car(at, open_cars)
     } else if is_still_open(@answered?.second?.wait.opening, open_cars) {
       return @part_from_second(at)
     }
@@ -108,21 +108,16 @@ fn Landing.part_from_second(edit self, at: Moment) -> Wait? {
 
 // The car that had opened again has turned, so it left the caller behind after all, when it closed
 // full. Returns their wait if another car has since ended it.
-fn Landing.undo_reopening(edit self, at: Moment, open_cars: [OpenCar]) -> Wait? {
+fn Landing.turn_reopened_car(edit self, at: Moment, open_cars: [OpenCar]) -> Wait? {
   edit answered = @answered else return none
   reopening = try answered.reopening()
   has_other_answer = answered.fallback is not none
-  answered.stage = :open
-  if reopening.has_answered { answered.count_no_leaving() }
-  answered.fall_back()
-  answered.wait.watch_until(at)
-  if answered.last_full_car == :later(answered.wait.opening.car) {
-    answered.last_full_car = :answering
-  }
+  answered.see_reopened_car_turn(reopening, at)
 
-  // Another car has answered the wait, and may yet leave full too.
+  // Another car has answered the wait, and may yet leave full too. That mustn't add to the causes
+  // of a press that's already waiting, so this offsets it.
   if has_other_answer and is_still_open(answered.wait.opening, open_cars) {
-    answered.outlook.so_far.left_behind += 1
+    if edit answered.outlook.at_press is some(causes) { causes.left_behind -= 1 }
     answered.note_reopening(@history)
     return none
   }
@@ -141,15 +136,6 @@ fn Landing.undo_reopening(edit self, at: Moment, open_cars: [OpenCar]) -> Wait? 
   }
 
   none
-}
-
-// The causes for the wait's going on have supposed that its car would leave full, and it hasn't.
-// Its leaving before the press still counts, even if it opens once more.
-fn Answered.count_no_leaving(edit self) {
-  @outlook.so_far.left_behind -= 1
-  if @last_full_car is :answering { @last_full_car = :later_and_reopened }
-  if edit @outlook.at_press is some(causes) { causes.left_behind -= 1 }
-  if edit @outlook.at_fallback is some(causes) { causes.left_behind -= 1 }
 }
 
 // Whoever pressed at the car that has turned may have got in, if no other is open.

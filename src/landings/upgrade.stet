@@ -33,27 +33,44 @@ fn LandingV1.gather_answered(self) -> Answered? {
     :open
   }
 
+  // Its causes counted the answering car's leaving even before that car had left.
+  counted_ahead = if @left_full_at is none { 1 } else { 0 }
   Answered {
     wait,
     outlook: Outlook {
-      so_far: @causes_so_far else Outlook(wait).so_far,
-      at_press: @causes_when_relit,
-      at_fallback: @fallback?.causes,
+      so_far: @causes_so_far.map(it => recounted(it, -counted_ahead))
+        else recounted(wait.call.causes, 1 - counted_ahead),
+      at_press: @causes_when_relit.map(it => recounted(it, -counted_ahead)),
+      at_fallback: @fallback.map(it => recounted(it.causes, -1)),
     },
     stage,
-    last_full_car: @last_full_car,
+    last_full_car: match @last_full_car {
+      :answering => :answering
+      :later(car) => :other(car)
+      :later_and_reopened => none
+    },
     fallback: @fallback.map(it => Fallback { opening: it.opening, lit_at: it.lit_at }),
     second: @second.map(it => SecondWait {
       wait: it.wait,
       outlook: Outlook {
-        so_far: it.causes_so_far,
-        at_press: it.causes_when_relit,
-        at_fallback: it.fallback_causes,
+        so_far: recounted(it.causes_so_far, -1),
+        at_press: it.causes_when_relit.map(causes => recounted(causes, -1)),
+        at_fallback: it.fallback_causes.map(causes => recounted(causes, -1)),
       },
     }),
     is_overtaken: @is_overtaken,
   }
 }
+
+fn recounted(causes: Causes, change: Int) -> Causes {
+  Causes { ..causes, left_behind: causes.left_behind + change }
+}
+
+fn can_recount(causes: Causes?) -> Bool {
+  causes is not some(it) or Int.min_value() < it.left_behind < Int.max_value()
+}
+
+type LastFullCar = answering | later(Name) | later_and_reopened
 
 data FallbackV1 { opening: Opening, lit_at: Moment, causes: Causes }
 
@@ -110,7 +127,14 @@ type LandingV1 {
       and @waiting is some(call)
       and call.lit_at == call.pressed_at
   }
-  // This is new, so that the upgrade can't overflow. A count only ever moved by one for a record.
-  claim if @answered is some(wait) { wait.call.causes.left_behind < Int.max_value() }
+  // Only this claim is new, so that the upgrade can't overflow. It's true of all that were saved,
+  // since each record moved a count by one at most.
+  claim can_recount(@answered?.call.causes)
+    and can_recount(@causes_so_far)
+    and can_recount(@causes_when_relit)
+    and can_recount(@fallback?.causes)
+    and can_recount(@second?.causes_so_far)
+    and can_recount(@second?.causes_when_relit)
+    and can_recount(@second?.fallback_causes)
 
 pub LandingV1 is Bytes { removed = ["last_pressed_at"] }

@@ -358,15 +358,20 @@ fn Landing.watch_open_cars(edit self, open_cars: [OpenCar]) {
 
 // The car that made this opening has closed its doors, with room to spare. Whoever pressed while
 // they were open has walked in. `open_cars` are the others that stand open here.
-pub fn Landing.close(edit self, opening: Opening, at: Moment, open_cars: [OpenCar]) -> List<Wait> {
+pub fn Landing.close(
+  edit self,
+  opening: Opening,
+  at: Moment,
+  open_cars: [OpenCar],
+) -> List<Ending> {
   // A press while the doors were open doesn't restart the wait that they answered.
-  claim if result.first() is some(wait) {
+  claim if result.first() is some(:answered(wait)) {
     wait.call.pressed_at == ((old @answered)?.wait.call.pressed_at else (old @waiting)?.pressed_at)
   }
 
   claim carries_over((old self).held(), groups_of(result) + @held())
-  claim every wait in result {
-    wait.watched_until >= at and (old self).may_give_out(wait, at)
+  claim every ending in result {
+    ending is :answered(wait) and wait.watched_until >= at and (old self).may_give_out(wait, at)
   }
 
   // **Getting in.** A wait that began at this car takes no time, and is over, if the car that has
@@ -380,7 +385,7 @@ pub fn Landing.close(edit self, opening: Opening, at: Moment, open_cars: [OpenCa
     }
 
   claim if (old self).is_served_by(opening) and began_here {
-    result.first() is some(wait)
+    result.first() is some(:answered(wait))
       and wait.opening == opening
       and wait.length() == 0s
       and wait.call.causes == Causes {}
@@ -407,7 +412,9 @@ pub fn Landing.close(edit self, opening: Opening, at: Moment, open_cars: [OpenCa
     }
 
   // Someone who walks straight in hasn't waited through anything.
-  claim if old @answered is none and result.first() is some(wait) and wait.length() == 0s {
+  claim if old @answered is none
+      and result.first() is some(:answered(wait))
+      and wait.length() == 0s {
     wait.call.causes == Causes {}
   }
 
@@ -439,14 +446,14 @@ pub fn Landing.close(edit self, opening: Opening, at: Moment, open_cars: [OpenCa
   }
 
   // Otherwise that wait is over, and so is one that a full car left behind.
-  var ended = List<Wait>()
+  var ended = List<Ending>()
   @watch_other_car(at)
   if (is_overtaking or @left_full_at() is not none) and @take_answered(at) is some(wait) {
-    ended.push(wait)
+    ended.push(:answered(wait))
   }
 
   @board(opening)
-  if @take_answered(at) is some(wait) { ended.push(wait) }
+  if @take_answered(at) is some(wait) { ended.push(:answered(wait)) }
   ended
 }
 

@@ -16,32 +16,29 @@ pub fn counts_every_press_once(log: [Record], button: Button) -> ProofOnly<Bool>
   for done, record in log {
     invariant ledger.divides(
       presses_of(button, log[..done]),
-      groups_ended_at(button, ended) + tower.held(button),
+      groups_at(button, ended) + tower.held(button),
     )
 
     spec (earlier, held) = (ended, tower.held(button))
     tower.apply(record, edit ended)
     spec added = ended[earlier.size..]
     prove ended == earlier + added
-    prove groups_ended_at(button, ended)
-      == groups_ended_at(button, earlier) + groups_ended_at(button, added)
-    spec so_far = groups_ended_at(button, earlier) + held
+    prove groups_at(button, ended) == groups_at(button, earlier) + groups_at(button, added)
+    spec so_far = groups_at(button, earlier) + held
     spec pressed = press_in(record, button)
     proof ledger.carries_over_after(
-      groups_ended_at(button, earlier),
+      groups_at(button, earlier),
       held + pressed,
-      groups_ended_at(button, added) + tower.held(button),
+      groups_at(button, added) + tower.held(button),
     )
     proof ledger.still_divides(
       presses_of(button, log[..done + 1]),
       so_far + pressed,
-      groups_ended_at(button, ended) + tower.held(button),
+      groups_at(button, ended) + tower.held(button),
     )
   }
 
-  proof_only(
-    ledger.divides(presses_of(button, log), groups_ended_at(button, ended) + tower.held(button))
-  )
+  proof_only(ledger.divides(presses_of(button, log), groups_at(button, ended) + tower.held(button)))
 }
 
 // **Extra presses.** Someone presses at an empty landing, whatever has happened before. As long as
@@ -57,26 +54,24 @@ pub fn never_restarts_a_wait(edit tower: Tower, press: Record, log: [Record]) ->
 
   var ended = List<Ending>()
   tower.apply(press, edit ended)
-  prove if was_empty {
-    tower.keeps(first) and groups_ended_at(button, ended).is_empty()
-  }
+  prove if was_empty { tower.keeps(first) and groups_at(button, ended).is_empty() }
 
   for done, record in log {
     invariant if was_empty and first.after_all(log[..done]) is some(caller) {
-      tower.keeps(caller) and groups_ended_at(button, ended).is_empty()
+      tower.keeps(caller) and groups_at(button, ended).is_empty()
     }
 
     spec earlier = ended
     tower.apply(record, edit ended)
     prove ended == earlier + ended[earlier.size..]
-    prove groups_ended_at(button, ended)
-      == groups_ended_at(button, earlier) + groups_ended_at(button, ended[earlier.size..])
+    prove groups_at(button, ended)
+      == groups_at(button, earlier) + groups_at(button, ended[earlier.size..])
     prove log[..done + 1][..done] == log[..done]
   }
 
   proof_only(
     if was_empty and first.after_all(log) is some(caller) {
-      groups_ended_at(button, ended).is_empty()
+      groups_at(button, ended).is_empty()
         and tower.held(button).first()?.first_at == press.at
         and (tower.held(button).size == 1 or not caller.open_cars.is_empty())
     }

@@ -13,15 +13,11 @@ spec fn Tower.differs_only_in_causes(self, other: Tower) -> Bool {
     and every button: Button { @at(button).waits_like(other.at(button)) }
 }
 
-// The button's own among these waits.
-pub spec fn groups_at(button: Button, waits: [Wait]) -> [Group] {
-  landings.groups_of(waits.filter(wait => (wait.call.floor, wait.call.direction) == button))
-}
-
-// The same, among calls that may have been canceled.
-pub spec fn groups_ended_at(button: Button, ended: [Ending]) -> [Group] {
-  own = ended.filter(ending => (ending.call().floor, ending.call().direction) == button)
-  own.map(ending => ending.call().group())
+// The button's own among these calls.
+pub spec fn groups_at(button: Button, ended: [Ending]) -> [Group] {
+  landings.groups_of(
+    ended.filter(ending => (ending.call().floor, ending.call().direction) == button)
+  )
 }
 
 spec fn group_at(button: Button, wait: Wait?) -> [Group] {
@@ -86,14 +82,13 @@ pub spec fn Tower.has(self, caller: Caller) -> Bool {
     }
 }
 
-spec fn listed(wait: Wait?) -> [Wait] {
-  if wait is some(it) { [it] } else { [] }
+spec fn listed(wait: Wait?) -> [Ending] {
+  if wait is some(it) { [:answered(it)] } else { [] }
 }
 
-pub spec fn Tower.may_give_out(self, waits: [Wait], now: Moment) -> Bool {
-  every wait in waits {
-    @at((wait.call.floor, wait.call.direction)).may_give_out(wait, now)
-  }
+// These are all waits that were answered, and each is watched for as long as it has to be.
+pub spec fn Tower.may_give_out(self, ended: [Ending], now: Moment) -> Bool {
+  every ending in ended { ending is :answered(_) and @may_end(ending, now) }
 }
 
 pub spec fn opening_in(record: Record) -> Opening? {
@@ -108,19 +103,14 @@ pub spec fn Tower.remembers(self, opening: Opening) -> Bool {
   @at((opening.floor, direction)).remembers(opening)
 }
 
-// Neither the tower nor these waits have any opening that `before` didn't, except `added`.
-pub spec fn Tower.adds_only(self, added: Opening?, before: Tower, waits: [Wait]) -> Bool {
-  (every wait in waits { before.remembers(wait.opening) or wait.opening == added })
+// Neither the tower nor these calls have any opening that `before` didn't, except `added`.
+pub spec fn Tower.adds_only(self, added: Opening?, before: Tower, ended: [Ending]) -> Bool {
+  (every ending in ended {
+    if ending is :answered(wait) { before.remembers(wait.opening) or wait.opening == added }
+  })
     and every opening: Opening {
       if @remembers(opening) { before.remembers(opening) or opening == added }
     }
-}
-
-// The same, for calls that may have been canceled.
-pub spec fn Tower.ends_with_only(self, added: Opening?, before: Tower, ended: [Ending]) -> Bool {
-  @adds_only(added, before, []) and every ending in ended {
-    if ending is :answered(wait) { before.remembers(wait.opening) or wait.opening == added }
-  }
 }
 
 // A car that opens for a lit button answers it. Any other record leaves that call waiting from the
@@ -229,7 +219,7 @@ spec fn Tower.notes_cancel_rightly(self, before: Tower, record: Record, button: 
 spec fn Tower.leaves_alone(self, before: Tower, button: Button, ended: [Ending]) -> Bool {
   @at(button) == before.at(button)
     and @cancellations.get(button) == before.cancellations.get(button)
-    and groups_ended_at(button, ended).is_empty()
+    and groups_at(button, ended).is_empty()
 }
 
 // The call that was waiting has been given out as canceled, and the next press finds no wait.
@@ -258,11 +248,6 @@ spec fn Tower.may_end(self, ending: Ending, now: Moment) -> Bool {
   }
 }
 
-pub proof fn same_groups(button: Button, waits: [Wait], ended: [Ending]) {
-  require ended == waits.map(wait => Ending.answered(wait))
-  claim groups_ended_at(button, ended) == groups_at(button, waits)
-}
-
 // How many presses of the button are in the tower's waits, and in these that have ended.
 pub spec fn Tower.presses(self, button: Button, ended: [Ending]) -> Int {
   ended.sum(ending => ending.call().presses_at(button)) + ledger.total(@held(button))
@@ -280,7 +265,7 @@ pub proof fn keeps_presses(
   require earlier.is_prefix_of(ended)
   require carries_over(
     before.held(button) + press_in(record, button),
-    groups_ended_at(button, ended[earlier.size..]) + after.held(button),
+    groups_at(button, ended[earlier.size..]) + after.held(button),
   )
   claim after.presses(button, ended)
     == before.presses(button, earlier) + press_in(record, button).size
@@ -288,12 +273,12 @@ pub proof fn keeps_presses(
   added = ended[earlier.size..]
   ledger.keeps_total(
     before.held(button) + press_in(record, button),
-    groups_ended_at(button, added) + after.held(button),
+    groups_at(button, added) + after.held(button),
   )
   total_at(button, added)
 }
 
 proof fn total_at(button: Button, ended: [Ending]) {
-  claim ledger.total(groups_ended_at(button, ended))
+  claim ledger.total(groups_at(button, ended))
     == ended.sum(ending => ending.call().presses_at(button))
 }

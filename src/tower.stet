@@ -56,32 +56,32 @@ pub fn Tower.apply(edit self, record: Record, edit ended: List<Ending>) {
       or @has_taken_back(old self, record, button, ended.last())
   }
 
-  claim @ends_with_only(opening_in(record), old self, ended[old ended.size..])
+  claim @adds_only(opening_in(record), old self, ended[old ended.size..])
   claim (old ended).is_prefix_of(ended)
   claim every button: Button {
     carries_over(
       (old self).held(button) + press_in(record, button),
-      groups_ended_at(button, ended[old ended.size..]) + @held(button),
+      groups_at(button, ended[old ended.size..]) + @held(button),
     )
   }
 
   claim if record.event is :press(floor, direction, _)
       and (old self).is_empty_at((floor, direction)) {
     @keeps(callers.just_pressed(floor, direction, record.at))
-      and groups_ended_at((floor, direction), ended[old ended.size..]).is_empty()
+      and groups_at((floor, direction), ended[old ended.size..]).is_empty()
   }
 
   claim every caller: Caller {
     if (old self).keeps(caller) and caller.after(record) is some(next) {
       @keeps(next)
-        and groups_ended_at((caller.floor, caller.direction), ended[old ended.size..]).is_empty()
+        and groups_at((caller.floor, caller.direction), ended[old ended.size..]).is_empty()
     }
   }
 
   canceled = @cancel_calls(record.at)
   spec middle = self
-  var waits = List<Wait>()
-  @follow(record, edit waits)
+  var answered = List<Ending>()
+  @follow(record, edit answered)
   spec followed = self
   taken_back = @note_cancellation(record)
   prove every caller: Caller {
@@ -90,34 +90,26 @@ pub fn Tower.apply(edit self, record: Record, edit ended: List<Ending>) {
     }
   }
 
-  answered = waits.map(wait => Ending.answered(wait))
-  prove every button: Button {
-    groups_ended_at(button, answered) == groups_at(button, waits)
-  } by {
-    same_groups(button, waits, answered)
-  }
-
   spec (earlier, later) = (canceled, answered)
   ended.append(canceled)
   ended.append(answered)
   prove ended[old ended.size..] == earlier + later
   prove every button: Button {
-    groups_ended_at(button, earlier + later)
-      == groups_ended_at(button, earlier) + groups_ended_at(button, later)
+    groups_at(button, earlier + later) == groups_at(button, earlier) + groups_at(button, later)
   }
 
   prove every button: Button {
     carries_over(
       (old self).held(button) + press_in(record, button),
-      groups_ended_at(button, earlier) + (groups_ended_at(button, later) + followed.held(button)),
+      groups_at(button, earlier) + (groups_at(button, later) + followed.held(button)),
     )
   } by {
     ledger.carries_over_twice(
       (old self).held(button),
-      groups_ended_at(button, earlier),
+      groups_at(button, earlier),
       middle.held(button),
       press_in(record, button),
-      groups_ended_at(button, later) + followed.held(button),
+      groups_at(button, later) + followed.held(button),
     )
   }
 
@@ -125,13 +117,13 @@ pub fn Tower.apply(edit self, record: Record, edit ended: List<Ending>) {
   ended.append(taken_back)
   prove ended[old ended.size..] == earlier + later + last
   prove every button: Button {
-    groups_ended_at(button, earlier + later + last)
-      == groups_ended_at(button, earlier + later) + groups_ended_at(button, last)
+    groups_at(button, earlier + later + last)
+      == groups_at(button, earlier + later) + groups_at(button, last)
   }
 }
 
 // This is all that a record does to the waits, if no call is canceled.
-fn Tower.follow(edit self, record: Record, edit ended: List<Wait>) {
+fn Tower.follow(edit self, record: Record, edit ended: List<Ending>) {
   // **Answers.** A car that opens for a lit button answers it. Nothing else does, but a car at that
   // floor that closes or has turned. And every opening that a wait names came from a record.
   claim every button: Button {
@@ -173,7 +165,7 @@ fn Tower.follow(edit self, record: Record, edit ended: List<Wait>) {
   @note_outage(record)
   prove every button: Button { @held(button) == (old self).held(button) }
   turned_from = @stop_turned_by(record)
-  if @follow_doors(record) is some(wait) { ended.push(wait) }
+  if @follow_doors(record) is some(wait) { ended.push(:answered(wait)) }
   prove every button: Button {
     carries_over(
       (old self).held(button),
@@ -209,15 +201,15 @@ fn Tower.follow(edit self, record: Record, edit ended: List<Wait>) {
   }
 }
 
-fn Tower.tell_landings(edit self, record: Record, turned_from: Stop?) -> List<Wait> {
+fn Tower.tell_landings(edit self, record: Record, turned_from: Stop?) -> List<Ending> {
   proved require @fits(record)
   claim every button: Button { @answers_rightly(old self, record, button) }
   claim @adds_only(opening_in(record), old self, result)
   claim (old self).may_give_out(result, record.at)
   claim if record.event is :out { result.is_empty() }
   claim if opening_in(record) is some(opening) {
-    every wait in result {
-      wait.call.floor == opening.floor and wait.call.direction == opening.direction
+    every ending in result {
+      ending.call().floor == opening.floor and ending.call().direction == opening.direction
     }
   }
 
@@ -253,7 +245,7 @@ fn Tower.tell_landings(edit self, record: Record, turned_from: Stop?) -> List<Wa
     :beat | :out | :cancel(_, _) => none
   }
 
-  if outcome is some(wait) { [wait] } else { [] }
+  if outcome is some(wait) { [:answered(wait)] } else { [] }
 }
 
 // Ends a stop that this record doesn't continue.
@@ -452,7 +444,7 @@ fn Tower.open(edit self, opening: Opening, number: Number, turned_from: Stop?) -
   @landing(opening.floor, try opening.direction).open(opening, others)
 }
 
-fn Tower.close(edit self, car: Name, floor: Floor, load: Load, at: Moment) -> List<Wait> {
+fn Tower.close(edit self, car: Name, floor: Floor, load: Load, at: Moment) -> List<Ending> {
   proved require if @stops.get(car) is some(stop) { stop.opening.floor == floor }
 
   // Nobody is left waiting by a car that goes their way with room.
@@ -500,9 +492,9 @@ fn Tower.close(edit self, car: Name, floor: Floor, load: Load, at: Moment) -> Li
 // A landing keeps its call until a cancellation is final, so one that's undone leaves no trace.
 // Returns the call that this record takes back at once.
 fn Tower.note_cancellation(edit self, record: Record) -> List<Ending> {
-  claim identical(@stops, old @stops) and @ends_with_only(none, old self, result)
+  claim identical(@stops, old @stops) and @adds_only(none, old self, result)
   claim every button: Button {
-    groups_ended_at(button, result) + @held(button) == (old self).held(button)
+    groups_at(button, result) + @held(button) == (old self).held(button)
   }
 
   // **Taken back.** A call ends here just if the record takes it back, and no other is touched.
@@ -512,7 +504,7 @@ fn Tower.note_cancellation(edit self, record: Record) -> List<Ending> {
     } else {
       @at(button).waits_like((old self).at(button))
         and @at(button).waiting == (old self).at(button).waiting
-        and groups_ended_at(button, result).is_empty()
+        and groups_at(button, result).is_empty()
     }
   }
 
@@ -546,10 +538,10 @@ fn Tower.cancel_calls(edit self, now: Moment) -> List<Ending> {
     }
   }
 
-  claim identical(@stops, old @stops) and @ends_with_only(none, old self, result)
+  claim identical(@stops, old @stops) and @adds_only(none, old self, result)
   claim every ending in result { (old self).may_end(ending, now) }
   claim every button: Button {
-    carries_over((old self).held(button), groups_ended_at(button, result) + @held(button))
+    carries_over((old self).held(button), groups_at(button, result) + @held(button))
   }
 
   var ended = List<Ending>()
@@ -559,10 +551,10 @@ fn Tower.cancel_calls(edit self, now: Moment) -> List<Ending> {
         or ((old self).is_canceled(other, now) and @has_canceled(old self, other, ended))
     }
 
-    invariant identical(@stops, old @stops) and @ends_with_only(none, old self, ended)
+    invariant identical(@stops, old @stops) and @adds_only(none, old self, ended)
     invariant every ending in ended { (old self).may_end(ending, now) }
     invariant every other: Button {
-      carries_over((old self).held(other), groups_ended_at(other, ended) + @held(other))
+      carries_over((old self).held(other), groups_at(other, ended) + @held(other))
     }
 
     spec (earlier, before) = (ended, self)
@@ -573,16 +565,15 @@ fn Tower.cancel_calls(edit self, now: Moment) -> List<Ending> {
     prove before.canceled_at(button) == (old self).canceled_at(button)
     prove every ending in later { (ending.call().floor, ending.call().direction) == button }
     prove every ending in later { (old self).may_end(ending, now) }
-    prove groups_ended_at(button, later) == later.map(ending => ending.call().group())
-    prove every other: Button { other == button or groups_ended_at(other, later).is_empty() }
-    prove groups_ended_at(button, earlier).is_empty()
-    prove carries_over((old self).held(button), groups_ended_at(button, later) + @held(button))
+    prove groups_at(button, later) == later.map(ending => ending.call().group())
+    prove every other: Button { other == button or groups_at(other, later).is_empty() }
+    prove groups_at(button, earlier).is_empty()
+    prove carries_over((old self).held(button), groups_at(button, later) + @held(button))
     prove every other: Button { other == button or @held(other) == before.held(other) }
 
     ended.append(endings)
     prove every other: Button {
-      groups_ended_at(other, ended)
-        == groups_ended_at(other, earlier) + groups_ended_at(other, later)
+      groups_at(other, ended) == groups_at(other, earlier) + groups_at(other, later)
     }
   }
 

@@ -53,7 +53,7 @@ pub fn Landing.cancel(edit self, cancellation: Cancellation, now: Moment) -> Lis
     self == old self and result.is_empty()
   }
 
-  claim carries_over((old self).held(), result.map(ending => ending.call().group()) + @held())
+  claim carries_over((old self).held(), groups_of(result) + @held())
   claim every ending in result {
     ending.call().floor == @floor and ending.call().direction == @direction and match ending {
       :answered(wait) => (old self).may_give_out(wait, now)

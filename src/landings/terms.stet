@@ -7,7 +7,7 @@ pub spec fn Call.presses_at(self, button: (Floor, Direction)) -> Int {
   if (@floor, @direction) == button { @presses } else { 0 }
 }
 
-pub spec fn groups_of(waits: [Wait]) -> [Group] { waits.map(wait => wait.call.group()) }
+pub spec fn groups_of(ended: [Ending]) -> [Group] { ended.map(ending => ending.call().group()) }
 
 pub spec fn group_of(wait: Wait?) -> [Group] {
   if wait is some(it) { [it.call.group()] } else { [] }

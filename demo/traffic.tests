@@ -43,9 +43,8 @@ fn in_order(waits: [TrueWait]) -> List<TrueWait> {
 // Returns the complete waits, and the number of other calls.
 fn found_in(state: State) -> (List<TrueWait>, Int) {
   var complete = List<TrueWait>(), others = 0
-  state.each_finding(names, seven_in_korea, seven_in_korea + 24h, finding => match finding {
-    :answered(judged) if judged.is_complete => complete.push(as_told(judged.wait))
-    :answered(_) | :canceled(_) | :unanswered(_) | :lost(_) => others += 1
+  state.each_finding(names, seven_in_korea, seven_in_korea + 24h, finding => {
+    if finding.counted_wait() is some(wait) { complete.push(as_told(wait)) } else { others += 1 }
   })
 
   (in_order(complete), others)
@@ -66,7 +65,7 @@ test "each wait's causes are what the cars did during it" {
   var state = State.new(), waits = List<Wait>()
   deliver(edit state, traffic.lines)
   state.each_finding(names, seven_in_korea, seven_in_korea + 24h, finding => {
-    if finding is :answered(judged) { waits.push(judged.wait) }
+    if finding is :ended(judged) and judged.ending is :answered(wait) { waits.push(wait) }
   })
 
   log = traffic.lines.map(line => record_of(line))

@@ -1,6 +1,6 @@
 // Decides whether a wait can be trusted. Only this module can say that one is complete.
 import server/store
-import ./landings { Call, CanceledCall, Wait }
+import ./landings { Call, CanceledCall, Ending, Wait }
 import ./runs { Stretch }
 
 // A controller sends a record at least once a minute, so one that's further behind has gone silent.
@@ -9,20 +9,26 @@ const usual_lag = 2m
 // A full car's lost closing could come this long before a press that carries on an earlier wait.
 const watched_before_press = 30s
 
-pub type JudgedWait { pub readonly wait: Wait, pub readonly is_complete: Bool }
-
-pub JudgedWait is store.Row
-
-pub type JudgedCancellation { pub readonly canceled: CanceledCall, pub readonly is_complete: Bool }
-
-pub JudgedCancellation is store.Row
+// A call that has ended. It's counted if it's complete, and is set aside otherwise.
+pub type Judged { pub readonly ending: Ending, pub readonly is_complete: Bool }
 
 // What became of a call.
 pub type Finding =
-  | answered(JudgedWait)
-  | canceled(JudgedCancellation)
+  | ended(Judged)
   | unanswered(Call)
   | lost(Call)  // No record answers it, but a missing one may have.
+
+pub fn Finding.call(self) -> read Call {
+  match self {
+    :ended(judged) => judged.ending.call()
+    :unanswered(call) | :lost(call) => call
+  }
+}
+
+pub fn Finding.counted_wait(self) -> read Wait? {
+  :ended(judged) = self else return none
+  if judged.is_complete and judged.ending is :answered(wait) { wait } else { none }
+}
 
 // A record that's missing from this time on could have changed the call.
 pub fn start_of_watch(call: Call) -> Moment {
@@ -40,35 +46,16 @@ fn are_all_covering(stretches: [Stretch?], from: Moment, until: Moment) -> Bool 
   stretches.all(stretch => stretch is some(it) and it.covers(from, until))
 }
 
-// `stretches` has, for each controller, the one in which the wait's records would begin.
-pub fn judge(wait: Wait, stretches: [Stretch?]) -> JudgedWait {
-  // **Missing records.** No controller has a gap in a complete wait, or in the 30 seconds before
-  // it.
-  claim if result.is_complete {
-    every stretch in stretches {
-      spans(stretch, wait.call.pressed_at - 30s, wait.answered_at())
-    }
-  }
-
-  // A wait is set aside just if there's a gap in the time that decided it.
-  claim result.wait == wait
+// `stretches` has, for each controller, the one in which the call's records would begin.
+pub fn judge(take ending: Ending, stretches: [Stretch?]) -> Judged {
+  // **Missing records.** A call is set aside just if there's a gap in the time that decided it.
+  claim result.ending == ending
   claim result.is_complete == every stretch in stretches {
-    spans(stretch, start_of_watch(wait.call), wait.watched_until)
+    spans(stretch, start_of_watch(ending.call()), ending.watched_until())
   }
 
-  is_complete = are_all_covering(stretches, start_of_watch(wait.call), wait.watched_until)
-  JudgedWait { wait, is_complete }
-}
-
-pub fn judge_canceled(canceled: CanceledCall, stretches: [Stretch?]) -> JudgedCancellation {
-  // A call counts as canceled just if there's no gap in the time that decided it.
-  claim result.canceled == canceled
-  claim result.is_complete == every stretch in stretches {
-    spans(stretch, start_of_watch(canceled.call), canceled.watched_until)
-  }
-
-  is_complete = are_all_covering(stretches, start_of_watch(canceled.call), canceled.watched_until)
-  JudgedCancellation { canceled, is_complete }
+  is_complete = are_all_covering(stretches, start_of_watch(ending.call()), ending.watched_until())
+  Judged { ending, is_complete }
 }
 
 // Judges a call that's still lit. `stretches` has each controller's latest, and `now` is the time
@@ -82,10 +69,32 @@ pub fn judge_unanswered(call: Call, stretches: [Stretch?], now: Moment) -> Findi
   if is_complete { :unanswered(call) } else { :lost(call) }
 }
 
-pub fn Finding.call(self) -> Call {
-  match self {
-    :answered(judged) => judged.wait.call
-    :canceled(judged) => judged.canceled.call
-    :unanswered(call) | :lost(call) => call
+// ## Settled calls
+
+// Waits and canceled calls are saved in a table each. These rows are only for that.
+pub type Row = answered(JudgedWait) | canceled(JudgedCancellation)
+
+pub type JudgedWait { pub readonly wait: Wait, is_complete: Bool }
+
+pub JudgedWait is store.Row
+
+pub type JudgedCancellation { pub readonly canceled: CanceledCall, is_complete: Bool }
+
+pub JudgedCancellation is store.Row
+
+pub fn Judged.into_row(take self) -> Row {
+  claim result.into_judged() == self
+
+  Judged { ending, is_complete } = take self
+  match take ending {
+    :answered(wait) => :answered(JudgedWait { wait, is_complete })
+    :canceled(canceled) => :canceled(JudgedCancellation { canceled, is_complete })
+  }
+}
+
+pub fn Row.into_judged(take self) -> Judged {
+  match take self {
+    :answered(row) => Judged { is_complete: row.is_complete, ending: :answered(row.wait) }
+    :canceled(row) => Judged { is_complete: row.is_complete, ending: :canceled(row.canceled) }
   }
 }

@@ -559,9 +559,10 @@ pub fn Losses.can_mislead(self, finding: Finding) -> Bool {
   from = min(pressed_at - 30s, @last_emptied(pressed_at))
   if @hides_a_car(from, pressed_at) or @hides_a_loss_after(from) { return true }
 
-  :answered(judged) = finding else return false
-  @hides_the_end_of(judged.wait)
-    or (@next_lit_press(judged.wait.watched_until) is some(press) and @lost.has(press))
+  :ended(judged) = finding else return false
+  :answered(wait) = judged.ending else return false
+  @hides_the_end_of(wait)
+    or (@next_lit_press(wait.watched_until) is some(press) and @lost.has(press))
 }
 
 // Whether a lost record hid a car that stood open in this time, on any floor, and that then turned,

@@ -167,17 +167,11 @@ fn bar(mean: Duration, worst_mean: Duration) -> Text {
 // ## The longest waits
 
 fn longest(calls: Calls, top: Size) -> Text {
-  var worst = List<Wait>(), unanswered = List<Call>()
-  var incomplete = 0, canceled = 0, taken_back = 0
-  calls.each(finding => match finding {
-    :answered(judged) if judged.is_complete => rank(edit worst, judged.wait, top)
-    :canceled(judged) if judged.is_complete => if judged.canceled.is_taken_back {
-      taken_back += 1
-    } else {
-      canceled += 1
-    }
-    :answered(_) | :canceled(_) | :lost(_) => incomplete += 1
-    :unanswered(call) => unanswered.push(call)
+  var worst = List<Wait>(), unanswered = List<Call>(), tally = Tally()
+  calls.each(finding => {
+    tally.add(finding)
+    if finding.counted_wait() is some(wait) { rank(edit worst, wait, top) }
+    if finding is :unanswered(call) { unanswered.push(call) }
   })
 
   var report = ""
@@ -193,6 +187,7 @@ fn longest(calls: Calls, top: Size) -> Text {
     report.add(explained("no answer yet  {call_text(call)}", call, now))
   }
 
+  Tally { incomplete, canceled, taken_back, .. } = tally
   if incomplete > 0 {
     report.add("Waits left out, as they overlap missing records: {incomplete}\n")
   }

@@ -2,7 +2,7 @@
 // places around it. Then it's settled: the saved tower takes it, and only the waits are kept.
 import server/saved_state
 import server/store
-import ./findings { Finding, JudgedCancellation, JudgedWait, spans, start_of_watch }
+import ./findings { Finding, Judged, JudgedCancellation, JudgedWait, Row, spans, start_of_watch }
 import ./landings { CanceledCall, Ending, Wait }
 import ./outages { Outage }
 import ./records { Event, Name, Number, Record, Status, status_in }
@@ -318,19 +318,10 @@ pub spec fn State.has_no_gap(self, controllers: [Name], from: Moment, until: Mom
   }
 }
 
-// **Missing records.** The wait is set aside, or no controller has a gap while it's watched.
-pub spec fn State.vouches_for(self, judged: JudgedWait, controllers: [Name]) -> Bool {
+// **Missing records.** The call is set aside, or no controller has a gap while it's watched.
+pub spec fn State.vouches_for(self, judged: Judged, controllers: [Name]) -> Bool {
   not judged.is_complete
-    or @has_no_gap(controllers, start_of_watch(judged.wait.call), judged.wait.watched_until)
-}
-
-pub spec fn State.vouches_for_canceled(
-  self,
-  judged: JudgedCancellation,
-  controllers: [Name],
-) -> Bool {
-  not judged.is_complete
-    or @has_no_gap(controllers, start_of_watch(judged.canceled.call), judged.canceled.watched_until)
+    or @has_no_gap(controllers, start_of_watch(judged.ending.call()), judged.ending.watched_until())
 }
 
 pub fn State.runs_of(self, controller: Name) -> List<Run> { @runs.all().under(controller).values() }
@@ -537,14 +528,14 @@ fn State.settle_records(edit self, oldest: [(RecordKey, Event)], controllers: [N
   }
 
   claim every key: (Moment, Int) {
-    if @waits.row(key) is some(judged) and (old @waits).row(key) is none {
-      @vouches_for(judged, controllers)
+    if @waits.row(key) is some(row) and (old @waits).row(key) is none {
+      @vouches_for(Row.answered(row).into_judged(), controllers)
     }
   }
 
   claim every key: (Moment, Int) {
-    if @canceled.row(key) is some(judged) and (old @canceled).row(key) is none {
-      @vouches_for_canceled(judged, controllers)
+    if @canceled.row(key) is some(row) and (old @canceled).row(key) is none {
+      @vouches_for(Row.canceled(row).into_judged(), controllers)
     }
   }
 
@@ -573,15 +564,10 @@ fn State.settle_records(edit self, oldest: [(RecordKey, Event)], controllers: [N
           + ended[..done].sum(it => it.call().presses_at(button))
     }
 
-    match ending {
-      :answered(wait) => {
-        judged = @judge(wait, controllers, edit gap_ends)
-        @waits.insert((wait.call.pressed_at, @waits.size()), judged)
-      }
-      :canceled(canceled) => {
-        judged = @judge_canceled(canceled, controllers, edit gap_ends)
-        @canceled.insert((canceled.call.pressed_at, @canceled.size()), judged)
-      }
+    pressed_at = ending.call().pressed_at
+    match @judge(ending, controllers, edit gap_ends).into_row() {
+      :answered(row) => @waits.insert((pressed_at, @waits.size()), row)
+      :canceled(row) => @canceled.insert((pressed_at, @canceled.size()), row)
     }
   }
 }
@@ -594,8 +580,14 @@ pub fn State.each_finding(
   until: Moment,
   visit: fn(Finding),
 ) {
-  for row in @waits.all().from(from).before(until) { visit(:answered(row.value())) }
-  for row in @canceled.all().from(from).before(until) { visit(:canceled(row.value())) }
+  for row in @waits.all().from(from).before(until) {
+    visit(:ended(Row.answered(row.value()).into_judged()))
+  }
+
+  for row in @canceled.all().from(from).before(until) {
+    visit(:ended(Row.canceled(row.value()).into_judged()))
+  }
+
   @each_unsettled(controllers, from, until, visit)
 }
 
@@ -619,14 +611,11 @@ fn State.each_unsettled(
 
   now = @newest_record_at() else return
   var gap_ends = GapEnds()
-  for ending in ended + tower.provisional_waits(now).map(wait => Ending.answered(wait)) {
-    if not (from <= ending.call().pressed_at < until) { continue }
-    finding: Finding = match ending {
-      :answered(wait) => :answered(@judge(wait, controllers, edit gap_ends))
-      :canceled(canceled) => :canceled(@judge_canceled(canceled, controllers, edit gap_ends))
+  ended.append(tower.provisional_waits(now).map(wait => Ending.answered(wait)))
+  for ending in take ended {
+    if from <= ending.call().pressed_at < until {
+      report(:ended(@judge(ending, controllers, edit gap_ends)), visit)
     }
-
-    report(finding, visit)
   }
 
   for call in tower.unanswered_calls(now) {
@@ -642,32 +631,19 @@ fn report(finding: Finding, visit: fn(Finding)) { visit(finding) }
 
 spec fn State.is_sound(self, finding: Finding, controllers: [Name]) -> Bool {
   match finding {
-    :answered(judged) => @vouches_for(judged, controllers)
-    :canceled(judged) => @vouches_for_canceled(judged, controllers)
+    :ended(judged) => @vouches_for(judged, controllers)
     :unanswered(call) =>
       @newest_record_at() is some(now) and @has_no_gap(controllers, start_of_watch(call), now - 2m)
     :lost(_) => true
   }
 }
 
-fn State.judge(self, wait: Wait, controllers: [Name], edit gap_ends: GapEnds) -> JudgedWait {
-  claim result.wait == wait and @vouches_for(result, controllers)
+fn State.judge(self, take ending: Ending, controllers: [Name], edit gap_ends: GapEnds) -> Judged {
+  claim result.ending == ending and @vouches_for(result, controllers)
 
-  from = start_of_watch(wait.call)
-  findings.judge(wait, @stretches(controllers, from, wait.watched_until, edit gap_ends))
-}
-
-fn State.judge_canceled(
-  self,
-  canceled: CanceledCall,
-  controllers: [Name],
-  edit gap_ends: GapEnds,
-) -> JudgedCancellation {
-  claim result.canceled == canceled and @vouches_for_canceled(result, controllers)
-
-  from = start_of_watch(canceled.call)
-  stretches = @stretches(controllers, from, canceled.watched_until, edit gap_ends)
-  findings.judge_canceled(canceled, stretches)
+  from = start_of_watch(ending.call())
+  stretches = @stretches(controllers, from, ending.watched_until(), edit gap_ends)
+  findings.judge(ending, stretches)
 }
 
 // Each controller's stretch that begins before `from`. It may be none if it ends by `until`.

@@ -192,8 +192,12 @@ fn State.outcomes(self, controllers: [Name] = both) -> List<Text> {
   var found = List<Text>()
   @each_finding(controllers, morning - 24h, morning + 365 * 24h, finding => {
     found.push(match finding {
-      :answered(judged) => if judged.is_complete { "{judged.wait.length()}" } else { "incomplete" }
-      :canceled(judged) => if judged.is_complete { "canceled" } else { "incomplete" }
+      :ended(judged) if not judged.is_complete => "incomplete"
+      :ended(judged) => if judged.ending is :answered(wait) {
+        "{wait.length()}"
+      } else {
+        "canceled"
+      }
       :unanswered(_) => "unanswered"
       :lost(_) => "lost"
     })
@@ -322,11 +326,8 @@ fn complete_waits(log: [Record]) -> List<Wait> {
   }
 
   state.each_finding(controllers, morning, morning + 24h, finding => {
-    :answered(judged) = finding else return
-    call = judged.wait.call
-    if judged.is_complete and call.floor == 12 and call.direction is :down {
-      found.push(judged.wait)
-    }
+    wait = finding.counted_wait() else return
+    if wait.call.floor == 12 and wait.call.direction is :down { found.push(wait) }
   })
 
   found
@@ -536,8 +537,7 @@ test "records with the same time make the waits that happened, whatever their co
 
   truth = replayed(log)
   while state.recent.size() > 0 {
-    found = state.all_findings(controllers)
-      .filter_map(finding => if finding is :answered(judged) { judged.wait } else { none })
+    found = state.all_findings(controllers).filter_map(stories.wait_in)
     expect found.size == truth.size and found.all(wait => truth.has(wait))
     state.settle(controllers, max_recent: 0, at_once: 1 + rng.below(100))
   }
@@ -578,8 +578,7 @@ test "presses and cancellations on other floors change no wait, even if an open 
   }
 
   truth = replayed(log).filter(wait => wait.call.floor == 12)
-  found = state.all_findings(controllers)
-    .filter_map(finding => if finding is :answered(judged) { judged.wait } else { none })
+  found = state.all_findings(controllers).filter_map(stories.wait_in)
   expect found.size == truth.size and found.all(wait => truth.has(wait))
 }
 
@@ -762,8 +761,7 @@ fn expect_gaps_as_in(log: [Record], controllers: [Name], edit state: State, edit
     state.settle(controllers, max_recent: 0, at_once: 1 + rng.below(1_000))
     for finding in state.all_findings(controllers) {
       (is_counted, until, lag) = match finding {
-        :answered(judged) => (judged.is_complete, judged.wait.watched_until, 0s)
-        :canceled(judged) => (judged.is_complete, judged.canceled.watched_until, 0s)
+        :ended(judged) => (judged.is_complete, judged.ending.watched_until(), 0s)
         :unanswered(_) | :lost(_) => (finding is :unanswered(_), now, 2m)
       }
 
@@ -837,11 +835,7 @@ data Told {
 
 fn told_of(finding: Finding) -> Told {
   call = finding.call()
-  answer: (Duration, Name)? = if finding is :answered(judged) {
-    (judged.wait.length(), judged.wait.opening.car)
-  } else {
-    none
-  }
+  answer = stories.wait_in(finding).map(wait => (wait.length(), wait.opening.car))
 
   // Of two holds that are as long, either will do.
   hold = call.causes.longest_hold.map(it => Hold { car: "any", floor: 1, length: it.length })
@@ -855,11 +849,7 @@ fn told_of(finding: Finding) -> Told {
 }
 
 fn is_ended_and_complete(finding: Finding) -> Bool {
-  match finding {
-    :answered(judged) => judged.is_complete
-    :canceled(judged) => judged.is_complete
-    :unanswered(_) | :lost(_) => false
-  }
+  finding is :ended(judged) and judged.is_complete
 }
 
 // Loses a record in two hundred, and returns how many of the counted calls never happened. Each has
@@ -881,7 +871,7 @@ fn count_wrong_calls(seed: u64) -> Int {
   wrong = counted.filter(finding => not truth.has(told_of(finding)))
   for finding in wrong {
     told = told_of(finding)
-    missable = if finding is :answered(judged) { losses.missable_presses(judged.wait) } else { 0 }
+    missable = if finding.counted_wait() is some(wait) { losses.missable_presses(wait) } else { 0 }
     expect losses.can_mislead(finding)
       or truth.has(Told { ..told, presses: told.presses + missable })
   }

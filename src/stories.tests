@@ -1,5 +1,6 @@
 // Helpers that let a test tell a story in a few lines.
 import random
+import ./findings { Finding }
 import ./landings { Ending, Wait }
 import ./queries
 import ./records { Name, Record }
@@ -97,6 +98,11 @@ pub const set_aside = "Waits left out, as they overlap missing records: 1"
 
 pub fn waits_among(ended: [Ending]) -> List<Wait> {
   ended.filter_map(ending => if ending is :answered(wait) { wait } else { none })
+}
+
+// The wait, whether or not it's counted.
+pub fn wait_in(finding: Finding) -> Wait? {
+  if finding is :ended(judged) and judged.ending is :answered(wait) { wait } else { none }
 }
 
 pub fn seconds_of(line: Str) -> Int {

@@ -1,5 +1,6 @@
 // Adds up the findings for one row or cell of a report. Every figure in a report comes from here.
 import ./findings { Finding }
+import ./landings { Wait }
 
 pub type Tally {
   pub readonly lengths: List<Duration> = [],  // Of the complete waits.
@@ -21,39 +22,42 @@ pub fn Tally.new() -> Tally { Tally {} }
 pub fn Tally.add(edit self, finding: Finding) {
   // **Averages.** Only a complete wait changes anything but its own count.
   claim match finding {
-    :answered(judged) if judged.is_complete => @lengths == old @lengths + [judged.wait.length()]
-      and @incomplete == old @incomplete
-      and @unanswered == old @unanswered
-      and @canceled == old @canceled
-      and @taken_back == old @taken_back
-    :canceled(judged) if judged.is_complete and judged.canceled.is_taken_back =>
-      self == Tally { ..old self, taken_back: @taken_back } and @taken_back == old @taken_back + 1
-    :canceled(judged) if judged.is_complete =>
-      self == Tally { ..old self, canceled: @canceled } and @canceled == old @canceled + 1
-    :answered(_) | :canceled(_) | :lost(_) =>
+    :ended(judged) if judged.is_complete => match judged.ending {
+      :answered(wait) => @lengths == old @lengths + [wait.length()]
+        and @incomplete == old @incomplete
+        and @unanswered == old @unanswered
+        and @canceled == old @canceled
+        and @taken_back == old @taken_back
+      :canceled(it) if it.is_taken_back =>
+        self == Tally { ..old self, taken_back: @taken_back } and @taken_back == old @taken_back + 1
+      :canceled(_) =>
+        self == Tally { ..old self, canceled: @canceled } and @canceled == old @canceled + 1
+    }
+    :ended(_) | :lost(_) =>
       self == Tally { ..old self, incomplete: @incomplete } and @incomplete == old @incomplete + 1
     :unanswered(_) =>
       self == Tally { ..old self, unanswered: @unanswered } and @unanswered == old @unanswered + 1
   }
 
   match finding {
-    :answered(judged) if judged.is_complete => {
-      causes = judged.wait.call.causes
-      @lengths.push(judged.wait.length())
-      if causes.left_behind > 0 { @left_behind += 1 }
-      if causes.passed_full > 0 { @passed_full += 1 }
-      if causes.passed_with_room > 0 { @passed_with_room += 1 }
-      if causes.longest_hold is not none { @held += 1 }
-      if not causes.times_out(judged.wait.answered_at()).is_empty() { @out_of_service += 1 }
+    :ended(judged) if judged.is_complete => match judged.ending {
+      :answered(wait) => @add_wait(wait)
+      :canceled(it) if it.is_taken_back => @taken_back += 1
+      :canceled(_) => @canceled += 1
     }
-    :canceled(judged) if judged.is_complete => if judged.canceled.is_taken_back {
-      @taken_back += 1
-    } else {
-      @canceled += 1
-    }
-    :answered(_) | :canceled(_) | :lost(_) => @incomplete += 1
+    :ended(_) | :lost(_) => @incomplete += 1
     :unanswered(_) => @unanswered += 1
   }
+}
+
+fn Tally.add_wait(edit self, wait: Wait) {
+  causes = wait.call.causes
+  @lengths.push(wait.length())
+  if causes.left_behind > 0 { @left_behind += 1 }
+  if causes.passed_full > 0 { @passed_full += 1 }
+  if causes.passed_with_room > 0 { @passed_with_room += 1 }
+  if causes.longest_hold is not none { @held += 1 }
+  if not causes.times_out(wait.answered_at()).is_empty() { @out_of_service += 1 }
 }
 
 pub fn Tally.add_all(edit self, other: Tally) {

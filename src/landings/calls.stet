@@ -72,6 +72,16 @@ pub fn Ending.call(self) -> read Call {
   }
 }
 
+pub fn Ending.watched_until(self) -> Moment {
+  claim if self is :answered(wait) { result == wait.watched_until >= wait.answered_at() }
+  claim if self is :canceled(canceled) { result == canceled.watched_until }
+
+  match self {
+    :answered(wait) => wait.watched_until
+    :canceled(canceled) => canceled.watched_until
+  }
+}
+
 pub Call is Bytes
 pub Wait is Bytes
 pub CanceledCall is Bytes

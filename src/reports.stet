@@ -1,7 +1,7 @@
 // The reports that the committee reads.
 import time
 import unicode { Align }
-import ./findings { Finding }
+import ./findings { Finding, is_silence_excused }
 import ./korea
 import ./landings { Call, Wait }
 import ./queries { Filter, Query }
@@ -221,7 +221,7 @@ fn gaps(state: State, controller: Name, query: Query) -> Text {
 
   var found = List<(Mark, Mark)>()
   for i in 1..runs.size {
-    if runs[i - 1].is_excused_before(runs[i]) { continue }
+    if is_silence_excused(runs[i - 1], runs[i]) { continue }
     (before, after) = (runs[i - 1].last, runs[i].first)
     if after.at >= query.filter.from and before.at < query.filter.until {
       found.push((before, after))

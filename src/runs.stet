@@ -1,6 +1,6 @@
 // A run is a series of one controller's records with no number missing. Whatever lies outside a
 // controller's runs is missing: a lost datagram, a restart, or a silence that hasn't ended yet.
-// Only a car that's out of service is excused.
+// findings.stet says when that sets a call aside.
 must not panic
 
 import server/store
@@ -40,22 +40,4 @@ pub fn Run.parted(self, before: Mark, after: Mark, statuses: (Status?, Status?))
     Run { first: @first, last: before, status: statuses.0 },
     Run { first: after, last: @last, status: statuses.1 },
   )
-}
-
-// Whether nothing is missing after this run, as its car had gone out of service. `next` is the run
-// that follows it, if any has arrived.
-pub fn Run.is_excused_before(self, next: Run?) -> Bool {
-  // **Outages.** A car that's out may be silent or restart, but a skipped number is still a gap.
-  claim result == (@status == :out_of_service and (next?.first.number else 1) == 1)
-
-  @status == :out_of_service and (next is not some(run) or run.first.number == 1)
-}
-
-// A time in which none of a controller's records is missing. It has no end while the car is out of
-// service and silent.
-pub data Stretch { from: Moment, until: Moment? }
-
-// Its own ends don't count, since a lost record may have the same time as its neighbor.
-pub fn Stretch.covers(self, from: Moment, until: Moment) -> Bool {
-  @from < from and (@until is not some(end) or until < end)
 }

@@ -1,6 +1,7 @@
 import random
 import server/saved_state
 import ./causes { Causes, Hold }
+import ./findings { has_all_records }
 import ./hindsight
 import ./landings { Service }
 import ./queries
@@ -15,14 +16,8 @@ fn State.beat(edit self, controller: Name, number: Number, seconds: Int) -> Rece
   @add(Record { controller, number, at: at(seconds), event: :beat }, both, at(1_000))
 }
 
-fn State.has_all_records(self, controllers: [Name], from: Moment, until: Moment) -> Bool {
-  var gap_ends = GapEnds()
-  @stretches(controllers, from, until, edit gap_ends)
-    .all(found => found is some(stretch) and stretch.covers(from, until))
-}
-
 fn State.has_hall(self, from: Int, until: Int) -> Bool {
-  @has_all_records(["hall"], at(from), at(until))
+  has_all_records(self, ["hall"], at(from), at(until))
 }
 
 test "a skipped number is a gap until its record arrives" {
@@ -48,9 +43,9 @@ test "records are missing before a controller's first, after its last and across
 test "one controller's records don't stand in for another's" {
   var state = State {}
   for number in 1..=2 { _ = state.beat("a", number, 10 * number) }
-  expect not state.has_all_records(both, at(11), at(19))
+  expect not has_all_records(state, both, at(11), at(19))
   for number in 1..=2 { _ = state.beat("hall", number, 10 * number) }
-  expect state.has_all_records(both, at(11), at(19))
+  expect has_all_records(state, both, at(11), at(19))
 }
 
 test "a record is refused if it's from a stranger or the future, or contradicts the others" {
@@ -152,7 +147,7 @@ fn State.hear(edit self, lines: [(Number, Int, Event)]) {
 }
 
 fn State.has_car(self, from: Int, until: Int) -> Bool {
-  @has_all_records(["a"], at(from), at(until))
+  has_all_records(self, ["a"], at(from), at(until))
 }
 
 test "silence after an OUT isn't missing, unless the next record skips a number" {

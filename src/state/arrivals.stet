@@ -86,7 +86,7 @@ fn State.last_status(self, controller: Name, first: Mark, last: Mark) -> Status?
   if was_out { :out_of_service } else { none }
 }
 
-spec fn State.has_run(self, controller: Name, run: Run) -> Bool {
+pub spec fn State.has_run(self, controller: Name, run: Run) -> Bool {
   any first: Mark { @runs.row((controller, first)) == run }
 }
 
@@ -113,10 +113,10 @@ spec fn State.can_join(self, controller: Name, run: Run, mark: Mark) -> Bool {
 
 // ## First moves
 
-data Move { mark: Mark, is_closing: Bool }
+pub data Move { mark: Mark, is_closing: Bool }
 
 // `from` is where one of the car's runs begins.
-fn State.first_move_from(self, car: Name, from: Mark) -> Move? {
+pub fn State.first_move_from(self, car: Name, from: Mark) -> Move? {
   var settled = @first_moves.all().under(car).from((car, from))
   if settled.next() is some(row) { return Move { mark: row.key().1, is_closing: row.value() } }
 
@@ -129,7 +129,8 @@ fn State.first_move_from(self, car: Name, from: Mark) -> Move? {
   Move { mark: Mark { at, number }, is_closing: row.value() is :close(_, _) and not has_opened }
 }
 
-fn State.moves_kept_after(self) -> Moment {
+// Only for a run that begins after this time is it known that no first move was forgotten.
+pub fn State.moves_kept_after(self) -> Moment {
   @settled.read(0, settled => settled.moves_kept_after else settled.through) else Moment.epoch()
 }
 

@@ -43,14 +43,13 @@ fn State.each_unsettled(
   ended.append(tower.provisional_waits(now).map(wait => Ending.answered(wait)))
   for ending in take ended {
     if from <= ending.call().pressed_at < until {
-      report(:ended(@judge(ending, controllers, edit gap_ends)), visit)
+      report(:ended(findings.judge(self, ending, controllers, edit gap_ends)), visit)
     }
   }
 
   for call in tower.unanswered_calls(now) {
     if from <= call.pressed_at < until {
-      stretches = @stretches(controllers, start_of_watch(call), now, edit gap_ends)
-      report(findings.judge_unanswered(call, stretches, now), visit)
+      report(findings.judge_unanswered(self, call, now, controllers, edit gap_ends), visit)
     }
   }
 }
@@ -60,9 +59,9 @@ fn report(finding: Finding, visit: fn(Finding)) { visit(finding) }
 
 spec fn State.is_sound(self, finding: Finding, controllers: [Name]) -> Bool {
   match finding {
-    :ended(judged) => @vouches_for(judged, controllers)
-    :unanswered(call) =>
-      @newest_record_at() is some(now) and @has_no_gap(controllers, start_of_watch(call), now - 2m)
+    :ended(judged) => vouches_for(self, judged, controllers)
+    :unanswered(call) => @newest_record_at() is some(now)
+      and findings.has_no_gap(self, controllers, start_of_watch(call), now - 2m)
     :lost(_) => true
   }
 }

@@ -41,13 +41,13 @@ fn State.settle_records(edit self, oldest: [(RecordKey, Event)], controllers: [N
 
   claim every key: (Moment, Int) {
     if @waits.row(key) is some(row) and (old @waits).row(key) is none {
-      @vouches_for(Row.answered(row).into_judged(), controllers)
+      vouches_for(self, Row.answered(row).into_judged(), controllers)
     }
   }
 
   claim every key: (Moment, Int) {
     if @canceled.row(key) is some(row) and (old @canceled).row(key) is none {
-      @vouches_for(Row.canceled(row).into_judged(), controllers)
+      vouches_for(self, Row.canceled(row).into_judged(), controllers)
     }
   }
 
@@ -77,7 +77,7 @@ fn State.settle_records(edit self, oldest: [(RecordKey, Event)], controllers: [N
     }
 
     pressed_at = ending.call().pressed_at
-    match @judge(ending, controllers, edit gap_ends).into_row() {
+    match findings.judge(self, ending, controllers, edit gap_ends).into_row() {
       :answered(row) => @waits.insert((pressed_at, @waits.size()), row)
       :canceled(row) => @canceled.insert((pressed_at, @canceled.size()), row)
     }

@@ -246,11 +246,11 @@ spec fn spans(stretch: Stretch?, from: Moment, until: Moment) -> Bool {
 // Waits and canceled calls are saved in a table each. These rows are only for that.
 pub type Row = answered(JudgedWait) | canceled(JudgedCancellation)
 
-pub type JudgedWait { pub readonly wait: Wait, is_complete: Bool }
+pub type JudgedWait { pub readonly wait: Wait, pub readonly is_complete: Bool }
 
 pub JudgedWait is store.Row
 
-pub type JudgedCancellation { pub readonly canceled: CanceledCall, is_complete: Bool }
+pub type JudgedCancellation { pub readonly canceled: CanceledCall, pub readonly is_complete: Bool }
 
 pub JudgedCancellation is store.Row
 

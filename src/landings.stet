@@ -126,7 +126,7 @@ fn Landing.board(edit self, opening: Opening) {
   }
 }
 
-// This and the methods below return the waits that have become final.
+// This and the methods for the other events return the waits that have become final.
 pub fn Landing.press(
   edit self,
   at: Moment,
@@ -254,6 +254,27 @@ pub fn Landing.open(edit self, opening: Opening, open_cars: [OpenCar]) -> Wait? 
       and (old self).fallback() is none
       and old @waiting is some(call) {
     @second_wait()?.call == call and @second_wait()?.opening == opening
+  }
+
+  // The only wait here is kept, by this car or as it was, if the caller may still be waiting. This
+  // makes the tower's proof of the same much steadier.
+  spec goes_on = if old @waiting is none {
+    (old self).left_full_at() is not some(left_at) or opening.at - left_at <= 30s
+  } else {
+    old @answered is none or (old self).may_yet_be_left_behind(open_cars)
+  }
+
+  claim if (old self).is_served_by(opening) and old @turn is none and goes_on {
+    result is none
+      and @turn is none
+      and @is_overtaken() == (old self).is_overtaken()
+      and @answered?.wait.call.pressed_at
+        == ((old @answered)?.wait.call.pressed_at else (old @waiting)?.pressed_at)
+      and if @left_full_at() is not none {
+        @answered?.stage == (old @answered)?.stage
+      } else if @answered is some(it) and it.wait.opening.car != opening.car {
+        (old self).left_full_at() is none and (old @answered)?.wait.opening == it.wait.opening
+      }
   }
 
   if not @is_served_by(opening) { return none }

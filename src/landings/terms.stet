@@ -55,6 +55,7 @@ pub spec fn Landing.waits_like(self, other: Landing) -> Bool {
   @answered?.wait == other.answered?.wait
     and @answered?.stage == other.answered?.stage
     and @fallback() == other.fallback()
+    and @answered?.outlook.at_fallback == other.answered?.outlook.at_fallback
     and @second_wait() == other.second_wait()
     and @is_overtaken() == other.is_overtaken()
     and @turn == other.turn

@@ -7,13 +7,19 @@ import ./stories { among_beats, ask, records_of, seconds_of, set_aside, state_of
 const no_cause = "no car went by, and none stopped elsewhere"
 const one_canceled = "Calls canceled: 1"
 
-fn longest_after(events: [Str], quiet_for: Int = 300) -> List<Text> {
+fn longest_after(events: [Text], quiet_for: Int = 300) -> List<Text> {
   ask(state_of(among_beats(events, quiet_for)), "LONGEST").filter(line => line != no_cause)
 }
 
-const dropped: List<Str> = ["0 hall PRESS 12 down", "20 hall CANCEL 12 down"]
-const neighbor: List<Str> = ["3000 hall PRESS 12 down", "3020 a OPEN 12 down", "3030 a CLOSE 12 10"]
-const car_at_100: List<Str> = ["100 a OPEN 12 down", "110 a CLOSE 12 10"]
+const dropped: List<Text> = ["0 hall PRESS 12 down", "20 hall CANCEL 12 down"]
+
+const neighbor: List<Text> = [
+  "3000 hall PRESS 12 down",
+  "3020 a OPEN 12 down",
+  "3030 a CLOSE 12 10",
+]
+
+const car_at_100: List<Text> = ["100 a OPEN 12 down", "110 a CLOSE 12 10"]
 
 test "a canceled call is counted apart and moves no average, however much has been settled" {
   var state = state_of(among_beats(dropped + neighbor))
@@ -71,10 +77,10 @@ test "a call that's pressed again can be canceled again, with 30 seconds of its 
     == ["1:40 from 07:00:00, pressed 3 times, answered by car a"]
 }
 
-const full_car: List<Str> = ["0 hall PRESS 12 down", "40 a OPEN 12 down", "50 a CLOSE 12 90"]
+const full_car: List<Text> = ["0 hall PRESS 12 down", "40 a OPEN 12 down", "50 a CLOSE 12 90"]
 
 test "after a full car, a CANCEL matters only once the caller has pressed again" {
-  later: List<Str> = ["70 hall PRESS 12 down", "200 a OPEN 12 down", "210 a CLOSE 12 10"]
+  later: List<Text> = ["70 hall PRESS 12 down", "200 a OPEN 12 down", "210 a CLOSE 12 10"]
   expect longest_after(full_car + ["55 hall CANCEL 12 down"] + later)
     == ["3:20 from 07:00:00, pressed twice, answered by car a", "left behind by a full car once"]
   expect longest_after(full_car + ["60 hall PRESS 12 down", "90 hall CANCEL 12 down"])
@@ -82,8 +88,8 @@ test "after a full car, a CANCEL matters only once the caller has pressed again"
 }
 
 test "a CANCEL changes nothing with no call, at an open car, or for someone who got in" {
-  turn: List<Str> = ["0 a OPEN 12 down", "2 hall PRESS 12 down", "5 a OPEN 12 idle"]
-  (cancel, events) = each<(Str, List<Str>)>(
+  turn: List<Text> = ["0 a OPEN 12 down", "2 hall PRESS 12 down", "5 a OPEN 12 idle"]
+  (cancel, events) = each<(Str, List<Text>)>(
     ("-5 hall CANCEL 12 down", ["0 hall PRESS 12 down"]),
     ("20 hall CANCEL 12 up", ["0 hall PRESS 12 down"]),
     ("20 hall CANCEL 12 down", ["0 b OPEN 12 down", "2 hall PRESS 12 down", "25 b CLOSE 12 90"]),
@@ -121,24 +127,24 @@ test "a CANCEL comes after a lit press that has its time, and before one that li
 
 // ## A CANCEL that finds no call
 
-const car_at_150: List<Str> = ["150 a OPEN 12 down", "160 a CLOSE 12 10"]
+const car_at_150: List<Text> = ["150 a OPEN 12 down", "160 a CLOSE 12 10"]
 
 test "a first press within 30 seconds of a CANCEL that found no call is watched as a lit one is" {
-  stray: List<Str> = ["100 hall CANCEL 12 down"] + car_at_150
-  after_loss: List<Str> = ["10 hall PRESS 12 down LOST"] + stray
+  stray: List<Text> = ["100 hall CANCEL 12 down"] + car_at_150
+  after_loss: List<Text> = ["10 hall PRESS 12 down LOST"] + stray
   expect longest_after(after_loss + ["130 hall PRESS 12 down"]) == [set_aside]
   expect longest_after(after_loss + ["131 hall PRESS 12 down"])
     == ["0:19 from 07:02:11, pressed once, answered by car a"]
 
   // A gap doesn't matter if a car has emptied the landing since.
-  earlier = each<List<Str>>([], ["-360 a BEAT LOST"])
+  earlier = each<List<Text>>([], ["-360 a BEAT LOST"])
   expect longest_after(earlier + stray + ["130 hall PRESS 12 down"])
     == ["0:20 from 07:02:10, pressed once, answered by car a"]
 }
 
 test "a CANCEL finds no call once the last is canceled, or its caller got into a car that turned" {
-  turn: List<Str> = ["30 a OPEN 12 down", "32 hall PRESS 12 down", "35 a OPEN 12 idle"]
-  (before, cancel_at, other) = each<(List<Str>, Int, Text)>(
+  turn: List<Text> = ["30 a OPEN 12 down", "32 hall PRESS 12 down", "35 a OPEN 12 idle"]
+  (before, cancel_at, other) = each<(List<Text>, Int, Text)>(
     (dropped, 70, one_canceled),
     (turn + ["36 a CLOSE 12 0"], 70, set_aside),
     (turn + ["36 a CLOSE 12 0"], 60, set_aside),
@@ -155,14 +161,14 @@ test "a CANCEL that found a call, or was for another button, doesn't make an old
   counted = "0:20 from 07:02:10, pressed once, answered by car a"
   expect longest_after(events + [cancel]) == [counted]
 
-  twice: List<Str> = ["60 hall PRESS 12 down", "80 hall CANCEL 12 down", "105 b CANCEL 12 down"]
+  twice: List<Text> = ["60 hall PRESS 12 down", "80 hall CANCEL 12 down", "105 b CANCEL 12 down"]
   expect longest_after(events + twice) == [counted, one_canceled]
 }
 
 // ## Calls that are taken back
 
-const slip: List<Str> = ["0 hall PRESS 12 down", "2 hall CANCEL 12 down"]
-const pressed_at_30: List<Str> = ["30 hall PRESS 12 down", "50 a OPEN 12 down", "60 a CLOSE 12 10"]
+const slip: List<Text> = ["0 hall PRESS 12 down", "2 hall CANCEL 12 down"]
+const pressed_at_30: List<Text> = ["30 hall PRESS 12 down", "50 a OPEN 12 down", "60 a CLOSE 12 10"]
 const one_taken_back = "Calls taken back: 1"
 const wait_from_30 = "0:20 from 07:00:30, pressed once, answered by car a"
 
@@ -196,7 +202,7 @@ test "a CANCEL takes a call back for 3 seconds, and not a millisecond longer" {
   )
   story = among_beats(["0 hall PRESS 12 down", "3 hall CANCEL 12 down"] + pressed_at_30)
   var state = state_of([])
-  for record in records_of(story.map(line => line[..])) {
+  for record in records_of(story) {
     at = if record.event is :cancel(_, _) { record.at + delay } else { record.at }
     expect state.add(Record { ..record, at }, with_two_cars, at) == :saved
   }
@@ -251,7 +257,7 @@ test "a CANCEL at an open car that leaves full ends no call, though HELP doesn't
 }
 
 test "a call that's taken back is watched for gaps as a canceled one is, but only until its CANCEL" {
-  (gap, outcome) = each<(List<Str>, Text)>(
+  (gap, outcome) = each<(List<Text>, Text)>(
     (["0 a BEAT LOST"], set_aside),
     (["60 a BEAT LOST"], one_taken_back),
     (["2 b BEAT", "2 b PASS 3 up 0 LOST"], set_aside),
@@ -273,7 +279,7 @@ test "a call that's taken back had short service just if a car was out by its CA
 
 // ## A CANCEL just after an extra press
 
-const pressed_again: List<Str> = ["0 hall PRESS 12 down", "60 hall PRESS 12 down lit"]
+const pressed_again: List<Text> = ["0 hall PRESS 12 down", "60 hall PRESS 12 down lit"]
 
 test "a CANCEL within 3 seconds of an extra press cancels the call, if nothing follows" {
   before = each(pressed_again, full_car + ["60 hall PRESS 12 down"])
@@ -284,7 +290,7 @@ test "a CANCEL within 3 seconds of an extra press cancels the call, if nothing f
 }
 
 test "a long wait that's dropped just after an extra press is canceled, and gets its star" {
-  events: List<Str> = [
+  events: List<Text> = [
     "0 hall PRESS 12 down",
     "600 hall PRESS 12 down lit",
     "602 hall CANCEL 12 down",
@@ -293,7 +299,7 @@ test "a long wait that's dropped just after an extra press is canceled, and gets
   expect ask(state, "LONGEST") == [one_canceled]
   expect ask(state, "GRID")[1] == "12 *-"
 
-  noticed: List<Str> = ["605 hall PRESS 12 down", "700 a OPEN 12 down", "710 a CLOSE 12 10"]
+  noticed: List<Text> = ["605 hall PRESS 12 down", "700 a OPEN 12 down", "710 a CLOSE 12 10"]
   expect longest_after(events + noticed)
     == ["11:40 from 07:00:00, pressed 3 times, answered by car a"]
 }
@@ -315,14 +321,14 @@ test "the 3 seconds for taking a call back run from its first press" {
 }
 
 test "pressing again doesn't restart a wait, even if that puts the button out" {
-  put_out: List<Str> = ["62 hall CANCEL 12 down"]
+  put_out: List<Text> = ["62 hall CANCEL 12 down"]
   noticed = put_out + ["{each(63, 92)} hall PRESS 12 down"] + car_at_100
   whole = "1:40 from 07:00:00, pressed 3 times, answered by car a"
   left_behind = "left behind by a full car once"
   expect longest_after(pressed_again + noticed) == [whole]
   expect longest_after(full_car + ["60 hall PRESS 12 down"] + noticed) == [whole, left_behind]
 
-  second_full_car: List<Str> = ["70 b OPEN 12 down", "80 b CLOSE 12 90", "95 hall PRESS 12 down"]
+  second_full_car: List<Text> = ["70 b OPEN 12 down", "80 b CLOSE 12 90", "95 hall PRESS 12 down"]
   expect longest_after(pressed_again + put_out + second_full_car + car_at_100)
     == [whole, left_behind]
 }
@@ -342,7 +348,7 @@ test "two presses that are both within 3 seconds of the CANCEL are one slip" {
 
 test "a call that's canceled just after an extra press is watched while a press could carry it on" {
   (gap_at, outcome) = each((92, set_aside), (93, one_canceled))
-  gap: List<Str> = ["{gap_at} b BEAT", "{gap_at} b PASS 3 up 0 LOST"]
+  gap: List<Text> = ["{gap_at} b BEAT", "{gap_at} b PASS 3 up 0 LOST"]
   expect longest_after(pressed_again + ["62 hall CANCEL 12 down"] + gap) == [outcome]
 }
 
@@ -381,7 +387,7 @@ test "a slip at a car that has gone silent is taken back, unless that car then l
 }
 
 test "a lost record can't cut a wait short by making an extra press look like a slip" {
-  before = each<List<Str>>(
+  before = each<List<Text>>(
     ["-200 hall PRESS 12 down LOST", "0 hall PRESS 12 down lit"],
     ["-25 hall PRESS 12 down LOST", "-20 hall CANCEL 12 down LOST", "0 hall PRESS 12 down"],
   )
@@ -460,7 +466,7 @@ test "a waiting call is taken back, is canceled or goes on just as HELP says" (s
   counted_from = if rule.is_from_first_press { 0 } else { last_press_at }
   is_taken_back = cancel_at - counted_from <= rule.take_back_seconds
   is_canceled = not is_taken_back and pause > rule.follow_up_seconds
-  state = state_of(among_beats(events.map(line => line[..])))
+  state = state_of(among_beats(events))
   longest = ask(state, "LONGEST")
   expect (longest.has(one_taken_back), longest.has(one_canceled)) == (is_taken_back, is_canceled)
 

@@ -15,7 +15,7 @@ fn longest_in(state: State) -> List<Text> {
     .filter(line => line != "no car went by, and none stopped elsewhere")
 }
 
-fn longest_after(events: [Str], quiet_for: Int = 300) -> List<Text> {
+fn longest_after(events: [Text], quiet_for: Int = 300) -> List<Text> {
   var state = State.new()
   deliver(edit state, among_beats(events, quiet_for))
   longest_in(state)
@@ -24,23 +24,23 @@ fn longest_after(events: [Str], quiet_for: Int = 300) -> List<Text> {
 // ## A press at a car that then turns round or goes idle
 
 // Someone presses at 42, while the car that answered the last call stands open.
-fn after_turn(way: Str, rest: [Str]) -> List<Text> {
+fn after_turn(way: Str, rest: [Text]) -> List<Text> {
   turn = "46 a OPEN 12 {way}"
-  var events: List<Str> = ["0 hall PRESS 12 down", "40 a OPEN 12 down", "42 hall PRESS 12 down"]
+  var events: List<Text> = ["0 hall PRESS 12 down", "40 a OPEN 12 down", "42 hall PRESS 12 down"]
   events.extend([turn, "50 a CLOSE 12 10"])
   events.extend(rest)
   longest_after(events)
 }
 
 test "someone who got into a car that then turned isn't kept waiting until a neighbor calls one" {
-  neighbor: List<Str> = ["3000 hall PRESS 12 down", "3020 a OPEN 12 down", "3030 a CLOSE 12 10"]
+  neighbor: List<Text> = ["3000 hall PRESS 12 down", "3020 a OPEN 12 down", "3030 a CLOSE 12 10"]
   expect after_turn(each("idle", "up"), neighbor) == [
     "0:40 from 07:00:00, pressed twice, answered by car a",
     "0:20 from 07:50:00, pressed once, answered by car a",
   ]
 }
 
-const walking_in: List<Str> = [
+const walking_in: List<Text> = [
   "40 a OPEN 12 down",
   "42 hall PRESS 12 down",
   "46 a OPEN 12 idle",
@@ -121,8 +121,8 @@ test "the second car answers that press if it closes first, or if the first leav
 // ## A press at a car that's stuck open, and then a second car
 
 // The car that answered a neighbor stays open, and a second opens for a press at 60.
-fn beside_stuck_car(rest: [Str]) -> List<Str> {
-  var events: List<Str> = [
+fn beside_stuck_car(rest: [Text]) -> List<Text> {
+  var events: List<Text> = [
     "0 hall PRESS 12 down",
     "40 a OPEN 12 down",
     "60 hall PRESS 12 down",
@@ -181,8 +181,8 @@ test "if the second car leaves full before the turn, the wait runs from the next
 // ## A full car that opens again, and then turns
 
 // Car a leaves full at 610 and opens again at 612, and car b comes at 900.
-fn after_reopening(rest: [Str]) -> List<Text> {
-  var events: List<Str> = ["0 hall PRESS 12 down", "600 a OPEN 12 down", "610 a CLOSE 12 90"]
+fn after_reopening(rest: [Text]) -> List<Text> {
+  var events: List<Text> = ["0 hall PRESS 12 down", "600 a OPEN 12 down", "610 a CLOSE 12 90"]
   events.extend(["612 a OPEN 12 down", "900 b OPEN 12 down", "910 b CLOSE 12 10"])
   events.extend(rest)
   longest_after(events)
@@ -208,13 +208,13 @@ test "a later press doesn't, and nor does one at a car that then leaves with roo
     "car a was out of service for 4:19",
   ]
 
-  got_in = each<List<Str>>([press, "645 a OUT"], ["613 hall PRESS 12 down", "618 a CLOSE 12 10"])
+  got_in = each<List<Text>>([press, "645 a OUT"], ["613 hall PRESS 12 down", "618 a CLOSE 12 10"])
   expect after_reopening(got_in) == ["10:00 from 07:00:00, pressed twice, answered by car a"]
   expect after_reopening(["615 a OUT"]) == [until_600]
 }
 
 test "the wait is carried on too if the full car opened again for a lit button" {
-  events: List<Str> = [
+  events: List<Text> = [
     "{each(605, 611)} hall PRESS 12 down",
     "615 a OPEN 12 idle",
     "618 a CLOSE 12 10",
@@ -253,9 +253,9 @@ test "a second full car that opens again and turns doesn't count as leaving the 
 // ## A press of a button that stayed lit
 
 // A car answers a call from second 0, and leaves at 50.
-fn after_leaving(load: Int, rest: [Str]) -> List<Text> {
+fn after_leaving(load: Int, rest: [Text]) -> List<Text> {
   closing = "50 a CLOSE 12 {load}"
-  var events: List<Str> = ["0 hall PRESS 12 down", "40 a OPEN 12 down", closing]
+  var events: List<Text> = ["0 hall PRESS 12 down", "40 a OPEN 12 down", closing]
   events.extend(rest)
   events.extend(["200 a OPEN 12 down", "210 a CLOSE 12 10"])
   longest_after(events)
@@ -290,7 +290,7 @@ test "a late press of a lit button is a new call if a car has been open since th
 }
 
 test "a wait that a lit press carries on is watched for gaps throughout, and no other is" {
-  gap: List<Str> = ["85 hall BEAT", "90 hall BEAT LOST", "95 hall BEAT"]
+  gap: List<Text> = ["85 hall BEAT", "90 hall BEAT LOST", "95 hall BEAT"]
   expect after_leaving(90, gap + ["150 hall PRESS 12 down lit"]) == [set_aside]
   expect after_leaving(90, gap + ["150 hall PRESS 12 down"])
     == ["0:50 from 07:02:30, pressed once, answered by car a", two_waits[1]]
@@ -310,7 +310,7 @@ fn before_and_after_arrival(story: [Text]) -> (List<Text>, List<Text>) {
 const counted = "1:40 from 07:00:00, pressed once, answered by car a"
 
 test "a wait is set aside if a lost record hid a held car, though that closes only afterwards" {
-  losses = each<List<Str>>(
+  losses = each<List<Text>>(
     ["-200 b OPEN 3 up", "-150 b BEAT LOST"],
     ["-200 b OPEN 3 up LOST"],
     ["-200 b OPEN 3 up LOST", "-100 b CANCEL 3 down"],
@@ -343,7 +343,7 @@ test "a call isn't said to have no answer if a lost record hid the car that the 
 }
 
 test "a gap lasts no longer if the car's next move isn't a closing, or hasn't arrived" {
-  car_b = each<List<Str>>(
+  car_b = each<List<Text>>(
     ["-190 b CLOSE 3 10", "-150 b BEAT LOST", "150 b PASS 4 up 10"],
     ["-190 b CLOSE 3 10 LOST", "150 b PASS 4 up 10"],
     ["-150 b BEAT LOST"],
@@ -392,14 +392,14 @@ test "an opening that's lost between a turn and a lit press leaves out the press
 
 // ## Records that have the same time
 
-const much_later: List<Str> = [
+const much_later: List<Text> = [
   "2980 hall PRESS 12 down",
   "3000 a OPEN 12 down",
   "3010 a CLOSE 12 10",
 ]
 
 test "a press on another floor doesn't move a lit press past a car's opening or closing" {
-  (tied, presses) = each<(List<Str>, Str)>(
+  (tied, presses) = each<(List<Text>, Str)>(
     (["40 hall PRESS 5 up", "40 hall PRESS 12 down lit", "50 a CLOSE 12 90"], "twice"),
     (
       ["40 hall PRESS 5 up", "40 hall BEAT", "40 hall PRESS 12 down lit", "50 a CLOSE 12 90"],

@@ -60,7 +60,7 @@ test "the thirds leave out the lobby and the basements, and the middle takes any
     story.push("{at + length + 10} a CLOSE {floor} 10")
   }
 
-  state = state_after(story.map(line => line[..]))
+  state = state_after(story)
   totals = ask(state, "FLOORS")[13..].map(line => line.words().list()[..4].join(" "))
   expect totals == ["high 8-9 2 1:25", "middle 4-7 4 0:55", "low 2-3 2 0:25", "all 10 0:45 0:40"]
 
@@ -174,23 +174,23 @@ test "each controller's gaps are listed, longest first" {
 
 // ## Just after a full car
 
-const full_car: List<Str> = ["0 hall PRESS 12 down", "40 a OPEN 12 down", "50 a CLOSE 12 90"]
+const full_car: List<Text> = ["0 hall PRESS 12 down", "40 a OPEN 12 down", "50 a CLOSE 12 90"]
 const no_cause = "no car went by, and none stopped elsewhere"
 
 // Puts the story's lines in order of time. A car left floor 12 with room a minute before it.
-fn report_on(story: [Str], name: Str) -> List<Text> {
-  var whole: List<Str> = ["-70 a OPEN 12 down", "-60 a CLOSE 12 10"]
+fn report_on(story: [Text], name: Str) -> List<Text> {
+  var whole: List<Text> = ["-70 a OPEN 12 down", "-60 a CLOSE 12 10"]
   whole.extend(story.sorted_by(line => line.cut(' ').0.to_int() else panic("it has a time")))
   ask(state_after(whole, with_two_cars), name, controllers: with_two_cars)
 }
 
-fn longest_in(story: [Str]) -> List<Text> {
+fn longest_in(story: [Text]) -> List<Text> {
   report_on(story, "LONGEST")
     .map(line => line.replace(" floor 12 going down, from 2020-01-06", " from"))
 }
 
 // The shares that were left behind, passed full, passed with room and held up by doors.
-fn shares_in(story: [Str]) -> Text {
+fn shares_in(story: [Text]) -> Text {
   report_on(story, each("FLOORS", "HOURS"))[2].words().list()[6..10].join(" ")
 }
 
@@ -250,7 +250,7 @@ test "if nobody presses in time, nothing after the full car opened is a cause" {
 }
 
 test "a wait that takes no time has no cause" {
-  story: List<Str> = [
+  story: List<Text> = [
     "40 a OPEN 12 down",
     "42 hall PRESS 12 down",
     "45 b PASS 12 down 90",

@@ -40,7 +40,7 @@ test "a restart after an OUT doesn't last until a closing, but a skipped number 
 
 // ## An outage as a cause
 
-fn longest_after(events: [Str]) -> List<Text> { ask(state_of(among_beats(events)), "LONGEST") }
+fn longest_after(events: [Text]) -> List<Text> { ask(state_of(among_beats(events)), "LONGEST") }
 
 test "a wait has the part of an outage that it overlaps as a cause" {
   state = state_of(wait_beside(["-100 b OUT"]))
@@ -52,13 +52,13 @@ test "a wait has the part of an outage that it overlaps as a cause" {
 }
 
 test "an outage that takes up none of a wait's time isn't its cause" {
-  car_b = each<List<Str>>(["-100 b OUT", "0 b BEAT"], ["100 b OUT"], ["50 b OUT", "50 b BEAT"])
+  car_b = each<List<Text>>(["-100 b OUT", "0 b BEAT"], ["100 b OUT"], ["50 b OUT", "50 b BEAT"])
   expect ask(state_of(wait_beside(car_b)), "LONGEST") == [counted, no_cause]
 }
 
 fn parked_open() -> State {
   repeats = [40, 70, 100, 130, 160, 190].map(seconds => "{seconds} b OUT")
-  state_of(wait_beside(["-10 b OPEN 3 up", "200 b CLOSE 3 10"] + repeats.map(line => line[..])))
+  state_of(wait_beside(["-10 b OPEN 3 up", "200 b CLOSE 3 10"] + repeats))
 }
 
 test "a car that's parked open is a held door only until it goes out of service" {
@@ -66,7 +66,7 @@ test "a car that's parked open is a held door only until it goes out of service"
     == [counted, "car b was out of service for 1:00", "car b was held open at floor 3 for 0:30"]
 }
 
-const out_twice: List<Str> = [
+const out_twice: List<Text> = [
   "0 hall PRESS 12 down",
   "10 b OUT",
   "30 b BEAT",
@@ -95,20 +95,20 @@ test "each car that was out of service has a line, in order of name" {
 
 // ## A car that goes out of service as it stands open for the caller
 
-const out_while_open: List<Str> = [
+const out_while_open: List<Text> = [
   "0 hall PRESS 12 down",
   "40 a OPEN 12 down",
   "42 hall PRESS 12 down",
   "46 a OUT",
 ]
 
-const pressing_again: List<Str> = [
+const pressing_again: List<Text> = [
   "60 hall PRESS 12 down",
   "100 b OPEN 12 down",
   "110 b CLOSE 12 10",
 ]
 
-const walking_in: List<Str> = ["100 b OPEN 12 down", "102 hall PRESS 12 down", "110 b CLOSE 12 10"]
+const walking_in: List<Text> = ["100 b OPEN 12 down", "102 hall PRESS 12 down", "110 b CLOSE 12 10"]
 
 test "the caller got in, if nothing follows" {
   expect longest_after(out_while_open)
@@ -136,7 +136,7 @@ test "someone who walks into another car later has no cause" {
 // ## service=full and service=short
 
 // The first word of each call's entry in LONGEST, with full service and then with short.
-fn by_service(events: [Str]) -> List<Text> {
+fn by_service(events: [Text]) -> List<Text> {
   state = state_of(among_beats(events))
   ["full", "short"].map(service => {
     entries = ask(state, "LONGEST service={service}")
@@ -153,7 +153,7 @@ test "each report on calls can be narrowed to full or short service" {
 }
 
 test "service is short if a car was out at the first press, or went out before the answer" {
-  (car_b, is_short) = each<(List<Str>, Bool)>(
+  (car_b, is_short) = each<(List<Text>, Bool)>(
     (["-100 b OUT", "1 b BEAT"], true),
     (["-100 b OUT", "0 b BEAT"], false),
     (["0 b OUT", "1 b BEAT"], true),
@@ -161,7 +161,7 @@ test "service is short if a car was out at the first press, or went out before t
     (["99 b OUT"], true),
     (["100 b OUT"], false),
   )
-  wait: List<Str> = ["0 hall PRESS 12 down", "100 a OPEN 12 down", "110 a CLOSE 12 90"]
+  wait: List<Text> = ["0 hall PRESS 12 down", "100 a OPEN 12 down", "110 a CLOSE 12 90"]
   expect by_service(wait + car_b) == if is_short { ["", "1:40"] } else { ["1:40", ""] }
 }
 
@@ -175,7 +175,12 @@ test "a car that goes out as it stands open makes service short only for the wai
 test "a canceled call had short service just if a car was out by its first CANCEL" {
   (out_at, outcome) = each<(Int, List<Text>)>((19, ["", "Calls"]), (21, ["Calls", ""]))
   out = "{out_at} b OUT"
-  events: List<Str> = ["0 hall PRESS 12 down", "20 hall CANCEL 12 down", "25 a CANCEL 12 down", out]
+  events: List<Text> = [
+    "0 hall PRESS 12 down",
+    "20 hall CANCEL 12 down",
+    "25 a CANCEL 12 down",
+    out,
+  ]
   expect by_service(events) == outcome
   expect by_service(events + ["50 a OPEN 12 down"]) == ["", "0:50"]
 }

@@ -213,7 +213,7 @@ fn outcomes_with_gap(gap_at: Int, load: Int = 10) -> List<Text> {
     (gap_at + 1, "hall BEAT"),
   ]
   story = lines.sorted_by(line => line.0).map(((seconds, line)) => "{seconds} {line}")
-  state_after(story.map(line => line[..])).outcomes()
+  state_after(story).outcomes()
 }
 
 test "a wait is incomplete if a record is missing during it, or before its car has left" {
@@ -227,15 +227,15 @@ test "a wait is incomplete if a full car's closing may have been lost just befor
 }
 
 // The first press is lost an hour before `clue`, which ends with another press.
-fn outcomes_after_lost_press(clue: [Str]) -> List<Text> {
-  var story: List<Str> = ["-3600 hall PRESS 9 down LOST", "-3590 hall BEAT"]
+fn outcomes_after_lost_press(clue: [Text]) -> List<Text> {
+  var story: List<Text> = ["-3600 hall PRESS 9 down LOST", "-3590 hall BEAT"]
   story.extend(clue)
   story.extend(["40 a OPEN 9 down", "50 a CLOSE 9 10"])
   state_after(story, with_two_cars).outcomes(with_two_cars)
 }
 
 test "a lost first press doesn't turn into a short wait, however long ago it was" {
-  clue = each<List<Str>>(
+  clue = each<List<Text>>(
     ["0 hall PRESS 9 down lit"],
     ["-40 a OPEN 9 down", "-30 a CLOSE 9 90", "0 hall PRESS 9 down"],
     ["-9 a OPEN 9 down", "0 hall PRESS 9 down", "1 a CLOSE 9 90"],
@@ -251,8 +251,8 @@ test "a wait is incomplete if a press after being left behind may have been lost
 }
 
 // A full car answers a wait from second 0, and another opens two seconds after it has left.
-fn outcomes_after_second_car(before: [Str], rest: [Str]) -> List<Text> {
-  var story: List<Str> = ["-70 a OPEN 9 down", "-60 a CLOSE 9 10"]
+fn outcomes_after_second_car(before: [Text], rest: [Text]) -> List<Text> {
+  var story: List<Text> = ["-70 a OPEN 9 down", "-60 a CLOSE 9 10"]
   story.extend(before)
   story.extend(["0 hall PRESS 9 down", "40 a OPEN 9 down", "50 a CLOSE 9 90", "52 b OPEN 9 down"])
   story.extend(rest)
@@ -269,14 +269,14 @@ test "a wait is incomplete for a gap until a second car has left, and 30 seconds
 }
 
 test "a wait is incomplete if the second car's closing is lost, however long that takes to show" {
-  lost: List<Str> = ["90 b BEAT", "100 b CLOSE 9 90 LOST"]
+  lost: List<Text> = ["90 b BEAT", "100 b CLOSE 9 90 LOST"]
   expect outcomes_after_second_car([], lost + ["110 b BEAT"]) == ["incomplete"]
   expect outcomes_after_second_car([], lost + ["105 hall PRESS 9 down", "900 a OPEN 9 down"])
     == ["incomplete", "incomplete"]
 }
 
 test "pressing again at a second car doesn't make an earlier gap matter" {
-  gap: List<Str> = ["-50 hall BEAT LOST", "-40 hall BEAT"]
+  gap: List<Text> = ["-50 hall BEAT LOST", "-40 hall BEAT"]
   expect outcomes_after_second_car(gap, ["55 hall PRESS 9 down", "60 b CLOSE 9 20"]) == ["55s"]
 }
 
@@ -295,18 +295,18 @@ test "a lost first press is noticed if a car left with room while the full one s
 }
 
 test "a car whose opening was lost is noticed when it closes, even if another has answered" {
-  closing = each<List<Str>>(
+  closing = each<List<Text>>(
     ["30 b CLOSE 9 90", "40 a OPEN 9 down"],
     ["40 a OPEN 9 down", "45 b CLOSE 9 90"],
   )
-  var story: List<Str> = ["-60 b OPEN 9 down LOST", "-50 b BEAT", "0 hall PRESS 9 down"]
+  var story: List<Text> = ["-60 b OPEN 9 down LOST", "-50 b BEAT", "0 hall PRESS 9 down"]
   story.extend(closing)
   story.push("50 a CLOSE 9 10")
   expect state_after(story, with_two_cars).outcomes(with_two_cars) == ["incomplete"]
 }
 
 test "the closing of a car that went out of service isn't taken for one whose opening was lost" {
-  var story: List<Str> = ["-70 b OPEN 9 down", "-60 b OUT"]
+  var story: List<Text> = ["-70 b OPEN 9 down", "-60 b OUT"]
   if each(false, true) { story.push("-50 b BEAT") }
   story.extend(["0 hall PRESS 9 down", "30 b CLOSE 9 90"])
   expect outcomes_after_lost_press(story) == ["40s"]
@@ -338,7 +338,7 @@ fn account_with(wait: Wait, more_presses: Int) -> (Moment, Duration, Text, Int, 
 test "whichever records are lost among bunched cars, a counted wait is one that happened" (
   seed: u64,
 ) {
-  log = records_of(bunched_story(seed, takes_turns: true).map(line => line[..]))
+  log = records_of(bunched_story(seed, takes_turns: true))
   var rng = random.new(seed)
   truth = complete_waits(log).map(account_of)
   for wait in complete_waits(log.filter(_ => rng.below(60) > 0)) {
@@ -362,7 +362,7 @@ fn count_wrong_waits(seed: u64, is_quiet: Bool = false) -> Int {
     bunched_story(seed)
   }
 
-  told = records_of(lines.map(line => line[..]))
+  told = records_of(lines)
   var rng = random.new(seed +% 999), wrong = 0
   lost = told.filter(_ => rng.below(100) == 0)
   log = ties.in_order(told.sorted_by(record => (record.at, record.controller[..])))
@@ -471,7 +471,7 @@ test "every wait is incomplete while one controller has never been heard from" {
 test "a call isn't said to be unanswered if its answer may be missing" {
   expect state_after(["0 hall PRESS 9 down", "40 a OPEN 9 down LOST"]).outcomes() == ["lost"]
 
-  story: List<Str> = ["-99 hall BEAT", "-99 a BEAT", "0 hall PRESS 9 down", "10 a BEAT"]
+  story: List<Text> = ["-99 hall BEAT", "-99 a BEAT", "0 hall PRESS 9 down", "10 a BEAT"]
   expect settled_after(story + ["129 hall BEAT"]).outcomes() == ["unanswered"]
   expect settled_after(story + ["130 hall BEAT"]).outcomes() == ["lost"]
 }
@@ -479,10 +479,10 @@ test "a call isn't said to be unanswered if its answer may be missing" {
 // ## Records that have the same time
 
 // The stored records are in order of name, so the car's come either before the hall's or after.
-fn outcomes_for_any_name(story: [Str]) -> List<Text> {
+fn outcomes_for_any_name(story: [Text]) -> List<Text> {
   controllers: List<Name> = ["hall", each<Name>("a", "lift")]
   lines = story.map(line => line.replace("car", controllers[1]))
-  state_after(lines.map(line => line[..]), controllers).outcomes(controllers)
+  state_after(lines, controllers).outcomes(controllers)
 }
 
 test "a press in the second that a full car opens came before it just if the button was lit" {
@@ -511,7 +511,7 @@ test "someone who lights the button in the second that a car closes has missed i
 // happened.
 fn tied_records(seed: u64, hall: Name) -> List<Record> {
   lines = bunched_story(seed).filter(line => not line.ends_with("BEAT"))
-  told = records_of(lines.map(line => line[..]))
+  told = records_of(lines)
   List.filled_by(told.size, i => {
     :press(_, _, was_lit) = told[i].event else return told[i]
     beside = told.get(if was_lit { i + 1 } else { i - 1 }) else told[i]
@@ -581,7 +581,7 @@ test "presses and cancellations on other floors change no wait, even if an open 
 
 const days_later = 4 * 86_400
 
-fn settled_after(story: [Str]) -> State {
+fn settled_after(story: [Text]) -> State {
   var state = State {}
   for record in records_of(story) {
     expect state.add(record, both, morning + 100 * 24h) == :saved
@@ -646,7 +646,7 @@ test "records are settled early if there are too many" {
 }
 
 test "a gap lasts until its closing, wherever the settled records end" {
-  (car_b, outcome) = each<(List<Str>, Str)>(
+  (car_b, outcome) = each<(List<Text>, Str)>(
     (["-200 b OPEN 3 up", "-150 b BEAT LOST", "150 b CLOSE 3 10"], "incomplete"),
     (["-200 b OPEN 3 up LOST", "120 b BEAT LOST", "150 b CLOSE 3 10"], "incomplete"),
     (["-200 b OPEN 3 up LOST", "10 b CLOSE 3 10"], "incomplete"),
@@ -660,9 +660,9 @@ test "a gap lasts until its closing, wherever the settled records end" {
   }
 }
 
-fn state_beside(car_b: [Str]) -> State {
+fn state_beside(car_b: [Text]) -> State {
   var state = State {}
-  for record in records_of(stories.wait_beside(car_b).map(line => line[..])) {
+  for record in records_of(stories.wait_beside(car_b)) {
     expect state.add(record, with_two_cars, morning + 24h) == :saved
   }
 
@@ -670,7 +670,7 @@ fn state_beside(car_b: [Str]) -> State {
 }
 
 test "a gap is judged rightly after an earlier release, which kept no first moves, has settled some" {
-  (car_b, outcome) = each<(List<Str>, Str)>(
+  (car_b, outcome) = each<(List<Text>, Str)>(
     (["-200 b OPEN 3 up", "-150 b BEAT LOST", "150 b CLOSE 3 10"], "incomplete"),
     (["-200 b OPEN 3 up", "150 b CLOSE 3 10"], "100s"),
     (["-200 b OPEN 3 up", "10 b CLOSE 3 10"], "100s"),
@@ -704,7 +704,7 @@ test "however records are lost, shuffled, repeated and settled, a report has eac
 ) {
   controllers: List<Name> = with_two_cars + ["c"]
   var rng = random.new(seed), in_order = State {}, shuffled = State {}
-  log = records_of(bunched_story(seed).map(line => line[..])).filter(_ => rng.below(100) > 0)
+  log = records_of(bunched_story(seed)).filter(_ => rng.below(100) > 0)
   var arrivals = log + log.filter(_ => rng.below(4) == 0)
   rng.shuffle(edit arrivals)
   for record in log {
@@ -735,7 +735,7 @@ test "in any order of arrival, and however it's settled, a call is set aside jus
   controllers: List<Name> = with_two_cars + ["c"]
   lines = each(bunched_story(seed), quiet_story(seed))
   var rng = random.new(seed), state = State {}
-  log = records_of(lines.map(line => line[..])).filter(_ => rng.below(50) > 0)
+  log = records_of(lines).filter(_ => rng.below(50) > 0)
   var arrivals = copy log
   rng.shuffle(edit arrivals)
   for record in arrivals {
@@ -789,7 +789,7 @@ test "however records are lost and settled, an outage sets a call aside only by 
 ) {
   controllers: List<Name> = with_two_cars + ["c"]
   var rng = random.new(seed), state = State {}
-  told = records_of(quiet_story(seed, is_troubled: true).map(line => line[..]))
+  told = records_of(quiet_story(seed, is_troubled: true))
   log = state.add_shuffled(told.filter(_ => rng.below(100) > 0), controllers, edit rng)
   expect_gaps_as_in(log, controllers, edit state, edit rng)
 }
@@ -799,7 +799,7 @@ test "in any order of arrival, and however it's settled, each call and outage is
 ) {
   controllers: List<Name> = with_two_cars + ["c"]
   var rng = random.new(seed), in_order = State {}, shuffled = State {}
-  log = records_of(quiet_story(seed, is_troubled: true).map(line => line[..]))
+  log = records_of(quiet_story(seed, is_troubled: true))
   expect in_order.add_all(log.map(record => some(record)), controllers, morning + 24h)
     .all(it => it is :saved)
   expect shuffled.add_shuffled(log, controllers, edit rng) == log
@@ -852,7 +852,7 @@ fn is_ended_and_complete(finding: Finding) -> Bool {
 fn count_wrong_calls(seed: u64) -> Int {
   controllers: List<Name> = with_two_cars + ["c"]
   lines = stories.with_every_lit_mark(quiet_story(seed, is_troubled: true))
-  log = records_of(lines.map(line => line[..]))
+  log = records_of(lines)
   var rng = random.new(seed +% 999), whole = State {}, lossy = State {}
   losses = hindsight.Losses { log, lost: log.filter(_ => rng.below(200) == 0) }
   for record in log {

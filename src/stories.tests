@@ -13,7 +13,7 @@ pub const morning = Moment.from_seconds(1_578_261_600)
 // Turns lines such as "30 a OPEN 12 down", which begin with the seconds since `morning`, into
 // numbered records. A line that ends with "LOST" uses up its number, and is left out. One that ends
 // with "FIRST", before any "LOST", has number 1.
-pub fn records_of(story: [Str]) -> List<Record> {
+pub fn records_of(story: [Text]) -> List<Record> {
   var numbers = Map<Text, Int>(), found = List<Record>()
   for line in story {
     words = line.replace(" FIRST", "").words().map(word => Text(word))
@@ -32,13 +32,11 @@ pub const both: List<Name> = ["hall", "a"]
 pub const with_two_cars: List<Name> = ["hall", "a", "b"]
 
 // Each controller is heard from long before the story, and long after it.
-pub fn state_after(story: [Str], controllers: [Name] = both) -> State {
+pub fn state_after(story: [Text], controllers: [Name] = both) -> State {
   before = controllers.map(name => "-90000 {name} BEAT")
   after = controllers.map(name => "90000 {name} BEAT")
-  var whole = before.map(line => line[..]), state = State.new()
-  whole.extend(story)
-  whole.extend(after.map(line => line[..]))
-  for record in records_of(whole) {
+  var state = State.new()
+  for record in records_of(before + story + after) {
     expect state.add(record, controllers, morning + 48h) == :saved
   }
 
@@ -48,9 +46,9 @@ pub fn state_after(story: [Str], controllers: [Name] = both) -> State {
 // Car a leaves floor 12 with room at -300, and then these things happen. The hall and both cars
 // beat every 30 seconds, until `quiet_for` after the last, except while they're out of service. A
 // line can stand in for a beat.
-pub fn among_beats(events: [Str], quiet_for: Int = 300) -> List<Text> {
+pub fn among_beats(events: [Text], quiet_for: Int = 300) -> List<Text> {
   var story: List<Text> = ["-310 a OPEN 12 down", "-300 a CLOSE 12 10"]
-  story += events.map(line => Text(line))
+  story.extend(events)
   last = story.map(line => seconds_of(line)).max() else panic("it isn't empty")
   for seconds in -420..=last + quiet_for by 30 {
     beating = with_two_cars.filter(name => not is_out_after(events, name, seconds))
@@ -61,20 +59,20 @@ pub fn among_beats(events: [Str], quiet_for: Int = 300) -> List<Text> {
   story.sorted_by(line => seconds_of(line))
 }
 
-fn is_out_after(events: [Str], car: Name, seconds: Int) -> Bool {
+fn is_out_after(events: [Text], car: Name, seconds: Int) -> Bool {
   own = events.filter(line => line.words().get(1) == car and seconds_of(line) <= seconds)
   own.sorted_by(line => seconds_of(line)).last()?.words().get(2) == "OUT"
 }
 
 // A call from second 0 is answered at 100, while car b does these things.
-pub fn wait_beside(car_b: [Str]) -> List<Text> {
-  var events: List<Str> = ["0 hall PRESS 12 down", "100 a OPEN 12 down", "110 a CLOSE 12 10"]
+pub fn wait_beside(car_b: [Text]) -> List<Text> {
+  var events: List<Text> = ["0 hall PRESS 12 down", "100 a OPEN 12 down", "110 a CLOSE 12 10"]
   events.extend(car_b)
   among_beats(events)
 }
 
 pub fn deliver(edit state: State, story: [Text]) {
-  for record in records_of(story.map(line => line[..])) {
+  for record in records_of(story) {
     expect state.add(record, with_two_cars, morning + 240h) is :saved | :duplicate
   }
 }
@@ -113,8 +111,8 @@ pub fn seconds_of(line: Str) -> Int {
 // together. If they take turns, they open for the down button one at a time, never the same one
 // twice running, and don't turn round. Apart from beats, no two records have the same time.
 pub fn bunched_story(seed: u64, takes_turns: Bool = false) -> List<Text> {
-  cars: List<Str> = ["a", "b", "c"]
-  places: List<Str> = ["12 down", "12 down", "12 down", "12 down", "12 up", "12 idle", "3 up"]
+  cars: List<Text> = ["a", "b", "c"]
+  places: List<Text> = ["12 down", "12 down", "12 down", "12 down", "12 up", "12 idle", "3 up"]
   var rng = random.new(seed), story = List<Text>(), open_at = Map<Text, Text>(), now = 0
   var last_car = "", lit = Set<Text>()
   for step in 0..400 {
@@ -157,7 +155,7 @@ pub fn bunched_story(seed: u64, takes_turns: Bool = false) -> List<Text> {
 // straight back. If it's troubled, calls are canceled, and cars go out of service, where they
 // repeat that or fall silent, and may restart.
 pub fn quiet_story(seed: u64, takes_turns: Bool = false, is_troubled: Bool = false) -> List<Text> {
-  (cars, ways): (List<Str>, List<Str>) = (["a", "b", "c"], ["down", "down", "up", "idle"])
+  (cars, ways): (List<Text>, List<Text>) = (["a", "b", "c"], ["down", "down", "up", "idle"])
   var rng = random.new(seed), story = List<Text>(), open_at = Map<Text, Text>(), now = 0
   var last_full = "", out = Set<Text>()
   for _ in 0..300 {
@@ -223,7 +221,7 @@ pub fn with_every_lit_mark(story: [Text]) -> List<Text> {
 
 // Two cars stop at floors 3 and 12, and often change their direction while their doors are open.
 pub fn turning_story(seed: u64) -> List<Text> {
-  (cars, ways): (List<Str>, List<Str>) = (["a", "b"], ["up", "down", "idle"])
+  (cars, ways): (List<Text>, List<Text>) = (["a", "b"], ["up", "down", "idle"])
   var rng = random.new(seed), story = List<Text>(), open_at = Map<Text, (Int, Int)>(), now = 0
   for _ in 0..200 {
     story += cars.map(name => "{now} {name} BEAT")
@@ -294,7 +292,7 @@ pub fn Teller.turn(edit self, car: Str) {
 }
 
 // Presses, and moves of these cars.
-pub fn Teller.improvise(edit self, cars: [Str], steps: Int) {
+pub fn Teller.improvise(edit self, cars: [Text], steps: Int) {
   for _ in 0..steps {
     car = cars[@rng.below(cars.size)]
     if @rng.below(3) == 0 {

@@ -1,8 +1,8 @@
 import ./stories { records_of }
 
 // Where each of these records, which all have one time, was in the story.
-fn places_of(story: [Str]) -> List<Int?> {
-  told = records_of(story.map(line => "0 {line}").map(line => line[..]))
+fn places_of(story: [Text]) -> List<Int?> {
+  told = records_of(story.map(line => "0 {line}"))
   in_order(told).map(
     record => told.find_where(it => it.controller == record.controller and it.event == record.event)
   )

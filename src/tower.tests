@@ -8,7 +8,7 @@ import ./stories {
 }
 
 // Returns the waits, including the provisional ones, and the calls that are still unanswered.
-fn replay(story: [Str]) -> (List<Wait>, List<Call>) {
+fn replay(story: [Text]) -> (List<Wait>, List<Call>) {
   var tower = Tower(), ended = List<Ending>()
   log = records_of(story)
   for record in log { tower.apply(record, edit ended) }
@@ -20,7 +20,7 @@ fn call_text(call: Call) -> Text {
   "{call.floor} {call.direction.name} from {(call.pressed_at - morning).seconds()}"
 }
 
-fn outcome_of(story: [Str]) -> List<Text> {
+fn outcome_of(story: [Text]) -> List<Text> {
   (waits, calls) = replay(story)
   waits.map(wait => "{call_text(wait.call)}: {wait.opening.car} in {wait.length()}")
     + calls.map(call => "{call_text(call)}: unanswered")
@@ -51,7 +51,9 @@ test "an open car answers once it shows the call's direction" {
 }
 
 test "extra presses are counted, and don't restart the wait" {
-  story = ["0 hall PRESS 5 up", "20 hall PRESS 5 up", "29 hall PRESS 5 up", "30 a OPEN 5 up"]
+  story: List<Text> = [
+    "0 hall PRESS 5 up", "20 hall PRESS 5 up", "29 hall PRESS 5 up", "30 a OPEN 5 up",
+  ]
   expect outcome_of(story) == ["5 up from 0: a in 30s"]
   expect replay(story).0[0].call.presses == 3
 }
@@ -70,7 +72,9 @@ test "whoever presses while the doors are open for them walks in" {
   expect outcome_of(["0 a OPEN 1 up", "3 hall PRESS 1 up", "9 a CLOSE 1 10"])
     == ["1 up from 3: a in 0s"]
 
-  story = ["0 hall PRESS 1 up", "10 a OPEN 1 up", "13 hall PRESS 1 up", "19 a CLOSE 1 10"]
+  story: List<Text> = [
+    "0 hall PRESS 1 up", "10 a OPEN 1 up", "13 hall PRESS 1 up", "19 a CLOSE 1 10",
+  ]
   expect outcome_of(story) == ["1 up from 0: a in 10s"]
   expect replay(story).0[0].call.presses == 2
 }
@@ -86,15 +90,17 @@ test "a car whose closing was lost doesn't answer later calls" {
 }
 
 test "a car that goes by another floor has shut its doors, even if it didn't say so" {
-  story = ["0 hall PRESS 1 up", "10 a OPEN 1 up", "20 a PASS 2 up 10", "30 hall PRESS 1 up"]
+  story: List<Text> = [
+    "0 hall PRESS 1 up", "10 a OPEN 1 up", "20 a PASS 2 up 10", "30 hall PRESS 1 up",
+  ]
   expect outcome_of(story + ["60 a OPEN 1 up"])
     == ["1 up from 0: a in 10s", "1 up from 30: a in 30s"]
 }
 
 // ## Being left behind
 
-fn after_full_car(rest: [Str]) -> List<Str> {
-  var story: List<Str> = ["0 hall PRESS 9 down", "40 a OPEN 9 down", "50 a CLOSE 9 80"]
+fn after_full_car(rest: [Text]) -> List<Text> {
+  var story: List<Text> = ["0 hall PRESS 9 down", "40 a OPEN 9 down", "50 a CLOSE 9 80"]
   story.extend(rest)
   story
 }
@@ -137,7 +143,7 @@ test "someone can be left behind twice, even if they press before the doors have
 }
 
 test "a full car that was already open doesn't answer a call" {
-  story = ["0 a OPEN 1 up", "3 hall PRESS 1 up", "9 a CLOSE 1 90", "33 b OPEN 1 up"]
+  story: List<Text> = ["0 a OPEN 1 up", "3 hall PRESS 1 up", "9 a CLOSE 1 90", "33 b OPEN 1 up"]
   expect outcome_of(story) == ["1 up from 3: b in 30s"]
   expect replay(story).0[0].call.causes.left_behind == 1
 }
@@ -181,7 +187,7 @@ test "with two cars open at once, someone is left behind only if the last of the
 }
 
 // Each outcome, with the times that its caller was left behind.
-fn left_behind_in(story: [Str]) -> List<(Text, Int)> {
+fn left_behind_in(story: [Text]) -> List<(Text, Int)> {
   (waits, unanswered) = replay(story)
   calls = waits.map(wait => wait.call) + unanswered
   outcomes = outcome_of(story)
@@ -239,14 +245,14 @@ test "the first car counts again if it comes back after the second has reopened 
 }
 
 test "a full car that reopened for a press counts twice, though it turns before it's full again" {
-  story: List<Str> = ["51 hall PRESS 9 down", "52 a OPEN 9 down"]
-  turns = each<List<Str>>([], ["55 a OPEN 9 up", "58 a OPEN 9 down"])
-  rest: List<Str> = ["70 a CLOSE 9 90", "75 hall PRESS 9 down"]
+  story: List<Text> = ["51 hall PRESS 9 down", "52 a OPEN 9 down"]
+  turns = each<List<Text>>([], ["55 a OPEN 9 up", "58 a OPEN 9 down"])
+  rest: List<Text> = ["70 a CLOSE 9 90", "75 hall PRESS 9 down"]
   expect left_behind_in(after_full_car(story + turns + rest)) == [("9 down from 0: unanswered", 2)]
 }
 
 test "a second car that turns round takes nobody, and adds no time" {
-  turning: List<Str> = ["52 b OPEN 9 down", "55 b OPEN 9 up", "60 b CLOSE 9 90"]
+  turning: List<Text> = ["52 b OPEN 9 down", "55 b OPEN 9 up", "60 b CLOSE 9 90"]
   expect left_behind_in(after_full_car(turning + ["80 hall PRESS 9 down"]))
     == [("9 down from 0: unanswered", 1)]
   expect outcome_of(after_full_car(turning + ["81 hall PRESS 9 down"]))
@@ -270,15 +276,15 @@ test "a second car that has gone silent doesn't join a later call to the first" 
 }
 
 test "a car that was switched off with its doors open doesn't let a lit press restart a wait" {
-  rest: List<Str> = ["900 hall PRESS 9 down lit", "910 a OPEN 9 down"]
+  rest: List<Text> = ["900 hall PRESS 9 down lit", "910 a OPEN 9 down"]
   expect outcome_of(["-900 b OPEN 9 down"] + after_full_car(rest)) == ["9 down from 0: a in 910s"]
   expect outcome_of(after_full_car(["52 b OPEN 9 down"] + rest))
     == ["9 down from 0: a in 40s", "9 down from 900: a in 10s"]
 }
 
 // Someone presses again while the first car stands open, and a second car opens for that press.
-fn beside_second_car(rest: [Str]) -> List<Str> {
-  var story: List<Str> = [
+fn beside_second_car(rest: [Text]) -> List<Text> {
+  var story: List<Text> = [
     "0 hall PRESS 9 down",
     "40 a OPEN 9 down",
     "42 hall PRESS 9 down",
@@ -312,13 +318,13 @@ test "a car that stands open for long doesn't swallow the later waits on its flo
     "160 b OPEN 9 down",
   ])) == ["9 down from 0: a in 40s", "9 down from 100: b in 60s"]
 
-  silent: List<Str> = ["0 hall PRESS 9 down", "40 a OPEN 9 down", "900 hall PRESS 9 down"]
+  silent: List<Text> = ["0 hall PRESS 9 down", "40 a OPEN 9 down", "900 hall PRESS 9 down"]
   expect outcome_of(silent + ["960 b OPEN 9 down"])
     == ["9 down from 0: a in 40s", "9 down from 900: b in 60s"]
 }
 
 test "someone who walks into a second car isn't left waiting, while the first still stands open" {
-  story: List<Str> = [
+  story: List<Text> = [
     "0 hall PRESS 9 down",
     "10 a OPEN 9 down",
     "100 b OPEN 9 down",
@@ -410,14 +416,14 @@ test "a third car answers the wait at a car that turned, just if the second leav
   (load, outcome) =
     each((90, ("9 down from 42: {answer}", 1)), (20, ("9 down from 42: b in 3s", 0)))
   closing = "55 b CLOSE 9 {load}"
-  story = beside_second_car(third.map(line => line[..]) + ["50 a OPEN 9 idle", closing])
+  story = beside_second_car(third + ["50 a OPEN 9 idle", closing])
   expect left_behind_in(story) == [("9 down from 0: a in 40s", 0), outcome]
   expect replay(story).0[1].call.presses == 2
 }
 
 // Car a leaves full, opens again and turns. By then car b has opened for a press at it, and
 // someone has pressed again, who'll walk into car c.
-const walking_into_third_car: List<Str> = [
+const walking_into_third_car: List<Text> = [
   "50 a CLOSE 9 90",
   "52 a OPEN 9 down",
   "53 hall PRESS 9 down",
@@ -428,11 +434,11 @@ const walking_into_third_car: List<Str> = [
 ]
 
 test "a car that takes over from a reopened one adds no leaving to a press that was waiting" {
-  (before, leaving) = each<(List<Str>, Str)>(
+  (before, leaving) = each<(List<Text>, Str)>(
     ([], "58 b CLOSE 9 90"),
     (["41 b OPEN 9 down", "45 b CLOSE 9 90"], "58 b OUT"),  // README.md lists this miscount.
   )
-  story: List<Str> = ["0 hall PRESS 9 down", "40 a OPEN 9 down"]
+  story: List<Text> = ["0 hall PRESS 9 down", "40 a OPEN 9 down"]
   expect left_behind_in(story + before + walking_into_third_car + [leaving, "60 c CLOSE 9 10"])
     == [("9 down from 0: c in 56s", 1)]
 }
@@ -452,14 +458,19 @@ test "someone who got into a third car has no wait for the second, though the fi
 // ## Cars that go out of service with their doors open
 
 test "whoever pressed at a car that then goes out of service got in, unless they press again" {
-  story: List<Str> = ["0 hall PRESS 9 down", "40 a OPEN 9 down", "42 hall PRESS 9 down", "46 a OUT"]
+  story: List<Text> = [
+    "0 hall PRESS 9 down",
+    "40 a OPEN 9 down",
+    "42 hall PRESS 9 down",
+    "46 a OUT",
+  ]
   expect outcome_of(story + ["100 b OPEN 9 down"]) == ["9 down from 0: a in 40s"]
   expect outcome_of(story + ["76 hall PRESS 9 down", "100 b OPEN 9 down"])
     == ["9 down from 0: a in 40s", "9 down from 42: b in 58s"]
 }
 
 test "nobody walks into a car that's out of service, and it leaves nobody behind" {
-  story: List<Str> = ["0 a OPEN 9 down", "5 a OUT", "10 hall PRESS 9 down", "15 a BEAT"]
+  story: List<Text> = ["0 a OPEN 9 down", "5 a OUT", "10 hall PRESS 9 down", "15 a BEAT"]
   closing = "20 a CLOSE 9 {each(10, 90)}"
   expect left_behind_in(story + [closing, "50 b OPEN 9 down"]) == [("9 down from 10: b in 40s", 0)]
   expect outcome_of(story + ["20 a OPEN 9 down"]) == ["9 down from 10: a in 10s"]
@@ -482,12 +493,11 @@ fn canceled_in(log: [Record]) -> List<CanceledCall> {
 }
 
 test "when cars take turns, the waits are the ones that hindsight finds" (seed: u64) {
-  lines = each(
+  story = each(
     bunched_story(seed, takes_turns: true),
     quiet_story(seed, takes_turns: true),
     quiet_story(seed, takes_turns: true, is_troubled: true),
   )
-  story = lines.map(line => line[..])
   found = replay(story).0
     .filter(wait => goes_down_from_12(wait.call))
     .map(wait => hindsight.Account {
@@ -509,8 +519,7 @@ test "when cars take turns, the waits are the ones that hindsight finds" (seed: 
 }
 
 test "pressing again never restarts a wait, however many full cars leave it behind" (seed: u64) {
-  lines = each(bunched_story(seed), quiet_story(seed))
-  story = lines.map(line => line[..])
+  story = each(bunched_story(seed), quiet_story(seed))
   (waits, unanswered) = replay(story)
   calls = (waits.map(wait => wait.call) + unanswered).filter(call => goes_down_from_12(call))
   for at in hindsight.presses_after_only_full_cars(records_of(story)) {
@@ -519,8 +528,7 @@ test "pressing again never restarts a wait, however many full cars leave it behi
 }
 
 test "someone who got into a car that then turned isn't counted as still waiting" (seed: u64) {
-  lines = each(bunched_story(seed), quiet_story(seed), quiet_story(seed, is_troubled: true))
-  story = lines.map(line => line[..])
+  story = each(bunched_story(seed), quiet_story(seed), quiet_story(seed, is_troubled: true))
   (waits, unanswered) = replay(story)
   kept_waiting = waits.filter(wait => wait.length() > 0s).map(wait => wait.call)
     + unanswered
@@ -533,8 +541,7 @@ test "someone who got into a car that then turned isn't counted as still waiting
 test "a wait that begins at an open car with room takes no time, and ends as it closes" (
   seed: u64,
 ) {
-  lines = each(bunched_story(seed), quiet_story(seed), quiet_story(seed, is_troubled: true))
-  story = lines.map(line => line[..])
+  story = each(bunched_story(seed), quiet_story(seed), quiet_story(seed, is_troubled: true))
   (log, waits) = (records_of(story), replay(story).0.filter(wait => goes_down_from_12(wait.call)))
   for hindsight.Boarding { pressed_at, car, closed_at } in hindsight.presses_at_a_car_with_room(
     log
@@ -547,8 +554,7 @@ test "a wait that begins at an open car with room takes no time, and ends as it 
 }
 
 // Each call's outcome, with its number of presses.
-fn calls_in(lines: [Text]) -> List<(Text, Int)> {
-  story = lines.map(line => line[..])
+fn calls_in(story: [Text]) -> List<(Text, Int)> {
   (waits, unanswered) = replay(story)
   (calls, outcomes) = (waits.map(wait => wait.call) + unanswered, outcome_of(story))
   List.filled_by(calls.size, i => (outcomes[i], calls[i].presses))
@@ -566,16 +572,15 @@ test "the waits are the same whether the answering car turns just before a secon
   for _ in 0..teller.rng.below(3) { teller.press() }
   teller.turn("a")
   turned = teller.lines.size - 1
-  lines = teller.finish()
+  story = teller.finish()
 
-  var sooner = copy lines
+  var sooner = copy story
   sooner.insert(
     opened,
-    sooner.remove(turned).replace("{seconds_of(lines[turned])} a", "{opened_at} a"),
+    sooner.remove(turned).replace("{seconds_of(story[turned])} a", "{opened_at} a"),
   )
-  expect calls_in(lines) == calls_in(sooner)
+  expect calls_in(story) == calls_in(sooner)
 
-  story = lines.map(line => line[..])
   hindsight.expect_true_causes(replay(story).0, records_of(story))
 }
 
@@ -608,17 +613,16 @@ test "if a press follows a full closing in time, it's as if a car that turned ha
   gone = teller.lines.size
 
   // A late lit press does depend on whether a car has been open since the last full one left.
-  lines = teller.finish().map(line => Text(line.trim_suffix(" lit")))
+  story = teller.finish().map(line => Text(line.trim_suffix(" lit")))
   without =
-    lines[..closed] + lines[closed..gone].filter(it => not it.contains(" a ")) + lines[gone..]
-  expect calls_in(lines) == calls_in(without)
+    story[..closed] + story[closed..gone].filter(it => not it.contains(" a ")) + story[gone..]
+  expect calls_in(story) == calls_in(without)
 
-  story = lines.map(line => line[..])
   hindsight.expect_true_causes(replay(story).0, records_of(story))
 }
 
 test "a canceled call had short service just if a car was out before it was canceled" (seed: u64) {
-  log = records_of(quiet_story(seed, is_troubled: true).map(line => line[..]))
+  log = records_of(quiet_story(seed, is_troubled: true))
   outages = hindsight.outages_in(log)
   for CanceledCall { call, watched_until, .. } in canceled_in(log) {
     is_over_at_once = watched_until <= call.pressed_at + 3s
@@ -630,8 +634,8 @@ test "a canceled call had short service just if a car was out before it was canc
 // ## Causes
 
 // Returns the causes of a call that waits from second 100 to second 200, to go down from floor 9.
-fn causes_of(before: [Str], during: [Str]) -> Causes {
-  var story = List<Str>()
+fn causes_of(before: [Text], during: [Text]) -> Causes {
+  var story = List<Text>()
   story.extend(before)
   story.push("100 hall PRESS 9 down")
   story.extend(during)
@@ -708,14 +712,12 @@ test "causes from before being left behind are kept" {
 }
 
 test "a wait's causes are what the cars did from its first press to its answer" (seed: u64) {
-  lines = each(bunched_story(seed), quiet_story(seed), quiet_story(seed, is_troubled: true))
-  story = lines.map(line => line[..])
+  story = each(bunched_story(seed), quiet_story(seed), quiet_story(seed, is_troubled: true))
   hindsight.expect_true_causes(replay(story).0, records_of(story))
 }
 
 test "a wait's causes are what the cars did, however they change direction at a stop" (seed: u64) {
-  lines = turning_story(seed)
-  story = lines.map(line => line[..])
+  story = turning_story(seed)
   hindsight.expect_true_causes(replay(story).0, records_of(story))
 }
 
@@ -724,7 +726,7 @@ test "a wait's causes are what the cars did, however they change direction at a 
 // A tower as the first release saved it, after these records:
 //   0 hall PRESS 9 down, 1 c OPEN 1 up, 2 hall PRESS 1 up, 5 b OPEN 1 up, 10 a PASS 9 down 90,
 //   15 b CLOSE 1 90, 18 hall PRESS 1 up, 40 a OPEN 9 down, 50 a CLOSE 9 80
-const first_release_tower: List<Str> = [
+const first_release_tower: List<Text> = [
   "82cea3e6e5624163837f10232f48c601840718ad42955cfab4c063481e401a17aa6b9b054163011e401a17aa6b9b05",
   "646209c0ac8487071833632f92fab472e8dee822f0c0ac841e80c802ad6b9b051e80c802ad6b9b0509e0838522232f",
   "58371e008cccae6b9b05840718ad42955cfab4c0ac841e00326aac6b9b054161098707189c26227a4f91fab418cc47",
@@ -763,7 +765,7 @@ test "waits that the first release saved halfway go on, with the causes that the
 // A tower as it was saved before calls could be taken back, and the call that it had canceled:
 //   -100 hall PRESS 3 up, -98 hall CANCEL 3 up, 0 hall PRESS 9 down, 2 hall CANCEL 9 down,
 //   3 hall PRESS 12 down
-const tower_before_slips: List<Str> = [
+const tower_before_slips: List<Text> = [
   "859a12cea34de3e6e534e96060626209c0ac84829c26ad4287490cf11cc527b234d6899aa696c600e000006000001e",
   "805c26aa6b9b05666203c063488e37120718a531314333632f92fab43bbe11c0abde72e8dee822f0c7f5e0c0634800",
   "e0e0e003e000c054a2e0e000e06209c0ac848e37120718a531314333632f92fab43bbe11c0abde72e8dee822f0c7f5",
@@ -774,7 +776,7 @@ const tower_before_slips: List<Str> = [
   "c09e35aa6b9b051ec09e35aa6b9b05e000e081ab1c60",
 ]
 
-const call_before_slips: List<Str> = [
+const call_before_slips: List<Text> = [
   "82852258371e003ffaa56b9b058807189c26fc5a227a4f91fab418cc47d5c0634887490cf11cc527b234d6899aa696",
   "c600e0000060000000011e00f711a46b9b05031e00f711a46b9b051e00f711a46b9b05",
 ]
@@ -797,7 +799,7 @@ test "a slip whose CANCEL an earlier release settled stays canceled, and a later
 
 // A tower as it was saved when a CANCEL just after any press took a call back:
 //   0 hall PRESS 9 down, 60 hall PRESS 9 down lit, 62 hall CANCEL 9 down
-const tower_with_last_press: List<Str> = [
+const tower_with_last_press: List<Text> = [
   "859a12cea34de3e6e534e96060626209c0ac84839c26ad42c0d687490cf11cc527b234d6899aa696c600e000006000",
   "001e80e3b9ad6b9b0501626209c0ac849137120718ca18f627a5312442314333632f92fab43bbe11c0abde72e8dee8",
   "22f0c7f5e0c0ac841e005f9bad6b9b05e000e0e0e0e009e000c054a28807189c26fc5a227a4f91fab418cc47d5c0ac",
@@ -917,7 +919,7 @@ test "a wait that was saved in a flat landing ends as it would have with no upgr
   index = each(0..interrupted.size)
   (before, after) = interrupted[index]
   story = [Text("0 hall PRESS 9 down")] + before + after + ["900 y OPEN 9 down", "910 y CLOSE 9 10"]
-  log = records_of(story.map(line => line[..]))
+  log = records_of(story)
 
   var whole = Tower(), earlier = List<Ending>()
   for record in log[..=before.size] { whole.apply(record, edit earlier) }

@@ -2,14 +2,12 @@
 import random
 import ./queries
 import ./records { Record }
-import ./stories { among_beats, ask, records_of, seconds_of, set_aside, state_of, with_two_cars }
-
-const no_cause = "no car went by, and none stopped elsewhere"
-const one_canceled = "Calls canceled: 1"
-
-fn longest_after(events: [Text], quiet_for: Int = 300) -> List<Text> {
-  ask(state_of(among_beats(events, quiet_for)), "LONGEST").filter(line => line != no_cause)
+import ./stories {
+  among_beats, ask, full_car, left_once, longest_after, no_cause, records_of, seconds_of, set_aside,
+  state_of, with_two_cars,
 }
+
+const one_canceled = "Calls canceled: 1"
 
 const dropped: List<Text> = ["0 hall PRESS 12 down", "20 hall CANCEL 12 down"]
 
@@ -77,12 +75,10 @@ test "a call that's pressed again can be canceled again, with 30 seconds of its 
     == ["1:40 from 07:00:00, pressed 3 times, answered by car a"]
 }
 
-const full_car: List<Text> = ["0 hall PRESS 12 down", "40 a OPEN 12 down", "50 a CLOSE 12 90"]
-
 test "after a full car, a CANCEL matters only once the caller has pressed again" {
   later: List<Text> = ["70 hall PRESS 12 down", "200 a OPEN 12 down", "210 a CLOSE 12 10"]
   expect longest_after(full_car + ["55 hall CANCEL 12 down"] + later)
-    == ["3:20 from 07:00:00, pressed twice, answered by car a", "left behind by a full car once"]
+    == ["3:20 from 07:00:00, pressed twice, answered by car a", left_once]
   expect longest_after(full_car + ["60 hall PRESS 12 down", "90 hall CANCEL 12 down"])
     == [one_canceled]
 }
@@ -158,11 +154,11 @@ test "a CANCEL finds no call once the last is canceled, or its caller got into a
 test "a CANCEL that found a call, or was for another button, doesn't make an older gap matter" {
   events = car_at_150 + ["-120 b BEAT LOST", "130 hall PRESS 12 down"]
   cancel = each("110 hall CANCEL 12 up", "110 hall CANCEL 11 down", "140 hall CANCEL 12 down")
-  counted = "0:20 from 07:02:10, pressed once, answered by car a"
-  expect longest_after(events + [cancel]) == [counted]
+  own_wait = "0:20 from 07:02:10, pressed once, answered by car a"
+  expect longest_after(events + [cancel]) == [own_wait]
 
   twice: List<Text> = ["60 hall PRESS 12 down", "80 hall CANCEL 12 down", "105 b CANCEL 12 down"]
-  expect longest_after(events + twice) == [counted, one_canceled]
+  expect longest_after(events + twice) == [own_wait, one_canceled]
 }
 
 // ## Calls that are taken back
@@ -253,7 +249,7 @@ test "a CANCEL at an open car that leaves full ends no call, though HELP doesn't
     "50 a CLOSE 12 90",
     "200 b OPEN 12 down",
     "210 b CLOSE 12 10",
-  ]) == ["2:38 from 07:00:42, pressed once, answered by car b", "left behind by a full car once"]
+  ]) == ["2:38 from 07:00:42, pressed once, answered by car b", left_once]
 }
 
 test "a call that's taken back is watched for gaps as a canceled one is, but only until its CANCEL" {
@@ -324,13 +320,11 @@ test "pressing again doesn't restart a wait, even if that puts the button out" {
   put_out: List<Text> = ["62 hall CANCEL 12 down"]
   noticed = put_out + ["{each(63, 92)} hall PRESS 12 down"] + car_at_100
   whole = "1:40 from 07:00:00, pressed 3 times, answered by car a"
-  left_behind = "left behind by a full car once"
   expect longest_after(pressed_again + noticed) == [whole]
-  expect longest_after(full_car + ["60 hall PRESS 12 down"] + noticed) == [whole, left_behind]
+  expect longest_after(full_car + ["60 hall PRESS 12 down"] + noticed) == [whole, left_once]
 
   second_full_car: List<Text> = ["70 b OPEN 12 down", "80 b CLOSE 12 90", "95 hall PRESS 12 down"]
-  expect longest_after(pressed_again + put_out + second_full_car + car_at_100)
-    == [whole, left_behind]
+  expect longest_after(pressed_again + put_out + second_full_car + car_at_100) == [whole, left_once]
 }
 
 test "a CANCEL just after an extra press keeps its 30 seconds, and no more" {
@@ -364,7 +358,7 @@ test "a press at a car that has gone silent may be an extra one, so a CANCEL doe
   ])
   silent = story.filter(line => not (line.ends_with("b BEAT") and 40 < seconds_of(line) < 415))
   expect ask(state_of(silent), "LONGEST")
-    == ["8:20 from 07:00:00, pressed 3 times, answered by car a", "left behind by a full car once"]
+    == ["8:20 from 07:00:00, pressed 3 times, answered by car a", left_once]
 }
 
 test "a slip at a car that has gone silent is taken back, unless that car then leaves full" {

@@ -1,24 +1,7 @@
 // What the committee reads in LONGEST, where the records leave room for a guess.
-import ./queries
-import ./reports
-import ./state { State }
 import ./stories {
-  among_beats, ask, deliver, seconds_of, set_aside, state_of, wait_beside, with_two_cars,
-}
-
-// The report without the place and the day, which are always the same, or the line for no cause.
-fn longest_in(state: State) -> List<Text> {
-  reports.run(state, with_two_cars, queries.parse("LONGEST", ""))
-    .replace("  floor 12 going down, from 2020-01-06", " from")
-    .lines()
-    .map(line => Text(line.trim()))
-    .filter(line => line != "no car went by, and none stopped elsewhere")
-}
-
-fn longest_after(events: [Text], quiet_for: Int = 300) -> List<Text> {
-  var state = State.new()
-  deliver(edit state, among_beats(events, quiet_for))
-  longest_in(state)
+  among_beats, ask, deliver, left_once, longest_after, longest_in, report_on, seconds_of, set_aside,
+  state_of, wait_beside, wait_until_100, with_nothing_lost,
 }
 
 // ## A press at a car that then turns round or goes idle
@@ -188,7 +171,6 @@ fn after_reopening(rest: [Text]) -> List<Text> {
   longest_after(events)
 }
 
-const left_once = "left behind by a full car once"
 const until_600 = "10:00 from 07:00:00, pressed once, answered by car a"
 
 test "a press within 30 seconds of a full closing carries on the wait, though that car has turned" {
@@ -300,14 +282,11 @@ test "a wait that a lit press carries on is watched for gaps throughout, and no 
 
 // The report, and then the report once the lost records have arrived.
 fn before_and_after_arrival(story: [Text]) -> (List<Text>, List<Text>) {
-  var state = State.new()
-  deliver(edit state, story)
+  var state = state_of(story)
   before = longest_in(state)
-  deliver(edit state, story.map(line => Text(line.trim_suffix(" LOST"))))
+  deliver(edit state, with_nothing_lost(story))
   (before, longest_in(state))
 }
-
-const counted = "1:40 from 07:00:00, pressed once, answered by car a"
 
 test "a wait is set aside if a lost record hid a held car, though that closes only afterwards" {
   losses = each<List<Text>>(
@@ -318,7 +297,7 @@ test "a wait is set aside if a lost record hid a held car, though that closes on
   )
   (before, after) = before_and_after_arrival(wait_beside(losses + ["150 b CLOSE 3 10"]))
   expect before == [set_aside]
-  expect after[..2] == [counted, "car b was held open at floor 3 for 1:40"]
+  expect after[..2] == [wait_until_100, "car b was held open at floor 3 for 1:40"]
 }
 
 test "a wait is set aside if a lost record hid the car that the caller walked into" {
@@ -350,19 +329,18 @@ test "a gap lasts no longer if the car's next move isn't a closing, or hasn't ar
     ["-150 b BEAT LOST", "140 b OUT", "145 b CLOSE 3 10"],
     ["-150 b BEAT LOST", "140 b OPEN 3 idle", "150 b CLOSE 3 10"],
   )
-  expect before_and_after_arrival(wait_beside(["-200 b OPEN 3 up"] + car_b)).0 == [counted]
+  expect before_and_after_arrival(wait_beside(["-200 b OPEN 3 up"] + car_b)).0 == [wait_until_100]
 }
 
 test "a gap that lasts until a closing matters in the 30 seconds before a wait, like any other" {
-  (closes_at, outcome) = each((-31, counted), (-30, set_aside))
+  (closes_at, outcome) = each((-31, wait_until_100), (-30, set_aside))
   story = wait_beside(["-200 b OPEN 3 up", "-150 b BEAT LOST", "{closes_at} b CLOSE 3 10"])
   expect before_and_after_arrival(story).0 == [outcome]
 }
 
 test "GAPS doesn't lengthen a gap that lasts until a closing" {
-  var state = State.new()
-  deliver(edit state, wait_beside(["-200 b OPEN 3 up", "-150 b BEAT LOST", "150 b CLOSE 3 10"]))
-  expect reports.run(state, ["b"], queries.parse("GAPS", "")).lines()[1].trim()
+  state = state_of(wait_beside(["-200 b OPEN 3 up", "-150 b BEAT LOST", "150 b CLOSE 3 10"]))
+  expect report_on(state, "GAPS", ["b"]).lines()[1].trim()
     == "1:00 from 2020-01-06 06:57:00, between records 10 and 12"
 }
 

@@ -1,14 +1,10 @@
-import ./stories { both, state_after, with_two_cars }
-
-// Returns the report's lines with one space between words, so that a test doesn't depend on widths.
-fn ask(state: State, name: Str, options: Str = "", controllers: [Name] = both) -> List<Text> {
-  run(state, controllers, queries.parse(name, options))
-    .lines()
-    .map(line => line.words().list().join(" "))
+import ./stories {
+  among_beats, ask, between_far_beats, full_car, left_once, longest_after, no_cause, state_of,
+  with_one_car,
 }
 
 fn busy_morning() -> State {
-  state_after([
+  state_of(between_far_beats([
     "0 hall PRESS 9 down",
     "10 a PASS 9 down 90",
     "30 a OPEN 1 up",
@@ -31,7 +27,7 @@ fn busy_morning() -> State {
     "4900 a OPEN 3 up",
     "4910 a CLOSE 3 10",
     "5000 hall PRESS B1 up",
-  ])
+  ]))
 }
 
 test "the floors are listed from the top, and then the tower's thirds" {
@@ -60,11 +56,11 @@ test "the thirds leave out the lobby and the basements, and the middle takes any
     story.push("{at + length + 10} a CLOSE {floor} 10")
   }
 
-  state = state_after(story)
+  state = state_of(between_far_beats(story))
   totals = ask(state, "FLOORS")[13..].map(line => line.words().list()[..4].join(" "))
   expect totals == ["high 8-9 2 1:25", "middle 4-7 4 0:55", "low 2-3 2 0:25", "all 10 0:45 0:40"]
 
-  [.., "", all] = ask(state, "FLOORS", "floors=B1-3")[..] else panic("there are no thirds")
+  [.., "", all] = ask(state, "FLOORS floors=B1-3")[..] else panic("there are no thirds")
   expect all.starts_with("all 4 0:15 ")
 }
 
@@ -95,23 +91,24 @@ test "options narrow a report" {
     ("to=2020-01-05", ""),
     ("from=2020-01-07", ""),
   ] {
-    labels = ask(busy_morning(), "GRID", options).map(line => line.cut(' ').0.upper_ascii())
+    labels = ask(busy_morning(), "GRID {options}").map(line => line.cut(' ').0.upper_ascii())
     expect labels.filter(label => records.parse_floor(label) is not none).join(" ") == floors
   }
 }
 
 test "a wait that crosses midnight belongs to the day and the hour of its first press" {
-  state = state_after(["61199 hall PRESS 9 down", "61230 a OPEN 9 down"])
-  expect ask(state, "GRID", "to=2020-01-06")[..2] == ["floor 23h", "9 0:31"]
-  expect ask(state, "GRID", "from=2020-01-07") == ["No calls."]
+  state = state_of(between_far_beats(["61199 hall PRESS 9 down", "61230 a OPEN 9 down"]))
+  expect ask(state, "GRID to=2020-01-06")[..2] == ["floor 23h", "9 0:31"]
+  expect ask(state, "GRID from=2020-01-07") == ["No calls."]
 }
 
 test "a report with no calls says so" {
-  expect ask(state_after([]), each("FLOORS", "HOURS", "GRID", "LONGEST")) == ["No calls."]
+  expect ask(state_of(between_far_beats([])), each("FLOORS", "HOURS", "GRID", "LONGEST"))
+    == ["No calls."]
 }
 
 test "the longest waits come with their causes, and then what's left out" {
-  expect ask(busy_morning(), "LONGEST", "top=2") == [
+  expect ask(busy_morning(), "LONGEST top=2") == [
     "3:00 floor 9 going down, from 2020-01-06 07:00:00, pressed twice, answered by car a",
     "left behind by a full car once",
     "passed by a full car once",
@@ -126,20 +123,20 @@ test "the longest waits come with their causes, and then what's left out" {
 }
 
 test "a longer wait pushes a shorter one off the list, and an equal one doesn't" {
-  state = state_after([
+  state = state_of(between_far_beats([
     "0 hall PRESS 2 up",
     "5 a OPEN 2 up",
     "10 hall PRESS 3 up",
     "19 a OPEN 3 up",
     "20 hall PRESS 4 up",
     "29 a OPEN 4 up",
-  ])
-  expect ask(state, "LONGEST", "top=1")[0].starts_with("0:09 floor 3 ")
-  expect ask(state, "LONGEST", "top=1").size == 2
+  ]))
+  expect ask(state, "LONGEST top=1")[0].starts_with("0:09 floor 3 ")
+  expect ask(state, "LONGEST top=1").size == 2
 }
 
 test "top doesn't limit the calls that have no answer, which are listed earliest first" {
-  state = state_after([
+  state = state_of(between_far_beats([
     "0 hall PRESS 12 down",
     "40 a OPEN 12 down",
     "50 a CLOSE 12 10",
@@ -148,9 +145,9 @@ test "top doesn't limit the calls that have no answer, which are listed earliest
     "130 a CLOSE 12 10",
     "200 hall PRESS 9 down",
     "210 hall PRESS 5 down",
-  ])
-  expect ask(state, "LONGEST", "top=1") == [
-    "0:40 floor 12 going down, from 2020-01-06 07:00:00, pressed once, answered by car a",
+  ]))
+  expect ask(state, "LONGEST top=1") == [
+    "0:40 from 07:00:00, pressed once, answered by car a",
     no_cause,
     "no answer yet floor 9 going down, from 2020-01-06 07:03:20, pressed once",
     no_cause,
@@ -160,46 +157,33 @@ test "top doesn't limit the calls that have no answer, which are listed earliest
 }
 
 test "each controller's gaps are listed, longest first" {
-  state = state_after(["0 a BEAT", "1 a BEAT LOST", "9 a BEAT", "20 a BEAT LOST", "70 a BEAT"])
-  expect ask(state, "GAPS") == [
+  state = state_of(between_far_beats([
+    "0 a BEAT", "1 a BEAT LOST", "9 a BEAT", "20 a BEAT LOST", "70 a BEAT",
+  ]))
+  expect ask(state, "GAPS", with_one_car) == [
     "hall: heard from 2020-01-05 06:00:00 to 2020-01-07 08:00:00, 0 gaps",
     "a: heard from 2020-01-05 06:00:00 to 2020-01-07 08:00:00, 2 gaps",
     "1:01 from 2020-01-06 07:00:09, between records 4 and 6",
     "0:09 from 2020-01-06 07:00:00, between records 2 and 4",
   ]
-  expect ask(state, "GAPS", "top=1").size == 3
-  expect ask(state, "GAPS", each("to=2020-01-05", "from=2020-01-07"))[1].ends_with("0 gaps")
-  expect ask(State.new(), "GAPS") == ["hall: never heard from", "a: never heard from"]
+  expect ask(state, "GAPS top=1", with_one_car).size == 3
+  expect ask(state, "GAPS {each("to=2020-01-05", "from=2020-01-07")}")[1].ends_with("0 gaps")
+  expect ask(State.new(), "GAPS", with_one_car) == ["hall: never heard from", "a: never heard from"]
 }
 
 // ## Just after a full car
 
-const full_car: List<Text> = ["0 hall PRESS 12 down", "40 a OPEN 12 down", "50 a CLOSE 12 90"]
-const no_cause = "no car went by, and none stopped elsewhere"
-
-// Puts the story's lines in order of time. A car left floor 12 with room a minute before it.
-fn report_on(story: [Text], name: Str) -> List<Text> {
-  var whole: List<Text> = ["-70 a OPEN 12 down", "-60 a CLOSE 12 10"]
-  whole.extend(story.sorted_by(line => line.cut(' ').0.to_int() else panic("it has a time")))
-  ask(state_after(whole, with_two_cars), name, controllers: with_two_cars)
-}
-
-fn longest_in(story: [Text]) -> List<Text> {
-  report_on(story, "LONGEST")
-    .map(line => line.replace(" floor 12 going down, from 2020-01-06", " from"))
-}
-
 // The shares that were left behind, passed full, passed with room and held up by doors.
 fn shares_in(story: [Text]) -> Text {
-  report_on(story, each("FLOORS", "HOURS"))[2].words().list()[6..10].join(" ")
+  ask(state_of(among_beats(story)), each("FLOORS", "HOURS"))[2].words().list()[6..10].join(" ")
 }
 
 test "a car that goes by before the next press is a cause" {
   story = full_car
     + ["55 b PASS 12 down 20", "60 hall PRESS 12 down", "100 a OPEN 12 down", "110 a CLOSE 12 30"]
-  expect longest_in(story) == [
+  expect longest_after(story) == [
     "1:40 from 07:00:00, pressed twice, answered by car a",
-    "left behind by a full car once",
+    left_once,
     "passed by a car with room once",
   ]
   expect shares_in(story) == "100% 0% 100% 0%"
@@ -213,9 +197,9 @@ test "a hold that goes on while someone is being left behind is one hold" {
     "130 b OPEN 12 down",
     "140 b CLOSE 12 30",
   ]
-  expect longest_in(story) == [
+  expect longest_after(story) == [
     "2:10 from 07:00:00, pressed twice, answered by car b",
-    "left behind by a full car once",
+    left_once,
     "car b was held open at floor 3 for 1:00",
     "cars stopped at other floors once",
   ]
@@ -230,9 +214,9 @@ test "what happens while the full car stands open is a cause" {
     "100 a OPEN 12 down",
     "110 a CLOSE 12 30",
   ]
-  expect longest_in(story) == [
+  expect longest_after(story) == [
     "1:40 from 07:00:00, pressed twice, answered by car a",
-    "left behind by a full car once",
+    left_once,
     "passed by a full car once",
     "cars stopped at other floors once",
   ]
@@ -241,11 +225,9 @@ test "what happens while the full car stands open is a cause" {
 test "if nobody presses in time, nothing after the full car opened is a cause" {
   story = full_car
     + ["55 b PASS 12 down 20", "81 hall PRESS 12 down", "100 a OPEN 12 down", "110 a CLOSE 12 30"]
-  expect longest_in(story) == [
+  expect longest_after(story) == [
     "0:40 from 07:00:00, pressed once, answered by car a",
-    no_cause,
     "0:19 from 07:01:21, pressed once, answered by car a",
-    no_cause,
   ]
 }
 
@@ -256,14 +238,14 @@ test "a wait that takes no time has no cause" {
     "45 b PASS 12 down 90",
     "50 a CLOSE 12 30",
   ]
-  expect longest_in(story) == ["0:00 from 07:00:42, pressed once, answered by car a", no_cause]
+  expect longest_after(story) == ["0:00 from 07:00:42, pressed once, answered by car a"]
   expect shares_in(story) == "0% 0% 0% 0%"
 }
 
 // The full car, and then another that opens two seconds later and closes with this load.
 fn longest_after_second_car(load: Int, press_at: Int, closes_at: Int = 60) -> List<Text> {
   (closing, press) = ("{closes_at} b CLOSE 12 {load}", "{press_at} hall PRESS 12 down")
-  longest_in(
+  longest_after(
     full_car + ["52 b OPEN 12 down", closing, press, "200 a OPEN 12 down", "210 a CLOSE 12 20"]
   )
 }
@@ -273,10 +255,7 @@ const left_twice: List<Text> = [
   "left behind by a full car twice",
 ]
 
-const ended_by_first_car: List<Text> = [
-  "0:40 from 07:00:00, pressed once, answered by car a",
-  no_cause,
-]
+const ended_by_first_car: List<Text> = ["0:40 from 07:00:00, pressed once, answered by car a"]
 
 test "a second full car gives whoever it leaves behind another 30 seconds to press" {
   expect longest_after_second_car(90, press_at: each(58, 62, 90)) == left_twice
@@ -284,23 +263,23 @@ test "a second full car gives whoever it leaves behind another 30 seconds to pre
 
 test "with no press in those seconds, the wait ended when the first full car opened" {
   expect longest_after_second_car(90, press_at: 91)
-    == ["1:49 from 07:01:31, pressed once, answered by car a", no_cause] + ended_by_first_car
+    == ["1:49 from 07:01:31, pressed once, answered by car a"] + ended_by_first_car
 }
 
 test "a press while a second car with room is open ends the first wait" {
   expect longest_after_second_car(30, press_at: 55)
-    == ["0:55 from 07:00:00, pressed twice, answered by car b", "left behind by a full car once"]
+    == ["0:55 from 07:00:00, pressed twice, answered by car b", left_once]
 }
 
 test "a press after a second car has left with room is a new call" {
   expect longest_after_second_car(30, press_at: 62)
-    == ["2:18 from 07:01:02, pressed once, answered by car a", no_cause] + ended_by_first_car
+    == ["2:18 from 07:01:02, pressed once, answered by car a"] + ended_by_first_car
 }
 
 test "after the 30 seconds, a press at an open second car carries on only if that leaves full" {
   expect longest_after_second_car(90, press_at: 81, closes_at: 120) == left_twice
   expect longest_after_second_car(30, press_at: 81, closes_at: 120)
-    == ended_by_first_car + ["0:00 from 07:01:21, pressed once, answered by car b", no_cause]
+    == ended_by_first_car + ["0:00 from 07:01:21, pressed once, answered by car b"]
   expect longest_after_second_car(30, press_at: 80, closes_at: 120)
-    == ["1:20 from 07:00:00, pressed twice, answered by car b", "left behind by a full car once"]
+    == ["1:20 from 07:00:00, pressed twice, answered by car b", left_once]
 }

@@ -1,15 +1,13 @@
 // What the committee reads about cars that are out of service.
-import ./queries
-import ./reports
 import ./state { State }
-import ./stories { among_beats, ask, deliver, set_aside, state_of, wait_beside, with_two_cars }
-
-const counted = "1:40 from 07:00:00, pressed once, answered by car a"
-const no_cause = "no car went by, and none stopped elsewhere"
+import ./stories {
+  among_beats, ask, deliver, left_once, longest_after, no_cause, report_on, set_aside, state_of,
+  wait_beside, wait_until_100, with_two_cars,
+}
 
 test "a wait is counted while a car is silent, just if that has said that it's out of service" {
   story = wait_beside(["-100 b OUT"])
-  expect ask(state_of(story), "LONGEST")[0] == counted
+  expect ask(state_of(story), "LONGEST")[0] == wait_until_100
   expect ask(state_of(story.filter(line => line != "-100 b OUT")), "LONGEST") == [set_aside]
 }
 
@@ -20,7 +18,7 @@ test "a call has no answer, and isn't set aside, while a car is out of service a
 
 test "a restart after an OUT is a gap only while its first record is missing" {
   whole = state_of(wait_beside(["-100 b OUT", "60 b BEAT FIRST"]))
-  expect ask(whole, "LONGEST")[0] == counted
+  expect ask(whole, "LONGEST")[0] == wait_until_100
   expect ask(whole, "GAPS").all(line => line.ends_with(", 0 gaps"))
 
   var state = state_of(wait_beside(["-100 b OUT", "60 b BEAT FIRST LOST"]))
@@ -33,27 +31,25 @@ test "a restart after an OUT is a gap only while its first record is missing" {
 }
 
 test "a restart after an OUT doesn't last until a closing, but a skipped number does" {
-  (back, outcome) = each(("-100 b BEAT FIRST", counted), ("-100 b BEAT LOST", set_aside))
+  (back, outcome) = each(("-100 b BEAT FIRST", wait_until_100), ("-100 b BEAT LOST", set_aside))
   story = wait_beside(["-210 b OPEN 3 up", "-200 b OUT", back, "150 b CLOSE 3 10"])
   expect ask(state_of(story), "LONGEST")[0] == outcome
 }
 
 // ## An outage as a cause
 
-fn longest_after(events: [Text]) -> List<Text> { ask(state_of(among_beats(events)), "LONGEST") }
-
 test "a wait has the part of an outage that it overlaps as a cause" {
   state = state_of(wait_beside(["-100 b OUT"]))
-  expect ask(state, "LONGEST") == [counted, "car b was out of service for 1:40"]
+  expect ask(state, "LONGEST") == [wait_until_100, "car b was out of service for 1:40"]
   expect ask(state, "FLOORS")[2].starts_with("12 1 1:40 1:40 1:40 1:40 0% 0% 0% 0% 100% 0 0 ")
   expect ask(state, "HOURS")[2].starts_with("07h 1 1:40 1:40 1:40 1:40 0% 0% 0% 0% 100% 0 0 ")
   expect ask(state_of(wait_beside(["-100 b OUT", "60 b BEAT FIRST"])), "LONGEST")
-    == [counted, "car b was out of service for 1:00"]
+    == [wait_until_100, "car b was out of service for 1:00"]
 }
 
 test "an outage that takes up none of a wait's time isn't its cause" {
   car_b = each<List<Text>>(["-100 b OUT", "0 b BEAT"], ["100 b OUT"], ["50 b OUT", "50 b BEAT"])
-  expect ask(state_of(wait_beside(car_b)), "LONGEST") == [counted, no_cause]
+  expect ask(state_of(wait_beside(car_b)), "LONGEST") == [wait_until_100, no_cause]
 }
 
 fn parked_open() -> State {
@@ -62,8 +58,11 @@ fn parked_open() -> State {
 }
 
 test "a car that's parked open is a held door only until it goes out of service" {
-  expect ask(parked_open(), "LONGEST")
-    == [counted, "car b was out of service for 1:00", "car b was held open at floor 3 for 0:30"]
+  expect ask(parked_open(), "LONGEST") == [
+    wait_until_100,
+    "car b was out of service for 1:00",
+    "car b was held open at floor 3 for 0:30",
+  ]
 }
 
 const out_twice: List<Text> = [
@@ -82,7 +81,7 @@ test "a car's outages add up until the answer, even while the caller is being le
   expect longest_after(out_twice + ["60 hall PRESS 12 down"]) == [
     "3:20 from 07:00:00, pressed twice, answered by car a",
     "car b was out of service for 0:45",
-    "left behind by a full car once",
+    left_once,
   ]
   expect longest_after(out_twice)
     == ["0:40 from 07:00:00, pressed once, answered by car a", "car b was out of service for 0:20"]
@@ -90,7 +89,7 @@ test "a car's outages add up until the answer, even while the caller is being le
 
 test "each car that was out of service has a line, in order of name" {
   expect ask(state_of(wait_beside(["-100 b OUT", "20 a OUT"])), "LONGEST")
-    == [counted, "car a was out of service for 1:20", "car b was out of service for 1:40"]
+    == [wait_until_100, "car a was out of service for 1:20", "car b was out of service for 1:40"]
 }
 
 // ## A car that goes out of service as it stands open for the caller
@@ -111,8 +110,7 @@ const pressing_again: List<Text> = [
 const walking_in: List<Text> = ["100 b OPEN 12 down", "102 hall PRESS 12 down", "110 b CLOSE 12 10"]
 
 test "the caller got in, if nothing follows" {
-  expect longest_after(out_while_open)
-    == ["0:40 from 07:00:00, pressed twice, answered by car a", no_cause]
+  expect longest_after(out_while_open) == ["0:40 from 07:00:00, pressed twice, answered by car a"]
 }
 
 test "the caller waits from their press at the open car, if they press again" {
@@ -120,16 +118,13 @@ test "the caller waits from their press at the open car, if they press again" {
     "0:58 from 07:00:42, pressed twice, answered by car b",
     "car a was out of service for 0:54",
     "0:40 from 07:00:00, pressed once, answered by car a",
-    no_cause,
   ]
 }
 
 test "someone who walks into another car later has no cause" {
   expect longest_after(out_while_open + walking_in) == [
     "0:40 from 07:00:00, pressed twice, answered by car a",
-    no_cause,
     "0:00 from 07:01:42, pressed once, answered by car b",
-    no_cause,
   ]
 }
 
@@ -194,8 +189,7 @@ test "a call that's set aside or has no answer is in one kind of service too" {
 
 test "an outage lasts from the first OUT until the car is back, or else to the newest record" {
   back = state_of(wait_beside(["-100 b OUT", "60 b BEAT FIRST"]))
-  expect reports.run(back, with_two_cars, queries.parse("OUTAGES", ""))
-    == "2:40  car b, from 2020-01-06 06:58:20\n"
+  expect report_on(back, "OUTAGES") == "2:40  car b, from 2020-01-06 06:58:20\n"
   expect ask(parked_open(), "OUTAGES") == ["2:40 car b, from 2020-01-06 07:00:40"]
   expect ask(state_of(wait_beside(["-100 b OUT"])), "OUTAGES")
     == ["8:10 car b, from 2020-01-06 06:58:20, still out"]
@@ -248,13 +242,12 @@ test "the days choose whole outages, however much has been settled" {
 }
 
 test "a wait during an outage reads the same after four more days of the others' beats" {
-  var state = State.new()
   story = among_beats(
     ["-100 b OUT", "0 hall PRESS 12 down", "100 a OPEN 12 down", "110 a CLOSE 12 10"],
     quiet_for: 4 * 86_400,
   )
-  deliver(edit state, story)
+  var state = state_of(story)
   state.settle(with_two_cars)
-  expect ask(state, "LONGEST") == [counted, "car b was out of service for 1:40"]
+  expect ask(state, "LONGEST") == [wait_until_100, "car b was out of service for 1:40"]
   expect ask(state, "OUTAGES") == ["5763:10 car b, from 2020-01-06 06:58:20, still out"]
 }

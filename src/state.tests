@@ -1,5 +1,4 @@
 import random
-import server/saved_state
 import ./causes { Causes, Hold }
 import ./findings { has_all_records }
 import ./hindsight
@@ -7,13 +6,14 @@ import ./landings { Service }
 import ./queries
 import ./records { Direction }
 import ./stories {
-  both, bunched_story, morning, quiet_story, records_of, state_after, with_two_cars,
+  between_far_beats, bunched_story, morning, quiet_story, records_of, settled_state_of, state_of,
+  state_with, wait_beside, with_one_car, with_three_cars, with_two_cars,
 }
 
 fn at(seconds: Int) -> Moment { Moment.from_seconds(seconds) }
 
 fn State.beat(edit self, controller: Name, number: Number, seconds: Int) -> Receipt {
-  @add(Record { controller, number, at: at(seconds), event: :beat }, both, at(1_000))
+  @add(Record { controller, number, at: at(seconds), event: :beat }, with_one_car, at(1_000))
 }
 
 fn State.has_hall(self, from: Int, until: Int) -> Bool {
@@ -43,9 +43,9 @@ test "records are missing before a controller's first, after its last and across
 test "one controller's records don't stand in for another's" {
   var state = State {}
   for number in 1..=2 { _ = state.beat("a", number, 10 * number) }
-  expect not has_all_records(state, both, at(11), at(19))
+  expect not has_all_records(state, with_one_car, at(11), at(19))
   for number in 1..=2 { _ = state.beat("hall", number, 10 * number) }
-  expect has_all_records(state, both, at(11), at(19))
+  expect has_all_records(state, with_one_car, at(11), at(19))
 }
 
 test "a record is refused if it's from a stranger or the future, or contradicts the others" {
@@ -57,7 +57,7 @@ test "a record is refused if it's from a stranger or the future, or contradicts 
   expect state.beat("hall", 3, 15) == :conflict  // Its clock was set back.
 
   changed = Record { controller: "hall", number: 2, at: at(20), event: :press(3, :up, false) }
-  expect state.add(changed, both, at(1_000)) == :conflict
+  expect state.add(changed, with_one_car, at(1_000)) == :conflict
   expect state.recent.size() == 2
   expect state.beat("hall", 3, 1_060) == :saved
 }
@@ -142,7 +142,7 @@ test "however often a controller restarts, and in any order of arrival, each sta
 fn State.hear(edit self, lines: [(Number, Int, Event)]) {
   for (number, seconds, event) in lines {
     record = Record { controller: "a", number, at: at(seconds), event }
-    expect @add(record, both, at(1_000)) == :saved
+    expect @add(record, with_one_car, at(1_000)) == :saved
   }
 }
 
@@ -176,14 +176,14 @@ test "a restart after an OUT is no gap, even if the numbers hid it or the OUT ha
   (event, is_whole) = each<(Event, Bool)>((:out, true), (:beat, false))
   var state = State {}
   state.hear([(1, 10, event)])
-  if each(false, true) { state.settle(both, max_recent: 0) }
+  if each(false, true) { state.settle(with_one_car, max_recent: 0) }
   state.hear([(2, 20, :press(3, :up, false)), (3, 90, :beat), (1, 70, :beat), (2, 80, :beat)])
   expect state.has_car(11, 89) == is_whole and not state.has_car(11, 90)
 }
 
 // ## Missing records
 
-fn State.outcomes(self, controllers: [Name] = both) -> List<Text> {
+fn State.outcomes(self, controllers: [Name] = with_two_cars) -> List<Text> {
   var found = List<Text>()
   @each_finding(controllers, morning - 24h, morning + 365 * 24h, finding => {
     found.push(match finding {
@@ -213,7 +213,7 @@ fn outcomes_with_gap(gap_at: Int, load: Int = 10) -> List<Text> {
     (gap_at + 1, "hall BEAT"),
   ]
   story = lines.sorted_by(line => line.0).map(((seconds, line)) => "{seconds} {line}")
-  state_after(story).outcomes()
+  state_of(between_far_beats(story)).outcomes()
 }
 
 test "a wait is incomplete if a record is missing during it, or before its car has left" {
@@ -231,7 +231,7 @@ fn outcomes_after_lost_press(clue: [Text]) -> List<Text> {
   var story: List<Text> = ["-3600 hall PRESS 9 down LOST", "-3590 hall BEAT"]
   story.extend(clue)
   story.extend(["40 a OPEN 9 down", "50 a CLOSE 9 10"])
-  state_after(story, with_two_cars).outcomes(with_two_cars)
+  state_of(between_far_beats(story)).outcomes()
 }
 
 test "a lost first press doesn't turn into a short wait, however long ago it was" {
@@ -256,7 +256,7 @@ fn outcomes_after_second_car(before: [Text], rest: [Text]) -> List<Text> {
   story.extend(before)
   story.extend(["0 hall PRESS 9 down", "40 a OPEN 9 down", "50 a CLOSE 9 90", "52 b OPEN 9 down"])
   story.extend(rest)
-  state_after(story, with_two_cars).outcomes(with_two_cars)
+  state_of(between_far_beats(story)).outcomes()
 }
 
 test "a wait is incomplete for a gap until a second car has left, and 30 seconds more if full" {
@@ -302,7 +302,7 @@ test "a car whose opening was lost is noticed when it closes, even if another ha
   var story: List<Text> = ["-60 b OPEN 9 down LOST", "-50 b BEAT", "0 hall PRESS 9 down"]
   story.extend(closing)
   story.push("50 a CLOSE 9 10")
-  expect state_after(story, with_two_cars).outcomes(with_two_cars) == ["incomplete"]
+  expect state_of(between_far_beats(story)).outcomes() == ["incomplete"]
 }
 
 test "the closing of a car that went out of service isn't taken for one whose opening was lost" {
@@ -314,12 +314,9 @@ test "the closing of a car that went out of service isn't taken for one whose op
 
 // The complete waits to go down from floor 12.
 fn complete_waits(log: [Record]) -> List<Wait> {
-  controllers: List<Name> = with_two_cars + ["c"]
-  var state = State {}, found = List<Wait>()
-  for record in log {
-    expect state.add(record, controllers, morning + 24h) == :saved
-  }
-
+  controllers = with_three_cars
+  var found = List<Wait>()
+  state = state_with(log, controllers)
   state.each_finding(controllers, morning, morning + 24h, finding => {
     wait = finding.counted_wait() else return
     if wait.call.floor == 12 and wait.call.direction is :down { found.push(wait) }
@@ -425,55 +422,54 @@ test "a gap that shows at the same time as a press, or that hasn't shown yet, is
 
 test "once a car has left with room, an earlier gap matters only in the 30 seconds before a wait" {
   (gap_ends_at, outcome) = each((-31, "40s"), (-30, "incomplete"), (-20, "incomplete"))
-  expect state_after([
+  expect state_of(between_far_beats([
     "-35 hall BEAT LOST",
     "{gap_ends_at} hall BEAT",
     "-15 a OPEN 9 down",
     "-5 a CLOSE 9 10",
     "0 hall PRESS 9 down{each("", " lit")}",
     "40 a OPEN 9 down",
-  ]).outcomes() == [outcome]
+  ])).outcomes() == [outcome]
 }
 
 test "a wait isn't cut short by a lost opening, just before another car left with room" {
   (ending, outcomes) =
     each<(Str, List<Text>)>(("", ["153s"]), (" LOST", ["incomplete", "incomplete"]))
-  expect state_after(
-    [
-      "0 hall PRESS 9 down",
-      "86 b OPEN 9 down{ending}",
-      "90 b BEAT",
-      "93 a OPEN 9 down",
-      "106 a CLOSE 9 79",
-      "110 hall PRESS 9 down",
-      "121 b CLOSE 9 90",
-      "153 a OPEN 9 down",
-    ],
-    with_two_cars,
-  ).outcomes(with_two_cars) == outcomes
+  expect state_of(between_far_beats([
+    "0 hall PRESS 9 down",
+    "86 b OPEN 9 down{ending}",
+    "90 b BEAT",
+    "93 a OPEN 9 down",
+    "106 a CLOSE 9 79",
+    "110 hall PRESS 9 down",
+    "121 b CLOSE 9 90",
+    "153 a OPEN 9 down",
+  ])).outcomes() == outcomes
 }
 
 test "a lost opening doesn't turn into a long wait" {
-  expect state_after([
+  expect state_of(between_far_beats([
     "0 hall PRESS 9 down",
     "40 a OPEN 9 down LOST",
     "50 a CLOSE 9 10",
     "600 a OPEN 9 down",
-  ]).outcomes() == ["incomplete"]
+  ])).outcomes() == ["incomplete"]
 }
 
 test "every wait is incomplete while one controller has never been heard from" {
-  state = state_after(["0 hall PRESS 9 down", "40 a OPEN 9 down", "45 hall PRESS 3 up"])
+  state =
+    state_of(between_far_beats(["0 hall PRESS 9 down", "40 a OPEN 9 down", "45 hall PRESS 3 up"]))
   expect state.outcomes() == ["40s", "unanswered"]
-  expect state.outcomes(both + ["b"]) == ["incomplete", "lost"]
+  expect state.outcomes(with_three_cars) == ["incomplete", "lost"]
 }
 
 test "a call isn't said to be unanswered if its answer may be missing" {
-  expect state_after(["0 hall PRESS 9 down", "40 a OPEN 9 down LOST"]).outcomes() == ["lost"]
+  expect state_of(between_far_beats(["0 hall PRESS 9 down", "40 a OPEN 9 down LOST"])).outcomes()
+    == ["lost"]
 
   story: List<Text> = ["-99 hall BEAT", "-99 a BEAT", "0 hall PRESS 9 down", "10 a BEAT"]
-  expect settled_after(story + ["129 hall BEAT"]).outcomes() == ["unanswered"]
-  expect settled_after(story + ["130 hall BEAT"]).outcomes() == ["lost"]
+  expect settled_state_of(story + ["129 hall BEAT"]).outcomes(with_one_car) == ["unanswered"]
+  expect settled_state_of(story + ["130 hall BEAT"]).outcomes(with_one_car) == ["lost"]
 }
 
 // ## Records that have the same time
@@ -482,7 +478,7 @@ test "a call isn't said to be unanswered if its answer may be missing" {
 fn outcomes_for_any_name(story: [Text]) -> List<Text> {
   controllers: List<Name> = ["hall", each<Name>("a", "lift")]
   lines = story.map(line => line.replace("car", controllers[1]))
-  state_after(lines, controllers).outcomes(controllers)
+  state_with(records_of(between_far_beats(lines, controllers)), controllers).outcomes(controllers)
 }
 
 test "a press in the second that a full car opens came before it just if the button was lit" {
@@ -525,11 +521,7 @@ test "records with the same time make the waits that happened, whatever their co
 ) {
   hall = each<Name>("A", "hall")
   (log, controllers): (List<Record>, List<Name>) = (tied_records(seed, hall), [hall, "a", "b", "c"])
-  var rng = random.new(seed), state = State {}
-  for record in log {
-    expect state.add(record, controllers, morning + 24h) == :saved
-  }
-
+  var rng = random.new(seed), state = state_with(log, controllers)
   truth = replayed(log)
   while state.recent.size() > 0 {
     found = state.all_findings(controllers).filter_map(stories.wait_in)
@@ -562,16 +554,13 @@ test "presses and cancellations on other floors change no wait, even if an open 
 ) {
   sender = each<Name>("A", "hall")
   controllers: List<Name> = [sender, "a", "b", "c"]
-  var rng = random.new(seed), state = State {}, told = tied_records(seed, sender)
+  var rng = random.new(seed), told = tied_records(seed, sender)
   if each(false, true) {
     told.insert(0, Record { controller: sender, number: 1, at: morning, event: :open(7, :up) })
   }
 
   log = among_other_floors(told, sender, edit rng)
-  for record in log {
-    expect state.add(record, controllers, morning + 24h) == :saved
-  }
-
+  state = state_with(log, controllers)
   truth = replayed(log).filter(wait => wait.call.floor == 12)
   found = state.all_findings(controllers).filter_map(stories.wait_in)
   expect found.size == truth.size and found.all(wait => truth.has(wait))
@@ -581,18 +570,8 @@ test "presses and cancellations on other floors change no wait, even if an open 
 
 const days_later = 4 * 86_400
 
-fn settled_after(story: [Text]) -> State {
-  var state = State {}
-  for record in records_of(story) {
-    expect state.add(record, both, morning + 100 * 24h) == :saved
-    state.settle(both)
-  }
-
-  state
-}
-
 test "old records are dropped, and their waits stay" {
-  state = settled_after([
+  state = settled_state_of([
     "-900 hall BEAT",
     "-900 a BEAT",
     "0 hall PRESS 9 down",
@@ -607,11 +586,11 @@ test "old records are dropped, and their waits stay" {
     "{days_later} hall BEAT",
   ])
   expect state.recent.size() == 1 and state.waits.size() == 2
-  expect state.outcomes() == ["40s", "incomplete"]
+  expect state.outcomes(with_one_car) == ["40s", "incomplete"]
 }
 
 test "a press doesn't restart a wait whose first press has been settled" {
-  state = settled_after([
+  state = settled_state_of([
     "-900 hall BEAT",
     "-900 a BEAT",
     "0 hall PRESS 9 down",
@@ -621,28 +600,29 @@ test "a press doesn't restart a wait whose first press has been settled" {
     "{days_later + 9} a BEAT",
   ])
   expect state.recent.size() == 4
-  expect state.outcomes() == ["{days_later + 5}s"]
+  expect state.outcomes(with_one_car) == ["{days_later + 5}s"]
 }
 
 test "a record is taken for three days, and is late once a later one has been settled" {
   var state = State {}
   for (seconds, receipt) in [(0, Receipt.saved), (72 * 3_600, :saved), (-1, :saved)] {
     record = Record { controller: "a", number: 5, at: morning + seconds * 1s, event: :beat }
-    expect state.add(record, both, morning + 100h) == receipt
-    state.settle(both)
+    expect state.add(record, with_one_car, morning + 100h) == receipt
+    state.settle(with_one_car)
   }
 
   late = Record { controller: "hall", number: 1, at: morning - 1s, event: :press(9, :up, false) }
-  expect state.add(late, both, morning + 100h) == :late
-  expect state.add(Record { ..late, at: morning }, both, morning + 100h) == :saved
+  expect state.add(late, with_one_car, morning + 100h) == :late
+  expect state.add(Record { ..late, at: morning }, with_one_car, morning + 100h) == :saved
 }
 
 test "records are settled early if there are too many" {
-  var state = state_after(["0 hall PRESS 9 down", "40 a OPEN 9 down", "50 a CLOSE 9 10"])
-  state.settle(both, max_recent: 7)
+  story: List<Text> = ["0 hall PRESS 9 down", "40 a OPEN 9 down", "50 a CLOSE 9 10"]
+  var state = state_of(between_far_beats(story, with_one_car))
+  state.settle(with_one_car, max_recent: 7)
   expect state.recent.size() == 7
-  state.settle(both, max_recent: 6)
-  expect state.recent.size() == 0 and state.outcomes() == ["40s"]
+  state.settle(with_one_car, max_recent: 6)
+  expect state.recent.size() == 0 and state.outcomes(with_one_car) == ["40s"]
 }
 
 test "a gap lasts until its closing, wherever the settled records end" {
@@ -653,20 +633,11 @@ test "a gap lasts until its closing, wherever the settled records end" {
     (["-200 b OPEN 3 up", "150 b CLOSE 3 10"], "100s"),
     (["-200 b PASS 2 up 10", "160 b OPEN 3 up LOST", "190 b CLOSE 3 10"], "100s"),
   )
-  var state = state_beside(car_b)
+  var state = state_of(wait_beside(car_b))
   while state.recent.size() > 0 {
-    expect state.outcomes(with_two_cars) == [outcome]
+    expect state.outcomes() == [outcome]
     state.settle(with_two_cars, max_recent: 0, at_once: 1)
   }
-}
-
-fn state_beside(car_b: [Text]) -> State {
-  var state = State {}
-  for record in records_of(stories.wait_beside(car_b)) {
-    expect state.add(record, with_two_cars, morning + 24h) == :saved
-  }
-
-  state
 }
 
 test "a gap is judged rightly after an earlier release, which kept no first moves, has settled some" {
@@ -676,7 +647,7 @@ test "a gap is judged rightly after an earlier release, which kept no first move
     (["-200 b OPEN 3 up", "10 b CLOSE 3 10"], "100s"),
     (["-200 b PASS 2 up 10", "160 b OPEN 3 up LOST", "190 b CLOSE 3 10"], "100s"),
   )
-  var state = state_beside(car_b)
+  var state = state_of(wait_beside(car_b))
   state.settle(
     with_two_cars,
     max_recent: 0,
@@ -685,7 +656,7 @@ test "a gap is judged rightly after an earlier release, which kept no first move
   state.first_moves = store.Table()
   expect state.settled.update(0, settled => { settled.moves_kept_after = none })
   while state.recent.size() > 0 {
-    expect state.outcomes(with_two_cars) == [outcome]
+    expect state.outcomes() == [outcome]
     state.settle(with_two_cars, max_recent: 0, at_once: 1)
   }
 }
@@ -702,15 +673,12 @@ fn State.all_findings(self, controllers: [Name]) -> List<Finding> {
 test "however records are lost, shuffled, repeated and settled, a report has each press once" (
   seed: u64,
 ) {
-  controllers: List<Name> = with_two_cars + ["c"]
-  var rng = random.new(seed), in_order = State {}, shuffled = State {}
+  controllers = with_three_cars
+  var rng = random.new(seed), shuffled = State {}
   log = records_of(bunched_story(seed)).filter(_ => rng.below(100) > 0)
   var arrivals = log + log.filter(_ => rng.below(4) == 0)
   rng.shuffle(edit arrivals)
-  for record in log {
-    expect in_order.add(record, controllers, morning + 24h) == :saved
-  }
-
+  in_order = state_with(log, controllers)
   for record in arrivals {
     expect shuffled.add(record, controllers, morning + 24h) is :saved | :duplicate
   }
@@ -732,16 +700,13 @@ test "however records are lost, shuffled, repeated and settled, a report has eac
 test "in any order of arrival, and however it's settled, a call is set aside just for a gap" (
   seed: u64,
 ) {
-  controllers: List<Name> = with_two_cars + ["c"]
+  controllers = with_three_cars
   lines = each(bunched_story(seed), quiet_story(seed))
-  var rng = random.new(seed), state = State {}
+  var rng = random.new(seed)
   log = records_of(lines).filter(_ => rng.below(50) > 0)
   var arrivals = copy log
   rng.shuffle(edit arrivals)
-  for record in arrivals {
-    expect state.add(record, controllers, morning + 24h) == :saved
-  }
-
+  var state = state_with(arrivals, controllers)
   expect_gaps_as_in(log, controllers, edit state, edit rng)
 }
 
@@ -787,7 +752,7 @@ fn State.add_shuffled(
 test "however records are lost and settled, an outage sets a call aside only by a skipped number" (
   seed: u64,
 ) {
-  controllers: List<Name> = with_two_cars + ["c"]
+  controllers = with_three_cars
   var rng = random.new(seed), state = State {}
   told = records_of(quiet_story(seed, is_troubled: true))
   log = state.add_shuffled(told.filter(_ => rng.below(100) > 0), controllers, edit rng)
@@ -797,7 +762,7 @@ test "however records are lost and settled, an outage sets a call aside only by 
 test "in any order of arrival, and however it's settled, each call and outage is counted once" (
   seed: u64,
 ) {
-  controllers: List<Name> = with_two_cars + ["c"]
+  controllers = with_three_cars
   var rng = random.new(seed), in_order = State {}, shuffled = State {}
   log = records_of(quiet_story(seed, is_troubled: true))
   expect in_order.add_all(log.map(record => some(record)), controllers, morning + 24h)
@@ -850,7 +815,7 @@ fn is_ended_and_complete(finding: Finding) -> Bool {
 // Loses a record in two hundred, and returns how many of the counted calls never happened. Each has
 // to be one that README.md allows.
 fn count_wrong_calls(seed: u64) -> Int {
-  controllers: List<Name> = with_two_cars + ["c"]
+  controllers = with_three_cars
   lines = stories.with_every_lit_mark(quiet_story(seed, is_troubled: true))
   log = records_of(lines)
   var rng = random.new(seed +% 999), whole = State {}, lossy = State {}
@@ -892,7 +857,7 @@ test "a lost opening before a lit press leaves the presses at a car that turned 
 // ## Rules about stored data
 
 fn is_allowed(change: fn(edit State)) -> Bool {
-  before = settled_after([
+  before = settled_state_of([
     "0 hall PRESS 9 down",
     "40 a OPEN 9 down",
     "50 a CLOSE 9 10",
@@ -907,7 +872,7 @@ fn is_allowed(change: fn(edit State)) -> Bool {
 test "a change can add a record or settle one, but can't drop, alter or repeat one" {
   kept: RecordKey = (morning + days_later * 1s, "hall", 2)
   expect is_allowed(state => state.recent.put((morning + 51s, "a", 3), :beat))
-  expect is_allowed(state => state.settle(both, max_recent: 0))
+  expect is_allowed(state => state.settle(with_one_car, max_recent: 0))
 
   expect not is_allowed(state => state.recent.remove(kept))
   expect not is_allowed(state => state.recent.put(kept, :close(9, 10)))
@@ -921,8 +886,9 @@ test "a change can't remove a settled wait" {
 }
 
 test "a change can't remove a settled cancellation or outage" {
-  var before = state_after(["0 hall PRESS 9 down", "5 a OUT", "20 hall CANCEL 9 down"])
-  before.settle(both, max_recent: 0)
+  var before =
+    state_of(between_far_beats(["0 hall PRESS 9 down", "5 a OUT", "20 hall CANCEL 9 down"]))
+  before.settle(with_one_car, max_recent: 0)
   var after = copy before, tx = saved_state.fake_tx("", morning)
   if each(false, true) { after.canceled.clear() } else { after.outages.clear() }
   saved_state.run_rules(before, after, edit tx)

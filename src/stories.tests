@@ -28,19 +28,22 @@ pub fn records_of(story: [Text]) -> List<Record> {
   found
 }
 
-pub const both: List<Name> = ["hall", "a"]
+pub fn seconds_of(line: Str) -> Int {
+  line.cut(' ').0.to_int() else panic("a line begins with its time")
+}
+
+pub const with_one_car: List<Name> = ["hall", "a"]
 pub const with_two_cars: List<Name> = ["hall", "a", "b"]
+pub const with_three_cars: List<Name> = ["hall", "a", "b", "c"]
 
-// Each controller is heard from long before the story, and long after it.
-pub fn state_after(story: [Text], controllers: [Name] = both) -> State {
-  before = controllers.map(name => "-90000 {name} BEAT")
-  after = controllers.map(name => "90000 {name} BEAT")
-  var state = State.new()
-  for record in records_of(before + story + after) {
-    expect state.add(record, controllers, morning + 48h) == :saved
-  }
+// The server's clock, which is ahead of every story.
+pub const long_after = morning + 2_400h
 
-  state
+// Each controller beats only once long before these things happen, and once long after.
+pub fn between_far_beats(events: [Text], controllers: [Name] = with_two_cars) -> List<Text> {
+  controllers.map(name => "-90000 {name} BEAT")
+    + events
+    + controllers.map(name => "90000 {name} BEAT")
 }
 
 // Car a leaves floor 12 with room at -300, and then these things happen. The hall and both cars
@@ -71,28 +74,82 @@ pub fn wait_beside(car_b: [Text]) -> List<Text> {
   among_beats(events)
 }
 
-pub fn deliver(edit state: State, story: [Text]) {
-  for record in records_of(story) {
-    expect state.add(record, with_two_cars, morning + 240h) is :saved | :duplicate
-  }
+// A call from second 0 is answered at 40, by a car that leaves just full.
+pub const full_car: List<Text> = ["0 hall PRESS 12 down", "40 a OPEN 12 down", "50 a CLOSE 12 80"]
+
+// The story as it is once its lost records have arrived.
+pub fn with_nothing_lost(story: [Text]) -> List<Text> {
+  story.map(line => Text(line.trim_suffix(" LOST")))
 }
 
-pub fn state_of(story: [Text]) -> State {
+// ## Giving a story to the server's state
+
+// It has saved all of these records, and settled none.
+pub fn state_with(log: [Record], controllers: [Name] = with_two_cars) -> State {
   var state = State.new()
-  deliver(edit state, story)
+  for record in log { expect state.add(record, controllers, long_after) == :saved }
   state
 }
 
-// The report's lines with one space between words, and without the usual place and day.
-pub fn ask(state: State, command: Str) -> List<Text> {
+pub fn state_of(story: [Text]) -> State { state_with(records_of(story)) }
+
+// The same, but whatever is old enough is settled after each record, as the server does.
+pub fn settled_state_of(story: [Text]) -> State {
+  var state = State.new()
+  for record in records_of(story) {
+    expect state.add(record, with_one_car, long_after) == :saved
+    state.settle(with_one_car)
+  }
+
+  state
+}
+
+// The state may have some of the story's records already.
+pub fn deliver(edit state: State, story: [Text]) {
+  for record in records_of(story) {
+    expect state.add(record, with_two_cars, long_after) is :saved | :duplicate
+  }
+}
+
+// ## Reading reports
+
+pub fn report_on(state: State, command: Str, controllers: [Name] = with_two_cars) -> Text {
   (name, options) = command.cut(' ')
-  reports.run(state, with_two_cars, queries.parse(name, options else ""))
+  reports.run(state, controllers, queries.parse(name, options else ""))
+}
+
+// The report's lines with one space between words, and without the usual place and day.
+pub fn ask(state: State, command: Str, controllers: [Name] = with_two_cars) -> List<Text> {
+  report_on(state, command, controllers)
     .replace("floor 12 going down, from 2020-01-06", "from")
     .lines()
     .map(line => line.words().list().join(" "))
 }
 
+// LONGEST without the usual place and day. It also leaves out the line for no cause, once it has
+// checked that a call has that just if it has no other.
+pub fn longest_in(state: State) -> List<Text> {
+  report = report_on(state, "LONGEST").replace("  floor 12 going down, from 2020-01-06", " from")
+  lines = report.lines()
+  is_cause = lines.map(line => line.starts_with(" "))
+  for i, line in lines {
+    if line.contains(", pressed ") { expect is_cause.get(i + 1) == true }
+    if line.trim() == no_cause { expect not is_cause[i - 1] and is_cause.get(i + 1) != true }
+  }
+
+  lines.map(line => Text(line.trim())).filter(line => line != no_cause)
+}
+
+pub fn longest_after(events: [Text], quiet_for: Int = 300) -> List<Text> {
+  longest_in(state_of(among_beats(events, quiet_for)))
+}
+
+pub const no_cause = "no car went by, and none stopped elsewhere"
+pub const left_once = "left behind by a full car once"
 pub const set_aside = "Waits left out, as they overlap missing records: 1"
+
+// That's wait_beside's.
+pub const wait_until_100 = "1:40 from 07:00:00, pressed once, answered by car a"
 
 pub fn waits_among(ended: [Ending]) -> List<Wait> {
   ended.filter_map(ending => if ending is :answered(wait) { wait } else { none })
@@ -101,10 +158,6 @@ pub fn waits_among(ended: [Ending]) -> List<Wait> {
 // The wait, whether or not it's counted.
 pub fn wait_in(finding: Finding) -> Wait? {
   if finding is :ended(judged) and judged.ending is :answered(wait) { wait } else { none }
-}
-
-pub fn seconds_of(line: Str) -> Int {
-  line.cut(' ').0.to_int() else panic("a line begins with its time")
 }
 
 // Three cars bunch around floor 12, mostly full and mostly going down, and often stand open there

@@ -1,4 +1,3 @@
-import bytes
 import codec
 import ./causes { Causes }
 import ./hindsight

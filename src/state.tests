@@ -6,8 +6,9 @@ import ./landings { Service }
 import ./queries
 import ./records { Direction }
 import ./stories {
-  between_far_beats, bunched_story, morning, quiet_story, records_of, settled_state_of, state_of,
-  state_with, wait_beside, with_one_car, with_three_cars, with_two_cars,
+  between_far_beats, bunched_story, goes_down_from_12, morning, quiet_story, records_of, replay_log,
+  settled_state_of, state_of, state_with, wait_beside, wait_in, with_every_lit_mark, with_one_car,
+  with_three_cars, with_two_cars,
 }
 
 fn at(seconds: Int) -> Moment { Moment.from_seconds(seconds) }
@@ -319,7 +320,7 @@ fn complete_waits(log: [Record]) -> List<Wait> {
   state = state_with(log, controllers)
   state.each_finding(controllers, morning, morning + 24h, finding => {
     wait = finding.counted_wait() else return
-    if wait.call.floor == 12 and wait.call.direction is :down { found.push(wait) }
+    if goes_down_from_12(wait.call) { found.push(wait) }
   })
 
   found
@@ -343,28 +344,17 @@ test "whichever records are lost among bunched cars, a counted wait is one that 
   }
 }
 
-// Every wait that these records give, whether or not it's complete.
-fn replayed(log: [Record]) -> List<Wait> {
-  var tower = Tower(), ended = List<Ending>()
-  for record in log { tower.apply(record, edit ended) }
-  stories.waits_among(ended) + tower.provisional_waits(log[log.size - 1].at)
-}
-
 // Loses a record in a hundred, among cars that stand open together, and checks each counted wait
 // against NOTES.md. Returns how many of those waits never happened.
 fn count_wrong_waits(seed: u64, is_quiet: Bool = false) -> Int {
-  lines = if is_quiet {
-    stories.with_every_lit_mark(quiet_story(seed))
-  } else {
-    bunched_story(seed)
-  }
+  lines = if is_quiet { with_every_lit_mark(quiet_story(seed)) } else { bunched_story(seed) }
 
   told = records_of(lines)
   var rng = random.new(seed +% 999), wrong = 0
   lost = told.filter(_ => rng.below(100) == 0)
   log = ties.in_order(told.sorted_by(record => (record.at, record.controller[..])))
   losses = hindsight.Losses { log, lost }
-  truth = replayed(log).map(account_of)
+  truth = replay_log(log).waits.map(account_of)
   for wait in complete_waits(log.filter(record => not lost.has(record))) {
     from = losses.start_of_watch(wait)
     expect not lost.any(record => from <= record.at <= wait.answered_at())
@@ -379,14 +369,14 @@ fn count_wrong_waits(seed: u64, is_quiet: Bool = false) -> Int {
         and lost.has(record))
     )
     accounts = [account_of(wait), account_with(wait, losses.missable_presses(wait))]
-    mended = replayed(findable.filter(record => record.at >= from or not lost.has(record)))
+    mended = replay_log(findable.filter(record => record.at >= from or not lost.has(record))).waits
     expect mended.any(
       other => accounts.has(account_of(other)) and other.call.causes == wait.call.causes
     )
 
     if not truth.has(account_of(wait)) {
       expect losses.can_hide_from(wait)
-        or replayed(findable).any(other => accounts.has(account_of(other)))
+        or replay_log(findable).waits.any(other => accounts.has(account_of(other)))
       wrong += 1
     }
   }
@@ -522,9 +512,9 @@ test "records with the same time make the waits that happened, whatever their co
   hall = each<Name>("A", "hall")
   (log, controllers): (List<Record>, List<Name>) = (tied_records(seed, hall), [hall, "a", "b", "c"])
   var rng = random.new(seed), state = state_with(log, controllers)
-  truth = replayed(log)
+  truth = replay_log(log).waits
   while state.recent.size() > 0 {
-    found = state.all_findings(controllers).filter_map(stories.wait_in)
+    found = state.all_findings(controllers).filter_map(wait_in)
     expect found.size == truth.size and found.all(wait => truth.has(wait))
     state.settle(controllers, max_recent: 0, at_once: 1 + rng.below(100))
   }
@@ -561,8 +551,8 @@ test "presses and cancellations on other floors change no wait, even if an open 
 
   log = among_other_floors(told, sender, edit rng)
   state = state_with(log, controllers)
-  truth = replayed(log).filter(wait => wait.call.floor == 12)
-  found = state.all_findings(controllers).filter_map(stories.wait_in)
+  truth = replay_log(log).waits.filter(wait => wait.call.floor == 12)
+  found = state.all_findings(controllers).filter_map(wait_in)
   expect found.size == truth.size and found.all(wait => truth.has(wait))
 }
 
@@ -795,7 +785,7 @@ data Told {
 
 fn told_of(finding: Finding) -> Told {
   call = finding.call()
-  answer = stories.wait_in(finding).map(wait => (wait.length(), wait.opening.car))
+  answer = wait_in(finding).map(wait => (wait.length(), wait.opening.car))
 
   // Of two holds that are as long, either will do.
   hold = call.causes.longest_hold.map(it => Hold { car: "any", floor: 1, length: it.length })
@@ -816,7 +806,7 @@ fn is_ended_and_complete(finding: Finding) -> Bool {
 // to be one that README.md allows.
 fn count_wrong_calls(seed: u64) -> Int {
   controllers = with_three_cars
-  lines = stories.with_every_lit_mark(quiet_story(seed, is_troubled: true))
+  lines = with_every_lit_mark(quiet_story(seed, is_troubled: true))
   log = records_of(lines)
   var rng = random.new(seed +% 999), whole = State {}, lossy = State {}
   losses = hindsight.Losses { log, lost: log.filter(_ => rng.below(200) == 0) }

@@ -1,11 +1,12 @@
 // Helpers that let a test tell a story in a few lines.
 import random
 import ./findings { Finding }
-import ./landings { Ending, Wait }
+import ./landings { Call, CanceledCall, Ending, Wait }
 import ./queries
 import ./records { Name, Record }
 import ./reports
 import ./state { State }
+import ./tower { Tower }
 
 // Monday 6 January 2020, 07:00 in Korea.
 pub const morning = Moment.from_seconds(1_578_261_600)
@@ -82,6 +83,63 @@ pub fn with_nothing_lost(story: [Text]) -> List<Text> {
   story.map(line => Text(line.trim_suffix(" LOST")))
 }
 
+// ## Giving a story to a tower alone, which knows nothing of gaps
+
+// Returns the calls that these records end.
+pub fn apply_all(edit tower: Tower, log: [Record]) -> List<Ending> {
+  var ended = List<Ending>()
+  for record in log { tower.apply(record, edit ended) }
+  ended
+}
+
+// `waits` include those that a later record could still change.
+pub data Replay { waits: List<Wait>, canceled: List<CanceledCall>, unanswered: List<Call> }
+
+pub fn replay_log(log: [Record]) -> Replay {
+  var tower = Tower()
+  (ended, now) = (apply_all(edit tower, log), log[log.size - 1].at)
+  Replay {
+    waits: waits_among(ended) + tower.provisional_waits(now),
+    canceled: ended.filter_map(ending => if ending is :canceled(it) { it } else { none }),
+    unanswered: tower.unanswered_calls(now),
+  }
+}
+
+pub fn replay(story: [Text]) -> Replay { replay_log(records_of(story)) }
+
+// Each wait, and then each call with no answer, as in "12 down from 0: a in 40s".
+pub fn Replay.outcomes(self) -> List<(Text, Call)> {
+  @waits.map(wait => ("{call_text(wait.call)}: {wait.opening.car} in {wait.length()}", wait.call))
+    + @unanswered.map(call => ("{call_text(call)}: unanswered", call))
+}
+
+pub fn outcome_of(story: [Text]) -> List<Text> { replay(story).outcomes().map(it => it.0) }
+
+// Each outcome, with the times that its caller was left behind.
+pub fn left_behind_in(story: [Text]) -> List<(Text, Int)> {
+  replay(story).outcomes().map(((outcome, call)) => (outcome, call.causes.left_behind))
+}
+
+// Each outcome, with its number of presses.
+pub fn pressed_in(story: [Text]) -> List<(Text, Int)> {
+  replay(story).outcomes().map(((outcome, call)) => (outcome, call.presses))
+}
+
+pub fn call_text(call: Call) -> Text {
+  "{call.floor} {call.direction.name} from {(call.pressed_at - morning).seconds()}"
+}
+
+pub fn goes_down_from_12(call: Call) -> Bool { call.floor == 12 and call.direction is :down }
+
+pub fn waits_among(ended: [Ending]) -> List<Wait> {
+  ended.filter_map(ending => if ending is :answered(wait) { wait } else { none })
+}
+
+// The wait, whether or not it's counted.
+pub fn wait_in(finding: Finding) -> Wait? {
+  if finding is :ended(judged) and judged.ending is :answered(wait) { wait } else { none }
+}
+
 // ## Giving a story to the server's state
 
 // It has saved all of these records, and settled none.
@@ -150,15 +208,6 @@ pub const set_aside = "Waits left out, as they overlap missing records: 1"
 
 // That's wait_beside's.
 pub const wait_until_100 = "1:40 from 07:00:00, pressed once, answered by car a"
-
-pub fn waits_among(ended: [Ending]) -> List<Wait> {
-  ended.filter_map(ending => if ending is :answered(wait) { wait } else { none })
-}
-
-// The wait, whether or not it's counted.
-pub fn wait_in(finding: Finding) -> Wait? {
-  if finding is :ended(judged) and judged.ending is :answered(wait) { wait } else { none }
-}
 
 // Three cars bunch around floor 12, mostly full and mostly going down, and often stand open there
 // together. If they take turns, they open for the down button one at a time, never the same one

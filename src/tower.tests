@@ -3,26 +3,9 @@ import ./causes { Causes }
 import ./hindsight
 import ./landings { CanceledCall }
 import ./stories {
-  Teller, bunched_story, morning, quiet_story, records_of, seconds_of, turning_story, waits_among,
-}
-
-// Returns the waits, including the provisional ones, and the calls that are still unanswered.
-fn replay(story: [Text]) -> (List<Wait>, List<Call>) {
-  var tower = Tower(), ended = List<Ending>()
-  log = records_of(story)
-  for record in log { tower.apply(record, edit ended) }
-  now = log[log.size - 1].at
-  (waits_among(ended) + tower.provisional_waits(now), tower.unanswered_calls(now))
-}
-
-fn call_text(call: Call) -> Text {
-  "{call.floor} {call.direction.name} from {(call.pressed_at - morning).seconds()}"
-}
-
-fn outcome_of(story: [Text]) -> List<Text> {
-  (waits, calls) = replay(story)
-  waits.map(wait => "{call_text(wait.call)}: {wait.opening.car} in {wait.length()}")
-    + calls.map(call => "{call_text(call)}: unanswered")
+  Replay, Teller, apply_all, bunched_story, call_text, full_car, goes_down_from_12, left_behind_in,
+  morning, outcome_of, pressed_in, quiet_story, records_of, replay, replay_log, seconds_of,
+  turning_story, waits_among,
 }
 
 test "a call is answered by the first car that opens at its floor to go its way" {
@@ -54,7 +37,7 @@ test "extra presses are counted, and don't restart the wait" {
     "0 hall PRESS 5 up", "20 hall PRESS 5 up", "29 hall PRESS 5 up", "30 a OPEN 5 up",
   ]
   expect outcome_of(story) == ["5 up from 0: a in 30s"]
-  expect replay(story).0[0].call.presses == 3
+  expect replay(story).waits[0].call.presses == 3
 }
 
 test "a press after the car has gone begins a new wait" {
@@ -75,7 +58,7 @@ test "whoever presses while the doors are open for them walks in" {
     "0 hall PRESS 1 up", "10 a OPEN 1 up", "13 hall PRESS 1 up", "19 a CLOSE 1 10",
   ]
   expect outcome_of(story) == ["1 up from 0: a in 10s"]
-  expect replay(story).0[0].call.presses == 2
+  expect replay(story).waits[0].call.presses == 2
 }
 
 test "a car whose closing was lost doesn't answer later calls" {
@@ -98,63 +81,57 @@ test "a car that goes by another floor has shut its doors, even if it didn't say
 
 // ## Being left behind
 
-fn after_full_car(rest: [Text]) -> List<Text> {
-  var story: List<Text> = ["0 hall PRESS 9 down", "40 a OPEN 9 down", "50 a CLOSE 9 80"]
-  story.extend(rest)
-  story
-}
-
 test "someone who presses again after a full car has left is still on their first wait" {
-  story = after_full_car(["80 hall PRESS 9 down", "130 b OPEN 9 down"])
-  expect outcome_of(story) == ["9 down from 0: b in 130s"]
-  call = replay(story).0[0].call
+  story = full_car + ["80 hall PRESS 12 down", "130 b OPEN 12 down"]
+  expect outcome_of(story) == ["12 down from 0: b in 130s"]
+  call = replay(story).waits[0].call
   expect call.presses == 2 and call.causes.left_behind == 1
 }
 
 test "a full car ends the wait if nobody presses within 30 seconds" {
-  expect outcome_of(after_full_car([])) == ["9 down from 0: a in 40s"]
-  expect outcome_of(after_full_car(["81 hall PRESS 9 down"]))
-    == ["9 down from 0: a in 40s", "9 down from 81: unanswered"]
-  expect outcome_of(after_full_car(["55 hall PRESS 9 up"]))
-    == ["9 down from 0: a in 40s", "9 up from 55: unanswered"]
+  expect outcome_of(full_car) == ["12 down from 0: a in 40s"]
+  expect outcome_of(full_car + ["81 hall PRESS 12 down"])
+    == ["12 down from 0: a in 40s", "12 down from 81: unanswered"]
+  expect outcome_of(full_car + ["55 hall PRESS 12 up"])
+    == ["12 down from 0: a in 40s", "12 up from 55: unanswered"]
 }
 
 test "a car with room leaves nobody behind" {
   expect outcome_of([
-    "0 hall PRESS 9 down",
-    "40 a OPEN 9 down",
-    "50 a CLOSE 9 79",
-    "51 hall PRESS 9 down",
-  ]) == ["9 down from 0: a in 40s", "9 down from 51: unanswered"]
+    "0 hall PRESS 12 down",
+    "40 a OPEN 12 down",
+    "50 a CLOSE 12 79",
+    "51 hall PRESS 12 down",
+  ]) == ["12 down from 0: a in 40s", "12 down from 51: unanswered"]
 }
 
 test "someone can be left behind twice, even if they press before the doors have shut" {
-  story = after_full_car([
-    "55 hall PRESS 9 down",
-    "90 b OPEN 9 down",
-    "95 hall PRESS 9 down",
-    "99 b CLOSE 9 100",
-    "200 a OPEN 9 down",
-  ])
-  expect outcome_of(story) == ["9 down from 0: a in 200s"]
-  call = replay(story).0[0].call
+  story = full_car + [
+    "55 hall PRESS 12 down",
+    "90 b OPEN 12 down",
+    "95 hall PRESS 12 down",
+    "99 b CLOSE 12 100",
+    "200 a OPEN 12 down",
+  ]
+  expect outcome_of(story) == ["12 down from 0: a in 200s"]
+  call = replay(story).waits[0].call
   expect call.presses == 3 and call.causes.left_behind == 2
 }
 
 test "a full car that was already open doesn't answer a call" {
   story: List<Text> = ["0 a OPEN 1 up", "3 hall PRESS 1 up", "9 a CLOSE 1 90", "33 b OPEN 1 up"]
   expect outcome_of(story) == ["1 up from 3: b in 30s"]
-  expect replay(story).0[0].call.causes.left_behind == 1
+  expect replay(story).waits[0].call.causes.left_behind == 1
 }
 
 test "a full car that opens once more can still leave someone behind" {
-  expect outcome_of(after_full_car(["52 a OPEN 9 down", "70 a CLOSE 9 85", "95 hall PRESS 9 down"]))
-    == ["9 down from 0: unanswered"]
+  expect outcome_of(full_car + ["52 a OPEN 12 down", "70 a CLOSE 12 85", "95 hall PRESS 12 down"])
+    == ["12 down from 0: unanswered"]
 }
 
 test "a press after a second car has come and gone is a new call" {
-  expect outcome_of(after_full_car(["52 b OPEN 9 down", "60 b CLOSE 9 20", "61 hall PRESS 9 down"]))
-    == ["9 down from 0: a in 40s", "9 down from 61: unanswered"]
+  expect outcome_of(full_car + ["52 b OPEN 12 down", "60 b CLOSE 12 20", "61 hall PRESS 12 down"])
+    == ["12 down from 0: a in 40s", "12 down from 61: unanswered"]
 }
 
 test "someone who's left behind waits until they press for the car that's open beside it" {
@@ -185,109 +162,102 @@ test "with two cars open at once, someone is left behind only if the last of the
   }
 }
 
-// Each outcome, with the times that its caller was left behind.
-fn left_behind_in(story: [Text]) -> List<(Text, Int)> {
-  (waits, unanswered) = replay(story)
-  calls = waits.map(wait => wait.call) + unanswered
-  outcomes = outcome_of(story)
-  List.filled_by(calls.size, i => (outcomes[i], calls[i].causes.left_behind))
-}
-
 test "each full car starts the 30 seconds afresh, even one that opened beside the first" {
-  opening = each("5 b OPEN 9 down", "45 b OPEN 9 down", "80 b OPEN 9 down")
-  press = each("85 hall PRESS 9 down", "120 hall PRESS 9 down")
-  var story = after_full_car([opening, "90 b CLOSE 9 90", press])
-  story[0] = "10 hall PRESS 9 down"
-  story.sort_by(line => line.cut(' ').0.to_int() else panic("it has a time"))
-  expect left_behind_in(story) == [("9 down from 10: unanswered", 2)]
+  opening = each("5 b OPEN 12 down", "45 b OPEN 12 down", "80 b OPEN 12 down")
+  press = each("85 hall PRESS 12 down", "120 hall PRESS 12 down")
+  var story = full_car + [opening, "90 b CLOSE 12 90", press]
+  story[0] = "10 hall PRESS 12 down"
+  story.sort_by(line => seconds_of(line))
+  expect left_behind_in(story) == [("12 down from 10: unanswered", 2)]
 }
 
 test "a car that opens after the 30 seconds is too late to keep the wait" {
-  story = after_full_car(["81 b OPEN 9 down", "90 b CLOSE 9 90", "91 hall PRESS 9 down"])
-  expect outcome_of(story) == ["9 down from 0: a in 40s", "9 down from 91: unanswered"]
+  story = full_car + ["81 b OPEN 12 down", "90 b CLOSE 12 90", "91 hall PRESS 12 down"]
+  expect outcome_of(story) == ["12 down from 0: a in 40s", "12 down from 91: unanswered"]
 }
 
 test "a full car that opens once more leaves someone behind once, and again if it comes back" {
   (car, times) = each(("b", 2), ("a", 3))
-  expect left_behind_in(after_full_car([
-    "52 b OPEN 9 down",
-    "60 b CLOSE 9 90",
-    "85 {car} OPEN 9 down",
-    "95 {car} CLOSE 9 90",
-    "125 hall PRESS 9 down",
-  ])) == [("9 down from 0: unanswered", times)]
+  expect left_behind_in(
+    full_car + [
+      "52 b OPEN 12 down",
+      "60 b CLOSE 12 90",
+      "85 {car} OPEN 12 down",
+      "95 {car} CLOSE 12 90",
+      "125 hall PRESS 12 down",
+    ]
+  ) == [("12 down from 0: unanswered", times)]
 }
 
 test "a full car that opens once more beside the answering one leaves someone behind once" {
   expect left_behind_in([
-    "0 hall PRESS 9 down",
-    "10 a OPEN 9 down",
-    "12 b OPEN 9 down",
-    "16 b CLOSE 9 90",
-    "18 b OPEN 9 down",
-    "22 b CLOSE 9 90",
-    "25 a CLOSE 9 90",
-    "27 hall PRESS 9 down",
-  ]) == [("9 down from 0: unanswered", 2)]
+    "0 hall PRESS 12 down",
+    "10 a OPEN 12 down",
+    "12 b OPEN 12 down",
+    "16 b CLOSE 12 90",
+    "18 b OPEN 12 down",
+    "22 b CLOSE 12 90",
+    "25 a CLOSE 12 90",
+    "27 hall PRESS 12 down",
+  ]) == [("12 down from 0: unanswered", 2)]
 }
 
 test "the first car counts again if it comes back after the second has reopened and turned" {
-  expect left_behind_in(after_full_car([
-    "52 b OPEN 9 down",
-    "70 b CLOSE 9 90",
-    "72 b OPEN 9 down",
-    "75 b OPEN 9 up",
-    "85 a OPEN 9 down",
-    "95 a CLOSE 9 90",
-    "96 hall PRESS 9 down",
-  ])) == [("9 down from 0: unanswered", 2)]
+  expect left_behind_in(
+    full_car + [
+      "52 b OPEN 12 down",
+      "70 b CLOSE 12 90",
+      "72 b OPEN 12 down",
+      "75 b OPEN 12 up",
+      "85 a OPEN 12 down",
+      "95 a CLOSE 12 90",
+      "96 hall PRESS 12 down",
+    ]
+  ) == [("12 down from 0: unanswered", 2)]
 }
 
 test "a full car that reopened for a press counts twice, though it turns before it's full again" {
-  story: List<Text> = ["51 hall PRESS 9 down", "52 a OPEN 9 down"]
-  turns = each<List<Text>>([], ["55 a OPEN 9 up", "58 a OPEN 9 down"])
-  rest: List<Text> = ["70 a CLOSE 9 90", "75 hall PRESS 9 down"]
-  expect left_behind_in(after_full_car(story + turns + rest)) == [("9 down from 0: unanswered", 2)]
+  story: List<Text> = ["51 hall PRESS 12 down", "52 a OPEN 12 down"]
+  turns = each<List<Text>>([], ["55 a OPEN 12 up", "58 a OPEN 12 down"])
+  rest: List<Text> = ["70 a CLOSE 12 90", "75 hall PRESS 12 down"]
+  expect left_behind_in(full_car + story + turns + rest) == [("12 down from 0: unanswered", 2)]
 }
 
 test "a second car that turns round takes nobody, and adds no time" {
-  turning: List<Text> = ["52 b OPEN 9 down", "55 b OPEN 9 up", "60 b CLOSE 9 90"]
-  expect left_behind_in(after_full_car(turning + ["80 hall PRESS 9 down"]))
-    == [("9 down from 0: unanswered", 1)]
-  expect outcome_of(after_full_car(turning + ["81 hall PRESS 9 down"]))
-    == ["9 down from 0: a in 40s", "9 down from 81: unanswered"]
+  turning: List<Text> = ["52 b OPEN 12 down", "55 b OPEN 12 up", "60 b CLOSE 12 90"]
+  expect left_behind_in(full_car + turning + ["80 hall PRESS 12 down"])
+    == [("12 down from 0: unanswered", 1)]
+  expect outcome_of(full_car + turning + ["81 hall PRESS 12 down"])
+    == ["12 down from 0: a in 40s", "12 down from 81: unanswered"]
 }
 
 test "a third car answers the first wait, if the press came while the second stood open" {
-  press = each("55 hall PRESS 9 down", "85 hall PRESS 9 down")
-  closing = each("95 b CLOSE 9 90", "95 b CLOSE 9 20")
-  story =
-    after_full_car(["52 b OPEN 9 down", press, "90 c OPEN 9 down", closing, "99 c CLOSE 9 20"])
-  expect left_behind_in(story) == [("9 down from 0: c in 90s", 1)]
+  press = each("55 hall PRESS 12 down", "85 hall PRESS 12 down")
+  closing = each("95 b CLOSE 12 90", "95 b CLOSE 12 20")
+  story = full_car + ["52 b OPEN 12 down", press, "90 c OPEN 12 down", closing, "99 c CLOSE 12 20"]
+  expect left_behind_in(story) == [("12 down from 0: c in 90s", 1)]
 }
 
 test "a second car that has gone silent doesn't join a later call to the first" {
-  expect outcome_of(after_full_car([
-    "52 b OPEN 9 down",
-    "900 hall PRESS 9 down",
-    "910 a OPEN 9 down",
-  ])) == ["9 down from 0: a in 40s", "9 down from 900: a in 10s"]
+  expect outcome_of(
+    full_car + ["52 b OPEN 12 down", "900 hall PRESS 12 down", "910 a OPEN 12 down"]
+  ) == ["12 down from 0: a in 40s", "12 down from 900: a in 10s"]
 }
 
 test "a car that was switched off with its doors open doesn't let a lit press restart a wait" {
-  rest: List<Text> = ["900 hall PRESS 9 down lit", "910 a OPEN 9 down"]
-  expect outcome_of(["-900 b OPEN 9 down"] + after_full_car(rest)) == ["9 down from 0: a in 910s"]
-  expect outcome_of(after_full_car(["52 b OPEN 9 down"] + rest))
-    == ["9 down from 0: a in 40s", "9 down from 900: a in 10s"]
+  rest: List<Text> = ["900 hall PRESS 12 down lit", "910 a OPEN 12 down"]
+  expect outcome_of(["-900 b OPEN 12 down"] + full_car + rest) == ["12 down from 0: a in 910s"]
+  expect outcome_of(full_car + ["52 b OPEN 12 down"] + rest)
+    == ["12 down from 0: a in 40s", "12 down from 900: a in 10s"]
 }
 
 // Someone presses again while the first car stands open, and a second car opens for that press.
 fn beside_second_car(rest: [Text]) -> List<Text> {
   var story: List<Text> = [
-    "0 hall PRESS 9 down",
-    "40 a OPEN 9 down",
-    "42 hall PRESS 9 down",
-    "45 b OPEN 9 down",
+    "0 hall PRESS 12 down",
+    "40 a OPEN 12 down",
+    "42 hall PRESS 12 down",
+    "45 b OPEN 12 down",
   ]
   story.extend(rest)
   story
@@ -295,184 +265,182 @@ fn beside_second_car(rest: [Text]) -> List<Text> {
 
 test "pressing again at a full car doesn't restart the wait, if another opens before it has left" {
   (first, second) = each(("a", "b"), ("b", "a"))
-  story = beside_second_car(["50 {first} CLOSE 9 90", "55 {second} CLOSE 9 90"])
-  expect left_behind_in(story) == [("9 down from 0: b in 45s", 1)]
-  expect left_behind_in(story + ["85 hall PRESS 9 down", "200 a OPEN 9 down"])
-    == [("9 down from 0: a in 200s", 2)]
+  story = beside_second_car(["50 {first} CLOSE 12 90", "55 {second} CLOSE 12 90"])
+  expect left_behind_in(story) == [("12 down from 0: b in 45s", 1)]
+  expect left_behind_in(story + ["85 hall PRESS 12 down", "200 a OPEN 12 down"])
+    == [("12 down from 0: a in 200s", 2)]
 }
 
 test "the second car answers that wait just if the first leaves full" {
-  (load, outcome) = each((90, ("9 down from 0: b in 45s", 1)), (20, ("9 down from 0: a in 40s", 0)))
-  (a_closes, b_closes) = ("a CLOSE 9 {load}", "b CLOSE 9 20")
+  (load, outcome) =
+    each((90, ("12 down from 0: b in 45s", 1)), (20, ("12 down from 0: a in 40s", 0)))
+  (a_closes, b_closes) = ("a CLOSE 12 {load}", "b CLOSE 12 20")
   (first, second) = each((a_closes[..], b_closes), (b_closes, a_closes[..]))
   story = beside_second_car(["50 {first}", "55 {second}"])
   expect left_behind_in(story) == [outcome]
-  expect replay(story).0[0].call.presses == 2
+  expect replay(story).waits[0].call.presses == 2
 }
 
 test "a car that stands open for long doesn't swallow the later waits on its floor" {
   expect outcome_of(beside_second_car([
-    "55 b CLOSE 9 20",
-    "100 hall PRESS 9 down",
-    "160 b OPEN 9 down",
-  ])) == ["9 down from 0: a in 40s", "9 down from 100: b in 60s"]
+    "55 b CLOSE 12 20",
+    "100 hall PRESS 12 down",
+    "160 b OPEN 12 down",
+  ])) == ["12 down from 0: a in 40s", "12 down from 100: b in 60s"]
 
-  silent: List<Text> = ["0 hall PRESS 9 down", "40 a OPEN 9 down", "900 hall PRESS 9 down"]
-  expect outcome_of(silent + ["960 b OPEN 9 down"])
-    == ["9 down from 0: a in 40s", "9 down from 900: b in 60s"]
+  silent: List<Text> = ["0 hall PRESS 12 down", "40 a OPEN 12 down", "900 hall PRESS 12 down"]
+  expect outcome_of(silent + ["960 b OPEN 12 down"])
+    == ["12 down from 0: a in 40s", "12 down from 900: b in 60s"]
 }
 
 test "someone who walks into a second car isn't left waiting, while the first still stands open" {
   story: List<Text> = [
-    "0 hall PRESS 9 down",
-    "10 a OPEN 9 down",
-    "100 b OPEN 9 down",
-    "103 hall PRESS 9 down",
-    "110 b CLOSE 9 20",
+    "0 hall PRESS 12 down",
+    "10 a OPEN 12 down",
+    "100 b OPEN 12 down",
+    "103 hall PRESS 12 down",
+    "110 b CLOSE 12 20",
   ]
   (closing, outcome) = each(
-    ("130 a CLOSE 9 90", ("9 down from 0: b in 103s", 1)),
-    ("130 a CLOSE 9 20", ("9 down from 0: a in 10s", 0)),
-    ("130 a OPEN 9 up", ("9 down from 0: a in 10s", 0)),
+    ("130 a CLOSE 12 90", ("12 down from 0: b in 103s", 1)),
+    ("130 a CLOSE 12 20", ("12 down from 0: a in 10s", 0)),
+    ("130 a OPEN 12 up", ("12 down from 0: a in 10s", 0)),
   )
-  expect left_behind_in(story + [closing, "4000 b OPEN 9 down"]) == [outcome]
+  expect left_behind_in(story + [closing, "4000 b OPEN 12 down"]) == [outcome]
 }
 
 test "a car that was switched off with its doors open doesn't keep anyone out of another" {
   expect outcome_of([
-    "0 hall PRESS 9 down",
-    "10 a OPEN 9 down",
-    "1000 b OPEN 9 down",
-    "1003 hall PRESS 9 down",
-    "1010 b CLOSE 9 20",
-    "4000 b OPEN 9 down",
-  ]) == ["9 down from 0: a in 10s", "9 down from 1003: b in 0s"]
+    "0 hall PRESS 12 down",
+    "10 a OPEN 12 down",
+    "1000 b OPEN 12 down",
+    "1003 hall PRESS 12 down",
+    "1010 b CLOSE 12 20",
+    "4000 b OPEN 12 down",
+  ]) == ["12 down from 0: a in 10s", "12 down from 1003: b in 0s"]
 }
 
 // ## Cars that turn round or go idle
 
 test "a press that carries on a wait after a full car isn't ended by a car that turns" {
-  expect outcome_of(after_full_car([
-    "52 b OPEN 9 down",
-    "55 hall PRESS 9 down",
-    "58 b OPEN 9 idle",
-    "300 a OPEN 9 down",
-  ])) == ["9 down from 0: a in 300s"]
+  expect outcome_of(
+    full_car
+      + ["52 b OPEN 12 down", "55 hall PRESS 12 down", "58 b OPEN 12 idle", "300 a OPEN 12 down"]
+  ) == ["12 down from 0: a in 300s"]
 }
 
 test "a press that came too late after a full car is a wait of no time, if its own car turns" {
-  expect outcome_of(after_full_car([
-    "52 b OPEN 9 down",
-    "81 hall PRESS 9 down",
-    "85 b OPEN 9 idle",
-    "300 a OPEN 9 down",
-  ])) == ["9 down from 0: a in 40s", "9 down from 81: b in 0s"]
+  expect outcome_of(
+    full_car
+      + ["52 b OPEN 12 down", "81 hall PRESS 12 down", "85 b OPEN 12 idle", "300 a OPEN 12 down"]
+  ) == ["12 down from 0: a in 40s", "12 down from 81: b in 0s"]
 }
 
 test "that press is an extra one if it's the answering car that has come back and turns" {
-  story = after_full_car([
-    "52 b OPEN 9 down",
-    "90 b CLOSE 9 90",
-    "95 a OPEN 9 down",
-    "125 hall PRESS 9 down",
-    "130 a OPEN 9 idle",
-    "300 b OPEN 9 down",
-  ])
-  expect outcome_of(story) == ["9 down from 0: a in 40s"]
-  expect replay(story).0[0].call.presses == 2
+  story = full_car + [
+    "52 b OPEN 12 down",
+    "90 b CLOSE 12 90",
+    "95 a OPEN 12 down",
+    "125 hall PRESS 12 down",
+    "130 a OPEN 12 idle",
+    "300 b OPEN 12 down",
+  ]
+  expect outcome_of(story) == ["12 down from 0: a in 40s"]
+  expect replay(story).waits[0].call.presses == 2
 }
 
 test "a caller is taken to have got into a car that turns only if it's the last one open" {
-  (ending, outcome) = each(("b OPEN 9 up", "b in 0s"), ("b CLOSE 9 90", "a in 257s"))
+  (ending, outcome) = each(("b OPEN 12 up", "b in 0s"), ("b CLOSE 12 90", "a in 257s"))
   expect outcome_of([
-    "0 hall PRESS 9 down",
-    "40 a OPEN 9 down",
-    "41 b OPEN 9 down",
-    "43 hall PRESS 9 down",
-    "45 a OPEN 9 idle",
+    "0 hall PRESS 12 down",
+    "40 a OPEN 12 down",
+    "41 b OPEN 12 down",
+    "43 hall PRESS 12 down",
+    "45 a OPEN 12 idle",
     "90 {ending}",
-    "300 a OPEN 9 down",
-  ]) == ["9 down from 0: a in 40s", "9 down from 43: {outcome}"]
+    "300 a OPEN 12 down",
+  ]) == ["12 down from 0: a in 40s", "12 down from 43: {outcome}"]
 }
 
 test "a car that was switched off with its doors open doesn't keep anyone out of one that turns" {
   expect outcome_of([
-    "0 hall PRESS 9 down",
-    "10 a OPEN 9 down",
-    "1000 b OPEN 9 down",
-    "1003 hall PRESS 9 down",
-    "1010 b OPEN 9 idle",
-    "4000 b OPEN 9 down",
-  ]) == ["9 down from 0: a in 10s", "9 down from 1003: b in 0s"]
+    "0 hall PRESS 12 down",
+    "10 a OPEN 12 down",
+    "1000 b OPEN 12 down",
+    "1003 hall PRESS 12 down",
+    "1010 b OPEN 12 idle",
+    "4000 b OPEN 12 down",
+  ]) == ["12 down from 0: a in 10s", "12 down from 1003: b in 0s"]
 }
 
 test "a third car answers the wait at a car that turned, just if the second leaves full" {
-  (opening, press) = ("c OPEN 9 down", "hall PRESS 9 down")
+  (opening, press) = ("c OPEN 12 down", "hall PRESS 12 down")
   (third, answer) = each<(List<Text>, Str)>(
     (["47 {press}", "48 {opening}"], "c in 6s"),
-    (["46 {opening}", "47 {press}", "49 c CLOSE 9 20"], "c in 5s"),
+    (["46 {opening}", "47 {press}", "49 c CLOSE 12 20"], "c in 5s"),
   )
   (load, outcome) =
-    each((90, ("9 down from 42: {answer}", 1)), (20, ("9 down from 42: b in 3s", 0)))
-  closing = "55 b CLOSE 9 {load}"
-  story = beside_second_car(third + ["50 a OPEN 9 idle", closing])
-  expect left_behind_in(story) == [("9 down from 0: a in 40s", 0), outcome]
-  expect replay(story).0[1].call.presses == 2
+    each((90, ("12 down from 42: {answer}", 1)), (20, ("12 down from 42: b in 3s", 0)))
+  closing = "55 b CLOSE 12 {load}"
+  story = beside_second_car(third + ["50 a OPEN 12 idle", closing])
+  expect left_behind_in(story) == [("12 down from 0: a in 40s", 0), outcome]
+  expect replay(story).waits[1].call.presses == 2
 }
 
 // Car a leaves full, opens again and turns. By then car b has opened for a press at it, and
 // someone has pressed again, who'll walk into car c.
 const walking_into_third_car: List<Text> = [
-  "50 a CLOSE 9 90",
-  "52 a OPEN 9 down",
-  "53 hall PRESS 9 down",
-  "54 b OPEN 9 down",
-  "55 c OPEN 9 down",
-  "56 hall PRESS 9 down",
+  "50 a CLOSE 12 90",
+  "52 a OPEN 12 down",
+  "53 hall PRESS 12 down",
+  "54 b OPEN 12 down",
+  "55 c OPEN 12 down",
+  "56 hall PRESS 12 down",
   "57 a OUT",
 ]
 
 test "a car that takes over from a reopened one adds no leaving to a press that was waiting" {
   (before, leaving) = each<(List<Text>, Str)>(
-    ([], "58 b CLOSE 9 90"),
-    (["41 b OPEN 9 down", "45 b CLOSE 9 90"], "58 b OUT"),  // README.md lists this miscount.
+    ([], "58 b CLOSE 12 90"),
+    (["41 b OPEN 12 down", "45 b CLOSE 12 90"], "58 b OUT"),  // README.md lists this miscount.
   )
-  story: List<Text> = ["0 hall PRESS 9 down", "40 a OPEN 9 down"]
-  expect left_behind_in(story + before + walking_into_third_car + [leaving, "60 c CLOSE 9 10"])
-    == [("9 down from 0: c in 56s", 1)]
+  story: List<Text> = ["0 hall PRESS 12 down", "40 a OPEN 12 down"]
+  expect left_behind_in(story + before + walking_into_third_car + [leaving, "60 c CLOSE 12 10"])
+    == [("12 down from 0: c in 56s", 1)]
 }
 
 test "someone who got into a third car has no wait for the second, though the first turns" {
   expect outcome_of([
-    "0 hall PRESS 9 down",
-    "40 a OPEN 9 down",
-    "41 c OPEN 9 down",
-    "42 hall PRESS 9 down",
-    "45 b OPEN 9 down",
-    "47 c CLOSE 9 20",
-    "50 a OPEN 9 idle",
-  ]) == ["9 down from 0: a in 40s"]
+    "0 hall PRESS 12 down",
+    "40 a OPEN 12 down",
+    "41 c OPEN 12 down",
+    "42 hall PRESS 12 down",
+    "45 b OPEN 12 down",
+    "47 c CLOSE 12 20",
+    "50 a OPEN 12 idle",
+  ]) == ["12 down from 0: a in 40s"]
 }
 
 // ## Cars that go out of service with their doors open
 
 test "whoever pressed at a car that then goes out of service got in, unless they press again" {
   story: List<Text> = [
-    "0 hall PRESS 9 down",
-    "40 a OPEN 9 down",
-    "42 hall PRESS 9 down",
+    "0 hall PRESS 12 down",
+    "40 a OPEN 12 down",
+    "42 hall PRESS 12 down",
     "46 a OUT",
   ]
-  expect outcome_of(story + ["100 b OPEN 9 down"]) == ["9 down from 0: a in 40s"]
-  expect outcome_of(story + ["76 hall PRESS 9 down", "100 b OPEN 9 down"])
-    == ["9 down from 0: a in 40s", "9 down from 42: b in 58s"]
+  expect outcome_of(story + ["100 b OPEN 12 down"]) == ["12 down from 0: a in 40s"]
+  expect outcome_of(story + ["76 hall PRESS 12 down", "100 b OPEN 12 down"])
+    == ["12 down from 0: a in 40s", "12 down from 42: b in 58s"]
 }
 
 test "nobody walks into a car that's out of service, and it leaves nobody behind" {
-  story: List<Text> = ["0 a OPEN 9 down", "5 a OUT", "10 hall PRESS 9 down", "15 a BEAT"]
-  closing = "20 a CLOSE 9 {each(10, 90)}"
-  expect left_behind_in(story + [closing, "50 b OPEN 9 down"]) == [("9 down from 10: b in 40s", 0)]
-  expect outcome_of(story + ["20 a OPEN 9 down"]) == ["9 down from 10: a in 10s"]
+  story: List<Text> = ["0 a OPEN 12 down", "5 a OUT", "10 hall PRESS 12 down", "15 a BEAT"]
+  closing = "20 a CLOSE 12 {each(10, 90)}"
+  expect left_behind_in(story + [closing, "50 b OPEN 12 down"])
+    == [("12 down from 10: b in 40s", 0)]
+  expect outcome_of(story + ["20 a OPEN 12 down"]) == ["12 down from 10: a in 10s"]
 }
 
 test "a hold ends when its car goes out of service, and its next opening is a new stop" {
@@ -483,21 +451,13 @@ test "a hold ends when its car goes out of service, and its next opening is a ne
 
 // ## Drawn stories
 
-fn goes_down_from_12(call: Call) -> Bool { call.floor == 12 and call.direction is :down }
-
-fn canceled_in(log: [Record]) -> List<CanceledCall> {
-  var tower = Tower(), ended = List<Ending>()
-  for record in log { tower.apply(record, edit ended) }
-  ended.filter_map(ending => if ending is :canceled(canceled) { canceled } else { none })
-}
-
 test "when cars take turns, the waits are the ones that hindsight finds" (seed: u64) {
   story = each(
     bunched_story(seed, takes_turns: true),
     quiet_story(seed, takes_turns: true),
     quiet_story(seed, takes_turns: true, is_troubled: true),
   )
-  found = replay(story).0
+  found = replay(story).waits
     .filter(wait => goes_down_from_12(wait.call))
     .map(wait => hindsight.Account {
       pressed_at: wait.call.pressed_at,
@@ -507,7 +467,7 @@ test "when cars take turns, the waits are the ones that hindsight finds" (seed: 
       left_behind: wait.call.causes.left_behind,
     })
 
-  dropped = canceled_in(records_of(story)).map(canceled => hindsight.Dropped {
+  dropped = replay(story).canceled.map(canceled => hindsight.Dropped {
     pressed_at: canceled.call.pressed_at,
     watched_until: canceled.watched_until,
     presses: canceled.call.presses,
@@ -519,8 +479,7 @@ test "when cars take turns, the waits are the ones that hindsight finds" (seed: 
 
 test "pressing again never restarts a wait, however many full cars leave it behind" (seed: u64) {
   story = each(bunched_story(seed), quiet_story(seed))
-  (waits, unanswered) = replay(story)
-  calls = (waits.map(wait => wait.call) + unanswered).filter(call => goes_down_from_12(call))
+  calls = replay(story).outcomes().map(it => it.1).filter(call => goes_down_from_12(call))
   for at in hindsight.presses_after_only_full_cars(records_of(story)) {
     expect calls.all(call => call.pressed_at != at)
   }
@@ -528,10 +487,10 @@ test "pressing again never restarts a wait, however many full cars leave it behi
 
 test "someone who got into a car that then turned isn't counted as still waiting" (seed: u64) {
   story = each(bunched_story(seed), quiet_story(seed), quiet_story(seed, is_troubled: true))
-  (waits, unanswered) = replay(story)
+  Replay { waits, canceled, unanswered } = replay(story)
   kept_waiting = waits.filter(wait => wait.length() > 0s).map(wait => wait.call)
     + unanswered
-    + canceled_in(records_of(story)).map(canceled => canceled.call)
+    + canceled.map(it => it.call)
   for at in hindsight.presses_before_getting_in(records_of(story)) {
     expect not kept_waiting.any(call => goes_down_from_12(call) and call.pressed_at == at)
   }
@@ -541,7 +500,8 @@ test "a wait that begins at an open car with room takes no time, and ends as it 
   seed: u64,
 ) {
   story = each(bunched_story(seed), quiet_story(seed), quiet_story(seed, is_troubled: true))
-  (log, waits) = (records_of(story), replay(story).0.filter(wait => goes_down_from_12(wait.call)))
+  (log, waits) =
+    (records_of(story), replay(story).waits.filter(wait => goes_down_from_12(wait.call)))
   for hindsight.Boarding { pressed_at, car, closed_at } in hindsight.presses_at_a_car_with_room(
     log
   ) {
@@ -550,13 +510,6 @@ test "a wait that begins at an open car with room takes no time, and ends as it 
     expect wait.call.presses
       == log.count(it => it.event is :press(12, :down, _) and pressed_at <= it.at < closed_at)
   }
-}
-
-// Each call's outcome, with its number of presses.
-fn calls_in(story: [Text]) -> List<(Text, Int)> {
-  (waits, unanswered) = replay(story)
-  (calls, outcomes) = (waits.map(wait => wait.call) + unanswered, outcome_of(story))
-  List.filled_by(calls.size, i => (outcomes[i], calls[i].presses))
 }
 
 test "the waits are the same whether the answering car turns just before a second opens or after" (
@@ -578,9 +531,9 @@ test "the waits are the same whether the answering car turns just before a secon
     opened,
     sooner.remove(turned).replace("{seconds_of(story[turned])} a", "{opened_at} a"),
   )
-  expect calls_in(story) == calls_in(sooner)
+  expect pressed_in(story) == pressed_in(sooner)
 
-  hindsight.expect_true_causes(replay(story).0, records_of(story))
+  hindsight.expect_true_causes(replay(story).waits, records_of(story))
 }
 
 test "if a press follows a full closing in time, it's as if a car that turned hadn't reopened" (
@@ -615,15 +568,15 @@ test "if a press follows a full closing in time, it's as if a car that turned ha
   story = teller.finish().map(line => Text(line.trim_suffix(" lit")))
   without =
     story[..closed] + story[closed..gone].filter(it => not it.contains(" a ")) + story[gone..]
-  expect calls_in(story) == calls_in(without)
+  expect pressed_in(story) == pressed_in(without)
 
-  hindsight.expect_true_causes(replay(story).0, records_of(story))
+  hindsight.expect_true_causes(replay(story).waits, records_of(story))
 }
 
 test "a canceled call had short service just if a car was out before it was canceled" (seed: u64) {
   log = records_of(quiet_story(seed, is_troubled: true))
   outages = hindsight.outages_in(log)
-  for CanceledCall { call, watched_until, .. } in canceled_in(log) {
+  for CanceledCall { call, watched_until, .. } in replay_log(log).canceled {
     is_over_at_once = watched_until <= call.pressed_at + 3s
     canceled_at = if is_over_at_once { watched_until } else { watched_until - 30s }
     expect (call.service() is :short) == hindsight.is_short(call.pressed_at, canceled_at, outages)
@@ -632,26 +585,26 @@ test "a canceled call had short service just if a car was out before it was canc
 
 // ## Causes
 
-// Returns the causes of a call that waits from second 100 to second 200, to go down from floor 9.
+// Returns the causes of a call that waits from second 100 to second 200, to go down from floor 12.
 fn causes_of(before: [Text], during: [Text]) -> Causes {
   var story = List<Text>()
   story.extend(before)
-  story.push("100 hall PRESS 9 down")
+  story.push("100 hall PRESS 12 down")
   story.extend(during)
-  story.push("200 z OPEN 9 down")
-  replay(story).0[0].call.causes
+  story.push("200 z OPEN 12 down")
+  replay(story).waits[0].call.causes
 }
 
 test "cars that go by are told apart by their direction and their load" {
   expect causes_of(
-    ["90 a PASS 9 down 90"],
+    ["90 a PASS 12 down 90"],
     [
-      "110 a PASS 9 down 80",
+      "110 a PASS 12 down 80",
       "111 a PASS 8 down 80",
-      "120 b PASS 9 down 79",
-      "130 a PASS 9 up 90",
-      "140 b OPEN 9 up",
-      "145 b CLOSE 9 0",
+      "120 b PASS 12 down 79",
+      "130 a PASS 12 up 90",
+      "140 b OPEN 12 up",
+      "145 b CLOSE 12 0",
       "150 a OPEN 15 down",
       "152 a OPEN 15 down",
       "160 a CLOSE 15 0",
@@ -699,28 +652,33 @@ test "a car that has been silent for five minutes isn't holding its doors" {
 
 test "causes from before being left behind are kept" {
   causes = replay([
-    "0 hall PRESS 9 down",
-    "10 b PASS 9 down 90",
-    "40 a OPEN 9 down",
-    "50 a CLOSE 9 80",
-    "55 hall PRESS 9 down",
-    "90 b PASS 9 down 90",
-    "130 a OPEN 9 down",
-  ]).0[0].call.causes
+    "0 hall PRESS 12 down",
+    "10 b PASS 12 down 90",
+    "40 a OPEN 12 down",
+    "50 a CLOSE 12 80",
+    "55 hall PRESS 12 down",
+    "90 b PASS 12 down 90",
+    "130 a OPEN 12 down",
+  ]).waits[0].call.causes
   expect causes == Causes { left_behind: 1, passed_full: 2 }
 }
 
 test "a wait's causes are what the cars did from its first press to its answer" (seed: u64) {
   story = each(bunched_story(seed), quiet_story(seed), quiet_story(seed, is_troubled: true))
-  hindsight.expect_true_causes(replay(story).0, records_of(story))
+  hindsight.expect_true_causes(replay(story).waits, records_of(story))
 }
 
 test "a wait's causes are what the cars did, however they change direction at a stop" (seed: u64) {
   story = turning_story(seed)
-  hindsight.expect_true_causes(replay(story).0, records_of(story))
+  hindsight.expect_true_causes(replay(story).waits, records_of(story))
 }
 
 // ## Saved data
+
+fn saved_tower(hex: Str) -> Tower {
+  saved = codec.from_hex(hex) else panic("it's hex")
+  bytes.try_decode<Tower>(saved) else panic("old data has to open")
+}
 
 // A tower as the first release saved it, after these records:
 //   0 hall PRESS 9 down, 1 c OPEN 1 up, 2 hall PRESS 1 up, 5 b OPEN 1 up, 10 a PASS 9 down 90,
@@ -736,17 +694,13 @@ const first_release_tower: List<Text> = [
 ]
 
 test "waits that the first release saved halfway go on, with the causes that they had" {
-  saved = codec.from_hex(first_release_tower.join("")) else panic("it's hex")
-  var tower = bytes.try_decode<Tower>(saved) else panic("old data has to open")
-  var ended = List<Ending>()
-  for record in records_of([
+  var tower = saved_tower(first_release_tower.join(""))
+  ended = apply_all(edit tower, records_of([
     "1 c OPEN 1 up LOST",  // This only uses up the number that the saved tower has seen.
     "52 c CLOSE 1 20",
     "55 b PASS 9 down 20",
     "60 hall PRESS 9 down",
-  ]) {
-    tower.apply(record, edit ended)
-  }
+  ]))
 
   expect waits_among(ended).map(wait => (wait.length(), wait.call.causes.left_behind)) == [(16s, 1)]
   call = tower.unanswered_calls(morning + 60s)[0]
@@ -785,13 +739,9 @@ test "a slip whose CANCEL an earlier release settled stays canceled, and a later
   settled = bytes.try_decode<CanceledCall>(saved_call) else panic("old data has to open")
   expect call_text(settled.call) == "3 up from -100" and not settled.is_taken_back
 
-  saved = codec.from_hex(tower_before_slips.join("")) else panic("it's hex")
-  var tower = bytes.try_decode<Tower>(saved) else panic("old data has to open")
-  var ended = List<Ending>()
-  for record in records_of(["3 a CANCEL 9 down", "5 a CANCEL 12 down", "60 a BEAT"]) {
-    tower.apply(record, edit ended)
-  }
-
+  var tower = saved_tower(tower_before_slips.join(""))
+  log = records_of(["3 a CANCEL 9 down", "5 a CANCEL 12 down", "60 a BEAT"])
+  ended = apply_all(edit tower, log)
   expect ended.map(it => (call_text(it.call()), it is :canceled(call) and call.is_taken_back))
     == [("12 down from 3", true), ("9 down from 0", false)]
 }
@@ -807,10 +757,8 @@ const tower_with_last_press: List<Text> = [
 ]
 
 test "a call that an earlier release was about to take back after an extra press is canceled" {
-  saved = codec.from_hex(tower_with_last_press.join("")) else panic("it's hex")
-  var tower = bytes.try_decode<Tower>(saved) else panic("old data has to open")
-  var ended = List<Ending>()
-  tower.apply(records_of(["93 a BEAT"])[0], edit ended)
+  var tower = saved_tower(tower_with_last_press.join(""))
+  ended = apply_all(edit tower, records_of(["93 a BEAT"]))
   [:canceled(it)] = ended[..] else panic("the call has ended")
   expect call_text(it.call) == "9 down from 0" and not it.is_taken_back
 }
@@ -912,7 +860,7 @@ const interrupted: List<(List<Text>, List<Text>)> = [
   (["40 a OPEN 9 down", "400 hall PRESS 9 down", "402 hall CANCEL 9 down"], []),
 ]
 
-const flat_landings: [u8] = embed "flat_landings.hex"
+const flat_landings: Str = embed "flat_landings.hex"
 
 test "a wait that was saved in a flat landing ends as it would have with no upgrade" {
   index = each(0..interrupted.size)
@@ -920,16 +868,8 @@ test "a wait that was saved in a flat landing ends as it would have with no upgr
   story = [Text("0 hall PRESS 9 down")] + before + after + ["900 y OPEN 9 down", "910 y CLOSE 9 10"]
   log = records_of(story)
 
-  var whole = Tower(), earlier = List<Ending>()
-  for record in log[..=before.size] { whole.apply(record, edit earlier) }
-  saved = codec.from_hex(flat_landings.words().list()[index]) else panic("it's hex")
-  var upgraded = bytes.try_decode<Tower>(saved) else panic("old data has to open")
-
-  var expected = List<Ending>(), ended = List<Ending>()
-  for record in log[before.size + 1..] {
-    whole.apply(record, edit expected)
-    upgraded.apply(record, edit ended)
-  }
-
-  expect ended == expected and not ended.is_empty()
+  var whole = Tower(), upgraded = saved_tower(flat_landings.lines()[index])
+  _ = apply_all(edit whole, log[..=before.size])
+  ended = apply_all(edit upgraded, log[before.size + 1..])
+  expect ended == apply_all(edit whole, log[before.size + 1..]) and not ended.is_empty()
 }

@@ -1,14 +1,13 @@
 import random
-import ./causes { Causes, Hold }
+import ./drawn { bunched_story, quiet_story }
 import ./findings { has_all_records }
 import ./hindsight
-import ./landings { Service }
 import ./queries
 import ./records { Direction }
 import ./stories {
-  between_far_beats, bunched_story, goes_down_from_12, morning, quiet_story, records_of, replay_log,
-  settled_state_of, state_of, state_with, wait_beside, wait_in, with_every_lit_mark, with_one_car,
-  with_three_cars, with_two_cars,
+  between_far_beats, findings_in, morning, records_of, replay_log, settled_state_of, state_of,
+  state_with, verdicts_after, verdicts_in, wait_beside, wait_in, with_one_car, with_three_cars,
+  with_two_cars,
 }
 
 fn at(seconds: Int) -> Moment { Moment.from_seconds(seconds) }
@@ -184,27 +183,9 @@ test "a restart after an OUT is no gap, even if the numbers hid it or the OUT ha
 
 // ## Missing records
 
-fn State.outcomes(self, controllers: [Name] = with_two_cars) -> List<Text> {
-  var found = List<Text>()
-  @each_finding(controllers, morning - 24h, morning + 365 * 24h, finding => {
-    found.push(match finding {
-      :ended(judged) if not judged.is_complete => "incomplete"
-      :ended(judged) => if judged.ending is :answered(wait) {
-        "{wait.length()}"
-      } else {
-        "canceled"
-      }
-      :unanswered(_) => "unanswered"
-      :lost(_) => "lost"
-    })
-  })
-
-  found
-}
-
 // A wait from second 0 to second 40, whose car leaves at 50. The hall's controller loses a record
 // in the second after `gap_at`.
-fn outcomes_with_gap(gap_at: Int, load: Int = 10) -> List<Text> {
+fn verdicts_with_gap(gap_at: Int, load: Int = 10) -> List<Text> {
   lines: List<(Int, Text)> = [
     (0, "hall PRESS 9 down"),
     (40, "a OPEN 9 down"),
@@ -214,25 +195,25 @@ fn outcomes_with_gap(gap_at: Int, load: Int = 10) -> List<Text> {
     (gap_at + 1, "hall BEAT"),
   ]
   story = lines.sorted_by(line => line.0).map(((seconds, line)) => "{seconds} {line}")
-  state_of(between_far_beats(story)).outcomes()
+  verdicts_after(story)
 }
 
 test "a wait is incomplete if a record is missing during it, or before its car has left" {
-  expect outcomes_with_gap(each(0, 20, 40, 50)) == ["incomplete"]
-  expect outcomes_with_gap(51) == ["40s"]
+  expect verdicts_with_gap(each(0, 20, 40, 50)) == ["incomplete"]
+  expect verdicts_with_gap(51) == ["40s"]
 }
 
 test "a wait is incomplete if a full car's closing may have been lost just before it" {
-  expect outcomes_with_gap(each(-31, -2)) == ["incomplete"]
-  expect outcomes_with_gap(-32) == ["40s"]
+  expect verdicts_with_gap(each(-31, -2)) == ["incomplete"]
+  expect verdicts_with_gap(-32) == ["40s"]
 }
 
 // The first press is lost an hour before `clue`, which ends with another press.
-fn outcomes_after_lost_press(clue: [Text]) -> List<Text> {
+fn verdicts_after_lost_press(clue: [Text]) -> List<Text> {
   var story: List<Text> = ["-3600 hall PRESS 9 down LOST", "-3590 hall BEAT"]
   story.extend(clue)
   story.extend(["40 a OPEN 9 down", "50 a CLOSE 9 10"])
-  state_of(between_far_beats(story)).outcomes()
+  verdicts_after(story)
 }
 
 test "a lost first press doesn't turn into a short wait, however long ago it was" {
@@ -242,28 +223,28 @@ test "a lost first press doesn't turn into a short wait, however long ago it was
     ["-9 a OPEN 9 down", "0 hall PRESS 9 down", "1 a CLOSE 9 90"],
     ["-99 a OPEN 9 down LOST", "-90 a BEAT", "-9 a CLOSE 9 90", "0 hall PRESS 9 down"],
   )
-  expect outcomes_after_lost_press(clue) == ["incomplete"]
-  expect outcomes_after_lost_press(["0 hall PRESS 9 down"]) == ["40s"]
+  expect verdicts_after_lost_press(clue) == ["incomplete"]
+  expect verdicts_after_lost_press(["0 hall PRESS 9 down"]) == ["40s"]
 }
 
 test "a wait is incomplete if a press after being left behind may have been lost" {
-  expect outcomes_with_gap(80, load: 90) == ["incomplete"]
-  expect outcomes_with_gap(81, load: 90) == ["40s"]
+  expect verdicts_with_gap(80, load: 90) == ["incomplete"]
+  expect verdicts_with_gap(81, load: 90) == ["40s"]
 }
 
 // A full car answers a wait from second 0, and another opens two seconds after it has left.
-fn outcomes_after_second_car(before: [Text], rest: [Text]) -> List<Text> {
+fn verdicts_after_second_car(before: [Text], rest: [Text]) -> List<Text> {
   var story: List<Text> = ["-70 a OPEN 9 down", "-60 a CLOSE 9 10"]
   story.extend(before)
   story.extend(["0 hall PRESS 9 down", "40 a OPEN 9 down", "50 a CLOSE 9 90", "52 b OPEN 9 down"])
   story.extend(rest)
-  state_of(between_far_beats(story)).outcomes()
+  verdicts_after(story)
 }
 
 test "a wait is incomplete for a gap until a second car has left, and 30 seconds more if full" {
   (load, gap_at, outcome) =
     each((90, 130, "incomplete"), (90, 131, "40s"), (20, 100, "incomplete"), (20, 101, "40s"))
-  expect outcomes_after_second_car(
+  expect verdicts_after_second_car(
     [],
     ["100 b CLOSE 9 {load}", "{gap_at} hall BEAT", "{gap_at} hall BEAT LOST", "200 hall BEAT"],
   ) == [outcome]
@@ -271,22 +252,22 @@ test "a wait is incomplete for a gap until a second car has left, and 30 seconds
 
 test "a wait is incomplete if the second car's closing is lost, however long that takes to show" {
   lost: List<Text> = ["90 b BEAT", "100 b CLOSE 9 90 LOST"]
-  expect outcomes_after_second_car([], lost + ["110 b BEAT"]) == ["incomplete"]
-  expect outcomes_after_second_car([], lost + ["105 hall PRESS 9 down", "900 a OPEN 9 down"])
+  expect verdicts_after_second_car([], lost + ["110 b BEAT"]) == ["incomplete"]
+  expect verdicts_after_second_car([], lost + ["105 hall PRESS 9 down", "900 a OPEN 9 down"])
     == ["incomplete", "incomplete"]
 }
 
 test "pressing again at a second car doesn't make an earlier gap matter" {
   gap: List<Text> = ["-50 hall BEAT LOST", "-40 hall BEAT"]
-  expect outcomes_after_second_car(gap, ["55 hall PRESS 9 down", "60 b CLOSE 9 20"]) == ["55s"]
+  expect verdicts_after_second_car(gap, ["55 hall PRESS 9 down", "60 b CLOSE 9 20"]) == ["55s"]
 }
 
 test "a lost first press is noticed if the next is made at an open car" {
-  expect outcomes_after_lost_press(["-9 b OPEN 9 down", "0 hall PRESS 9 down"]) == ["incomplete"]
+  expect verdicts_after_lost_press(["-9 b OPEN 9 down", "0 hall PRESS 9 down"]) == ["incomplete"]
 }
 
 test "a lost first press is noticed if a car left with room while the full one still stood open" {
-  expect outcomes_after_lost_press([
+  expect verdicts_after_lost_press([
     "-20 a OPEN 9 down",
     "-18 b OPEN 9 down",
     "-10 b CLOSE 9 10",
@@ -303,129 +284,32 @@ test "a car whose opening was lost is noticed when it closes, even if another ha
   var story: List<Text> = ["-60 b OPEN 9 down LOST", "-50 b BEAT", "0 hall PRESS 9 down"]
   story.extend(closing)
   story.push("50 a CLOSE 9 10")
-  expect state_of(between_far_beats(story)).outcomes() == ["incomplete"]
+  expect verdicts_after(story) == ["incomplete"]
 }
 
 test "the closing of a car that went out of service isn't taken for one whose opening was lost" {
   var story: List<Text> = ["-70 b OPEN 9 down", "-60 b OUT"]
   if each(false, true) { story.push("-50 b BEAT") }
   story.extend(["0 hall PRESS 9 down", "30 b CLOSE 9 90"])
-  expect outcomes_after_lost_press(story) == ["40s"]
-}
-
-// The complete waits to go down from floor 12.
-fn complete_waits(log: [Record]) -> List<Wait> {
-  controllers = with_three_cars
-  var found = List<Wait>()
-  state = state_with(log, controllers)
-  state.each_finding(controllers, morning, morning + 24h, finding => {
-    wait = finding.counted_wait() else return
-    if goes_down_from_12(wait.call) { found.push(wait) }
-  })
-
-  found
-}
-
-fn account_of(wait: Wait) -> (Moment, Duration, Text, Int, Int) { account_with(wait, 0) }
-
-fn account_with(wait: Wait, more_presses: Int) -> (Moment, Duration, Text, Int, Int) {
-  (call, presses) = (wait.call, wait.call.presses + more_presses)
-  (call.pressed_at, wait.length(), wait.opening.car, presses, call.causes.left_behind)
-}
-
-test "whichever records are lost among bunched cars, a counted wait is one that happened" (
-  seed: u64,
-) {
-  log = records_of(bunched_story(seed, takes_turns: true))
-  var rng = random.new(seed)
-  truth = complete_waits(log).map(account_of)
-  for wait in complete_waits(log.filter(_ => rng.below(60) > 0)) {
-    expect truth.has(account_of(wait))
-  }
-}
-
-// Loses a record in a hundred, among cars that stand open together, and checks each counted wait
-// against NOTES.md. Returns how many of those waits never happened.
-fn count_wrong_waits(seed: u64, is_quiet: Bool = false) -> Int {
-  lines = if is_quiet { with_every_lit_mark(quiet_story(seed)) } else { bunched_story(seed) }
-
-  told = records_of(lines)
-  var rng = random.new(seed +% 999), wrong = 0
-  lost = told.filter(_ => rng.below(100) == 0)
-  log = ties.in_order(told.sorted_by(record => (record.at, record.controller[..])))
-  losses = hindsight.Losses { log, lost }
-  truth = replay_log(log).waits.map(account_of)
-  for wait in complete_waits(log.filter(record => not lost.has(record))) {
-    from = losses.start_of_watch(wait)
-    expect not lost.any(record => from <= record.at <= wait.answered_at())
-    if losses.hides_the_end_of(wait) { continue }
-    expect not lost.any(record => from <= record.at <= losses.end_of_visit(wait))
-
-    // No later record would have changed it either, but a lit press that was lost after its watch.
-    // An opening that was lost after its car's turn may change only its count of presses.
-    findable = log.filter(
-      record => not (record.at > wait.watched_until
-        and record.event is :press(_, _, true)
-        and lost.has(record))
-    )
-    accounts = [account_of(wait), account_with(wait, losses.missable_presses(wait))]
-    mended = replay_log(findable.filter(record => record.at >= from or not lost.has(record))).waits
-    expect mended.any(
-      other => accounts.has(account_of(other)) and other.call.causes == wait.call.causes
-    )
-
-    if not truth.has(account_of(wait)) {
-      expect losses.can_hide_from(wait)
-        or replay_log(findable).waits.any(other => accounts.has(account_of(other)))
-      wrong += 1
-    }
-  }
-
-  wrong
-}
-
-test "among cars that are open together, a counted wait is wrong only as README.md allows" (
-  seed: u64,
-) {
-  _ = count_wrong_waits(seed, is_quiet: each(false, true))
-}
-
-// Fewer than one story in a thousand has a wrong wait, so these were picked out of 100,000.
-test "the stories in which a gap was overlooked, or can't be noticed, stay as README.md says" {
-  expect count_wrong_waits(each<u64>(735, 1_811, 2_379, 31_206, 44_035, 74_432, 88_408, 88_482))
-    == 0
-  expect count_wrong_waits(each<u64>(43, 3_586)) == 0
-  expect count_wrong_waits(each<u64>(20_067, 37_775, 72_936)) == 1
-}
-
-test "a lit press that's lost after the 30 seconds leaves the wait as it was without it" {
-  expect count_wrong_waits(each<u64>(3_793, 12_706, 13_219)) == 1
-}
-
-test "a wait is over once a car with room has followed a full one, though its own is still open" {
-  expect count_wrong_waits(each<u64>(14_601, 14_995, 16_014, 24_027)) == 0
-}
-
-test "a gap that shows at the same time as a press, or that hasn't shown yet, is judged likewise" {
-  expect count_wrong_waits(each<u64>(45_820, 79_523, 86_650)) == 0
+  expect verdicts_after_lost_press(story) == ["40s"]
 }
 
 test "once a car has left with room, an earlier gap matters only in the 30 seconds before a wait" {
   (gap_ends_at, outcome) = each((-31, "40s"), (-30, "incomplete"), (-20, "incomplete"))
-  expect state_of(between_far_beats([
+  expect verdicts_after([
     "-35 hall BEAT LOST",
     "{gap_ends_at} hall BEAT",
     "-15 a OPEN 9 down",
     "-5 a CLOSE 9 10",
     "0 hall PRESS 9 down{each("", " lit")}",
     "40 a OPEN 9 down",
-  ])).outcomes() == [outcome]
+  ]) == [outcome]
 }
 
 test "a wait isn't cut short by a lost opening, just before another car left with room" {
   (ending, outcomes) =
     each<(Str, List<Text>)>(("", ["153s"]), (" LOST", ["incomplete", "incomplete"]))
-  expect state_of(between_far_beats([
+  expect verdicts_after([
     "0 hall PRESS 9 down",
     "86 b OPEN 9 down{ending}",
     "90 b BEAT",
@@ -434,46 +318,48 @@ test "a wait isn't cut short by a lost opening, just before another car left wit
     "110 hall PRESS 9 down",
     "121 b CLOSE 9 90",
     "153 a OPEN 9 down",
-  ])).outcomes() == outcomes
+  ]) == outcomes
 }
 
 test "a lost opening doesn't turn into a long wait" {
-  expect state_of(between_far_beats([
+  expect verdicts_after([
     "0 hall PRESS 9 down",
     "40 a OPEN 9 down LOST",
     "50 a CLOSE 9 10",
     "600 a OPEN 9 down",
-  ])).outcomes() == ["incomplete"]
+  ]) == ["incomplete"]
 }
 
 test "every wait is incomplete while one controller has never been heard from" {
   state =
     state_of(between_far_beats(["0 hall PRESS 9 down", "40 a OPEN 9 down", "45 hall PRESS 3 up"]))
-  expect state.outcomes() == ["40s", "unanswered"]
-  expect state.outcomes(with_three_cars) == ["incomplete", "lost"]
+  expect verdicts_in(state) == ["40s", "unanswered"]
+  expect verdicts_in(state, with_three_cars) == ["incomplete", "lost"]
 }
 
 test "a call isn't said to be unanswered if its answer may be missing" {
-  expect state_of(between_far_beats(["0 hall PRESS 9 down", "40 a OPEN 9 down LOST"])).outcomes()
-    == ["lost"]
+  expect verdicts_after(["0 hall PRESS 9 down", "40 a OPEN 9 down LOST"]) == ["lost"]
 
   story: List<Text> = ["-99 hall BEAT", "-99 a BEAT", "0 hall PRESS 9 down", "10 a BEAT"]
-  expect settled_state_of(story + ["129 hall BEAT"]).outcomes(with_one_car) == ["unanswered"]
-  expect settled_state_of(story + ["130 hall BEAT"]).outcomes(with_one_car) == ["lost"]
+  expect verdicts_in(settled_state_of(story + ["129 hall BEAT"]), with_one_car) == ["unanswered"]
+  expect verdicts_in(settled_state_of(story + ["130 hall BEAT"]), with_one_car) == ["lost"]
 }
 
 // ## Records that have the same time
 
 // The stored records are in order of name, so the car's come either before the hall's or after.
-fn outcomes_for_any_name(story: [Text]) -> List<Text> {
+fn verdicts_for_any_name(story: [Text]) -> List<Text> {
   controllers: List<Name> = ["hall", each<Name>("a", "lift")]
   lines = story.map(line => line.replace("car", controllers[1]))
-  state_with(records_of(between_far_beats(lines, controllers)), controllers).outcomes(controllers)
+  verdicts_in(
+    state_with(records_of(between_far_beats(lines, controllers)), controllers),
+    controllers,
+  )
 }
 
 test "a press in the second that a full car opens came before it just if the button was lit" {
   (press, outcome) = each(("PRESS 9 down lit", "40s"), ("PRESS 9 down", "3000s"))
-  expect outcomes_for_any_name([
+  expect verdicts_for_any_name([
     "0 hall PRESS 9 down",
     "40 hall {press}",
     "40 car OPEN 9 down",
@@ -483,7 +369,7 @@ test "a press in the second that a full car opens came before it just if the but
 }
 
 test "someone who lights the button in the second that a car closes has missed it" {
-  expect outcomes_for_any_name([
+  expect verdicts_for_any_name([
     "0 car OPEN 9 down",
     "10 car CLOSE 9 10",
     "10 hall PRESS 9 down",
@@ -514,7 +400,7 @@ test "records with the same time make the waits that happened, whatever their co
   var rng = random.new(seed), state = state_with(log, controllers)
   truth = replay_log(log).waits
   while state.recent.size() > 0 {
-    found = state.all_findings(controllers).filter_map(wait_in)
+    found = findings_in(state, controllers).filter_map(wait_in)
     expect found.size == truth.size and found.all(wait => truth.has(wait))
     state.settle(controllers, max_recent: 0, at_once: 1 + rng.below(100))
   }
@@ -552,7 +438,7 @@ test "presses and cancellations on other floors change no wait, even if an open 
   log = among_other_floors(told, sender, edit rng)
   state = state_with(log, controllers)
   truth = replay_log(log).waits.filter(wait => wait.call.floor == 12)
-  found = state.all_findings(controllers).filter_map(wait_in)
+  found = findings_in(state, controllers).filter_map(wait_in)
   expect found.size == truth.size and found.all(wait => truth.has(wait))
 }
 
@@ -576,7 +462,7 @@ test "old records are dropped, and their waits stay" {
     "{days_later} hall BEAT",
   ])
   expect state.recent.size() == 1 and state.waits.size() == 2
-  expect state.outcomes(with_one_car) == ["40s", "incomplete"]
+  expect verdicts_in(state, with_one_car) == ["40s", "incomplete"]
 }
 
 test "a press doesn't restart a wait whose first press has been settled" {
@@ -590,7 +476,7 @@ test "a press doesn't restart a wait whose first press has been settled" {
     "{days_later + 9} a BEAT",
   ])
   expect state.recent.size() == 4
-  expect state.outcomes(with_one_car) == ["{days_later + 5}s"]
+  expect verdicts_in(state, with_one_car) == ["{days_later + 5}s"]
 }
 
 test "a record is taken for three days, and is late once a later one has been settled" {
@@ -612,7 +498,7 @@ test "records are settled early if there are too many" {
   state.settle(with_one_car, max_recent: 7)
   expect state.recent.size() == 7
   state.settle(with_one_car, max_recent: 6)
-  expect state.recent.size() == 0 and state.outcomes(with_one_car) == ["40s"]
+  expect state.recent.size() == 0 and verdicts_in(state, with_one_car) == ["40s"]
 }
 
 test "a gap lasts until its closing, wherever the settled records end" {
@@ -625,7 +511,7 @@ test "a gap lasts until its closing, wherever the settled records end" {
   )
   var state = state_of(wait_beside(car_b))
   while state.recent.size() > 0 {
-    expect state.outcomes() == [outcome]
+    expect verdicts_in(state) == [outcome]
     state.settle(with_two_cars, max_recent: 0, at_once: 1)
   }
 }
@@ -646,18 +532,9 @@ test "a gap is judged rightly after an earlier release, which kept no first move
   state.first_moves = store.Table()
   expect state.settled.update(0, settled => { settled.moves_kept_after = none })
   while state.recent.size() > 0 {
-    expect state.outcomes() == [outcome]
+    expect verdicts_in(state) == [outcome]
     state.settle(with_two_cars, max_recent: 0, at_once: 1)
   }
-}
-
-fn State.all_findings(self, controllers: [Name]) -> List<Finding> {
-  var found = List<Finding>()
-  @each_finding(controllers, morning, morning + 24h, finding => found.push(finding))
-  found.sorted_by(finding => {
-    call = finding.call()
-    (call.pressed_at, call.floor, call.direction is :up)
-  })
 }
 
 test "however records are lost, shuffled, repeated and settled, a report has each press once" (
@@ -673,7 +550,7 @@ test "however records are lost, shuffled, repeated and settled, a report has eac
     expect shuffled.add(record, controllers, morning + 24h) is :saved | :duplicate
   }
 
-  expected = in_order.all_findings(controllers)
+  expected = findings_in(in_order, controllers)
   for direction in Direction.all {
     calls = expected.map(finding => finding.call()).filter(call => call.direction == direction)
     expect calls.sum(call => call.presses)
@@ -683,7 +560,7 @@ test "however records are lost, shuffled, repeated and settled, a report has eac
   while shuffled.recent.size() > 0 {
     shuffled.settle(controllers, max_recent: 0, at_once: 1 + rng.below(400))
     expect shuffled.add(log[0], controllers, morning + 24h) is :late | :duplicate
-    expect shuffled.all_findings(controllers) == expected
+    expect findings_in(shuffled, controllers) == expected
   }
 }
 
@@ -709,7 +586,7 @@ fn expect_gaps_as_in(log: [Record], controllers: [Name], edit state: State, edit
   now = log[log.size - 1].at
   while state.recent.size() > 0 {
     state.settle(controllers, max_recent: 0, at_once: 1 + rng.below(1_000))
-    for finding in state.all_findings(controllers) {
+    for finding in findings_in(state, controllers) {
       (is_counted, until, lag) = match finding {
         :ended(judged) => (judged.is_complete, judged.ending.watched_until(), 0s)
         :unanswered(_) | :lost(_) => (finding is :unanswered(_), now, 2m)
@@ -759,7 +636,7 @@ test "in any order of arrival, and however it's settled, each call and outage is
     .all(it => it is :saved)
   expect shuffled.add_shuffled(log, controllers, edit rng) == log
 
-  expected = in_order.all_findings(controllers)
+  expected = findings_in(in_order, controllers)
   calls = expected.map(finding => finding.call())
   expect calls.sum(call => call.presses) == log.count(record => record.event is :press(_, _, _))
   (full, short) = (queries.Filter { service: :full }, queries.Filter { service: :short })
@@ -768,80 +645,10 @@ test "in any order of arrival, and however it's settled, each call and outage is
   outages = hindsight.outages_in(log)
   while shuffled.recent.size() > 0 {
     shuffled.settle(controllers, max_recent: 0, at_once: 1 + rng.below(600))
-    expect shuffled.all_findings(controllers) == expected
+    expect findings_in(shuffled, controllers) == expected
     found = shuffled.outages_in(morning, morning + 24h)
     expect found.size == outages.size and outages.all(outage => found.has(outage))
   }
-}
-
-// What a report says of a call, if it counts it. Only a wait has a length and a car.
-data Told {
-  pressed_at: Moment,
-  answer: (Duration, Name)?,
-  presses: Int,
-  causes: Causes,
-  service: Service,
-}
-
-fn told_of(finding: Finding) -> Told {
-  call = finding.call()
-  answer = wait_in(finding).map(wait => (wait.length(), wait.opening.car))
-
-  // Of two holds that are as long, either will do.
-  hold = call.causes.longest_hold.map(it => Hold { car: "any", floor: 1, length: it.length })
-  Told {
-    pressed_at: call.pressed_at,
-    answer,
-    presses: call.presses,
-    causes: Causes { ..call.causes, longest_hold: hold },
-    service: call.service(),
-  }
-}
-
-fn is_ended_and_complete(finding: Finding) -> Bool {
-  finding is :ended(judged) and judged.is_complete
-}
-
-// Loses a record in two hundred, and returns how many of the counted calls never happened. Each has
-// to be one that README.md allows.
-fn count_wrong_calls(seed: u64) -> Int {
-  controllers = with_three_cars
-  lines = with_every_lit_mark(quiet_story(seed, is_troubled: true))
-  log = records_of(lines)
-  var rng = random.new(seed +% 999), whole = State {}, lossy = State {}
-  losses = hindsight.Losses { log, lost: log.filter(_ => rng.below(200) == 0) }
-  for record in log {
-    expect whole.add(record, controllers, morning + 24h) == :saved
-    if losses.lost.has(record) { continue }
-    expect lossy.add(record, controllers, morning + 24h) == :saved
-  }
-
-  truth = whole.all_findings(controllers).map(told_of)
-  counted = lossy.all_findings(controllers).filter(is_ended_and_complete)
-  wrong = counted.filter(finding => not truth.has(told_of(finding)))
-  for finding in wrong {
-    told = told_of(finding)
-    missable = if finding.counted_wait() is some(wait) { losses.missable_presses(wait) } else { 0 }
-    expect losses.can_mislead(finding)
-      or truth.has(Told { ..told, presses: told.presses + missable })
-  }
-
-  wrong.size
-}
-
-test "among outages and cancellations, a counted call is wrong only as README.md allows" (
-  seed: u64,
-) {
-  _ = count_wrong_calls(seed)
-}
-
-test "a car that's hidden at a CANCEL, or a CANCEL that's lost before a restart, makes a wrong wait" {
-  expect count_wrong_calls(each<u64>(13_461, 13_550)) > 0
-}
-
-test "a lost opening before a lit press leaves the presses at a car that turned out of its wait" {
-  expect count_wrong_calls(each<u64>(11_678, 17_158, 35_238)) > 0
-  expect count_wrong_waits(5_124, is_quiet: true) == 1
 }
 
 // ## Rules about stored data

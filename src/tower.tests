@@ -1,11 +1,11 @@
 import codec
 import ./causes { Causes }
+import ./drawn { Teller, bunched_story, quiet_story, turning_story }
 import ./hindsight
 import ./landings { CanceledCall }
 import ./stories {
-  Replay, Teller, apply_all, bunched_story, call_text, full_car, goes_down_from_12, left_behind_in,
-  morning, outcome_of, pressed_in, quiet_story, records_of, replay, replay_log, seconds_of,
-  turning_story, waits_among,
+  Replay, apply_all, call_text, full_car, goes_down_from_12, left_behind_in, morning, outcome_of,
+  pressed_in, records_of, replay, replay_log, seconds_of, waits_among,
 }
 
 test "a call is answered by the first car that opens at its floor to go its way" {

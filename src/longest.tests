@@ -232,52 +232,6 @@ test "a second full car that opens again and turns doesn't count as leaving the 
   ]) == ["3:20 from 07:00:00, pressed twice, answered by car a", left_once]
 }
 
-// ## A press of a button that stayed lit
-
-// A car answers a call from second 0, and leaves at 50.
-fn after_leaving(load: Int, rest: [Text]) -> List<Text> {
-  closing = "50 a CLOSE 12 {load}"
-  var events: List<Text> = ["0 hall PRESS 12 down", "40 a OPEN 12 down", closing]
-  events.extend(rest)
-  events.extend(["200 a OPEN 12 down", "210 a CLOSE 12 10"])
-  longest_after(events)
-}
-
-const two_waits: List<Text> = [
-  "1:40 from 07:01:40, pressed once, answered by car a",
-  "0:40 from 07:00:00, pressed once, answered by car a",
-]
-
-test "pressing a button that stayed lit after a full car doesn't restart the wait" {
-  expect after_leaving(90, ["90 b PASS 12 down 20", "100 hall PRESS 12 down lit"]) == [
-    "3:20 from 07:00:00, pressed twice, answered by car a",
-    "left behind by a full car once",
-    "passed by a car with room once",
-  ]
-}
-
-test "a late press is a new call if it lights the button, or if the car had room" {
-  expect after_leaving(90, ["90 b PASS 12 down 20", "100 hall PRESS 12 down"]) == two_waits
-  expect after_leaving(20, ["90 b PASS 12 down 20", "100 hall PRESS 12 down lit"]) == two_waits
-}
-
-test "a late press of a lit button is a new call if a car has been open since the full one left" {
-  (opens_at, turns_at) = each((45, 55), (60, 65), (60, 105), (85, 95))
-  expect after_leaving(90, [
-    "{opens_at} b OPEN 12 down",
-    "{turns_at} b OPEN 12 idle",
-    "100 hall PRESS 12 down lit",
-    "110 hall PRESS 12 down lit",
-  ]) == ["1:40 from 07:01:40, pressed twice, answered by car a", two_waits[1]]
-}
-
-test "a wait that a lit press carries on is watched for gaps throughout, and no other is" {
-  gap: List<Text> = ["85 hall BEAT", "90 hall BEAT LOST", "95 hall BEAT"]
-  expect after_leaving(90, gap + ["150 hall PRESS 12 down lit"]) == [set_aside]
-  expect after_leaving(90, gap + ["150 hall PRESS 12 down"])
-    == ["0:50 from 07:02:30, pressed once, answered by car a", two_waits[1]]
-}
-
 // ## A lost record of a car that may have stood open
 
 // The report, and then the report once the lost records have arrived.

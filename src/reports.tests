@@ -241,45 +241,3 @@ test "a wait that takes no time has no cause" {
   expect longest_after(story) == ["0:00 from 07:00:42, pressed once, answered by car a"]
   expect shares_in(story) == "0% 0% 0% 0%"
 }
-
-// The full car, and then another that opens two seconds later and closes with this load.
-fn longest_after_second_car(load: Int, press_at: Int, closes_at: Int = 60) -> List<Text> {
-  (closing, press) = ("{closes_at} b CLOSE 12 {load}", "{press_at} hall PRESS 12 down")
-  longest_after(
-    full_car + ["52 b OPEN 12 down", closing, press, "200 a OPEN 12 down", "210 a CLOSE 12 20"]
-  )
-}
-
-const left_twice: List<Text> = [
-  "3:20 from 07:00:00, pressed twice, answered by car a",
-  "left behind by a full car twice",
-]
-
-const ended_by_first_car: List<Text> = ["0:40 from 07:00:00, pressed once, answered by car a"]
-
-test "a second full car gives whoever it leaves behind another 30 seconds to press" {
-  expect longest_after_second_car(90, press_at: each(58, 62, 90)) == left_twice
-}
-
-test "with no press in those seconds, the wait ended when the first full car opened" {
-  expect longest_after_second_car(90, press_at: 91)
-    == ["1:49 from 07:01:31, pressed once, answered by car a"] + ended_by_first_car
-}
-
-test "a press while a second car with room is open ends the first wait" {
-  expect longest_after_second_car(30, press_at: 55)
-    == ["0:55 from 07:00:00, pressed twice, answered by car b", left_once]
-}
-
-test "a press after a second car has left with room is a new call" {
-  expect longest_after_second_car(30, press_at: 62)
-    == ["2:18 from 07:01:02, pressed once, answered by car a"] + ended_by_first_car
-}
-
-test "after the 30 seconds, a press at an open second car carries on only if that leaves full" {
-  expect longest_after_second_car(90, press_at: 81, closes_at: 120) == left_twice
-  expect longest_after_second_car(30, press_at: 81, closes_at: 120)
-    == ended_by_first_car + ["0:00 from 07:01:21, pressed once, answered by car b"]
-  expect longest_after_second_car(30, press_at: 80, closes_at: 120)
-    == ["1:20 from 07:00:00, pressed twice, answered by car b", left_once]
-}

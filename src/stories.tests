@@ -77,6 +77,18 @@ pub fn wait_beside(car_b: [Text]) -> List<Text> {
 // A call from second 0 is answered at 40, by a car that leaves just full.
 pub const full_car: List<Text> = ["0 hall PRESS 12 down", "40 a OPEN 12 down", "50 a CLOSE 12 80"]
 
+// Someone presses again while the first car stands open, and a second car opens for that press.
+pub fn beside_second_car(rest: [Text]) -> List<Text> {
+  var story: List<Text> = [
+    "0 hall PRESS 12 down",
+    "40 a OPEN 12 down",
+    "42 hall PRESS 12 down",
+    "45 b OPEN 12 down",
+  ]
+  story.extend(rest)
+  story
+}
+
 // The story as it is once its lost records have arrived.
 pub fn with_nothing_lost(story: [Text]) -> List<Text> {
   story.map(line => Text(line.trim_suffix(" LOST")))

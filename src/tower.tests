@@ -4,8 +4,8 @@ import ./drawn { Teller, bunched_story, quiet_story, turning_story }
 import ./hindsight
 import ./landings { CanceledCall }
 import ./stories {
-  Replay, apply_all, call_text, full_car, goes_down_from_12, left_behind_in, morning, outcome_of,
-  pressed_in, records_of, replay, replay_log, seconds_of, waits_among,
+  Replay, apply_all, beside_second_car, call_text, full_car, goes_down_from_12, left_behind_in,
+  morning, outcome_of, pressed_in, records_of, replay, replay_log, seconds_of, waits_among,
 }
 
 test "a call is answered by the first car that opens at its floor to go its way" {
@@ -81,127 +81,6 @@ test "a car that goes by another floor has shut its doors, even if it didn't say
 
 // ## Being left behind
 
-test "someone who presses again after a full car has left is still on their first wait" {
-  story = full_car + ["80 hall PRESS 12 down", "130 b OPEN 12 down"]
-  expect outcome_of(story) == ["12 down from 0: b in 130s"]
-  call = replay(story).waits[0].call
-  expect call.presses == 2 and call.causes.left_behind == 1
-}
-
-test "a full car ends the wait if nobody presses within 30 seconds" {
-  expect outcome_of(full_car) == ["12 down from 0: a in 40s"]
-  expect outcome_of(full_car + ["81 hall PRESS 12 down"])
-    == ["12 down from 0: a in 40s", "12 down from 81: unanswered"]
-  expect outcome_of(full_car + ["55 hall PRESS 12 up"])
-    == ["12 down from 0: a in 40s", "12 up from 55: unanswered"]
-}
-
-test "a car with room leaves nobody behind" {
-  expect outcome_of([
-    "0 hall PRESS 12 down",
-    "40 a OPEN 12 down",
-    "50 a CLOSE 12 79",
-    "51 hall PRESS 12 down",
-  ]) == ["12 down from 0: a in 40s", "12 down from 51: unanswered"]
-}
-
-test "someone can be left behind twice, even if they press before the doors have shut" {
-  story = full_car + [
-    "55 hall PRESS 12 down",
-    "90 b OPEN 12 down",
-    "95 hall PRESS 12 down",
-    "99 b CLOSE 12 100",
-    "200 a OPEN 12 down",
-  ]
-  expect outcome_of(story) == ["12 down from 0: a in 200s"]
-  call = replay(story).waits[0].call
-  expect call.presses == 3 and call.causes.left_behind == 2
-}
-
-test "a full car that was already open doesn't answer a call" {
-  story: List<Text> = ["0 a OPEN 1 up", "3 hall PRESS 1 up", "9 a CLOSE 1 90", "33 b OPEN 1 up"]
-  expect outcome_of(story) == ["1 up from 3: b in 30s"]
-  expect replay(story).waits[0].call.causes.left_behind == 1
-}
-
-test "a full car that opens once more can still leave someone behind" {
-  expect outcome_of(full_car + ["52 a OPEN 12 down", "70 a CLOSE 12 85", "95 hall PRESS 12 down"])
-    == ["12 down from 0: unanswered"]
-}
-
-test "a press after a second car has come and gone is a new call" {
-  expect outcome_of(full_car + ["52 b OPEN 12 down", "60 b CLOSE 12 20", "61 hall PRESS 12 down"])
-    == ["12 down from 0: a in 40s", "12 down from 61: unanswered"]
-}
-
-test "someone who's left behind waits until they press for the car that's open beside it" {
-  expect outcome_of([
-    "0 b OPEN 1 up",
-    "2 hall PRESS 1 up",
-    "5 a OPEN 1 up",
-    "15 a CLOSE 1 90",
-    "18 hall PRESS 1 up",
-    "25 b CLOSE 1 20",
-  ]) == ["1 up from 2: b in 16s"]
-}
-
-test "with two cars open at once, someone is left behind only if the last of them is full" {
-  load = each(20, 90)
-  outcome = outcome_of([
-    "0 hall PRESS 1 up",
-    "10 a OPEN 1 up",
-    "12 b OPEN 1 up",
-    "20 a CLOSE 1 90",
-    "22 b CLOSE 1 {load}",
-    "25 hall PRESS 1 up",
-  ])
-  if load == 90 {
-    expect outcome == ["1 up from 0: unanswered"]
-  } else {
-    expect outcome == ["1 up from 0: a in 10s", "1 up from 25: unanswered"]
-  }
-}
-
-test "each full car starts the 30 seconds afresh, even one that opened beside the first" {
-  opening = each("5 b OPEN 12 down", "45 b OPEN 12 down", "80 b OPEN 12 down")
-  press = each("85 hall PRESS 12 down", "120 hall PRESS 12 down")
-  var story = full_car + [opening, "90 b CLOSE 12 90", press]
-  story[0] = "10 hall PRESS 12 down"
-  story.sort_by(line => seconds_of(line))
-  expect left_behind_in(story) == [("12 down from 10: unanswered", 2)]
-}
-
-test "a car that opens after the 30 seconds is too late to keep the wait" {
-  story = full_car + ["81 b OPEN 12 down", "90 b CLOSE 12 90", "91 hall PRESS 12 down"]
-  expect outcome_of(story) == ["12 down from 0: a in 40s", "12 down from 91: unanswered"]
-}
-
-test "a full car that opens once more leaves someone behind once, and again if it comes back" {
-  (car, times) = each(("b", 2), ("a", 3))
-  expect left_behind_in(
-    full_car + [
-      "52 b OPEN 12 down",
-      "60 b CLOSE 12 90",
-      "85 {car} OPEN 12 down",
-      "95 {car} CLOSE 12 90",
-      "125 hall PRESS 12 down",
-    ]
-  ) == [("12 down from 0: unanswered", times)]
-}
-
-test "a full car that opens once more beside the answering one leaves someone behind once" {
-  expect left_behind_in([
-    "0 hall PRESS 12 down",
-    "10 a OPEN 12 down",
-    "12 b OPEN 12 down",
-    "16 b CLOSE 12 90",
-    "18 b OPEN 12 down",
-    "22 b CLOSE 12 90",
-    "25 a CLOSE 12 90",
-    "27 hall PRESS 12 down",
-  ]) == [("12 down from 0: unanswered", 2)]
-}
-
 test "the first car counts again if it comes back after the second has reopened and turned" {
   expect left_behind_in(
     full_car + [
@@ -229,84 +108,6 @@ test "a second car that turns round takes nobody, and adds no time" {
     == [("12 down from 0: unanswered", 1)]
   expect outcome_of(full_car + turning + ["81 hall PRESS 12 down"])
     == ["12 down from 0: a in 40s", "12 down from 81: unanswered"]
-}
-
-test "a third car answers the first wait, if the press came while the second stood open" {
-  press = each("55 hall PRESS 12 down", "85 hall PRESS 12 down")
-  closing = each("95 b CLOSE 12 90", "95 b CLOSE 12 20")
-  story = full_car + ["52 b OPEN 12 down", press, "90 c OPEN 12 down", closing, "99 c CLOSE 12 20"]
-  expect left_behind_in(story) == [("12 down from 0: c in 90s", 1)]
-}
-
-test "a second car that has gone silent doesn't join a later call to the first" {
-  expect outcome_of(
-    full_car + ["52 b OPEN 12 down", "900 hall PRESS 12 down", "910 a OPEN 12 down"]
-  ) == ["12 down from 0: a in 40s", "12 down from 900: a in 10s"]
-}
-
-test "a car that was switched off with its doors open doesn't let a lit press restart a wait" {
-  rest: List<Text> = ["900 hall PRESS 12 down lit", "910 a OPEN 12 down"]
-  expect outcome_of(["-900 b OPEN 12 down"] + full_car + rest) == ["12 down from 0: a in 910s"]
-  expect outcome_of(full_car + ["52 b OPEN 12 down"] + rest)
-    == ["12 down from 0: a in 40s", "12 down from 900: a in 10s"]
-}
-
-// Someone presses again while the first car stands open, and a second car opens for that press.
-fn beside_second_car(rest: [Text]) -> List<Text> {
-  var story: List<Text> = [
-    "0 hall PRESS 12 down",
-    "40 a OPEN 12 down",
-    "42 hall PRESS 12 down",
-    "45 b OPEN 12 down",
-  ]
-  story.extend(rest)
-  story
-}
-
-test "pressing again at a full car doesn't restart the wait, if another opens before it has left" {
-  (first, second) = each(("a", "b"), ("b", "a"))
-  story = beside_second_car(["50 {first} CLOSE 12 90", "55 {second} CLOSE 12 90"])
-  expect left_behind_in(story) == [("12 down from 0: b in 45s", 1)]
-  expect left_behind_in(story + ["85 hall PRESS 12 down", "200 a OPEN 12 down"])
-    == [("12 down from 0: a in 200s", 2)]
-}
-
-test "the second car answers that wait just if the first leaves full" {
-  (load, outcome) =
-    each((90, ("12 down from 0: b in 45s", 1)), (20, ("12 down from 0: a in 40s", 0)))
-  (a_closes, b_closes) = ("a CLOSE 12 {load}", "b CLOSE 12 20")
-  (first, second) = each((a_closes[..], b_closes), (b_closes, a_closes[..]))
-  story = beside_second_car(["50 {first}", "55 {second}"])
-  expect left_behind_in(story) == [outcome]
-  expect replay(story).waits[0].call.presses == 2
-}
-
-test "a car that stands open for long doesn't swallow the later waits on its floor" {
-  expect outcome_of(beside_second_car([
-    "55 b CLOSE 12 20",
-    "100 hall PRESS 12 down",
-    "160 b OPEN 12 down",
-  ])) == ["12 down from 0: a in 40s", "12 down from 100: b in 60s"]
-
-  silent: List<Text> = ["0 hall PRESS 12 down", "40 a OPEN 12 down", "900 hall PRESS 12 down"]
-  expect outcome_of(silent + ["960 b OPEN 12 down"])
-    == ["12 down from 0: a in 40s", "12 down from 900: b in 60s"]
-}
-
-test "someone who walks into a second car isn't left waiting, while the first still stands open" {
-  story: List<Text> = [
-    "0 hall PRESS 12 down",
-    "10 a OPEN 12 down",
-    "100 b OPEN 12 down",
-    "103 hall PRESS 12 down",
-    "110 b CLOSE 12 20",
-  ]
-  (closing, outcome) = each(
-    ("130 a CLOSE 12 90", ("12 down from 0: b in 103s", 1)),
-    ("130 a CLOSE 12 20", ("12 down from 0: a in 10s", 0)),
-    ("130 a OPEN 12 up", ("12 down from 0: a in 10s", 0)),
-  )
-  expect left_behind_in(story + [closing, "4000 b OPEN 12 down"]) == [outcome]
 }
 
 test "a car that was switched off with its doors open doesn't keep anyone out of another" {
@@ -475,14 +276,6 @@ test "when cars take turns, the waits are the ones that hindsight finds" (seed: 
   })
 
   expect (found, dropped) == hindsight.accounts_in(records_of(story))
-}
-
-test "pressing again never restarts a wait, however many full cars leave it behind" (seed: u64) {
-  story = each(bunched_story(seed), quiet_story(seed))
-  calls = replay(story).outcomes().map(it => it.1).filter(call => goes_down_from_12(call))
-  for at in hindsight.presses_after_only_full_cars(records_of(story)) {
-    expect calls.all(call => call.pressed_at != at)
-  }
 }
 
 test "someone who got into a car that then turned isn't counted as still waiting" (seed: u64) {

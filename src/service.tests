@@ -109,11 +109,11 @@ const pressing_again: List<Text> = [
 
 const walking_in: List<Text> = ["100 b OPEN 12 down", "102 hall PRESS 12 down", "110 b CLOSE 12 10"]
 
-test "the caller got in, if nothing follows" {
+test "whoever pressed at a car that goes out of service got in, if nothing follows" {
   expect longest_after(out_while_open) == ["0:40 from 07:00:00, pressed twice, answered by car a"]
 }
 
-test "the caller waits from their press at the open car, if they press again" {
+test "whoever pressed at a car that goes out of service waits from then, if they press again" {
   expect longest_after(out_while_open + pressing_again) == [
     "0:58 from 07:00:42, pressed twice, answered by car b",
     "car a was out of service for 0:54",
@@ -121,7 +121,7 @@ test "the caller waits from their press at the open car, if they press again" {
   ]
 }
 
-test "someone who walks into another car later has no cause" {
+test "someone who walks into another car after one has gone out of service has no cause" {
   expect longest_after(out_while_open + walking_in) == [
     "0:40 from 07:00:00, pressed twice, answered by car a",
     "0:00 from 07:01:42, pressed once, answered by car b",

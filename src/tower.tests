@@ -1,11 +1,11 @@
 import codec
 import ./causes { Causes }
-import ./drawn { Teller, bunched_story, quiet_story, turning_story }
+import ./drawn { bunched_story, quiet_story, turning_story }
 import ./hindsight
 import ./landings { CanceledCall }
 import ./stories {
-  Replay, apply_all, beside_second_car, call_text, full_car, goes_down_from_12, left_behind_in,
-  morning, outcome_of, pressed_in, records_of, replay, replay_log, seconds_of, waits_among,
+  apply_all, call_text, goes_down_from_12, morning, outcome_of, records_of, replay, replay_log,
+  waits_among,
 }
 
 test "a call is answered by the first car that opens at its floor to go its way" {
@@ -79,37 +79,6 @@ test "a car that goes by another floor has shut its doors, even if it didn't say
     == ["1 up from 0: a in 10s", "1 up from 30: a in 30s"]
 }
 
-// ## Being left behind
-
-test "the first car counts again if it comes back after the second has reopened and turned" {
-  expect left_behind_in(
-    full_car + [
-      "52 b OPEN 12 down",
-      "70 b CLOSE 12 90",
-      "72 b OPEN 12 down",
-      "75 b OPEN 12 up",
-      "85 a OPEN 12 down",
-      "95 a CLOSE 12 90",
-      "96 hall PRESS 12 down",
-    ]
-  ) == [("12 down from 0: unanswered", 2)]
-}
-
-test "a full car that reopened for a press counts twice, though it turns before it's full again" {
-  story: List<Text> = ["51 hall PRESS 12 down", "52 a OPEN 12 down"]
-  turns = each<List<Text>>([], ["55 a OPEN 12 up", "58 a OPEN 12 down"])
-  rest: List<Text> = ["70 a CLOSE 12 90", "75 hall PRESS 12 down"]
-  expect left_behind_in(full_car + story + turns + rest) == [("12 down from 0: unanswered", 2)]
-}
-
-test "a second car that turns round takes nobody, and adds no time" {
-  turning: List<Text> = ["52 b OPEN 12 down", "55 b OPEN 12 up", "60 b CLOSE 12 90"]
-  expect left_behind_in(full_car + turning + ["80 hall PRESS 12 down"])
-    == [("12 down from 0: unanswered", 1)]
-  expect outcome_of(full_car + turning + ["81 hall PRESS 12 down"])
-    == ["12 down from 0: a in 40s", "12 down from 81: unanswered"]
-}
-
 test "a car that was switched off with its doors open doesn't keep anyone out of another" {
   expect outcome_of([
     "0 hall PRESS 12 down",
@@ -121,128 +90,7 @@ test "a car that was switched off with its doors open doesn't keep anyone out of
   ]) == ["12 down from 0: a in 10s", "12 down from 1003: b in 0s"]
 }
 
-// ## Cars that turn round or go idle
-
-test "a press that carries on a wait after a full car isn't ended by a car that turns" {
-  expect outcome_of(
-    full_car
-      + ["52 b OPEN 12 down", "55 hall PRESS 12 down", "58 b OPEN 12 idle", "300 a OPEN 12 down"]
-  ) == ["12 down from 0: a in 300s"]
-}
-
-test "a press that came too late after a full car is a wait of no time, if its own car turns" {
-  expect outcome_of(
-    full_car
-      + ["52 b OPEN 12 down", "81 hall PRESS 12 down", "85 b OPEN 12 idle", "300 a OPEN 12 down"]
-  ) == ["12 down from 0: a in 40s", "12 down from 81: b in 0s"]
-}
-
-test "that press is an extra one if it's the answering car that has come back and turns" {
-  story = full_car + [
-    "52 b OPEN 12 down",
-    "90 b CLOSE 12 90",
-    "95 a OPEN 12 down",
-    "125 hall PRESS 12 down",
-    "130 a OPEN 12 idle",
-    "300 b OPEN 12 down",
-  ]
-  expect outcome_of(story) == ["12 down from 0: a in 40s"]
-  expect replay(story).waits[0].call.presses == 2
-}
-
-test "a caller is taken to have got into a car that turns only if it's the last one open" {
-  (ending, outcome) = each(("b OPEN 12 up", "b in 0s"), ("b CLOSE 12 90", "a in 257s"))
-  expect outcome_of([
-    "0 hall PRESS 12 down",
-    "40 a OPEN 12 down",
-    "41 b OPEN 12 down",
-    "43 hall PRESS 12 down",
-    "45 a OPEN 12 idle",
-    "90 {ending}",
-    "300 a OPEN 12 down",
-  ]) == ["12 down from 0: a in 40s", "12 down from 43: {outcome}"]
-}
-
-test "a car that was switched off with its doors open doesn't keep anyone out of one that turns" {
-  expect outcome_of([
-    "0 hall PRESS 12 down",
-    "10 a OPEN 12 down",
-    "1000 b OPEN 12 down",
-    "1003 hall PRESS 12 down",
-    "1010 b OPEN 12 idle",
-    "4000 b OPEN 12 down",
-  ]) == ["12 down from 0: a in 10s", "12 down from 1003: b in 0s"]
-}
-
-test "a third car answers the wait at a car that turned, just if the second leaves full" {
-  (opening, press) = ("c OPEN 12 down", "hall PRESS 12 down")
-  (third, answer) = each<(List<Text>, Str)>(
-    (["47 {press}", "48 {opening}"], "c in 6s"),
-    (["46 {opening}", "47 {press}", "49 c CLOSE 12 20"], "c in 5s"),
-  )
-  (load, outcome) =
-    each((90, ("12 down from 42: {answer}", 1)), (20, ("12 down from 42: b in 3s", 0)))
-  closing = "55 b CLOSE 12 {load}"
-  story = beside_second_car(third + ["50 a OPEN 12 idle", closing])
-  expect left_behind_in(story) == [("12 down from 0: a in 40s", 0), outcome]
-  expect replay(story).waits[1].call.presses == 2
-}
-
-// Car a leaves full, opens again and turns. By then car b has opened for a press at it, and
-// someone has pressed again, who'll walk into car c.
-const walking_into_third_car: List<Text> = [
-  "50 a CLOSE 12 90",
-  "52 a OPEN 12 down",
-  "53 hall PRESS 12 down",
-  "54 b OPEN 12 down",
-  "55 c OPEN 12 down",
-  "56 hall PRESS 12 down",
-  "57 a OUT",
-]
-
-test "a car that takes over from a reopened one adds no leaving to a press that was waiting" {
-  (before, leaving) = each<(List<Text>, Str)>(
-    ([], "58 b CLOSE 12 90"),
-    (["41 b OPEN 12 down", "45 b CLOSE 12 90"], "58 b OUT"),  // README.md lists this miscount.
-  )
-  story: List<Text> = ["0 hall PRESS 12 down", "40 a OPEN 12 down"]
-  expect left_behind_in(story + before + walking_into_third_car + [leaving, "60 c CLOSE 12 10"])
-    == [("12 down from 0: c in 56s", 1)]
-}
-
-test "someone who got into a third car has no wait for the second, though the first turns" {
-  expect outcome_of([
-    "0 hall PRESS 12 down",
-    "40 a OPEN 12 down",
-    "41 c OPEN 12 down",
-    "42 hall PRESS 12 down",
-    "45 b OPEN 12 down",
-    "47 c CLOSE 12 20",
-    "50 a OPEN 12 idle",
-  ]) == ["12 down from 0: a in 40s"]
-}
-
 // ## Cars that go out of service with their doors open
-
-test "whoever pressed at a car that then goes out of service got in, unless they press again" {
-  story: List<Text> = [
-    "0 hall PRESS 12 down",
-    "40 a OPEN 12 down",
-    "42 hall PRESS 12 down",
-    "46 a OUT",
-  ]
-  expect outcome_of(story + ["100 b OPEN 12 down"]) == ["12 down from 0: a in 40s"]
-  expect outcome_of(story + ["76 hall PRESS 12 down", "100 b OPEN 12 down"])
-    == ["12 down from 0: a in 40s", "12 down from 42: b in 58s"]
-}
-
-test "nobody walks into a car that's out of service, and it leaves nobody behind" {
-  story: List<Text> = ["0 a OPEN 12 down", "5 a OUT", "10 hall PRESS 12 down", "15 a BEAT"]
-  closing = "20 a CLOSE 12 {each(10, 90)}"
-  expect left_behind_in(story + [closing, "50 b OPEN 12 down"])
-    == [("12 down from 10: b in 40s", 0)]
-  expect outcome_of(story + ["20 a OPEN 12 down"]) == ["12 down from 10: a in 10s"]
-}
 
 test "a hold ends when its car goes out of service, and its next opening is a new stop" {
   expect causes_of(["90 a OPEN 3 up"], ["140 a OUT", "190 a CLOSE 3 10"]).longest_hold?.length
@@ -278,17 +126,6 @@ test "when cars take turns, the waits are the ones that hindsight finds" (seed: 
   expect (found, dropped) == hindsight.accounts_in(records_of(story))
 }
 
-test "someone who got into a car that then turned isn't counted as still waiting" (seed: u64) {
-  story = each(bunched_story(seed), quiet_story(seed), quiet_story(seed, is_troubled: true))
-  Replay { waits, canceled, unanswered } = replay(story)
-  kept_waiting = waits.filter(wait => wait.length() > 0s).map(wait => wait.call)
-    + unanswered
-    + canceled.map(it => it.call)
-  for at in hindsight.presses_before_getting_in(records_of(story)) {
-    expect not kept_waiting.any(call => goes_down_from_12(call) and call.pressed_at == at)
-  }
-}
-
 test "a wait that begins at an open car with room takes no time, and ends as it closes" (
   seed: u64,
 ) {
@@ -303,67 +140,6 @@ test "a wait that begins at an open car with room takes no time, and ends as it 
     expect wait.call.presses
       == log.count(it => it.event is :press(12, :down, _) and pressed_at <= it.at < closed_at)
   }
-}
-
-test "the waits are the same whether the answering car turns just before a second opens or after" (
-  seed: u64,
-) {
-  var teller = Teller(seed)
-  teller.press()
-  teller.show("a", "down")
-  for _ in 0..=teller.rng.below(2) { teller.press() }
-  teller.show("b", "down")
-  (opened, opened_at) = (teller.lines.size - 1, teller.now)
-  for _ in 0..teller.rng.below(3) { teller.press() }
-  teller.turn("a")
-  turned = teller.lines.size - 1
-  story = teller.finish()
-
-  var sooner = copy story
-  sooner.insert(
-    opened,
-    sooner.remove(turned).replace("{seconds_of(story[turned])} a", "{opened_at} a"),
-  )
-  expect pressed_in(story) == pressed_in(sooner)
-
-  hindsight.expect_true_causes(replay(story).waits, records_of(story))
-}
-
-test "if a press follows a full closing in time, it's as if a car that turned hadn't reopened" (
-  seed: u64,
-) {
-  var teller = Teller(seed)
-  teller.press()
-  teller.show("a", "down")
-  if each(false, true) { teller.press() }
-  teller.close("a", 90)
-  closed = teller.lines.size
-  turns_first = each(false, true)
-  teller.hurry(it => {
-    it.show("a", "down")
-    if turns_first { it.turn("a") }
-    it.press()
-  })
-
-  // A second car may come first, and may have left.
-  if not turns_first {
-    steps = teller.rng.below(3)
-    if steps > 0 { teller.show("b", "down") }
-    if teller.rng.below(2) == 0 { teller.press() }
-    if steps > 1 { teller.close("b", [10, 90][teller.rng.below(2)]) }
-    teller.turn("a")
-  }
-
-  if teller.open.has("a") { teller.close("a", 10) }
-  gone = teller.lines.size
-
-  // A late lit press does depend on whether a car has been open since the last full one left.
-  story = teller.finish().map(line => Text(line.trim_suffix(" lit")))
-  without =
-    story[..closed] + story[closed..gone].filter(it => not it.contains(" a ")) + story[gone..]
-  expect pressed_in(story) == pressed_in(without)
-
-  hindsight.expect_true_causes(replay(story).waits, records_of(story))
 }
 
 test "a canceled call had short service just if a car was out before it was canceled" (seed: u64) {

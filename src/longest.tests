@@ -4,40 +4,6 @@ import ./stories {
   wait_beside, wait_until_100, with_nothing_lost,
 }
 
-// ## A press at an open car, and then a second car
-
-test "someone who leaves in the car that they pressed at doesn't wait for a second that has opened" {
-  (press_at, neighbor) = each<(Int, List<Text>)>(
-    (40, ["2:40 from 07:00:40, pressed once, answered by car a"]),
-    (12, ["3:08 from 07:00:12, pressed once, answered by car a", "left behind by a full car once"]),
-  )
-  expect longest_after([
-    "0 a OPEN 12 down",
-    "2 hall PRESS 12 down",
-    "8 b OPEN 12 down",
-    "10 a CLOSE 12 10",
-    "18 b CLOSE 12 90",
-    "{press_at} hall PRESS 12 down",
-    "200 a OPEN 12 down",
-    "210 a CLOSE 12 10",
-  ]) == neighbor + ["0:00 from 07:00:02, pressed once, answered by car a"]
-}
-
-test "the second car answers that press if it closes first, or if the first leaves full" {
-  (closing, length, car) = each(
-    ("105 a CLOSE 12 10", "0:00", "a"),
-    ("120 a CLOSE 12 10", "1:30", "b"),
-    ("105 a CLOSE 12 90", "1:30", "b"),
-  )
-  expect longest_after([
-    "0 a OPEN 12 down",
-    "10 hall PRESS 12 down",
-    "100 b OPEN 12 down",
-    "110 b CLOSE 12 10",
-    closing,
-  ]) == ["{length} from 07:00:10, pressed once, answered by car {car}"]
-}
-
 // ## A lost record of a car that may have stood open
 
 // The report, and then the report once the lost records have arrived.

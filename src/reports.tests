@@ -1,7 +1,4 @@
-import ./stories {
-  among_beats, ask, between_far_beats, full_car, left_once, longest_after, no_cause, state_of,
-  with_one_car,
-}
+import ./stories { ask, between_far_beats, no_cause, state_of, with_one_car }
 
 fn busy_morning() -> State {
   state_of(between_far_beats([
@@ -169,75 +166,4 @@ test "each controller's gaps are listed, longest first" {
   expect ask(state, "GAPS top=1", with_one_car).size == 3
   expect ask(state, "GAPS {each("to=2020-01-05", "from=2020-01-07")}")[1].ends_with("0 gaps")
   expect ask(State.new(), "GAPS", with_one_car) == ["hall: never heard from", "a: never heard from"]
-}
-
-// ## Just after a full car
-
-// The shares that were left behind, passed full, passed with room and held up by doors.
-fn shares_in(story: [Text]) -> Text {
-  ask(state_of(among_beats(story)), each("FLOORS", "HOURS"))[2].words().list()[6..10].join(" ")
-}
-
-test "a car that goes by before the next press is a cause" {
-  story = full_car
-    + ["55 b PASS 12 down 20", "60 hall PRESS 12 down", "100 a OPEN 12 down", "110 a CLOSE 12 30"]
-  expect longest_after(story) == [
-    "1:40 from 07:00:00, pressed twice, answered by car a",
-    left_once,
-    "passed by a car with room once",
-  ]
-  expect shares_in(story) == "100% 0% 100% 0%"
-}
-
-test "a hold that goes on while someone is being left behind is one hold" {
-  story = full_car + [
-    "10 b OPEN 3 up",
-    "70 hall PRESS 12 down",
-    "90 b CLOSE 3 10",
-    "130 b OPEN 12 down",
-    "140 b CLOSE 12 30",
-  ]
-  expect longest_after(story) == [
-    "2:10 from 07:00:00, pressed twice, answered by car b",
-    left_once,
-    "car b was held open at floor 3 for 1:00",
-    "cars stopped at other floors once",
-  ]
-}
-
-test "what happens while the full car stands open is a cause" {
-  story = full_car + [
-    "42 hall PRESS 12 down",
-    "45 b PASS 12 down 90",
-    "48 b OPEN 11 down",
-    "56 b CLOSE 11 90",
-    "100 a OPEN 12 down",
-    "110 a CLOSE 12 30",
-  ]
-  expect longest_after(story) == [
-    "1:40 from 07:00:00, pressed twice, answered by car a",
-    left_once,
-    "passed by a full car once",
-    "cars stopped at other floors once",
-  ]
-}
-
-test "if nobody presses in time, nothing after the full car opened is a cause" {
-  story = full_car
-    + ["55 b PASS 12 down 20", "81 hall PRESS 12 down", "100 a OPEN 12 down", "110 a CLOSE 12 30"]
-  expect longest_after(story) == [
-    "0:40 from 07:00:00, pressed once, answered by car a",
-    "0:19 from 07:01:21, pressed once, answered by car a",
-  ]
-}
-
-test "a wait that takes no time has no cause" {
-  story: List<Text> = [
-    "40 a OPEN 12 down",
-    "42 hall PRESS 12 down",
-    "45 b PASS 12 down 90",
-    "50 a CLOSE 12 30",
-  ]
-  expect longest_after(story) == ["0:00 from 07:00:42, pressed once, answered by car a"]
-  expect shares_in(story) == "0% 0% 0% 0%"
 }

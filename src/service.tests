@@ -1,8 +1,11 @@
 // What the committee reads about cars that are out of service.
+import ./drawn { quiet_story }
+import ./hindsight
+import ./landings { CanceledCall }
 import ./state { State }
 import ./stories {
-  among_beats, ask, deliver, left_once, longest_after, no_cause, report_on, set_aside, state_of,
-  wait_beside, wait_until_100, with_two_cars,
+  among_beats, ask, deliver, left_once, longest_after, no_cause, records_of, replay_log, report_on,
+  set_aside, state_of, wait_beside, wait_until_100, with_two_cars,
 }
 
 test "a wait is counted while a car is silent, just if that has said that it's out of service" {
@@ -178,6 +181,18 @@ test "a canceled call had short service just if a car was out by its first CANCE
   ]
   expect by_service(events) == outcome
   expect by_service(events + ["50 a OPEN 12 down"]) == ["", "0:50"]
+}
+
+test "in drawn stories, a canceled call had short service just if a car was out before its CANCEL" (
+  seed: u64,
+) {
+  log = records_of(quiet_story(seed, is_troubled: true))
+  outages = hindsight.outages_in(log)
+  for CanceledCall { call, watched_until, .. } in replay_log(log).canceled {
+    is_over_at_once = watched_until <= call.pressed_at + 3s
+    canceled_at = if is_over_at_once { watched_until } else { watched_until - 30s }
+    expect (call.service() is :short) == hindsight.is_short(call.pressed_at, canceled_at, outages)
+  }
 }
 
 test "a call that's set aside or has no answer is in one kind of service too" {

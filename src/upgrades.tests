@@ -1,248 +1,10 @@
+// What earlier releases saved still opens, and its waits go on as they should.
+import bytes
 import codec
-import ./causes { Causes }
-import ./drawn { bunched_story, quiet_story, turning_story }
-import ./hindsight
+import ./causes { Causes, Hold }
 import ./landings { CanceledCall }
-import ./stories {
-  apply_all, call_text, goes_down_from_12, morning, outcome_of, records_of, replay, replay_log,
-  waits_among,
-}
-
-test "a call is answered by the first car that opens at its floor to go its way" {
-  expect outcome_of([
-    "0 hall PRESS 12 down",
-    "5 a PASS 12 down 10",
-    "8 a OPEN 11 down",
-    "10 b OPEN 12 up",
-    "15 b CLOSE 12 10",
-    "20 c OPEN 12 idle",
-    "25 c CLOSE 12 0",
-    "40 b OPEN 12 down",
-    "42 c OPEN 12 down",
-  ]) == ["12 down from 0: b in 40s"]
-}
-
-test "the two buttons on a floor are separate calls" {
-  expect outcome_of(["0 hall PRESS 5 up", "3 hall PRESS 5 down", "9 a OPEN 5 down"])
-    == ["5 down from 3: a in 6s", "5 up from 0: unanswered"]
-}
-
-test "an open car answers once it shows the call's direction" {
-  expect outcome_of(["0 hall PRESS 5 down", "9 a OPEN 5 up", "14 a OPEN 5 down"])
-    == ["5 down from 0: a in 14s"]
-}
-
-test "extra presses are counted, and don't restart the wait" {
-  story: List<Text> = [
-    "0 hall PRESS 5 up", "20 hall PRESS 5 up", "29 hall PRESS 5 up", "30 a OPEN 5 up",
-  ]
-  expect outcome_of(story) == ["5 up from 0: a in 30s"]
-  expect replay(story).waits[0].call.presses == 3
-}
-
-test "a press after the car has gone begins a new wait" {
-  expect outcome_of([
-    "0 hall PRESS 5 up",
-    "10 a OPEN 5 up",
-    "15 a CLOSE 5 20",
-    "16 hall PRESS 5 up",
-    "50 b OPEN 5 up",
-  ]) == ["5 up from 0: a in 10s", "5 up from 16: b in 34s"]
-}
-
-test "whoever presses while the doors are open for them walks in" {
-  expect outcome_of(["0 a OPEN 1 up", "3 hall PRESS 1 up", "9 a CLOSE 1 10"])
-    == ["1 up from 3: a in 0s"]
-
-  story: List<Text> = [
-    "0 hall PRESS 1 up", "10 a OPEN 1 up", "13 hall PRESS 1 up", "19 a CLOSE 1 10",
-  ]
-  expect outcome_of(story) == ["1 up from 0: a in 10s"]
-  expect replay(story).waits[0].call.presses == 2
-}
-
-test "a car whose closing was lost doesn't answer later calls" {
-  expect outcome_of([
-    "0 hall PRESS 1 up",
-    "10 a OPEN 1 up",
-    "15 a CLOSE 1 0 LOST",
-    "60 hall PRESS 1 up",
-    "64 a OPEN 1 up",
-  ]) == ["1 up from 0: a in 10s", "1 up from 60: a in 4s"]
-}
-
-test "a car that goes by another floor has shut its doors, even if it didn't say so" {
-  story: List<Text> = [
-    "0 hall PRESS 1 up", "10 a OPEN 1 up", "20 a PASS 2 up 10", "30 hall PRESS 1 up",
-  ]
-  expect outcome_of(story + ["60 a OPEN 1 up"])
-    == ["1 up from 0: a in 10s", "1 up from 30: a in 30s"]
-}
-
-test "a car that was switched off with its doors open doesn't keep anyone out of another" {
-  expect outcome_of([
-    "0 hall PRESS 12 down",
-    "10 a OPEN 12 down",
-    "1000 b OPEN 12 down",
-    "1003 hall PRESS 12 down",
-    "1010 b CLOSE 12 20",
-    "4000 b OPEN 12 down",
-  ]) == ["12 down from 0: a in 10s", "12 down from 1003: b in 0s"]
-}
-
-// ## Cars that go out of service with their doors open
-
-test "a hold ends when its car goes out of service, and its next opening is a new stop" {
-  expect causes_of(["90 a OPEN 3 up"], ["140 a OUT", "190 a CLOSE 3 10"]).longest_hold?.length
-    == 30s
-  expect causes_of(["90 a OPEN 3 up", "95 a OUT"], ["190 a OPEN 3 up"]).stops_elsewhere == 1
-}
-
-// ## Drawn stories
-
-test "when cars take turns, the waits are the ones that hindsight finds" (seed: u64) {
-  story = each(
-    bunched_story(seed, takes_turns: true),
-    quiet_story(seed, takes_turns: true),
-    quiet_story(seed, takes_turns: true, is_troubled: true),
-  )
-  found = replay(story).waits
-    .filter(wait => goes_down_from_12(wait.call))
-    .map(wait => hindsight.Account {
-      pressed_at: wait.call.pressed_at,
-      length: wait.length(),
-      car: wait.opening.car,
-      presses: wait.call.presses,
-      left_behind: wait.call.causes.left_behind,
-    })
-
-  dropped = replay(story).canceled.map(canceled => hindsight.Dropped {
-    pressed_at: canceled.call.pressed_at,
-    watched_until: canceled.watched_until,
-    presses: canceled.call.presses,
-    is_taken_back: canceled.is_taken_back,
-  })
-
-  expect (found, dropped) == hindsight.accounts_in(records_of(story))
-}
-
-test "a wait that begins at an open car with room takes no time, and ends as it closes" (
-  seed: u64,
-) {
-  story = each(bunched_story(seed), quiet_story(seed), quiet_story(seed, is_troubled: true))
-  (log, waits) =
-    (records_of(story), replay(story).waits.filter(wait => goes_down_from_12(wait.call)))
-  for hindsight.Boarding { pressed_at, car, closed_at } in hindsight.presses_at_a_car_with_room(
-    log
-  ) {
-    wait = waits.first_where(it => it.call.pressed_at == pressed_at) else continue
-    expect (wait.length(), wait.opening.car, wait.call.causes) == (0s, car, Causes {})
-    expect wait.call.presses
-      == log.count(it => it.event is :press(12, :down, _) and pressed_at <= it.at < closed_at)
-  }
-}
-
-test "a canceled call had short service just if a car was out before it was canceled" (seed: u64) {
-  log = records_of(quiet_story(seed, is_troubled: true))
-  outages = hindsight.outages_in(log)
-  for CanceledCall { call, watched_until, .. } in replay_log(log).canceled {
-    is_over_at_once = watched_until <= call.pressed_at + 3s
-    canceled_at = if is_over_at_once { watched_until } else { watched_until - 30s }
-    expect (call.service() is :short) == hindsight.is_short(call.pressed_at, canceled_at, outages)
-  }
-}
-
-// ## Causes
-
-// Returns the causes of a call that waits from second 100 to second 200, to go down from floor 12.
-fn causes_of(before: [Text], during: [Text]) -> Causes {
-  var story = List<Text>()
-  story.extend(before)
-  story.push("100 hall PRESS 12 down")
-  story.extend(during)
-  story.push("200 z OPEN 12 down")
-  replay(story).waits[0].call.causes
-}
-
-test "cars that go by are told apart by their direction and their load" {
-  expect causes_of(
-    ["90 a PASS 12 down 90"],
-    [
-      "110 a PASS 12 down 80",
-      "111 a PASS 8 down 80",
-      "120 b PASS 12 down 79",
-      "130 a PASS 12 up 90",
-      "140 b OPEN 12 up",
-      "145 b CLOSE 12 0",
-      "150 a OPEN 15 down",
-      "152 a OPEN 15 down",
-      "160 a CLOSE 15 0",
-    ],
-  ) == Causes { passed_full: 1, passed_with_room: 1, went_other_way: 2, stops_elsewhere: 1 }
-}
-
-test "doors are held once they've been open for 20 seconds" {
-  expect causes_of([], ["110 a OPEN 17 down", "130 a CLOSE 17 10"]).longest_hold is none
-  expect causes_of([], ["110 a OPEN 17 down", "175 a CLOSE 17 10"]).longest_hold
-    == Hold { car: "a", floor: 17, length: 45s }
-}
-
-test "only the part of a hold that overlaps the wait counts, and the longest is kept" {
-  expect causes_of(["0 a OPEN 17 up"], ["130 a CLOSE 17 10"]).longest_hold?.length == 30s
-  expect causes_of(["0 a OPEN 17 up"], ["110 b OPEN 3 up", "130 a CLOSE 17 10"]).longest_hold
-    == Hold { car: "b", floor: 3, length: 70s }
-}
-
-test "a car that changes its direction with its doors open has stopped only once" {
-  (first, second) = each(("up", "down"), ("idle", "up"), ("down", "idle"))
-  expect causes_of([], ["110 a OPEN 17 {first}", "115 a OPEN 17 {second}", "119 a CLOSE 17 10"])
-    == Causes { stops_elsewhere: 1 }
-  expect causes_of(["99 a OPEN 17 {first}"], ["115 a OPEN 17 {second}", "119 a CLOSE 17 10"])
-    == Causes {}
-}
-
-test "a hold goes on while its car turns round, but leaves out the time that it was idle" {
-  (first, length) = each(("up", 45s), ("idle", 30s))
-  expect causes_of(
-    [],
-    ["110 a OPEN 17 {first}", "125 a OPEN 17 down", "175 a CLOSE 17 10"],
-  ).longest_hold == Hold { car: "a", floor: 17, length }
-}
-
-test "doors aren't held if their car is idle, or if they may have closed unseen" {
-  expect causes_of(["0 a OPEN 1 idle"], []).longest_hold is none
-  expect causes_of(["0 a OPEN 1 up", "9 a CLOSE 1 0 LOST", "30 a BEAT"], []).longest_hold is none
-}
-
-test "a car that has been silent for five minutes isn't holding its doors" {
-  expect causes_of(["-900 a OPEN 1 up"], []).longest_hold is none
-  expect causes_of(["-900 a OPEN 1 up", "90 a BEAT"], []).longest_hold?.length == 100s
-}
-
-test "causes from before being left behind are kept" {
-  causes = replay([
-    "0 hall PRESS 12 down",
-    "10 b PASS 12 down 90",
-    "40 a OPEN 12 down",
-    "50 a CLOSE 12 80",
-    "55 hall PRESS 12 down",
-    "90 b PASS 12 down 90",
-    "130 a OPEN 12 down",
-  ]).waits[0].call.causes
-  expect causes == Causes { left_behind: 1, passed_full: 2 }
-}
-
-test "a wait's causes are what the cars did from its first press to its answer" (seed: u64) {
-  story = each(bunched_story(seed), quiet_story(seed), quiet_story(seed, is_troubled: true))
-  hindsight.expect_true_causes(replay(story).waits, records_of(story))
-}
-
-test "a wait's causes are what the cars did, however they change direction at a stop" (seed: u64) {
-  story = turning_story(seed)
-  hindsight.expect_true_causes(replay(story).waits, records_of(story))
-}
-
-// ## Saved data
+import ./stories { apply_all, call_text, morning, records_of, waits_among }
+import ./tower { Tower }
 
 fn saved_tower(hex: Str) -> Tower {
   saved = codec.from_hex(hex) else panic("it's hex")

@@ -7,8 +7,8 @@ import ./hindsight
 import ./landings { Call, Service, Wait }
 import ./records { Name, Record }
 import ./stories {
-  findings_in, goes_down_from_12, records_of, replay_log, state_with, wait_in, with_nothing_lost,
-  with_three_cars,
+  among_beats, before_and_after_arrival, findings_in, goes_down_from_12, records_of, replay_log,
+  set_aside, state_with, wait_in, with_nothing_lost, with_three_cars,
 }
 import ./ties
 
@@ -158,6 +158,30 @@ test "among outages and cancellations, a counted call is wrong only as README.md
 }
 
 // ## Stories that the drawing found
+
+test "an opening that's lost between a turn and a lit press leaves out the press at the open car" {
+  story = among_beats([
+    "-200 b PASS 3 up 10",
+    "0 hall PRESS 12 down",
+    "40 a OPEN 12 down",
+    "42 hall PRESS 12 down",
+    "46 a OPEN 12 idle",
+    "50 a CLOSE 12 10",
+    "200 b OPEN 12 down LOST",
+    "210 b CLOSE 12 10",
+    "3000 hall PRESS 12 down lit",
+    "3020 a OPEN 12 down",
+    "3030 a CLOSE 12 10",
+  ])
+  expect before_and_after_arrival(story)
+    == (
+      ["0:40 from 07:00:00, pressed once, answered by car a", set_aside],
+      [
+        "0:40 from 07:00:00, pressed twice, answered by car a",
+        "0:20 from 07:50:00, pressed once, answered by car a",
+      ],
+    )
+}
 
 // Fewer than one story in a thousand has a wrong wait, so these were picked out of 100,000.
 test "the stories in which a gap was overlooked, or can't be noticed, stay as README.md says" {

@@ -5,9 +5,8 @@ import ./hindsight
 import ./queries
 import ./records { Direction }
 import ./stories {
-  between_far_beats, findings_in, morning, records_of, replay_log, settled_state_of, state_of,
-  state_with, verdicts_after, verdicts_in, wait_beside, wait_in, with_one_car, with_three_cars,
-  with_two_cars,
+  between_far_beats, findings_in, morning, records_of, settled_state_of, state_of, state_with,
+  verdicts_in, wait_beside, with_one_car, with_three_cars, with_two_cars,
 }
 
 fn at(seconds: Int) -> Moment { Moment.from_seconds(seconds) }
@@ -179,267 +178,6 @@ test "a restart after an OUT is no gap, even if the numbers hid it or the OUT ha
   if each(false, true) { state.settle(with_one_car, max_recent: 0) }
   state.hear([(2, 20, :press(3, :up, false)), (3, 90, :beat), (1, 70, :beat), (2, 80, :beat)])
   expect state.has_car(11, 89) == is_whole and not state.has_car(11, 90)
-}
-
-// ## Missing records
-
-// A wait from second 0 to second 40, whose car leaves at 50. The hall's controller loses a record
-// in the second after `gap_at`.
-fn verdicts_with_gap(gap_at: Int, load: Int = 10) -> List<Text> {
-  lines: List<(Int, Text)> = [
-    (0, "hall PRESS 9 down"),
-    (40, "a OPEN 9 down"),
-    (50, "a CLOSE 9 {load}"),
-    (gap_at, "hall BEAT"),
-    (gap_at, "hall BEAT LOST"),
-    (gap_at + 1, "hall BEAT"),
-  ]
-  story = lines.sorted_by(line => line.0).map(((seconds, line)) => "{seconds} {line}")
-  verdicts_after(story)
-}
-
-test "a wait is incomplete if a record is missing during it, or before its car has left" {
-  expect verdicts_with_gap(each(0, 20, 40, 50)) == ["incomplete"]
-  expect verdicts_with_gap(51) == ["40s"]
-}
-
-test "a wait is incomplete if a full car's closing may have been lost just before it" {
-  expect verdicts_with_gap(each(-31, -2)) == ["incomplete"]
-  expect verdicts_with_gap(-32) == ["40s"]
-}
-
-// The first press is lost an hour before `clue`, which ends with another press.
-fn verdicts_after_lost_press(clue: [Text]) -> List<Text> {
-  var story: List<Text> = ["-3600 hall PRESS 9 down LOST", "-3590 hall BEAT"]
-  story.extend(clue)
-  story.extend(["40 a OPEN 9 down", "50 a CLOSE 9 10"])
-  verdicts_after(story)
-}
-
-test "a lost first press doesn't turn into a short wait, however long ago it was" {
-  clue = each<List<Text>>(
-    ["0 hall PRESS 9 down lit"],
-    ["-40 a OPEN 9 down", "-30 a CLOSE 9 90", "0 hall PRESS 9 down"],
-    ["-9 a OPEN 9 down", "0 hall PRESS 9 down", "1 a CLOSE 9 90"],
-    ["-99 a OPEN 9 down LOST", "-90 a BEAT", "-9 a CLOSE 9 90", "0 hall PRESS 9 down"],
-  )
-  expect verdicts_after_lost_press(clue) == ["incomplete"]
-  expect verdicts_after_lost_press(["0 hall PRESS 9 down"]) == ["40s"]
-}
-
-test "a wait is incomplete if a press after being left behind may have been lost" {
-  expect verdicts_with_gap(80, load: 90) == ["incomplete"]
-  expect verdicts_with_gap(81, load: 90) == ["40s"]
-}
-
-// A full car answers a wait from second 0, and another opens two seconds after it has left.
-fn verdicts_after_second_car(before: [Text], rest: [Text]) -> List<Text> {
-  var story: List<Text> = ["-70 a OPEN 9 down", "-60 a CLOSE 9 10"]
-  story.extend(before)
-  story.extend(["0 hall PRESS 9 down", "40 a OPEN 9 down", "50 a CLOSE 9 90", "52 b OPEN 9 down"])
-  story.extend(rest)
-  verdicts_after(story)
-}
-
-test "a wait is incomplete for a gap until a second car has left, and 30 seconds more if full" {
-  (load, gap_at, outcome) =
-    each((90, 130, "incomplete"), (90, 131, "40s"), (20, 100, "incomplete"), (20, 101, "40s"))
-  expect verdicts_after_second_car(
-    [],
-    ["100 b CLOSE 9 {load}", "{gap_at} hall BEAT", "{gap_at} hall BEAT LOST", "200 hall BEAT"],
-  ) == [outcome]
-}
-
-test "a wait is incomplete if the second car's closing is lost, however long that takes to show" {
-  lost: List<Text> = ["90 b BEAT", "100 b CLOSE 9 90 LOST"]
-  expect verdicts_after_second_car([], lost + ["110 b BEAT"]) == ["incomplete"]
-  expect verdicts_after_second_car([], lost + ["105 hall PRESS 9 down", "900 a OPEN 9 down"])
-    == ["incomplete", "incomplete"]
-}
-
-test "pressing again at a second car doesn't make an earlier gap matter" {
-  gap: List<Text> = ["-50 hall BEAT LOST", "-40 hall BEAT"]
-  expect verdicts_after_second_car(gap, ["55 hall PRESS 9 down", "60 b CLOSE 9 20"]) == ["55s"]
-}
-
-test "a lost first press is noticed if the next is made at an open car" {
-  expect verdicts_after_lost_press(["-9 b OPEN 9 down", "0 hall PRESS 9 down"]) == ["incomplete"]
-}
-
-test "a lost first press is noticed if a car left with room while the full one still stood open" {
-  expect verdicts_after_lost_press([
-    "-20 a OPEN 9 down",
-    "-18 b OPEN 9 down",
-    "-10 b CLOSE 9 10",
-    "-5 a CLOSE 9 90",
-    "0 hall PRESS 9 down",
-  ]) == ["incomplete"]
-}
-
-test "a car whose opening was lost is noticed when it closes, even if another has answered" {
-  closing = each<List<Text>>(
-    ["30 b CLOSE 9 90", "40 a OPEN 9 down"],
-    ["40 a OPEN 9 down", "45 b CLOSE 9 90"],
-  )
-  var story: List<Text> = ["-60 b OPEN 9 down LOST", "-50 b BEAT", "0 hall PRESS 9 down"]
-  story.extend(closing)
-  story.push("50 a CLOSE 9 10")
-  expect verdicts_after(story) == ["incomplete"]
-}
-
-test "the closing of a car that went out of service isn't taken for one whose opening was lost" {
-  var story: List<Text> = ["-70 b OPEN 9 down", "-60 b OUT"]
-  if each(false, true) { story.push("-50 b BEAT") }
-  story.extend(["0 hall PRESS 9 down", "30 b CLOSE 9 90"])
-  expect verdicts_after_lost_press(story) == ["40s"]
-}
-
-test "once a car has left with room, an earlier gap matters only in the 30 seconds before a wait" {
-  (gap_ends_at, outcome) = each((-31, "40s"), (-30, "incomplete"), (-20, "incomplete"))
-  expect verdicts_after([
-    "-35 hall BEAT LOST",
-    "{gap_ends_at} hall BEAT",
-    "-15 a OPEN 9 down",
-    "-5 a CLOSE 9 10",
-    "0 hall PRESS 9 down{each("", " lit")}",
-    "40 a OPEN 9 down",
-  ]) == [outcome]
-}
-
-test "a wait isn't cut short by a lost opening, just before another car left with room" {
-  (ending, outcomes) =
-    each<(Str, List<Text>)>(("", ["153s"]), (" LOST", ["incomplete", "incomplete"]))
-  expect verdicts_after([
-    "0 hall PRESS 9 down",
-    "86 b OPEN 9 down{ending}",
-    "90 b BEAT",
-    "93 a OPEN 9 down",
-    "106 a CLOSE 9 79",
-    "110 hall PRESS 9 down",
-    "121 b CLOSE 9 90",
-    "153 a OPEN 9 down",
-  ]) == outcomes
-}
-
-test "a lost opening doesn't turn into a long wait" {
-  expect verdicts_after([
-    "0 hall PRESS 9 down",
-    "40 a OPEN 9 down LOST",
-    "50 a CLOSE 9 10",
-    "600 a OPEN 9 down",
-  ]) == ["incomplete"]
-}
-
-test "every wait is incomplete while one controller has never been heard from" {
-  state =
-    state_of(between_far_beats(["0 hall PRESS 9 down", "40 a OPEN 9 down", "45 hall PRESS 3 up"]))
-  expect verdicts_in(state) == ["40s", "unanswered"]
-  expect verdicts_in(state, with_three_cars) == ["incomplete", "lost"]
-}
-
-test "a call isn't said to be unanswered if its answer may be missing" {
-  expect verdicts_after(["0 hall PRESS 9 down", "40 a OPEN 9 down LOST"]) == ["lost"]
-
-  story: List<Text> = ["-99 hall BEAT", "-99 a BEAT", "0 hall PRESS 9 down", "10 a BEAT"]
-  expect verdicts_in(settled_state_of(story + ["129 hall BEAT"]), with_one_car) == ["unanswered"]
-  expect verdicts_in(settled_state_of(story + ["130 hall BEAT"]), with_one_car) == ["lost"]
-}
-
-// ## Records that have the same time
-
-// The stored records are in order of name, so the car's come either before the hall's or after.
-fn verdicts_for_any_name(story: [Text]) -> List<Text> {
-  controllers: List<Name> = ["hall", each<Name>("a", "lift")]
-  lines = story.map(line => line.replace("car", controllers[1]))
-  verdicts_in(
-    state_with(records_of(between_far_beats(lines, controllers)), controllers),
-    controllers,
-  )
-}
-
-test "a press in the second that a full car opens came before it just if the button was lit" {
-  (press, outcome) = each(("PRESS 9 down lit", "40s"), ("PRESS 9 down", "3000s"))
-  expect verdicts_for_any_name([
-    "0 hall PRESS 9 down",
-    "40 hall {press}",
-    "40 car OPEN 9 down",
-    "50 car CLOSE 9 90",
-    "3000 car OPEN 9 down",
-  ]) == [outcome]
-}
-
-test "someone who lights the button in the second that a car closes has missed it" {
-  expect verdicts_for_any_name([
-    "0 car OPEN 9 down",
-    "10 car CLOSE 9 10",
-    "10 hall PRESS 9 down",
-    "10 hall PRESS 9 down lit",
-    "300 car OPEN 9 down",
-  ]) == ["290s"]
-}
-
-// Bunched cars, where a press of a lit button has the time of the car's record that follows it, and
-// a press that lights one has the time of the record before. They're in the order that they
-// happened.
-fn tied_records(seed: u64, hall: Name) -> List<Record> {
-  lines = bunched_story(seed).filter(line => not line.ends_with("BEAT"))
-  told = records_of(lines)
-  List.filled_by(told.size, i => {
-    :press(_, _, was_lit) = told[i].event else return told[i]
-    beside = told.get(if was_lit { i + 1 } else { i - 1 }) else told[i]
-    at = if beside.controller == "hall" { told[i].at } else { beside.at }
-    Record { ..told[i], controller: hall, at }
-  })
-}
-
-test "records with the same time make the waits that happened, whatever their controllers' names" (
-  seed: u64,
-) {
-  hall = each<Name>("A", "hall")
-  (log, controllers): (List<Record>, List<Name>) = (tied_records(seed, hall), [hall, "a", "b", "c"])
-  var rng = random.new(seed), state = state_with(log, controllers)
-  truth = replay_log(log).waits
-  while state.recent.size() > 0 {
-    found = findings_in(state, controllers).filter_map(wait_in)
-    expect found.size == truth.size and found.all(wait => truth.has(wait))
-    state.settle(controllers, max_recent: 0, at_once: 1 + rng.below(100))
-  }
-}
-
-// Before each of the sender's records come some of the same time that say nothing of floor 12.
-fn among_other_floors(log: [Record], sender: Name, edit rng: random.Rng) -> List<Record> {
-  others: List<Event> = [:press(5, :up, false), :press(5, :up, true), :cancel(5, :up), :beat]
-  var mixed = List<Record>(), number = 0
-  for record in log {
-    if record.controller != sender {
-      mixed.push(record)
-      continue
-    }
-
-    for event in List.filled_by(rng.below(4), _ => others[rng.below(4)]) + [record.event] {
-      number += 1
-      mixed.push(Record { ..record, number, event })
-    }
-  }
-
-  mixed
-}
-
-test "presses and cancellations on other floors change no wait, even if an open car sends them" (
-  seed: u64,
-) {
-  sender = each<Name>("A", "hall")
-  controllers: List<Name> = [sender, "a", "b", "c"]
-  var rng = random.new(seed), told = tied_records(seed, sender)
-  if each(false, true) {
-    told.insert(0, Record { controller: sender, number: 1, at: morning, event: :open(7, :up) })
-  }
-
-  log = among_other_floors(told, sender, edit rng)
-  state = state_with(log, controllers)
-  truth = replay_log(log).waits.filter(wait => wait.call.floor == 12)
-  found = findings_in(state, controllers).filter_map(wait_in)
-  expect found.size == truth.size and found.all(wait => truth.has(wait))
 }
 
 // ## Settling

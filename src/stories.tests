@@ -246,6 +246,14 @@ pub fn longest_after(events: [Text], quiet_for: Int = 300) -> List<Text> {
   longest_in(state_of(among_beats(events, quiet_for)))
 }
 
+// The report, and then the report once the lost records have arrived.
+pub fn before_and_after_arrival(story: [Text]) -> (List<Text>, List<Text>) {
+  var state = state_of(story)
+  before = longest_in(state)
+  deliver(edit state, with_nothing_lost(story))
+  (before, longest_in(state))
+}
+
 pub const no_cause = "no car went by, and none stopped elsewhere"
 pub const left_once = "left behind by a full car once"
 pub const set_aside = "Waits left out, as they overlap missing records: 1"

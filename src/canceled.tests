@@ -45,7 +45,7 @@ test "a canceled call counts under missing records for a gap, until its 30 secon
   expect longest_after(dropped + ["{gap_at} b BEAT", "{gap_at} b PASS 3 up 0 LOST"]) == [outcome]
 }
 
-test "a press within 30 seconds carries on the wait, and a later one begins another" {
+test "a press within 30 seconds of a CANCEL carries on the wait, and a later one begins another" {
   lit = each("", " lit")
   expect longest_after(dropped + car_at_100 + ["50 hall PRESS 12 down{lit}"])
     == ["1:40 from 07:00:00, pressed twice, answered by car a"]
@@ -53,14 +53,14 @@ test "a press within 30 seconds carries on the wait, and a later one begins anot
     == ["0:49 from 07:00:51, pressed once, answered by car a", one_canceled]
 }
 
-test "a car that opens to go that way within 30 seconds answers the call" {
+test "a car that opens to go that way within 30 seconds of a CANCEL answers the call" {
   expect longest_after(dropped + ["50 a OPEN 12 down", "60 a CLOSE 12 10"])
     == ["0:50 from 07:00:00, pressed once, answered by car a"]
   other = each("51 a OPEN 12 down", "50 a OPEN 12 up", "50 a OPEN 12 idle")
   expect longest_after(dropped + [other, "60 a CLOSE 12 10"]) == [one_canceled]
 }
 
-test "the call shows as having no answer for 30 seconds, and a second CANCEL adds no time" {
+test "a call has no answer for the 30 seconds after its CANCEL, and a second adds no time" {
   twice = dropped + ["40 b CANCEL 12 down"]
   expect longest_after(twice + ["50 a BEAT"], quiet_for: 0)
     == ["no answer yet from 07:00:00, pressed once"]
@@ -181,7 +181,7 @@ test "a call that's taken back has its own count and no star, however much has b
   }
 }
 
-test "the next press begins a new wait, however soon it comes" {
+test "a press after a call is taken back begins a new wait, however soon it comes" {
   state = state_of(among_beats(slip + pressed_at_30))
   expect ask(state, "LONGEST") == [wait_from_30, no_cause, one_taken_back]
   expect ask(state, "FLOORS")[2].starts_with("12 1 0:20 0:20 0:20 0:20 0% 0% 0% 0% 0% 0 0 0 1 ")

@@ -128,7 +128,7 @@ test "with no press within 30 seconds of a second full car, the wait ended when 
     == ["1:49 from 07:01:31, pressed once, answered by car a"] + ended_by_first_car
 }
 
-test "a press while a second car with room is open ends the first wait" {
+test "a press at a car with room that has followed a full one carries on the wait, and ends it" {
   expect longest_after_second_car(30, press_at: 55)
     == ["0:55 from 07:00:00, pressed twice, answered by car b", left_once]
 }
@@ -259,7 +259,7 @@ test "pressing a button that stayed lit after a full car doesn't restart the wai
   ]
 }
 
-test "a press over 30 seconds after a closing is a new call if it lights the button, or the car had room" {
+test "a press long after a closing is a new call if it lights the button, or the car had room" {
   expect after_leaving(90, ["90 b PASS 12 down 20", "100 hall PRESS 12 down"]) == two_waits
   expect after_leaving(20, ["90 b PASS 12 down 20", "100 hall PRESS 12 down lit"]) == two_waits
 }

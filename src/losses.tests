@@ -467,7 +467,7 @@ test "a CANCEL that's lost between an OUT and a restart leaves the call waiting"
   expect calls_in(with_nothing_lost(story)) == ["Calls canceled: 1"]
 }
 
-test "a lost opening before a lit press leaves the presses at a car that turned round out of its wait" {
+test "a lost opening before a lit press leaves out the presses at a car that turned round" {
   story = after_emptying([
     "0 hall PRESS 12 down",
     "5 a OPEN 12 down",
@@ -488,7 +488,7 @@ test "a lost opening before a lit press leaves the presses at a car that turned 
   ]
 }
 
-test "a lost opening before a lit press leaves the presses at a car that went out of service uncounted" {
+test "a lost opening before a lit press leaves out the presses at a car that went out of service" {
   story = after_emptying([
     "0 hall PRESS 12 down",
     "5 a OPEN 12 down",

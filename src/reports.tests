@@ -43,14 +43,19 @@ test "the floors are listed from the top, and then the tower's thirds" {
   ]
 }
 
+// Car a answers a press after this many seconds, and closes 10 seconds later.
+fn answered_call(at: Int, floor: Str, way: Str, length: Int) -> List<Text> {
+  [
+    "{at} hall PRESS {floor} {way}",
+    "{at + length} a OPEN {floor} {way}",
+    "{at + length + 10} a CLOSE {floor} 10",
+  ]
+}
+
 test "the thirds leave out the lobby and the basements, and the middle takes any floors left over" {
-  var story: List<Text> = []
-  calls: List<(Int, Text, Text, Int)> = [(0, "B1", "up", 5), (200, "1", "up", 5)]
-  for (at, floor, way, length) in calls
-      + List.filled_by(8, i => (200 * (i + 2), "{i + 2}", Text("down"), 10 * (i + 2))) {
-    story.push("{at} hall PRESS {floor} {way}")
-    story.push("{at + length} a OPEN {floor} {way}")
-    story.push("{at + length + 10} a CLOSE {floor} 10")
+  var story = answered_call(0, "B1", "up", 5) + answered_call(200, "1", "up", 5)
+  for floor in 2..=9 {
+    story += answered_call(200 * floor, "{floor}", "down", 10 * floor)
   }
 
   state = state_of(between_far_beats(story))

@@ -1,4 +1,4 @@
-// Helpers that let a test tell a story in a few lines.
+// Helpers that let a test tell a story in a few lines, and read what the program makes of it.
 import ./findings { Finding }
 import ./landings { Call, CanceledCall, Ending, Wait }
 import ./queries

@@ -143,7 +143,7 @@ test "a press at a stuck car stays an extra one, if the second car has closed be
     == ["0:40 from 07:00:00, pressed twice, answered by car a"]
 }
 
-test "a wait beside a stuck car goes on if the second leaves full, and its causes go by the real times" {
+test "a wait beside a stuck car goes on if the second leaves full, with causes by the real times" {
   expect longest_after(beside_stuck_car([
     "305 a OUT",
     "310 b CLOSE 12 90",
